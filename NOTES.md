@@ -1,0 +1,22 @@
+# Notes
+
+## Open questions
+The spec leaves these open. Each has the answer that the program gives today.
+- **What is a word?** A run of letters and digits in any script, with any apostrophes inside it. So
+  "don't" and "1984" are words, and "well-known" is two. Case doesn't count.
+- **What is lopsided?** How many times as often one collection uses a word as the other does, for
+  their sizes. A word that the other never uses is scored as half a use there.
+- **Which count has to meet the minimum?** The word's count in the collection that it's called
+  distinctive of, and not the two counts together.
+- **Whose alphabet?** No one language's. Words are compared without their accents first, and by
+  Unicode's numbering, so "école" comes before "zebra", but "øre" comes after it.
+
+## Rules that must always hold
+1. Each collection's counts add up to the number of words that were read from it.
+2. Two different words are never counted as one, even if one is the beginning of the other.
+3. A word is never split, lost or counted twice because of where it falls in a file.
+4. A word is called distinctive of a collection only if it meets the minimum count there, and that
+   collection really does use it more often.
+5. A list has the best words, best first, and ties are in alphabetical order.
+6. Counting one more use of a short word allocates nothing.
+7. If some text couldn't be read, I'm told.
