@@ -1,0 +1,44 @@
+fn split(text: [u8]) -> Text {
+  var found = List<Text>()
+  each_word(text, word => found.push(word))
+  found.join(" ")
+}
+
+test "spaces and punctuation separate words" {
+  expect split("") == ""
+  expect split(" ...\n") == ""
+  expect split("A well-known\tB2B_firm, in 1984.") == "a well known b2b firm in 1984"
+  expect split("“one”—two…three\u{a0}four\u{200b}five") == "one two three four five"
+  expect split("a\u{0}b") == "a b"
+}
+
+test "an apostrophe only counts inside a word" {
+  expect split("Don't don’t rock'n'roll") == "don't don't rock'n'roll"
+  expect split("'tis ‘quoted’ dogs' ' a''b") == "tis quoted dogs a b"
+}
+
+test "case and the way that an accent was typed don't count, but the accent does" {
+  expect split("CAFÉ cafe\u{301} cafe") == "café café cafe"
+  expect split("Москва ΟΔΟΣ οδος") == "москва οδος οδος"
+}
+
+test "a mark stays with its letter, and is no word by itself" {
+  expect split("हिन्दी भाषा") == "हिन्दी भाषा"
+  expect split("\u{301} \u{301}a ❤\u{fe0f}") == "a"
+}
+
+test "invisible characters are left out" { expect split("\u{feff}hy\u{ad}phen") == "hyphen" }
+
+test "a byte that isn't UTF-8 separates words" {
+  expect split(concat(["caf", [0xe9], "s ok", [0xc3]])) == "caf s ok"
+}
+
+test "a word that was found is found again as it is" (text: Text) {
+  expect split(split(text)) == split(text)
+}
+
+test without_accents {
+  "école" => "ecole"
+  "don't" => "don't"
+  "हिन्दी" => "हिन्दी"
+}
