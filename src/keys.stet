@@ -1,0 +1,32 @@
+// Short words as integers, and the hash that places a word in a table.
+
+// A word of up to 8 * n bytes, with zeros after it. No word has a zero byte, so the zeros mark its
+// end, and a word never has the same key as a longer one that begins with it.
+pub type Key<n> = [u64; n]
+
+pub inline fn pack<n>(word: [u8]) -> Key<n> {
+  require word.size <= 8 * n
+
+  var key = [u64(0); n]
+  for i in 0..n { key[i] = word[min(8 * i, word.size)..].load_le64_padded() }
+  key
+}
+
+// Calls `visit` with the word that the key holds.
+pub inline fn unpack<n>(key: Key<n>, visit: fn([u8])) {
+  var bytes = [u8(0); 8 * n]
+  for i in 0..n { bytes.store_le64(8 * i, key[i]) }
+  visit(bytes[..bytes.find_or_end(0)])
+}
+
+pub inline fn hash<n>(key: Key<n>, seed: u64) -> u64 {
+  var state = seed
+  for part in key { state = mix(state ^ part) }
+  state
+}
+
+// Spreads each bit over the whole result. The factor is 2^64 over the golden ratio.
+inline fn mix(bits: u64) -> u64 {
+  factor = u64(0x9e37_79b9_7f4a_7c15)
+  (bits *% factor) ^ bits.mul_high(factor)
+}
