@@ -25,6 +25,12 @@ pub inline fn hash<n>(key: Key<n>, seed: u64) -> u64 {
   state
 }
 
+pub fn hash_bytes(word: [u8], seed: u64) -> u64 {
+  var state = seed
+  for at in 0..word.size by 8 { state = mix(state ^ word[at..].load_le64_padded()) }
+  state
+}
+
 // Spreads each bit over the whole result. The factor is 2^64 over the golden ratio.
 inline fn mix(bits: u64) -> u64 {
   factor = u64(0x9e37_79b9_7f4a_7c15)

@@ -1,0 +1,73 @@
+// Counts words that are too long for a key. Each is stored once, end to end with the others, and
+// its slot says where.
+import ./keys
+
+const initial_slots = 16
+const slot_bytes = 32
+
+// A slot is empty if its count is 0. The hash saves reading words that only share a neighborhood.
+data Slot { hash: u64, start: Size, end: Size, count: Size }
+
+const empty_slot = Slot { hash: 0, start: 0, end: 0, count: 0 }
+
+// As in an InlineTable, the number of slots is a power of two, and at least half of them are empty.
+pub type LongTable { slots: List<Slot>, spellings: List<u8>, seed: u64, pub readonly size: Size }
+  where slots.size > 0
+
+pub fn LongTable.new(seed: u64) -> LongTable {
+  LongTable { slots: List.filled(initial_slots, empty_slot), spellings: [], seed, size: 0 }
+}
+
+pub fn LongTable.add(edit self, word: [u8], count: Size) {
+  require count > 0
+
+  hash = keys.hash_bytes(word, @seed)
+  at = @find_slot(word, hash)
+  if @slots[at].count > 0 {
+    @slots[at].count += count
+    return
+  }
+
+  start = @spellings.size
+  @spellings.extend(word)
+  @slots[at] = Slot { hash, start, end: @spellings.size, count }
+  @size += 1
+  if 2 * @size > @slots.size { @grow() }
+}
+
+pub fn LongTable.count_of(self, word: [u8]) -> Size {
+  @slots[@find_slot(word, keys.hash_bytes(word, @seed))].count
+}
+
+// Calls `visit` with each word and its count, in no particular order.
+pub inline fn LongTable.each(self, visit: fn([u8], Size)) {
+  for slot in @slots {
+    if slot.count > 0 { visit(@spellings[slot.start..slot.end], slot.count) }
+  }
+}
+
+// Returns the memory that the slots and the words take.
+pub fn LongTable.bytes(self) -> Int { @slots.size * slot_bytes + @spellings.size }
+
+// Returns the slot that holds the word, or else the empty one where it belongs.
+fn LongTable.find_slot(self, word: [u8], hash: u64) -> Int {
+  probe(@slots, hash, slot => slot.hash == hash and @spellings[slot.start..slot.end] == word)
+}
+
+fn LongTable.grow(edit self) {
+  var larger = List.filled(2 * @slots.size, empty_slot)
+  for slot in @slots {
+    if slot.count > 0 { larger[probe(larger, slot.hash, _ => false)] = slot }
+  }
+
+  @slots = larger
+}
+
+// Returns the first slot from the hash's own that's empty or is a match.
+inline fn probe(slots: [Slot], hash: u64, is_match: fn(Slot) -> Bool) -> Int {
+  require slots.size > 0
+
+  var at = Int(hash & u64(slots.size - 1))
+  while slots[at].count > 0 and not is_match(slots[at]) { at = (at + 1) & (slots.size - 1) }
+  at
+}

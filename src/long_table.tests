@@ -1,0 +1,27 @@
+test "words with the same hash stay apart" {
+  // The hash pads a word with zeros, so these two collide whatever the seed is.
+  (short, long) = ("abc".bytes, "abc\u{0}".bytes)
+  expect keys.hash_bytes(short, 5) == keys.hash_bytes(long, 5)
+
+  var table = LongTable.new(5)
+  table.add(short, 1)
+  table.add(long, 2)
+  expect (table.count_of(short), table.count_of(long)) == (1, 2)
+}
+
+test "growing keeps every word and its count" {
+  var table = LongTable.new(7), seen = 0
+  for number in 1..=1000 { table.add(number.zero_pad(30), number) }
+  table.each((word, count) => {
+    expect word.to_int() == count and table.count_of(word) == count
+    seen += 1
+  })
+
+  expect seen == 1000
+}
+
+test "a word's bytes are stored once" {
+  var table = LongTable.new(0)
+  for _ in 0..3 { table.add("a".repeat(100), 1) }
+  expect table.bytes() == initial_slots * slot_bytes + 100
+}

@@ -1,0 +1,67 @@
+// The count of each word, kept in whichever of four tables suits its length.
+import ./inline_table { InlineTable }
+import ./keys { pack }
+import ./long_table { LongTable }
+
+pub type Tally {
+  up_to_8: InlineTable<1>,
+  up_to_16: InlineTable<2>,
+  up_to_24: InlineTable<3>,
+  longer: LongTable,
+  // The number of uses that were added. It's counted apart from the tables.
+  pub readonly total: Size,
+}
+
+// How many different words a table has, and the memory that they take.
+pub data TableUsage { word_bytes: Text, entries: Size, bytes: Int }
+
+// The seed decides where words go in the tables, and nothing else.
+pub fn Tally.new(seed: u64) -> Tally {
+  Tally {
+    up_to_8: InlineTable.new<1>(seed),
+    up_to_16: InlineTable.new<2>(seed),
+    up_to_24: InlineTable.new<3>(seed),
+    longer: LongTable.new(seed),
+    total: 0,
+  }
+}
+
+// The word can't have a zero byte, since that's what a key is padded with.
+pub fn Tally.add(edit self, word: [u8], count: Size) {
+  require count > 0
+
+  match word.size {
+    0..=8 => @up_to_8.add(pack<1>(word), count)
+    9..=16 => @up_to_16.add(pack<2>(word), count)
+    17..=24 => @up_to_24.add(pack<3>(word), count)
+    else => @longer.add(word, count)
+  }
+
+  @total += count
+}
+
+pub fn Tally.count_of(self, word: [u8]) -> Size {
+  match word.size {
+    0..=8 => @up_to_8.count_of(pack<1>(word))
+    9..=16 => @up_to_16.count_of(pack<2>(word))
+    17..=24 => @up_to_24.count_of(pack<3>(word))
+    else => @longer.count_of(word)
+  }
+}
+
+// Calls `visit` with each word and its count, in no particular order.
+pub inline fn Tally.each(self, visit: fn([u8], Size)) {
+  @up_to_8.each(visit)
+  @up_to_16.each(visit)
+  @up_to_24.each(visit)
+  @longer.each(visit)
+}
+
+pub fn Tally.usage(self) -> List<TableUsage> {
+  [
+    TableUsage { word_bytes: "1-8", entries: @up_to_8.size, bytes: @up_to_8.bytes() },
+    TableUsage { word_bytes: "9-16", entries: @up_to_16.size, bytes: @up_to_16.bytes() },
+    TableUsage { word_bytes: "17-24", entries: @up_to_24.size, bytes: @up_to_24.bytes() },
+    TableUsage { word_bytes: "25+", entries: @longer.size, bytes: @longer.bytes() },
+  ]
+}

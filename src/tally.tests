@@ -1,0 +1,45 @@
+import ./helpers { counts_in }
+
+type Length = Int where 1 <= it <= 34
+type Count = Int where 1 <= it <= 1000
+
+// These words share their beginnings, and differ at most in their length and one letter.
+data Use { length: Length, odd_letter: Length?, count: Count }
+
+fn Use.word(self) -> Text {
+  List.filled_by(@length, i => if @odd_letter == i + 1 { "b" } else { "a" }).join("")
+}
+
+test "it has the same counts as a Map, and they add up to its total" (added: List<Use>, seed: u64) {
+  var tally = Tally.new(seed), model = Map<Text, Int>()
+  for use in added {
+    tally.add(use.word(), use.count)
+    model.get_or_insert(use.word(), 0) += use.count
+  }
+
+  expect counts_in(tally) == model
+  expect model.all((word, count) => tally.count_of(word) == count)
+  expect tally.total == model.values().sum()
+}
+
+test "words that differ only in length stay apart, each in the table for its length" {
+  var tally = Tally.new(1)
+  for length in 1..=40 { tally.add("a".repeat(length), length) }
+  for length in 1..=40 { expect tally.count_of("a".repeat(length)) == length }
+  expect tally.usage().map(usage => usage.entries) == [8, 8, 8, 16]
+}
+
+test "a word that was never added has a count of 0" {
+  var tally = Tally.new(1)
+  length = each(7, 8, 15, 16, 23, 24, 25)
+  tally.add("a".repeat(length), 1)
+  expect tally.count_of("a".repeat(length + 1)) == 0
+  expect tally.count_of("a".repeat(length - 1)) == 0
+}
+
+test "a count can pass 32 bits" {
+  var tally = Tally.new(1)
+  word = "a".repeat(each(8, 16, 24, 25))
+  for _ in 0..3 { tally.add(word, 1 << 31) }
+  expect tally.count_of(word) == 3 << 31
+}
