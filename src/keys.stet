@@ -12,6 +12,17 @@ pub inline fn pack<n>(word: [u8]) -> Key<n> {
   key
 }
 
+// Packs the word at text[start..end] with whole loads, which may read past it. The word has to
+// reach into the key's last integer.
+pub inline fn load<n>(text: [u8], start: Size, end: Size) -> Key<n> {
+  require start + 8 * n <= text.size, 8 * n - 8 < end - start <= 8 * n
+
+  var key = [u64(0); n]
+  for i in 0..n { key[i] = text.load_le64(start + 8 * i) }
+  key[n - 1] &= u64.max_value() >> (8 * (start + 8 * n - end))
+  key
+}
+
 // Calls `visit` with the word that the key holds.
 pub inline fn unpack<n>(key: Key<n>, visit: fn([u8])) {
   var bytes = [u8(0); 8 * n]
