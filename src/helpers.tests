@@ -11,3 +11,9 @@ pub fn counts_in(tally: Tally) -> Map<Text, Int> {
 
   counts
 }
+
+pub fn tally_of(counts: [(Str, Size)]) -> Tally {
+  var tally = Tally.new(1)
+  for (word, count) in counts { tally.add(word, count) }
+  tally
+}

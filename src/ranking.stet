@@ -1,0 +1,40 @@
+// Which words are the commonest in a collection, and which set it apart from another.
+import ./shortlist { Entry, Limit, Score, Shortlist }
+import ./tally { Tally }
+
+// How often a collection uses a word, and how many words it has in all.
+pub data Uses { count: Size, total: Size }
+
+// A word that's never used counts as half a use, so that it can be divided by.
+fn Uses.halves(self) -> Int { max(2 * @count, 1) }
+
+// Returns how many times as often the word is used here as there, for the collections' sizes.
+pub fn times_as_often(here: Uses, there: Uses) -> F64 {
+  2.0 * F64(here.count) * F64(there.total) / (F64(there.halves()) * F64(here.total))
+}
+
+// A word is distinctive if it meets the minimum, and `times_as_often` is over 1 before rounding.
+pub fn is_distinctive(here: Uses, there: Uses, min_count: Int) -> Bool {
+  here.count >= min_count and 2 * i128(here.count) * there.total > i128(there.halves()) * here.total
+}
+
+pub fn commonest(tally: Tally, limit: Limit) -> List<Entry> {
+  var best = Shortlist.new(limit)
+  tally.each((word, count) => best.offer(word, Score { count, divisor: 1 }))
+  best.finish()
+}
+
+// Returns the most lopsided of the words that are distinctive of `tally`.
+pub fn distinctive(tally: Tally, other: Tally, min_count: Int, limit: Limit) -> List<Entry> {
+  var best = Shortlist.new(limit)
+  tally.each((word, count) => {
+    if count < min_count { return }  // Most words are rare, so this saves most of the lookups.
+    there = Uses { count: other.count_of(word), total: other.total }
+    if is_distinctive(Uses { count, total: tally.total }, there, min_count) {
+      // The totals are the same for every word, so they don't affect the order.
+      best.offer(word, Score { count, divisor: there.halves() })
+    }
+  })
+
+  best.finish()
+}
