@@ -1,0 +1,89 @@
+// The text that the command prints. Each table has its words in the last column, so that one long
+// word doesn't widen the other rows.
+import printf
+import unicode
+import ./ranking { Uses }
+import ./shortlist { Limit }
+import ./tally { TableUsage, Tally }
+
+pub data Collection { name: Text, tally: Tally }
+
+type Row = List<Text>
+
+pub fn comparison(first: Collection, second: Collection, top: Limit, min_count: Int) -> Text {
+  [
+    totals(first, second),
+    commonest(first, top),
+    commonest(second, top),
+    distinctive(first, second, top, min_count),
+    distinctive(second, first, top, min_count),
+    memory(first),
+    memory(second),
+  ].join("\n")
+}
+
+fn totals(first: Collection, second: Collection) -> Text {
+  section("Words read", ["words", "different", "collection"], [total_row(first), total_row(second)])
+}
+
+fn total_row(collection: Collection) -> Row {
+  different = collection.tally.usage().sum(usage => Int(usage.entries))
+  [collection.tally.total.with_commas(), different.with_commas(), collection.name]
+}
+
+fn commonest(collection: Collection, top: Limit) -> Text {
+  rows: List<Row> = ranking.commonest(collection.tally, top).map(entry => {
+    percent = 100.0 * F64(entry.score.count) / F64(collection.tally.total)
+    [entry.score.count.with_commas(), "{percent.to_fixed(2)}%", entry.word]
+  })
+
+  section("Commonest in {collection.name}", ["count", "share", "word"], rows)
+}
+
+fn distinctive(collection: Collection, other: Collection, top: Limit, min_count: Int) -> Text {
+  rows: List<Row> = ranking.distinctive(collection.tally, other.tally, min_count, top)
+    .map(entry => {
+      here = Uses { count: entry.score.count, total: collection.tally.total }
+      there = Uses { count: other.tally.count_of(entry.word), total: other.tally.total }
+      times = ranking.times_as_often(here, there)
+      [here.count.with_commas(), there.count.with_commas(), times.to_fixed(2), entry.word]
+    })
+
+  title = "Distinctive of {collection.name} (minimum count {min_count})"
+  section(title, ["here", "there", "times as often", "word"], rows)
+}
+
+fn memory(collection: Collection) -> Text {
+  tables = collection.tally.usage()
+  all = TableUsage {
+    word_bytes: "all",
+    entries: tables.sum(usage => Int(usage.entries)),
+    bytes: tables.sum(usage => usage.bytes),
+  }
+
+  rows: List<Row> = (tables + [all]).map(usage => {
+    per_entry = if usage.entries == 0 {
+      "-"
+    } else {
+      (F64(usage.bytes) / F64(usage.entries)).to_fixed(1)
+    }
+
+    [usage.entries.with_commas(), usage.bytes.with_commas(), per_entry, usage.word_bytes]
+  })
+
+  section(
+    "Tables for {collection.name}",
+    ["entries", "bytes", "bytes per entry", "word size"],
+    rows,
+  )
+}
+
+fn section(title: Str, headings: Row, rows: List<Row>) -> Text {
+  body = if rows.is_empty() {
+    "(none)\n"
+  } else {
+    unicode.format_table([headings] + rows, List.filled(headings.size - 1, unicode.Align.right))
+  }
+
+  "{printf.replace_control_chars(title)}\n{body}"
+}
