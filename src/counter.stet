@@ -17,6 +17,7 @@ pub type Counter {
   runs: Tally,
   // The end of the text so far, which the next chunk may continue. It has no separator.
   pending: List<u8>,
+  is_utf8: Bool,
   edges: List<Size>,
   batch: Batch,
 }
@@ -25,6 +26,7 @@ pub fn Counter.new(seed: u64) -> Counter {
   Counter {
     runs: Tally.new(seed),
     pending: [],
+    is_utf8: true,
     edges: List.filled(batch_bytes + 1, 0),
     batch: Batch.new(),
   }
@@ -39,15 +41,23 @@ pub inline fn is_separator(byte: u8) -> Bool {
 pub fn Counter.add(edit self, chunk: [u8]) {
   if chunk.find_last_where(is_separator) is some(cut) {
     @pending.extend(chunk[..cut])
-    @end_text()
+    @count_pending()
     @pending.extend(chunk[cut + 1..])
   } else {
     @pending.extend(chunk)
   }
 }
 
-// Ends a text, so that its last word isn't joined to the first of the next.
-pub fn Counter.end_text(edit self) {
+// Ends a text, so that its last word isn't joined to the first of the next. Returns false if
+// any of it wasn't UTF-8.
+pub fn Counter.end_text(edit self) -> Bool {
+  @count_pending()
+  replace(edit @is_utf8, true)
+}
+
+fn Counter.count_pending(edit self) {
+  if @pending.utf8() is none { @is_utf8 = false }
+
   // The spaces end the last run, fill its block, and leave room for a key's load to overshoot.
   @pending.grow_to((@pending.size + 8).round_up(block_bytes), ' ')
 
@@ -67,7 +77,7 @@ pub fn Counter.end_text(edit self) {
 
 // Returns the count of each word, in a tally that has this seed.
 pub fn Counter.finish(take self, seed: u64) -> Tally {
-  @end_text()
+  @count_pending()
   var tally = Tally.new(seed)
   @runs.each((run, count) => {
     if run.is_ascii() and not run.has('\'') {

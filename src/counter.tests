@@ -77,7 +77,16 @@ test "a word may be longer than a batch and a chunk" {
 test "the last word of one text isn't joined to the first of the next" {
   var counter = Counter.new(1)
   counter.add("one")
-  counter.end_text()
+  expect counter.end_text()
   counter.add("two")
   expect counts_in(counter.finish(2)) == Map.of_pairs([("one", 1), ("two", 1)])
+}
+
+test "it notices each text that isn't UTF-8, and not a character that a chunk cuts" {
+  var counter = Counter.new(1)
+  damaged = each(concat(["caf", [0xe9], " ok"]), concat(["ok caf", [0xc3]]))
+  for chunk in damaged.chunks(1) { counter.add(chunk) }
+  expect not counter.end_text()
+  for chunk in "café 語".bytes.chunks(1) { counter.add(chunk) }
+  expect counter.end_text()
 }

@@ -3,10 +3,11 @@ import cli
 import io
 import ./reading
 import ./report { Collection }
+import ./sources { Warning }
 
 type Positive = Int where it >= 1, "has to be at least 1"
 
-// Compares the words of two collections of text. Each is a file, or - for standard input.
+// Compares the words of two collections of text. Each is a file, a folder, or - for standard input.
 data Options {
   first: cli.FileOrDash,
   second: cli.FileOrDash,
@@ -18,19 +19,28 @@ Options is cli.Cli {
   first as "FIRST", second as "SECOND", top as "-n --top N", min_count as "-m --min-count N"
 }
 
-fn read_collection(operand: cli.FileOrDash) -> Collection {
-  name = if operand.file() is none { "standard input" } else { operand.text() }
-  Collection { name, tally: reading.count_words(operand.path()) }
-}
-
 fn main() -> u8 {
   options = cli.read<Options>("tally") catch e { return cli.report(e) }
-  first = read_collection(options.first) catch e { return io.report(2, "tally: {e}") }
-  second = read_collection(options.second) catch e { return io.report(2, "tally: {e}") }
+  var warnings = List<Warning>()
+  first = read_collection(options.first, edit warnings) catch e {
+    return io.report(2, "tally: {e}")
+  }
+
+  second = read_collection(options.second, edit warnings) catch e {
+    return io.report(2, "tally: {e}")
+  }
+
   text = report.comparison(first, second, options.top, options.min_count)
   io.with_stdout(add => add(text)) catch e {
     return io.report(3, "tally: the output is incomplete: {e}")
   }
 
-  0
+  for warning in warnings { Log.line("tally: {warning.name}: {warning.problem.message}") }
+  if warnings.is_empty() { 0 } else { 1 }
+}
+
+fn read_collection(operand: cli.FileOrDash, edit warnings: List<Warning>) -> Collection {
+  name = if operand.file() is none { "standard input" } else { operand.text() }
+  found = sources.list(operand.path(), name, edit warnings)
+  Collection { name, tally: reading.count_words(found, edit warnings) }
 }

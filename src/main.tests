@@ -67,6 +67,29 @@ test "either collection can be standard input" with scenarios {
   })
 }
 
+test "a folder is all the files below it, apart from hidden ones" with scenarios {
+  files = [
+    ("books/a", "one"),
+    ("books/more/b", "two three"),
+    ("books/.hidden", "four"),
+    ("books/more/.git/c", "five"),
+    ("land", land),
+  ].map(((name, text)) => (name, text.bytes))
+  scenarios.run(main, autostart: false, files: files, () => {
+    ran = run_command("books land")
+    expect ran.exit_code == 0 and ran.stdout.contains("3          3  books\n")
+  })
+}
+
+test "text that isn't UTF-8 is counted, with a warning" with scenarios {
+  with_tool(() => {
+    write_file("old", concat(["na", [0xef], "ve ", [0xff], " text"]))
+    ran = run_command("sea old")
+    expect ran.exit_code == 1 and ran.stdout.contains("3          3  old\n")
+    expect ran.stderr == "tally: old: some bytes aren't UTF-8, and were read as spaces\n"
+  })
+}
+
 test "a collection may be empty" with scenarios {
   with_tool(() => {
     write_file("empty", "")

@@ -1,12 +1,19 @@
 // Reads a collection and counts its words.
 import io
 import ./counter { Counter }
+import ./sources { Source, Warning }
 import ./tally { Tally }
 
-// Reads standard input if there's no path.
-pub fn count_words(path: Path?) -> Tally {
-  var counter = Counter.new(random_seed()), reader = io.reader_or_stdin(path)
-  while reader.next() is some(chunk) { counter.add(chunk) }
+pub fn count_words(sources: [Source], edit warnings: List<Warning>) -> Tally {
+  var counter = Counter.new(random_seed())
+  for source in sources {
+    var reader = io.reader_or_stdin(source.path)
+    while reader.next() is some(chunk) { counter.add(chunk) }
+    if not counter.end_text() {
+      warnings.push(Warning { name: source.name, problem: :not_utf8 })
+    }
+  }
+
   counter.finish(random_seed())
 }
 

@@ -30,6 +30,15 @@ expect_exit 0 "$PROGRAM" pipe - < land
 expect_text out '4          2  pipe'
 expect_text out '2          2  standard input'
 
+# A link is followed if the command names it, but not inside a folder.
+mkdir books
+cp sea books/sea
+ln -s ../land books/land
+ln -s books shelf
+expect_exit 1 "$PROGRAM" shelf land
+expect_text out '4          2  shelf'
+expect_text err 'shelf/land: skipped'
+
 expect_exit 2 "$PROGRAM" sea missing
 expect_text err 'no such file or folder'
 

@@ -1,0 +1,39 @@
+// Finds the files that make up a collection.
+import io
+
+// A file or a pipe to read, or standard input if there's no path.
+pub data Source { name: Text, path: Path? }
+
+pub table Problem | message: LogLine {
+  not_a_file      | "skipped, since it isn't a regular file"
+  not_utf8        | "some bytes aren't UTF-8, and were read as spaces"
+}
+
+// Something that may have left words out of the report.
+pub data Warning { name: Text, problem: Problem }
+
+// A folder stands for the files below it, apart from hidden ones. Anything else stands for itself.
+pub fn list(path: Path?, name: Str, edit warnings: List<Warning>) -> List<Source> {
+  if path is some(folder) and io.stat(folder)?.kind == :folder {
+    return files_below(folder, name, edit warnings)
+  }
+
+  [Source { name, path }]
+}
+
+fn files_below(folder: Path, folder_name: Str, edit warnings: List<Warning>) -> List<Source> {
+  var sources = List<Source>()
+  for entry in io.walk(folder, below => not is_hidden(below)) {
+    if is_hidden(entry.name) or entry.stat.kind == :folder { continue }
+    name = "{folder_name.trim_suffix("/")}/{entry.name}"
+    if entry.stat.kind == :file {
+      sources.push(Source { name, path: entry.path })
+    } else {
+      warnings.push(Warning { name, problem: :not_a_file })
+    }
+  }
+
+  sources
+}
+
+fn is_hidden(path: Str) -> Bool { path.starts_with(".") or path.contains("/.") }
