@@ -1,20 +1,71 @@
-// Reads a collection and counts its words.
+// Reads a collection and counts its words. Each core counts a share of the text into a tally of its
+// own, so there are no locks, and the tallies are added up at the end.
+import cores
 import io
 import ./counter { Counter }
+import ./shares { Span }
 import ./sources { Source, Warning }
 import ./tally { Tally }
 
+// Less text than this isn't worth another core.
+const min_share_bytes = 1 << 20
+
+data Counted { tally: Tally, warnings: List<Warning> }
+
 pub fn count_words(sources: [Source], edit warnings: List<Warning>) -> Tally {
-  var counter = Counter.new(random_seed())
-  for source in sources {
-    var reader = io.reader_or_stdin(source.path)
+  even_share = sources.sum(source => Int(source.size)).ceil_div(cores.count())
+  counted = count_in_shares(sources, max(even_share, min_share_bytes))
+  warnings.extend(counted.warnings)
+  counted.tally
+}
+
+fn count_in_shares(sources: [Source], share_bytes: Size) -> Counted {
+  divided = shares.divide(sources.map(source => source.size), share_bytes)
+  var results = cores.map(divided, share => count_share(sources, share))
+  var all = results.remove(0)
+  for counted in take results {
+    all.tally.merge(counted.tally)
+    all.warnings.extend(counted.warnings)
+  }
+
+  all.warnings.dedup()  // Several cores may have read parts of one damaged file.
+  all
+}
+
+fn count_share(sources: [Source], share: [Span]) -> Counted {
+  var counter = Counter.new(random_seed()), warnings = List<Warning>()
+  for span in share {
+    source = sources[span.source]
+    var reader = open_span(source, span)
     while reader.next() is some(chunk) { counter.add(chunk) }
     if not counter.end_text() {
       warnings.push(Warning { name: source.name, problem: :not_utf8 })
     }
   }
 
-  counter.finish(random_seed())
+  Counted { tally: counter.finish(random_seed()), warnings }
+}
+
+// A cut may fall inside a word, so the spans on both sides of it move it on to the next separator.
+fn open_span(source: Source, span: Span) -> io.Reader {
+  path = source.path else return io.stdin()
+  file = io.open(path)
+  start = if span.from == 0 { 0 } else { next_separator(file, span.from) }
+  to = span.to else return file.into_reader(start)
+  end = next_separator(file, to)
+  if end < start { fail file.error(:changed) }
+  file.into_reader(start, end - start)
+}
+
+// Returns the position of the first separator from `from` on, or else of the end of the file.
+fn next_separator(file: io.File, from: Size) -> Size {
+  var reader = file.reader(from), at = from
+  while reader.next() is some(chunk) {
+    if chunk.find_where(counter.is_separator) is some(offset) { return at + offset }
+    at += chunk.size
+  }
+
+  at
 }
 
 // Each tally needs a seed of its own. If one were filled in the order of another that has the same

@@ -1,8 +1,8 @@
 // Finds the files that make up a collection.
 import io
 
-// A file or a pipe to read, or standard input if there's no path.
-pub data Source { name: Text, path: Path? }
+// A file or a pipe to read, or standard input if there's no path. The size is 0 unless it's a file.
+pub data Source { name: Text, path: Path?, size: Size }
 
 pub table Problem | message: LogLine {
   not_a_file      | "skipped, since it isn't a regular file"
@@ -14,11 +14,10 @@ pub data Warning { name: Text, problem: Problem }
 
 // A folder stands for the files below it, apart from hidden ones. Anything else stands for itself.
 pub fn list(path: Path?, name: Str, edit warnings: List<Warning>) -> List<Source> {
-  if path is some(folder) and io.stat(folder)?.kind == :folder {
-    return files_below(folder, name, edit warnings)
-  }
-
-  [Source { name, path }]
+  named = path else return [Source { name, path, size: 0 }]
+  stat = io.stat(named) else fail io.error(named, :missing)
+  if stat.kind == :folder { return files_below(named, name, edit warnings) }
+  [Source { name, path, size: if stat.kind == :file { file_size(named, stat) } else { 0 } }]
 }
 
 fn files_below(folder: Path, folder_name: Str, edit warnings: List<Warning>) -> List<Source> {
@@ -27,13 +26,17 @@ fn files_below(folder: Path, folder_name: Str, edit warnings: List<Warning>) -> 
     if is_hidden(entry.name) or entry.stat.kind == :folder { continue }
     name = "{folder_name.trim_suffix("/")}/{entry.name}"
     if entry.stat.kind == :file {
-      sources.push(Source { name, path: entry.path })
+      sources.push(Source { name, path: entry.path, size: file_size(entry.path, entry.stat) })
     } else {
       warnings.push(Warning { name, problem: :not_a_file })
     }
   }
 
   sources
+}
+
+fn file_size(path: Path, stat: io.Stat) -> Size {
+  Size.of(stat.size) else fail io.error(path, :too_large)
 }
 
 fn is_hidden(path: Str) -> Bool { path.starts_with(".") or path.contains("/.") }

@@ -53,6 +53,8 @@ pub fn Tally.add_each(edit self, text: [u8], edges: [Size], edit batch: Batch) {
   @total += edges.size / 2
 }
 
+pub fn Tally.merge(edit self, other: Tally) { other.each((word, count) => @add(word, count)) }
+
 pub fn Tally.count_of(self, word: [u8]) -> Size {
   match word.size {
     0..=8 => @up_to_8.count_of(pack<1>(word))

@@ -1,0 +1,39 @@
+import system { FakeDisk }
+import ./helpers { counts_in }
+
+with Fs, Disk, FileInfo, FileControl = FakeDisk.new()
+
+fn count_files(contents: [List<u8>], share_bytes: Size) -> Counted {
+  var sources = List<Source>()
+  for number, content in contents {
+    Fs.files["file{number}"] = content
+    sources.push(Source { name: "file{number}", path: "./file{number}", size: content.size })
+  }
+
+  count_in_shares(sources, share_bytes)
+}
+
+test "the counts and the tables' sizes are the same wherever the shares are cut" {
+  contents = ["One don’t  two, naïveté one", "", "two", "two\n"].map(text => copy text.bytes)
+  counted = count_files(contents, each(1..=40))
+  expected: Map<Text, Int> = Map.of_pairs([("one", 2), ("don't", 1), ("two", 3), ("naïveté", 1)])
+  expect counts_in(counted.tally) == expected and counted.tally.total == 7
+  expect counted.tally.usage() == count_files(contents, 100).tally.usage()
+  expect counted.warnings.is_empty()
+}
+
+test "a word that spans several shares and reads is counted once" {
+  word = "a".repeat(20_000)
+  counted = count_files([copy "b {word} b".bytes], 3000)
+  expect counts_in(counted.tally) == Map.of_pairs([("b", 2), (word, 1)])
+}
+
+test "a damaged file gets one warning, however many cores read it" {
+  counted = count_files([copy "fine".bytes, [0xff, ' ', 0xff, ' ', 0xff]], 2)
+  expect counted.warnings == [Warning { name: "file1", problem: :not_utf8 }]
+}
+
+test "if one core can't read its share, there's no count" {
+  Fs.denied = ["file1"]
+  expect count_files([copy "one".bytes, copy "two".bytes], 2) fails io.Error { reason: :denied, .. }
+}

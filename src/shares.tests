@@ -1,0 +1,24 @@
+test "a large source is cut, and small ones share a core" {
+  expect divide([25, 5, 0], 15) == [
+    [Span { source: 0, from: 0, to: 15 }],
+    [
+      Span { source: 0, from: 15, to: none },
+      Span { source: 1, from: 0, to: none },
+      Span { source: 2, from: 0, to: none },
+    ],
+  ]
+}
+
+test "each byte is in exactly one share, and none is too large" (sizes: List<u8>, extra: u8) {
+  share_bytes = Int(extra) + 1
+  var source = 0, at = 0
+  for share in divide(sizes.map(size => Size(size)), share_bytes) {
+    expect share.sum(span => (span.to else sizes[span.source]) - span.from) <= share_bytes
+    for span in share {
+      expect (span.source, span.from) == (source, at)
+      (source, at) = if span.to is some(to) { (source, to) } else { (source + 1, 0) }
+    }
+  }
+
+  expect source == sizes.size
+}
