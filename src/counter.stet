@@ -5,10 +5,11 @@
 // word already. The others, such as “dogs' or here—there, are split into words at the end, once
 // for each different run however often it was used.
 import masks
-import ./tally { Batch, Tally }
+import ./tally { Tally }
 import ./words
 
 const block_bytes = 64
+const usual_edges = 28
 
 // The runs in this much text are counted together. Their edges and keys fit in the fastest cache.
 const batch_bytes = 32 * block_bytes
@@ -19,7 +20,6 @@ pub type Counter {
   pending: List<u8>,
   is_utf8: Bool,
   edges: List<Size>,
-  batch: Batch,
 }
 
 pub fn Counter.new(seed: u64) -> Counter {
@@ -28,7 +28,6 @@ pub fn Counter.new(seed: u64) -> Counter {
     pending: [],
     is_utf8: true,
     edges: List.filled(batch_bytes + 1, 0),
-    batch: Batch.new(),
   }
 }
 
@@ -64,11 +63,11 @@ fn Counter.count_pending(edit self) {
   var kept = 0
   for from in 0..@pending.size by batch_bytes {
     to = min(from + batch_bytes, @pending.size)
-    found = find_edges(edit @pending[from..to], from, edit @edges, kept)
+    found = find_edges(edit @pending[..to], from, edit @edges, kept)
 
     // A run that hasn't ended yet leaves its start for the next batch.
     kept = found % 2
-    @runs.add_each(@pending, @edges[..found - kept], edit @batch)
+    @runs.add_each(@pending, edit @edges[..found - kept])
     if kept == 1 { @edges[0] = @edges[found - 1] }
   }
 
@@ -90,25 +89,36 @@ pub fn Counter.finish(take self, seed: u64) -> Tally {
   tally
 }
 
-// Puts ASCII letters in lower case, and stores each position where a run starts or ends, plus
-// `offset`. `kept` is 1 if `edges` has the start of an unfinished run, or else 0. Returns how many
-// edges there are now.
-simd fn find_edges(edit text: [u8], offset: Size, edit edges: [Size], kept: Int) -> Int {
-  require text.size % block_bytes == 0, 0 <= kept <= 1, edges.size > text.size
+// Puts the ASCII letters of text[from..] in lower case, and stores each position there where a run
+// starts or ends. `kept` is 1 if `edges` has the start of an unfinished run, or else 0. Returns how
+// many edges there are now.
+simd fn find_edges(edit text: [u8], from: Size, edit edges: [Size], kept: Int) -> Int {
+  require (text.size - from) % block_bytes == 0, 0 <= kept <= 1, edges.size > text.size - from
 
   var found = kept, was_in_run = u64(kept)
-  for at in 0..text.size by block_bytes {
+  for at in from..text.size by block_bytes {
     edit block = text[at..at + block_bytes]
     for k in 0..block_bytes { block[k] = block[k].lower_ascii() }
     in_run = ~masks.bitmask_x64(k => is_separator(block[k]))
 
     var changes = in_run ^ ((in_run <<% 1) | was_in_run)
     was_in_run = in_run >> 63
-    while changes != 0 {
-      edges[found] = offset + at + masks.first_set_bit(changes)
-      found += 1
+
+    // Most blocks have at most `usual_edges`. Storing that many, wanted or not, is quicker than a
+    // loop whose end can't be predicted.
+    edit room = edges[found..found + block_bytes]
+    count = changes.count_ones()
+    for k in 0..usual_edges {
+      room[k] = at + masks.first_set_bit(changes)
       changes = masks.clear_first_set_bit(changes)
     }
+
+    for k in usual_edges..count {
+      room[k] = at + masks.first_set_bit(changes)
+      changes = masks.clear_first_set_bit(changes)
+    }
+
+    found += count
   }
 
   found

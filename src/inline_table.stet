@@ -4,15 +4,20 @@ import hint
 import ./keys { Key }
 
 const initial_slots = 16
-const prefetch_distance = 16
 
 // A slot is empty if its count is 0.
 data Slot<n> { key: Key<n>, count: Size }
 
+data Lookup<n> { key: Key<n>, home: Size }
+
 // At least half of the slots are empty, so a search soon reaches one. Their number is a power of
 // two, and depends only on how many words there are.
-pub type InlineTable<n> { slots: List<Slot<n>>, seed: u64, pub readonly size: Size }
-  where slots.size > 0
+pub type InlineTable<n> {
+  slots: List<Slot<n>>,
+  seed: u64,
+  pub readonly size: Size,
+  lookups: List<Lookup<n>> = [],  // This is scratch space for `add_each`.
+} where slots.size > 0
 
 pub fn InlineTable.new<n>(seed: u64) -> InlineTable<n> {
   InlineTable { slots: empty_slots<n>(initial_slots), seed, size: 0 }
@@ -32,16 +37,68 @@ pub inline fn InlineTable.add<n>(edit self, key: Key<n>, count: Size) {
   if 2 * @size > @slots.size { @grow() }
 }
 
-// Counts one use of each key.
-pub fn InlineTable.add_each<n>(edit self, batch: [Key<n>]) {
-  for i, key in batch {
-    // A large table isn't in the cache, so start fetching a later key's slot now.
-    if batch.get(i + prefetch_distance) is some(later) {
-      @slots.prefetch(home_slot(@slots, @seed, later))
-    }
+// Counts one use of each word that fits in a key. The words are text[edges[0]..edges[1]],
+// text[edges[2]..edges[3]] and so on, and each is too long for a smaller key. Moves the edges of
+// those that don't fit to the front, and returns how many edges that is.
+//
+// Neither a word's length nor whether it's in its home slot can be predicted. So the first two
+// passes don't branch: they write every item to a list, and only advance past those that belong.
+pub fn InlineTable.add_each<n>(edit self, text: [u8], edit edges: [Size]) -> Size {
+  @lookups.grow_to(edges.size / 2, Lookup { key: [u64(0); n], home: 0 })
+  fitting = start_lookups(@slots, @seed, text, edit edges, edit @lookups)
+  missed = count_at_home(edit @slots, edit @lookups[..fitting])
+  for i in 0..missed { @add(@lookups[i].key, 1) }
+  edges.size - 2 * fitting
+}
 
-    @add(key, 1)
+// Returns how many of the words fit. Their slots are on the way into the cache by then.
+fn start_lookups<n>(
+  slots: [Slot<n>],
+  seed: u64,
+  text: [u8],
+  edit edges: [Size],
+  edit lookups: [Lookup<n>],
+) -> Size {
+  require slots.size > 0, lookups.size >= edges.size / 2
+
+  hint.no_inline()
+
+  var fitting = 0
+  for i in 0..edges.size / 2 {
+    invariant 0 <= fitting <= i
+
+    (start, end) = (edges[2 * i], edges[2 * i + 1])
+    key = keys.load<n>(text, start, end - start)
+    home = home_slot(slots, seed, key)
+    slots.prefetch(home)
+    lookups[fitting] = Lookup { key, home }
+    edges[2 * (i - fitting)] = start
+    edges[2 * (i - fitting) + 1] = end
+    fitting += Int(end - start <= 8 * n)
   }
+
+  fitting
+}
+
+// Counts the keys that are in their home slots. Moves the others to the front, and returns how
+// many.
+fn count_at_home<n>(edit slots: [Slot<n>], edit lookups: [Lookup<n>]) -> Size {
+  hint.no_inline()
+  var missed = 0
+  for i in 0..lookups.size {
+    invariant 0 <= missed <= i
+
+    lookup = lookups[i]
+    edit slot = slots[lookup.home]
+
+    // No word's key is all zeros, so an empty slot is never a match.
+    found = Int(keys.are_equal(slot.key, lookup.key))
+    slot.count += found
+    lookups[missed] = lookup
+    missed += 1 - found
+  }
+
+  missed
 }
 
 pub fn InlineTable.count_of<n>(self, key: Key<n>) -> Size {

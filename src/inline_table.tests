@@ -1,30 +1,53 @@
-// The keys are few, so that many are repeated, and many differ in only one of their halves.
-type Half = u64 where 1 <= it <= 8
+// Adds the words as one batch, and returns those that didn't fit.
+fn add_batch<n>(edit table: InlineTable<n>, words: [Text]) -> List<Text> {
+  var text = "", edges = List<Size>()
+  for word in words {
+    edges.extend([text.size, text.size + word.size])
+    text.add(word)
+  }
+
+  text.add("padding.")
+  left = table.add_each(text, edit edges)
+  edges[..left].chunks(2).map(pair => text[pair[0]..pair[1]])
+}
+
+// The words are few, so that many are repeated, and many differ in only one half of their keys.
+type Half = Int where 1 <= it <= 8
+
+fn word_of(low: Half, high: Half) -> Text { low.zero_pad(8) + "x".repeat(high) }
 
 test "it has the same counts as a Map" (batches: List<List<(Half, Half)>>, seed: u64) {
-  var table = InlineTable.new<2>(seed), model = Map<(u64, u64), Int>()
+  var table = InlineTable.new<2>(seed), model = Map<Text, Int>()
   for batch in batches {
-    table.add_each(batch.map(((low, high)) => [u64(low), u64(high)]))
-    for (low, high) in batch { model.increment((low, high)) }
+    words = batch.map(((low, high)) => word_of(low, high))
+    expect add_batch(edit table, words).is_empty()
+    for word in words { model.increment(word) }
   }
 
   expect table.size == model.size
   for low in 1..=8 {
     for high in 1..=8 {
-      expect table.count_of([u64(low), u64(high)]) == (model.get((u64(low), u64(high))) else 0)
+      word = word_of(low, high)
+      expect table.count_of(keys.pack<2>(word)) == (model.get(word) else 0)
     }
   }
+}
+
+test "a word that doesn't fit is handed back, and isn't counted as its beginning" {
+  var table = InlineTable.new<1>(0)
+  left = add_batch(edit table, ["abcdefghi", "abcdefgh", "abcdefghij", "a"])
+  expect left == ["abcdefghi", "abcdefghij"]
+  expect table.size == 2 and table.count_of(keys.pack<1>("abcdefgh")) == 1
 }
 
 test "a search wraps around from the last slot to the first" {
   var table = InlineTable.new<1>(0)
   colliding = List
-    .filled_by(200, i => [u64(i + 1)])
-    .filter(key => home_slot(table.slots, 0, key) == initial_slots - 1)
-  table.add_each(colliding[..3])
-  table.add_each(colliding[..3])
+    .filled_by(200, i => "{i}")
+    .filter(word => home_slot(table.slots, 0, keys.pack<1>(word)) == initial_slots - 1)
+  for _ in 0..2 { _ = add_batch(edit table, colliding[..3]) }
   expect table.size == 3
-  expect table.slots[1] == Slot { key: colliding[2], count: 2 }
+  expect table.slots[1] == Slot { key: keys.pack<1>(colliding[2]), count: 2 }
 }
 
 test "growing keeps every word and its count" {

@@ -12,15 +12,22 @@ pub inline fn pack<n>(word: [u8]) -> Key<n> {
   key
 }
 
-// Packs the word at text[start..end] with whole loads, which may read past it. The word has to
-// reach into the key's last integer.
-pub inline fn load<n>(text: [u8], start: Size, end: Size) -> Key<n> {
-  require start + 8 * n <= text.size, 8 * n - 8 < end - start <= 8 * n
+// Packs the first 8 * n bytes of the word at `start`, with whole loads that may read past its end.
+// The word has to reach into the key's last integer.
+pub inline fn load<n>(text: [u8], start: Size, size: Int) -> Key<n> {
+  require start + 8 * n <= text.size, size > 8 * n - 8
 
   var key = [u64(0); n]
   for i in 0..n { key[i] = text.load_le64(start + 8 * i) }
-  key[n - 1] &= u64.max_value() >> (8 * (start + 8 * n - end))
+  key[n - 1] &= u64.max_value() >> (8 * (8 * n - min(size, 8 * n)))
   key
+}
+
+// Compares all the integers, with no branch.
+pub inline fn are_equal<n>(a: Key<n>, b: Key<n>) -> Bool {
+  var differences = u64(0)
+  for i in 0..n { differences |= a[i] ^ b[i] }
+  differences == 0
 }
 
 // Calls `visit` with the word that the key holds.

@@ -16,8 +16,8 @@ test "a key of any length gives its word back" {
 
 test "loading a word leaves out the text around it" {
   text = "abcdefghijklmnopqrstuvwxyz".bytes
-  end = 2 + each(1..=8)
-  expect load<1>(text, 2, end) == pack<1>(text[2..end])
-  expect load<2>(text, 2, end + 8) == pack<2>(text[2..end + 8])
-  expect load<3>(text, 2, end + 16) == pack<3>(text[2..end + 16])
+  size = each(1..=8)
+  expect load<1>(text, 2, size) == pack<1>(text[2..][..size])
+  expect load<2>(text, 2, size + 8) == pack<2>(text[2..][..size + 8])
+  expect load<3>(text, 2, size + 16) == pack<3>(text[2..][..size + 16])
 }

@@ -1,6 +1,6 @@
 // The count of each word, kept in whichever of four tables suits its length.
 import ./inline_table { InlineTable }
-import ./keys { Key, pack }
+import ./keys { pack }
 import ./long_table { LongTable }
 
 pub type Tally {
@@ -41,16 +41,15 @@ pub fn Tally.add(edit self, word: [u8], count: Size) {
 }
 
 // Counts one use of each word in a text, where the words are edges[0]..edges[1], edges[2]..edges[3]
-// and so on. At least 8 bytes have to follow the last one.
-pub fn Tally.add_each(edit self, text: [u8], edges: [Size], edit batch: Batch) {
+// and so on. At least 8 bytes have to follow the last one. It overwrites the edges.
+pub fn Tally.add_each(edit self, text: [u8], edit edges: [Size]) {
   require edges.size % 2 == 0
 
-  batch.sort_by_length(text, edges)
-  @up_to_8.add_each(batch.up_to_8)
-  @up_to_16.add_each(batch.up_to_16)
-  @up_to_24.add_each(batch.up_to_24)
-  for (start, end) in batch.longer { @longer.add(text[start..end], 1) }
   @total += edges.size / 2
+  over_8 = @up_to_8.add_each(text, edit edges)
+  over_16 = @up_to_16.add_each(text, edit edges[..over_8])
+  over_24 = @up_to_24.add_each(text, edit edges[..over_16])
+  for i in 0..over_24 by 2 { @longer.add(text[edges[i]..edges[i + 1]], 1) }
 }
 
 pub fn Tally.merge(edit self, other: Tally) { other.each((word, count) => @add(word, count)) }
@@ -79,30 +78,4 @@ pub fn Tally.usage(self) -> List<TableUsage> {
     TableUsage { word_bytes: "17-24", entries: @up_to_24.size, bytes: @up_to_24.bytes() },
     TableUsage { word_bytes: "25+", entries: @longer.size, bytes: @longer.bytes() },
   ]
-}
-
-// Scratch space for `add_each`, which is kept so that it's only allocated once.
-pub type Batch {
-  up_to_8: List<Key<1>> = [],
-  up_to_16: List<Key<2>> = [],
-  up_to_24: List<Key<3>> = [],
-  longer: List<(Size, Size)> = [],
-}
-
-pub fn Batch.new() -> Batch { Batch {} }
-
-fn Batch.sort_by_length(edit self, text: [u8], edges: [Size]) {
-  @up_to_8.clear()
-  @up_to_16.clear()
-  @up_to_24.clear()
-  @longer.clear()
-  for i in 0..edges.size / 2 {
-    (start, end) = (edges[2 * i], edges[2 * i + 1])
-    match end - start {
-      1..=8 => @up_to_8.push(keys.load<1>(text, start, end))
-      9..=16 => @up_to_16.push(keys.load<2>(text, start, end))
-      17..=24 => @up_to_24.push(keys.load<3>(text, start, end))
-      else => @longer.push((start, end))
-    }
-  }
 }
