@@ -74,18 +74,17 @@ fn Counter.count_pending(edit self) {
   @pending.clear()
 }
 
-// Returns the count of each word, in a tally that has this seed.
+// Returns the count of each word. The seed is for a second tally, and should differ from the first.
 pub fn Counter.finish(take self, seed: u64) -> Tally {
   @count_pending()
-  var tally = Tally.new(seed)
-  @runs.each((run, count) => {
-    if run.is_ascii() and not run.has('\'') {
-      tally.add(run, count)
-    } else {
-      words.each_word(run, word => tally.add(word, count))
-    }
+  var tally = take @runs, split = Tally.new(seed)
+  tally.retain((run, count) => {
+    is_word = run.all(byte => byte < 128 and byte != '\'')
+    if not is_word { words.each_word(run, word => split.add(word, count)) }
+    is_word
   })
 
+  tally.merge(split)
   tally
 }
 

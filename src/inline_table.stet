@@ -4,6 +4,7 @@ import hint
 import ./keys { Key }
 
 const initial_slots = 16
+const slots_per_prefetch = 128
 
 // A slot is empty if its count is 0.
 data Slot<n> { key: Key<n>, count: Size }
@@ -34,7 +35,7 @@ pub inline fn InlineTable.add<n>(edit self, key: Key<n>, count: Size) {
 
   slot = Slot { key, count }
   @size += 1
-  if 2 * @size > @slots.size { @grow() }
+  if 2 * @size > @slots.size { @rebuild() }
 }
 
 // Counts one use of each word that fits in a key. The words are text[edges[0]..edges[1]],
@@ -101,6 +102,29 @@ fn count_at_home<n>(edit slots: [Slot<n>], edit lookups: [Lookup<n>]) -> Size {
   missed
 }
 
+pub fn InlineTable.merge<n>(edit self, other: InlineTable<n>) {
+  for group in other.slots.chunks(slots_per_prefetch) {
+    for slot in group { @slots.prefetch(home_slot(@slots, @seed, slot.key)) }
+    for slot in group {
+      if slot.count > 0 { @add(slot.key, slot.count) }
+    }
+  }
+}
+
+// Removes each word for which `keep` returns false.
+pub inline fn InlineTable.retain<n>(edit self, keep: fn([u8], Size) -> Bool) {
+  size_before = @size
+  for edit slot in @slots {
+    if slot.count > 0 and not keys.unpack(slot.key, word => keep(word, slot.count)) {
+      slot.count = 0
+      @size -= 1
+    }
+  }
+
+  // A search would stop at the gaps.
+  if @size < size_before { @rebuild() }
+}
+
 pub fn InlineTable.count_of<n>(self, key: Key<n>) -> Size {
   @slots[find_slot(@slots, @seed, key)].count
 }
@@ -115,14 +139,18 @@ pub inline fn InlineTable.each<n>(self, visit: fn([u8], Size)) {
 // Returns the memory that the slots take, whether they're full or empty.
 pub fn InlineTable.bytes<n>(self) -> Int { @slots.size * (8 * n + 8) }
 
-fn InlineTable.grow<n>(edit self) {
+// Moves the words to as many slots as their number calls for.
+fn InlineTable.rebuild<n>(edit self) {
   hint.no_inline()
-  var larger = empty_slots<n>(2 * @slots.size)
+  var slot_count = initial_slots
+  while slot_count < 2 * @size { slot_count *= 2 }
+
+  var rebuilt = empty_slots<n>(slot_count)
   for slot in @slots {
-    if slot.count > 0 { larger[find_slot(larger, @seed, slot.key)] = slot }
+    if slot.count > 0 { rebuilt[find_slot(rebuilt, @seed, slot.key)] = slot }
   }
 
-  @slots = larger
+  @slots = rebuilt
 }
 
 fn empty_slots<n>(size: Size) -> List<Slot<n>> {

@@ -31,10 +31,14 @@ pub inline fn are_equal<n>(a: Key<n>, b: Key<n>) -> Bool {
 }
 
 // Calls `visit` with the word that the key holds.
-pub inline fn unpack<n>(key: Key<n>, visit: fn([u8])) {
-  var bytes = [u8(0); 8 * n]
-  for i in 0..n { bytes.store_le64(8 * i, key[i]) }
-  visit(bytes[..bytes.find_or_end(0)])
+pub inline fn unpack<n, R: Owned>(key: Key<n>, visit: fn([u8]) -> R) -> R {
+  var bytes = [u8(0); 8 * n], size = 0
+  for i in 0..n {
+    bytes.store_le64(8 * i, key[i])
+    size += key[i].bit_width().ceil_div(8)
+  }
+
+  visit(bytes[..size])
 }
 
 pub inline fn hash<n>(key: Key<n>, seed: u64) -> u64 {

@@ -35,6 +35,20 @@ pub fn LongTable.add(edit self, word: [u8], count: Size) {
   if 2 * @size > @slots.size { @grow() }
 }
 
+pub fn LongTable.merge(edit self, other: LongTable) {
+  other.each((word, count) => @add(word, count))
+}
+
+// Removes each word for which `keep` returns false.
+pub inline fn LongTable.retain(edit self, keep: fn([u8], Size) -> Bool) {
+  var kept = LongTable.new(@seed +% 1)  // With the same seed, the words would pile up as it grows.
+  @each((word, count) => {
+    if keep(word, count) { kept.add(word, count) }
+  })
+
+  self = kept
+}
+
 pub fn LongTable.count_of(self, word: [u8]) -> Size {
   @slots[@find_slot(word, keys.hash_bytes(word, @seed))].count
 }

@@ -10,36 +10,42 @@ import ./tally { Tally }
 // Less text than this isn't worth another core.
 const min_share_bytes = 1 << 20
 
-data Counted { tally: Tally, warnings: List<Warning> }
+// Several cores may have read parts of one damaged file, so the warnings are a set.
+data Counted { tally: Tally, warnings: Set<Warning> }
 
 pub fn count_words(sources: [Source], edit warnings: List<Warning>) -> Tally {
   even_share = sources.sum(source => Int(source.size)).ceil_div(cores.count())
   counted = count_in_shares(sources, max(even_share, min_share_bytes))
-  warnings.extend(counted.warnings)
+  warnings.append(counted.warnings.keys().sorted_by(warning => warning.name[..]))
   counted.tally
 }
 
 fn count_in_shares(sources: [Source], share_bytes: Size) -> Counted {
   divided = shares.divide(sources.map(source => source.size), share_bytes)
   var results = cores.map(divided, share => count_share(sources, share))
-  var all = results.remove(0)
-  for counted in take results {
-    all.tally.merge(counted.tally)
-    all.warnings.extend(counted.warnings)
+
+  // Each round adds the results up in pairs, on all cores.
+  while results.size > 1 {
+    later = results.split_off(results.size.ceil_div(2))
+    results[..later.size].parallel_each((i, edit counted) => counted.merge(later[i]))
   }
 
-  all.warnings.dedup()  // Several cores may have read parts of one damaged file.
-  all
+  results.remove(0)
+}
+
+fn Counted.merge(edit self, other: Counted) {
+  @tally.merge(other.tally)
+  @warnings.add_all(other.warnings)
 }
 
 fn count_share(sources: [Source], share: [Span]) -> Counted {
-  var counter = Counter.new(random_seed()), warnings = List<Warning>()
+  var counter = Counter.new(random_seed()), warnings = Set<Warning>()
   for span in share {
     source = sources[span.source]
     var reader = open_span(source, span)
     while reader.next() is some(chunk) { counter.add(chunk) }
     if not counter.end_text() {
-      warnings.push(Warning { name: source.name, problem: :not_utf8 })
+      warnings.add(Warning { name: source.name, problem: :not_utf8 })
     }
   }
 
@@ -68,6 +74,5 @@ fn next_separator(file: io.File, from: Size) -> Size {
   at
 }
 
-// Each tally needs a seed of its own. If one were filled in the order of another that has the same
-// seed, its words would pile up in one stretch of its slots.
+// Each tally gets its own, which also stops a text from being made to collide.
 fn random_seed() -> u64 { u64(Random.below(Int.max_value())) }

@@ -30,7 +30,7 @@ test "a word that spans several shares and reads is counted once" {
 
 test "a damaged file gets one warning, however many cores read it" {
   counted = count_files([copy "fine".bytes, [0xff, ' ', 0xff, ' ', 0xff]], 2)
-  expect counted.warnings == [Warning { name: "file1", problem: :not_utf8 }]
+  expect counted.warnings.keys() == [Warning { name: "file1", problem: :not_utf8 }]
 }
 
 test "if one core can't read its share, there's no count" {

@@ -52,7 +52,34 @@ pub fn Tally.add_each(edit self, text: [u8], edit edges: [Size]) {
   for i in 0..over_24 by 2 { @longer.add(text[edges[i]..edges[i + 1]], 1) }
 }
 
-pub fn Tally.merge(edit self, other: Tally) { other.each((word, count) => @add(word, count)) }
+// The two should have different seeds. A table that's filled in the order of another with the same
+// seed piles its words up in one stretch of its slots, which is slow.
+pub fn Tally.merge(edit self, other: Tally) {
+  @up_to_8.merge(other.up_to_8)
+  @up_to_16.merge(other.up_to_16)
+  @up_to_24.merge(other.up_to_24)
+  @longer.merge(other.longer)
+  @total += other.total
+}
+
+// Removes each word for which `keep` returns false, and takes its uses off the total.
+pub inline fn Tally.retain(edit self, keep: fn([u8], Size) -> Bool) {
+  @up_to_8.retain((word, count) => keep_or_deduct(word, count, edit @total, keep))
+  @up_to_16.retain((word, count) => keep_or_deduct(word, count, edit @total, keep))
+  @up_to_24.retain((word, count) => keep_or_deduct(word, count, edit @total, keep))
+  @longer.retain((word, count) => keep_or_deduct(word, count, edit @total, keep))
+}
+
+inline fn keep_or_deduct(
+  word: [u8],
+  count: Size,
+  edit total: Size,
+  keep: fn([u8], Size) -> Bool,
+) -> Bool {
+  is_kept = keep(word, count)
+  if not is_kept { total -= count }
+  is_kept
+}
 
 pub fn Tally.count_of(self, word: [u8]) -> Size {
   match word.size {

@@ -22,6 +22,39 @@ test "it has the same counts as a Map, and they add up to its total" (added: Lis
   expect tally.total == model.values().sum()
 }
 
+fn tally_of_uses(added: [Use], seed: u64) -> Tally {
+  var tally = Tally.new(seed)
+  for use in added { tally.add(use.word(), use.count) }
+  tally
+}
+
+fn expect_same(tally: Tally, expected: Tally) {
+  expect counts_in(tally) == counts_in(expected)
+  expect counts_in(expected).all((word, count) => tally.count_of(word) == count)
+  expect tally.total == expected.total and tally.usage() == expected.usage()
+}
+
+test "merging is like adding the other's words" (first: List<Use>, second: List<Use>, seed: u64) {
+  var tally = tally_of_uses(first, 0)
+  tally.merge(tally_of_uses(second, seed))
+  expect_same(tally, tally_of_uses(first + second, 0))
+}
+
+test "removing words is like never adding them" (added: List<Use>, seed: u64) {
+  var tally = tally_of_uses(added, seed)
+  tally.retain((word, _) => not word.has('b'))
+  expect_same(tally, tally_of_uses(added.filter(use => not use.word().has('b')), 0))
+}
+
+test "the words that are left can be found, in tables that have shrunk" {
+  length = each(8, 16, 24, 25)
+  var tally = Tally.new(1), expected = Tally.new(2)
+  for number in 1..=600 { tally.add(number.zero_pad(length), number) }
+  for number in 3..=600 by 3 { expected.add(number.zero_pad(length), number) }
+  tally.retain((_, count) => count % 3 == 0)
+  expect_same(tally, expected)
+}
+
 test "words that differ only in length stay apart, each in the table for its length" {
   var tally = Tally.new(1)
   for length in 1..=40 { tally.add("a".repeat(length), length) }
