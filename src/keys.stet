@@ -6,6 +6,7 @@ pub type Key<n> = [u64; n]
 
 pub inline fn pack<n>(word: [u8]) -> Key<n> {
   require word.size <= 8 * n
+  claim holds(result, word)
 
   var key = [u64(0); n]
   for i in 0..n { key[i] = word[min(8 * i, word.size)..].load_le64_padded() }
@@ -16,6 +17,7 @@ pub inline fn pack<n>(word: [u8]) -> Key<n> {
 // The word has to reach into the key's last integer.
 pub inline fn load<n>(text: [u8], start: Size, size: Int) -> Key<n> {
   require start + 8 * n <= text.size, size > 8 * n - 8
+  claim holds(result, text[start..start + min(size, 8 * n)])
 
   var key = [u64(0); n]
   for i in 0..n { key[i] = text.load_le64(start + 8 * i) }
@@ -25,6 +27,8 @@ pub inline fn load<n>(text: [u8], start: Size, size: Int) -> Key<n> {
 
 // Compares all the integers, with no branch.
 pub inline fn are_equal<n>(a: Key<n>, b: Key<n>) -> Bool {
+  claim result == (a == b)
+
   var differences = u64(0)
   for i in 0..n { differences |= a[i] ^ b[i] }
   differences == 0
@@ -57,4 +61,21 @@ pub fn hash_bytes(word: [u8], seed: u64) -> u64 {
 inline fn mix(bits: u64) -> u64 {
   factor = u64(0x9e37_79b9_7f4a_7c15)
   (bits *% factor) ^ bits.mul_high(factor)
+}
+
+// The key has the word's bytes in order, and then zeros.
+spec fn holds(key: [u64], word: [u8]) -> Bool {
+  word.size <= 8 * key.size and every i in 0..key.size {
+    every k in 0..8 { u8.wrap(key[i] >> (8 * k)) == (word.get(8 * i + k) else 0) }
+  }
+}
+
+// No key stands for two words, even if one is the beginning of the other.
+pub proof fn one_word_for_each_key(key: [u64], a: [u8], b: [u8]) {
+  require holds(key, a), holds(key, b), not a.has(0), not b.has(0)
+  claim a == b
+
+  prove every at in 0..8 * key.size { (a.get(at) else 0) == u8.wrap(key[at / 8] >> (8 * (at % 8))) }
+  prove every at in 0..8 * key.size { (b.get(at) else 0) == u8.wrap(key[at / 8] >> (8 * (at % 8))) }
+  prove (a.get(min(a.size, b.size)) else 0) == (b.get(min(a.size, b.size)) else 0)
 }

@@ -15,10 +15,20 @@ pub fn times_as_often(here: Uses, there: Uses) -> F64 {
 
 // A word is distinctive if it meets the minimum, and `times_as_often` is over 1 before rounding.
 pub fn is_distinctive(here: Uses, there: Uses, min_count: Int) -> Bool {
+  claim if result { here.count >= min_count }
+
+  // The word really is a larger share of this collection than of the other.
+  claim if result { here.count * there.total > there.count * here.total }
+  claim if there.count > 0 and here.count >= min_count {
+    result == (here.count * there.total > there.count * here.total)
+  }
+
   here.count >= min_count and 2 * i128(here.count) * there.total > i128(there.halves()) * here.total
 }
 
 pub fn commonest(tally: Tally, limit: Limit) -> List<Entry> {
+  claim shortlist.is_in_order(result)
+
   var best = Shortlist.new(limit)
   tally.each((word, count) => best.offer(word, Score { count, divisor: 1 }))
   best.finish()
@@ -26,8 +36,13 @@ pub fn commonest(tally: Tally, limit: Limit) -> List<Entry> {
 
 // Returns the most lopsided of the words that are distinctive of `tally`.
 pub fn distinctive(tally: Tally, other: Tally, min_count: Int, limit: Limit) -> List<Entry> {
+  claim every entry in result { entry.score.count >= min_count }
+  claim shortlist.is_in_order(result)
+
   var best = Shortlist.new(limit)
   tally.each((word, count) => {
+    invariant every entry in best.entries { entry.score.count >= min_count }
+
     if count < min_count { return }  // Most words are rare, so this saves most of the lookups.
     there = Uses { count: other.count_of(word), total: other.total }
     if is_distinctive(Uses { count, total: tally.total }, there, min_count) {

@@ -21,7 +21,7 @@ pub type Limit = Int where it >= 1
 
 pub type Shortlist {
   limit: Limit,
-  entries: List<Entry>,
+  pub readonly entries: List<Entry>,
   // The last entry that was kept when the list was last trimmed. A new one has to come before it.
   bar: Entry?,
 }
@@ -29,6 +29,8 @@ pub type Shortlist {
 pub fn Shortlist.new(limit: Limit) -> Shortlist { Shortlist { limit, entries: [], bar: none } }
 
 pub fn Shortlist.offer(edit self, spelling: [u8], score: Score) {
+  claim every entry in @entries { entry.score == score or (old @entries).has(entry) }
+
   if @bar is some(bar) and bar.score.beats(score) { return }
   word = spelling.utf8() else panic("a word is UTF-8")
   entry = Entry { word, without_accents: words.without_accents(word), score }
@@ -43,11 +45,60 @@ pub fn Shortlist.offer(edit self, spelling: [u8], score: Score) {
 
 // Returns the best entries, best first, with ties in alphabetical order.
 pub fn Shortlist.finish(take self) -> List<Entry> {
+  claim is_in_order(result)
+  claim every entry in result { (old @entries).has(entry) }
+
   @trim()
   @entries
 }
 
 fn Shortlist.trim(edit self) {
+  claim is_in_order(@entries)
+  claim every entry in @entries { (old @entries).has(entry) }
+
+  prove every a in @entries {
+    every b in @entries {
+      every c in @entries {
+        not a.comes_before(c) or a.comes_before(b) or b.comes_before(c)
+      }
+    }
+  } by {
+    order_has_no_gaps(a, b, c)
+  }
+
   @entries.sort_with((a, b) => a.comes_before(b))
   @entries.truncate(@limit)
+}
+
+// No score is above an earlier one, and words whose scores are equal are in alphabetical order.
+pub spec fn is_in_order(entries: [Entry]) -> Bool {
+  every later in 0..entries.size {
+    every earlier in 0..later { may_precede(entries[earlier], entries[later]) }
+  }
+}
+
+spec fn may_precede(a: Entry, b: Entry) -> Bool {
+  lead = a.score.count * b.score.divisor - b.score.count * a.score.divisor
+  lead > 0
+    or (lead == 0
+      and (a.without_accents < b.without_accents
+        or (a.without_accents == b.without_accents and a.word <= b.word)))
+}
+
+proof fn order_has_no_gaps(a: Entry, b: Entry, c: Entry) {
+  claim not a.comes_before(c) or a.comes_before(b) or b.comes_before(c)
+
+  fractions_chain(a.score, b.score, c.score)
+  fractions_chain(b.score, c.score, a.score)
+  fractions_chain(c.score, a.score, b.score)
+  fractions_chain(c.score, b.score, a.score)
+  fractions_chain(a.score, c.score, b.score)
+  fractions_chain(b.score, a.score, c.score)
+}
+
+proof fn fractions_chain(a: Score, b: Score, c: Score) {
+  claim if a.count * b.divisor <= b.count * a.divisor
+      and b.count * c.divisor <= c.count * b.divisor {
+    a.count * c.divisor <= c.count * a.divisor
+  }
 }
