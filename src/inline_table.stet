@@ -4,7 +4,7 @@ import hint
 import ./keys { Key }
 
 const initial_slots = 16
-const slots_per_prefetch = 128
+const prefetch_distance = 64
 
 // A slot is empty if its count is 0.
 data Slot<n> { key: Key<n>, count: Size }
@@ -20,12 +20,20 @@ pub type InlineTable<n> {
   lookups: List<Lookup<n>> = [],  // This is scratch space for `add_each`.
 } where slots.size > 0
 
+// The sum of the counts.
+pub spec fn InlineTable.total<n>(self) -> Int { total_in(@slots) }
+
+spec fn total_in<n>(slots: [Slot<n>]) -> Int { slots.sum(slot => slot.count) }
+
 pub fn InlineTable.new<n>(seed: u64) -> InlineTable<n> {
+  claim result.total() == 0
+
   InlineTable { slots: empty_slots<n>(initial_slots), seed, size: 0 }
 }
 
 pub inline fn InlineTable.add<n>(edit self, key: Key<n>, count: Size) {
   require count > 0
+  claim @total() == (old self).total() + count
 
   edit slot = @slots[find_slot(@slots, @seed, key)]
   if slot.count > 0 {
@@ -45,10 +53,17 @@ pub inline fn InlineTable.add<n>(edit self, key: Key<n>, count: Size) {
 // Neither a word's length nor whether it's in its home slot can be predicted. So the first two
 // passes don't branch: they write every item to a list, and only advance past those that belong.
 pub fn InlineTable.add_each<n>(edit self, text: [u8], edit edges: [Size]) -> Size {
+  claim 2 * (@total() - (old self).total()) == edges.size - result
+
   @lookups.grow_to(edges.size / 2, Lookup { key: [u64(0); n], home: 0 })
   fitting = start_lookups(@slots, @seed, text, edit edges, edit @lookups)
   missed = count_at_home(edit @slots, edit @lookups[..fitting])
-  for i in 0..missed { @add(@lookups[i].key, 1) }
+  for i in 0..missed {
+    invariant @total() == (old self).total() + fitting - missed + i
+
+    @add(@lookups[i].key, 1)
+  }
+
   edges.size - 2 * fitting
 }
 
@@ -61,6 +76,7 @@ fn start_lookups<n>(
   edit lookups: [Lookup<n>],
 ) -> Size {
   require slots.size > 0, lookups.size >= edges.size / 2
+  claim never allocates
 
   hint.no_inline()
 
@@ -84,10 +100,14 @@ fn start_lookups<n>(
 // Counts the keys that are in their home slots. Moves the others to the front, and returns how
 // many.
 fn count_at_home<n>(edit slots: [Slot<n>], edit lookups: [Lookup<n>]) -> Size {
+  claim total_in(slots) == total_in(old slots) + lookups.size - result
+  claim never allocates
+
   hint.no_inline()
   var missed = 0
   for i in 0..lookups.size {
     invariant 0 <= missed <= i
+    invariant total_in(slots) == total_in(old slots) + i - missed
 
     lookup = lookups[i]
     edit slot = slots[lookup.home]
@@ -103,26 +123,38 @@ fn count_at_home<n>(edit slots: [Slot<n>], edit lookups: [Lookup<n>]) -> Size {
 }
 
 pub fn InlineTable.merge<n>(edit self, other: InlineTable<n>) {
-  for group in other.slots.chunks(slots_per_prefetch) {
-    for slot in group { @slots.prefetch(home_slot(@slots, @seed, slot.key)) }
-    for slot in group {
-      if slot.count > 0 { @add(slot.key, slot.count) }
+  claim @total() == (old self).total() + other.total()
+
+  for at, slot in other.slots {
+    invariant @total() == (old self).total() + total_in(other.slots[..at])
+
+    // A large table isn't in the cache, so start fetching a later word's slot now.
+    if other.slots.get(at + prefetch_distance) is some(later) {
+      @slots.prefetch(home_slot(@slots, @seed, later.key))
     }
+
+    if slot.count > 0 { @add(slot.key, slot.count) }
   }
 }
 
-// Removes each word for which `keep` returns false.
-pub inline fn InlineTable.retain<n>(edit self, keep: fn([u8], Size) -> Bool) {
-  size_before = @size
-  for edit slot in @slots {
+// Removes each word for which `keep` returns false, and returns the sum of their counts.
+pub inline fn InlineTable.retain<n>(edit self, keep: fn([u8], Size) -> Bool) -> Size {
+  claim @total() == (old self).total() - result
+
+  var removed: Size = 0
+  for at in 0..@slots.size {
+    invariant total_in(@slots) == total_in(old @slots) - removed
+
+    slot = @slots[at]
     if slot.count > 0 and not keys.unpack(slot.key, word => keep(word, slot.count)) {
-      slot.count = 0
+      removed += slot.count
+      @slots[at].count = 0
       @size -= 1
     }
   }
 
-  // A search would stop at the gaps.
-  if @size < size_before { @rebuild() }
+  if removed > 0 { @rebuild() }  // A search would stop at the gaps.
+  removed
 }
 
 pub fn InlineTable.count_of<n>(self, key: Key<n>) -> Size {
@@ -141,13 +173,17 @@ pub fn InlineTable.bytes<n>(self) -> Int { @slots.size * (8 * n + 8) }
 
 // Moves the words to as many slots as their number calls for.
 fn InlineTable.rebuild<n>(edit self) {
+  claim @total() == (old self).total()
+
   hint.no_inline()
   var slot_count = initial_slots
   while slot_count < 2 * @size { slot_count *= 2 }
 
   var rebuilt = empty_slots<n>(slot_count)
-  for slot in @slots {
-    if slot.count > 0 { rebuilt[find_slot(rebuilt, @seed, slot.key)] = slot }
+  for at, slot in @slots {
+    invariant total_in(rebuilt) == total_in(@slots[..at])
+
+    if slot.count > 0 { rebuilt[probe(rebuilt, @seed, slot.key, _ => false)] = slot }
   }
 
   @slots = rebuilt
@@ -160,9 +196,17 @@ fn empty_slots<n>(size: Size) -> List<Slot<n>> {
 // Returns the slot that holds the key, or else the empty one where it belongs.
 inline fn find_slot<n>(slots: [Slot<n>], seed: u64, key: Key<n>) -> Int {
   require slots.size > 0
+  claim slots[result].key == key or slots[result].count == 0
+
+  probe(slots, seed, key, slot => slot.key == key)
+}
+
+// Returns the first slot from the key's home that's empty or is a match.
+inline fn probe<n>(slots: [Slot<n>], seed: u64, key: Key<n>, is_match: fn(Slot<n>) -> Bool) -> Int {
+  require slots.size > 0
 
   var at = home_slot(slots, seed, key)
-  while slots[at].key != key and slots[at].count > 0 { at = (at + 1) & (slots.size - 1) }
+  while not is_match(slots[at]) and slots[at].count > 0 { at = (at + 1) & (slots.size - 1) }
   at
 }
 

@@ -14,12 +14,20 @@ const empty_slot = Slot { hash: 0, start: 0, end: 0, count: 0 }
 pub type LongTable { slots: List<Slot>, spellings: List<u8>, seed: u64, pub readonly size: Size }
   where slots.size > 0
 
+// The sum of the counts.
+pub spec fn LongTable.total(self) -> Int { total_in(@slots) }
+
+spec fn total_in(slots: [Slot]) -> Int { slots.sum(slot => slot.count) }
+
 pub fn LongTable.new(seed: u64) -> LongTable {
+  claim result.total() == 0
+
   LongTable { slots: List.filled(initial_slots, empty_slot), spellings: [], seed, size: 0 }
 }
 
 pub fn LongTable.add(edit self, word: [u8], count: Size) {
   require count > 0
+  claim @total() == (old self).total() + count
 
   hash = keys.hash_bytes(word, @seed)
   at = @find_slot(word, hash)
@@ -36,17 +44,31 @@ pub fn LongTable.add(edit self, word: [u8], count: Size) {
 }
 
 pub fn LongTable.merge(edit self, other: LongTable) {
-  other.each((word, count) => @add(word, count))
+  claim @total() == (old self).total() + other.total()
+
+  for at, slot in other.slots {
+    invariant @total() == (old self).total() + total_in(other.slots[..at])
+
+    if slot.count > 0 { @add(other.word_in(slot), slot.count) }
+  }
 }
 
-// Removes each word for which `keep` returns false.
-pub inline fn LongTable.retain(edit self, keep: fn([u8], Size) -> Bool) {
-  var kept = LongTable.new(@seed +% 1)  // With the same seed, the words would pile up as it grows.
-  @each((word, count) => {
-    if keep(word, count) { kept.add(word, count) }
-  })
+// Removes each word for which `keep` returns false, and returns the sum of their counts.
+pub inline fn LongTable.retain(edit self, keep: fn([u8], Size) -> Bool) -> Size {
+  claim @total() == (old self).total() - result
+
+  // With the same seed, the words would pile up in the new table as it grows.
+  var kept = LongTable.new(@seed +% 1), removed: Size = 0
+  for at, slot in @slots {
+    invariant kept.total() + removed == total_in(@slots[..at])
+
+    if slot.count == 0 { continue }
+    word = @word_in(slot)
+    if keep(word, slot.count) { kept.add(word, slot.count) } else { removed += slot.count }
+  }
 
   self = kept
+  removed
 }
 
 pub fn LongTable.count_of(self, word: [u8]) -> Size {
@@ -56,21 +78,29 @@ pub fn LongTable.count_of(self, word: [u8]) -> Size {
 // Calls `visit` with each word and its count, in no particular order.
 pub inline fn LongTable.each(self, visit: fn([u8], Size)) {
   for slot in @slots {
-    if slot.count > 0 { visit(@spellings[slot.start..slot.end], slot.count) }
+    if slot.count > 0 { visit(@word_in(slot), slot.count) }
   }
 }
 
 // Returns the memory that the slots and the words take.
 pub fn LongTable.bytes(self) -> Int { @slots.size * slot_bytes + @spellings.size }
 
+fn LongTable.word_in(self, slot: Slot) -> [u8] { @spellings[slot.start..slot.end] }
+
 // Returns the slot that holds the word, or else the empty one where it belongs.
 fn LongTable.find_slot(self, word: [u8], hash: u64) -> Int {
-  probe(@slots, hash, slot => slot.hash == hash and @spellings[slot.start..slot.end] == word)
+  claim @slots[result].count == 0 or @word_in(@slots[result]) == word
+
+  probe(@slots, hash, slot => slot.hash == hash and @word_in(slot) == word)
 }
 
 fn LongTable.grow(edit self) {
+  claim @total() == (old self).total()
+
   var larger = List.filled(2 * @slots.size, empty_slot)
-  for slot in @slots {
+  for at, slot in @slots {
+    invariant total_in(larger) == total_in(@slots[..at])
+
     if slot.count > 0 { larger[probe(larger, slot.hash, _ => false)] = slot }
   }
 

@@ -11,6 +11,7 @@ pub type Tally {
   // The number of uses that were added. It's counted apart from the tables.
   pub readonly total: Size,
 }
+  claim @total == @up_to_8.total() + @up_to_16.total() + @up_to_24.total() + @longer.total()
 
 // How many different words a table has, and the memory that they take.
 pub data TableUsage { word_bytes: Text, entries: Size, bytes: Int }
@@ -29,6 +30,7 @@ pub fn Tally.new(seed: u64) -> Tally {
 // The word can't have a zero byte, since that's what a key is padded with.
 pub fn Tally.add(edit self, word: [u8], count: Size) {
   require count > 0
+  claim @total == old @total + count
 
   match word.size {
     0..=8 => @up_to_8.add(pack<1>(word), count)
@@ -44,17 +46,24 @@ pub fn Tally.add(edit self, word: [u8], count: Size) {
 // and so on. At least 8 bytes have to follow the last one. It overwrites the edges.
 pub fn Tally.add_each(edit self, text: [u8], edit edges: [Size]) {
   require edges.size % 2 == 0
+  claim @total == old @total + edges.size / 2
 
   @total += edges.size / 2
   over_8 = @up_to_8.add_each(text, edit edges)
   over_16 = @up_to_16.add_each(text, edit edges[..over_8])
   over_24 = @up_to_24.add_each(text, edit edges[..over_16])
-  for i in 0..over_24 by 2 { @longer.add(text[edges[i]..edges[i + 1]], 1) }
+  for i in 0..over_24 / 2 {
+    invariant @longer.total() == (old @longer).total() + i
+
+    @longer.add(text[edges[2 * i]..edges[2 * i + 1]], 1)
+  }
 }
 
 // The two should have different seeds. A table that's filled in the order of another with the same
 // seed piles its words up in one stretch of its slots, which is slow.
 pub fn Tally.merge(edit self, other: Tally) {
+  claim @total == old @total + other.total
+
   @up_to_8.merge(other.up_to_8)
   @up_to_16.merge(other.up_to_16)
   @up_to_24.merge(other.up_to_24)
@@ -64,21 +73,10 @@ pub fn Tally.merge(edit self, other: Tally) {
 
 // Removes each word for which `keep` returns false, and takes its uses off the total.
 pub inline fn Tally.retain(edit self, keep: fn([u8], Size) -> Bool) {
-  @up_to_8.retain((word, count) => keep_or_deduct(word, count, edit @total, keep))
-  @up_to_16.retain((word, count) => keep_or_deduct(word, count, edit @total, keep))
-  @up_to_24.retain((word, count) => keep_or_deduct(word, count, edit @total, keep))
-  @longer.retain((word, count) => keep_or_deduct(word, count, edit @total, keep))
-}
-
-inline fn keep_or_deduct(
-  word: [u8],
-  count: Size,
-  edit total: Size,
-  keep: fn([u8], Size) -> Bool,
-) -> Bool {
-  is_kept = keep(word, count)
-  if not is_kept { total -= count }
-  is_kept
+  @total -= @up_to_8.retain(keep)
+  @total -= @up_to_16.retain(keep)
+  @total -= @up_to_24.retain(keep)
+  @total -= @longer.retain(keep)
 }
 
 pub fn Tally.count_of(self, word: [u8]) -> Size {
