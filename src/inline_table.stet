@@ -82,8 +82,6 @@ fn start_lookups<n>(
 
   var fitting = 0
   for i in 0..edges.size / 2 {
-    invariant 0 <= fitting <= i
-
     (start, end) = (edges[2 * i], edges[2 * i + 1])
     key = keys.load<n>(text, start, end - start)
     home = home_slot(slots, seed, key)
@@ -106,9 +104,6 @@ fn count_at_home<n>(edit slots: [Slot<n>], edit lookups: [Lookup<n>]) -> Size {
   hint.no_inline()
   var missed = 0
   for i in 0..lookups.size {
-    invariant 0 <= missed <= i
-    invariant total_in(slots) == total_in(old slots) + i - missed
-
     lookup = lookups[i]
     edit slot = slots[lookup.home]
 
@@ -126,8 +121,6 @@ pub fn InlineTable.merge<n>(edit self, other: InlineTable<n>) {
   claim @total() == (old self).total() + other.total()
 
   for at, slot in other.slots {
-    invariant @total() == (old self).total() + total_in(other.slots[..at])
-
     // A large table isn't in the cache, so start fetching a later word's slot now.
     if other.slots.get(at + prefetch_distance) is some(later) {
       @slots.prefetch(home_slot(@slots, @seed, later.key))

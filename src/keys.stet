@@ -75,7 +75,12 @@ pub proof fn one_word_for_each_key(key: [u64], a: [u8], b: [u8]) {
   require holds(key, a), holds(key, b), not a.has(0), not b.has(0)
   claim a == b
 
+  // The key decides each byte of the first word.
   prove every at in 0..8 * key.size { (a.get(at) else 0) == u8.wrap(key[at / 8] >> (8 * (at % 8))) }
+
+  // It decides the second word's too.
   prove every at in 0..8 * key.size { (b.get(at) else 0) == u8.wrap(key[at / 8] >> (8 * (at % 8))) }
+
+  // So where one word ends, the other has a zero, which means that it ends too.
   prove (a.get(min(a.size, b.size)) else 0) == (b.get(min(a.size, b.size)) else 0)
 }

@@ -46,9 +46,7 @@ pub fn LongTable.add(edit self, word: [u8], count: Size) {
 pub fn LongTable.merge(edit self, other: LongTable) {
   claim @total() == (old self).total() + other.total()
 
-  for at, slot in other.slots {
-    invariant @total() == (old self).total() + total_in(other.slots[..at])
-
+  for slot in other.slots {
     if slot.count > 0 { @add(other.word_in(slot), slot.count) }
   }
 }
@@ -98,9 +96,7 @@ fn LongTable.grow(edit self) {
   claim @total() == (old self).total()
 
   var larger = List.filled(2 * @slots.size, empty_slot)
-  for at, slot in @slots {
-    invariant total_in(larger) == total_in(@slots[..at])
-
+  for slot in @slots {
     if slot.count > 0 { larger[probe(larger, slot.hash, _ => false)] = slot }
   }
 

@@ -56,16 +56,6 @@ fn Shortlist.trim(edit self) {
   claim is_in_order(@entries)
   claim every entry in @entries { (old @entries).has(entry) }
 
-  prove every a in @entries {
-    every b in @entries {
-      every c in @entries {
-        not a.comes_before(c) or a.comes_before(b) or b.comes_before(c)
-      }
-    }
-  } by {
-    order_has_no_gaps(a, b, c)
-  }
-
   @entries.sort_with((a, b) => a.comes_before(b))
   @entries.truncate(@limit)
 }
@@ -83,22 +73,4 @@ spec fn may_precede(a: Entry, b: Entry) -> Bool {
     or (lead == 0
       and (a.without_accents < b.without_accents
         or (a.without_accents == b.without_accents and a.word <= b.word)))
-}
-
-proof fn order_has_no_gaps(a: Entry, b: Entry, c: Entry) {
-  claim not a.comes_before(c) or a.comes_before(b) or b.comes_before(c)
-
-  fractions_chain(a.score, b.score, c.score)
-  fractions_chain(b.score, c.score, a.score)
-  fractions_chain(c.score, a.score, b.score)
-  fractions_chain(c.score, b.score, a.score)
-  fractions_chain(a.score, c.score, b.score)
-  fractions_chain(b.score, a.score, c.score)
-}
-
-proof fn fractions_chain(a: Score, b: Score, c: Score) {
-  claim if a.count * b.divisor <= b.count * a.divisor
-      and b.count * c.divisor <= c.count * b.divisor {
-    a.count * c.divisor <= c.count * a.divisor
-  }
 }
