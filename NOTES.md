@@ -20,3 +20,18 @@ The spec leaves these open. Each has the answer that the program gives today.
 5. A list has the best words, best first, and ties are in alphabetical order.
 6. Counting one more use of a short word allocates nothing.
 7. If some text couldn't be read, I'm told.
+
+## Other rules
+- A curly apostrophe counts as a straight one, and an accent is the same however it was typed.
+- Invisible characters, such as a soft hyphen, are dropped. A zero-width space separates words.
+- A script that's written without spaces, such as Chinese, is only divided at punctuation.
+- A byte that isn't UTF-8 separates words, and its file gets a warning.
+- A word never runs from one file into the next.
+- In a folder, names that begin with a period are left out silently. Links, pipes and devices there
+  are left out with a warning.
+- A word isn't distinctive for being missing from a collection that's too small to expect half a use
+  of it. So nothing is distinctive if either collection is empty.
+- A word's size is its bytes of UTF-8, in lower case.
+- Bytes per entry is a finished table's slots, full or empty, plus its long words' bytes, over its
+  number of different words. It leaves out the memory that's only used while counting.
+- The report is the same on any number of cores.
