@@ -1,6 +1,5 @@
 // Counts short words in a hash table whose slots hold the words themselves. Finding a word reads
 // one slot or a few neighbors, compares n integers in each, and follows no pointer.
-import hint
 import ./keys { Key }
 
 const initial_slots = 16
@@ -78,8 +77,6 @@ fn start_lookups<n>(
   require slots.size > 0, lookups.size >= edges.size / 2
   claim never allocates
 
-  hint.no_inline()
-
   var fitting = 0
   for i in 0..edges.size / 2 {
     (start, end) = (edges[2 * i], edges[2 * i + 1])
@@ -101,7 +98,6 @@ fn count_at_home<n>(edit slots: [Slot<n>], edit lookups: [Lookup<n>]) -> Size {
   claim total_in(slots) == total_in(old slots) + lookups.size - result
   claim never allocates
 
-  hint.no_inline()
   var missed = 0
   for i in 0..lookups.size {
     lookup = lookups[i]
@@ -168,7 +164,6 @@ pub fn InlineTable.bytes<n>(self) -> Int { @slots.size * (8 * n + 8) }
 fn InlineTable.rebuild<n>(edit self) {
   claim @total() == (old self).total()
 
-  hint.no_inline()
   var slot_count = initial_slots
   while slot_count < 2 * @size { slot_count *= 2 }
 
