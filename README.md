@@ -40,8 +40,8 @@ different take 5 seconds and 2 GB. A pipe is counted on one core.
 - The counts in a collection's tables add up to the number of words that were put in them, however
   the tables grow or are merged. Finding the words in the text is only tested.
 - Two different words never get the same key, even if one is the beginning of the other, given that
-  no word has a zero byte. A search of a table ends at that very word or at an empty slot. That each
-  word is stored once, in the right table and with the right count, is only tested.
+  no word has a zero byte. That each word is then stored once, in the right table and with the right
+  count, is only tested.
 - The count beside a distinctive word meets the minimum. The rule that picks these words only accepts
   one that's a larger share of its own collection than of the other. Looking up the counts for that
   rule is only tested.
@@ -50,5 +50,6 @@ different take 5 seconds and 2 GB. A pipe is counted on one core.
 - The two loops that pack short words and count those in their first-choice slots never allocate.
   That the other short words only allocate when a table grows isn't proved.
 
-The tests compare the counts with a plain version's on generated text that's cut at any point, and
-test/large.py checks the built program's lists on 300 MB, with one core and with several.
+Reading files and printing the report are only tested. The tests compare the counts with a plain
+version's on generated text that's cut at any point, and test/large.py checks the built program's
+lists on 300 MB, with one core and with several.

@@ -74,5 +74,5 @@ fn next_separator(file: io.File, from: Size) -> Size {
   at
 }
 
-// Each tally gets its own, which also stops a text from being made to collide.
+// Each tally gets its own, which also makes it hard to write a text whose words all collide.
 fn random_seed() -> u64 { u64(Random.below(Int.max_value())) }
