@@ -1,50 +1,39 @@
 // Counts the words of a text that arrives in chunks.
 //
 // Unicode's rules are too slow to apply to every use of a word. So the text is first cut into runs,
-// at the ASCII bytes that can't be in any word, and the runs are counted as they are. Most are one
-// word already. The others, such as “dogs' or here—there, are split into words at the end, once
-// for each different run however often it was used.
-import masks
+// which are counted as they are. Most are one word already. The others, such as dogs' or École, are
+// made into words at the end, once for each different run however often it was used.
+import ./scanner { Scanner, batch_bytes, block_bytes, is_separator, lookahead }
 import ./tally { Tally }
 import ./words
 
-const block_bytes = 64
-const usual_edges = 28
-
-// The runs in this much text are counted together. Their edges and keys fit in the fastest cache.
-const batch_bytes = 32 * block_bytes
-
 pub type Counter {
   runs: Tally,
-  // The end of the text so far, which the next chunk may continue. It has no separator.
-  pending: List<u8>,
-  is_utf8: Bool,
-  edges: List<Size>,
+  scanner: Box<Scanner>,
+  // The end of the text so far, which hasn't been counted yet.
+  pending: List<u8> = [],
+  is_utf8: Bool = true,
+  // This is scratch space for the keys of one and of two integers.
+  narrow: List<u64> = [],
+  wide: List<u64> = [],
 }
 
 pub fn Counter.new(seed: u64) -> Counter {
-  Counter {
-    runs: Tally.new(seed),
-    pending: [],
-    is_utf8: true,
-    edges: List.filled(batch_bytes + 1, 0),
-  }
-}
-
-// Returns true for a byte that's never part of a word, whatever is around it.
-pub inline fn is_separator(byte: u8) -> Bool {
-  not (byte >= 128 or byte is 'a'..='z' | 'A'..='Z' | '0'..='9' | '\'')
+  Counter { runs: Tally.new(seed), scanner: Box.of(Scanner.new()) }
 }
 
 // Adds the next chunk of a text, which may be cut anywhere.
 pub fn Counter.add(edit self, chunk: [u8]) {
-  if chunk.find_last_where(is_separator) is some(cut) {
+  var rest = chunk
+  if not @pending.is_empty() {
+    cut = chunk.find_where(is_separator) else return @pending.extend(chunk)
     @pending.extend(chunk[..cut])
     @count_pending()
-    @pending.extend(chunk[cut + 1..])
-  } else {
-    @pending.extend(chunk)
+    rest = chunk[cut..]
   }
+
+  counted = @count_most_of(rest)
+  @pending.extend(rest[counted..])
 }
 
 // Ends a text, so that its last word isn't joined to the first of the next. Returns false if
@@ -55,23 +44,52 @@ pub fn Counter.end_text(edit self) -> Bool {
 }
 
 fn Counter.count_pending(edit self) {
-  if @pending.utf8() is none { @is_utf8 = false }
+  // The spaces end the last run, and are all that's left uncounted.
+  var text = @pending.take()
+  text.grow_by(block_bytes + lookahead, ' ')
+  _ = @count_most_of(text)
+  text.clear()
+  @pending = text
+}
 
-  // The spaces end the last run, fill its block, and leave room for a key's load to overshoot.
-  @pending.grow_to((@pending.size + 8).round_up(block_bytes), ' ')
-
-  var kept = 0
-  for from in 0..@pending.size by batch_bytes {
-    to = min(from + batch_bytes, @pending.size)
-    found = find_edges(edit @pending[..to], from, edit @edges, kept)
-
-    // A run that hasn't ended yet leaves its start for the next batch.
-    kept = found % 2
-    @runs.add_each(@pending, edit @edges[..found - kept])
-    if kept == 1 { @edges[0] = @edges[found - 1] }
+// Counts up to a separator near the end of the text, and returns how many bytes that is. It leaves
+// less than a block and the lookahead, or else one unfinished run.
+fn Counter.count_most_of(edit self, text: [u8]) -> Size {
+  var at: Size = 0
+  while text.size - at >= block_bytes + lookahead {
+    rest = text[at..]
+    batch = rest[..min(batch_bytes, (rest.size - lookahead).round_down(block_bytes))]
+    if batch.find_last_where(is_separator) is some(end) {
+      @count_batch(rest, end)
+      at += end + 1
+    } else {
+      end = rest.find_where(is_separator) else break
+      if rest[..end].utf8() is none { @is_utf8 = false }
+      @runs.add(rest[..end].lower_ascii(), 1)
+      at += end + 1
+    }
   }
 
-  @pending.clear()
+  at
+}
+
+fn Counter.count_batch(edit self, text: [u8], end: Size) {
+  if not @scanner.scan(text, end) { @is_utf8 = false }
+  @scanner.each_long_run(run => @runs.add(run, 1))
+
+  // A word's length can't be predicted, so each key is written to both lists, and kept in one.
+  @narrow.grow_to(@scanner.short_runs, 0)
+  @wide.grow_to(2 * @scanner.short_runs, 0)
+  var wide = 0
+  for i in 0..@scanner.short_runs {
+    (low, high) = (@scanner.low[i], @scanner.high[i])
+    @narrow[i - wide] = low
+    (@wide[2 * wide], @wide[2 * wide + 1]) = (low, high)
+    wide += Int(high != 0)
+  }
+
+  @runs.add_keys(1, edit @narrow[..@scanner.short_runs - wide])
+  @runs.add_keys(2, edit @wide[..2 * wide])
 }
 
 // Returns the count of each word. The seed is for a second tally, and should differ from the first.
@@ -86,39 +104,4 @@ pub fn Counter.finish(take self, seed: u64) -> Tally {
 
   tally.merge(split)
   tally
-}
-
-// Puts the ASCII letters of text[from..] in lower case, and stores each position there where a run
-// starts or ends. `kept` is 1 if `edges` has the start of an unfinished run, or else 0. Returns how
-// many edges there are now.
-simd fn find_edges(edit text: [u8], from: Size, edit edges: [Size], kept: Int) -> Int {
-  require (text.size - from) % block_bytes == 0, 0 <= kept <= 1, edges.size > text.size - from
-
-  var found = kept, was_in_run = u64(kept)
-  for at in from..text.size by block_bytes {
-    edit block = text[at..at + block_bytes]
-    for k in 0..block_bytes { block[k] = block[k].lower_ascii() }
-    in_run = ~masks.bitmask_x64(k => is_separator(block[k]))
-
-    var changes = in_run ^ ((in_run <<% 1) | was_in_run)
-    was_in_run = in_run >> 63
-
-    // Most blocks have at most `usual_edges`. Storing that many, wanted or not, is quicker than a
-    // loop whose end can't be predicted.
-    edit room = edges[found..found + block_bytes]
-    count = changes.count_ones()
-    for k in 0..usual_edges {
-      room[k] = at + masks.first_set_bit(changes)
-      changes = masks.clear_first_set_bit(changes)
-    }
-
-    for k in usual_edges..count {
-      room[k] = at + masks.first_set_bit(changes)
-      changes = masks.clear_first_set_bit(changes)
-    }
-
-    found += count
-  }
-
-  found
 }

@@ -3,21 +3,16 @@
 import ./keys { Key }
 
 const initial_slots = 16
-const prefetch_distance = 64
+const prefetch_distance = 32
+const lookups_at_once = 256
 
 // A slot is empty if its count is 0.
 data Slot<n> { key: Key<n>, count: Size }
 
-data Lookup<n> { key: Key<n>, home: Size }
-
 // At least half of the slots are empty, so a search soon reaches one. Their number is a power of
 // two, and depends only on how many words there are.
-pub type InlineTable<n> {
-  slots: List<Slot<n>>,
-  seed: u64,
-  pub readonly size: Size,
-  lookups: List<Lookup<n>> = [],  // This is scratch space for `add_each`.
-} where slots.size > 0
+pub type InlineTable<n> { slots: List<Slot<n>>, seed: u64, pub readonly size: Size }
+  where slots.size > 0
 
 // The sum of the counts.
 pub spec fn InlineTable.total<n>(self) -> Int { total_in(@slots) }
@@ -45,72 +40,46 @@ pub inline fn InlineTable.add<n>(edit self, key: Key<n>, count: Size) {
   if 2 * @size > @slots.size { @rebuild() }
 }
 
-// Counts one use of each word that fits in a key. The words are text[edges[0]..edges[1]],
-// text[edges[2]..edges[3]] and so on, and each is too long for a smaller key. Moves the edges of
-// those that don't fit to the front, and returns how many edges that is.
-//
-// Neither a word's length nor whether it's in its home slot can be predicted. So the first two
-// passes don't branch: they write every item to a list, and only advance past those that belong.
-pub fn InlineTable.add_each<n>(edit self, text: [u8], edit edges: [Size]) -> Size {
-  claim 2 * (@total() - (old self).total()) == edges.size - result
+// Counts one use of each of some keys, which are end to end. It overwrites them.
+pub fn InlineTable.add_each<n>(edit self, edit parts: [u64]) {
+  require parts.size % n == 0
+  tested claim n * (@total() - (old self).total()) == parts.size
 
-  @lookups.grow_to(edges.size / 2, Lookup { key: [u64(0); n], home: 0 })
-  fitting = start_lookups(@slots, @seed, text, edit edges, edit @lookups)
-  missed = count_at_home(edit @slots, edit @lookups[..fitting])
-  for i in 0..missed {
-    invariant @total() == (old self).total() + fitting - missed + i
-
-    @add(@lookups[i].key, 1)
+  for from in 0..parts.size by n * lookups_at_once {
+    edit batch = parts[from..min(from + n * lookups_at_once, parts.size)]
+    unknown = count_known(edit @slots, @seed, edit batch)
+    for i in 0..unknown { @add(keys.at<n>(batch, i), 1) }
   }
-
-  edges.size - 2 * fitting
 }
 
-// Returns how many of the words fit. Their slots are on the way into the cache by then.
-fn start_lookups<n>(
-  slots: [Slot<n>],
-  seed: u64,
-  text: [u8],
-  edit edges: [Size],
-  edit lookups: [Lookup<n>],
-) -> Size {
-  require slots.size > 0, lookups.size >= edges.size / 2
+// Counts the keys that are in the table already. Moves the others to the front, and returns how
+// many. A large table isn't in the cache, so each key's slot is fetched well before it's needed.
+simd fn count_known<n>(edit slots: [Slot<n>], seed: u64, edit parts: [u64]) -> Size {
+  require slots.size > 0, parts.size <= n * lookups_at_once
+  tested claim total_in(slots) == total_in(old slots) + parts.size / n - result
   claim never allocates
 
-  var fitting = 0
-  for i in 0..edges.size / 2 {
-    (start, end) = (edges[2 * i], edges[2 * i + 1])
-    key = keys.load<n>(text, start, end - start)
-    home = home_slot(slots, seed, key)
-    slots.prefetch(home)
-    lookups[fitting] = Lookup { key, home }
-    edges[2 * (i - fitting)] = start
-    edges[2 * (i - fitting) + 1] = end
-    fitting += Int(end - start <= 8 * n)
+  count = parts.size / n
+  var homes = [0; lookups_at_once + prefetch_distance], unknown = 0
+  for i in 0..count { homes[i] = home_slot(slots, seed, keys.at<n>(parts, i)) }
+  for i in 0..prefetch_distance { slots.prefetch(homes[i]) }
+  for i in 0..count {
+    slots.prefetch(homes[i + prefetch_distance])
+    key = keys.at<n>(parts, i)
+    var at = homes[i]
+    while not keys.are_equal(slots[at].key, key) and slots[at].count > 0 {
+      at = (at + 1) & (slots.size - 1)
+    }
+
+    if slots[at].count > 0 {
+      slots[at].count += 1
+    } else {
+      parts[n * unknown..][..n].copy_from(key)
+      unknown += 1
+    }
   }
 
-  fitting
-}
-
-// Counts the keys that are in their home slots. Moves the others to the front, and returns how
-// many.
-fn count_at_home<n>(edit slots: [Slot<n>], edit lookups: [Lookup<n>]) -> Size {
-  claim total_in(slots) == total_in(old slots) + lookups.size - result
-  claim never allocates
-
-  var missed = 0
-  for i in 0..lookups.size {
-    lookup = lookups[i]
-    edit slot = slots[lookup.home]
-
-    // No word's key is all zeros, so an empty slot is never a match.
-    found = Int(keys.are_equal(slot.key, lookup.key))
-    slot.count += found
-    lookups[missed] = lookup
-    missed += 1 - found
-  }
-
-  missed
+  unknown
 }
 
 pub fn InlineTable.merge<n>(edit self, other: InlineTable<n>) {

@@ -1,14 +1,6 @@
-// Adds the words as one batch, and returns those that didn't fit.
-fn add_batch<n>(edit table: InlineTable<n>, words: [Text]) -> List<Text> {
-  var text = "", edges = List<Size>()
-  for word in words {
-    edges.extend([text.size, text.size + word.size])
-    text.add(word)
-  }
-
-  text.add("padding.")
-  left = table.add_each(text, edit edges)
-  edges[..left].chunks(2).map(pair => text[pair[0]..pair[1]])
+fn add_batch<n>(edit table: InlineTable<n>, words: [Text]) {
+  var parts = words.flat_map(word => keys.pack<n>(word).list())
+  table.add_each(edit parts)
 }
 
 // The words are few, so that many are repeated, and many differ in only one half of their keys.
@@ -20,7 +12,7 @@ test "it has the same counts as a Map" (batches: List<List<(Half, Half)>>, seed:
   var table = InlineTable.new<2>(seed), model = Map<Text, Int>()
   for batch in batches {
     words = batch.map(((low, high)) => word_of(low, high))
-    expect add_batch(edit table, words).is_empty()
+    add_batch(edit table, words)
     for word in words { model.increment(word) }
   }
 
@@ -33,11 +25,11 @@ test "it has the same counts as a Map" (batches: List<List<(Half, Half)>>, seed:
   }
 }
 
-test "a word that doesn't fit is handed back, and isn't counted as its beginning" {
+test "a batch may have more keys than are looked up at once, and make the table grow" {
   var table = InlineTable.new<1>(0)
-  left = add_batch(edit table, ["abcdefghi", "abcdefgh", "abcdefghij", "a"])
-  expect left == ["abcdefghi", "abcdefghij"]
-  expect table.size == 2 and table.count_of(keys.pack<1>("abcdefgh")) == 1
+  add_batch(edit table, List.filled_by(900, i => "{i % 300}"))
+  expect table.size == 300
+  table.each((_, count) => { expect count == 3 })
 }
 
 test "a search wraps around from the last slot to the first" {
@@ -45,7 +37,7 @@ test "a search wraps around from the last slot to the first" {
   colliding = List
     .filled_by(200, i => "{i}")
     .filter(word => home_slot(table.slots, 0, keys.pack<1>(word)) == initial_slots - 1)
-  for _ in 0..2 { _ = add_batch(edit table, colliding[..3]) }
+  for _ in 0..2 { add_batch(edit table, colliding[..3]) }
   expect table.size == 3
   expect table.slots[1] == Slot { key: keys.pack<1>(colliding[2]), count: 2 }
 }

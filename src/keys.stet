@@ -13,15 +13,12 @@ pub inline fn pack<n>(word: [u8]) -> Key<n> {
   key
 }
 
-// Packs the first 8 * n bytes of the word at `start`, with whole loads that may read past its end.
-// The word has to reach into the key's last integer.
-pub inline fn load<n>(text: [u8], start: Size, size: Int) -> Key<n> {
-  require start + 8 * n <= text.size, size > 8 * n - 8
-  claim holds(result, text[start..start + min(size, 8 * n)])
+// Returns one of several keys that are end to end.
+pub inline fn at<n>(parts: [u64], index: Size) -> Key<n> {
+  require n * index + n <= parts.size
 
   var key = [u64(0); n]
-  for i in 0..n { key[i] = text.load_le64(start + 8 * i) }
-  key[n - 1] &= u64.max_value() >> (8 * (8 * n - min(size, 8 * n)))
+  for i in 0..n { key[i] = parts[n * index + i] }
   key
 }
 

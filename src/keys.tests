@@ -13,11 +13,3 @@ test "a key of any length gives its word back" {
   word = "abcdefghijklmnopqrstuvwx".bytes[..each(0..=24)]
   unpack(pack<3>(word), found => { expect found == word })
 }
-
-test "loading a word leaves out the text around it" {
-  text = "abcdefghijklmnopqrstuvwxyz".bytes
-  size = each(1..=8)
-  expect load<1>(text, 2, size) == pack<1>(text[2..][..size])
-  expect load<2>(text, 2, size + 8) == pack<2>(text[2..][..size + 8])
-  expect load<3>(text, 2, size + 16) == pack<3>(text[2..][..size + 16])
-}

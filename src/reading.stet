@@ -3,6 +3,7 @@
 import cores
 import io
 import ./counter { Counter }
+import ./scanner { is_separator }
 import ./shares { Span }
 import ./sources { Source, Warning }
 import ./tally { Tally }
@@ -67,7 +68,7 @@ fn open_span(source: Source, span: Span) -> io.Reader {
 fn next_separator(file: io.File, from: Size) -> Size {
   var reader = file.reader(from), at = from
   while reader.next() is some(chunk) {
-    if chunk.find_where(counter.is_separator) is some(offset) { return at + offset }
+    if chunk.find_where(is_separator) is some(offset) { return at + offset }
     at += chunk.size
   }
 

@@ -13,6 +13,9 @@ pub type Tally {
 }
   claim @total == @up_to_8.total() + @up_to_16.total() + @up_to_24.total() + @longer.total()
 
+// How many integers a key has.
+pub type Width = Int where 1 <= it <= 3
+
 // How many different words a table has, and the memory that they take.
 pub data TableUsage { word_bytes: Text, entries: Size, bytes: Int }
 
@@ -42,21 +45,19 @@ pub fn Tally.add(edit self, word: [u8], count: Size) {
   @total += count
 }
 
-// Counts one use of each word in a text, where the words are edges[0]..edges[1], edges[2]..edges[3]
-// and so on. At least 8 bytes have to follow the last one. It overwrites the edges.
-pub fn Tally.add_each(edit self, text: [u8], edit edges: [Size]) {
-  require edges.size % 2 == 0
-  claim @total == old @total + edges.size / 2
+// Counts one use of each of some keys of `width` integers, which are end to end. It overwrites
+// them.
+pub fn Tally.add_keys(edit self, width: Width, edit parts: [u64]) {
+  require parts.size % width == 0
+  tested claim @total == old @total + parts.size / width
 
-  @total += edges.size / 2
-  over_8 = @up_to_8.add_each(text, edit edges)
-  over_16 = @up_to_16.add_each(text, edit edges[..over_8])
-  over_24 = @up_to_24.add_each(text, edit edges[..over_16])
-  for i in 0..over_24 / 2 {
-    invariant @longer.total() == (old @longer).total() + i
-
-    @longer.add(text[edges[2 * i]..edges[2 * i + 1]], 1)
+  match width {
+    1 => @up_to_8.add_each(edit parts)
+    2 => @up_to_16.add_each(edit parts)
+    else => @up_to_24.add_each(edit parts)
   }
+
+  @total += parts.size / width
 }
 
 // The two should have different seeds. A table that's filled in the order of another with the same
