@@ -3,13 +3,16 @@
 // Unicode's rules are too slow to apply to every use of a word. So the text is first cut into runs,
 // which are counted as they are. Most are one word already. The others, such as dogs' or École, are
 // made into words at the end, once for each different run however often it was used.
+import ./keys
 import ./scanner { Scanner, batch_bytes, block_bytes, is_separator, lookahead }
 import ./tally { Tally }
+import ./word_cache { WordCache }
 import ./words
 
 pub type Counter {
   runs: Tally,
   scanner: Box<Scanner>,
+  cache: Box<WordCache>,
   // The end of the text so far, which hasn't been counted yet.
   pending: List<u8> = [],
   is_utf8: Bool = true,
@@ -19,7 +22,11 @@ pub type Counter {
 }
 
 pub fn Counter.new(seed: u64) -> Counter {
-  Counter { runs: Tally.new(seed), scanner: Box.of(Scanner.new()) }
+  Counter {
+    runs: Tally.new(seed),
+    scanner: Box.of(Scanner.new()),
+    cache: Box.of(WordCache.new(seed)),
+  }
 }
 
 // Adds the next chunk of a text, which may be cut anywhere.
@@ -76,25 +83,32 @@ fn Counter.count_most_of(edit self, text: [u8]) -> Size {
 fn Counter.count_batch(edit self, text: [u8], end: Size) {
   if not @scanner.scan(text, end) { @is_utf8 = false }
   @scanner.each_long_run(run => @runs.add(run, 1))
+  @cache.count(@scanner)
 
   // A word's length can't be predicted, so each key is written to both lists, and kept in one.
-  @narrow.grow_to(@scanner.short_runs, 0)
-  @wide.grow_to(2 * @scanner.short_runs, 0)
+  @narrow.grow_to(@cache.misses, 0)
+  @wide.grow_to(2 * @cache.misses, 0)
   var wide = 0
-  for i in 0..@scanner.short_runs {
-    (low, high) = (@scanner.low[i], @scanner.high[i])
+  for i in 0..@cache.misses {
+    (low, high) = (@cache.miss_low[i], @cache.miss_high[i])
     @narrow[i - wide] = low
     (@wide[2 * wide], @wide[2 * wide + 1]) = (low, high)
     wide += Int(high != 0)
   }
 
-  @runs.add_keys(1, edit @narrow[..@scanner.short_runs - wide])
+  @runs.add_keys(1, edit @narrow[..@cache.misses - wide])
   @runs.add_keys(2, edit @wide[..2 * wide])
+  if @cache.is_period_over() { @empty_cache() }
+}
+
+fn Counter.empty_cache(edit self) {
+  @cache.end_period((key, count) => keys.unpack(key, run => @runs.add(run, count)))
 }
 
 // Returns the count of each word. The seed is for a second tally, and should differ from the first.
 pub fn Counter.finish(take self, seed: u64) -> Tally {
   @count_pending()
+  @empty_cache()
   var tally = take @runs, split = Tally.new(seed)
   tally.retain((run, count) => {
     is_word = run.all(byte => byte < 128 and byte != '\'')
