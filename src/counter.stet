@@ -1,31 +1,25 @@
-// Counts the words of a text that arrives in chunks.
-//
-// Unicode's rules are too slow to apply to every use of a word. So the text is first cut into runs,
-// which are counted as they are. Most are one word already. The others, such as dogs' or École, are
-// made into words at the end, once for each different run however often it was used.
-import ./keys
+// Counts the runs of a text that arrives in chunks. Each core has a counter of its own, which
+// counts the commonest runs itself and sends the others to the shards.
+import ./outbox { Outbox }
 import ./scanner { Scanner, batch_bytes, block_bytes, is_separator, lookahead }
-import ./tally { Tally }
+import ./shards { Sharding }
 import ./word_cache { WordCache }
-import ./words
 
 pub type Counter {
-  runs: Tally,
   scanner: Box<Scanner>,
   cache: Box<WordCache>,
+  outbox: Outbox,
   // The end of the text so far, which hasn't been counted yet.
   pending: List<u8> = [],
   is_utf8: Bool = true,
-  // This is scratch space for the keys of one and of two integers.
-  narrow: List<u64> = [],
-  wide: List<u64> = [],
 }
 
-pub fn Counter.new(seed: u64) -> Counter {
+// The seed is for the cache, and may differ from core to core.
+pub fn Counter.new(sharding: Sharding, seed: u64) -> Counter {
   Counter {
-    runs: Tally.new(seed),
     scanner: Box.of(Scanner.new()),
     cache: Box.of(WordCache.new(seed)),
+    outbox: Outbox.new(sharding),
   }
 }
 
@@ -72,7 +66,7 @@ fn Counter.count_most_of(edit self, text: [u8]) -> Size {
     } else {
       end = rest.find_where(is_separator) else break
       if rest[..end].utf8() is none { @is_utf8 = false }
-      @runs.add(rest[..end].lower_ascii(), 1)
+      @outbox.add_word(rest[..end].lower_ascii())
       at += end + 1
     }
   }
@@ -82,40 +76,19 @@ fn Counter.count_most_of(edit self, text: [u8]) -> Size {
 
 fn Counter.count_batch(edit self, text: [u8], end: Size) {
   if not @scanner.scan(text, end) { @is_utf8 = false }
-  @scanner.each_long_run(run => @runs.add(run, 1))
+  @scanner.each_long_run(run => @outbox.add_word(run))
   @cache.count(@scanner)
-
-  // A word's length can't be predicted, so each key is written to both lists, and kept in one.
-  @narrow.grow_to(@cache.misses, 0)
-  @wide.grow_to(2 * @cache.misses, 0)
-  var wide = 0
-  for i in 0..@cache.misses {
-    (low, high) = (@cache.miss_low[i], @cache.miss_high[i])
-    @narrow[i - wide] = low
-    (@wide[2 * wide], @wide[2 * wide + 1]) = (low, high)
-    wide += Int(high != 0)
-  }
-
-  @runs.add_keys(1, edit @narrow[..@cache.misses - wide])
-  @runs.add_keys(2, edit @wide[..2 * wide])
+  @outbox.add_keys(@cache.miss_low, @cache.miss_high, @cache.misses)
   if @cache.is_period_over() { @empty_cache() }
 }
 
 fn Counter.empty_cache(edit self) {
-  @cache.end_period((key, count) => keys.unpack(key, run => @runs.add(run, count)))
+  @cache.end_period((key, count) => @outbox.add_count(key, count))
 }
 
-// Returns the count of each word. The seed is for a second tally, and should differ from the first.
-pub fn Counter.finish(take self, seed: u64) -> Tally {
+// Sends the shards all that they don't have yet.
+pub fn Counter.finish(take self) {
   @count_pending()
   @empty_cache()
-  var tally = take @runs, split = Tally.new(seed)
-  tally.retain((run, count) => {
-    is_word = run.all(byte => byte < 128 and byte != '\'')
-    if not is_word { words.each_word(run, word => split.add(word, count)) }
-    is_word
-  })
-
-  tally.merge(split)
-  tally
+  @outbox.send_all()
 }

@@ -1,5 +1,9 @@
 import random
-import ./helpers { counts_in }
+import ./helpers { words_in }
+import ./shards { Shards }
+import ./spelling
+import ./vocabulary { Vocabulary }
+import ./words
 
 // The plain version reads the whole text a character at a time, and counts in a Map.
 fn plain_counts(text: [u8]) -> Map<Text, Int> {
@@ -8,17 +12,30 @@ fn plain_counts(text: [u8]) -> Map<Text, Int> {
   counts
 }
 
-fn count_in_chunks(text: [u8], chunk_bytes: Int) -> Tally {
-  var counter = Counter.new(1)
-  for chunk in text.chunks(chunk_bytes) { counter.add(chunk) }
-  counter.finish(2)
+// Returns the words of all the texts, and whether each was UTF-8.
+fn count_texts(texts: [[u8]], chunk_bytes: Int) -> (Vocabulary, List<Bool>) {
+  sharding = Sharding.new(1)
+  var all = shards.new(2), are_utf8 = List<Bool>()
+  with Shards = edit all {
+    var counter = Counter.new(sharding, 3)
+    for text in texts {
+      for chunk in text.chunks(chunk_bytes) { counter.add(chunk) }
+      are_utf8.push(counter.end_text())
+    }
+
+    counter.finish()
+  }
+
+  (spelling.words_of(sharding, shards.into_tallies(all)), are_utf8)
 }
 
 fn expect_plain_counts(text: [u8], chunk_bytes: Int) {
-  tally = count_in_chunks(text, chunk_bytes)
+  (counted, are_utf8) = count_texts([text], chunk_bytes)
   expected = plain_counts(text)
-  expect counts_in(tally) == expected
-  expect tally.total == expected.values().sum()
+  expect words_in(counted) == expected
+  expect expected.all((word, count) => counted.count_of(word) == count)
+  expect are_utf8 == [text.utf8() is not none]
+  expect counted.total == expected.values().sum()
 }
 
 const pieces: List<Text> = [
@@ -70,23 +87,22 @@ test "a batch has room for as many words as can fit in it" {
 
 test "a word may be longer than a batch and a chunk" {
   word = "Long".repeat(batch_bytes)
-  tally = count_in_chunks("{word} {word} {word}s", 1000)
-  expect counts_in(tally) == Map.of_pairs([(word.lower_ascii(), 2), (word.lower_ascii() + "s", 1)])
+  (counted, _) = count_texts(["{word} {word} {word}s"], 1000)
+  expect words_in(counted) == Map.of_pairs([(word.lower_ascii(), 2), (word.lower_ascii() + "s", 1)])
 }
 
 test "the last word of one text isn't joined to the first of the next" {
-  var counter = Counter.new(1)
-  counter.add("one")
-  expect counter.end_text()
-  counter.add("two")
-  expect counts_in(counter.finish(2)) == Map.of_pairs([("one", 1), ("two", 1)])
+  (counted, are_utf8) = count_texts(["one", "two"], 9)
+  expect are_utf8 == [true, true]
+  expect words_in(counted) == Map.of_pairs([("one", 1), ("two", 1)])
 }
 
 test "it notices each text that isn't UTF-8, and not a character that a chunk cuts" {
-  var counter = Counter.new(1)
-  damaged = each(concat(["caf", [0xe9], " ok"]), concat(["ok caf", [0xc3]]))
-  for chunk in damaged.chunks(1) { counter.add(chunk) }
-  expect not counter.end_text()
-  for chunk in "café 語".bytes.chunks(1) { counter.add(chunk) }
-  expect counter.end_text()
+  damaged = each(
+    concat(["caf", [0xe9], " ok"]),
+    concat(["ok caf", [0xc3]]),
+    concat(["a".repeat(batch_bytes), [0xe9], " ok"]),
+  )
+
+  expect count_texts([damaged, "café 語"], 1).1 == [false, true]
 }

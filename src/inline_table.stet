@@ -1,18 +1,28 @@
 // Counts short words in a hash table whose slots hold the words themselves. Finding a word reads
 // one slot or a few neighbors, compares n integers in each, and follows no pointer.
 import ./keys { Key }
+import ./word_table { WordTable, initial_slots, slots_for }
 
-const initial_slots = 16
 const prefetch_distance = 32
 const lookups_at_once = 256
 
 // A slot is empty if its count is 0.
 data Slot<n> { key: Key<n>, count: Size }
 
-// At least half of the slots are empty, so a search soon reaches one. Their number is a power of
-// two, and depends only on how many words there are.
+// The number of slots is a power of two. As words come and go, it's kept at `slots_for(size)`.
 pub type InlineTable<n> { slots: List<Slot<n>>, seed: u64, pub readonly size: Size }
   where slots.size > 0
+
+pub InlineTable<n> is WordTable {
+  fn entries(self) -> Size { @size }
+  fn memory(self) -> Int { @bytes() }
+
+  fn resize(edit self, slot_count: Size) {
+    if slot_count != @slots.size { @rebuild(slot_count) }
+  }
+
+  fn add_all(edit self, other: InlineTable<n>) { @merge(other) }
+}
 
 // The sum of the counts.
 pub spec fn InlineTable.total<n>(self) -> Int { total_in(@slots) }
@@ -37,7 +47,7 @@ pub inline fn InlineTable.add<n>(edit self, key: Key<n>, count: Size) {
 
   slot = Slot { key, count }
   @size += 1
-  if 2 * @size > @slots.size { @rebuild() }
+  if 2 * @size > @slots.size { @rebuild(slots_for(@size)) }
 }
 
 // Counts one use of each of some keys, which are end to end. It overwrites them.
@@ -85,12 +95,7 @@ simd fn count_known<n>(edit slots: [Slot<n>], seed: u64, edit parts: [u64]) -> S
 pub fn InlineTable.merge<n>(edit self, other: InlineTable<n>) {
   claim @total() == (old self).total() + other.total()
 
-  for at, slot in other.slots {
-    // A large table isn't in the cache, so start fetching a later word's slot now.
-    if other.slots.get(at + prefetch_distance) is some(later) {
-      @slots.prefetch(home_slot(@slots, @seed, later.key))
-    }
-
+  for slot in other.slots {
     if slot.count > 0 { @add(slot.key, slot.count) }
   }
 }
@@ -111,7 +116,7 @@ pub inline fn InlineTable.retain<n>(edit self, keep: fn([u8], Size) -> Bool) -> 
     }
   }
 
-  if removed > 0 { @rebuild() }  // A search would stop at the gaps.
+  if removed > 0 { @rebuild(slots_for(@size)) }  // A search would stop at the gaps.
   removed
 }
 
@@ -129,12 +134,9 @@ pub inline fn InlineTable.each<n>(self, visit: fn([u8], Size)) {
 // Returns the memory that the slots take, whether they're full or empty.
 pub fn InlineTable.bytes<n>(self) -> Int { @slots.size * (8 * n + 8) }
 
-// Moves the words to as many slots as their number calls for.
-fn InlineTable.rebuild<n>(edit self) {
+fn InlineTable.rebuild<n>(edit self, slot_count: Size) {
+  require slot_count > @size
   claim @total() == (old self).total()
-
-  var slot_count = initial_slots
-  while slot_count < 2 * @size { slot_count *= 2 }
 
   var rebuilt = empty_slots<n>(slot_count)
   for at, slot in @slots {

@@ -1,8 +1,8 @@
 // Counts words that are too long for a key. Each is stored once, end to end with the others, and
 // its slot says where.
 import ./keys
+import ./word_table { WordTable, initial_slots }
 
-const initial_slots = 16
 const slot_bytes = 32
 
 // A slot is empty if its count is 0. The hash saves reading words that only share a neighborhood.
@@ -13,6 +13,17 @@ const empty_slot = Slot { hash: 0, start: 0, end: 0, count: 0 }
 // As in an InlineTable, the number of slots is a power of two, and at least half of them are empty.
 pub type LongTable { slots: List<Slot>, spellings: List<u8>, seed: u64, pub readonly size: Size }
   where slots.size > 0
+
+pub LongTable is WordTable {
+  fn entries(self) -> Size { @size }
+  fn memory(self) -> Int { @bytes() }
+
+  fn resize(edit self, slot_count: Size) {
+    if slot_count != @slots.size { @rebuild(slot_count) }
+  }
+
+  fn add_all(edit self, other: LongTable) { @merge(other) }
+}
 
 // The sum of the counts.
 pub spec fn LongTable.total(self) -> Int { total_in(@slots) }
@@ -40,7 +51,7 @@ pub fn LongTable.add(edit self, word: [u8], count: Size) {
   @spellings.extend(word)
   @slots[at] = Slot { hash, start, end: @spellings.size, count }
   @size += 1
-  if 2 * @size > @slots.size { @grow() }
+  if 2 * @size > @slots.size { @rebuild(2 * @slots.size) }
 }
 
 pub fn LongTable.merge(edit self, other: LongTable) {
@@ -92,15 +103,16 @@ fn LongTable.find_slot(self, word: [u8], hash: u64) -> Int {
   probe(@slots, hash, slot => slot.hash == hash and @word_in(slot) == word)
 }
 
-fn LongTable.grow(edit self) {
+fn LongTable.rebuild(edit self, slot_count: Size) {
+  require slot_count > @size
   claim @total() == (old self).total()
 
-  var larger = List.filled(2 * @slots.size, empty_slot)
+  var rebuilt = List.filled(slot_count, empty_slot)
   for slot in @slots {
-    if slot.count > 0 { larger[probe(larger, slot.hash, _ => false)] = slot }
+    if slot.count > 0 { rebuilt[probe(rebuilt, slot.hash, _ => false)] = slot }
   }
 
-  @slots = larger
+  @slots = rebuilt
 }
 
 // Returns the first slot from the hash's own that's empty or is a match.

@@ -42,5 +42,5 @@ fn main() -> u8 {
 fn read_collection(operand: cli.FileOrDash, edit warnings: List<Warning>) -> Collection {
   name = if operand.file() is none { "standard input" } else { operand.text() }
   found = sources.list(operand.path(), name, edit warnings)
-  Collection { name, tally: reading.count_words(found, edit warnings) }
+  Collection { name, words: reading.count_words(found, edit warnings) }
 }

@@ -1,6 +1,6 @@
 // Which words are the commonest in a collection, and which set it apart from another.
 import ./shortlist { Entry, Limit, Score, Shortlist }
-import ./tally { Tally }
+import ./vocabulary { Vocabulary }
 
 // How often a collection uses a word, and how many words it has in all.
 pub data Uses { count: Size, total: Size }
@@ -26,26 +26,31 @@ pub fn is_distinctive(here: Uses, there: Uses, min_count: Int) -> Bool {
   here.count >= min_count and 2 * i128(here.count) * there.total > i128(there.halves()) * here.total
 }
 
-pub fn commonest(tally: Tally, limit: Limit) -> List<Entry> {
+pub fn commonest(words: Vocabulary, limit: Limit) -> List<Entry> {
   claim shortlist.is_in_order(result)
 
   var best = Shortlist.new(limit)
-  tally.each((word, count) => best.offer(word, Score { count, divisor: 1 }))
+  words.each((word, count) => best.offer(word, Score { count, divisor: 1 }))
   best.finish()
 }
 
-// Returns the most lopsided of the words that are distinctive of `tally`.
-pub fn distinctive(tally: Tally, other: Tally, min_count: Int, limit: Limit) -> List<Entry> {
+// Returns the most lopsided of the words that are distinctive of `words`.
+pub fn distinctive(
+  words: Vocabulary,
+  other: Vocabulary,
+  min_count: Int,
+  limit: Limit,
+) -> List<Entry> {
   claim every entry in result { entry.score.count >= min_count }
   claim shortlist.is_in_order(result)
 
   var best = Shortlist.new(limit)
-  tally.each((word, count) => {
+  words.each((word, count) => {
     invariant every entry in best.entries { entry.score.count >= min_count }
 
     if count < min_count { return }  // Most words are rare, so this saves most of the lookups.
     there = Uses { count: other.count_of(word), total: other.total }
-    if is_distinctive(Uses { count, total: tally.total }, there, min_count) {
+    if is_distinctive(Uses { count, total: words.total }, there, min_count) {
       // The totals are the same for every word, so they don't affect the order.
       best.offer(word, Score { count, divisor: there.halves() })
     }

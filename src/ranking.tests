@@ -1,37 +1,37 @@
-import ./helpers { tally_of }
+import ./helpers { vocabulary_of }
 
 fn listed(entries: [Entry]) -> Text { entries.map(entry => entry.word).join(" ") }
 
 test "the commonest words come from all four tables, and ties are alphabetical across them" {
   (a, b, c) = ("a".repeat(25), "b".repeat(17), "c".repeat(9))
-  tally = tally_of([("d", 2), (c, 2), (b, 2), (a, 2), ("rare", 1), ("the", 9)])
-  expect listed(commonest(tally, 5)) == "the {a} {b} {c} d"
+  words = vocabulary_of([("d", 2), (c, 2), (b, 2), (a, 2), ("rare", 1), ("the", 9)])
+  expect listed(commonest(words, 5)) == "the {a} {b} {c} d"
 }
 
 test "a word needs the minimum count in its own collection" {
-  here = tally_of([("four", 4), ("five", 5), ("the", 10)])
-  there = tally_of([("four", 1), ("the", 100)])
+  here = vocabulary_of([("four", 4), ("five", 5), ("the", 10)])
+  there = vocabulary_of([("four", 1), ("the", 100)])
   expect listed(distinctive(here, there, 5, 9)) == "five"
   expect listed(distinctive(here, there, 4, 9)) == "five four"
 }
 
 test "it goes by rates, so the larger count may be the rarer use" {
-  small = tally_of([("sea", 5), ("even", 5), ("the", 10)])
-  large = tally_of([("sea", 20), ("even", 50), ("the", 130)])
+  small = vocabulary_of([("sea", 5), ("even", 5), ("the", 10)])
+  large = vocabulary_of([("sea", 20), ("even", 50), ("the", 130)])
   expect listed(distinctive(small, large, 1, 9)) == "sea"
   expect listed(distinctive(large, small, 1, 9)) == "the"
   expect times_as_often(Uses { count: 5, total: 20 }, Uses { count: 20, total: 200 }) == 2.5
 }
 
 test "a missing word counts as half a use" {
-  here = tally_of([("b", 5), ("a", 10), ("c", 10), ("d", 11)])
-  there = tally_of([("a", 1), ("c", 1), ("d", 1), ("the", 33)])
+  here = vocabulary_of([("b", 5), ("a", 10), ("c", 10), ("d", 11)])
+  there = vocabulary_of([("a", 1), ("c", 1), ("d", 1), ("the", 33)])
   expect listed(distinctive(here, there, 1, 9)) == "d a b c"
 }
 
 test "a word isn't distinctive for missing from a text too short to expect it in" {
-  here = tally_of([("rare", 5), ("the", 995)])
-  expect listed(distinctive(here, tally_of([("the", 10)]), 1, 9)) == ""
-  expect listed(distinctive(here, tally_of([]), 1, 9)) == ""
-  expect listed(distinctive(tally_of([]), here, 1, 9)) == ""
+  here = vocabulary_of([("rare", 5), ("the", 995)])
+  expect listed(distinctive(here, vocabulary_of([("the", 10)]), 1, 9)) == ""
+  expect listed(distinctive(here, vocabulary_of([]), 1, 9)) == ""
+  expect listed(distinctive(vocabulary_of([]), here, 1, 9)) == ""
 }

@@ -1,46 +1,48 @@
-// Reads a collection and counts its words. Each core counts a share of the text into a tally of its
-// own, so there are no locks, and the tallies are added up at the end.
+// Reads a collection and counts its words, with a share of the text for each core.
 import cores
 import io
 import ./counter { Counter }
 import ./scanner { is_separator }
+import ./shards { Sharding, Shards }
 import ./shares { Span }
 import ./sources { Source, Warning }
-import ./tally { Tally }
+import ./spelling
+import ./vocabulary { Vocabulary }
 
 // Less text than this isn't worth another core.
 const min_share_bytes = 1 << 20
 
-// Several cores may have read parts of one damaged file, so the warnings are a set.
-data Counted { tally: Tally, warnings: Set<Warning> }
+// With this much text, the tables are likely to be large enough to gain from huge pages.
+const huge_page_bytes = 32 << 20
 
-pub fn count_words(sources: [Source], edit warnings: List<Warning>) -> Tally {
-  even_share = sources.sum(source => Int(source.size)).ceil_div(cores.count())
-  counted = count_in_shares(sources, max(even_share, min_share_bytes))
+// Several cores may have read parts of one damaged file, so the warnings are a set.
+data Counted { vocabulary: Vocabulary, warnings: Set<Warning> }
+
+pub fn count_words(sources: [Source], edit warnings: List<Warning>) -> Vocabulary {
+  bytes = sources.sum(source => Int(source.size))
+  if bytes >= huge_page_bytes { cores.use_huge_pages() }
+  counted = count_in_shares(sources, max(bytes.ceil_div(cores.count()), min_share_bytes))
   warnings.append(counted.warnings.keys().sorted_by(warning => warning.name[..]))
-  counted.tally
+  counted.vocabulary
 }
 
 fn count_in_shares(sources: [Source], share_bytes: Size) -> Counted {
   divided = shares.divide(sources.map(source => source.size), share_bytes)
-  var results = cores.map(divided, share => count_share(sources, share))
-
-  // Each round adds the results up in pairs, on all cores.
-  while results.size > 1 {
-    later = results.split_off(results.size.ceil_div(2))
-    results[..later.size].parallel_each((i, edit counted) => counted.merge(later[i]))
+  sharding = Sharding.new(random_seed())
+  var warnings = Set<Warning>()
+  var all = shards.new(random_seed())
+  with Shards = edit all {
+    for found in cores.map(divided, share => count_share(sources, share, sharding)) {
+      warnings.add_all(found)
+    }
   }
 
-  results.remove(0)
+  runs = shards.into_tallies(all)
+  Counted { vocabulary: spelling.words_of(sharding, runs), warnings }
 }
 
-fn Counted.merge(edit self, other: Counted) {
-  @tally.merge(other.tally)
-  @warnings.add_all(other.warnings)
-}
-
-fn count_share(sources: [Source], share: [Span]) -> Counted {
-  var counter = Counter.new(random_seed()), warnings = Set<Warning>()
+fn count_share(sources: [Source], share: [Span], sharding: Sharding) -> Set<Warning> {
+  var counter = Counter.new(sharding, random_seed()), warnings = Set<Warning>()
   for span in share {
     source = sources[span.source]
     var reader = open_span(source, span)
@@ -50,7 +52,8 @@ fn count_share(sources: [Source], share: [Span]) -> Counted {
     }
   }
 
-  Counted { tally: counter.finish(random_seed()), warnings }
+  counter.finish()
+  warnings
 }
 
 // A cut may fall inside a word, so the spans on both sides of it move it on to the next separator.
@@ -75,5 +78,5 @@ fn next_separator(file: io.File, from: Size) -> Size {
   at
 }
 
-// Each tally gets its own, which also makes it hard to write a text whose words all collide.
+// This makes it hard to write a text whose words all collide.
 fn random_seed() -> u64 { u64(Random.below(Int.max_value())) }

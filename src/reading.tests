@@ -1,5 +1,5 @@
 import system { FakeDisk }
-import ./helpers { counts_in }
+import ./helpers { words_in }
 
 with Fs, Disk, FileInfo, FileControl = FakeDisk.new()
 
@@ -17,15 +17,15 @@ test "the counts and the tables' sizes are the same wherever the shares are cut"
   contents = ["One don’t  two, naïveté one", "", "two", "two\n"].map(text => copy text.bytes)
   counted = count_files(contents, each(1..=40))
   expected: Map<Text, Int> = Map.of_pairs([("one", 2), ("don't", 1), ("two", 3), ("naïveté", 1)])
-  expect counts_in(counted.tally) == expected and counted.tally.total == 7
-  expect counted.tally.usage() == count_files(contents, 100).tally.usage()
+  expect words_in(counted.vocabulary) == expected and counted.vocabulary.total == 7
+  expect counted.vocabulary.usage() == count_files(contents, 100).vocabulary.usage()
   expect counted.warnings.is_empty()
 }
 
 test "a word that spans several shares and reads is counted once" {
   word = "a".repeat(20_000)
   counted = count_files([copy "b {word} b".bytes], 3000)
-  expect counts_in(counted.tally) == Map.of_pairs([("b", 2), (word, 1)])
+  expect words_in(counted.vocabulary) == Map.of_pairs([("b", 2), (word, 1)])
 }
 
 test "a damaged file gets one warning, however many cores read it" {

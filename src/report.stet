@@ -4,9 +4,10 @@ import printf
 import unicode
 import ./ranking { Uses }
 import ./shortlist { Limit }
-import ./tally { TableUsage, Tally }
+import ./tally { TableUsage }
+import ./vocabulary { Vocabulary }
 
-pub data Collection { name: Text, tally: Tally }
+pub data Collection { name: Text, words: Vocabulary }
 
 type Row = List<Text>
 
@@ -27,13 +28,13 @@ fn totals(first: Collection, second: Collection) -> Text {
 }
 
 fn total_row(collection: Collection) -> Row {
-  different = collection.tally.usage().sum(usage => Int(usage.entries))
-  [collection.tally.total.with_commas(), different.with_commas(), collection.name]
+  different = collection.words.usage().sum(usage => Int(usage.entries))
+  [collection.words.total.with_commas(), different.with_commas(), collection.name]
 }
 
 fn commonest(collection: Collection, top: Limit) -> Text {
-  rows: List<Row> = ranking.commonest(collection.tally, top).map(entry => {
-    percent = 100.0 * F64(entry.score.count) / F64(collection.tally.total)
+  rows: List<Row> = ranking.commonest(collection.words, top).map(entry => {
+    percent = 100.0 * F64(entry.score.count) / F64(collection.words.total)
     [entry.score.count.with_commas(), "{percent.to_fixed(2)}%", entry.word]
   })
 
@@ -41,10 +42,10 @@ fn commonest(collection: Collection, top: Limit) -> Text {
 }
 
 fn distinctive(collection: Collection, other: Collection, top: Limit, min_count: Int) -> Text {
-  rows: List<Row> = ranking.distinctive(collection.tally, other.tally, min_count, top)
+  rows: List<Row> = ranking.distinctive(collection.words, other.words, min_count, top)
     .map(entry => {
-      here = Uses { count: entry.score.count, total: collection.tally.total }
-      there = Uses { count: other.tally.count_of(entry.word), total: other.tally.total }
+      here = Uses { count: entry.score.count, total: collection.words.total }
+      there = Uses { count: other.words.count_of(entry.word), total: other.words.total }
       times = ranking.times_as_often(here, there)
       [here.count.with_commas(), there.count.with_commas(), times.to_fixed(2), entry.word]
     })
@@ -54,7 +55,7 @@ fn distinctive(collection: Collection, other: Collection, top: Limit, min_count:
 }
 
 fn memory(collection: Collection) -> Text {
-  tables = collection.tally.usage()
+  tables = collection.words.usage()
   all = TableUsage {
     word_bytes: "all",
     entries: tables.sum(usage => Int(usage.entries)),

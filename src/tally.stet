@@ -60,18 +60,6 @@ pub fn Tally.add_keys(edit self, width: Width, edit parts: [u64]) {
   @total += parts.size / width
 }
 
-// The two should have different seeds. A table that's filled in the order of another with the same
-// seed piles its words up in one stretch of its slots, which is slow.
-pub fn Tally.merge(edit self, other: Tally) {
-  claim @total == old @total + other.total
-
-  @up_to_8.merge(other.up_to_8)
-  @up_to_16.merge(other.up_to_16)
-  @up_to_24.merge(other.up_to_24)
-  @longer.merge(other.longer)
-  @total += other.total
-}
-
 // Removes each word for which `keep` returns false, and takes its uses off the total.
 pub inline fn Tally.retain(edit self, keep: fn([u8], Size) -> Bool) {
   @total -= @up_to_8.retain(keep)
@@ -104,4 +92,8 @@ pub fn Tally.usage(self) -> List<TableUsage> {
     TableUsage { word_bytes: "17-24", entries: @up_to_24.size, bytes: @up_to_24.bytes() },
     TableUsage { word_bytes: "25+", entries: @longer.size, bytes: @longer.bytes() },
   ]
+}
+
+pub fn Tally.into_tables(take self) -> (InlineTable<1>, InlineTable<2>, InlineTable<3>, LongTable) {
+  (take @up_to_8, take @up_to_16, take @up_to_24, take @longer)
 }

@@ -35,9 +35,17 @@ fn expect_same(tally: Tally, expected: Tally) {
 }
 
 test "merging is like adding the other's words" (first: List<Use>, second: List<Use>, seed: u64) {
-  var tally = tally_of_uses(first, 0)
-  tally.merge(tally_of_uses(second, seed))
-  expect_same(tally, tally_of_uses(first + second, 0))
+  var (up_to_8, up_to_16, up_to_24, longer) = tally_of_uses(first, 0).into_tables()
+  other = tally_of_uses(second, seed)
+  up_to_8.merge(other.up_to_8)
+  up_to_16.merge(other.up_to_16)
+  up_to_24.merge(other.up_to_24)
+  longer.merge(other.longer)
+  total = (first + second).sum(use => Int(use.count))
+  expect_same(
+    Tally { up_to_8, up_to_16, up_to_24, longer, total },
+    tally_of_uses(first + second, 0),
+  )
 }
 
 test "removing words is like never adding them" (added: List<Use>, seed: u64) {

@@ -1,0 +1,69 @@
+// The tallies that all cores count into. Each word belongs to one shard, and each shard has its own
+// lock, so cores seldom wait for each other and no word is stored twice.
+import ./keys { Key }
+import ./tally { Tally, Width }
+
+const shard_bits = 4
+pub const shard_count = 1 << shard_bits
+pub type ShardNumber = Int where 0 <= it < shard_count
+
+pub data KeyCount { key: Key<2>, count: Size }
+
+// A lock is slow to take, so each operation adds many words.
+pub port Shards {
+  // The keys are end to end, and are overwritten.
+  add_keys(shard: Int, width: Width, edit parts: [u64])
+  add_counts(shard: Int, counts: [KeyCount])
+
+  // Each word is followed by a zero.
+  add_long_words(shard: Int, words: [u8])
+}
+
+pub locked type Shard { tally: Tally }
+
+pub Shard is Shards {
+  fn add_keys(edit self, _shard: Int, width: Width, edit parts: [u64]) {
+    @tally.add_keys(width, edit parts)
+  }
+
+  fn add_counts(edit self, _shard: Int, counts: [KeyCount]) {
+    for counted in counts {
+      keys.unpack(counted.key, word => @tally.add(word, counted.count))
+    }
+  }
+
+  fn add_long_words(edit self, _shard: Int, words: [u8]) {
+    for word in words.split(0) {
+      if not word.is_empty() { @tally.add(word, 1) }
+    }
+  }
+}
+
+// Decides which shard each word belongs to. It's cheaper than a table's hash, since an uneven split
+// only costs time.
+pub type Sharding { factor: u64 }
+
+pub fn Sharding.new(seed: u64) -> Sharding { Sharding { factor: keys.hash([2], seed) | 1 } }
+
+pub inline fn Sharding.of_key(self, low: u64, high: u64) -> ShardNumber {
+  Int(((low +% high) *% @factor) >> (64 - shard_bits))
+}
+
+pub fn Sharding.of_word(self, word: [u8]) -> ShardNumber {
+  if word.size > 16 {
+    return Int(keys.hash_bytes(word, @factor) >> (64 - shard_bits))
+  }
+
+  [low, high] = keys.pack<2>(word)
+  @of_key(low, high)
+}
+
+pub fn new(seed: u64) -> List<Shard> {
+  List.filled_by(shard_count, _ => Shard { tally: Tally.new(seed) })
+}
+
+pub fn into_tallies(take shards: List<Shard>) -> List<Tally> {
+  var tallies = List<Tally>()
+  for shard in take shards { tallies.push(take shard.tally) }
+  tallies
+}

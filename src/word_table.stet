@@ -1,0 +1,22 @@
+// What the tables for short and long words have in common.
+
+pub const initial_slots = 16
+
+pub trait WordTable {
+  entries(self) -> Size
+
+  // The bytes that it takes, including its empty slots.
+  memory(self) -> Int
+
+  // The number has to be a power of two, and more than `entries`.
+  resize(edit self, slot_count: Size)
+  add_all(edit self, other: Self)
+}
+
+// Returns how many slots a table with so many words has. At least half of them are empty, so a
+// search soon reaches one.
+pub fn slots_for(entries: Int) -> Size {
+  var slot_count = initial_slots
+  while slot_count < 2 * entries { slot_count *= 2 }
+  slot_count
+}
