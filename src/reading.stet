@@ -1,4 +1,5 @@
-// Reads a collection and counts its words, with a share of the text for each core.
+// Reads a collection and counts its words. The text is cut into many small shares, and each core
+// takes the next when it's free, so a slow core doesn't hold up the others.
 import cores
 import io
 import ./counter { Counter }
@@ -11,6 +12,10 @@ import ./vocabulary { Vocabulary }
 
 // Less text than this isn't worth another core.
 const min_share_bytes = 1 << 20
+const max_share_bytes = 4 << 20
+
+// A chunk stays in its core's cache between being read and being counted.
+const chunk_bytes = 64 << 10
 
 // With this much text, the tables are likely to be large enough to gain from huge pages.
 const huge_page_bytes = 32 << 20
@@ -18,10 +23,28 @@ const huge_page_bytes = 32 << 20
 // Several cores may have read parts of one damaged file, so the warnings are a set.
 data Counted { vocabulary: Vocabulary, warnings: Set<Warning> }
 
+// How one core's work ended.
+data Outcome { warnings: Set<Warning>, failure: Failure? }
+data Failure { share: Size, error: io.Error }
+
+// Hands out the shares' numbers, in order.
+type Dealer { dealt: Size = 0, shares: Size }
+
+locked port Shares = Dealer { next, stop }
+
+fn Dealer.next(edit self) -> Size? {
+  if @dealt >= @shares { return none }
+  @dealt += 1
+  @dealt - 1
+}
+
+fn Dealer.stop(edit self) { @dealt = @shares }
+
 pub fn count_words(sources: [Source], edit warnings: List<Warning>) -> Vocabulary {
   bytes = sources.sum(source => Int(source.size))
   if bytes >= huge_page_bytes { cores.use_huge_pages() }
-  counted = count_in_shares(sources, max(bytes.ceil_div(cores.count()), min_share_bytes))
+  even_share = bytes.ceil_div(cores.count())
+  counted = count_in_shares(sources, even_share.clamp(min_share_bytes, max_share_bytes))
   warnings.append(counted.warnings.keys().sorted_by(warning => warning.name[..]))
   counted.vocabulary
 }
@@ -29,42 +52,63 @@ pub fn count_words(sources: [Source], edit warnings: List<Warning>) -> Vocabular
 fn count_in_shares(sources: [Source], share_bytes: Size) -> Counted {
   divided = shares.divide(sources.map(source => source.size), share_bytes)
   sharding = Sharding.new(random_seed())
-  var warnings = Set<Warning>()
+  seeds = List.filled_by(min(divided.size, cores.count()), _ => random_seed())
   var all = shards.new(random_seed())
-  with Shards = edit all {
-    for found in cores.map(divided, share => count_share(sources, share, sharding)) {
-      warnings.add_all(found)
-    }
+  outcomes = with Shards = edit all, Shares = Dealer { shares: divided.size } {
+    cores.map(seeds, seed => count_shares(sources, divided, Counter.new(sharding, seed)))
   }
 
-  runs = shards.into_tallies(all)
-  Counted { vocabulary: spelling.words_of(sharding, runs), warnings }
+  // Every share before one that failed was read, so this is the failure that one core would find.
+  failures = outcomes.filter_map(outcome => outcome.failure)
+  if failures.min_by(failure => failure.share) is some(first) { fail first.error }
+
+  warnings = Set.of(outcomes.flat_map(outcome => outcome.warnings.keys()))
+  Counted { vocabulary: spelling.words_of(sharding, shards.into_tallies(all)), warnings }
 }
 
-fn count_share(sources: [Source], share: [Span], sharding: Sharding) -> Set<Warning> {
-  var counter = Counter.new(sharding, random_seed()), warnings = Set<Warning>()
-  for span in share {
-    source = sources[span.source]
-    var reader = open_span(source, span)
-    while reader.next() is some(chunk) { counter.add(chunk) }
-    if not counter.end_text() {
-      warnings.add(Warning { name: source.name, problem: :not_utf8 })
+fn count_shares(sources: [Source], divided: [List<Span>], take counter: Counter) -> Outcome {
+  var warnings = Set<Warning>(), buffer = List.filled(chunk_bytes, u8(0))
+  while Shares.next() is some(share) {
+    for span in divided[share] {
+      source = sources[span.source]
+      read_span(source, span, edit buffer, chunk => counter.add(chunk)) catch error {
+        Shares.stop()
+        return Outcome { warnings, failure: Failure { share, error } }
+      }
+
+      if not counter.end_text() {
+        warnings.add(Warning { name: source.name, problem: :not_utf8 })
+      }
     }
   }
 
   counter.finish()
-  warnings
+  Outcome { warnings, failure: none }
 }
 
 // A cut may fall inside a word, so the spans on both sides of it move it on to the next separator.
-fn open_span(source: Source, span: Span) -> io.Reader {
-  path = source.path else return io.stdin()
-  file = io.open(path)
+fn read_span(source: Source, span: Span, edit buffer: [u8], visit: fn([u8])) {
+  if source.size == 0 {
+    var reader = io.reader_or_stdin(source.path)
+    while reader.next() is some(chunk) { visit(chunk) }
+    return
+  }
+
+  file = io.open(source.path else panic("standard input has no size"))
   start = if span.from == 0 { 0 } else { next_separator(file, span.from) }
-  to = span.to else return file.into_reader(start)
-  end = next_separator(file, to)
+  end = if span.to is some(to) { next_separator(file, to) } else { max(file.size(), start) }
   if end < start { fail file.error(:changed) }
-  file.into_reader(start, end - start)
+  for at in start..end by chunk_bytes {
+    wanted = min(chunk_bytes, end - at)
+    size = file.read_at(at, edit buffer[..wanted])
+    visit(buffer[..size])
+
+    // Either the file has shrunk, or it's one like those in /sys, whose size is only a guess.
+    if size < wanted {
+      if file.size() < end { fail file.error(:busy) }
+      return
+    }
+  }
 }
 
 // Returns the position of the first separator from `from` on, or else of the end of the file.

@@ -37,3 +37,28 @@ test "if one core can't read its share, there's no count" {
   Fs.denied = ["file1"]
   expect count_files([copy "one".bytes, copy "two".bytes], 2) fails io.Error { reason: :denied, .. }
 }
+
+test "of several files that can't be read, the first is the one that's reported" {
+  Fs.denied = ["file1", "file2", "file3"]
+  _ = count_files(List.filled(4, copy "one".bytes), each(2, 3, 100)) catch e {
+    expect "{e}".contains("file1")
+    return
+  }
+
+  expect false
+}
+
+test "a file of several chunks is read to its end" {
+  size = chunk_bytes + each(-1, 0, 1)
+  counted = count_files([copy "{" ".repeat(size - 3)}end".bytes], 1 << 20)
+  expect words_in(counted.vocabulary) == Map.of_pairs([("end", 1)])
+}
+
+test "a file that shrinks while it's read is a failure" {
+  Fs.files["file"] = List.filled(2 * chunk_bytes, 'a')
+  source = Source { name: "file", path: "./file", size: 2 * chunk_bytes }
+  var buffer = List.filled(chunk_bytes, u8(0))
+  expect read_span(source, Span { source: 0, from: 0, to: none }, edit buffer, _ => {
+    Fs.files["file"] = List.filled(chunk_bytes + 1, 'a')
+  }) fails io.Error { reason: :busy, .. }
+}
