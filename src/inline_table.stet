@@ -1,7 +1,7 @@
 // Counts short words in a hash table whose slots hold the words themselves. Finding a word reads
 // one slot or a few neighbors, compares n integers in each, and follows no pointer.
 import ./keys { Key }
-import ./word_table { WordTable, initial_slots, slots_for }
+import ./word_table { Count, WordTable, initial_slots, slots_for }
 
 const prefetch_distance = 32
 const lookups_at_once = 256
@@ -124,10 +124,13 @@ pub fn InlineTable.count_of<n>(self, key: Key<n>) -> Size {
   @slots[find_slot(@slots, @seed, key)].count
 }
 
-// Calls `visit` with each word and its count, in no particular order.
-pub inline fn InlineTable.each<n>(self, visit: fn([u8], Size)) {
+// Calls `visit` with each word whose count is at least `least`, in no particular order. It may
+// raise `least` as it goes.
+pub inline fn InlineTable.each<n>(self, edit least: Count, visit: fn([u8], Size, edit Count)) {
   for slot in @slots {
-    if slot.count > 0 { keys.unpack(slot.key, word => visit(word, slot.count)) }
+    if slot.count >= least {
+      keys.unpack(slot.key, word => visit(word, slot.count, edit least))
+    }
   }
 }
 

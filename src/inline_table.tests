@@ -29,7 +29,7 @@ test "a batch may have more keys than are looked up at once, and make the table 
   var table = InlineTable.new<1>(0)
   add_batch(edit table, List.filled_by(900, i => "{i % 300}"))
   expect table.size == 300
-  table.each((_, count) => { expect count == 3 })
+  for i in 0..300 { expect table.count_of(keys.pack<1>("{i}")) == 3 }
 }
 
 test "a search wraps around from the last slot to the first" {
@@ -45,7 +45,8 @@ test "a search wraps around from the last slot to the first" {
 test "growing keeps every word and its count" {
   var table = InlineTable.new<1>(7), seen = 0
   for number in 1..=1000 { table.add(keys.pack<1>("{number}"), number) }
-  table.each((word, count) => {
+  var least: Count = 1
+  table.each(edit least, (word, count, edit _) => {
     expect word.to_int() == count
     seen += 1
   })

@@ -1,7 +1,7 @@
 // Counts words that are too long for a key. Each is stored once, end to end with the others, and
 // its slot says where.
 import ./keys
-import ./word_table { WordTable, initial_slots }
+import ./word_table { Count, WordTable, initial_slots }
 
 const slot_bytes = 32
 
@@ -84,10 +84,10 @@ pub fn LongTable.count_of(self, word: [u8]) -> Size {
   @slots[@find_slot(word, keys.hash_bytes(word, @seed))].count
 }
 
-// Calls `visit` with each word and its count, in no particular order.
-pub inline fn LongTable.each(self, visit: fn([u8], Size)) {
+// This is like `InlineTable.each`.
+pub inline fn LongTable.each(self, edit least: Count, visit: fn([u8], Size, edit Count)) {
   for slot in @slots {
-    if slot.count > 0 { visit(@word_in(slot), slot.count) }
+    if slot.count >= least { visit(@word_in(slot), slot.count, edit least) }
   }
 }
 

@@ -12,7 +12,8 @@ test "words with the same hash stay apart" {
 test "growing keeps every word and its count" {
   var table = LongTable.new(7), seen = 0
   for number in 1..=1000 { table.add(number.zero_pad(30), number) }
-  table.each((word, count) => {
+  var least: Count = 1
+  table.each(edit least, (word, count, edit _) => {
     expect word.to_int() == count and table.count_of(word) == count
     seen += 1
   })

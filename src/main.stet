@@ -22,11 +22,15 @@ Options is cli.Cli {
 fn main() -> u8 {
   options = cli.read<Options>("tally") catch e { return cli.report(e) }
   var warnings = List<Warning>()
-  first = read_collection(options.first, edit warnings) catch e {
+
+  // A random seed makes it hard to write a text whose words all collide. Both collections get the
+  // same one, so that looking up one's words in the other reads its tables in order.
+  seed = u64(Random.below(Int.max_value()))
+  first = read_collection(options.first, seed, edit warnings) catch e {
     return io.report(2, "tally: {e}")
   }
 
-  second = read_collection(options.second, edit warnings) catch e {
+  second = read_collection(options.second, seed, edit warnings) catch e {
     return io.report(2, "tally: {e}")
   }
 
@@ -39,8 +43,8 @@ fn main() -> u8 {
   if warnings.is_empty() { 0 } else { 1 }
 }
 
-fn read_collection(operand: cli.FileOrDash, edit warnings: List<Warning>) -> Collection {
+fn read_collection(operand: cli.FileOrDash, seed: u64, edit warnings: List<Warning>) -> Collection {
   name = if operand.file() is none { "standard input" } else { operand.text() }
   found = sources.list(operand.path(), name, edit warnings)
-  Collection { name, words: reading.count_words(found, edit warnings) }
+  Collection { name, words: reading.count_words(found, seed, edit warnings) }
 }

@@ -30,7 +30,11 @@ pub fn commonest(words: Vocabulary, limit: Limit) -> List<Entry> {
   claim shortlist.is_in_order(result)
 
   var best = Shortlist.new(limit)
-  words.each((word, count) => best.offer(word, Score { count, divisor: 1 }))
+  words.each(1, (word, count, edit least) => {
+    best.offer(word, Score { count, divisor: 1 })
+    least = max(least, best.least_count())
+  })
+
   best.finish()
 }
 
@@ -45,14 +49,14 @@ pub fn distinctive(
   claim shortlist.is_in_order(result)
 
   var best = Shortlist.new(limit)
-  words.each((word, count) => {
+  words.each(max(min_count, 1), (word, count, edit least) => {
     invariant every entry in best.entries { entry.score.count >= min_count }
 
-    if count < min_count { return }  // Most words are rare, so this saves most of the lookups.
     there = Uses { count: other.count_of(word), total: other.total }
     if is_distinctive(Uses { count, total: words.total }, there, min_count) {
       // The totals are the same for every word, so they don't affect the order.
       best.offer(word, Score { count, divisor: there.halves() })
+      least = max(least, best.least_count())
     }
   })
 

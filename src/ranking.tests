@@ -35,3 +35,20 @@ test "a word isn't distinctive for missing from a text too short to expect it in
   expect listed(distinctive(here, vocabulary_of([]), 1, 9)) == ""
   expect listed(distinctive(vocabulary_of([]), here, 1, 9)) == ""
 }
+
+type Few = Int where 0 <= it <= 9
+type Small = Int where 1 <= it <= 3
+
+test "a short list is the start of the full one" (counts: List<(Few, Few)>, limit: Small) {
+  names = List.filled_by(counts.size, i => "w{i}")
+  var here = List<(Str, Size)>(), there = List<(Str, Size)>()
+  for i, (a, b) in counts {
+    if a > 0 { here.push((names[i], a)) }
+    if b > 0 { there.push((names[i], b)) }
+  }
+
+  (first, second, all) = (vocabulary_of(here), vocabulary_of(there), counts.size + 1)
+  expect commonest(first, limit) == commonest(first, all).first_items(limit)
+  expect distinctive(first, second, 1, limit)
+    == distinctive(first, second, 1, all).first_items(limit)
+}

@@ -40,22 +40,23 @@ fn Dealer.next(edit self) -> Size? {
 
 fn Dealer.stop(edit self) { @dealt = @shares }
 
-pub fn count_words(sources: [Source], edit warnings: List<Warning>) -> Vocabulary {
+// The seed decides where words go in the tables, and nothing else.
+pub fn count_words(sources: [Source], seed: u64, edit warnings: List<Warning>) -> Vocabulary {
   bytes = sources.sum(source => Int(source.size))
   if bytes >= huge_page_bytes { cores.use_huge_pages() }
   even_share = bytes.ceil_div(cores.count())
-  counted = count_in_shares(sources, even_share.clamp(min_share_bytes, max_share_bytes))
+  counted = count_in_shares(sources, even_share.clamp(min_share_bytes, max_share_bytes), seed)
   warnings.append(counted.warnings.keys().sorted_by(warning => warning.name[..]))
   counted.vocabulary
 }
 
-fn count_in_shares(sources: [Source], share_bytes: Size) -> Counted {
+fn count_in_shares(sources: [Source], share_bytes: Size, seed: u64) -> Counted {
   divided = shares.divide(sources.map(source => source.size), share_bytes)
-  sharding = Sharding.new(random_seed())
-  seeds = List.filled_by(min(divided.size, cores.count()), _ => random_seed())
-  var all = shards.new(random_seed())
+  sharding = Sharding.new(seed)
+  cache_seeds = List.filled_by(min(divided.size, cores.count()), core => seed ^ u64(core))
+  var all = shards.new(seed)
   outcomes = with Shards = edit all, Shares = Dealer { shares: divided.size } {
-    cores.map(seeds, seed => count_shares(sources, divided, Counter.new(sharding, seed)))
+    cores.map(cache_seeds, own => count_shares(sources, divided, Counter.new(sharding, own)))
   }
 
   // Every share before one that failed was read, so this is the failure that one core would find.
@@ -121,6 +122,3 @@ fn next_separator(file: io.File, from: Size) -> Size {
 
   at
 }
-
-// This makes it hard to write a text whose words all collide.
-fn random_seed() -> u64 { u64(Random.below(Int.max_value())) }

@@ -10,7 +10,7 @@ fn count_files(contents: [List<u8>], share_bytes: Size) -> Counted {
     sources.push(Source { name: "file{number}", path: "./file{number}", size: content.size })
   }
 
-  count_in_shares(sources, share_bytes)
+  count_in_shares(sources, share_bytes, 1)
 }
 
 test "the counts and the tables' sizes are the same wherever the shares are cut" {

@@ -1,26 +1,25 @@
 // The text that the command prints. Each table has its words in the last column, so that one long
 // word doesn't widen the other rows.
+import parallel
 import printf
 import unicode
 import ./ranking { Uses }
 import ./shortlist { Limit }
-import ./tally { TableUsage }
-import ./vocabulary { Vocabulary }
+import ./vocabulary { TableUsage, Vocabulary }
 
 pub data Collection { name: Text, words: Vocabulary }
 
 type Row = List<Text>
 
 pub fn comparison(first: Collection, second: Collection, top: Limit, min_count: Int) -> Text {
-  [
-    totals(first, second),
-    commonest(first, top),
-    commonest(second, top),
-    distinctive(first, second, top, min_count),
-    distinctive(second, first, top, min_count),
-    memory(first),
-    memory(second),
-  ].join("\n")
+  lists = parallel.filled_by(4, number => match number {
+    0 => commonest(first, top)
+    1 => commonest(second, top)
+    2 => distinctive(first, second, top, min_count)
+    else => distinctive(second, first, top, min_count)
+  })
+
+  ([totals(first, second)] + lists + [memory(first), memory(second)]).join("\n")
 }
 
 fn totals(first: Collection, second: Collection) -> Text {

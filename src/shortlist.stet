@@ -43,6 +43,11 @@ pub fn Shortlist.offer(edit self, spelling: [u8], score: Score) {
   }
 }
 
+// A score is never more than its count, so no word with a lower count than this can get in.
+pub fn Shortlist.least_count(self) -> Int {
+  if @bar is some(bar) { bar.score.count.ceil_div(bar.score.divisor) } else { 0 }
+}
+
 // Returns the best entries, best first, with ties in alphabetical order.
 pub fn Shortlist.finish(take self) -> List<Entry> {
   claim is_in_order(result)

@@ -16,9 +16,6 @@ pub type Tally {
 // How many integers a key has.
 pub type Width = Int where 1 <= it <= 3
 
-// How many different words a table has, and the memory that they take.
-pub data TableUsage { word_bytes: Text, entries: Size, bytes: Int }
-
 // The seed decides where words go in the tables, and nothing else.
 pub fn Tally.new(seed: u64) -> Tally {
   Tally {
@@ -75,23 +72,6 @@ pub fn Tally.count_of(self, word: [u8]) -> Size {
     17..=24 => @up_to_24.count_of(pack<3>(word))
     else => @longer.count_of(word)
   }
-}
-
-// Calls `visit` with each word and its count, in no particular order.
-pub inline fn Tally.each(self, visit: fn([u8], Size)) {
-  @up_to_8.each(visit)
-  @up_to_16.each(visit)
-  @up_to_24.each(visit)
-  @longer.each(visit)
-}
-
-pub fn Tally.usage(self) -> List<TableUsage> {
-  [
-    TableUsage { word_bytes: "1-8", entries: @up_to_8.size, bytes: @up_to_8.bytes() },
-    TableUsage { word_bytes: "9-16", entries: @up_to_16.size, bytes: @up_to_16.bytes() },
-    TableUsage { word_bytes: "17-24", entries: @up_to_24.size, bytes: @up_to_24.bytes() },
-    TableUsage { word_bytes: "25+", entries: @longer.size, bytes: @longer.bytes() },
-  ]
 }
 
 pub fn Tally.into_tables(take self) -> (InlineTable<1>, InlineTable<2>, InlineTable<3>, LongTable) {

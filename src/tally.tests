@@ -1,4 +1,4 @@
-import ./helpers { counts_in }
+import ./helpers { counts_in, sizes_in }
 
 type Length = Int where 1 <= it <= 34
 type Count = Int where 1 <= it <= 1000
@@ -31,7 +31,7 @@ fn tally_of_uses(added: [Use], seed: u64) -> Tally {
 fn expect_same(tally: Tally, expected: Tally) {
   expect counts_in(tally) == counts_in(expected)
   expect counts_in(expected).all((word, count) => tally.count_of(word) == count)
-  expect tally.total == expected.total and tally.usage() == expected.usage()
+  expect tally.total == expected.total and sizes_in(tally) == sizes_in(expected)
 }
 
 test "merging is like adding the other's words" (first: List<Use>, second: List<Use>, seed: u64) {
@@ -67,7 +67,7 @@ test "words that differ only in length stay apart, each in the table for its len
   var tally = Tally.new(1)
   for length in 1..=40 { tally.add("a".repeat(length), length) }
   for length in 1..=40 { expect tally.count_of("a".repeat(length)) == length }
-  expect tally.usage().map(usage => usage.entries) == [8, 8, 8, 16]
+  expect sizes_in(tally).map(sizes => sizes.0) == [8, 8, 8, 16]
 }
 
 test "a word that was never added has a count of 0" {

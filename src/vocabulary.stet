@@ -3,8 +3,8 @@ import ./inline_table { InlineTable }
 import ./keys { pack }
 import ./long_table { LongTable }
 import ./shards { Sharding, shard_count }
-import ./tally { TableUsage, Tally }
-import ./word_table { WordTable, slots_for }
+import ./tally { Tally }
+import ./word_table { Count, WordTable, slots_for }
 
 // Each of the four tables is in one part for each shard, or else in one part.
 pub type Vocabulary {
@@ -15,6 +15,9 @@ pub type Vocabulary {
   longer: List<LongTable>,
   pub readonly total: Size,
 }
+
+// How many different words a table has, and the memory that they take.
+pub data TableUsage { word_bytes: Text, entries: Size, bytes: Int }
 
 // Each word has to be in the tally that `sharding` chooses for it.
 pub fn Vocabulary.new(sharding: Sharding, take tallies: List<Tally>) -> Vocabulary {
@@ -63,12 +66,14 @@ pub fn Vocabulary.count_of(self, word: [u8]) -> Size {
   }
 }
 
-// Calls `visit` with each word and its count, in no particular order.
-pub inline fn Vocabulary.each(self, visit: fn([u8], Size)) {
-  for part in @up_to_8 { part.each(visit) }
-  for part in @up_to_16 { part.each(visit) }
-  for part in @up_to_24 { part.each(visit) }
-  for part in @longer { part.each(visit) }
+// Calls `visit` with each word whose count is at least `least`, in no particular order. Most words
+// are rare, so `visit` can save much of the work by raising its last argument as it goes.
+pub inline fn Vocabulary.each(self, least: Count, visit: fn([u8], Size, edit Count)) {
+  var floor: Count = least
+  for part in @up_to_8 { part.each(edit floor, visit) }
+  for part in @up_to_16 { part.each(edit floor, visit) }
+  for part in @up_to_24 { part.each(edit floor, visit) }
+  for part in @longer { part.each(edit floor, visit) }
 }
 
 pub fn Vocabulary.usage(self) -> List<TableUsage> {

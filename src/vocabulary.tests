@@ -1,4 +1,4 @@
-import ./helpers { vocabulary_of, words_in }
+import ./helpers { sizes_in, vocabulary_of, words_in }
 
 test "its tables are the size that one tally's would be, whatever the seed" {
   (length, size, seed) = (each(8, 16, 24, 25), each(0, 8, 9, 128, 129, 600), each(u64(1), 2))
@@ -6,7 +6,8 @@ test "its tables are the size that one tally's would be, whatever the seed" {
   vocabulary = vocabulary_of(words.map(word => (word[..], Size(3))), seed)
   var tally = Tally.new(1)
   for word in words { tally.add(word, 3) }
-  expect vocabulary.usage() == tally.usage() and vocabulary.total == tally.total
+  expect vocabulary.usage().map(usage => (Int(usage.entries), usage.bytes)) == sizes_in(tally)
+  expect vocabulary.total == tally.total
   expect words_in(vocabulary) == Map.of(words, word => (word, 3))
   expect words.all(word => vocabulary.count_of(word) == 3)
   expect vocabulary.count_of("x".repeat(length)) == 0

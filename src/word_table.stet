@@ -2,6 +2,9 @@
 
 pub const initial_slots = 16
 
+// A word that's in a table has been used at least once.
+pub type Count = Int where it >= 1
+
 pub trait WordTable {
   entries(self) -> Size
 
