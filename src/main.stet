@@ -1,9 +1,10 @@
 // tally [--top N] [--min-count N] FIRST SECOND
 import cli
 import io
+import tasks
 import ./reading
 import ./report { Collection }
-import ./sources { Warning }
+import ./sources { Source, Warning }
 
 type Positive = Int where it >= 1, "has to be at least 1"
 
@@ -22,18 +23,7 @@ Options is cli.Cli {
 fn main() -> u8 {
   options = cli.read<Options>("tally") catch e { return cli.report(e) }
   var warnings = List<Warning>()
-
-  // A random seed makes it hard to write a text whose words all collide. Both collections get the
-  // same one, so that looking up one's words in the other reads its tables in order.
-  seed = u64(Random.below(Int.max_value()))
-  first = read_collection(options.first, seed, edit warnings) catch e {
-    return io.report(2, "tally: {e}")
-  }
-
-  second = read_collection(options.second, seed, edit warnings) catch e {
-    return io.report(2, "tally: {e}")
-  }
-
+  (first, second) = read_both(options, edit warnings) catch e { return io.report(2, "tally: {e}") }
   text = report.comparison(first, second, options.top, options.min_count)
   io.with_stdout(add => add(text)) catch e {
     return io.report(3, "tally: the output is incomplete: {e}")
@@ -43,8 +33,38 @@ fn main() -> u8 {
   if warnings.is_empty() { 0 } else { 1 }
 }
 
-fn read_collection(operand: cli.FileOrDash, seed: u64, edit warnings: List<Warning>) -> Collection {
+fn read_both(options: Options, edit warnings: List<Warning>) -> (Collection, Collection) {
+  // A random seed makes it hard to write a text whose words all collide. Both collections get the
+  // same one, so that looking up one's words in the other reads its tables in order.
+  seed = u64(Random.below(Int.max_value()))
+
+  // Listing a large folder only takes one core, so the second is listed while the first is counted.
+  // A failure there has to wait its turn, in case the first fails too.
+  (first, second) = tasks.all(
+    () => read(list(options.first), seed, edit warnings),
+    () => Attempt.listed(list(options.second)) catch e { Attempt.failed(e) },
+  )
+
+  match take second {
+    :listed(listing) => (first, read(listing, seed, edit warnings))
+    :failed(e) => fail e
+  }
+}
+
+data Listing { name: Text, sources: List<Source>, warnings: List<Warning> }
+type Attempt = listed(Listing) | failed(io.Error)
+
+fn list(operand: cli.FileOrDash) -> Listing {
   name = if operand.file() is none { "standard input" } else { operand.text() }
+  var warnings = List<Warning>()
   found = sources.list(operand.path(), name, edit warnings)
-  Collection { name, words: reading.count_words(found, seed, edit warnings) }
+  Listing { name, sources: found, warnings }
+}
+
+fn read(take listing: Listing, seed: u64, edit warnings: List<Warning>) -> Collection {
+  warnings.extend(listing.warnings)
+  Collection {
+    name: listing.name,
+    words: reading.count_words(listing.sources, seed, edit warnings),
+  }
 }

@@ -104,6 +104,7 @@ test "a mistake in the command gives no report" with scenarios {
   with_tool(() => {
     expect run_command("sea x")
       == CommandResult { exit_code: 2, stderr: "tally: \"x\": no such file or folder\n" }
+    expect run_command("x y").stderr == "tally: \"x\": no such file or folder\n"
     for arguments in ["sea", "- -", "sea land -n 0", "sea land -m 0", "sea land sea"] {
       ran = run_command(arguments)
       expect ran.exit_code == 2 and ran.stdout == ""
