@@ -4,7 +4,6 @@ import ./keys { Key }
 import ./word_table { Count, WordTable, initial_slots, slots_for }
 
 const prefetch_distance = 32
-const lookups_at_once = 256
 
 // A slot is empty if its count is 0.
 data Slot<n> { key: Key<n>, count: Size }
@@ -55,28 +54,31 @@ pub fn InlineTable.add_each<n>(edit self, edit parts: [u64]) {
   require parts.size % n == 0
   tested claim n * (@total() - (old self).total()) == parts.size
 
-  for from in 0..parts.size by n * lookups_at_once {
-    edit batch = parts[from..min(from + n * lookups_at_once, parts.size)]
-    unknown = count_known(edit @slots, @seed, edit batch)
-    for i in 0..unknown { @add(keys.at<n>(batch, i), 1) }
-  }
+  unknown = count_known(edit @slots, @seed, edit parts)
+  for i in 0..unknown { @add(keys.at<n>(parts, i), 1) }
 }
 
 // Counts the keys that are in the table already. Moves the others to the front, and returns how
 // many. A large table isn't in the cache, so each key's slot is fetched well before it's needed.
 simd fn count_known<n>(edit slots: [Slot<n>], seed: u64, edit parts: [u64]) -> Size {
-  require slots.size > 0, parts.size <= n * lookups_at_once
+  require slots.size > 0
   tested claim total_in(slots) == total_in(old slots) + parts.size / n - result
   claim never allocates
 
   count = parts.size / n
-  var homes = [0; lookups_at_once + prefetch_distance], unknown = 0
-  for i in 0..count { homes[i] = home_slot(slots, seed, keys.at<n>(parts, i)) }
-  for i in 0..prefetch_distance { slots.prefetch(homes[i]) }
+  var homes = [Size(0); prefetch_distance], unknown = 0
+  for i in 0..min(count, prefetch_distance) {
+    homes[i] = fetch_home(slots, seed, keys.at<n>(parts, i))
+  }
+
   for i in 0..count {
-    slots.prefetch(homes[i + prefetch_distance])
     key = keys.at<n>(parts, i)
-    var at = homes[i]
+    var at = homes[i % prefetch_distance]
+    if i + prefetch_distance < count {
+      homes[i % prefetch_distance] =
+        fetch_home(slots, seed, keys.at<n>(parts, i + prefetch_distance))
+    }
+
     while not keys.are_equal(slots[at].key, key) and slots[at].count > 0 {
       at = (at + 1) & (slots.size - 1)
     }
@@ -90,6 +92,16 @@ simd fn count_known<n>(edit slots: [Slot<n>], seed: u64, edit parts: [u64]) -> S
   }
 
   unknown
+}
+
+pub fn InlineTable.prefetch<n>(self, key: Key<n>) { _ = fetch_home(@slots, @seed, key) }
+
+inline fn fetch_home<n>(slots: [Slot<n>], seed: u64, key: Key<n>) -> Int {
+  require slots.size > 0
+
+  home = home_slot(slots, seed, key)
+  slots.prefetch(home)
+  home
 }
 
 pub fn InlineTable.merge<n>(edit self, other: InlineTable<n>) {

@@ -6,7 +6,7 @@ import ./shards { KeyCount, Sharding, Shards, shard_count }
 
 // A queue is sent once it has this many keys, or a list of longer words once it has this many
 // bytes.
-const keys_per_send = 256
+const keys_per_send = 512
 const bytes_per_send = 2048
 
 // The queues are checked after this many keys, so each has room for that many more.
@@ -76,6 +76,11 @@ simd fn Outbox.enqueue(edit self, low: [u64], high: [u64], count: Size) -> u64 {
     (a, b, c, d) = (queues[i], queues[i + 1], queues[i + 2], queues[i + 3])
     (at_a, at_b) = (reserve(edit ends, a), reserve(edit ends, b))
     (at_c, at_d) = (reserve(edit ends, c), reserve(edit ends, d))
+
+    // The queues are too large for the fastest cache. Fetching ahead for half of the keys is
+    // enough.
+    cells.prefetch(at_a + 16)
+    cells.prefetch(at_c + 16)
     (cells[at_a], cells[at_a + 1]) = (low[i], high[i])
     (cells[at_b], cells[at_b + 1]) = (low[i + 1], high[i + 1])
     (cells[at_c], cells[at_c + 1]) = (low[i + 2], high[i + 2])

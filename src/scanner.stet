@@ -167,13 +167,23 @@ simd fn Scanner.copy_heads(edit self, blocks: Blocks) {
 
     // Most blocks have at most `usual_runs`. Copying that many, wanted or not, is quicker than a
     // loop whose end can't be predicted.
-    for k in 0..usual_runs { copy_next(text, edit starts, edit room[16 * k..16 * k + 16]) }
+    copy_seven(text, edit starts, edit room[..7 * 16])
+    copy_seven(text, edit starts, edit room[7 * 16..14 * 16])
     for k in usual_runs..count { copy_next(text, edit starts, edit room[16 * k..16 * k + 16]) }
     found += count
   }
 
   @short_runs = found
   @heads[16 * found..][..16 * 24].fill(0)
+}
+
+// The compiler unrolls a loop of seven, but not one of `usual_runs`.
+inline fn copy_seven(text: [u8], edit starts: u64, edit heads: [u8]) {
+  require text.size == block_bytes + 16, heads.size == 7 * 16
+
+  for k in 0..7 {
+    copy_next(text, edit starts, edit heads[16 * k..16 * k + 16])
+  }
 }
 
 inline fn copy_next(text: [u8], edit starts: u64, edit head: [u8]) {

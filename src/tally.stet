@@ -1,6 +1,6 @@
 // The count of each word, kept in whichever of four tables suits its length.
 import ./inline_table { InlineTable }
-import ./keys { pack }
+import ./keys { Key, pack }
 import ./long_table { LongTable }
 
 pub type Tally {
@@ -55,6 +55,11 @@ pub fn Tally.add_keys(edit self, width: Width, edit parts: [u64]) {
   }
 
   @total += parts.size / width
+}
+
+// Starts fetching the slot for a word of up to 16 bytes, which will be added soon.
+pub fn Tally.prefetch(self, key: Key<2>) {
+  if key[1] == 0 { @up_to_8.prefetch([key[0]]) } else { @up_to_16.prefetch(key) }
 }
 
 // Removes each word for which `keep` returns false, and takes its uses off the total.

@@ -74,7 +74,7 @@ pub inline fn WordCache.end_period(edit self, visit: fn(Key<2>, Size)) {
   }
 
   @cells[2 * slot_count..].fill(0)
-  (@period, @runs_in_period) = (min(@period * 3 / 2, longest_period), 0)
+  (@period, @runs_in_period) = (min(2 * @period, longest_period), 0)
 }
 
 inline fn home_of(low: u64, high: u64, factor: u64) -> Home {
