@@ -80,7 +80,7 @@ simd fn count_known<n>(edit slots: [Slot<n>], seed: u64, edit parts: [u64]) -> S
     }
 
     while not keys.are_equal(slots[at].key, key) and slots[at].count > 0 {
-      at = (at + 1) & (slots.size - 1)
+      at = next_slot(slots, at)
     }
 
     if slots[at].count > 0 {
@@ -112,24 +112,48 @@ pub fn InlineTable.merge<n>(edit self, other: InlineTable<n>) {
   }
 }
 
-// Removes each word for which `keep` returns false, and returns the sum of their counts.
-pub inline fn InlineTable.retain<n>(edit self, keep: fn([u8], Size) -> Bool) -> Size {
-  claim @total() == (old self).total() - result
+// Removes each word for which `keep` returns false, and returns the sum of their counts. A word is
+// kept without asking unless `is_suspect` is true of one of its key's integers.
+pub inline fn InlineTable.retain<n>(
+  edit self,
+  is_suspect: fn(u64) -> Bool,
+  keep: fn([u8], Size) -> Bool,
+) -> Size {
+  tested claim @total() == (old self).total() - result
 
-  var removed: Size = 0
-  for at in 0..@slots.size {
-    invariant total_in(@slots) == total_in(old @slots) - removed
-
-    slot = @slots[at]
-    if slot.count > 0 and not keys.unpack(slot.key, word => keep(word, slot.count)) {
-      removed += slot.count
-      @slots[at].count = 0
-      @size -= 1
+  var unwanted = List<Key<n>>(), removed: Size = 0
+  for slot in @slots {
+    if slot.key.any(is_suspect) and slot.count > 0 {
+      if not keys.unpack(slot.key, word => keep(word, slot.count)) { unwanted.push(slot.key) }
     }
   }
 
-  if removed > 0 { @rebuild(slots_for(@size)) }  // A search would stop at the gaps.
+  for key in unwanted { removed += @remove(key) }
+  if slots_for(@size) != @slots.size { @rebuild(slots_for(@size)) }
   removed
+}
+
+// Removes a key that's in the table, and returns its count.
+fn InlineTable.remove<n>(edit self, key: Key<n>) -> Size {
+  tested claim @total() == (old self).total() - result
+
+  var gap = find_slot(@slots, @seed, key)
+  removed = replace(edit @slots[gap], empty_slot<n>())
+  @size -= 1
+
+  // A search would stop at the gap, so move back each later key whose search passes it.
+  var at = next_slot(@slots, gap)
+  while @slots[at].count > 0 {
+    home = home_slot(@slots, @seed, @slots[at].key)
+    if steps(@slots, home, at) >= steps(@slots, gap, at) {
+      @slots.swap(gap, at)
+      gap = at
+    }
+
+    at = next_slot(@slots, at)
+  }
+
+  removed.count
 }
 
 pub fn InlineTable.count_of<n>(self, key: Key<n>) -> Size {
@@ -163,9 +187,9 @@ fn InlineTable.rebuild<n>(edit self, slot_count: Size) {
   @slots = rebuilt
 }
 
-fn empty_slots<n>(size: Size) -> List<Slot<n>> {
-  List.filled(size, Slot { key: [u64(0); n], count: 0 })
-}
+fn empty_slot<n>() -> Slot<n> { Slot { key: [u64(0); n], count: 0 } }
+
+fn empty_slots<n>(size: Size) -> List<Slot<n>> { List.filled(size, empty_slot<n>()) }
 
 // Returns the slot that holds the key, or else the empty one where it belongs.
 inline fn find_slot<n>(slots: [Slot<n>], seed: u64, key: Key<n>) -> Int {
@@ -180,7 +204,7 @@ inline fn probe<n>(slots: [Slot<n>], seed: u64, key: Key<n>, is_match: fn(Slot<n
   require slots.size > 0
 
   var at = home_slot(slots, seed, key)
-  while not is_match(slots[at]) and slots[at].count > 0 { at = (at + 1) & (slots.size - 1) }
+  while not is_match(slots[at]) and slots[at].count > 0 { at = next_slot(slots, at) }
   at
 }
 
@@ -188,4 +212,16 @@ inline fn home_slot<n>(slots: [Slot<n>], seed: u64, key: Key<n>) -> Int {
   require slots.size > 0
 
   Int(keys.hash(key, seed) & u64(slots.size - 1))
+}
+
+// A search wraps around from the last slot to the first.
+inline fn next_slot<n>(slots: [Slot<n>], at: Int) -> Int {
+  require 0 <= at < slots.size
+
+  (at + 1) & (slots.size - 1)
+}
+
+// Returns how many steps a search takes from one slot to another.
+fn steps<n>(slots: [Slot<n>], from: Int, to: Int) -> Int {
+  if to >= from { to - from } else { to + slots.size - from }
 }

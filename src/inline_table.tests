@@ -40,6 +40,10 @@ test "a search wraps around from the last slot to the first" {
   for _ in 0..2 { add_batch(edit table, colliding[..3]) }
   expect table.size == 3
   expect table.slots[1] == Slot { key: keys.pack<1>(colliding[2]), count: 2 }
+
+  // So does the closing of a gap.
+  expect table.remove(keys.pack<1>(colliding[0])) == 2
+  expect colliding[1..3].all(word => table.count_of(keys.pack<1>(word)) == 2)
 }
 
 test "growing keeps every word and its count" {
@@ -57,4 +61,13 @@ test "growing keeps every word and its count" {
 test "a slot takes its key's bytes and 8 for the count" {
   expect InlineTable.new<1>(0).bytes() == 16 * initial_slots
   expect InlineTable.new<3>(0).bytes() == 32 * initial_slots
+}
+
+test "the other keys can be found after any are removed" (seed: u64, is_kept: [Bool; 8]) {
+  var table = InlineTable.new<1>(seed)
+  for number in 1..=8 { table.add(keys.pack<1>("{number}"), number) }
+  _ = table.retain(_ => true, (_, count) => is_kept[count - 1])
+  for number in 1..=8 {
+    expect table.count_of(keys.pack<1>("{number}")) == if is_kept[number - 1] { number } else { 0 }
+  }
 }

@@ -42,6 +42,11 @@ pub inline fn unpack<n, R: Owned>(key: Key<n>, visit: fn([u8]) -> R) -> R {
   visit(bytes[..size])
 }
 
+// Returns 0 if no byte is zero. Otherwise, its lowest bit is the top bit of the first such byte.
+pub inline fn zeros_in(bytes: u64) -> u64 {
+  (bytes -% 0x0101_0101_0101_0101) & ~bytes & 0x8080_8080_8080_8080
+}
+
 pub inline fn hash<n>(key: Key<n>, seed: u64) -> u64 {
   var state = seed
   for part in key { state = mix(state ^ part) }

@@ -3,6 +3,7 @@
 // A run ends at an ASCII byte that can't be in any word, and at the dashes and quotation marks of
 // edited prose. Its ASCII letters are put in lower case. Most runs are one word already.
 import masks
+import ./keys { zeros_in }
 
 pub const block_bytes = 64
 const max_blocks = 32
@@ -211,9 +212,4 @@ simd fn Scanner.cut_keys(edit self) {
 inline fn up_to_zero(bytes: u64) -> u64 {
   zeros = zeros_in(bytes)
   bytes & (zeros ^ (zeros -% 1))
-}
-
-// Returns 0 if no byte is zero. Otherwise, its lowest bit is the top bit of the first such byte.
-inline fn zeros_in(bytes: u64) -> u64 {
-  (bytes -% 0x0101_0101_0101_0101) & ~bytes & 0x8080_8080_8080_8080
 }

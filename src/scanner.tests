@@ -1,5 +1,4 @@
 import random
-import ./keys
 import ./words
 
 // The plain version reads a character at a time.

@@ -62,11 +62,12 @@ pub fn Tally.prefetch(self, key: Key<2>) {
   if key[1] == 0 { @up_to_8.prefetch([key[0]]) } else { @up_to_16.prefetch(key) }
 }
 
-// Removes each word for which `keep` returns false, and takes its uses off the total.
-pub inline fn Tally.retain(edit self, keep: fn([u8], Size) -> Bool) {
-  @total -= @up_to_8.retain(keep)
-  @total -= @up_to_16.retain(keep)
-  @total -= @up_to_24.retain(keep)
+// Removes each word for which `keep` returns false, and takes its uses off the total. A short word
+// is kept without asking unless `is_suspect` is true of one of its key's integers.
+pub inline fn Tally.retain(edit self, is_suspect: fn(u64) -> Bool, keep: fn([u8], Size) -> Bool) {
+  @total -= @up_to_8.retain(is_suspect, keep)
+  @total -= @up_to_16.retain(is_suspect, keep)
+  @total -= @up_to_24.retain(is_suspect, keep)
   @total -= @longer.retain(keep)
 }
 
