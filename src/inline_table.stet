@@ -8,7 +8,7 @@ const prefetch_distance = 32
 // A slot is empty if its count is 0.
 data Slot<n> { key: Key<n>, count: Size }
 
-// The number of slots is a power of two. As words come and go, it's kept at `slots_for(size)`.
+// As words come and go, the number of slots is kept at `slots_for(size)`.
 pub type InlineTable<n> { slots: List<Slot<n>>, seed: u64, pub readonly size: Size }
   where slots.size > 0
 
@@ -173,6 +173,13 @@ pub inline fn InlineTable.each<n>(self, edit least: Count, visit: fn([u8], Size,
 // Returns the memory that the slots take, whether they're full or empty.
 pub fn InlineTable.bytes<n>(self) -> Int { @slots.size * (8 * n + 8) }
 
+// Leaves one slot in eight empty. That makes searches longer, so it's for a table that's finished.
+pub fn InlineTable.shrink<n>(edit self) {
+  claim @total() == (old self).total()
+
+  @rebuild(@size + @size / 7 + 1)
+}
+
 fn InlineTable.rebuild<n>(edit self, slot_count: Size) {
   require slot_count > @size
   claim @total() == (old self).total()
@@ -211,14 +218,15 @@ inline fn probe<n>(slots: [Slot<n>], seed: u64, key: Key<n>, is_match: fn(Slot<n
 inline fn home_slot<n>(slots: [Slot<n>], seed: u64, key: Key<n>) -> Int {
   require slots.size > 0
 
-  Int(keys.hash(key, seed) & u64(slots.size - 1))
+  // This scales the hash's low half, which is the better mixed, to any number of slots.
+  Int(keys.hash(key, seed).rotate_left(32).mul_high(u64(slots.size)))
 }
 
 // A search wraps around from the last slot to the first.
 inline fn next_slot<n>(slots: [Slot<n>], at: Int) -> Int {
   require 0 <= at < slots.size
 
-  (at + 1) & (slots.size - 1)
+  if at + 1 == slots.size { 0 } else { at + 1 }
 }
 
 // Returns how many steps a search takes from one slot to another.

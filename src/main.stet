@@ -41,7 +41,11 @@ fn read_both(options: Options, edit warnings: List<Warning>) -> (Collection, Col
   // Listing a large folder only takes one core, so the second is listed while the first is counted.
   // A failure there has to wait its turn, in case the first fails too.
   (first, second) = tasks.all(
-    () => read(list(options.first), seed, edit warnings),
+    () => {
+      var collection = read(list(options.first), seed, edit warnings)
+      collection.words.shrink()  // This makes room for the second collection's tables.
+      collection
+    },
     () => Attempt.listed(list(options.second)) catch e { Attempt.failed(e) },
   )
 

@@ -18,7 +18,7 @@ test "the counts and the tables' sizes are the same wherever the shares are cut"
   counted = count_files(contents, each(1..=40))
   expected: Map<Text, Int> = Map.of_pairs([("one", 2), ("don't", 1), ("two", 3), ("naïveté", 1)])
   expect words_in(counted.vocabulary) == expected and counted.vocabulary.total == 7
-  expect counted.vocabulary.usage() == count_files(contents, 100).vocabulary.usage()
+  expect counted.vocabulary.usage == count_files(contents, 100).vocabulary.usage
   expect counted.warnings.is_empty()
 }
 

@@ -27,7 +27,7 @@ fn totals(first: Collection, second: Collection) -> Text {
 }
 
 fn total_row(collection: Collection) -> Row {
-  different = collection.words.usage().sum(usage => Int(usage.entries))
+  different = collection.words.usage.sum(usage => Int(usage.entries))
   [collection.words.total.with_commas(), different.with_commas(), collection.name]
 }
 
@@ -54,7 +54,7 @@ fn distinctive(collection: Collection, other: Collection, top: Limit, min_count:
 }
 
 fn memory(collection: Collection) -> Text {
-  tables = collection.words.usage()
+  tables = collection.words.usage
   all = TableUsage {
     word_bytes: "all",
     entries: tables.sum(usage => Int(usage.entries)),

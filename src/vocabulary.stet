@@ -14,6 +14,8 @@ pub type Vocabulary {
   up_to_24: List<InlineTable<3>>,
   longer: List<LongTable>,
   pub readonly total: Size,
+  // This describes the tables as they were when the counting ended.
+  pub readonly usage: List<TableUsage> = [],
 }
 
 // How many different words a table has, and the memory that they take.
@@ -37,7 +39,21 @@ pub fn Vocabulary.new(sharding: Sharding, take tallies: List<Tally>) -> Vocabula
   even_out(edit all.up_to_16)
   even_out(edit all.up_to_24)
   even_out(edit all.longer)
+  all.usage = [
+    usage_of("1-8", all.up_to_8),
+    usage_of("9-16", all.up_to_16),
+    usage_of("17-24", all.up_to_24),
+    usage_of("25+", all.longer),
+  ]
+
   all
+}
+
+// Frees most of the empty slots, which are over half of the memory.
+pub fn Vocabulary.shrink(edit self) {
+  @up_to_8.parallel_each((_, edit part) => part.shrink())
+  @up_to_16.parallel_each((_, edit part) => part.shrink())
+  @up_to_24.parallel_each((_, edit part) => part.shrink())
 }
 
 // Gives the parts as many slots in all as one table with their words would have, so that a table's
@@ -74,15 +90,6 @@ pub inline fn Vocabulary.each(self, least: Count, visit: fn([u8], Size, edit Cou
   for part in @up_to_16 { part.each(edit floor, visit) }
   for part in @up_to_24 { part.each(edit floor, visit) }
   for part in @longer { part.each(edit floor, visit) }
-}
-
-pub fn Vocabulary.usage(self) -> List<TableUsage> {
-  [
-    usage_of("1-8", @up_to_8),
-    usage_of("9-16", @up_to_16),
-    usage_of("17-24", @up_to_24),
-    usage_of("25+", @longer),
-  ]
 }
 
 fn usage_of<T: WordTable>(word_bytes: Str, parts: [T]) -> TableUsage {

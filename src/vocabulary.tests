@@ -6,7 +6,7 @@ test "its tables are the size that one tally's would be, whatever the seed" {
   vocabulary = vocabulary_of(words.map(word => (word[..], Size(3))), seed)
   var tally = Tally.new(1)
   for word in words { tally.add(word, 3) }
-  expect vocabulary.usage().map(usage => (Int(usage.entries), usage.bytes)) == sizes_in(tally)
+  expect vocabulary.usage.map(usage => (Int(usage.entries), usage.bytes)) == sizes_in(tally)
   expect vocabulary.total == tally.total
   expect words_in(vocabulary) == Map.of(words, word => (word, 3))
   expect words.all(word => vocabulary.count_of(word) == 3)
@@ -20,6 +20,18 @@ test "a large table stays in parts, unless its words are split very unevenly" {
 
   vocabulary = vocabulary_of(uneven.map(word => (word[..], Size(1))))
   expect vocabulary.up_to_8.size == 1
-  expect vocabulary.usage()[0].bytes == 16 * slots_for(uneven.size)
+  expect vocabulary.usage[0].bytes == 16 * slots_for(uneven.size)
   expect uneven.all(word => vocabulary.count_of(word) == 1)
+}
+
+test "shrinking keeps the words, and the sizes that the counting ended with" {
+  (length, size) = (each(8, 16, 24), each(0, 1, 7, 8, 600))
+  words = List.filled_by(size, number => number.zero_pad(length))
+  before = vocabulary_of(words.map(word => (word[..], Size(3))))
+  var after = copy before
+  after.shrink()
+  expect words_in(after) == words_in(before) and after.usage == before.usage
+  expect words.all(word => after.count_of(word) == 3)
+  expect after.count_of("x".repeat(length)) == 0
+  expect after.up_to_8.sum(part => part.bytes()) < before.usage[0].bytes
 }
