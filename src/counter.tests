@@ -106,3 +106,7 @@ test "it notices each text that isn't UTF-8, and not a character that a chunk cu
 
   expect count_texts([damaged, "café 語"], 1).1 == [false, true]
 }
+
+test "a ’ that ends a run wasn't inside a word, whatever byte is next" {
+  expect_plain_counts(concat(["x’", [u8(each(0..=128))], "y"]), 9)
+}

@@ -11,8 +11,9 @@ const max_blocks = 32
 // This much text is scanned at a time. Its keys fit in the fastest cache.
 pub const batch_bytes = max_blocks * block_bytes
 
-// A scan reads this many bytes past its last block, to finish a character that starts there.
-pub const lookahead = 2
+// A scan reads this many bytes past its last block, to finish a character that starts there and see
+// what follows it.
+pub const lookahead = 3
 
 // A batch has at most one run for every two bytes. The rest is for loops that overshoot.
 pub const max_runs = batch_bytes / 2
@@ -91,10 +92,11 @@ simd fn Scanner.fold(edit self, text: [u8], blocks: Blocks) -> Bool {
   var punctuation_over = u64(0), continues_over = u64(0), unusual = u64(0)
   for block in 0..blocks {
     at = block * block_bytes
-    var first = [u8(0); 64], second = [u8(0); 64], third = [u8(0); 64]
+    var first = [u8(0); 64], second = [u8(0); 64], third = [u8(0); 64], fourth = [u8(0); 64]
     for k in 0..64 { first[k] = text[at + k] }
     for k in 0..64 { second[k] = text[at + k + 1] }
     for k in 0..64 { third[k] = text[at + k + 2] }
+    for k in 0..64 { fourth[k] = text[at + k + 3] }
 
     not_ascii = masks.bitmask_x64(k => first[k] >= 128)
     continues = masks.bitmask_x64(k => i8.wrap(first[k]) < -64)
@@ -104,10 +106,13 @@ simd fn Scanner.fold(edit self, text: [u8], blocks: Blocks) -> Bool {
     unusual |= not_ascii ^ continues ^ leads
     continues_over = (leads >> 63) | (leads_three >> 62)
 
-    // These are U+2010 to U+2027, apart from ’, which may be an apostrophe. Multiplying by 7
-    // spreads each bit over its character's three bytes.
+    // These are U+2010 to U+2027. One of them is ’, which may be an apostrophe unless a space, a
+    // comma or the like is next. Multiplying by 7 spreads each bit over its character's three
+    // bytes.
     marks = leads_three & masks.bitmask_x64(k => {
-      (second[k] == 0x80) & is_within(third[k], 0x90, 0xa7) & (third[k] != 0x99)
+      (second[k] == 0x80)
+        & is_within(third[k], 0x90, 0xa7)
+        & ((third[k] != 0x99) | (fourth[k] < '0'))
     })
 
     punctuation = (marks *% 7) | punctuation_over

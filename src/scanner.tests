@@ -6,7 +6,8 @@ fn plain_runs(text: [u8]) -> List<List<u8>> {
   var spaced = List<u8>(), at = 0
   while at < text.size {
     (c, size) = text.decode_char(at) else ('?', 1)
-    is_gap = is_separator(text[at]) or (c is '\u{2010}'..='\u{2027}' and c != '’')
+    is_apostrophe = c == '’' and (text.get(at + size) else ' ') >= '0'
+    is_gap = is_separator(text[at]) or (c is '\u{2010}'..='\u{2027}' and not is_apostrophe)
     if is_gap { spaced.push(' ') } else { spaced.extend(text[at..at + size]) }
     at += size
   }

@@ -11,7 +11,7 @@ fn word_in(key: Key<2>) -> Text { keys.unpack(key, word => word.utf8_lossy()) }
 
 // Returns the words that missed.
 fn Trial.count(edit self, text: Str) -> List<Text> {
-  _ = @scanner.scan(text + " ".repeat(66), text.size)
+  _ = @scanner.scan(text + " ".repeat(scanner.block_bytes + scanner.lookahead), text.size)
   @cache.count(@scanner)
   missed = List.filled_by(@cache.misses, i => word_in([@cache.miss_low[i], @cache.miss_high[i]]))
   for word in missed { @counts.increment(word) }
