@@ -96,8 +96,11 @@ fn read_span(source: Source, span: Span, edit buffer: [u8], visit: fn([u8])) {
   }
 
   file = io.open(source.path else panic("standard input has no size"))
-  start = if span.from == 0 { 0 } else { next_separator(file, span.from) }
-  end = if span.to is some(to) { next_separator(file, to) } else { max(file.size(), start) }
+  start = if span.from == 0 { 0 } else { next_separator(file, span.from, span.to) }
+
+  // If all of the span is inside one word, an earlier span reads it.
+  if start == span.to { return }
+  end = if span.to is some(to) { next_separator(file, to, none) } else { max(file.size(), start) }
   if end < start { fail file.error(:changed) }
   for at in start..end by chunk_bytes {
     wanted = min(chunk_bytes, end - at)
@@ -112,9 +115,10 @@ fn read_span(source: Source, span: Span, edit buffer: [u8], visit: fn([u8])) {
   }
 }
 
-// Returns the position of the first separator from `from` on, or else of the end of the file.
-fn next_separator(file: io.File, from: Size) -> Size {
-  var reader = file.reader(from), at = from
+// Returns the position of the first separator in from..to, or else of the end of that stretch.
+fn next_separator(file: io.File, from: Size, to: Size?) -> Size {
+  var reader = if to is some(end) { file.reader(from, end - from) } else { file.reader(from) }
+  var at = from
   while reader.next() is some(chunk) {
     if chunk.find_where(is_separator) is some(offset) { return at + offset }
     at += chunk.size

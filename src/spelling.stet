@@ -7,29 +7,40 @@ import ./tally { Tally }
 import ./vocabulary { Vocabulary }
 import ./words
 
-data Moved { word: Text, count: Size }
+// Words that are on their way to one shard. They're end to end, each followed by a zero.
+data Moved { words: List<u8> = [], counts: List<Size> = [] }
 
-// The words that one shard's runs turned out to have, in a list for each shard that they belong to.
-type Moves = List<List<Moved>>
+fn Moved.push(edit self, word: [u8], count: Size) {
+  @words.extend(word)
+  @words.push(0)
+  @counts.push(count)
+}
+
+fn Moved.add_to(self, edit tally: Tally) {
+  var rest = @words[..]
+  for count in @counts {
+    end = rest.find_or_end(0)
+    tally.add(rest[..end], count)
+    rest = rest[end + 1..]
+  }
+}
 
 pub fn words_of(sharding: Sharding, take runs: List<Tally>) -> Vocabulary {
-  var moves = List.filled(runs.size, Moves())
+  var moves = List.filled(runs.size, List<Moved>())
   parallel.each_index(runs.size, shard => {
     moves[shard] = take_out_non_words(edit runs[shard], sharding)
   })
 
   runs.parallel_each((shard, edit tally) => {
-    for from_one_shard in moves {
-      for moved in from_one_shard[shard] { tally.add(moved.word, moved.count) }
-    }
+    for from_one_shard in moves { from_one_shard[shard].add_to(edit tally) }
   })
 
   Vocabulary.new(sharding, runs)
 }
 
-// Removes each run that isn't a word as it stands, and returns the words in those.
-fn take_out_non_words(edit runs: Tally, sharding: Sharding) -> Moves {
-  var moves = List.filled(shard_count, List<Moved>())
+// Removes each run that isn't a word as it stands, and returns the words in those, by shard.
+fn take_out_non_words(edit runs: Tally, sharding: Sharding) -> List<Moved> {
+  var moves = List.filled(shard_count, Moved {})
   runs.retain(has_unplain_byte, (run, count) => {
     if run.all(is_plain) { return true }
     var is_word = false
@@ -37,7 +48,7 @@ fn take_out_non_words(edit runs: Tally, sharding: Sharding) -> Moves {
       if word.bytes == run {
         is_word = true
       } else {
-        moves[sharding.of_word(word)].push(Moved { word, count })
+        moves[sharding.of_word(word)].push(word, count)
       }
     })
 
