@@ -1,4 +1,5 @@
 import random
+import tasks
 import ./helpers { words_in }
 import ./shards { Shards }
 import ./spelling
@@ -109,4 +110,29 @@ test "it notices each text that isn't UTF-8, and not a character that a chunk cu
 
 test "a ’ that ends a run wasn't inside a word, whatever byte is next" {
   expect_plain_counts(concat(["x’", [u8(each(0..=128))], "y"]), 9)
+}
+
+test "counters that take turns with the same shards lose nothing" {
+  texts = List.filled_by(3, number => {
+    List.filled_by(80, i => "{"a".repeat(i % 30)}{(i + number) % 7} Don’t ").join("")
+  })
+
+  sharding = Sharding.new(1)
+  var all = shards.new(2)
+  with Shards = edit all {
+    _ = simulate(() => tasks.map(texts, text => {
+      var counter = Counter.new(sharding, 3)
+      for chunk in text.bytes.chunks(500) {
+        counter.add(chunk)
+        counter.empty_cache()
+        counter.outbox.send_all()
+        _ = tasks.yield_now()
+      }
+
+      counter.finish()
+    }))
+  }
+
+  counted = spelling.words_of(sharding, shards.into_tallies(all))
+  expect words_in(counted) == plain_counts(texts.join(" "))
 }
