@@ -52,7 +52,7 @@ pub inline fn InlineTable.add<n>(edit self, key: Key<n>, count: Size) {
 // Counts one use of each of some keys, which are end to end. It overwrites them.
 pub fn InlineTable.add_each<n>(edit self, edit parts: [u64]) {
   require parts.size % n == 0
-  tested claim n * (@total() - (old self).total()) == parts.size
+  claim n * (@total() - (old self).total()) == parts.size
 
   unknown = count_known(edit @slots, @seed, edit parts)
   for i in 0..unknown { @add(keys.at<n>(parts, i), 1) }
@@ -62,7 +62,7 @@ pub fn InlineTable.add_each<n>(edit self, edit parts: [u64]) {
 // many. A large table isn't in the cache, so each key's slot is fetched well before it's needed.
 simd fn count_known<n>(edit slots: [Slot<n>], seed: u64, edit parts: [u64]) -> Size {
   require slots.size > 0
-  tested claim total_in(slots) == total_in(old slots) + parts.size / n - result
+  claim total_in(slots) == total_in(old slots) + parts.size / n - result
   claim never allocates
 
   count = parts.size / n
@@ -119,7 +119,7 @@ pub inline fn InlineTable.retain<n>(
   is_suspect: fn(u64) -> Bool,
   keep: fn([u8], Size) -> Bool,
 ) -> Size {
-  tested claim @total() == (old self).total() - result
+  claim @total() == (old self).total() - result
 
   var unwanted = List<Key<n>>(), removed: Size = 0
   for slot in @slots {
@@ -135,7 +135,7 @@ pub inline fn InlineTable.retain<n>(
 
 // Removes a key that's in the table, and returns its count.
 fn InlineTable.remove<n>(edit self, key: Key<n>) -> Size {
-  tested claim @total() == (old self).total() - result
+  claim @total() == (old self).total() - result
 
   var gap = find_slot(@slots, @seed, key)
   removed = replace(edit @slots[gap], empty_slot<n>())

@@ -10,7 +10,7 @@ data Slot { hash: u64, start: Size, end: Size, count: Size }
 
 const empty_slot = Slot { hash: 0, start: 0, end: 0, count: 0 }
 
-// As in an InlineTable, the number of slots is a power of two, and at least half of them are empty.
+// The number of slots is a power of two. As words are added, at least half of them are kept empty.
 pub type LongTable { slots: List<Slot>, spellings: List<u8>, seed: u64, pub readonly size: Size }
   where slots.size > 0
 

@@ -52,6 +52,7 @@ pub inline fn is_separator(byte: u8) -> Bool {
 // of that block, and `lookahead` more. Returns false if text[..end] isn't UTF-8.
 pub fn Scanner.scan(edit self, text: [u8], end: Size) -> Bool {
   require end < batch_bytes, text.size >= (end / block_bytes + 1) * block_bytes + lookahead
+  claim never allocates
 
   blocks = end / block_bytes + 1
   is_usual = @fold(text, blocks)

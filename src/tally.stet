@@ -46,7 +46,7 @@ pub fn Tally.add(edit self, word: [u8], count: Size) {
 // them.
 pub fn Tally.add_keys(edit self, width: Width, edit parts: [u64]) {
   require parts.size % width == 0
-  tested claim @total == old @total + parts.size / width
+  claim @total == old @total + parts.size / width
 
   match width {
     1 => @up_to_8.add_each(edit parts)
