@@ -33,5 +33,6 @@ The spec leaves these open. Each has the answer that the program gives today.
   of it. So nothing is distinctive if either collection is empty.
 - A word's size is its bytes of UTF-8, in lower case.
 - Bytes per entry is a finished table's slots, full or empty, plus its long words' bytes, over its
-  number of different words. It leaves out the memory that's only used while counting.
+  number of different words. It leaves out the memory that's only used while counting. A table is
+  measured when its counting ends, so it doesn't show that the first collection's are then shrunk.
 - The report is the same on any number of cores.

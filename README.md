@@ -31,24 +31,31 @@ It exits with 1 if it printed the report but warns that some text was skipped or
 | 17 to 24 bytes | three integers | 32 bytes |
 | 25 bytes or more | bytes in one shared list | 32 bytes |
 
-Each core scans its share of the files 64 bytes at a time, and counts into its own four tables, which
-are added up at the end. Memory grows with the vocabulary, and not with the text. On four cores,
-1.2 GB with 1.4 million different words takes about 1 second, and 30 million words that are all
-different take 5 seconds and 2 GB. A pipe is counted on one core.
+Each core scans its share of the text 64 bytes at a time, and counts the commonest words in a small
+cache of its own. It queues the rest for the four tables, which all cores share, in 16 shards with a
+lock each. Memory grows with the vocabulary, and not with the text.
+
+On four cores of a shared virtual machine, a 2 GB file and 2 GB of articles, with a million different
+words each, take 2 to 3 seconds and about 110 MB. 15 million words that are all different take under
+2 seconds and 600 MB. A pipe is counted on one core, and cores wait for each other on a text that's
+mostly one long word.
 
 ## What's proved
-- The counts in a collection's tables add up to the number of words that were put in them, however
-  the tables grow or are merged. Finding the words in the text is only tested.
-- Two different words never get the same key, even if one is the beginning of the other, given that
-  no word has a zero byte. That each word is then stored once, in the right table and with the right
-  count, is only tested.
+- The counts in each shard's tables add up to the number of words that were put in them, however the
+  tables grow or have words removed. Finding the words in the text, passing them through the caches
+  and queues, and putting the shards together are only tested.
+- Two different words never get the same key from `keys.pack`, even if one is the beginning of the
+  other, given that no word has a zero byte. Most keys are cut by the scanner's vector code instead,
+  and it's only tested that those are the same. So is that each word is then stored once, in the
+  right table and with the right count.
 - The count beside a distinctive word meets the minimum. The rule that picks these words only accepts
   one that's a larger share of its own collection than of the other. Looking up the counts for that
   rule is only tested.
 - Each list is in order of its exact scores, and ties are in alphabetical order. Removing accents
   for that order is only tested, and so is that no better word was left out.
-- The two loops that pack short words and count those in their first-choice slots never allocate.
-  That the other short words only allocate when a table grows isn't proved.
+- The loops that scan the text, count words in the cache, queue its misses and count the short words
+  that are already in a table never allocate. That the code between those loops only allocates when
+  a table or a buffer grows isn't proved.
 
 Reading files and printing the report are only tested. The tests compare the counts with a plain
 version's on generated text that's cut at any point, and test/large.py checks the built program's
