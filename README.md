@@ -33,7 +33,9 @@ It exits with 1 if it printed the report but warns that some text was skipped or
 
 Each core scans its share of the text 64 bytes at a time, and counts the commonest words in a small
 cache of its own. It queues the rest for the four tables, which all cores share, in 16 shards with a
-lock each. Memory grows with the vocabulary, and not with the text.
+lock each. Memory grows with the number of different spellings, and not with the text. Until the
+counting ends, `École` and `école'` are two spellings, and words with only apostrophes between them,
+as in `a''b`, are one.
 
 On four cores of a shared virtual machine, a 2 GB file and 2 GB of articles, with a million different
 words each, take 2 to 3 seconds and about 110 MB. 15 million words that are all different take under

@@ -4,6 +4,7 @@ import ./outbox { Outbox }
 import ./scanner { Scanner, batch_bytes, block_bytes, is_separator, lookahead }
 import ./shards { Sharding }
 import ./word_cache { WordCache }
+import ./words
 
 pub type Counter {
   scanner: Box<Scanner>,
@@ -27,7 +28,7 @@ pub fn Counter.new(sharding: Sharding, seed: u64) -> Counter {
 pub fn Counter.add(edit self, chunk: [u8]) {
   var rest = chunk
   if not @pending.is_empty() {
-    cut = chunk.find_where(is_separator) else return @pending.extend(chunk)
+    cut = safe_cut(chunk) else return @pending.extend(chunk)
     @pending.extend(chunk[..cut])
     @count_pending()
     rest = chunk[cut..]
@@ -35,6 +36,35 @@ pub fn Counter.add(edit self, chunk: [u8]) {
 
   counted = @count_most_of(rest)
   @pending.extend(rest[counted..])
+}
+
+// Returns where a gap starts in a chunk, whatever comes before the chunk and after it.
+fn safe_cut(chunk: [u8]) -> Size? {
+  chunk.find_where(is_separator) else first_gap(chunk, lookahead)
+}
+
+// Looks from `from` on, but not in the last bytes, which may be a character that's cut off.
+fn first_gap(text: [u8], from: Size) -> Size? {
+  for at in from..text.size - lookahead {
+    if starts_gap(text, at) { return at }
+  }
+
+  none
+}
+
+fn last_gap(text: [u8], before: Size) -> Size? {
+  require before <= text.size
+
+  if text[..before].find_last_where(is_separator) is some(at) { return at }
+  for at in reverse 0..before {
+    if starts_gap(text, at) { return at }
+  }
+
+  none
+}
+
+inline fn starts_gap(text: [u8], at: Size) -> Bool {
+  if text[at] < 128 { is_separator(text[at]) } else { words.gap_size(text, at) > 0 }
 }
 
 // Ends a text, so that its last word isn't joined to the first of the next. Returns false if
@@ -53,22 +83,25 @@ fn Counter.count_pending(edit self) {
   @pending = text
 }
 
-// Counts up to a separator near the end of the text, and returns how many bytes that is. It leaves
+// Counts up to a gap near the end of the text, and returns how many bytes that is. It leaves
 // less than a block and the lookahead, or else one unfinished run.
 fn Counter.count_most_of(edit self, text: [u8]) -> Size {
   var at: Size = 0
   while text.size - at >= block_bytes + lookahead {
     rest = text[at..]
-    batch = rest[..min(batch_bytes, (rest.size - lookahead).round_down(block_bytes))]
-    if batch.find_last_where(is_separator) is some(end) {
+    batch = min(batch_bytes, (rest.size - lookahead).round_down(block_bytes))
+    if last_gap(rest, batch) is some(end) {
       @count_batch(rest, end)
-      at += end + 1
+      at += end
     } else {
-      end = rest.find_where(is_separator) else break
-      if rest[..end].utf8() is none { @is_utf8 = false }
+      end = first_gap(rest, batch) else break
       @outbox.add_word(rest[..end].lower_ascii())
-      at += end + 1
+      at += end
     }
+
+    gap = text.decode_char(at)
+    if gap is none { @is_utf8 = false }
+    at += gap?.1 else 1
   }
 
   at

@@ -1,6 +1,6 @@
 import random
 import tasks
-import ./helpers { words_in }
+import ./helpers { counts_in, words_in }
 import ./shards { Shards }
 import ./spelling
 import ./vocabulary { Vocabulary }
@@ -59,6 +59,8 @@ const pieces: List<Text> = [
   "\u{ad}",
   "Σ",
   "語",
+  "，",
+  "🙂",
   "𐐀",
 ]
 
@@ -106,6 +108,34 @@ test "it notices each text that isn't UTF-8, and not a character that a chunk cu
   )
 
   expect count_texts([damaged, "café 語"], 1).1 == [false, true]
+}
+
+test "words with no ASCII between them are counted as they come, and not kept together" {
+  gap = each("，".bytes, "\u{a0}".bytes, "×".bytes, "—".bytes, "🙂".bytes, [0xff], [0x80])
+  text = List.filled_by(700, i => concat([["語", "b", "é𐐨"][i * i % 7 % 3], gap])).flatten()
+  var all = shards.new(2)
+  with Shards = edit all {
+    var counter = Counter.new(Sharding.new(1), 3)
+    for chunk in text.chunks(each(29, 2500)) {
+      counter.add(chunk)
+      expect counter.pending.size < 2 * block_bytes
+    }
+
+    counter.finish()
+  }
+
+  expect shards.into_tallies(all).sum(tally => counts_in(tally).size) == 3
+}
+
+test "it agrees with the plain version on text that has no ASCII gap" (seed: u64, chunk_bytes: u8) {
+  var rng = random.new(seed), text = List<u8>()
+  unspaced = pieces.filter(piece => not is_separator(piece[0]))
+  for _ in 0..rng.below(300) {
+    piece = unspaced[rng.below(unspaced.size)].repeat(if rng.below(20) == 0 { 70 } else { 1 })
+    text.extend(piece.bytes[Int(rng.below(90) == 0)..piece.size].first_items(rng.below(300)))
+  }
+
+  expect_plain_counts(text, Int(chunk_bytes) + 1)
 }
 
 test "a ’ that ends a run wasn't inside a word, whatever byte is next" {

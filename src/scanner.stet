@@ -1,9 +1,10 @@
 // Cuts a stretch of text into runs, with vector code.
 //
-// A run ends at an ASCII byte that can't be in any word, and at the dashes and quotation marks of
-// edited prose. Its ASCII letters are put in lower case. Most runs are one word already.
+// A run ends at each gap, which is a character that's never in a word or a byte that isn't UTF-8.
+// Its ASCII letters are put in lower case. Most runs are one word already.
 import masks
 import ./keys { zeros_in }
+import ./words
 
 pub const block_bytes = 64
 const max_blocks = 32
@@ -31,6 +32,8 @@ pub type Scanner {
   folded: [u8; batch_bytes + block_bytes] = [0; batch_bytes + block_bytes],
   // Block b's mask is at b + 1, with an empty one on each side.
   in_run: [u64; max_blocks + 8] = [0; max_blocks + 8],
+  // Where the characters start that the vector code can't tell from gaps.
+  unfamiliar: [u64; max_blocks] = [0; max_blocks],
   short_starts: [u64; max_blocks] = [0; max_blocks],
   long_starts: [u64; max_blocks] = [0; max_blocks],
   // The 16 bytes at the start of each short run.
@@ -43,25 +46,27 @@ pub type Scanner {
 
 pub fn Scanner.new() -> Scanner { Scanner {} }
 
-// Returns true for a byte that's never part of a word, whatever is around it.
+// Returns true for a gap that's ASCII.
 pub inline fn is_separator(byte: u8) -> Bool {
   not (byte >= 128 or byte is 'a'..='z' | 'A'..='Z' | '0'..='9' | '\'')
 }
 
-// Finds the runs in text[..end], where text[end] is a separator. The text has to go on to the end
-// of that block, and `lookahead` more. Returns false if text[..end] isn't UTF-8.
+// Finds the runs in text[..end], where a gap starts at `end`. The text has to go on to the end of
+// that block, and `lookahead` more. Returns false if text[..end] isn't UTF-8.
 pub fn Scanner.scan(edit self, text: [u8], end: Size) -> Bool {
   require end < batch_bytes, text.size >= (end / block_bytes + 1) * block_bytes + lookahead
   claim never allocates
 
   blocks = end / block_bytes + 1
-  is_usual = @fold(text, blocks)
+  is_utf8 = @fold(text, blocks) or text[..end].utf8() is not none
+  @clear_gaps(text, blocks, is_utf8)
+  @folded[end] = 0
   @in_run[blocks] &= (u64(1) << (end % block_bytes)) - 1
   @in_run[blocks + 1..].fill(0)
   @find_starts()
   @copy_heads(blocks)
   @cut_keys()
-  is_usual or text[..end].utf8() is not none
+  is_utf8
 }
 
 // Calls `visit` with each run of over 16 bytes.
@@ -110,11 +115,9 @@ simd fn Scanner.fold(edit self, text: [u8], blocks: Blocks) -> Bool {
     // These are U+2010 to U+2027. One of them is ’, which may be an apostrophe unless a space, a
     // comma or the like is next. Multiplying by 7 spreads each bit over its character's three
     // bytes.
-    marks = leads_three & masks.bitmask_x64(k => {
-      (second[k] == 0x80)
-        & is_within(third[k], 0x90, 0xa7)
-        & ((third[k] != 0x99) | (fourth[k] < '0'))
-    })
+    general =
+      leads_three & masks.bitmask_x64(k => (second[k] == 0x80) & is_within(third[k], 0x90, 0xa7))
+    marks = general & masks.bitmask_x64(k => (third[k] != 0x99) | (fourth[k] < '0'))
 
     punctuation = (marks *% 7) | punctuation_over
     punctuation_over = marks.mul_high(7)
@@ -131,9 +134,70 @@ simd fn Scanner.fold(edit self, text: [u8], blocks: Blocks) -> Bool {
     }
 
     @in_run[block + 1] = in_run
+
+    // These are the Latin and Cyrillic letters. × and ÷ are among the first.
+    letters = masks.bitmask_x64(k => {
+      (is_within(first[k], 0xc3, 0xca) & (second[k] | 32 != 0xb7)) | (first[k] | 1 == 0xd1)
+    })
+
+    @unfamiliar[block] = not_ascii & ~(continues | general | letters)
   }
 
   unusual == 0
+}
+
+// Takes out the gaps that `fold` left in. Otherwise words with only those between them would make
+// ever more different runs, and the tables would grow with the text.
+simd fn Scanner.clear_gaps(edit self, text: [u8], blocks: Blocks, is_utf8: Bool) {
+  require text.size >= blocks * block_bytes + lookahead
+
+  for block in 0..blocks {
+    start = block * block_bytes
+    var places = @in_run[block + 1]
+    if is_utf8 {
+      places = possible_gaps(text[start..][..block_bytes + lookahead], @unfamiliar[block])
+    }
+
+    while places != 0 {
+      at = start + masks.first_set_bit(places)
+      places = masks.clear_first_set_bit(places)
+      if text[at] < 128 { continue }
+      for i in at..at + words.gap_size(text, at) { @clear(i) }
+    }
+  }
+}
+
+// Returns those of a block's unfamiliar characters that are worth decoding.
+inline fn possible_gaps(text: [u8], unfamiliar: u64) -> u64 {
+  require text.size == block_bytes + lookahead
+
+  if unfamiliar == 0 { return 0 }
+  var possible = u64(0)
+  var places =
+    unfamiliar & ~masks.bitmask_x64(k => { is_common_letter(text[k], text[k + 1], text[k + 2]) })
+
+  while places != 0 {
+    at = masks.first_set_bit(places)
+    places = masks.clear_first_set_bit(places)
+    possible |= u64(words.may_be_gap(text[at], text[at + 1], text[at + 2])) << at
+  }
+
+  possible
+}
+
+// This is true of most letters of a few more scripts, which then cost little more than Latin ones.
+inline fn is_common_letter(first: u8, second: u8, third: u8) -> Bool {
+  greek = ((first == 0xce) & (second > 0xa2)) | ((first == 0xcf) & (second < 0xb6))
+  hebrew = (first == 0xd7) & is_within(second, 0x90, 0xaa)
+  arabic = ((first == 0xd8) & (second >= 0xa0)) | ((first == 0xd9) & (second < 0xaa))
+  devanagari = (first == 0xe0) & ((second == 0xa4) | ((second == 0xa5) & (third < 0xa4)))
+  chinese_or_korean = is_within(first, 0xe5, 0xe9) | is_within(first, 0xeb, 0xec)
+  greek | hebrew | arabic | devanagari | chinese_or_korean
+}
+
+inline fn Scanner.clear(edit self, at: Size) {
+  @folded[at] = 0
+  @in_run[at / block_bytes + 1] &= ~(u64(1) << (at % block_bytes))
 }
 
 inline fn is_within(byte: u8, low: u8, high: u8) -> Bool { byte -% low <= high -% low }

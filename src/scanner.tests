@@ -5,14 +5,24 @@ import ./words
 fn plain_runs(text: [u8]) -> List<List<u8>> {
   var spaced = List<u8>(), at = 0
   while at < text.size {
-    (c, size) = text.decode_char(at) else ('?', 1)
-    is_apostrophe = c == '’' and (text.get(at + size) else ' ') >= '0'
-    is_gap = is_separator(text[at]) or (c is '\u{2010}'..='\u{2027}' and not is_apostrophe)
+    (c, size) = text.decode_char(at) else (' ', 1)
+    is_gap = match c {
+      '\'' => false
+      '’' => (text.get(at + size) else ' ') < '0'
+      else => words_between(c) == 2
+    }
+
     if is_gap { spaced.push(' ') } else { spaced.extend(text[at..at + size]) }
     at += size
   }
 
   spaced.lower_ascii().words().map(run => run.list())
+}
+
+fn words_between(c: Char) -> Int {
+  var found = 0
+  words.each_word("a{c}b", _ => { found += 1 })
+  found
 }
 
 // What follows the separator is there to be left out.
@@ -32,7 +42,9 @@ fn expect_plain_runs(text: [u8]) {
   expect scanner.high[scanner.short_runs..][..16].all(half => half == 0)
 }
 
-const pieces: List<Text> = [" ", ",", "a", "Z", "9", "'", "’", "“", "—", "é", "語", "abcdefgh"]
+const pieces: List<Text> = [
+  " ", ",", "a", "Z", "9", "'", "’", "“", "—", "é", "語", "，", "×", "🙂", "abcdefgh",
+]
 
 test "it finds the plain version's runs" (seed: u64) {
   var rng = random.new(seed), text = ""
@@ -56,6 +68,18 @@ test "only punctuation that's never in a word ends a run" {
     var found = 0
     words.each_word(text, _ => { found += 1 })
     expect found == 2
+  }
+}
+
+// The vector code decides for all of these, or else a table does.
+test "each character of up to three bytes ends a run just if it ends a word" {
+  set_time_limit(120s)
+  var scanner = Box.of(Scanner {})
+  for from in 0..0x10000 by 256 {
+    chars = List.filled_by(256, k => Char.of(u32(from + k)) else ' ')
+    text = chars.map(c => "a{c}b ").join("")
+    expect scanner.scan(text + " ".repeat(block_bytes + lookahead), text.size)
+    expect scanner.short_runs == chars.sum(words_between)
   }
 }
 

@@ -1,4 +1,5 @@
 // What a word is, how it's spelled once case is set aside, and how words are ordered.
+import masks
 import unicode
 
 // A letter stands for a digit too. A mark is an accent or a vowel sign, which belongs to the letter
@@ -18,6 +19,40 @@ fn role_of(c: Char) -> Role {
     else => :separator
   }
 }
+
+// A gap is a character that's never in a word, or a byte that isn't UTF-8. Returns the size of the
+// one that starts at `at`, or else 0. That takes up to three bytes on each side to tell.
+pub fn gap_size(text: [u8], at: Size) -> Size {
+  require at < text.size
+  claim at + result <= text.size
+
+  if text.decode_char(at) is some((c, size)) {
+    return if role_of(c) == :separator { size } else { 0 }
+  }
+
+  for back in 1..=3 {
+    if text.decode_char(at - back) is some((_, size)) and size > back { return 0 }
+  }
+
+  1
+}
+
+// Returns false if no separator begins with these three bytes, which begin a character that isn't
+// ASCII. It's much quicker than `gap_size`.
+pub inline fn may_be_gap(first: u8, second: u8, third: u8) -> Bool {
+  (row, column) = if first < 0xe0 {
+    (Int(first & 31), second)
+  } else {
+    (64 * Int(first & 15) + Int(second & 63), third)
+  }
+
+  (first >= 0xf0) | ((separator_bits[row] >> (column & 63)) & 1 != 0)
+}
+
+// This has a bit for each character of up to three bytes.
+const separator_bits: List<u64> = List.filled_by(1024, row => {
+  masks.bitmask_x64(k => Char.of(u32(64 * row + k)) is some(c) and role_of(c) == :separator)
+})
 
 // Calls `visit` with each word of the text, in lower case and with its accents composed. A byte
 // that isn't UTF-8 separates words.
