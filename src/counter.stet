@@ -2,7 +2,8 @@
 // counts the commonest runs itself and sends the others to the shards.
 import ./outbox { Outbox }
 import ./scanner { Scanner, batch_bytes, block_bytes, is_separator, lookahead }
-import ./shards { Sharding }
+import ./shards { KeyCount, Sharding, Shards }
+import ./tally { Width }
 import ./word_cache { WordCache }
 import ./words
 
@@ -86,25 +87,36 @@ fn Counter.count_pending(edit self) {
 // Counts up to a gap near the end of the text, and returns how many bytes that is. It leaves
 // less than a block and the lookahead, or else one unfinished run.
 fn Counter.count_most_of(edit self, text: [u8]) -> Size {
+  var at = @count_batches(text)
+  while text.size - at >= block_bytes + lookahead and first_gap(text, at) is some(end) {
+    // This run is longer than a block.
+    @outbox.add_word(text[at..end].lower_ascii())
+    at = end + @pass_gap(text[end..])
+    at += @count_batches(text[at..])
+  }
+
+  at
+}
+
+// This is like `count_most_of`, but it also stops at a run that fills a whole batch.
+fn Counter.count_batches(edit self, text: [u8]) -> Size {
   var at: Size = 0
   while text.size - at >= block_bytes + lookahead {
     rest = text[at..]
     batch = min(batch_bytes, (rest.size - lookahead).round_down(block_bytes))
-    if last_gap(rest, batch) is some(end) {
-      @count_batch(rest, end)
-      at += end
-    } else {
-      end = first_gap(rest, batch) else break
-      @outbox.add_word(rest[..end].lower_ascii())
-      at += end
-    }
-
-    gap = text.decode_char(at)
-    if gap is none { @is_utf8 = false }
-    at += gap?.1 else 1
+    end = last_gap(rest, batch) else break
+    @count_batch(rest, end)
+    at += end + @pass_gap(rest[end..])
   }
 
   at
+}
+
+// Returns the size of the gap that the text begins with.
+fn Counter.pass_gap(edit self, text: [u8]) -> Size {
+  if text.decode_char(0) is some((_, size)) { return size }
+  @is_utf8 = false
+  1
 }
 
 fn Counter.count_batch(edit self, text: [u8], end: Size) {
@@ -124,4 +136,24 @@ pub fn Counter.finish(take self) {
   @count_pending()
   @empty_cache()
   @outbox.send_all()
+}
+
+// Nothing allocates on a run's way to the shards, if it has under 64 bytes. A shard does allocate
+// for a new word, so this is claimed with some that ignore what they're sent.
+pub fn count_without_shards(edit counter: Counter, text: [u8]) {
+  claim never allocates
+
+  with Shards = Ignoring {} {
+    _ = counter.count_batches(text)
+    counter.empty_cache()
+    counter.outbox.send_all()
+  }
+}
+
+type Ignoring {}
+
+Ignoring is Shards {
+  fn add_keys(self, _shard: Int, _width: Width, edit _parts: [u64]) {}
+  fn add_counts(self, _shard: Int, _counts: [KeyCount]) {}
+  fn add_long_words(self, _shard: Int, _bytes: [u8], _bounds: [Size]) {}
 }

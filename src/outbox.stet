@@ -1,13 +1,17 @@
-// Holds one core's words until there are enough for a shard to be worth locking.
+// Holds one core's words until there are enough for a shard to be worth locking. All of its room
+// is allocated when it's made.
 import masks
 import ./keys { Key, pack }
 import ./scanner { RunCount, run_room }
-import ./shards { KeyCount, Sharding, Shards, shard_count }
+import ./shards { KeyCount, ShardNumber, Sharding, Shards, shard_count }
 
-// A queue is sent once it has this many keys, or a list of longer words once it has this many
-// bytes.
+// A queue is sent once it has this many keys.
 const keys_per_send = 512
-const bytes_per_send = 2048
+
+// The rarer kinds of words are sent in smaller groups.
+const group_size = 80
+const group_bytes = 32 * group_size
+type Filled = Int where 0 <= it < group_size
 
 // The queues are checked after this many keys, so each has room for that many more.
 const keys_per_check = 128
@@ -23,14 +27,28 @@ fn start_of(queue: Queue) -> u32 { queue * queue_cells }
 
 inline fn width_of(queue: Queue) -> u32 { 1 + queue % 2 }
 
-// The words that are too rare to need a loop without branches.
-data Sundries { three_wide: List<u64> = [], long_words: List<u8> = [], counts: List<KeyCount> = [] }
+// These hold the words that are too rare to need a loop without branches.
+data WideKeys { parts: [u64; 3 * group_size] = [0; 3 * group_size], size: Filled = 0 }
+
+data Counts {
+  items: [KeyCount; group_size] = [KeyCount { key: [0, 0], count: 0 }; group_size],
+  size: Filled = 0,
+}
+
+// Word i is from bounds[i] to bounds[i + 1].
+data LongWords {
+  bytes: [u8; group_bytes] = [0; group_bytes],
+  bounds: [Size; group_size + 1] = [0; group_size + 1],
+  size: Filled = 0,
+}
 
 pub type Outbox {
   sharding: Sharding,
   cells: List<u64> = List.filled((queue_count + 1) * queue_cells, 0),
   ends: List<u32> = List.filled_by(queue_count + 1, queue => start_of(u32(queue))),
-  sundries: List<Sundries> = List.filled(shard_count, Sundries {}),
+  wide_keys: List<WideKeys> = List.filled(shard_count, WideKeys {}),
+  counts: List<Counts> = List.filled(shard_count, Counts {}),
+  long_words: List<LongWords> = List.filled(shard_count, LongWords {}),
 } where ends.size == queue_count + 1
 
 pub fn Outbox.new(sharding: Sharding) -> Outbox { Outbox { sharding } }
@@ -50,7 +68,6 @@ pub fn Outbox.add_keys(edit self, low: [u64; run_room], high: [u64; run_room], c
 // Returns a bit for each queue that's ready to send.
 simd fn Outbox.enqueue(edit self, low: [u64], high: [u64], count: Size) -> u64 {
   require low.size == keys_per_check, high.size == keys_per_check, count <= keys_per_check
-  claim never allocates
 
   var queues = [Queue(0); keys_per_check]
   sharding = @sharding
@@ -110,36 +127,57 @@ fn Outbox.send_queue(edit self, queue: Queue) {
 // Adds one use of a word of any length.
 pub fn Outbox.add_word(edit self, word: [u8]) {
   shard = @sharding.of_word(word)
-  edit sundries = @sundries[shard]
   if 16 < word.size <= 24 {
-    sundries.three_wide.extend(pack<3>(word))
+    @wide_keys[shard].add(shard, pack<3>(word))
   } else {
-    sundries.long_words.extend(word)
-    sundries.long_words.push(0)
-  }
-
-  if 8 * sundries.three_wide.size + sundries.long_words.size >= bytes_per_send {
-    sundries.send(shard)
+    @long_words[shard].add(shard, word)
   }
 }
 
 pub fn Outbox.add_count(edit self, key: Key<2>, count: Size) {
   shard = @sharding.of_key(key[0], key[1])
-  edit sundries = @sundries[shard]
-  sundries.counts.push(KeyCount { key, count })
-  if 24 * sundries.counts.size >= bytes_per_send { sundries.send(shard) }
-}
-
-fn Sundries.send(edit self, shard: Int) {
-  if not @three_wide.is_empty() { Shards.add_keys(shard, 3, edit @three_wide) }
-  if not @long_words.is_empty() { Shards.add_long_words(shard, @long_words) }
-  if not @counts.is_empty() { Shards.add_counts(shard, @counts) }
-  @three_wide.clear()
-  @long_words.clear()
-  @counts.clear()
+  @counts[shard].add(shard, KeyCount { key, count })
 }
 
 pub fn Outbox.send_all(edit self) {
   for queue in 0..queue_count { @send_queue(u32(queue)) }
-  for shard, edit sundries in @sundries { sundries.send(shard) }
+  for shard in 0..shard_count {
+    @wide_keys[shard].send(shard, @wide_keys[shard].size)
+    @counts[shard].send(shard, @counts[shard].size)
+    @long_words[shard].send(shard, @long_words[shard].size)
+  }
+}
+
+inline fn WideKeys.add(edit self, shard: ShardNumber, key: Key<3>) {
+  @parts[3 * @size..3 * @size + 3].copy_from(key)
+  if @size + 1 < group_size { @size += 1 } else { @send(shard, group_size) }
+}
+
+fn WideKeys.send(edit self, shard: ShardNumber, size: Size) {
+  if size > 0 { Shards.add_keys(shard, 3, edit @parts[..3 * size]) }
+  @size = 0
+}
+
+fn Counts.add(edit self, shard: ShardNumber, counted: KeyCount) {
+  @items[@size] = counted
+  if @size + 1 < group_size { @size += 1 } else { @send(shard, group_size) }
+}
+
+fn Counts.send(edit self, shard: ShardNumber, size: Size) {
+  if size > 0 { Shards.add_counts(shard, @items[..size]) }
+  @size = 0
+}
+
+fn LongWords.add(edit self, shard: ShardNumber, word: [u8]) {
+  if word.size > group_bytes { return Shards.add_long_words(shard, word, [0, word.size]) }
+  if @bounds[@size] + word.size > group_bytes { @send(shard, @size) }
+  (start, end) = (@bounds[@size], @bounds[@size] + word.size)
+  @bytes[start..end].copy_from(word)
+  @bounds[@size + 1] = end
+  if @size + 1 < group_size { @size += 1 } else { @send(shard, group_size) }
+}
+
+fn LongWords.send(edit self, shard: ShardNumber, size: Size) {
+  if size > 0 { Shards.add_long_words(shard, @bytes, @bounds[..=size]) }
+  @size = 0
 }

@@ -37,3 +37,20 @@ test "a word goes to the same shard however it's added" (seed: u64) {
     expect tallies[sharding.of_word(word)].count_of(word) == if word.size <= 16 { 7 } else { 3 }
   }
 }
+
+test "a group is sent whole, whether it runs out of places or of bytes" {
+  length = each(1, 16, 17, 24, 25, 32, 33, group_bytes, group_bytes + 1)
+  (word, uses) = ("a".repeat(length), group_size + each(-1, 0, 1))
+  var all = shards.new(1)
+  with Shards = edit all {
+    var outbox = Outbox.new(Sharding.new(1))
+    for _ in 0..uses {
+      if length <= 16 { outbox.add_count(pack<2>(word), 1) } else { outbox.add_word(word) }
+    }
+
+    outbox.send_all()
+  }
+
+  tally = shards.into_tallies(all)[Sharding.new(1).of_word(word)]
+  expect counts_in(tally) == Map.of_pairs([(word, uses)])
+}

@@ -15,8 +15,8 @@ pub port Shards {
   add_keys(shard: Int, width: Width, edit parts: [u64])
   add_counts(shard: Int, counts: [KeyCount])
 
-  // Each word is followed by a zero.
-  add_long_words(shard: Int, words: [u8])
+  // Word i is from bounds[i] to bounds[i + 1].
+  add_long_words(shard: Int, bytes: [u8], bounds: [Size])
 }
 
 pub locked type Shard { tally: Tally }
@@ -33,10 +33,8 @@ pub Shard is Shards {
     }
   }
 
-  fn add_long_words(edit self, _shard: Int, words: [u8]) {
-    for word in words.split(0) {
-      if not word.is_empty() { @tally.add(word, 1) }
-    }
+  fn add_long_words(edit self, _shard: Int, bytes: [u8], bounds: [Size]) {
+    for i in 1..bounds.size { @tally.add(bytes[bounds[i - 1]..bounds[i]], 1) }
   }
 }
 
