@@ -1,7 +1,9 @@
 // Counts short words in a hash table whose slots hold the words themselves. Finding a word reads
 // one slot or a few neighbors, compares n integers in each, and follows no pointer.
+part proofs/inline_table
+
 import ./keys { Key }
-import ./word_table { Count, WordTable, initial_slots, slots_for }
+import ./word_table { Count, WordTable, initial_slots, passes, slots_for }
 
 const prefetch_distance = 32
 
@@ -11,6 +13,8 @@ data Slot<n> { key: Key<n>, count: Size }
 // As words come and go, the number of slots is kept at `slots_for(size)`.
 pub type InlineTable<n> { slots: List<Slot<n>>, seed: u64, pub readonly size: Size }
   where slots.size > 0
+  claim is_searchable(@slots, @seed)
+  claim @size == @slots.count(slot => slot.count > 0)
 
 pub InlineTable<n> is WordTable {
   fn entries(self) -> Size { @size }
@@ -28,8 +32,22 @@ pub spec fn InlineTable.total<n>(self) -> Int { total_in(@slots) }
 
 spec fn total_in<n>(slots: [Slot<n>]) -> Int { slots.sum(slot => slot.count) }
 
+// All the uses that any slot has for the key, whether or not a search would find them.
+pub spec fn InlineTable.uses_of_key<n>(self, key: Key<n>) -> Int { uses_in(@slots, key) }
+
+spec fn uses_in<n>(slots: [Slot<n>], key: Key<n>) -> Int {
+  slots.sum(slot => if slot.key == key { Int(slot.count) } else { 0 })
+}
+
+// Each key holds a word, no key is stored twice, and no empty slot comes between a key and its
+// home.
+spec fn is_searchable<n>(slots: [Slot<n>], seed: u64) -> Bool {
+  slots.size > 0 and has_distinct_words(slots) and has_no_gaps(slots, seed, -1)
+}
+
 pub fn InlineTable.new<n>(seed: u64) -> InlineTable<n> {
   claim result.total() == 0
+  claim every key: Key<n> { result.uses_of_key(key) == 0 }
 
   InlineTable { slots: empty_slots<n>(initial_slots), seed, size: 0 }
 }
@@ -37,14 +55,28 @@ pub fn InlineTable.new<n>(seed: u64) -> InlineTable<n> {
 pub inline fn InlineTable.add<n>(edit self, key: Key<n>, count: Size) {
   require count > 0
   claim @total() == (old self).total() + count
-
-  edit slot = @slots[find_slot(@slots, @seed, key)]
-  if slot.count > 0 {
-    slot.count += count
-    return
+  claim every other: Key<n> {
+    @uses_of_key(other) == (old self).uses_of_key(other) + if other == key { count } else { 0 }
   }
 
-  slot = Slot { key, count }
+  at = find_slot(@slots, @seed, key)
+  proof search_finds_all_uses(@slots, @seed, key, at)
+  if @slots[at].count > 0 { @slots[at].count += count } else { @insert(at, key, count) }
+}
+
+// Only this allocates when a word is added, and it's only called for a new one.
+inline fn InlineTable.insert<n>(edit self, at: Int, key: Key<n>, count: Size) {
+  require count > 0
+  proved require is_place_for(@slots, @seed, key, at), @uses_of_key(key) == 0
+  claim @total() == (old self).total() + count
+  claim every other: Key<n> {
+    @uses_of_key(other) == (old self).uses_of_key(other) + if other == key { count } else { 0 }
+  }
+
+  proof search_finds_all_uses(@slots, @seed, key, at)
+  if not keys.is_whole(key) { panic("a key holds a word of its table's size") }
+  prove is_word(key) by { unfold is_word(key) }
+  @slots[at] = Slot { key, count }
   @size += 1
   if 2 * @size > @slots.size { @rebuild(slots_for(@size)) }
 }
@@ -53,61 +85,127 @@ pub inline fn InlineTable.add<n>(edit self, key: Key<n>, count: Size) {
 pub fn InlineTable.add_each<n>(edit self, edit parts: [u64]) {
   require parts.size % n == 0
   claim n * (@total() - (old self).total()) == parts.size
+  claim every key: Key<n> {
+    @uses_of_key(key) == (old self).uses_of_key(key) + keys.listed<n>(old parts).count_of(key)
+  }
 
   unknown = count_known(edit @slots, @seed, edit parts)
-  for i in 0..unknown { @add(keys.at<n>(parts, i), 1) }
+  proof same_keys_are_searchable(@slots, (old self).slots, @seed)
+  spec known = self
+  spec rest = keys.listed<n>(parts)
+  for i in 0..unknown {
+    invariant @total() == known.total() + i
+    invariant every key: Key<n> {
+      @uses_of_key(key) == known.uses_of_key(key) + rest[..i].count_of(key)
+    }
+
+    @add(keys.at<n>(parts, i), 1)
+  }
 }
 
 // Counts the keys that are in the table already. Moves the others to the front, and returns how
 // many. A large table isn't in the cache, so each key's slot is fetched well before it's needed.
 simd fn count_known<n>(edit slots: [Slot<n>], seed: u64, edit parts: [u64]) -> Size {
   require slots.size > 0
-  claim total_in(slots) == total_in(old slots) + parts.size / n - result
+  proved require is_searchable(slots, seed)
+  spec given = keys.listed<n>(old parts)
+  claim has_same_keys(slots, old slots)
+  claim result <= given.size and total_in(slots) == total_in(old slots) + given.size - result
+  claim every key: Key<n> {
+    uses_in(slots, key) + keys.listed<n>(parts)[..result].count_of(key)
+      == uses_in(old slots, key) + given.count_of(key)
+  }
+
+  claim every key in keys.listed<n>(parts)[..result] { uses_in(slots, key) == 0 }
   claim never allocates
 
   count = parts.size / n
   var homes = [Size(0); prefetch_distance], unknown = 0
   for i in 0..min(count, prefetch_distance) {
+    invariant every j in 0..i { homes[j] == home(slots.size, seed, given[j]) }
+
     homes[i] = fetch_home(slots, seed, keys.at<n>(parts, i))
   }
 
+  spec var missed: [Key<n>] = []
   for i in 0..count {
+    invariant has_same_keys(slots, old slots) and 0 <= unknown <= i
+    invariant total_in(slots) == total_in(old slots) + i - unknown
+    invariant every j in i..min(count, i + prefetch_distance) {
+      homes[j % prefetch_distance] == home(slots.size, seed, given[j])
+    }
+
+    invariant every j in i..count { keys.listed<n>(parts)[j] == given[j] }
+    invariant missed.size == unknown
+      and every j in 0..unknown { keys.listed<n>(parts)[j] == missed[j] }
+    invariant every key in missed { uses_in(slots, key) == 0 }
+    invariant every key: Key<n> {
+      uses_in(slots, key) + missed.count_of(key)
+        == uses_in(old slots, key) + given[..i].count_of(key)
+    }
+
     key = keys.at<n>(parts, i)
-    var at = homes[i % prefetch_distance]
+    from = homes[i % prefetch_distance]
     if i + prefetch_distance < count {
       homes[i % prefetch_distance] =
         fetch_home(slots, seed, keys.at<n>(parts, i + prefetch_distance))
     }
 
-    while not keys.are_equal(slots[at].key, key) and slots[at].count > 0 {
-      at = next_slot(slots, at)
-    }
-
-    if slots[at].count > 0 {
-      slots[at].count += 1
-    } else {
-      parts[n * unknown..][..n].copy_from(key)
+    proof same_keys_are_searchable(slots, old slots, seed)
+    if not count_if_known(edit slots, proof_only(seed), from, key) {
+      keys.put(edit parts, unknown, key)
       unknown += 1
+      spec missed = missed + [key]
     }
   }
 
+  prove keys.listed<n>(parts)[..unknown] == missed
   unknown
+}
+
+inline fn count_if_known<n>(
+  edit slots: [Slot<n>],
+  seed: ProofOnly<u64>,
+  from: Int,
+  key: Key<n>,
+) -> Bool {
+  require 0 <= from < slots.size
+  proved require is_searchable(slots, seed), from == home(slots.size, seed, key)
+  claim result == (uses_in(old slots, key) > 0)
+  claim has_same_keys(slots, old slots) and total_in(slots) == total_in(old slots) + Int(result)
+  claim every other: Key<n> {
+    uses_in(slots, other) == uses_in(old slots, other) + Int(result and other == key)
+  }
+
+  at = search(slots, from, key)
+  proof search_finds_all_uses(slots, seed, key, at)
+  if slots[at].count == 0 { return false }
+  slots[at].count += 1
+  true
 }
 
 pub fn InlineTable.prefetch<n>(self, key: Key<n>) { _ = fetch_home(@slots, @seed, key) }
 
 inline fn fetch_home<n>(slots: [Slot<n>], seed: u64, key: Key<n>) -> Int {
   require slots.size > 0
+  claim result == home(slots.size, seed, key)
 
-  home = home_slot(slots, seed, key)
-  slots.prefetch(home)
-  home
+  at = home_slot(slots, seed, key)
+  slots.prefetch(at)
+  at
 }
 
 pub fn InlineTable.merge<n>(edit self, other: InlineTable<n>) {
   claim @total() == (old self).total() + other.total()
+  claim every key: Key<n> {
+    @uses_of_key(key) == (old self).uses_of_key(key) + other.uses_of_key(key)
+  }
 
-  for slot in other.slots {
+  for at, slot in other.slots {
+    invariant every key: Key<n> {
+      @uses_of_key(key) == (old self).uses_of_key(key) + uses_in(other.slots[..at], key)
+    }
+
     if slot.count > 0 { @add(slot.key, slot.count) }
   }
 }
@@ -120,11 +218,14 @@ pub inline fn InlineTable.retain<n>(
   keep: fn([u8], Size) -> Bool,
 ) -> Size {
   claim @total() == (old self).total() - result
+  claim every key: Key<n> {
+    @uses_of_key(key) == 0 or @uses_of_key(key) == (old self).uses_of_key(key)
+  }
 
   var unwanted = List<Key<n>>(), removed: Size = 0
   for slot in @slots {
     if slot.key.any(is_suspect) and slot.count > 0 {
-      if not keys.unpack(slot.key, word => keep(word, slot.count)) { unwanted.push(slot.key) }
+      if not keys.with_word(slot.key, word => keep(word, slot.count)) { unwanted.push(slot.key) }
     }
   }
 
@@ -133,19 +234,35 @@ pub inline fn InlineTable.retain<n>(
   removed
 }
 
-// Removes a key that's in the table, and returns its count.
+// Removes a key, and returns its count.
 fn InlineTable.remove<n>(edit self, key: Key<n>) -> Size {
   claim @total() == (old self).total() - result
+  claim result == (old self).uses_of_key(key)
+  claim every other: Key<n> {
+    @uses_of_key(other) == if other == key { 0 } else { (old self).uses_of_key(other) }
+  }
 
   var gap = find_slot(@slots, @seed, key)
+  proof search_finds_all_uses(@slots, @seed, key, gap)
+  if @slots[gap].count == 0 { return 0 }
   removed = replace(edit @slots[gap], empty_slot<n>())
   @size -= 1
+  spec emptied = @slots
 
   // A search would stop at the gap, so move back each later key whose search passes it.
   var at = next_slot(@slots, gap)
   while @slots[at].count > 0 {
-    home = home_slot(@slots, @seed, @slots[at].key)
-    if steps(@slots, home, at) >= steps(@slots, gap, at) {
+    invariant 0 <= gap < @slots.size and 0 <= at < @slots.size and @slots[gap].count == 0
+    invariant is_permutation(@slots, emptied)
+    invariant has_distinct_words(@slots) and has_no_gaps(@slots, @seed, gap)
+    invariant every i in 0..@slots.size {
+      if @slots[i].count > 0 and (at == gap or passes(gap, i, at)) {
+        not passes(home(@slots.size, @seed, @slots[i].key), gap, i)
+      }
+    }
+
+    from = home_slot(@slots, @seed, @slots[at].key)
+    if steps(@slots, from, at) >= steps(@slots, gap, at) {
       @slots.swap(gap, at)
       gap = at
     }
@@ -157,7 +274,11 @@ fn InlineTable.remove<n>(edit self, key: Key<n>) -> Size {
 }
 
 pub fn InlineTable.count_of<n>(self, key: Key<n>) -> Size {
-  @slots[find_slot(@slots, @seed, key)].count
+  claim result == @uses_of_key(key)
+
+  at = find_slot(@slots, @seed, key)
+  proof search_finds_all_uses(@slots, @seed, key, at)
+  @slots[at].count
 }
 
 // Calls `visit` with each word whose count is at least `least`, in no particular order. It may
@@ -165,7 +286,7 @@ pub fn InlineTable.count_of<n>(self, key: Key<n>) -> Size {
 pub inline fn InlineTable.each<n>(self, edit least: Count, visit: fn([u8], Size, edit Count)) {
   for slot in @slots {
     if slot.count >= least {
-      keys.unpack(slot.key, word => visit(word, slot.count, edit least))
+      keys.with_word(slot.key, word => visit(word, slot.count, edit least))
     }
   }
 }
@@ -176,6 +297,7 @@ pub fn InlineTable.bytes<n>(self) -> Int { @slots.size * (8 * n + 8) }
 // Leaves one slot in eight empty. That makes searches longer, so it's for a table that's finished.
 pub fn InlineTable.shrink<n>(edit self) {
   claim @total() == (old self).total()
+  claim every key: Key<n> { @uses_of_key(key) == (old self).uses_of_key(key) }
 
   @rebuild(@size + @size / 7 + 1)
 }
@@ -183,12 +305,21 @@ pub fn InlineTable.shrink<n>(edit self) {
 fn InlineTable.rebuild<n>(edit self, slot_count: Size) {
   require slot_count > @size
   claim @total() == (old self).total()
+  claim every key: Key<n> { @uses_of_key(key) == (old self).uses_of_key(key) }
 
   var rebuilt = empty_slots<n>(slot_count)
   for at, slot in @slots {
     invariant total_in(rebuilt) == total_in(@slots[..at])
+    invariant every key: Key<n> { uses_in(rebuilt, key) == uses_in(@slots[..at], key) }
+    invariant rebuilt.count(each => each.count > 0) == @slots[..at].count(each => each.count > 0)
+    invariant is_searchable(rebuilt, @seed)
+    invariant every moved in rebuilt {
+      every i in at..@slots.size {
+        moved.count == 0 or @slots[i].count == 0 or moved.key != @slots[i].key
+      }
+    }
 
-    if slot.count > 0 { rebuilt[probe(rebuilt, @seed, slot.key, _ => false)] = slot }
+    if slot.count > 0 { rebuilt[first_empty_slot(rebuilt, @seed, slot.key)] = slot }
   }
 
   @slots = rebuilt
@@ -201,24 +332,56 @@ fn empty_slots<n>(size: Size) -> List<Slot<n>> { List.filled(size, empty_slot<n>
 // Returns the slot that holds the key, or else the empty one where it belongs.
 inline fn find_slot<n>(slots: [Slot<n>], seed: u64, key: Key<n>) -> Int {
   require slots.size > 0
-  claim slots[result].key == key or slots[result].count == 0
+  claim is_place_for(slots, seed, key, result)
 
-  probe(slots, seed, key, slot => slot.key == key)
+  search(slots, home_slot(slots, seed, key), key)
 }
 
-// Returns the first slot from the key's home that's empty or is a match.
-inline fn probe<n>(slots: [Slot<n>], seed: u64, key: Key<n>, is_match: fn(Slot<n>) -> Bool) -> Int {
+// Returns the first slot from `from` on that's empty or has the key.
+inline fn search<n>(slots: [Slot<n>], from: Int, key: Key<n>) -> Int {
+  require 0 <= from < slots.size
+  claim 0 <= result < slots.size and (slots[result].count == 0 or slots[result].key == key)
+  claim every j in 0..slots.size {
+    if passes(from, j, result) { slots[j].count > 0 and slots[j].key != key }
+  }
+
+  var at = from
+  while not keys.are_equal(slots[at].key, key) and slots[at].count > 0 {
+    invariant every j in 0..slots.size {
+      if passes(from, j, at) { slots[j].count > 0 and slots[j].key != key }
+    }
+
+    at = next_slot(slots, at)
+  }
+
+  at
+}
+
+inline fn first_empty_slot<n>(slots: [Slot<n>], seed: u64, key: Key<n>) -> Int {
   require slots.size > 0
+  claim 0 <= result < slots.size and slots[result].count == 0
+  claim every j in 0..slots.size {
+    if passes(home(slots.size, seed, key), j, result) { slots[j].count > 0 }
+  }
 
   var at = home_slot(slots, seed, key)
-  while not is_match(slots[at]) and slots[at].count > 0 { at = next_slot(slots, at) }
+  while slots[at].count > 0 {
+    invariant every j in 0..slots.size {
+      if passes(home(slots.size, seed, key), j, at) { slots[j].count > 0 }
+    }
+
+    at = next_slot(slots, at)
+  }
+
   at
 }
 
 inline fn home_slot<n>(slots: [Slot<n>], seed: u64, key: Key<n>) -> Int {
   require slots.size > 0
+  claim result == home(slots.size, seed, key) and 0 <= result < slots.size
 
   // This scales the hash's low half, which is the better mixed, to any number of slots.
+  proof unfold home(slots.size, seed, key)
   Int(keys.hash(key, seed).rotate_left(32).mul_high(u64(slots.size)))
 }
 

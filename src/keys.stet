@@ -16,10 +16,21 @@ pub inline fn pack<n>(word: [u8]) -> Key<n> {
 // Returns one of several keys that are end to end.
 pub inline fn at<n>(parts: [u64], index: Size) -> Key<n> {
   require n * index + n <= parts.size
+  claim result == listed<n>(parts)[index]
 
   var key = [u64(0); n]
   for i in 0..n { key[i] = parts[n * index + i] }
   key
+}
+
+// Replaces one of several keys that are end to end.
+pub inline fn put<n>(edit parts: [u64], index: Size, key: Key<n>) {
+  require n * index + n <= parts.size
+  claim every i in 0..parts.size / n {
+    listed<n>(parts)[i] == if i == index { key } else { listed<n>(old parts)[i] }
+  }
+
+  parts[n * index..][..n].copy_from(key)
 }
 
 // Compares all the integers, with no branch.
@@ -31,15 +42,53 @@ pub inline fn are_equal<n>(a: Key<n>, b: Key<n>) -> Bool {
   differences == 0
 }
 
-// Calls `visit` with the word that the key holds.
-pub inline fn unpack<n, R: Owned>(key: Key<n>, visit: fn([u8]) -> R) -> R {
-  var bytes = [u8(0); 8 * n], size = 0
+// Writes the word that the key holds at the start of `bytes`, and returns its size.
+pub inline fn unpack<n>(key: Key<n>, edit bytes: [u8]) -> Size {
+  require bytes.size >= 8 * n
+  claim result <= 8 * n
+  claim if is_whole(key) { fits<n>(bytes[..result]) and holds(key, bytes[..result]) }
+
+  var size = 0
   for i in 0..n {
+    invariant every j in 0..8 * i { bytes[j] == byte_of(key, j) }
+    invariant if i > 0 and is_whole(key) { size == 8 * (i - 1) + bytes_in(key[i - 1]) }
+
     bytes.store_le64(8 * i, key[i])
-    size += key[i].bit_width().ceil_div(8)
+    size += bytes_in(key[i])
   }
 
+  size
+}
+
+inline fn bytes_in(part: u64) -> Int {
+  claim 0 <= result <= 8
+  claim if zeros_in(part) == 0 { result == 8 }
+  claim if part != 0 { result > 0 }
+  claim if part == up_to_zero(part) {
+    every k in 0..8 { (u8.wrap(part >> (8 * k)) != 0) == (k < result) }
+  }
+
+  part.bit_width().ceil_div(8)
+}
+
+// Calls `visit` with the word that the key holds.
+pub inline fn with_word<n, R: Owned>(key: Key<n>, visit: fn([u8]) -> R) -> R {
+  var bytes = [u8(0); 8 * n]
+  size = unpack(key, edit bytes)
   visit(bytes[..size])
+}
+
+// Returns true if the key holds a word that needs all of its integers.
+pub inline fn is_whole<n>(key: Key<n>) -> Bool {
+  key[..n - 1].all(part => zeros_in(part) == 0)
+    and key[n - 1] != 0
+    and key[n - 1] == up_to_zero(key[n - 1])
+}
+
+// Clears the bytes after the first one that's zero.
+pub inline fn up_to_zero(bytes: u64) -> u64 {
+  zeros = zeros_in(bytes)
+  bytes & (zeros ^ (zeros -% 1))
 }
 
 // Returns 0 if no byte is zero. Otherwise, its lowest bit is the top bit of the first such byte.
@@ -65,11 +114,51 @@ inline fn mix(bits: u64) -> u64 {
   (bits *% factor) ^ bits.mul_high(factor)
 }
 
+// The keys that are end to end in `parts`.
+pub spec fn listed<n>(parts: [u64]) -> [Key<n>] {
+  claim result.size == parts.size / n
+  claim every index in 0..result.size {
+    every i in 0..n { result[index][i] == parts[n * index + i] }
+  }
+
+  range_list(0, parts.size / n).map(index => key_at<n>(parts, index))
+}
+
+spec fn key_at<n>(parts: [u64], index: Int) -> Key<n> {
+  claim every i in 0..n { result[i] == (parts.get(n * index + i) else 0) }
+
+  var key = [u64(0); n]
+  for i in 0..n { key[i] = parts.get(n * index + i) else 0 }
+  key
+}
+
+// The word belongs in a key of n integers.
+pub spec fn fits<n>(word: [u8]) -> Bool { 8 * (n - 1) < word.size <= 8 * n and not word.has(0) }
+
 // The key has the word's bytes in order, and then zeros.
-spec fn holds(key: [u64], word: [u8]) -> Bool {
+pub spec fn holds(key: [u64], word: [u8]) -> Bool {
   word.size <= 8 * key.size and every i in 0..key.size {
     every k in 0..8 { u8.wrap(key[i] >> (8 * k)) == (word.get(8 * i + k) else 0) }
   }
+}
+
+spec fn byte_of(key: [u64], at: Int) -> u8 {
+  require 0 <= at < 8 * key.size
+
+  u8.wrap(key[at / 8] >> (8 * (at % 8)))
+}
+
+// No word has two keys.
+pub proof fn one_key_for_each_word(a: [u64], b: [u64], word: [u8]) {
+  require holds(a, word), holds(b, word), a.size == b.size
+  claim a == b
+
+  prove every i in 0..a.size { a[i] == b[i] } by { same_bytes(a[i], b[i]) }
+}
+
+proof fn same_bytes(a: u64, b: u64) {
+  require every k in 0..8 { u8.wrap(a >> (8 * k)) == u8.wrap(b >> (8 * k)) }
+  claim a == b by bits
 }
 
 // No key stands for two words, even if one is the beginning of the other.

@@ -3,7 +3,7 @@
 // A run ends at each gap, which is a character that's never in a word or a byte that isn't UTF-8.
 // Its ASCII letters are put in lower case. Most runs are one word already.
 import masks
-import ./keys { zeros_in }
+import ./keys { up_to_zero, zeros_in }
 import ./words
 
 pub const block_bytes = 64
@@ -277,9 +277,4 @@ simd fn Scanner.cut_keys(edit self) {
       @high[from + k] = if zeros_in(low[k]) == 0 { up_to_zero(high[k]) } else { 0 }
     }
   }
-}
-
-inline fn up_to_zero(bytes: u64) -> u64 {
-  zeros = zeros_in(bytes)
-  bytes & (zeros ^ (zeros -% 1))
 }

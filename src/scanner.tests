@@ -30,7 +30,7 @@ fn expect_plain_runs(text: [u8]) {
   var scanner = Box.of(Scanner {}), short = List<List<u8>>(), long = List<List<u8>>()
   is_utf8 = scanner.scan(concat([text, " next", [u8(0xff)], " more".repeat(14)]), text.size)
   for i in 0..scanner.short_runs {
-    keys.unpack([scanner.low[i], scanner.high[i]], run => short.push(run.list()))
+    keys.with_word([scanner.low[i], scanner.high[i]], run => short.push(run.list()))
   }
 
   scanner.each_long_run(run => long.push(run.list()))

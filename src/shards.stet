@@ -29,7 +29,7 @@ pub Shard is Shards {
   fn add_counts(edit self, _shard: Int, counts: [KeyCount]) {
     for counted in counts { @tally.prefetch(counted.key) }
     for counted in counts {
-      keys.unpack(counted.key, word => @tally.add(word, counted.count))
+      keys.with_word(counted.key, word => @tally.add(word, counted.count))
     }
   }
 

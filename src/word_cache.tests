@@ -7,7 +7,7 @@ fn Trial.new(seed: u64) -> Trial {
   Trial { cache: Box.of(WordCache.new(seed)), scanner: Box.of(Scanner.new()) }
 }
 
-fn word_in(key: Key<2>) -> Text { keys.unpack(key, word => word.utf8_lossy()) }
+fn word_in(key: Key<2>) -> Text { keys.with_word(key, word => word.utf8_lossy()) }
 
 // Returns the words that missed.
 fn Trial.count(edit self, text: Str) -> List<Text> {

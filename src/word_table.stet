@@ -23,3 +23,9 @@ pub fn slots_for(entries: Int) -> Size {
   while slot_count < 2 * entries { slot_count *= 2 }
   slot_count
 }
+
+// A search from the slot `from` looks at `at` before it gets to `to`. It wraps around from the last
+// slot to the first.
+pub spec fn passes(from: Int, at: Int, to: Int) -> Bool {
+  if from <= to { from <= at < to } else { at >= from or at < to }
+}
