@@ -3,7 +3,7 @@
 part proofs/inline_table
 
 import ./keys { Key }
-import ./word_table { Count, WordTable, initial_slots, passes, slots_for }
+import ./word_table { Count, WordTable, initial_slots, next_slot, passes, slots_for }
 
 const prefetch_distance = 32
 
@@ -383,13 +383,6 @@ inline fn home_slot<n>(slots: [Slot<n>], seed: u64, key: Key<n>) -> Int {
   // This scales the hash's low half, which is the better mixed, to any number of slots.
   proof unfold home(slots.size, seed, key)
   Int(keys.hash(key, seed).rotate_left(32).mul_high(u64(slots.size)))
-}
-
-// A search wraps around from the last slot to the first.
-inline fn next_slot<n>(slots: [Slot<n>], at: Int) -> Int {
-  require 0 <= at < slots.size
-
-  if at + 1 == slots.size { 0 } else { at + 1 }
 }
 
 // Returns how many steps a search takes from one slot to another.

@@ -1,9 +1,14 @@
 // Counts words that are too long for a key. Each is stored once, end to end with the others, and
 // its slot says where.
+part proofs/long_table
+
 import ./keys
-import ./word_table { Count, WordTable, initial_slots }
+import ./word_table { Count, WordTable, initial_slots, next_slot, passes }
 
 const slot_bytes = 32
+
+// Any shorter word fits in a key.
+pub const min_word_bytes = 25
 
 // A slot is empty if its count is 0. The hash saves reading words that only share a neighborhood.
 data Slot { hash: u64, start: Size, end: Size, count: Size }
@@ -13,6 +18,8 @@ const empty_slot = Slot { hash: 0, start: 0, end: 0, count: 0 }
 // The number of slots is a power of two. As words are added, at least half of them are kept empty.
 pub type LongTable { slots: List<Slot>, spellings: List<u8>, seed: u64, pub readonly size: Size }
   where slots.size > 0
+  claim has_distinct_words(@slots, @spellings, @seed) and has_no_gaps(@slots)
+  claim @size == @slots.count(slot => slot.count > 0)
 
 pub LongTable is WordTable {
   fn entries(self) -> Size { @size }
@@ -30,15 +37,30 @@ pub spec fn LongTable.total(self) -> Int { total_in(@slots) }
 
 spec fn total_in(slots: [Slot]) -> Int { slots.sum(slot => slot.count) }
 
+// All the uses that any slot has for the word, whether or not a search would find them.
+pub spec fn LongTable.uses_of(self, word: [u8]) -> Int { uses_in(@slots, @spellings, word) }
+
+spec fn uses_in(slots: [Slot], spellings: [u8], word: [u8]) -> Int {
+  slots.sum(slot => if spelled(slot, spellings) == word { Int(slot.count) } else { 0 })
+}
+
+spec fn spelled(slot: Slot, spellings: [u8]) -> [u8] {
+  if slot.start <= slot.end <= spellings.size { spellings[slot.start..slot.end] } else { [] }
+}
+
 pub fn LongTable.new(seed: u64) -> LongTable {
   claim result.total() == 0
+  claim every word: List<u8> { result.uses_of(word) == 0 }
 
   LongTable { slots: List.filled(initial_slots, empty_slot), spellings: [], seed, size: 0 }
 }
 
 pub fn LongTable.add(edit self, word: [u8], count: Size) {
-  require count > 0
+  require count > 0, word.size >= min_word_bytes
   claim @total() == (old self).total() + count
+  claim every other: List<u8> {
+    @uses_of(other) == (old self).uses_of(other) + if other == word { count } else { 0 }
+  }
 
   hash = keys.hash_bytes(word, @seed)
   at = @find_slot(word, hash)
@@ -49,6 +71,7 @@ pub fn LongTable.add(edit self, word: [u8], count: Size) {
 
   start = @spellings.size
   @spellings.extend(word)
+  proof more_spellings_change_nothing(@slots, (old self).spellings, word, @seed)
   @slots[at] = Slot { hash, start, end: @spellings.size, count }
   @size += 1
   if 2 * @size > @slots.size { @rebuild(2 * @slots.size) }
@@ -56,8 +79,15 @@ pub fn LongTable.add(edit self, word: [u8], count: Size) {
 
 pub fn LongTable.merge(edit self, other: LongTable) {
   claim @total() == (old self).total() + other.total()
+  claim every word: List<u8> {
+    @uses_of(word) == (old self).uses_of(word) + other.uses_of(word)
+  }
 
-  for slot in other.slots {
+  for at, slot in other.slots {
+    invariant every word: List<u8> {
+      @uses_of(word) == (old self).uses_of(word) + uses_in(other.slots[..at], other.spellings, word)
+    }
+
     if slot.count > 0 { @add(other.word_in(slot), slot.count) }
   }
 }
@@ -65,13 +95,20 @@ pub fn LongTable.merge(edit self, other: LongTable) {
 // Removes each word for which `keep` returns false, and returns the sum of their counts.
 pub inline fn LongTable.retain(edit self, keep: fn([u8], Size) -> Bool) -> Size {
   claim @total() == (old self).total() - result
+  claim every word: List<u8> {
+    @uses_of(word) == 0 or @uses_of(word) == (old self).uses_of(word)
+  }
 
   // With the same seed, the words would pile up in the new table as it grows.
   var kept = LongTable.new(@seed +% 1), removed: Size = 0
   for at, slot in @slots {
     invariant kept.total() + removed == total_in(@slots[..at])
+    invariant every word: List<u8> {
+      kept.uses_of(word) == 0 or kept.uses_of(word) == uses_in(@slots[..at], @spellings, word)
+    }
 
     if slot.count == 0 { continue }
+    proof uses_if_absent(@slots[..at], @spellings, spelled(slot, @spellings))
     word = @word_in(slot)
     if keep(word, slot.count) { kept.add(word, slot.count) } else { removed += slot.count }
   }
@@ -81,6 +118,8 @@ pub inline fn LongTable.retain(edit self, keep: fn([u8], Size) -> Bool) -> Size 
 }
 
 pub fn LongTable.count_of(self, word: [u8]) -> Size {
+  claim result == @uses_of(word)
+
   @slots[@find_slot(word, keys.hash_bytes(word, @seed))].count
 }
 
@@ -98,28 +137,76 @@ fn LongTable.word_in(self, slot: Slot) -> [u8] { @spellings[slot.start..slot.end
 
 // Returns the slot that holds the word, or else the empty one where it belongs.
 fn LongTable.find_slot(self, word: [u8], hash: u64) -> Int {
-  claim @slots[result].count == 0 or @word_in(@slots[result]) == word
+  proved require hash == hash_of(word, @seed)
+  claim 0 <= result < @slots.size and @slots[result].count == @uses_of(word)
+  claim if @slots[result].count > 0 {
+    spelled(@slots[result], @spellings) == word
+  } else {
+    is_reached(@slots, hash, result) and is_absent(@slots, @spellings, word)
+  }
 
-  probe(@slots, hash, slot => slot.hash == hash and @word_in(slot) == word)
+  var at = home_slot(@slots.size, hash)
+  while @slots[at].count > 0 and not (@slots[at].hash == hash and @word_in(@slots[at]) == word) {
+    invariant 0 <= at < @slots.size and every j in 0..@slots.size {
+      if passes(home(@slots.size, hash), j, at) {
+        @slots[j].count > 0 and spelled(@slots[j], @spellings) != word
+      }
+    }
+
+    at = next_slot(@slots, at)
+  }
+
+  proof if @slots[at].count > 0 {
+    uses_if_present(@slots, @spellings, @seed, at)
+  } else {
+    uses_if_absent(@slots, @spellings, word)
+  }
+
+  at
 }
 
 fn LongTable.rebuild(edit self, slot_count: Size) {
   require slot_count > @size
   claim @total() == (old self).total()
+  claim every word: List<u8> { @uses_of(word) == (old self).uses_of(word) }
 
   var rebuilt = List.filled(slot_count, empty_slot)
-  for slot in @slots {
-    if slot.count > 0 { rebuilt[probe(rebuilt, slot.hash, _ => false)] = slot }
+  for at, slot in @slots {
+    invariant rebuilt.size == slot_count and total_in(rebuilt) == total_in(@slots[..at])
+    invariant every word: List<u8> {
+      uses_in(rebuilt, @spellings, word) == uses_in(@slots[..at], @spellings, word)
+    }
+
+    invariant rebuilt.count(each => each.count > 0) == @slots[..at].count(each => each.count > 0)
+    invariant has_distinct_words(rebuilt, @spellings, @seed) and has_no_gaps(rebuilt)
+    invariant every i in at..@slots.size {
+      @slots[i].count == 0 or is_absent(rebuilt, @spellings, spelled(@slots[i], @spellings))
+    }
+
+    if slot.count > 0 { rebuilt[first_empty_slot(rebuilt, slot.hash)] = slot }
   }
 
   @slots = rebuilt
 }
 
-// Returns the first slot from the hash's own that's empty or is a match.
-inline fn probe(slots: [Slot], hash: u64, is_match: fn(Slot) -> Bool) -> Int {
+fn first_empty_slot(slots: [Slot], hash: u64) -> Int {
   require slots.size > 0
+  claim 0 <= result < slots.size and slots[result].count == 0 and is_reached(slots, hash, result)
 
-  var at = Int(hash & u64(slots.size - 1))
-  while slots[at].count > 0 and not is_match(slots[at]) { at = (at + 1) & (slots.size - 1) }
+  var at = home_slot(slots.size, hash)
+  while slots[at].count > 0 {
+    invariant 0 <= at < slots.size and is_reached(slots, hash, at)
+
+    at = next_slot(slots, at)
+  }
+
   at
+}
+
+inline fn home_slot(slot_count: Size, hash: u64) -> Int {
+  require slot_count > 0
+  claim result == home(slot_count, hash)
+
+  proof unfold home(slot_count, hash)
+  Int(hash & u64(slot_count - 1))
 }

@@ -1,6 +1,6 @@
 test "words with the same hash stay apart" {
   // The hash pads a word with zeros, so these two collide whatever the seed is.
-  (short, long) = ("abc".bytes, "abc\u{0}".bytes)
+  (short, long) = ("a".repeat(25), "a".repeat(25) + "\u{0}")
   expect keys.hash_bytes(short, 5) == keys.hash_bytes(long, 5)
 
   var table = LongTable.new(5)

@@ -24,8 +24,14 @@ pub fn slots_for(entries: Int) -> Size {
   slot_count
 }
 
-// A search from the slot `from` looks at `at` before it gets to `to`. It wraps around from the last
-// slot to the first.
+// A search wraps around from the last slot to the first.
+pub inline fn next_slot<T>(slots: [T], at: Int) -> Int {
+  require 0 <= at < slots.size
+
+  if at + 1 == slots.size { 0 } else { at + 1 }
+}
+
+// A search from the slot `from` looks at `at` before it gets to `to`.
 pub spec fn passes(from: Int, at: Int, to: Int) -> Bool {
   if from <= to { from <= at < to } else { at >= from or at < to }
 }
