@@ -32,6 +32,10 @@ pub spec fn InlineTable.total<n>(self) -> Int { total_in(@slots) }
 
 spec fn total_in<n>(slots: [Slot<n>]) -> Int { slots.sum(slot => slot.count) }
 
+pub spec fn InlineTable.uses_of<n>(self, word: [u8]) -> Int {
+  if keys.fits<n>(word) { @uses_of_key(keys.key_of<n>(word)) } else { 0 }
+}
+
 // All the uses that any slot has for the key, whether or not a search would find them.
 pub spec fn InlineTable.uses_of_key<n>(self, key: Key<n>) -> Int { uses_in(@slots, key) }
 
@@ -62,6 +66,19 @@ pub inline fn InlineTable.add<n>(edit self, key: Key<n>, count: Size) {
   at = find_slot(@slots, @seed, key)
   proof search_finds_all_uses(@slots, @seed, key, at)
   if @slots[at].count > 0 { @slots[at].count += count } else { @insert(at, key, count) }
+}
+
+pub inline fn InlineTable.add_word<n>(edit self, word: [u8], count: Size) {
+  require count > 0, word.size <= 8 * n
+  proved require keys.fits<n>(word)
+  claim @total() == (old self).total() + count
+  claim every other: List<u8> {
+    @uses_of(other) == (old self).uses_of(other) + if other == word { count } else { 0 }
+  }
+
+  key = keys.pack<n>(word)
+  proof keys.identifies(key, word)
+  @add(key, count)
 }
 
 // Only this allocates when a word is added, and it's only called for a new one.
@@ -273,7 +290,16 @@ fn InlineTable.remove<n>(edit self, key: Key<n>) -> Size {
   removed.count
 }
 
-pub fn InlineTable.count_of<n>(self, key: Key<n>) -> Size {
+pub fn InlineTable.count_of<n>(self, word: [u8]) -> Size {
+  require word.size <= 8 * n
+  claim if keys.fits<n>(word) { result == @uses_of(word) }
+
+  key = keys.pack<n>(word)
+  proof if keys.fits<n>(word) { keys.identifies(key, word) }
+  @count_of_key(key)
+}
+
+fn InlineTable.count_of_key<n>(self, key: Key<n>) -> Size {
   claim result == @uses_of_key(key)
 
   at = find_slot(@slots, @seed, key)

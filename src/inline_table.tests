@@ -20,7 +20,7 @@ test "it has the same counts as a Map" (batches: List<List<(Half, Half)>>, seed:
   for low in 1..=8 {
     for high in 1..=8 {
       word = word_of(low, high)
-      expect table.count_of(keys.pack<2>(word)) == (model.get(word) else 0)
+      expect table.count_of(word) == (model.get(word) else 0)
     }
   }
 }
@@ -29,7 +29,7 @@ test "a batch may have more keys than are looked up at once, and make the table 
   var table = InlineTable.new<1>(0)
   add_batch(edit table, List.filled_by(900, i => "{i % 300}"))
   expect table.size == 300
-  for i in 0..300 { expect table.count_of(keys.pack<1>("{i}")) == 3 }
+  for i in 0..300 { expect table.count_of("{i}") == 3 }
 }
 
 test "a search wraps around from the last slot to the first" {
@@ -43,7 +43,7 @@ test "a search wraps around from the last slot to the first" {
 
   // So does the closing of a gap.
   expect table.remove(keys.pack<1>(colliding[0])) == 2
-  expect colliding[1..3].all(word => table.count_of(keys.pack<1>(word)) == 2)
+  expect colliding[1..3].all(word => table.count_of(word) == 2)
 }
 
 test "growing keeps every word and its count" {
@@ -68,6 +68,6 @@ test "the other keys can be found after any are removed" (seed: u64, is_kept: [B
   for number in 1..=8 { table.add(keys.pack<1>("{number}"), number) }
   _ = table.retain(_ => true, (_, count) => is_kept[count - 1])
   for number in 1..=8 {
-    expect table.count_of(keys.pack<1>("{number}")) == if is_kept[number - 1] { number } else { 0 }
+    expect table.count_of("{number}") == if is_kept[number - 1] { number } else { 0 }
   }
 }

@@ -124,6 +124,10 @@ pub spec fn listed<n>(parts: [u64]) -> [Key<n>] {
   range_list(0, parts.size / n).map(index => key_at<n>(parts, index))
 }
 
+pub spec fn uses_among<n>(parts: [u64], word: [u8]) -> Int {
+  if fits<n>(word) { listed<n>(parts).count_of(key_of<n>(word)) } else { 0 }
+}
+
 spec fn key_at<n>(parts: [u64], index: Int) -> Key<n> {
   claim every i in 0..n { result[i] == (parts.get(n * index + i) else 0) }
 
@@ -134,6 +138,31 @@ spec fn key_at<n>(parts: [u64], index: Int) -> Key<n> {
 
 // The word belongs in a key of n integers.
 pub spec fn fits<n>(word: [u8]) -> Bool { 8 * (n - 1) < word.size <= 8 * n and not word.has(0) }
+
+// The key that stands for a word.
+pub spec fn key_of<n>(word: [u8]) -> Key<n> {
+  opaque
+
+  claim if word.size <= 8 * n { holds(result, word) }
+
+  if word.size <= 8 * n { pack<n>(word) } else { [u64(0); n] }
+}
+
+// Just one word has this key.
+pub proof fn identifies<n>(key: Key<n>, word: [u8]) {
+  require holds(key, word), fits<n>(word)
+  claim key == key_of<n>(word)
+  claim every other: List<u8> {
+    if fits<n>(other) and key_of<n>(other) == key { other == word }
+  }
+
+  one_key_for_each_word(key, key_of<n>(word), word)
+  prove every other: List<u8> {
+    if fits<n>(other) and key_of<n>(other) == key { other == word }
+  } by {
+    one_word_for_each_key(key, other, word)
+  }
+}
 
 // The key has the word's bytes in order, and then zeros.
 pub spec fn holds(key: [u64], word: [u8]) -> Bool {

@@ -38,7 +38,11 @@ pub spec fn LongTable.total(self) -> Int { total_in(@slots) }
 spec fn total_in(slots: [Slot]) -> Int { slots.sum(slot => slot.count) }
 
 // All the uses that any slot has for the word, whether or not a search would find them.
-pub spec fn LongTable.uses_of(self, word: [u8]) -> Int { uses_in(@slots, @spellings, word) }
+pub spec fn LongTable.uses_of(self, word: [u8]) -> Int {
+  claim if word.size < min_word_bytes { result == 0 }
+
+  uses_in(@slots, @spellings, word)
+}
 
 spec fn uses_in(slots: [Slot], spellings: [u8], word: [u8]) -> Int {
   slots.sum(slot => if spelled(slot, spellings) == word { Int(slot.count) } else { 0 })

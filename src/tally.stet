@@ -1,6 +1,6 @@
 // The count of each word, kept in whichever of four tables suits its length.
 import ./inline_table { InlineTable }
-import ./keys { Key, pack }
+import ./keys { Key }
 import ./long_table { LongTable }
 
 pub type Tally {
@@ -13,11 +13,18 @@ pub type Tally {
 }
   claim @total == @up_to_8.total() + @up_to_16.total() + @up_to_24.total() + @longer.total()
 
+// All the uses that any of the tables has for the word.
+pub spec fn Tally.uses_of(self, word: [u8]) -> Int {
+  @up_to_8.uses_of(word) + @up_to_16.uses_of(word) + @up_to_24.uses_of(word) + @longer.uses_of(word)
+}
+
 // How many integers a key has.
 pub type Width = Int where 1 <= it <= 3
 
 // The seed decides where words go in the tables, and nothing else.
 pub fn Tally.new(seed: u64) -> Tally {
+  claim result.total == 0 and every word: List<u8> { result.uses_of(word) == 0 }
+
   Tally {
     up_to_8: InlineTable.new<1>(seed),
     up_to_16: InlineTable.new<2>(seed),
@@ -27,15 +34,21 @@ pub fn Tally.new(seed: u64) -> Tally {
   }
 }
 
-// The word can't have a zero byte, since that's what a key is padded with.
+// A short word can't have a zero byte, since that's what a key is padded with.
+pub fn can_be_counted(word: [u8]) -> Bool { word.size > 24 or (word.size > 0 and not word.has(0)) }
+
 pub fn Tally.add(edit self, word: [u8], count: Size) {
   require count > 0
   claim @total == old @total + count
+  claim every other: List<u8> {
+    @uses_of(other) == (old self).uses_of(other) + if other == word { count } else { 0 }
+  }
 
+  if not can_be_counted(word) { panic("a word has no zero byte, and isn't empty") }
   match word.size {
-    0..=8 => @up_to_8.add(pack<1>(word), count)
-    9..=16 => @up_to_16.add(pack<2>(word), count)
-    17..=24 => @up_to_24.add(pack<3>(word), count)
+    0..=8 => @up_to_8.add_word(word, count)
+    9..=16 => @up_to_16.add_word(word, count)
+    17..=24 => @up_to_24.add_word(word, count)
     else => @longer.add(word, count)
   }
 
@@ -47,6 +60,9 @@ pub fn Tally.add(edit self, word: [u8], count: Size) {
 pub fn Tally.add_keys(edit self, width: Width, edit parts: [u64]) {
   require parts.size % width == 0
   claim @total == old @total + parts.size / width
+  claim every word: List<u8> {
+    @uses_of(word) == (old self).uses_of(word) + uses_among(width, old parts, word)
+  }
 
   match width {
     1 => @up_to_8.add_each(edit parts)
@@ -57,6 +73,15 @@ pub fn Tally.add_keys(edit self, width: Width, edit parts: [u64]) {
   @total += parts.size / width
 }
 
+// How many of the keys that are end to end in `parts` are the word's.
+pub spec fn uses_among(width: Int, parts: [u64], word: [u8]) -> Int {
+  match width {
+    1 => keys.uses_among<1>(parts, word)
+    2 => keys.uses_among<2>(parts, word)
+    else => keys.uses_among<3>(parts, word)
+  }
+}
+
 // Starts fetching the slot for a word of up to 16 bytes, which will be added soon.
 pub fn Tally.prefetch(self, key: Key<2>) {
   if key[1] == 0 { @up_to_8.prefetch([key[0]]) } else { @up_to_16.prefetch(key) }
@@ -65,6 +90,10 @@ pub fn Tally.prefetch(self, key: Key<2>) {
 // Removes each word for which `keep` returns false, and takes its uses off the total. A short word
 // is kept without asking unless `is_suspect` is true of one of its key's integers.
 pub inline fn Tally.retain(edit self, is_suspect: fn(u64) -> Bool, keep: fn([u8], Size) -> Bool) {
+  claim every word: List<u8> {
+    @uses_of(word) == 0 or @uses_of(word) == (old self).uses_of(word)
+  }
+
   @total -= @up_to_8.retain(is_suspect, keep)
   @total -= @up_to_16.retain(is_suspect, keep)
   @total -= @up_to_24.retain(is_suspect, keep)
@@ -72,10 +101,12 @@ pub inline fn Tally.retain(edit self, is_suspect: fn(u64) -> Bool, keep: fn([u8]
 }
 
 pub fn Tally.count_of(self, word: [u8]) -> Size {
+  claim if can_be_counted(word) { result == @uses_of(word) }
+
   match word.size {
-    0..=8 => @up_to_8.count_of(pack<1>(word))
-    9..=16 => @up_to_16.count_of(pack<2>(word))
-    17..=24 => @up_to_24.count_of(pack<3>(word))
+    0..=8 => @up_to_8.count_of(word)
+    9..=16 => @up_to_16.count_of(word)
+    17..=24 => @up_to_24.count_of(word)
     else => @longer.count_of(word)
   }
 }

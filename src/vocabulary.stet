@@ -1,6 +1,5 @@
 // A collection's words and their counts, once the counting is over.
 import ./inline_table { InlineTable }
-import ./keys { pack }
 import ./long_table { LongTable }
 import ./shards { Sharding, shard_count }
 import ./tally { Tally }
@@ -75,9 +74,9 @@ fn even_out<T: WordTable + Owned>(edit parts: List<T>) {
 pub fn Vocabulary.count_of(self, word: [u8]) -> Size {
   shard = @sharding.of_word(word)
   match word.size {
-    0..=8 => @up_to_8[shard % @up_to_8.size].count_of(pack<1>(word))
-    9..=16 => @up_to_16[shard % @up_to_16.size].count_of(pack<2>(word))
-    17..=24 => @up_to_24[shard % @up_to_24.size].count_of(pack<3>(word))
+    0..=8 => @up_to_8[shard % @up_to_8.size].count_of(word)
+    9..=16 => @up_to_16[shard % @up_to_16.size].count_of(word)
+    17..=24 => @up_to_24[shard % @up_to_24.size].count_of(word)
     else => @longer[shard % @longer.size].count_of(word)
   }
 }
