@@ -1,24 +1,35 @@
 import ./shards { Sharding, shard_count }
 import ./tally { Tally }
 import ./vocabulary { Vocabulary }
-import ./word_table { Count }
+import ./word_table { WordTable }
 
 // Returns a tally's contents, and checks that it has no word twice.
 pub fn counts_in(tally: Tally) -> Map<Text, Int> {
   var counts = Map<Text, Int>()
   (up_to_8, up_to_16, up_to_24, longer) = tally.into_tables()
-  var least: Count = 1
-  up_to_8.each(edit least, (word, count, edit _) => add_once(edit counts, word, count))
-  up_to_16.each(edit least, (word, count, edit _) => add_once(edit counts, word, count))
-  up_to_24.each(edit least, (word, count, edit _) => add_once(edit counts, word, count))
-  longer.each(edit least, (word, count, edit _) => add_once(edit counts, word, count))
+  add_words(edit counts, up_to_8)
+  add_words(edit counts, up_to_16)
+  add_words(edit counts, up_to_24)
+  add_words(edit counts, longer)
   counts
+}
+
+pub fn add_words<T: WordTable>(edit counts: Map<Text, Int>, table: T) {
+  var from = 0, word = List<u8>()
+  while table.next_word(from, 1, edit word) is some(found) {
+    add_once(edit counts, word, found.count)
+    from = found.place + 1
+  }
 }
 
 // This does the same for a vocabulary.
 pub fn words_in(vocabulary: Vocabulary) -> Map<Text, Int> {
-  var counts = Map<Text, Int>()
-  vocabulary.each(1, (word, count, edit _) => add_once(edit counts, word, count))
+  var counts = Map<Text, Int>(), from = 0, word = List<u8>()
+  while vocabulary.next_word(from, 1, edit word) is some(found) {
+    add_once(edit counts, word, found.count)
+    from = found.place + 1
+  }
+
   counts
 }
 
@@ -31,7 +42,7 @@ fn add_once(edit counts: Map<Text, Int>, word: [u8], count: Int) {
 // Returns the entries and the bytes of each of a tally's tables.
 pub fn sizes_in(tally: Tally) -> List<(Int, Int)> {
   (a, b, c, d) = tally.into_tables()
-  [(a.size, a.bytes()), (b.size, b.bytes()), (c.size, c.bytes()), (d.size, d.bytes())]
+  [(a.size, a.memory()), (b.size, b.memory()), (c.size, c.memory()), (d.size, d.memory())]
 }
 
 pub fn vocabulary_of(counts: [(Str, Size)], seed: u64 = 1) -> Vocabulary {

@@ -3,7 +3,7 @@
 part proofs/inline_table
 
 import ./keys { Key }
-import ./word_table { Count, WordTable, initial_slots, next_slot, passes, slots_for }
+import ./word_table { Count, Found, WordTable, initial_slots, next_slot, passes, slots_for }
 
 const prefetch_distance = 32
 
@@ -17,24 +17,63 @@ pub type InlineTable<n> { slots: List<Slot<n>>, seed: u64, pub readonly size: Si
   claim @size == @slots.count(slot => slot.count > 0)
 
 pub InlineTable<n> is WordTable {
+  spec fn is_for(word: [u8]) -> Bool { keys.fits<n>(word) }
+  spec fn total(self) -> Int { total_in(@slots) }
+
+  spec fn uses_of(self, word: [u8]) -> Int {
+    if keys.fits<n>(word) { @uses_of_key(keys.key_of<n>(word)) } else { 0 }
+  }
+
+  spec fn slot_of(self, word: [u8]) -> Int { max(slot_with(@slots, keys.key_of<n>(word)), 0) }
+
   fn entries(self) -> Size { @size }
-  fn memory(self) -> Int { @bytes() }
+  fn memory(self) -> Int { @slots.size * (8 * n + 8) }
+
+  fn count_of(self, word: [u8]) -> Size {
+    key = keys.pack<n>(word)
+    proof if keys.fits<n>(word) { keys.identifies(key, word) }
+    @count_of_key(key)
+  }
+
+  fn next_word(self, from: Size, least: Count, edit word: List<u8>) -> Found? {
+    proof slots_have_the_uses(@slots)
+    for at in from..@slots.size {
+      invariant every i in from..at { @slots[i].count < least }
+
+      slot = @slots[at]
+      if slot.count < least { continue }
+      var bytes = [u8(0); 8 * n]
+      size = keys.unpack(slot.key, edit bytes)
+      word.clear()
+      word.extend(bytes[..size])
+      prove keys.is_whole(slot.key) by { unfold is_word(slot.key) }
+      proof keys.identifies(slot.key, word)
+      return Found { count: slot.count, place: at }
+    }
+
+    none
+  }
 
   fn resize(edit self, slot_count: Size) {
     if slot_count != @slots.size { @rebuild(slot_count) }
   }
 
-  fn add_all(edit self, other: InlineTable<n>) { @merge(other) }
-}
+  // This leaves one slot in eight empty.
+  fn shrink(edit self) { @rebuild(@size + @size / 7 + 1) }
 
-// The sum of the counts.
-pub spec fn InlineTable.total<n>(self) -> Int { total_in(@slots) }
+  fn merge(edit self, other: InlineTable<n>) {
+    for at, slot in other.slots {
+      invariant @total() == (old self).total() + total_in(other.slots[..at])
+      invariant every key: Key<n> {
+        @uses_of_key(key) == (old self).uses_of_key(key) + uses_in(other.slots[..at], key)
+      }
+
+      if slot.count > 0 { @add(slot.key, slot.count) }
+    }
+  }
+}
 
 spec fn total_in<n>(slots: [Slot<n>]) -> Int { slots.sum(slot => slot.count) }
-
-pub spec fn InlineTable.uses_of<n>(self, word: [u8]) -> Int {
-  if keys.fits<n>(word) { @uses_of_key(keys.key_of<n>(word)) } else { 0 }
-}
 
 // All the uses that any slot has for the key, whether or not a search would find them.
 pub spec fn InlineTable.uses_of_key<n>(self, key: Key<n>) -> Int { uses_in(@slots, key) }
@@ -212,21 +251,6 @@ inline fn fetch_home<n>(slots: [Slot<n>], seed: u64, key: Key<n>) -> Int {
   at
 }
 
-pub fn InlineTable.merge<n>(edit self, other: InlineTable<n>) {
-  claim @total() == (old self).total() + other.total()
-  claim every key: Key<n> {
-    @uses_of_key(key) == (old self).uses_of_key(key) + other.uses_of_key(key)
-  }
-
-  for at, slot in other.slots {
-    invariant every key: Key<n> {
-      @uses_of_key(key) == (old self).uses_of_key(key) + uses_in(other.slots[..at], key)
-    }
-
-    if slot.count > 0 { @add(slot.key, slot.count) }
-  }
-}
-
 // Removes each word for which `keep` returns false, and returns the sum of their counts. A word is
 // kept without asking unless `is_suspect` is true of one of its key's integers.
 pub inline fn InlineTable.retain<n>(
@@ -290,42 +314,12 @@ fn InlineTable.remove<n>(edit self, key: Key<n>) -> Size {
   removed.count
 }
 
-pub fn InlineTable.count_of<n>(self, word: [u8]) -> Size {
-  require word.size <= 8 * n
-  claim if keys.fits<n>(word) { result == @uses_of(word) }
-
-  key = keys.pack<n>(word)
-  proof if keys.fits<n>(word) { keys.identifies(key, word) }
-  @count_of_key(key)
-}
-
 fn InlineTable.count_of_key<n>(self, key: Key<n>) -> Size {
   claim result == @uses_of_key(key)
 
   at = find_slot(@slots, @seed, key)
   proof search_finds_all_uses(@slots, @seed, key, at)
   @slots[at].count
-}
-
-// Calls `visit` with each word whose count is at least `least`, in no particular order. It may
-// raise `least` as it goes.
-pub inline fn InlineTable.each<n>(self, edit least: Count, visit: fn([u8], Size, edit Count)) {
-  for slot in @slots {
-    if slot.count >= least {
-      keys.with_word(slot.key, word => visit(word, slot.count, edit least))
-    }
-  }
-}
-
-// Returns the memory that the slots take, whether they're full or empty.
-pub fn InlineTable.bytes<n>(self) -> Int { @slots.size * (8 * n + 8) }
-
-// Leaves one slot in eight empty. That makes searches longer, so it's for a table that's finished.
-pub fn InlineTable.shrink<n>(edit self) {
-  claim @total() == (old self).total()
-  claim every key: Key<n> { @uses_of_key(key) == (old self).uses_of_key(key) }
-
-  @rebuild(@size + @size / 7 + 1)
 }
 
 fn InlineTable.rebuild<n>(edit self, slot_count: Size) {

@@ -1,3 +1,5 @@
+import ./helpers { add_words }
+
 fn add_batch<n>(edit table: InlineTable<n>, words: [Text]) {
   var parts = words.flat_map(word => keys.pack<n>(word).list())
   table.add_each(edit parts)
@@ -47,20 +49,15 @@ test "a search wraps around from the last slot to the first" {
 }
 
 test "growing keeps every word and its count" {
-  var table = InlineTable.new<1>(7), seen = 0
+  var table = InlineTable.new<1>(7), counts = Map<Text, Int>()
   for number in 1..=1000 { table.add(keys.pack<1>("{number}"), number) }
-  var least: Count = 1
-  table.each(edit least, (word, count, edit _) => {
-    expect word.to_int() == count
-    seen += 1
-  })
-
-  expect seen == 1000
+  add_words(edit counts, table)
+  expect counts.size == 1000 and counts.all((word, count) => word.to_int() == count)
 }
 
 test "a slot takes its key's bytes and 8 for the count" {
-  expect InlineTable.new<1>(0).bytes() == 16 * initial_slots
-  expect InlineTable.new<3>(0).bytes() == 32 * initial_slots
+  expect InlineTable.new<1>(0).memory() == 16 * initial_slots
+  expect InlineTable.new<3>(0).memory() == 32 * initial_slots
 }
 
 test "the other keys can be found after any are removed" (seed: u64, is_kept: [Bool; 8]) {

@@ -3,7 +3,7 @@
 part proofs/long_table
 
 import ./keys
-import ./word_table { Count, WordTable, initial_slots, next_slot, passes }
+import ./word_table { Count, Found, WordTable, initial_slots, next_slot, passes }
 
 const slot_bytes = 32
 
@@ -22,27 +22,56 @@ pub type LongTable { slots: List<Slot>, spellings: List<u8>, seed: u64, pub read
   claim @size == @slots.count(slot => slot.count > 0)
 
 pub LongTable is WordTable {
+  spec fn is_for(word: [u8]) -> Bool { word.size >= min_word_bytes }
+  spec fn total(self) -> Int { total_in(@slots) }
+
+  spec fn uses_of(self, word: [u8]) -> Int { uses_in(@slots, @spellings, word) }
+
+  spec fn slot_of(self, word: [u8]) -> Int { max(slot_with(@slots, @spellings, word), 0) }
+
   fn entries(self) -> Size { @size }
-  fn memory(self) -> Int { @bytes() }
+  fn memory(self) -> Int { @slots.size * slot_bytes + @spellings.size }
+
+  fn count_of(self, word: [u8]) -> Size {
+    @slots[@find_slot(word, keys.hash_bytes(word, @seed))].count
+  }
+
+  fn next_word(self, from: Size, least: Count, edit word: List<u8>) -> Found? {
+    proof slots_have_the_uses(@slots, @spellings, @seed)
+    for at in from..@slots.size {
+      invariant every i in from..at { @slots[i].count < least }
+
+      slot = @slots[at]
+      if slot.count < least { continue }
+      word.clear()
+      word.extend(@word_in(slot))
+      return Found { count: slot.count, place: at }
+    }
+
+    none
+  }
 
   fn resize(edit self, slot_count: Size) {
     if slot_count != @slots.size { @rebuild(slot_count) }
   }
 
-  fn add_all(edit self, other: LongTable) { @merge(other) }
-}
+  // The number of slots has to stay a power of two.
+  fn shrink(edit self) {}
 
-// The sum of the counts.
-pub spec fn LongTable.total(self) -> Int { total_in(@slots) }
+  fn merge(edit self, other: LongTable) {
+    for at, slot in other.slots {
+      invariant @total() == (old self).total() + total_in(other.slots[..at])
+      invariant every word: List<u8> {
+        @uses_of(word)
+          == (old self).uses_of(word) + uses_in(other.slots[..at], other.spellings, word)
+      }
+
+      if slot.count > 0 { @add(other.word_in(slot), slot.count) }
+    }
+  }
+}
 
 spec fn total_in(slots: [Slot]) -> Int { slots.sum(slot => slot.count) }
-
-// All the uses that any slot has for the word, whether or not a search would find them.
-pub spec fn LongTable.uses_of(self, word: [u8]) -> Int {
-  claim if word.size < min_word_bytes { result == 0 }
-
-  uses_in(@slots, @spellings, word)
-}
 
 spec fn uses_in(slots: [Slot], spellings: [u8], word: [u8]) -> Int {
   slots.sum(slot => if spelled(slot, spellings) == word { Int(slot.count) } else { 0 })
@@ -81,21 +110,6 @@ pub fn LongTable.add(edit self, word: [u8], count: Size) {
   if 2 * @size > @slots.size { @rebuild(2 * @slots.size) }
 }
 
-pub fn LongTable.merge(edit self, other: LongTable) {
-  claim @total() == (old self).total() + other.total()
-  claim every word: List<u8> {
-    @uses_of(word) == (old self).uses_of(word) + other.uses_of(word)
-  }
-
-  for at, slot in other.slots {
-    invariant every word: List<u8> {
-      @uses_of(word) == (old self).uses_of(word) + uses_in(other.slots[..at], other.spellings, word)
-    }
-
-    if slot.count > 0 { @add(other.word_in(slot), slot.count) }
-  }
-}
-
 // Removes each word for which `keep` returns false, and returns the sum of their counts.
 pub inline fn LongTable.retain(edit self, keep: fn([u8], Size) -> Bool) -> Size {
   claim @total() == (old self).total() - result
@@ -120,22 +134,6 @@ pub inline fn LongTable.retain(edit self, keep: fn([u8], Size) -> Bool) -> Size 
   self = kept
   removed
 }
-
-pub fn LongTable.count_of(self, word: [u8]) -> Size {
-  claim result == @uses_of(word)
-
-  @slots[@find_slot(word, keys.hash_bytes(word, @seed))].count
-}
-
-// This is like `InlineTable.each`.
-pub inline fn LongTable.each(self, edit least: Count, visit: fn([u8], Size, edit Count)) {
-  for slot in @slots {
-    if slot.count >= least { visit(@word_in(slot), slot.count, edit least) }
-  }
-}
-
-// Returns the memory that the slots and the words take.
-pub fn LongTable.bytes(self) -> Int { @slots.size * slot_bytes + @spellings.size }
 
 fn LongTable.word_in(self, slot: Slot) -> [u8] { @spellings[slot.start..slot.end] }
 

@@ -1,3 +1,5 @@
+import ./helpers { add_words }
+
 test "words with the same hash stay apart" {
   // The hash pads a word with zeros, so these two collide whatever the seed is.
   (short, long) = ("a".repeat(25), "a".repeat(25) + "\u{0}")
@@ -10,19 +12,15 @@ test "words with the same hash stay apart" {
 }
 
 test "growing keeps every word and its count" {
-  var table = LongTable.new(7), seen = 0
+  var table = LongTable.new(7), counts = Map<Text, Int>()
   for number in 1..=1000 { table.add(number.zero_pad(30), number) }
-  var least: Count = 1
-  table.each(edit least, (word, count, edit _) => {
-    expect word.to_int() == count and table.count_of(word) == count
-    seen += 1
-  })
-
-  expect seen == 1000
+  add_words(edit counts, table)
+  expect counts.size == 1000
+  expect counts.all((word, count) => word.to_int() == count and table.count_of(word) == count)
 }
 
 test "a word's bytes are stored once" {
   var table = LongTable.new(0)
   for _ in 0..3 { table.add("a".repeat(100), 1) }
-  expect table.bytes() == initial_slots * slot_bytes + 100
+  expect table.memory() == initial_slots * slot_bytes + 100
 }

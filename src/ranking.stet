@@ -1,6 +1,7 @@
 // Which words are the commonest in a collection, and which set it apart from another.
 import ./shortlist { Entry, Limit, Score, Shortlist }
 import ./vocabulary { Vocabulary }
+import ./word_table { Count, Found }
 
 // How often a collection uses a word, and how many words it has in all.
 pub data Uses { count: Size, total: Size }
@@ -30,10 +31,11 @@ pub fn commonest(words: Vocabulary, limit: Limit) -> List<Entry> {
   claim shortlist.is_in_order(result)
 
   var best = Shortlist.new(limit)
-  words.each(1, (word, count, edit least) => {
-    best.offer(word, Score { count, divisor: 1 })
-    least = max(least, best.least_count())
-  })
+  var from = 0, word = List<u8>()
+  while words.next_word(from, max(best.least_count(), 1), edit word) is some(found) {
+    best.offer(word, Score { count: found.count, divisor: 1 })
+    from = found.place + 1
+  }
 
   best.finish()
 }
@@ -49,7 +51,8 @@ pub fn distinctive(
   claim shortlist.is_in_order(result)
 
   var best = Shortlist.new(limit)
-  words.each(max(min_count, 1), (word, count, edit least) => {
+  var from = 0, word = List<u8>(), least: Count = max(min_count, 1)
+  while words.next_word(from, least, edit word) is some(Found { count, place }) {
     invariant every entry in best.entries { entry.score.count >= min_count }
 
     there = Uses { count: other.count_of(word), total: other.total }
@@ -58,7 +61,9 @@ pub fn distinctive(
       best.offer(word, Score { count, divisor: there.halves() })
       least = max(least, best.least_count())
     }
-  })
+
+    from = place + 1
+  }
 
   best.finish()
 }

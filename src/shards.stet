@@ -48,6 +48,15 @@ pub inline fn Sharding.of_key(self, low: u64, high: u64) -> ShardNumber {
   Int(((low +% high) *% @factor) >> (64 - shard_bits))
 }
 
+// This is `of_word`, for claims.
+pub spec fn Sharding.shard_of(self, word: [u8]) -> Int {
+  opaque
+
+  claim 0 <= result < shard_count
+
+  if word.size <= 1 << 48 { @of_word(word) } else { 0 }
+}
+
 pub fn Sharding.of_word(self, word: [u8]) -> ShardNumber {
   if word.size > 16 {
     return Int(keys.hash_bytes(word, @factor) >> (64 - shard_bits))

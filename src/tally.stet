@@ -112,5 +112,14 @@ pub fn Tally.count_of(self, word: [u8]) -> Size {
 }
 
 pub fn Tally.into_tables(take self) -> (InlineTable<1>, InlineTable<2>, InlineTable<3>, LongTable) {
+  claim @total == result.0.total() + result.1.total() + result.2.total() + result.3.total()
+  claim every word: List<u8> {
+    @uses_of(word)
+      == result.0.uses_of(word)
+        + result.1.uses_of(word)
+        + result.2.uses_of(word)
+        + result.3.uses_of(word)
+  }
+
   (take @up_to_8, take @up_to_16, take @up_to_24, take @longer)
 }

@@ -2,96 +2,139 @@
 import ./inline_table { InlineTable }
 import ./long_table { LongTable }
 import ./shards { Sharding, shard_count }
-import ./tally { Tally }
-import ./word_table { Count, WordTable, slots_for }
+import ./split_table { SplitTable, max_places }
+import ./tally { Tally, can_be_counted }
+import ./word_table { Count, Found, WordTable }
 
-// Each of the four tables is in one part for each shard, or else in one part.
 pub type Vocabulary {
-  sharding: Sharding,
-  up_to_8: List<InlineTable<1>>,
-  up_to_16: List<InlineTable<2>>,
-  up_to_24: List<InlineTable<3>>,
-  longer: List<LongTable>,
+  up_to_8: SplitTable<InlineTable<1>>,
+  up_to_16: SplitTable<InlineTable<2>>,
+  up_to_24: SplitTable<InlineTable<3>>,
+  longer: SplitTable<LongTable>,
   pub readonly total: Size,
   // This describes the tables as they were when the counting ended.
-  pub readonly usage: List<TableUsage> = [],
+  pub readonly usage: List<TableUsage>,
 }
+  // The counts add up to the total that's printed.
+  claim @total == @up_to_8.total() + @up_to_16.total() + @up_to_24.total() + @longer.total()
 
 // How many different words a table has, and the memory that they take.
 pub data TableUsage { word_bytes: Text, entries: Size, bytes: Int }
 
-// Each word has to be in the tally that `sharding` chooses for it.
+// All the uses that any table has for the word.
+pub spec fn Vocabulary.uses_of(self, word: [u8]) -> Int {
+  @up_to_8.uses_of(word) + @up_to_16.uses_of(word) + @up_to_24.uses_of(word) + @longer.uses_of(word)
+}
+
+// This numbers the slots of all four tables in a row.
+pub spec fn Vocabulary.place_of(self, word: [u8]) -> Int {
+  if word.size <= 8 { return @up_to_8.place_of(word) }
+  if word.size <= 16 { return max_places + @up_to_16.place_of(word) }
+  if word.size <= 24 { return 2 * max_places + @up_to_24.place_of(word) }
+  3 * max_places + @longer.place_of(word)
+}
+
 pub fn Vocabulary.new(sharding: Sharding, take tallies: List<Tally>) -> Vocabulary {
   require tallies.size == shard_count
-
-  total = tallies.sum(tally => Int(tally.total))
-  var all = Vocabulary { sharding, up_to_8: [], up_to_16: [], up_to_24: [], longer: [], total }
-  for tally in take tallies {
-    (up_to_8, up_to_16, up_to_24, longer) = tally.into_tables()
-    all.up_to_8.push(up_to_8)
-    all.up_to_16.push(up_to_16)
-    all.up_to_24.push(up_to_24)
-    all.longer.push(longer)
+  claim result.total == tallies.sum(tally => tally.total)
+  claim every word: List<u8> {
+    result.uses_of(word) == tallies.sum(tally => tally.uses_of(word))
   }
 
-  even_out(edit all.up_to_8)
-  even_out(edit all.up_to_16)
-  even_out(edit all.up_to_24)
-  even_out(edit all.longer)
-  all.usage = [
-    usage_of("1-8", all.up_to_8),
-    usage_of("9-16", all.up_to_16),
-    usage_of("17-24", all.up_to_24),
-    usage_of("25+", all.longer),
+  total = tallies.sum(tally => Int(tally.total))
+  var a = List<InlineTable<1>>(), b = List<InlineTable<2>>(), c = List<InlineTable<3>>()
+  var d = List<LongTable>()
+  for at, tally in take tallies {
+    invariant a.size == at and b.size == at and c.size == at and d.size == at
+    invariant (old tallies)[..at].sum(done => done.total)
+      == total_in(a) + total_in(b) + total_in(c) + total_in(d)
+    invariant every word: List<u8> {
+      (old tallies)[..at].sum(done => done.uses_of(word))
+        == uses_in(a, word) + uses_in(b, word) + uses_in(c, word) + uses_in(d, word)
+    }
+
+    tables = tally.into_tables()
+    a.push(tables.0)
+    b.push(tables.1)
+    c.push(tables.2)
+    d.push(tables.3)
+  }
+
+  (up_to_8, up_to_16) = (SplitTable.new(sharding, a), SplitTable.new(sharding, b))
+  (up_to_24, longer) = (SplitTable.new(sharding, c), SplitTable.new(sharding, d))
+  usage = [
+    usage_of("1-8", up_to_8),
+    usage_of("9-16", up_to_16),
+    usage_of("17-24", up_to_24),
+    usage_of("25+", longer),
   ]
 
-  all
+  Vocabulary { up_to_8, up_to_16, up_to_24, longer, total, usage }
+}
+
+spec fn total_in<T: WordTable>(parts: [T]) -> Int { parts.sum(part => part.total()) }
+
+spec fn uses_in<T: WordTable>(parts: [T], word: [u8]) -> Int {
+  parts.sum(part => part.uses_of(word))
 }
 
 // Frees most of the empty slots, which are over half of the memory.
 pub fn Vocabulary.shrink(edit self) {
-  @up_to_8.parallel_each((_, edit part) => part.shrink())
-  @up_to_16.parallel_each((_, edit part) => part.shrink())
-  @up_to_24.parallel_each((_, edit part) => part.shrink())
-}
+  claim @total == old @total
+  claim every word: List<u8> { @uses_of(word) == (old self).uses_of(word) }
 
-// Gives the parts as many slots in all as one table with their words would have, so that a table's
-// size doesn't depend on how the words happened to be split. Most large parts are right already.
-fn even_out<T: WordTable + Owned>(edit parts: List<T>) {
-  require parts.size == shard_count
-
-  slot_count = slots_for(parts.sum(part => Int(part.entries())))
-  share = slot_count / shard_count
-  if share >= slots_for(0) and parts.all(part => 4 * part.entries() <= 3 * share) {
-    parts.parallel_each((_, edit part) => part.resize(share))
-  } else {
-    others = parts.split_off(1)
-    parts[0].resize(slot_count)
-    for other in others { parts[0].add_all(other) }
-  }
+  @up_to_8.shrink()
+  @up_to_16.shrink()
+  @up_to_24.shrink()
 }
 
 pub fn Vocabulary.count_of(self, word: [u8]) -> Size {
-  shard = @sharding.of_word(word)
+  claim if can_be_counted(word) { result == @uses_of(word) }
+
   match word.size {
-    0..=8 => @up_to_8[shard % @up_to_8.size].count_of(word)
-    9..=16 => @up_to_16[shard % @up_to_16.size].count_of(word)
-    17..=24 => @up_to_24[shard % @up_to_24.size].count_of(word)
-    else => @longer[shard % @longer.size].count_of(word)
+    0..=8 => @up_to_8.count_of(word)
+    9..=16 => @up_to_16.count_of(word)
+    17..=24 => @up_to_24.count_of(word)
+    else => @longer.count_of(word)
   }
 }
 
-// Calls `visit` with each word whose count is at least `least`, in no particular order. Most words
-// are rare, so `visit` can save much of the work by raising its last argument as it goes.
-pub inline fn Vocabulary.each(self, least: Count, visit: fn([u8], Size, edit Count)) {
-  var floor: Count = least
-  for part in @up_to_8 { part.each(edit floor, visit) }
-  for part in @up_to_16 { part.each(edit floor, visit) }
-  for part in @up_to_24 { part.each(edit floor, visit) }
-  for part in @longer { part.each(edit floor, visit) }
+// Finds the first word from place `from` on whose count is at least `least`, and puts it in `word`.
+// Most words are rare, so a caller can save much of the work by raising `least` as it goes.
+pub fn Vocabulary.next_word(self, from: Int, least: Count, edit word: List<u8>) -> Found? {
+  require from >= 0
+  claim if result is some(found) {
+    can_be_counted(word)
+      and found.count == @uses_of(word)
+      and found.count >= least
+      and found.place == @place_of(word)
+      and found.place >= from
+  }
+
+  claim every other: List<u8> {
+    if @uses_of(other) >= least and @place_of(other) >= from {
+      result is some(found) and (other == word or found.place < @place_of(other))
+    }
+  }
+
+  next_in(@up_to_8, 0, from, least, edit word)
+    else next_in(@up_to_16, max_places, from, least, edit word)
+    else next_in(@up_to_24, 2 * max_places, from, least, edit word)
+    else next_in(@longer, 3 * max_places, from, least, edit word)
 }
 
-fn usage_of<T: WordTable>(word_bytes: Str, parts: [T]) -> TableUsage {
-  entries = parts.sum(part => Int(part.entries()))
-  TableUsage { word_bytes, entries, bytes: parts.sum(part => part.memory()) }
+// The table's places begin at `start`.
+inline fn next_in<T: WordTable + Owned>(
+  table: SplitTable<T>,
+  start: Int,
+  from: Int,
+  least: Count,
+  edit word: List<u8>,
+) -> Found? {
+  found = try table.next_word(max(from - start, 0), least, edit word)
+  Found { ..found, place: start + found.place }
+}
+
+fn usage_of<T: WordTable + Owned>(word_bytes: Str, table: SplitTable<T>) -> TableUsage {
+  TableUsage { word_bytes, entries: table.entries(), bytes: table.memory() }
 }

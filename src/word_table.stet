@@ -1,19 +1,67 @@
 // What the tables for short and long words have in common.
 
 pub const initial_slots = 16
+pub const max_slots = 1 << 56
 
 // A word that's in a table has been used at least once.
 pub type Count = Int where it >= 1
 
+// A word's count, and where it's kept.
+pub data Found { count: Count, place: Int }
+
 pub trait WordTable {
+  // The word is of the size that this kind of table takes.
+  spec is_for(word: [u8]) -> Bool
+
+  // The sum of the counts.
+  spec total(self) -> Int
+
+  // All the uses that any slot has for the word, whether or not a search would find them.
+  spec uses_of(self, word: [u8]) -> Int
+    claim result >= 0 and (Self.is_for(word) or result == 0)
+
+  spec slot_of(self, word: [u8]) -> Int
+    claim 0 <= result < max_slots
+
   entries(self) -> Size
 
   // The bytes that it takes, including its empty slots.
   memory(self) -> Int
 
+  count_of(self, word: [u8]) -> Size
+    claim if Self.is_for(word) { result == @uses_of(word) }
+
+  // Finds the first word from slot `from` on whose count is at least `least`, and puts it in
+  // `word`.
+  next_word(self, from: Size, least: Count, edit word: List<u8>) -> Found?
+    claim if result is some(found) {
+      Self.is_for(word)
+        and found.count == @uses_of(word)
+        and found.count >= least
+        and found.place == @slot_of(word)
+        and from <= found.place < max_slots
+    }
+    claim every other: List<u8> {
+      if @uses_of(other) >= least and @slot_of(other) >= from {
+        result is some(found) and (other == word or found.place < @slot_of(other))
+      }
+    }
+
   // The number has to be a power of two, and more than `entries`.
   resize(edit self, slot_count: Size)
-  add_all(edit self, other: Self)
+    claim @total() == (old self).total()
+    claim every word: List<u8> { @uses_of(word) == (old self).uses_of(word) }
+
+  // Frees empty slots. That makes searches longer, so it's for a table that's finished.
+  shrink(edit self)
+    claim @total() == (old self).total()
+    claim every word: List<u8> { @uses_of(word) == (old self).uses_of(word) }
+
+  merge(edit self, other: Self)
+    claim @total() == (old self).total() + other.total()
+    claim every word: List<u8> {
+      @uses_of(word) == (old self).uses_of(word) + other.uses_of(word)
+    }
 }
 
 // Returns how many slots a table with so many words has. At least half of them are empty, so a

@@ -77,3 +77,18 @@ proof fn same_keys_are_searchable<n>(a: [Slot<n>], b: [Slot<n>], seed: u64) {
   claim is_searchable(a, seed)
   claim a.count(slot => slot.count > 0) == b.count(slot => slot.count > 0)
 }
+
+spec fn slot_with<n>(slots: [Slot<n>], key: Key<n>) -> Int {
+  slots.find_where(slot => slot.count > 0 and slot.key == key) else -1
+}
+
+proof fn slots_have_the_uses<n>(slots: [Slot<n>]) {
+  require has_distinct_words(slots)
+  claim every key: Key<n> {
+    at = slot_with(slots, key)
+    if at < 0 { uses_in(slots, key) == 0 } else { uses_in(slots, key) == slots[at].count }
+  } by {
+    at = slot_with(slots, key)
+    if at < 0 { uses_if_absent(slots, key) } else { uses_if_present(slots, at) }
+  }
+}

@@ -64,3 +64,22 @@ proof fn more_spellings_change_nothing(slots: [Slot], spellings: [u8], more: [u8
     uses_in(slots, spellings + more, word) == uses_in(slots, spellings, word)
   }
 }
+
+spec fn slot_with(slots: [Slot], spellings: [u8], word: [u8]) -> Int {
+  slots.find_where(slot => slot.count > 0 and spelled(slot, spellings) == word) else -1
+}
+
+proof fn slots_have_the_uses(slots: [Slot], spellings: [u8], seed: u64) {
+  require has_distinct_words(slots, spellings, seed)
+  claim every word: List<u8> {
+    at = slot_with(slots, spellings, word)
+    uses_in(slots, spellings, word) == if at < 0 { 0 } else { slots[at].count }
+  } by {
+    at = slot_with(slots, spellings, word)
+    if at < 0 {
+      uses_if_absent(slots, spellings, word)
+    } else {
+      uses_if_present(slots, spellings, seed, at)
+    }
+  }
+}
