@@ -1,7 +1,6 @@
 // Which words are the commonest in a collection, and which set it apart from another.
 import ./shortlist { Entry, Limit, Score, Shortlist }
 import ./vocabulary { Vocabulary }
-import ./word_table { Count, Found }
 
 // How often a collection uses a word, and how many words it has in all.
 pub data Uses { count: Size, total: Size }
@@ -27,17 +26,46 @@ pub fn is_distinctive(here: Uses, there: Uses, min_count: Int) -> Bool {
   here.count >= min_count and 2 * i128(here.count) * there.total > i128(there.halves()) * here.total
 }
 
-pub fn commonest(words: Vocabulary, limit: Limit) -> List<Entry> {
-  claim shortlist.is_in_order(result)
+// The entry has a word of the collection, and its count.
+spec fn is_counted(entry: Entry, words: Vocabulary) -> Bool {
+  entry.score.count == words.uses_of(entry.word) > 0 and entry.score.divisor == 1
+}
 
-  var best = Shortlist.new(limit)
-  var from = 0, word = List<u8>()
+pub fn commonest(words: Vocabulary, limit: Limit) -> List<Entry> {
+  claim every entry in result { is_counted(entry, words) }
+  claim shortlist.is_in_order(result) and shortlist.has_no_repeats(result) and result.size <= limit
+
+  // No better word is left out.
+  claim every entry: Entry {
+    if is_counted(entry, words) { shortlist.is_placed(entry, result, limit) }
+  }
+
+  var best = Shortlist.new(limit), from = 0, word = List<u8>()
   while words.next_word(from, max(best.least_count(), 1), edit word) is some(found) {
+    invariant best.limit == limit and shortlist.has_no_repeats(best.entries)
+    invariant every entry in best.entries {
+      is_counted(entry, words) and words.place_of(entry.word) < from
+    }
+
+    invariant every entry: Entry {
+      if is_counted(entry, words) and words.place_of(entry.word) < from { best.accounts_for(entry) }
+    }
+
     best.offer(word, Score { count: found.count, divisor: 1 })
     from = found.place + 1
   }
 
   best.finish()
+}
+
+// The entry has a word that's distinctive of `words`, and its score comes from the two counts.
+spec fn is_lopsided(entry: Entry, words: Vocabulary, other: Vocabulary, min_count: Int) -> Bool {
+  here = words.uses_of(entry.word)
+  halves_there = max(2 * other.uses_of(entry.word), 1)
+  entry.score.count == here
+    and entry.score.divisor == halves_there
+    and here >= min_count
+    and 2 * here * other.total > halves_there * words.total
 }
 
 // Returns the most lopsided of the words that are distinctive of `words`.
@@ -47,22 +75,41 @@ pub fn distinctive(
   min_count: Int,
   limit: Limit,
 ) -> List<Entry> {
-  claim every entry in result { entry.score.count >= min_count }
-  claim shortlist.is_in_order(result)
+  // Each word meets the minimum, and really is a larger share of this collection than of the other.
+  claim every entry in result {
+    (here, there) = (words.uses_of(entry.word), other.uses_of(entry.word))
+    here >= min_count and here * other.total > there * words.total
+  }
 
-  var best = Shortlist.new(limit)
-  var from = 0, word = List<u8>(), least: Count = max(min_count, 1)
-  while words.next_word(from, least, edit word) is some(Found { count, place }) {
-    invariant every entry in best.entries { entry.score.count >= min_count }
+  claim every entry in result { is_lopsided(entry, words, other, min_count) }
+  claim shortlist.is_in_order(result) and shortlist.has_no_repeats(result) and result.size <= limit
 
-    there = Uses { count: other.count_of(word), total: other.total }
-    if is_distinctive(Uses { count, total: words.total }, there, min_count) {
-      // The totals are the same for every word, so they don't affect the order.
-      best.offer(word, Score { count, divisor: there.halves() })
-      least = max(least, best.least_count())
+  // No better word is left out.
+  claim every entry: Entry {
+    if is_lopsided(entry, words, other, min_count) { shortlist.is_placed(entry, result, limit) }
+  }
+
+  var best = Shortlist.new(limit), from = 0, word = List<u8>()
+  least = max(min_count, 1)
+  while words.next_word(from, max(best.least_count(), least), edit word) is some(found) {
+    invariant best.limit == limit and shortlist.has_no_repeats(best.entries)
+    invariant every entry in best.entries {
+      is_lopsided(entry, words, other, min_count) and words.place_of(entry.word) < from
     }
 
-    from = place + 1
+    invariant every entry: Entry {
+      if is_lopsided(entry, words, other, min_count) and words.place_of(entry.word) < from {
+        best.accounts_for(entry)
+      }
+    }
+
+    there = Uses { count: other.count_of(word), total: other.total }
+    if is_distinctive(Uses { count: found.count, total: words.total }, there, min_count) {
+      // The totals are the same for every word, so they don't affect the order.
+      best.offer(word, Score { count: found.count, divisor: there.halves() })
+    }
+
+    from = found.place + 1
   }
 
   best.finish()
