@@ -121,7 +121,7 @@ fn Counter.pass_gap(edit self, text: [u8]) -> Size {
 
 fn Counter.count_batch(edit self, text: [u8], end: Size) {
   if not @scanner.scan(text, end) { @is_utf8 = false }
-  @scanner.each_long_run(run => @outbox.add_word(run))
+  for i in 0..@scanner.long_runs { @outbox.add_word(@scanner.long_run(i)) }
   @cache.count(@scanner)
   @outbox.add_keys(@cache.miss_low, @cache.miss_high, @cache.misses)
   if @cache.is_period_over() { @empty_cache() }

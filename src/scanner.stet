@@ -2,8 +2,11 @@
 //
 // A run ends at each gap, which is a character that's never in a word or a byte that isn't UTF-8.
 // Its ASCII letters are put in lower case. Most runs are one word already.
+part proofs/scanner
+
 import masks
 import ./keys { up_to_zero, zeros_in }
+import ./set_bits
 import ./words
 
 pub const block_bytes = 64
@@ -21,15 +24,19 @@ pub const max_runs = batch_bytes / 2
 pub const run_room = max_runs + 2 * block_bytes
 
 const max_short_bytes = 16
+const max_long_runs = batch_bytes / max_short_bytes
 const usual_runs = 14
 
 pub type RunCount = Int where 0 <= it <= max_runs
+type LongRunCount = Int where 0 <= it <= max_long_runs
+type Place = Int where 0 <= it < batch_bytes
 type Blocks = Int where 1 <= it <= max_blocks
 
 // Each mask has a bit for each byte of a block.
 pub type Scanner {
   // The text, with a zero in place of each byte that isn't in a run.
   folded: [u8; batch_bytes + block_bytes] = [0; batch_bytes + block_bytes],
+  size: Place = 0,
   // Block b's mask is at b + 1, with an empty one on each side.
   in_run: [u64; max_blocks + 8] = [0; max_blocks + 8],
   // Where the characters start that the vector code can't tell from gaps.
@@ -42,6 +49,46 @@ pub type Scanner {
   pub readonly low: [u64; run_room] = [0; run_room],
   pub readonly high: [u64; run_room] = [0; run_room],
   pub readonly short_runs: RunCount = 0,
+  // Where each longer run starts.
+  long_places: [Place; max_long_runs] = [0; max_long_runs],
+  pub readonly long_runs: LongRunCount = 0,
+}
+
+// The batch that was scanned last, in lower case and with zeros between its runs.
+pub spec fn Scanner.batch(self) -> [u8] { @folded[..@size] }
+
+pub spec fn starts_run(batch: [u8], at: Int) -> Bool {
+  0 <= at < batch.size and batch[at] != 0 and (at == 0 or batch[at - 1] == 0)
+}
+
+pub spec fn run_at(batch: [u8], at: Int) -> [u8] {
+  if 0 <= at <= batch.size { batch[at..][..batch[at..].find_or_end(0)] } else { [] }
+}
+
+spec fn starts_short_run(batch: [u8], at: Int) -> Bool {
+  starts_run(batch, at) and run_at(batch, at).size <= max_short_bytes
+}
+
+spec fn starts_long_run(batch: [u8], at: Int) -> Bool {
+  starts_run(batch, at) and run_at(batch, at).size > max_short_bytes
+}
+
+spec fn short_places(batch: [u8], before: Int) -> [Int] {
+  range_list(0, before).filter(at => starts_short_run(batch, at))
+}
+
+spec fn long_places(batch: [u8], before: Int) -> [Int] {
+  range_list(0, before).filter(at => starts_long_run(batch, at))
+}
+
+// There's one key for each short run, which holds that run, and one place for each long one.
+pub spec fn Scanner.has_every_run(self) -> Bool {
+  short = short_places(@batch(), @size)
+  @short_runs == short.size
+    and (every i, at in short { keys.holds([@low[i], @high[i]], run_at(@batch(), at)) })
+    and (every i in @short_runs..@short_runs + 16 { @low[i] == 0 and @high[i] == 0 })
+    and @long_places[..@long_runs] == long_places(@batch(), @size)
+    and @folded[@size] == 0
 }
 
 pub fn Scanner.new() -> Scanner { Scanner {} }
@@ -55,36 +102,100 @@ pub inline fn is_separator(byte: u8) -> Bool {
 // that block, and `lookahead` more. Returns false if text[..end] isn't UTF-8.
 pub fn Scanner.scan(edit self, text: [u8], end: Size) -> Bool {
   require end < batch_bytes, text.size >= (end / block_bytes + 1) * block_bytes + lookahead
+  claim @batch().size == end and @has_every_run()
+  claim every at in 0..end { is_folded(text[at], @batch()[at]) }
   claim never allocates
 
   blocks = end / block_bytes + 1
   is_utf8 = @fold(text, blocks) or text[..end].utf8() is not none
   @clear_gaps(text, blocks, is_utf8)
-  @folded[end] = 0
-  @in_run[blocks] &= (u64(1) << (end % block_bytes)) - 1
-  @in_run[blocks + 1..].fill(0)
+  @end_batch(end)
   @find_starts()
+  @list_long_runs()
   @copy_heads(blocks)
   @cut_keys()
+  proof heads_make_keys(self)
   is_utf8
 }
 
-// Calls `visit` with each run of over 16 bytes.
-pub inline fn Scanner.each_long_run(self, visit: fn([u8])) {
-  var blocks = @blocks_with_long_runs()
+// A byte stays in its run, in lower case, unless it's part of a gap. Which of the bytes that aren't
+// ASCII are in gaps is only tested.
+spec fn is_folded(byte: u8, folded: u8) -> Bool {
+  if byte >= 128 { return folded == byte or folded == 0 }
+  folded == if byte.is_letter() or byte.is_digit() or byte == '\'' { byte.lower_ascii() } else { 0 }
+}
+
+// Returns one of the runs of over 16 bytes.
+pub fn Scanner.long_run(self, index: Size) -> [u8] {
+  require index < @long_runs
+  proved require @has_every_run()
+  claim result == run_at(@batch(), @long_places[index])
+
+  rest = @folded[@long_places[index]..@size]
+  rest[..rest.find_or_end(0)]
+}
+
+inline fn Scanner.end_batch(edit self, end: Place) {
+  proved require marks_bytes(@in_run, @folded, end / block_bytes + 1)
+  claim @size == end and @folded[end] == 0 and @batch() == (old @folded)[..end]
+  claim marks_batch(@in_run, @batch())
+
+  last = end / block_bytes + 1
+  (@size, @folded[end]) = (end, 0)
+  @in_run[0] = 0
+  @in_run[last] = bits_below(@in_run[last], end % block_bytes)
+  @in_run[last + 1..].fill(0)
+}
+
+inline fn bits_below(mask: u64, end: Int) -> u64 {
+  require 0 <= end < 64
+  claim every k in 0..64 { has_bit(result, k) == (k < end and has_bit(mask, k)) }
+
+  mask & ((u64(1) << end) - 1)
+}
+
+inline fn Scanner.list_long_runs(edit self) {
+  proved require marks_starts(@short_starts, @long_starts, @batch())
+  claim @long_places[..@long_runs] == long_places(@batch(), @size)
+
+  var blocks = @blocks_with_long_runs(), found = 0
+  spec var done = 0
   while blocks != 0 {
+    invariant 0 <= done <= max_blocks and 0 <= found <= max_long_runs
+    invariant every k in 0..64 {
+      has_bit(blocks, k) == (done <= k < max_blocks and @long_starts[k] != 0)
+    }
+
+    invariant @long_places[..found] == long_places(@batch(), done * block_bytes)
+
     block = masks.first_set_bit(blocks)
     blocks = masks.clear_first_set_bit(blocks)
+    proof no_long_runs_between(@short_starts, @long_starts, @batch(), done, block)
+    proof one_more_block(@short_starts, @long_starts, @batch(), block)
     var starts = @long_starts[block]
     while starts != 0 {
-      rest = @folded[block * block_bytes + masks.first_set_bit(starts)..]
+      invariant 0 <= found <= max_long_runs
+      invariant @long_places[..found] + set_bits.places(starts, block * block_bytes)
+        == long_places(@batch(), (block + 1) * block_bytes)
+
+      @long_places[found] = block * block_bytes + masks.first_set_bit(starts)
       starts = masks.clear_first_set_bit(starts)
-      visit(rest[..rest.find_or_end(0)])
+      found += 1
     }
+
+    spec done = block + 1
   }
+
+  proof no_long_runs_between(@short_starts, @long_starts, @batch(), done, max_blocks)
+  proof none_after_the_end(@batch(), batch_bytes)
+  @long_runs = found
 }
 
 simd fn Scanner.blocks_with_long_runs(self) -> u64 {
+  claim every k in 0..64 {
+    has_bit(result, k) == (k < max_blocks and @long_starts[k] != 0)
+  }
+
   masks.bitmask_x32(block => @long_starts[block] != 0)
 }
 
@@ -93,10 +204,14 @@ simd fn Scanner.blocks_with_long_runs(self) -> u64 {
 // three that begin with 0xe2.
 simd fn Scanner.fold(edit self, text: [u8], blocks: Blocks) -> Bool {
   require text.size >= blocks * block_bytes + lookahead
+  claim marks_bytes(@in_run, @folded, blocks) and are_folded(text, @folded, blocks * block_bytes)
 
   // A character may run over into the next block.
   var punctuation_over = u64(0), continues_over = u64(0), unusual = u64(0)
   for block in 0..blocks {
+    invariant marks_bytes(@in_run, @folded, block)
+      and are_folded(text, @folded, block * block_bytes)
+
     at = block * block_bytes
     var first = [u8(0); 64], second = [u8(0); 64], third = [u8(0); 64], fourth = [u8(0); 64]
     for k in 0..64 { first[k] = text[at + k] }
@@ -122,18 +237,7 @@ simd fn Scanner.fold(edit self, text: [u8], blocks: Blocks) -> Bool {
     punctuation = (marks *% 7) | punctuation_over
     punctuation_over = marks.mul_high(7)
 
-    in_run = (not_ascii & ~punctuation)
-      | masks.bitmask_x64(k => is_within(first[k] | 32, 'a', 'z'))
-      | masks.bitmask_x64(k => is_within(first[k], '0', '9'))
-      | masks.bitmask_x64(k => first[k] == '\'')
-
-    // Digits and the apostrophe already have the bit that makes a letter lower case.
-    for k in 0..64 {
-      lower = if first[k] >= 128 { first[k] } else { first[k] | 32 }
-      @folded[at + k] = if (in_run >> k) & 1 != 0 { lower } else { 0 }
-    }
-
-    @in_run[block + 1] = in_run
+    @in_run[block + 1] = fold_block(first, not_ascii & ~punctuation, edit @folded[at..at + 64])
 
     // These are the Latin and Cyrillic letters. × and ÷ are among the first.
     letters = masks.bitmask_x64(k => {
@@ -146,10 +250,39 @@ simd fn Scanner.fold(edit self, text: [u8], blocks: Blocks) -> Bool {
   unusual == 0
 }
 
+// Returns a bit for each byte that's in a run. `kept` has those for the bytes that aren't ASCII.
+inline fn fold_block(text: [u8; 64], kept: u64, edit folded: [u8]) -> u64 {
+  require folded.size == 64
+  proved require every k in 0..64 { text[k] >= 128 or not has_bit(kept, k) }
+  claim every k in 0..64 {
+    has_bit(result, k) == (folded[k] != 0) and is_folded(text[k], folded[k])
+  }
+
+  in_run = kept
+    | masks.bitmask_x64(k => is_within(text[k] | 32, 'a', 'z'))
+    | masks.bitmask_x64(k => is_within(text[k], '0', '9'))
+    | masks.bitmask_x64(k => text[k] == '\'')
+
+  // Digits and the apostrophe already have the bit that makes a letter lower case.
+  for k in 0..64 {
+    invariant every j in 0..k {
+      has_bit(in_run, j) == (folded[j] != 0) and is_folded(text[j], folded[j])
+    }
+
+    lower = if text[k] >= 128 { text[k] } else { text[k] | 32 }
+    folded[k] = if (in_run >> k) & 1 != 0 { lower } else { 0 }
+  }
+
+  in_run
+}
+
 // Takes out the gaps that `fold` left in. Otherwise words with only those between them would make
 // ever more different runs, and the tables would grow with the text.
 simd fn Scanner.clear_gaps(edit self, text: [u8], blocks: Blocks, is_utf8: Bool) {
   require text.size >= blocks * block_bytes + lookahead
+  proved require marks_bytes(@in_run, @folded, blocks),
+    are_folded(text, @folded, blocks * block_bytes)
+  claim marks_bytes(@in_run, @folded, blocks) and are_folded(text, @folded, blocks * block_bytes)
 
   for block in 0..blocks {
     start = block * block_bytes
@@ -196,6 +329,11 @@ inline fn is_common_letter(first: u8, second: u8, third: u8) -> Bool {
 }
 
 inline fn Scanner.clear(edit self, at: Size) {
+  claim @folded == (old @folded).with_item_at(at, 0)
+  claim every blocks in 0..=max_blocks {
+    if marks_bytes(old @in_run, old @folded, blocks) { marks_bytes(@in_run, @folded, blocks) }
+  }
+
   @folded[at] = 0
   @in_run[at / block_bytes + 1] &= ~(u64(1) << (at % block_bytes))
 }
@@ -203,16 +341,39 @@ inline fn Scanner.clear(edit self, at: Size) {
 inline fn is_within(byte: u8, low: u8, high: u8) -> Bool { byte -% low <= high -% low }
 
 simd fn Scanner.find_starts(edit self) {
+  proved require marks_batch(@in_run, @batch())
+  claim marks_starts(@short_starts, @long_starts, @batch())
+
   for from in 0..max_blocks by 8 {
+    invariant every done in 0..from {
+      marks_starts_in(@short_starts[done], @long_starts[done], @batch(), done)
+    }
+
     for k in 0..8 {
+      invariant every done in 0..from + k {
+        marks_starts_in(@short_starts[done], @long_starts[done], @batch(), done)
+      }
+
       block = from + k
-      here = Stretches { here: @in_run[block + 1], next: @in_run[block + 2] }
-      starts = here.here & ~((here.here <<% 1) | (@in_run[block] >> 63))
-      over_16 = here.longer(1).longer(2).longer(4).longer(8).longer(1).here
+      starts = starts_in(@in_run[block], @in_run[block + 1])
+      over_16 = long_stretches(@in_run[block + 1], @in_run[block + 2])
+      proof masks_give_starts(@in_run, @batch(), block, starts, over_16)
       @short_starts[block] = starts & ~over_16
       @long_starts[block] = starts & over_16
     }
   }
+}
+
+inline fn starts_in(before: u64, here: u64) -> u64 {
+  claim marks_edges(result, before, here)
+
+  here & ~((here <<% 1) | (before >> 63))
+}
+
+inline fn long_stretches(here: u64, next: u64) -> u64 {
+  claim marks_stretches(result, here, next) by bits
+
+  Stretches { here, next }.longer(1).longer(2).longer(4).longer(8).longer(1).here
 }
 
 // The places in two blocks where so many bytes in a row are in a run.
@@ -229,45 +390,87 @@ inline fn Stretches.longer(self, extra: Int) -> Stretches {
 }
 
 simd fn Scanner.copy_heads(edit self, blocks: Blocks) {
+  proved require marks_starts(@short_starts, @long_starts, @batch()), @size <= blocks * block_bytes
+  claim @short_runs == short_places(@batch(), @size).size
+  claim has_heads(@heads, @folded, short_places(@batch(), @size))
+  claim every at in 16 * @short_runs..16 * (@short_runs + 24) { @heads[at] == 0 }
+
   var found = 0
   for block in 0..blocks {
-    var starts = @short_starts[block]
-    count = starts.count_ones()
-    text = @folded[block * block_bytes..][..block_bytes + max_short_bytes]
-    edit room = @heads[16 * found..][..16 * block_bytes]
+    invariant found == short_places(@batch(), block * block_bytes).size
+    invariant has_heads(@heads, @folded, short_places(@batch(), block * block_bytes))
 
-    // Most blocks have at most `usual_runs`. Copying that many, wanted or not, is quicker than a
-    // loop whose end can't be predicted.
-    copy_seven(text, edit starts, edit room[..7 * 16])
-    copy_seven(text, edit starts, edit room[7 * 16..14 * 16])
-    for k in usual_runs..count { copy_next(text, edit starts, edit room[16 * k..16 * k + 16]) }
-    found += count
+    proof one_more_block(@short_starts, @long_starts, @batch(), block)
+    spec before = @heads
+    starts = @short_starts[block]
+    text = @folded[block * block_bytes..][..block_bytes + max_short_bytes]
+    copy_block(text, starts, edit @heads[16 * found..][..16 * block_bytes])
+    proof more_heads(
+      before,
+      @heads,
+      @folded,
+      short_places(@batch(), block * block_bytes),
+      starts,
+      block,
+    )
+    found += starts.count_ones()
   }
 
+  proof none_after_the_end(@batch(), blocks * block_bytes)
   @short_runs = found
   @heads[16 * found..][..16 * 24].fill(0)
 }
 
-// The compiler unrolls a loop of seven, but not one of `usual_runs`.
-inline fn copy_seven(text: [u8], edit starts: u64, edit heads: [u8]) {
-  require text.size == block_bytes + 16, heads.size == 7 * 16
+inline fn copy_block(text: [u8], all_starts: u64, edit heads: [u8]) {
+  require text.size == block_bytes + 16, heads.size == 16 * block_bytes
+  claim has_heads(heads, text, set_bits.places(all_starts, 0))
 
+  // Most blocks have at most `usual_runs`. Copying that many, wanted or not, is quicker than a loop
+  // whose end can't be predicted. The compiler unrolls a loop of seven, but not one of them all.
+  spec wanted = set_bits.places(all_starts, 0)
+  var starts = all_starts
   for k in 0..7 {
-    copy_next(text, edit starts, edit heads[16 * k..16 * k + 16])
+    invariant has_copied(heads, text, wanted, starts, k)
+
+    copy_next(text, proof_only(wanted), edit starts, edit heads, k)
+  }
+
+  for k in 7..usual_runs {
+    invariant has_copied(heads, text, wanted, starts, k)
+
+    copy_next(text, proof_only(wanted), edit starts, edit heads, k)
+  }
+
+  for k in usual_runs..all_starts.count_ones() {
+    invariant has_copied(heads, text, wanted, starts, k)
+
+    copy_next(text, proof_only(wanted), edit starts, edit heads, k)
   }
 }
 
-inline fn copy_next(text: [u8], edit starts: u64, edit head: [u8]) {
-  require text.size == block_bytes + 16, head.size == 16
+inline fn copy_next(
+  text: [u8],
+  wanted: ProofOnly<List<Int>>,
+  edit starts: u64,
+  edit heads: [u8],
+  k: Int,
+) {
+  require text.size == block_bytes + 16, heads.size == 16 * block_bytes, 0 <= k < block_bytes
+  proved require has_copied(heads, text, wanted, starts, k)
+  claim has_copied(heads, text, wanted, starts, k + 1)
 
   at = masks.first_set_bit(starts)
-  head.copy_from(text[at..at + 16])
+  heads[16 * k..16 * k + 16].copy_from(text[at..at + 16])
   starts = masks.clear_first_set_bit(starts)
 }
 
 // Makes each head a key, by clearing what follows its first zero.
 simd fn Scanner.cut_keys(edit self) {
+  claim every i in 0..@short_runs + 16 { is_cut(@heads, i, @low[i], @high[i]) }
+
   for from in 0..@short_runs + 16 by 8 {
+    invariant every i in 0..from { is_cut(@heads, i, @low[i], @high[i]) }
+
     var halves = [u64(0); 16], low = [u64(0); 8], high = [u64(0); 8]
     for k in 0..16 { halves[k] = @heads.load_le64(16 * from + 8 * k) }
     for k in 0..8 { low[k] = halves[2 * k] }

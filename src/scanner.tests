@@ -33,7 +33,7 @@ fn expect_plain_runs(text: [u8]) {
     keys.with_word([scanner.low[i], scanner.high[i]], run => short.push(run.list()))
   }
 
-  scanner.each_long_run(run => long.push(run.list()))
+  for i in 0..scanner.long_runs { long.push(scanner.long_run(i).list()) }
   expected = plain_runs(text)
   expect short == expected.filter(run => run.size <= 16)
   expect long == expected.filter(run => run.size > 16)

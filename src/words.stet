@@ -25,6 +25,9 @@ fn role_of(c: Char) -> Role {
 pub fn gap_size(text: [u8], at: Size) -> Size {
   require at < text.size
   claim at + result <= text.size
+  claim if text[at] >= 128 {
+    every i in at..at + result { text[i] >= 128 }
+  }
 
   if text.decode_char(at) is some((c, size)) {
     return if role_of(c) == :separator { size } else { 0 }
