@@ -128,7 +128,13 @@ fn Counter.count_batch(edit self, text: [u8], end: Size) {
 }
 
 fn Counter.empty_cache(edit self) {
-  @cache.end_period((key, count) => @outbox.add_count(key, count))
+  for slot in 0..word_cache.slot_count {
+    invariant @cache.is_taken_before(slot)
+
+    if @cache.take_count(slot) is some(counted) { @outbox.add_count(counted.key, counted.count) }
+  }
+
+  @cache.start_period()
 }
 
 // Sends the shards all that they don't have yet.

@@ -185,7 +185,7 @@ pub proof fn one_key_for_each_word(a: [u64], b: [u64], word: [u8]) {
   prove every i in 0..a.size { a[i] == b[i] } by { same_bytes(a[i], b[i]) }
 }
 
-proof fn same_bytes(a: u64, b: u64) {
+pub proof fn same_bytes(a: u64, b: u64) {
   require every k in 0..8 { u8.wrap(a >> (8 * k)) == u8.wrap(b >> (8 * k)) }
   claim a == b by bits
 }

@@ -5,6 +5,7 @@
 part proofs/scanner
 
 import masks
+import ./choice
 import ./keys { up_to_zero, zeros_in }
 import ./set_bits
 import ./words
@@ -91,6 +92,11 @@ pub spec fn Scanner.has_every_run(self) -> Bool {
     and @folded[@size] == 0
 }
 
+// No run's key begins with 0, and those that follow them do.
+pub spec fn Scanner.has_keys(self) -> Bool {
+  every i in 0..@short_runs + 16 { (@low[i] != 0) == (i < @short_runs) }
+}
+
 pub fn Scanner.new() -> Scanner { Scanner {} }
 
 // Returns true for a gap that's ASCII.
@@ -103,6 +109,7 @@ pub inline fn is_separator(byte: u8) -> Bool {
 pub fn Scanner.scan(edit self, text: [u8], end: Size) -> Bool {
   require end < batch_bytes, text.size >= (end / block_bytes + 1) * block_bytes + lookahead
   claim @batch().size == end and @has_every_run()
+  claim @has_keys()
   claim every at in 0..end { is_folded(text[at], @batch()[at]) }
   claim never allocates
 
@@ -115,6 +122,7 @@ pub fn Scanner.scan(edit self, text: [u8], end: Size) -> Bool {
   @copy_heads(blocks)
   @cut_keys()
   proof heads_make_keys(self)
+  proof keys_stand_for_runs(self)
   is_utf8
 }
 

@@ -1,5 +1,6 @@
 // The tallies that all cores count into. Each word belongs to one shard, and each shard has its own
 // lock, so cores seldom wait for each other and no word is stored twice.
+import ./choice { Choice, in_halves }
 import ./keys { Key }
 import ./tally { Tally, Width }
 
@@ -8,6 +9,10 @@ pub const shard_count = 1 << shard_bits
 pub type ShardNumber = Int where 0 <= it < shard_count
 
 pub data KeyCount { key: Key<2>, count: Size }
+
+pub spec fn KeyCount.uses(self, choice: Choice) -> Int {
+  if in_halves(@key[0], @key[1], choice) == 0 { 0 } else { @count }
+}
 
 // A lock is slow to take, so each operation adds many words.
 pub port Shards {

@@ -1,4 +1,5 @@
 import random
+import ./keys { Key }
 
 // This keeps what a cache hands on, whether as a miss or as a count.
 type Trial { cache: Box<WordCache>, scanner: Box<Scanner>, counts: Map<Text, Int> = Map() }
@@ -19,7 +20,12 @@ fn Trial.count(edit self, text: Str) -> List<Text> {
 }
 
 fn Trial.end_period(edit self) {
-  @cache.end_period((key, count) => { @counts.get_or_insert(word_in(key), 0) += count })
+  for slot in 0..slot_count {
+    counted = @cache.take_count(slot) else continue
+    @counts.get_or_insert(word_in(counted.key), 0) += counted.count
+  }
+
+  @cache.start_period()
 }
 
 test "each use is handed on once, even if every word competes for one slot" (seed: u64) {

@@ -246,3 +246,12 @@ proof fn heads_make_keys(scanner: Scanner) {
 
   claim every i in short.size..short.size + 16 { scanner.low[i] == 0 and scanner.high[i] == 0 }
 }
+
+proof fn keys_stand_for_runs(scanner: Scanner) {
+  require scanner.has_every_run()
+
+  spec short = short_places(scanner.batch(), scanner.size)
+  claim every i, at in short { scanner.low[i] != 0 } by {
+    choice.halves_stand_for_word(scanner.low[i], scanner.high[i], run_at(scanner.batch(), at))
+  }
+}
