@@ -18,6 +18,15 @@ pub spec fn in_key<n>(key: Key<n>, choice: Choice) -> Int {
   if choice is some(word) { Int(keys.fits<n>(word) and key == keys.key_of<n>(word)) } else { 1 }
 }
 
+// These keys are end to end.
+pub spec fn in_keys(width: Int, parts: [u64], choice: Choice) -> Int {
+  match width {
+    1 => keys.listed<1>(parts).sum(key => in_key<1>(key, choice))
+    2 => keys.listed<2>(parts).sum(key => in_key<2>(key, choice))
+    else => keys.listed<3>(parts).sum(key => in_key<3>(key, choice))
+  }
+}
+
 // A key of two halves stands for a key of one if its high half is 0.
 pub spec fn in_halves(low: u64, high: u64, choice: Choice) -> Int {
   if high == 0 { in_key<1>([low], choice) } else { in_key<2>([low, high], choice) }
@@ -27,6 +36,32 @@ pub spec fn in_all_halves(low: [u64], high: [u64], count: Int, choice: Choice) -
   require 0 <= count <= low.size, count <= high.size
 
   range_list(0, count).sum(i => in_halves(low[i], high[i], choice))
+}
+
+pub proof fn keys_are_counted(width: Int, parts: [u64]) {
+  require 1 <= width <= 3
+  claim in_keys(width, parts, none) == parts.size / width
+  claim every word: List<u8> {
+    in_keys(width, parts, word) == match width {
+      1 => keys.uses_among<1>(parts, word)
+      2 => keys.uses_among<2>(parts, word)
+      else => keys.uses_among<3>(parts, word)
+    }
+  } by {
+    word_is_counted<1>(parts, word)
+    word_is_counted<2>(parts, word)
+    word_is_counted<3>(parts, word)
+  }
+}
+
+proof fn word_is_counted<n>(parts: [u64], word: [u8]) {
+  claim keys.listed<n>(parts).sum(key => in_key<n>(key, word)) == keys.uses_among<n>(parts, word)
+
+  prove every key in keys.listed<n>(parts) {
+    in_key<n>(key, word) == Int(keys.fits<n>(word) and key == keys.key_of<n>(word))
+  } by {
+    unfold in_key<n>(key, word)
+  }
 }
 
 pub proof fn key_stands_for_word<n>(key: Key<n>, word: [u8]) {

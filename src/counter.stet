@@ -159,7 +159,7 @@ pub fn count_without_shards(edit counter: Counter, text: [u8]) {
 type Ignoring {}
 
 Ignoring is Shards {
-  fn add_keys(self, _shard: Int, _width: Width, edit _parts: [u64]) {}
+  fn add_keys(self, _shard: Int, _width: Width, edit _parts: [u64], _given: ProofOnly<List<u64>>) {}
   fn add_counts(self, _shard: Int, _counts: [KeyCount]) {}
   fn add_long_words(self, _shard: Int, _bytes: [u8], _bounds: [Size]) {}
 }

@@ -145,6 +145,10 @@ pub fn InlineTable.add_each<n>(edit self, edit parts: [u64]) {
     @uses_of_key(key) == (old self).uses_of_key(key) + keys.listed<n>(old parts).count_of(key)
   }
 
+  claim every word: List<u8> {
+    @uses_of(word) == (old self).uses_of(word) + keys.uses_among<n>(old parts, word)
+  }
+
   unknown = count_known(edit @slots, @seed, edit parts)
   proof same_keys_are_searchable(@slots, (old self).slots, @seed)
   spec known = self

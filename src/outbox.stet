@@ -120,7 +120,7 @@ inline fn reserve(edit ends: [u32], queue: Queue) -> Int {
 }
 
 fn Outbox.send_queue(edit self, queue: Queue) {
-  Shards.add_keys(queue / 2, width_of(queue), edit @cells[start_of(queue)..@ends[queue]])
+  shards.send_keys(queue / 2, width_of(queue), edit @cells[start_of(queue)..@ends[queue]])
   @ends[queue] = start_of(queue)
 }
 
@@ -154,7 +154,7 @@ inline fn WideKeys.add(edit self, shard: ShardNumber, key: Key<3>) {
 }
 
 fn WideKeys.send(edit self, shard: ShardNumber, size: Size) {
-  if size > 0 { Shards.add_keys(shard, 3, edit @parts[..3 * size]) }
+  if size > 0 { shards.send_keys(shard, 3, edit @parts[..3 * size]) }
   @size = 0
 }
 

@@ -1,6 +1,6 @@
 // The tallies that all cores count into. Each word belongs to one shard, and each shard has its own
 // lock, so cores seldom wait for each other and no word is stored twice.
-import ./choice { Choice, in_halves }
+import ./choice { Choice, in_halves, in_keys, in_word }
 import ./keys { Key }
 import ./tally { Tally, Width }
 
@@ -16,30 +16,87 @@ pub spec fn KeyCount.uses(self, choice: Choice) -> Int {
 
 // A lock is slow to take, so each operation adds many words.
 pub port Shards {
-  // The keys are end to end, and are overwritten.
-  add_keys(shard: Int, width: Width, edit parts: [u64])
+  // The keys are end to end, and are overwritten. So a claim about the call reads `given`.
+  add_keys(shard: Int, width: Width, edit parts: [u64], given: ProofOnly<List<u64>>)
+    proved require given == parts
+
   add_counts(shard: Int, counts: [KeyCount])
 
   // Word i is from bounds[i] to bounds[i + 1].
   add_long_words(shard: Int, bytes: [u8], bounds: [Size])
 }
 
+pub fn send_keys(shard: Int, width: Width, edit parts: [u64]) {
+  claim every choice: Choice { sent(choice) == in_keys(width, old parts, choice) }
+
+  given: ProofOnly<List<u64>> = proof_only(parts)
+  Shards.add_keys(shard, width, edit parts, given)
+}
+
+// How many uses of the chosen words a function has sent to the shards.
+pub spec fn sent(choice: Choice) -> Int {
+  Shards.add_keys.calls.sum(call => in_keys(call.args.width, call.args.given, choice))
+    + Shards.add_counts.calls.sum(call => in_counts(call.args.counts, choice))
+    + Shards.add_long_words.calls.sum(call => in_words(call.args.bytes, call.args.bounds, choice))
+}
+
+pub spec fn in_counts(counts: [KeyCount], choice: Choice) -> Int {
+  counts.sum(counted => counted.uses(choice))
+}
+
+pub spec fn in_words(bytes: [u8], bounds: [Size], choice: Choice) -> Int {
+  if bounds.size < 2 { return 0 }
+  (start, end) = (bounds[bounds.size - 2], bounds[bounds.size - 1])
+  last = if 0 <= start <= end <= bytes.size { in_word(bytes[start..end], choice) } else { 0 }
+  in_words(bytes, bounds[..bounds.size - 1], choice) + last
+}
+
+// A shard's tally gains just the uses that it's sent.
 pub locked type Shard { tally: Tally }
 
 pub Shard is Shards {
-  fn add_keys(edit self, _shard: Int, width: Width, edit parts: [u64]) {
+  fn add_keys(
+    edit self,
+    _shard: Int,
+    width: Width,
+    edit parts: [u64],
+    _given: ProofOnly<List<u64>>,
+  ) {
+    claim every choice: Choice {
+      @tally.held(choice) == (old @tally).held(choice) + in_keys(width, old parts, choice)
+    }
+
     @tally.add_keys(width, edit parts)
   }
 
   fn add_counts(edit self, _shard: Int, counts: [KeyCount]) {
+    claim every choice: Choice {
+      @tally.held(choice) == (old @tally).held(choice) + in_counts(counts, choice)
+    }
+
     for counted in counts { @tally.prefetch(counted.key) }
-    for counted in counts {
-      keys.with_word(counted.key, word => @tally.add(word, counted.count))
+    for at, counted in counts {
+      invariant every choice: Choice {
+        @tally.held(choice) == (old @tally).held(choice) + in_counts(counts[..at], choice)
+      }
+
+      @tally.add_halves(counted.key, counted.count)
     }
   }
 
   fn add_long_words(edit self, _shard: Int, bytes: [u8], bounds: [Size]) {
-    for i in 1..bounds.size { @tally.add(bytes[bounds[i - 1]..bounds[i]], 1) }
+    claim every choice: Choice {
+      @tally.held(choice) == (old @tally).held(choice) + in_words(bytes, bounds, choice)
+    }
+
+    for i in 1..bounds.size {
+      invariant every choice: Choice {
+        @tally.held(choice)
+          == (old @tally).held(choice) + in_words(bytes, bounds.first_items(i), choice)
+      }
+
+      @tally.add(bytes[bounds[i - 1]..bounds[i]], 1)
+    }
   }
 }
 

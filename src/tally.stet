@@ -1,4 +1,5 @@
 // The count of each word, kept in whichever of four tables suits its length.
+import ./choice { Choice, in_halves, in_key, in_keys, keys_are_counted }
 import ./inline_table { InlineTable }
 import ./keys { Key }
 import ./long_table { LongTable }
@@ -16,6 +17,10 @@ pub type Tally {
 // All the uses that any of the tables has for the word.
 pub spec fn Tally.uses_of(self, word: [u8]) -> Int {
   @up_to_8.uses_of(word) + @up_to_16.uses_of(word) + @up_to_24.uses_of(word) + @longer.uses_of(word)
+}
+
+pub spec fn Tally.held(self, choice: Choice) -> Int {
+  if choice is some(word) { @uses_of(word) } else { @total }
 }
 
 // How many integers a key has.
@@ -60,10 +65,11 @@ pub fn Tally.add(edit self, word: [u8], count: Size) {
 pub fn Tally.add_keys(edit self, width: Width, edit parts: [u64]) {
   require parts.size % width == 0
   claim @total == old @total + parts.size / width
-  claim every word: List<u8> {
-    @uses_of(word) == (old self).uses_of(word) + uses_among(width, old parts, word)
+  claim every choice: Choice {
+    @held(choice) == (old self).held(choice) + in_keys(width, old parts, choice)
   }
 
+  proof keys_are_counted(width, parts)
   match width {
     1 => @up_to_8.add_each(edit parts)
     2 => @up_to_16.add_each(edit parts)
@@ -71,15 +77,26 @@ pub fn Tally.add_keys(edit self, width: Width, edit parts: [u64]) {
   }
 
   @total += parts.size / width
+  prove every word: List<u8> {
+    @uses_of(word) == (old self).uses_of(word) + in_keys(width, old parts, word)
+  } by {
+    cases width
+  }
 }
 
-// How many of the keys that are end to end in `parts` are the word's.
-pub spec fn uses_among(width: Int, parts: [u64], word: [u8]) -> Int {
-  match width {
-    1 => keys.uses_among<1>(parts, word)
-    2 => keys.uses_among<2>(parts, word)
-    else => keys.uses_among<3>(parts, word)
+// Adds uses of a word of up to 16 bytes.
+pub fn Tally.add_halves(edit self, key: Key<2>, count: Size) {
+  require count > 0
+  claim every choice: Choice {
+    @held(choice)
+      == (old self).held(choice) + if in_halves(key[0], key[1], choice) == 0 { 0 } else { count }
+  } by {
+    unfold in_key<1>([key[0]], choice)
+    unfold in_key<2>([key[0], key[1]], choice)
   }
+
+  if key[1] == 0 { @up_to_8.add([key[0]], count) } else { @up_to_16.add(key, count) }
+  @total += count
 }
 
 // Starts fetching the slot for a word of up to 16 bytes, which will be added soon.
