@@ -38,6 +38,15 @@ pub spec fn in_all_halves(low: [u64], high: [u64], count: Int, choice: Choice) -
   range_list(0, count).sum(i => in_halves(low[i], high[i], choice))
 }
 
+pub proof fn one_more_key<n>(parts: [u64], key: Key<n>) {
+  require parts.size % n == 0
+  claim every choice: Choice {
+    in_keys(n, parts + key, choice) == in_keys(n, parts, choice) + in_key<n>(key, choice)
+  }
+
+  prove keys.listed<n>(parts + key) == keys.listed<n>(parts) + [key]
+}
+
 pub proof fn keys_are_counted(width: Int, parts: [u64]) {
   require 1 <= width <= 3
   claim in_keys(width, parts, none) == parts.size / width

@@ -1,4 +1,5 @@
 import ./helpers { counts_in }
+import ./queues { keys_per_send }
 
 test "a queue that's nearly full has room for a whole batch of one word" {
   word = "a".repeat(each(8, 9))
