@@ -47,6 +47,18 @@ pub proof fn one_more_key<n>(parts: [u64], key: Key<n>) {
   prove keys.listed<n>(parts + key) == keys.listed<n>(parts) + [key]
 }
 
+pub proof fn more_halves(low: [u64], high: [u64], from: Int, to: Int, count: Int) {
+  require 0 <= from <= from + count <= to <= min(low.size, high.size)
+  decreases count
+  claim every choice: Choice {
+    in_all_halves(low, high, from + count, choice)
+      == in_all_halves(low, high, from, choice)
+        + in_all_halves(low[from..to], high[from..to], count, choice)
+  }
+
+  if count > 0 { more_halves(low, high, from, to, count - 1) }
+}
+
 pub proof fn keys_are_counted(width: Int, parts: [u64]) {
   require 1 <= width <= 3
   claim in_keys(width, parts, none) == parts.size / width

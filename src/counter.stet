@@ -131,7 +131,7 @@ fn Counter.empty_cache(edit self) {
   for slot in 0..word_cache.slot_count {
     invariant @cache.is_taken_before(slot)
 
-    if @cache.take_count(slot) is some(counted) { @outbox.add_count(counted.key, counted.count) }
+    if @cache.take_count(slot) is some(counted) { @outbox.add_count(counted) }
   }
 
   @cache.start_period()

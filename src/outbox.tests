@@ -27,7 +27,7 @@ test "a word goes to the same shard however it's added" (seed: u64) {
     var outbox = Outbox.new(sharding)
     for word in words {
       for _ in 0..3 { outbox.add_word(word) }
-      if word.size <= 16 { outbox.add_count(pack<2>(word), 4) }
+      if word.size <= 16 { outbox.add_count(KeyCount { key: pack<2>(word), count: 4 }) }
     }
 
     outbox.send_all()
@@ -46,7 +46,11 @@ test "a group is sent whole, whether it runs out of places or of bytes" {
   with Shards = edit all {
     var outbox = Outbox.new(Sharding.new(1))
     for _ in 0..uses {
-      if length <= 16 { outbox.add_count(pack<2>(word), 1) } else { outbox.add_word(word) }
+      if length <= 16 {
+        outbox.add_count(KeyCount { key: pack<2>(word), count: 1 })
+      } else {
+        outbox.add_word(word)
+      }
     }
 
     outbox.send_all()
