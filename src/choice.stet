@@ -10,6 +10,12 @@ pub spec fn in_word(word: [u8], choice: Choice) -> Int {
   if choice is some(chosen) { Int(chosen == word) } else { 1 }
 }
 
+pub spec fn in_runs(runs: [List<u8>], choice: Choice) -> Int {
+  claim choice is not none or result == runs.size
+
+  runs.sum(run => in_word(run, choice))
+}
+
 pub spec fn in_key<n>(key: Key<n>, choice: Choice) -> Int {
   opaque
 

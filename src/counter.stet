@@ -1,8 +1,9 @@
 // Counts the runs of a text that arrives in chunks. Each core has a counter of its own, which
 // counts the commonest runs itself and sends the others to the shards.
+import ./choice { Choice, in_runs }
 import ./outbox { Outbox }
 import ./scanner { Scanner, batch_bytes, block_bytes, is_separator, lookahead }
-import ./shards { KeyCount, Sharding, Shards }
+import ./shards { KeyCount, Sharding, Shards, sent }
 import ./tally { Width }
 import ./word_cache { WordCache }
 import ./words
@@ -14,10 +15,28 @@ pub type Counter {
   // The end of the text so far, which hasn't been counted yet.
   pending: List<u8> = [],
   is_utf8: Bool = true,
+  // The runs that it has found, and how many. They're counted apart from the cache and the outbox.
+  found: ProofOnly<List<List<u8>>> = proof_only([]),
+  pub readonly runs: Size = 0,
+}
+  claim @runs == @found.size
+
+  // Each run that's found is sent to the shards once, as itself, unless it's still waiting.
+  claim every method { has_sent(self, old self) }
+
+// How many uses of the chosen words it has found, and no longer has.
+pub spec fn Counter.gone(self, choice: Choice) -> Int {
+  in_runs(@found, choice) - @cache.held(choice) - @outbox.held(choice)
+}
+
+pub spec fn has_sent(now: Counter, before: Counter) -> Bool {
+  every choice: Choice { sent(choice) == now.gone(choice) - before.gone(choice) }
 }
 
 // The seed is for the cache, and may differ from core to core.
 pub fn Counter.new(sharding: Sharding, seed: u64) -> Counter {
+  claim result.runs == 0 and every choice: Choice { result.gone(choice) == 0 }
+
   Counter {
     scanner: Box.of(Scanner.new()),
     cache: Box.of(WordCache.new(seed)),
@@ -89,8 +108,9 @@ fn Counter.count_pending(edit self) {
 fn Counter.count_most_of(edit self, text: [u8]) -> Size {
   var at = @count_batches(text)
   while text.size - at >= block_bytes + lookahead and first_gap(text, at) is some(end) {
-    // This run is longer than a block.
-    @outbox.add_word(text[at..end].lower_ascii())
+    invariant has_sent(self, old self)
+
+    @count_huge_run(text[at..end].lower_ascii())
     at = end + @pass_gap(text[end..])
     at += @count_batches(text[at..])
   }
@@ -98,10 +118,20 @@ fn Counter.count_most_of(edit self, text: [u8]) -> Size {
   at
 }
 
+fn Counter.count_huge_run(edit self, run: [u8]) {
+  require run.size >= block_bytes
+  claim @found == old @found + [run]
+
+  (@found, @runs) = (proof_only(@found + [run]), @runs + 1)
+  @outbox.add_word(run)
+}
+
 // This is like `count_most_of`, but it also stops at a run that fills a whole batch.
 fn Counter.count_batches(edit self, text: [u8]) -> Size {
   var at: Size = 0
   while text.size - at >= block_bytes + lookahead {
+    invariant has_sent(self, old self)
+
     rest = text[at..]
     batch = min(batch_bytes, (rest.size - lookahead).round_down(block_bytes))
     end = last_gap(rest, batch) else break
@@ -120,16 +150,33 @@ fn Counter.pass_gap(edit self, text: [u8]) -> Size {
 }
 
 fn Counter.count_batch(edit self, text: [u8], end: Size) {
+  claim @found == old @found + scanner.runs_in(@scanner.batch())
+  claim @scanner.batch().size == end
+    and every at in 0..end { scanner.is_folded(text[at], @scanner.batch()[at]) }
+
   if not @scanner.scan(text, end) { @is_utf8 = false }
-  for i in 0..@scanner.long_runs { @outbox.add_word(@scanner.long_run(i)) }
+  @found = proof_only(@found + scanner.runs_in(@scanner.batch()))
+  @runs += @scanner.short_runs + @scanner.long_runs
+  for i in 0..@scanner.long_runs {
+    invariant every choice: Choice {
+      @outbox.held(choice) + sent(choice)
+        == (old @outbox).held(choice) + @scanner.in_long_runs(i, choice)
+    }
+
+    @outbox.add_word(@scanner.long_run(i))
+  }
+
   @cache.count(@scanner)
   @outbox.add_keys(@cache.miss_low, @cache.miss_high, @cache.misses)
+  prove has_sent(self, old self)
   if @cache.is_period_over() { @empty_cache() }
 }
 
 fn Counter.empty_cache(edit self) {
+  claim every choice: Choice { @cache.held(choice) == 0 }
+
   for slot in 0..word_cache.slot_count {
-    invariant @cache.is_taken_before(slot)
+    invariant @cache.is_taken_before(slot) and has_sent(self, old self)
 
     if @cache.take_count(slot) is some(counted) { @outbox.add_count(counted) }
   }
@@ -138,7 +185,10 @@ fn Counter.empty_cache(edit self) {
 }
 
 // Sends the shards all that they don't have yet.
-pub fn Counter.finish(take self) {
+pub fn Counter.finish(edit self) {
+  claim every choice: Choice { @gone(choice) == in_runs(@found, choice) }
+  claim @gone(none) == @runs
+
   @count_pending()
   @empty_cache()
   @outbox.send_all()

@@ -4,7 +4,7 @@ import cores
 import io
 import ./counter { Counter }
 import ./scanner { is_separator }
-import ./shards { Sharding, Shards }
+import ./shards { Sharding, Shards, sent }
 import ./shares { Span }
 import ./sources { Source, Warning }
 import ./spelling
@@ -24,7 +24,7 @@ const huge_page_bytes = 32 << 20
 data Counted { vocabulary: Vocabulary, warnings: Set<Warning> }
 
 // How one core's work ended.
-data Outcome { warnings: Set<Warning>, failure: Failure? }
+data Outcome { runs: Size, warnings: Set<Warning>, failure: Failure? }
 data Failure { share: Size, error: io.Error }
 
 // Hands out the shares' numbers, in order.
@@ -56,25 +56,43 @@ fn count_in_shares(sources: [Source], share_bytes: Size, seed: u64) -> Counted {
   cache_seeds = List.filled_by(min(divided.size, cores.count()), core => seed ^ u64(core))
   var all = shards.new(seed)
   outcomes = with Shards = edit all, Shares = Dealer { shares: divided.size } {
-    cores.map(cache_seeds, own => count_shares(sources, divided, Counter.new(sharding, own)))
+    cores.map(cache_seeds, own => count_shares(sources, divided, sharding, own))
   }
 
   // Every share before one that failed was read, so this is the failure that one core would find.
   failures = outcomes.filter_map(outcome => outcome.failure)
   if failures.min_by(failure => failure.share) is some(first) { fail first.error }
 
+  // Each core is proved to send just the runs that it found. This checks that they all arrived.
+  tallies = shards.into_tallies(all)
+  if tallies.sum(tally => Int(tally.total)) != outcomes.sum(outcome => Int(outcome.runs)) {
+    panic("the shards have each run that was found")
+  }
+
   warnings = Set.of(outcomes.flat_map(outcome => outcome.warnings.keys()))
-  Counted { vocabulary: spelling.words_of(sharding, shards.into_tallies(all)), warnings }
+  Counted { vocabulary: spelling.words_of(sharding, tallies), warnings }
 }
 
-fn count_shares(sources: [Source], divided: [List<Span>], take counter: Counter) -> Outcome {
+fn count_shares(
+  sources: [Source],
+  divided: [List<Span>],
+  sharding: Sharding,
+  seed: u64,
+) -> Outcome {
+  claim if result.failure is none { sent(none) == result.runs }
+
+  var counter = Counter.new(sharding, seed)
   var warnings = Set<Warning>(), buffer = List.filled(chunk_bytes, u8(0))
   while Shares.next() is some(share) {
+    invariant sent(none) == counter.gone(none)
+
     for span in divided[share] {
+      invariant sent(none) == counter.gone(none)
+
       source = sources[span.source]
       read_span(source, span, edit buffer, chunk => counter.add(chunk)) catch error {
         Shares.stop()
-        return Outcome { warnings, failure: Failure { share, error } }
+        return Outcome { runs: counter.runs, warnings, failure: Failure { share, error } }
       }
 
       if not counter.end_text() {
@@ -84,7 +102,7 @@ fn count_shares(sources: [Source], divided: [List<Span>], take counter: Counter)
   }
 
   counter.finish()
-  Outcome { warnings, failure: none }
+  Outcome { runs: counter.runs, warnings, failure: none }
 }
 
 // A cut may fall inside a word, so the spans on both sides of it move it on to the next separator.

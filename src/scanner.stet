@@ -5,7 +5,7 @@
 part proofs/scanner
 
 import masks
-import ./choice
+import ./choice { Choice, halves_stand_for_word, in_all_halves, in_halves, in_runs, in_word }
 import ./keys { up_to_zero, zeros_in }
 import ./set_bits
 import ./words
@@ -66,6 +66,11 @@ pub spec fn run_at(batch: [u8], at: Int) -> [u8] {
   if 0 <= at <= batch.size { batch[at..][..batch[at..].find_or_end(0)] } else { [] }
 }
 
+// All of a batch's runs, in order.
+pub spec fn runs_in(batch: [u8]) -> [List<u8>] {
+  range_list(0, batch.size).filter(at => starts_run(batch, at)).map(at => run_at(batch, at))
+}
+
 spec fn starts_short_run(batch: [u8], at: Int) -> Bool {
   starts_run(batch, at) and run_at(batch, at).size <= max_short_bytes
 }
@@ -97,6 +102,11 @@ pub spec fn Scanner.has_keys(self) -> Bool {
   every i in 0..@short_runs + 16 { (@low[i] != 0) == (i < @short_runs) }
 }
 
+// The uses of the chosen words among the first `count` long runs.
+pub spec fn Scanner.in_long_runs(self, count: LongRunCount, choice: Choice) -> Int {
+  at_places(@batch(), @long_places[..count], choice)
+}
+
 pub fn Scanner.new() -> Scanner { Scanner {} }
 
 // Returns true for a gap that's ASCII.
@@ -109,7 +119,12 @@ pub inline fn is_separator(byte: u8) -> Bool {
 pub fn Scanner.scan(edit self, text: [u8], end: Size) -> Bool {
   require end < batch_bytes, text.size >= (end / block_bytes + 1) * block_bytes + lookahead
   claim @batch().size == end and @has_every_run()
-  claim @has_keys()
+  claim @has_keys() and @short_runs + @long_runs == runs_in(@batch()).size
+  claim every choice: Choice {
+    in_all_halves(@low, @high, @short_runs, choice) + @in_long_runs(@long_runs, choice)
+      == in_runs(runs_in(@batch()), choice)
+  }
+
   claim every at in 0..end { is_folded(text[at], @batch()[at]) }
   claim never allocates
 
@@ -123,12 +138,13 @@ pub fn Scanner.scan(edit self, text: [u8], end: Size) -> Bool {
   @cut_keys()
   proof heads_make_keys(self)
   proof keys_stand_for_runs(self)
+  proof runs_are_short_or_long(@batch(), @size)
   is_utf8
 }
 
 // A byte stays in its run, in lower case, unless it's part of a gap. Which of the bytes that aren't
 // ASCII are in gaps is only tested.
-spec fn is_folded(byte: u8, folded: u8) -> Bool {
+pub spec fn is_folded(byte: u8, folded: u8) -> Bool {
   if byte >= 128 { return folded == byte or folded == 0 }
   folded == if byte.is_letter() or byte.is_digit() or byte == '\'' { byte.lower_ascii() } else { 0 }
 }
@@ -137,7 +153,10 @@ spec fn is_folded(byte: u8, folded: u8) -> Bool {
 pub fn Scanner.long_run(self, index: Size) -> [u8] {
   require index < @long_runs
   proved require @has_every_run()
-  claim result == run_at(@batch(), @long_places[index])
+  claim result == run_at(@batch(), @long_places[index]) and not result.has(0)
+  claim every choice: Choice {
+    @in_long_runs(index + 1, choice) == @in_long_runs(index, choice) + in_word(result, choice)
+  }
 
   rest = @folded[@long_places[index]..@size]
   rest[..rest.find_or_end(0)]

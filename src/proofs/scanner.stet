@@ -247,11 +247,57 @@ proof fn heads_make_keys(scanner: Scanner) {
   claim every i in short.size..short.size + 16 { scanner.low[i] == 0 and scanner.high[i] == 0 }
 }
 
+spec fn at_places(batch: [u8], places: [Int], choice: Choice) -> Int {
+  places.sum(at => in_word(run_at(batch, at), choice))
+}
+
 proof fn keys_stand_for_runs(scanner: Scanner) {
   require scanner.has_every_run()
 
-  spec short = short_places(scanner.batch(), scanner.size)
-  claim every i, at in short { scanner.low[i] != 0 } by {
-    choice.halves_stand_for_word(scanner.low[i], scanner.high[i], run_at(scanner.batch(), at))
+  spec batch = scanner.batch()
+  spec short = short_places(batch, scanner.size)
+  claim scanner.has_keys()
+  claim every choice: Choice {
+    in_all_halves(scanner.low, scanner.high, short.size, choice) == at_places(batch, short, choice)
+  }
+
+  prove every i, at in short {
+    scanner.low[i] != 0 and stand_for(scanner.low[i], scanner.high[i], run_at(batch, at))
+  } by {
+    halves_stand_for_word(scanner.low[i], scanner.high[i], run_at(batch, at))
+  }
+
+  keys_add_up(scanner.low, scanner.high, batch, short)
+}
+
+spec fn stand_for(low: u64, high: u64, run: [u8]) -> Bool {
+  every choice: Choice { in_halves(low, high, choice) == in_word(run, choice) }
+}
+
+proof fn keys_add_up(low: [u64], high: [u64], batch: [u8], places: [Int]) {
+  require places.size <= min(low.size, high.size)
+  require every i, at in places { stand_for(low[i], high[i], run_at(batch, at)) }
+  decreases places.size
+  claim every choice: Choice {
+    in_all_halves(low, high, places.size, choice) == at_places(batch, places, choice)
+  }
+
+  if places.size > 0 { keys_add_up(low, high, batch, places[..places.size - 1]) }
+}
+
+proof fn runs_are_short_or_long(batch: [u8], end: Int) {
+  require end >= 0
+  decreases end
+
+  spec (short, long) = (short_places(batch, end), long_places(batch, end))
+  spec runs = range_list(0, end).filter(at => starts_run(batch, at)).map(at => run_at(batch, at))
+  claim short.size + long.size == runs.size
+  claim every choice: Choice {
+    at_places(batch, short, choice) + at_places(batch, long, choice) == in_runs(runs, choice)
+  }
+
+  if end > 0 {
+    runs_are_short_or_long(batch, end - 1)
+    range_list_join(0, end - 1, end)
   }
 }
