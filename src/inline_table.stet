@@ -3,6 +3,7 @@
 part proofs/inline_table
 
 import ./keys { Key }
+import ./word_list { WordList }
 import ./word_table { Count, Found, WordTable, initial_slots, next_slot, passes, slots_for }
 
 const prefetch_distance = 32
@@ -255,26 +256,45 @@ inline fn fetch_home<n>(slots: [Slot<n>], seed: u64, key: Key<n>) -> Int {
   at
 }
 
-// Removes each word for which `keep` returns false, and returns the sum of their counts. A word is
-// kept without asking unless `is_suspect` is true of one of its key's integers.
+// Moves each word for which `keep` returns false to `taken`, and returns the sum of their counts. A
+// word is kept without asking unless `is_suspect` is true of one of its key's integers.
 pub inline fn InlineTable.retain<n>(
   edit self,
   is_suspect: fn(u64) -> Bool,
-  keep: fn([u8], Size) -> Bool,
+  keep: fn([u8]) -> Bool,
+  edit taken: WordList,
 ) -> Size {
   claim @total() == (old self).total() - result
-  claim every key: Key<n> {
-    @uses_of_key(key) == 0 or @uses_of_key(key) == (old self).uses_of_key(key)
+    and taken.held(none) == (old taken).held(none) + result
+  claim every word: List<u8> {
+    @uses_of(word) + taken.held(word) == (old self).uses_of(word) + (old taken).held(word)
   }
 
   var unwanted = List<Key<n>>(), removed: Size = 0
   for slot in @slots {
+    invariant every key in unwanted { is_word(key) }
+
     if slot.key.any(is_suspect) and slot.count > 0 {
-      if not keys.with_word(slot.key, word => keep(word, slot.count)) { unwanted.push(slot.key) }
+      if not keys.with_word(slot.key, keep) { unwanted.push(slot.key) }
     }
   }
 
-  for key in unwanted { removed += @remove(key) }
+  for key in unwanted {
+    invariant @total() == (old self).total() - removed
+      and taken.held(none) == (old taken).held(none) + removed
+    invariant every word: List<u8> {
+      @uses_of(word) + taken.held(word) == (old self).uses_of(word) + (old taken).held(word)
+    }
+
+    var bytes = [u8(0); 8 * n]
+    size = keys.unpack(key, edit bytes)
+    prove keys.is_whole(key) by { unfold is_word(key) }
+    proof keys.identifies(key, bytes[..size])
+    count = @remove(key)
+    taken.push(bytes[..size], count)
+    removed += count
+  }
+
   if slots_for(@size) != @slots.size { @rebuild(slots_for(@size)) }
   removed
 }

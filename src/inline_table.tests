@@ -63,7 +63,8 @@ test "a slot takes its key's bytes and 8 for the count" {
 test "the other keys can be found after any are removed" (seed: u64, is_kept: [Bool; 8]) {
   var table = InlineTable.new<1>(seed)
   for number in 1..=8 { table.add(keys.pack<1>("{number}"), number) }
-  _ = table.retain(_ => true, (_, count) => is_kept[count - 1])
+  var taken = WordList.new()
+  _ = table.retain(_ => true, word => is_kept[word[0] - '1'], edit taken)
   for number in 1..=8 {
     expect table.count_of("{number}") == if is_kept[number - 1] { number } else { 0 }
   }

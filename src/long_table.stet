@@ -3,6 +3,7 @@
 part proofs/long_table
 
 import ./keys
+import ./word_list { WordList }
 import ./word_table { Count, Found, WordTable, initial_slots, next_slot, passes }
 
 const slot_bytes = 32
@@ -110,25 +111,32 @@ pub fn LongTable.add(edit self, word: [u8], count: Size) {
   if 2 * @size > @slots.size { @rebuild(2 * @slots.size) }
 }
 
-// Removes each word for which `keep` returns false, and returns the sum of their counts.
-pub inline fn LongTable.retain(edit self, keep: fn([u8], Size) -> Bool) -> Size {
+// Moves each word for which `keep` returns false to `taken`, and returns the sum of their counts.
+pub inline fn LongTable.retain(edit self, keep: fn([u8]) -> Bool, edit taken: WordList) -> Size {
   claim @total() == (old self).total() - result
+    and taken.held(none) == (old taken).held(none) + result
   claim every word: List<u8> {
-    @uses_of(word) == 0 or @uses_of(word) == (old self).uses_of(word)
+    @uses_of(word) + taken.held(word) == (old self).uses_of(word) + (old taken).held(word)
   }
 
   // With the same seed, the words would pile up in the new table as it grows.
   var kept = LongTable.new(@seed +% 1), removed: Size = 0
   for at, slot in @slots {
     invariant kept.total() + removed == total_in(@slots[..at])
+    invariant taken.held(none) == (old taken).held(none) + removed
     invariant every word: List<u8> {
-      kept.uses_of(word) == 0 or kept.uses_of(word) == uses_in(@slots[..at], @spellings, word)
+      kept.uses_of(word) + taken.held(word)
+        == uses_in(@slots[..at], @spellings, word) + (old taken).held(word)
     }
 
     if slot.count == 0 { continue }
-    proof uses_if_absent(@slots[..at], @spellings, spelled(slot, @spellings))
     word = @word_in(slot)
-    if keep(word, slot.count) { kept.add(word, slot.count) } else { removed += slot.count }
+    if keep(word) {
+      kept.add(word, slot.count)
+    } else {
+      taken.push(word, slot.count)
+      removed += slot.count
+    }
   }
 
   self = kept

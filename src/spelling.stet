@@ -1,61 +1,139 @@
 // Makes the runs that were counted into words. Unicode's rules are too slow to apply to every use
 // of a word, so they're applied here, once for each different run such as dogs' or École.
+part proofs/spelling
+
 import parallel
+import ./choice { Choice, in_word }
 import ./keys { zeros_in }
 import ./shards { Sharding, shard_count }
 import ./tally { Tally }
 import ./vocabulary { Vocabulary }
+import ./word_list { Counted, WordList, in_list }
 import ./words
 
-// Words that are on their way to one shard. They're end to end, each followed by a zero.
-data Moved { words: List<u8> = [], counts: List<Size> = [] }
+pub fn words_of(sharding: Sharding, take runs: List<Tally>) -> Vocabulary {
+  require runs.size == shard_count
 
-fn Moved.push(edit self, word: [u8], count: Size) {
-  @words.extend(word)
-  @words.push(0)
-  @counts.push(count)
+  var tallies = take runs
+  _ = respell(edit tallies, sharding)
+  Vocabulary.new(sharding, tallies)
 }
 
-fn Moved.add_to(self, edit tally: Tally) {
-  var rest = @words[..]
-  for count in @counts {
-    end = rest.find_or_end(0)
-    tally.add(rest[..end], count)
-    rest = rest[end + 1..]
+// Takes out the runs that aren't words as they stand, and returns those by shard.
+fn respell(edit tallies: List<Tally>, sharding: Sharding) -> List<WordList> {
+  require tallies.size == shard_count
+  claim tallies.size == shard_count
+
+  // Each word in those runs gains its run's count, and nothing else changes.
+  claim every choice: Choice {
+    held_in(tallies, choice) + result.sum(runs => runs.held(choice))
+      == held_in(old tallies, choice) + result.sum(runs => in_words_of(runs.contents, choice))
+  }
+
+  var taken = List.filled(shard_count, WordList.new())
+  parallel.each_index(shard_count, shard => {
+    invariant tallies.size == shard_count and taken.size == shard_count
+    invariant every i in shard..shard_count { taken[i].contents.size == 0 }
+    invariant every choice: Choice {
+      held_in(tallies, choice) + taken.sum(runs => runs.held(choice))
+        == held_in(old tallies, choice)
+    }
+
+    taken[shard] = tallies[shard].retain(has_unplain_byte, is_word)
+  })
+
+  moves = parallel.map(taken, runs => words_by_shard(runs, sharding))
+  spec kept = tallies
+  tallies.parallel_each((shard, edit tally) => {
+    invariant tallies.size == shard_count
+    invariant every choice: Choice {
+      held_in(tallies, choice) == held_in(kept, choice) + moved_before(moves, shard, choice)
+    }
+
+    proof one_more_shard(moves, shard)
+    add_moves(edit tally, moves, shard)
+  })
+
+  proof all_are_moved(moves, taken)
+  taken
+}
+
+spec fn held_in(tallies: [Tally], choice: Choice) -> Int {
+  tallies.sum(tally => tally.held(choice))
+}
+
+// How many uses of the chosen words there are in the runs, once they're spelled as words.
+spec fn in_words_of(runs: [Counted], choice: Choice) -> Int {
+  runs.sum(run => times(words.list(run.word), run.count, choice))
+}
+
+spec fn times(found: [Text], count: Int, choice: Choice) -> Int {
+  found.sum(word => if in_word(word, choice) == 0 { 0 } else { count })
+}
+
+fn is_word(run: [u8]) -> Bool {
+  if run.all(is_plain) { return true }
+  var is_same = false
+  words.each_word(run, word => { is_same = word.bytes == run })
+  is_same
+}
+
+fn words_by_shard(runs: WordList, sharding: Sharding) -> List<WordList> {
+  claim result.size == shard_count
+  claim every choice: Choice {
+    result.sum(list => list.held(choice)) == in_words_of(runs.contents, choice)
+  }
+
+  var lists = List.filled(shard_count, WordList.new())
+  for i in 0..runs.size() {
+    invariant lists.size == shard_count
+    invariant every choice: Choice {
+      lists.sum(list => list.held(choice)) == in_words_of(runs.contents[..i], choice)
+    }
+
+    (run, count) = runs.get(i)
+    found = words.list(run)
+    for at, word in found {
+      invariant lists.size == shard_count
+      invariant every choice: Choice {
+        lists.sum(list => list.held(choice))
+          == in_words_of(runs.contents[..i], choice) + times(found[..at], count, choice)
+      }
+
+      lists[sharding.of_word(word)].push(word, count)
+    }
+  }
+
+  lists
+}
+
+fn add_moves(edit tally: Tally, moves: [List<WordList>], shard: Size) {
+  claim every choice: Choice {
+    tally.held(choice) == (old tally).held(choice) + moved_to(moves, shard, choice)
+  }
+
+  for at, lists in moves {
+    invariant every choice: Choice {
+      tally.held(choice) == (old tally).held(choice) + moved_to(moves[..at], shard, choice)
+    }
+
+    add_list(edit tally, lists[shard])
   }
 }
 
-pub fn words_of(sharding: Sharding, take runs: List<Tally>) -> Vocabulary {
-  var moves = List.filled(runs.size, List<Moved>())
-  parallel.each_index(runs.size, shard => {
-    moves[shard] = take_out_non_words(edit runs[shard], sharding)
-  })
+fn add_list(edit tally: Tally, list: WordList) {
+  claim every choice: Choice {
+    tally.held(choice) == (old tally).held(choice) + list.held(choice)
+  }
 
-  runs.parallel_each((shard, edit tally) => {
-    for from_one_shard in moves { from_one_shard[shard].add_to(edit tally) }
-  })
+  for i in 0..list.size() {
+    invariant every choice: Choice {
+      tally.held(choice) == (old tally).held(choice) + in_list(list.contents[..i], choice)
+    }
 
-  Vocabulary.new(sharding, runs)
-}
-
-// Removes each run that isn't a word as it stands, and returns the words in those, by shard.
-fn take_out_non_words(edit runs: Tally, sharding: Sharding) -> List<Moved> {
-  var moves = List.filled(shard_count, Moved {})
-  runs.retain(has_unplain_byte, (run, count) => {
-    if run.all(is_plain) { return true }
-    var is_word = false
-    words.each_word(run, word => {
-      if word.bytes == run {
-        is_word = true
-      } else {
-        moves[sharding.of_word(word)].push(word, count)
-      }
-    })
-
-    is_word
-  })
-
-  moves
+    (word, count) = list.get(i)
+    tally.add(word, count)
+  }
 }
 
 // A run that has only these bytes is a word already.

@@ -3,6 +3,7 @@ import ./choice { Choice, in_halves, in_key, in_keys, keys_are_counted }
 import ./inline_table { InlineTable }
 import ./keys { Key }
 import ./long_table { LongTable }
+import ./word_list
 
 pub type Tally {
   up_to_8: InlineTable<1>,
@@ -104,17 +105,23 @@ pub fn Tally.prefetch(self, key: Key<2>) {
   if key[1] == 0 { @up_to_8.prefetch([key[0]]) } else { @up_to_16.prefetch(key) }
 }
 
-// Removes each word for which `keep` returns false, and takes its uses off the total. A short word
-// is kept without asking unless `is_suspect` is true of one of its key's integers.
-pub inline fn Tally.retain(edit self, is_suspect: fn(u64) -> Bool, keep: fn([u8], Size) -> Bool) {
-  claim every word: List<u8> {
-    @uses_of(word) == 0 or @uses_of(word) == (old self).uses_of(word)
+// Removes each word for which `keep` returns false, and returns those. A short word is kept without
+// asking unless `is_suspect` is true of one of its key's integers.
+pub inline fn Tally.retain(
+  edit self,
+  is_suspect: fn(u64) -> Bool,
+  keep: fn([u8]) -> Bool,
+) -> word_list.WordList {
+  claim every choice: Choice {
+    @held(choice) + result.held(choice) == (old self).held(choice)
   }
 
-  @total -= @up_to_8.retain(is_suspect, keep)
-  @total -= @up_to_16.retain(is_suspect, keep)
-  @total -= @up_to_24.retain(is_suspect, keep)
-  @total -= @longer.retain(keep)
+  var taken = word_list.WordList.new()
+  @total -= @up_to_8.retain(is_suspect, keep, edit taken)
+  @total -= @up_to_16.retain(is_suspect, keep, edit taken)
+  @total -= @up_to_24.retain(is_suspect, keep, edit taken)
+  @total -= @longer.retain(keep, edit taken)
+  taken
 }
 
 pub fn Tally.count_of(self, word: [u8]) -> Size {

@@ -50,7 +50,7 @@ test "merging is like adding the other's words" (first: List<Use>, second: List<
 
 test "removing words is like never adding them" (added: List<Use>, seed: u64) {
   var tally = tally_of_uses(added, seed)
-  tally.retain(_ => true, (word, _) => not word.has('b'))
+  _ = tally.retain(_ => true, word => not word.has('b'))
   expect_same(tally, tally_of_uses(added.filter(use => not use.word().has('b')), 0))
 }
 
@@ -59,7 +59,7 @@ test "the words that are left can be found, in tables that have shrunk" {
   var tally = Tally.new(1), expected = Tally.new(2)
   for number in 1..=600 { tally.add(number.zero_pad(length), number) }
   for number in 3..=600 by 3 { expected.add(number.zero_pad(length), number) }
-  tally.retain(_ => true, (_, count) => count % 3 == 0)
+  _ = tally.retain(_ => true, word => word.to_int() is some(number) and number % 3 == 0)
   expect_same(tally, expected)
 }
 

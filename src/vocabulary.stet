@@ -1,4 +1,5 @@
 // A collection's words and their counts, once the counting is over.
+import ./choice { Choice }
 import ./inline_table { InlineTable }
 import ./long_table { LongTable }
 import ./shards { Sharding, shard_count }
@@ -24,6 +25,10 @@ pub data TableUsage { word_bytes: Text, entries: Size, bytes: Int }
 // All the uses that any table has for the word.
 pub spec fn Vocabulary.uses_of(self, word: [u8]) -> Int {
   @up_to_8.uses_of(word) + @up_to_16.uses_of(word) + @up_to_24.uses_of(word) + @longer.uses_of(word)
+}
+
+pub spec fn Vocabulary.held(self, choice: Choice) -> Int {
+  if choice is some(word) { @uses_of(word) } else { @total }
 }
 
 // This numbers the slots of all four tables in a row.

@@ -86,6 +86,12 @@ pub fn each_word(text: [u8], visit: fn(Str)) {
   if not word.is_empty() { visit(standard_spelling(word)) }
 }
 
+pub fn list(text: [u8]) -> List<Text> {
+  var found = List<Text>()
+  each_word(text, word => found.push(word))
+  found
+}
+
 fn standard_spelling(word: Str) -> Text {
   if word.is_ascii() { word.lower_ascii() } else { unicode.nfc(unicode.lower(word)) }
 }
