@@ -3,6 +3,7 @@
 part proofs/inline_table
 
 import ./keys { Key }
+import ./shards { Sharding }
 import ./word_list { WordList }
 import ./word_table { Count, Found, WordTable, initial_slots, next_slot, passes, slots_for }
 
@@ -53,6 +54,12 @@ pub InlineTable<n> is WordTable {
     }
 
     none
+  }
+
+  fn is_for_shard(self, sharding: Sharding, shard: Int) -> Bool {
+    // This has no branch that depends on whether a slot is full.
+    proof slots_have_the_uses(@slots)
+    @slots.count(slot => (slot.count > 0) & (sharding.of_parts(slot.key) != shard)) == 0
   }
 
   fn resize(edit self, slot_count: Size) {

@@ -3,6 +3,7 @@
 part proofs/long_table
 
 import ./keys
+import ./shards { Sharding }
 import ./word_list { WordList }
 import ./word_table { Count, Found, WordTable, initial_slots, next_slot, passes }
 
@@ -50,6 +51,11 @@ pub LongTable is WordTable {
     }
 
     none
+  }
+
+  fn is_for_shard(self, sharding: Sharding, shard: Int) -> Bool {
+    proof slots_have_the_uses(@slots, @spellings, @seed)
+    @slots.all(slot => slot.count == 0 or sharding.of_word(@word_in(slot)) == shard)
   }
 
   fn resize(edit self, slot_count: Size) {

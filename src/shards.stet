@@ -110,22 +110,40 @@ pub inline fn Sharding.of_key(self, low: u64, high: u64) -> ShardNumber {
   Int(((low +% high) *% @factor) >> (64 - shard_bits))
 }
 
-// This is `of_word`, for claims.
-pub spec fn Sharding.shard_of(self, word: [u8]) -> Int {
-  opaque
+// A key of up to two integers goes where its halves would.
+pub inline fn Sharding.of_parts<n>(self, key: Key<n>) -> ShardNumber {
+  var high = u64(0)
+  for part in key[1..] { high +%= part }
+  @of_key(key[0], high)
+}
 
+// The shard that a word belongs to.
+pub spec fn Sharding.shard_of(self, word: [u8]) -> Int {
   claim 0 <= result < shard_count
 
-  if word.size <= 1 << 48 { @of_word(word) } else { 0 }
+  if word.size <= 8 { return @of_parts(keys.key_of<1>(word)) }
+  if word.size <= 16 { return @of_parts(keys.key_of<2>(word)) }
+  if word.size <= 24 { return @of_parts(keys.key_of<3>(word)) }
+  if word.size <= 1 << 48 { @of_long_word(word) } else { 0 }
 }
 
 pub fn Sharding.of_word(self, word: [u8]) -> ShardNumber {
-  if word.size > 16 {
-    return Int(keys.hash_bytes(word, @factor) >> (64 - shard_bits))
+  claim result == @shard_of(word) by {
+    unfold keys.key_of<1>(word)
+    unfold keys.key_of<2>(word)
+    unfold keys.key_of<3>(word)
   }
 
-  [low, high] = keys.pack<2>(word)
-  @of_key(low, high)
+  match word.size {
+    0..=8 => @of_parts(keys.pack<1>(word))
+    9..=16 => @of_parts(keys.pack<2>(word))
+    17..=24 => @of_parts(keys.pack<3>(word))
+    else => @of_long_word(word)
+  }
+}
+
+fn Sharding.of_long_word(self, word: [u8]) -> ShardNumber {
+  Int(keys.hash_bytes(word, @factor) >> (64 - shard_bits))
 }
 
 pub fn new(seed: u64) -> List<Shard> {

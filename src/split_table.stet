@@ -55,7 +55,7 @@ pub fn SplitTable.new<T: WordTable + Owned>(
       invariant every shard in 0..at { is_shard(parts[shard], sharding, shard) }
 
       part.resize(share)
-      check_shard(part, sharding, at)
+      if not part.is_for_shard(sharding, at) { panic("each word is counted in its own shard") }
     })
   } else {
     others = parts.split_off(1)
@@ -71,21 +71,6 @@ pub fn SplitTable.new<T: WordTable + Owned>(
   }
 
   SplitTable { sharding, parts }
-}
-
-// Panics if the part has another shard's word. Only a bug in the counting could put one there.
-fn check_shard<T: WordTable>(part: T, sharding: Sharding, shard: Int) {
-  claim is_shard(part, sharding, shard)
-
-  var from: Size = 0, word = List<u8>()
-  while part.next_word(from, 1, edit word) is some(found) {
-    invariant every seen: List<u8> {
-      if part.uses_of(seen) > 0 and part.slot_of(seen) < from { sharding.shard_of(seen) == shard }
-    }
-
-    if sharding.of_word(word) != shard { panic("each word is counted in its own shard") }
-    from = found.place + 1
-  }
 }
 
 pub fn SplitTable.shrink(edit self) {

@@ -1,4 +1,5 @@
 import ./helpers { counts_in, sizes_in }
+import ./shards { Sharding, shard_count }
 
 type Length = Int where 1 <= it <= 34
 type Count = Int where 1 <= it <= 1000
@@ -83,4 +84,17 @@ test "a count can pass 32 bits" {
   word = "a".repeat(each(8, 16, 24, 25))
   for _ in 0..3 { tally.add(word, 1 << 31) }
   expect tally.count_of(word) == 3 << 31
+}
+
+test "a table knows whether its words belong to a shard" (seed: u64) {
+  (word, sharding) = ("a".repeat(each(8, 9, 16, 17, 24, 25)), Sharding.new(seed))
+  var tally = Tally.new(1)
+  tally.add(word, 1)
+  for shard in 0..shard_count {
+    is_for_shard = tally.up_to_8.is_for_shard(sharding, shard)
+      and tally.up_to_16.is_for_shard(sharding, shard)
+      and tally.up_to_24.is_for_shard(sharding, shard)
+      and tally.longer.is_for_shard(sharding, shard)
+    expect is_for_shard == (shard == sharding.of_word(word))
+  }
 }

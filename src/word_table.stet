@@ -1,4 +1,5 @@
 // What the tables for short and long words have in common.
+import ./shards { Sharding }
 
 pub const initial_slots = 16
 pub const max_slots = 1 << 56
@@ -45,6 +46,12 @@ pub trait WordTable {
       if @uses_of(other) >= least and @slot_of(other) >= from {
         result is some(found) and (other == word or found.place < @slot_of(other))
       }
+    }
+
+  // Returns true if all of its words belong to this shard.
+  is_for_shard(self, sharding: Sharding, shard: Int) -> Bool
+    claim if result {
+      every word: List<u8> { @uses_of(word) == 0 or sharding.shard_of(word) == shard }
     }
 
   // The number has to be a power of two, and more than `entries`.
