@@ -98,7 +98,10 @@ fn Counter.count_pending(edit self) {
   // The spaces end the last run, and are all that's left uncounted.
   var text = @pending.take()
   text.grow_by(block_bytes + lookahead, ' ')
-  _ = @count_most_of(text)
+  _counted = @count_most_of(text)
+
+  // So none is dropped.
+  prove text[text.size - lookahead - 1] == ' ' and _counted >= old @pending.size
   text.clear()
   @pending = text
 }
@@ -106,6 +109,10 @@ fn Counter.count_pending(edit self) {
 // Counts up to a gap near the end of the text, and returns how many bytes that is. It leaves
 // less than a block and the lookahead, or else one unfinished run.
 fn Counter.count_most_of(edit self, text: [u8]) -> Size {
+  claim result <= text.size
+  claim text.size - result < block_bytes + lookahead
+    or every at in result..text.size - lookahead { not is_separator(text[at]) }
+
   var at = @count_batches(text)
   while text.size - at >= block_bytes + lookahead and first_gap(text, at) is some(end) {
     invariant has_sent(self, old self)

@@ -81,21 +81,27 @@ fn count_shares(
 ) -> Outcome {
   claim if result.failure is none { sent(none) == result.runs }
 
+  // No failure and no damaged text goes unreported.
+  claim if result.failure is none { count_span never failed }
+  claim if result.warnings.is_empty() { count_span never returned false }
+
   var counter = Counter.new(sharding, seed)
   var warnings = Set<Warning>(), buffer = List.filled(chunk_bytes, u8(0))
   while Shares.next() is some(share) {
-    invariant sent(none) == counter.gone(none)
+    invariant sent(none) == counter.gone(none) and count_span never failed
+    invariant if warnings.is_empty() { count_span never returned false }
 
     for span in divided[share] {
-      invariant sent(none) == counter.gone(none)
+      invariant sent(none) == counter.gone(none) and count_span never failed
+      invariant if warnings.is_empty() { count_span never returned false }
 
       source = sources[span.source]
-      read_span(source, span, edit buffer, chunk => counter.add(chunk)) catch error {
+      is_utf8 = count_span(source, span, edit buffer, edit counter) catch error {
         Shares.stop()
         return Outcome { runs: counter.runs, warnings, failure: Failure { share, error } }
       }
 
-      if not counter.end_text() {
+      if not is_utf8 {
         warnings.add(Warning { name: source.name, problem: :not_utf8 })
       }
     }
@@ -103,6 +109,14 @@ fn count_shares(
 
   counter.finish()
   Outcome { runs: counter.runs, warnings, failure: none }
+}
+
+// Returns false if any of the span isn't UTF-8.
+fn count_span(source: Source, span: Span, edit buffer: [u8], edit counter: Counter) -> Bool {
+  claim sent(none) == counter.gone(none) - (old counter).gone(none)
+
+  read_span(source, span, edit buffer, chunk => counter.add(chunk))
+  counter.end_text()
 }
 
 // A cut may fall inside a word, so the spans on both sides of it move it on to the next separator.

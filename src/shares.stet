@@ -8,11 +8,16 @@ pub data Span { source: Size, from: Size, to: Size? }
 // one share. A pipe has a size of 0, so it's never cut.
 pub fn divide(sizes: [Size], share_bytes: Size) -> List<List<Span>> {
   require share_bytes > 0
+  claim follow_on(result.flat_map(share => share), sizes, (sizes.size, 0))
 
   var shares = List<List<Span>>(), share = List<Span>(), room = share_bytes
   for source, size in sizes {
+    invariant follow_on(shares.flat_map(done => done) + share, sizes, (source, 0))
+
     var from: Size = 0
     while size - from > room {
+      invariant follow_on(shares.flat_map(done => done) + share, sizes, (source, from))
+
       if room > 0 { share.push(Span { source, from, to: from + room }) }
       shares.push(share.take())
       (from, room) = (from + room, share_bytes)
@@ -24,4 +29,17 @@ pub fn divide(sizes: [Size], share_bytes: Size) -> List<List<Span>> {
 
   shares.push(share)
   shares
+}
+
+// The first span starts at the first source's start, each of the others starts where the last one
+// ended, and they reach `end`, which is a source and a position in it. So no byte is in two, or in
+// none.
+spec fn follow_on(spans: [Span], sizes: [Size], end: (Int, Int)) -> Bool {
+  last = spans.last() else return end == (0, 0)
+  reaches_end = match last.to {
+    some(to) => end == (last.source, to) and last.from < to < (sizes.get(last.source) else 0)
+    none => end == (last.source + 1, 0)
+  }
+
+  reaches_end and follow_on(spans[..spans.size - 1], sizes, (last.source, last.from))
 }
