@@ -131,7 +131,7 @@ simd fn WordCache.find_homes(edit self, batch: Scanner) {
 
   factor = @factor
   for from in 0..batch.short_runs by 16 {
-    invariant every i in 0..from { is_slot(@homes[i]) }
+    invariant from % 16 == 0 and every i in 0..from { is_slot(@homes[i]) }
 
     var homes = [Home(0); 16]
     for k in 0..16 {
@@ -146,7 +146,7 @@ simd fn WordCache.fetch_slots(edit self, runs: RunCount) {
   claim has_fetched(@found, @cells, @homes, padded(runs, 16))
 
   for from in 0..runs by 16 {
-    invariant has_fetched(@found, @cells, @homes, from)
+    invariant from % 16 == 0 and has_fetched(@found, @cells, @homes, from)
 
     for k in 0..16 {
       invariant has_fetched(@found, @cells, @homes, from + k)
