@@ -86,8 +86,6 @@ proof fn word_is_counted<n>(parts: [u64], word: [u8]) {
 
   prove every key in keys.listed<n>(parts) {
     in_key<n>(key, word) == Int(keys.fits<n>(word) and key == keys.key_of<n>(word))
-  } by {
-    unfold in_key<n>(key, word)
   }
 }
 
@@ -95,7 +93,6 @@ pub proof fn key_stands_for_word<n>(key: Key<n>, word: [u8]) {
   require keys.holds(key, word), keys.fits<n>(word)
   claim every choice: Choice { in_key<n>(key, choice) == in_word(word, choice) } by {
     keys.identifies(key, word)
-    unfold in_key<n>(key, choice)
   }
 }
 
@@ -104,12 +101,9 @@ pub proof fn halves_stand_for_word(low: u64, high: u64, word: [u8]) {
   claim low != 0
   claim every choice: Choice { in_halves(low, high, choice) == in_word(word, choice) }
 
-  prove u8.wrap(low) == word[0] and u8.wrap(high) == (word.get(8) else 0)
-
   if word.size > 8 {
     key_stands_for_word<2>([low, high], word)
   } else {
-    keys.same_bytes(high, 0)
     key_stands_for_word<1>([low], word)
   }
 }

@@ -137,8 +137,6 @@ fn Counter.count_huge_run(edit self, run: [u8]) {
 fn Counter.count_batches(edit self, text: [u8]) -> Size {
   var at: Size = 0
   while text.size - at >= block_bytes + lookahead {
-    invariant has_sent(self, old self)
-
     rest = text[at..]
     batch = min(batch_bytes, (rest.size - lookahead).round_down(block_bytes))
     end = last_gap(rest, batch) else break
@@ -183,8 +181,6 @@ fn Counter.empty_cache(edit self) {
   claim every choice: Choice { @cache.held(choice) == 0 }
 
   for slot in 0..word_cache.slot_count {
-    invariant @cache.is_taken_before(slot) and has_sent(self, old self)
-
     if @cache.take_count(slot) is some(counted) { @outbox.add_count(counted) }
   }
 

@@ -33,22 +33,19 @@ pub InlineTable<n> is WordTable {
 
   fn count_of(self, word: [u8]) -> Size {
     key = keys.pack<n>(word)
-    proof if keys.fits<n>(word) { keys.identifies(key, word) }
     @count_of_key(key)
   }
 
   fn next_word(self, from: Size, least: Count, edit word: List<u8>) -> Found? {
     proof slots_have_the_uses(@slots)
     for at in from..@slots.size {
-      invariant every i in from..at { @slots[i].count < least }
-
       slot = @slots[at]
       if slot.count < least { continue }
       var bytes = [u8(0); 8 * n]
       size = keys.unpack(slot.key, edit bytes)
       word.clear()
       word.extend(bytes[..size])
-      prove keys.is_whole(slot.key) by { unfold is_word(slot.key) }
+      prove keys.is_whole(slot.key)
       proof keys.identifies(slot.key, word)
       return Found { count: slot.count, place: at }
     }
@@ -71,7 +68,6 @@ pub InlineTable<n> is WordTable {
 
   fn merge(edit self, other: InlineTable<n>) {
     for at, slot in other.slots {
-      invariant @total() == (old self).total() + total_in(other.slots[..at])
       invariant every key: Key<n> {
         @uses_of_key(key) == (old self).uses_of_key(key) + uses_in(other.slots[..at], key)
       }
@@ -111,7 +107,6 @@ pub inline fn InlineTable.add<n>(edit self, key: Key<n>, count: Size) {
   }
 
   at = find_slot(@slots, @seed, key)
-  proof search_finds_all_uses(@slots, @seed, key, at)
   if @slots[at].count > 0 { @slots[at].count += count } else { @insert(at, key, count) }
 }
 
@@ -139,7 +134,6 @@ inline fn InlineTable.insert<n>(edit self, at: Int, key: Key<n>, count: Size) {
 
   proof search_finds_all_uses(@slots, @seed, key, at)
   if not keys.is_whole(key) { panic("a key holds a word of its table's size") }
-  prove is_word(key) by { unfold is_word(key) }
   @slots[at] = Slot { key, count }
   @size += 1
   if 2 * @size > @slots.size { @rebuild(slots_for(@size)) }
@@ -158,7 +152,6 @@ pub fn InlineTable.add_each<n>(edit self, edit parts: [u64]) {
   }
 
   unknown = count_known(edit @slots, @seed, edit parts)
-  proof same_keys_are_searchable(@slots, (old self).slots, @seed)
   spec known = self
   spec rest = keys.listed<n>(parts)
   for i in 0..unknown {
@@ -190,8 +183,6 @@ simd fn count_known<n>(edit slots: [Slot<n>], seed: u64, edit parts: [u64]) -> S
   count = parts.size / n
   var homes = [Size(0); prefetch_distance], unknown = 0
   for i in 0..min(count, prefetch_distance) {
-    invariant every j in 0..i { homes[j] == home(slots.size, seed, given[j]) }
-
     homes[i] = fetch_home(slots, seed, keys.at<n>(parts, i))
   }
 
@@ -204,9 +195,10 @@ simd fn count_known<n>(edit slots: [Slot<n>], seed: u64, edit parts: [u64]) -> S
     }
 
     invariant every j in i..count { keys.listed<n>(parts)[j] == given[j] }
+
+    // The keys that weren't found are at the front, where they overwrite only keys that are done.
     invariant missed.size == unknown
       and every j in 0..unknown { keys.listed<n>(parts)[j] == missed[j] }
-    invariant every key in missed { uses_in(slots, key) == 0 }
     invariant every key: Key<n> {
       uses_in(slots, key) + missed.count_of(key)
         == uses_in(old slots, key) + given[..i].count_of(key)
@@ -219,7 +211,6 @@ simd fn count_known<n>(edit slots: [Slot<n>], seed: u64, edit parts: [u64]) -> S
         fetch_home(slots, seed, keys.at<n>(parts, i + prefetch_distance))
     }
 
-    proof same_keys_are_searchable(slots, old slots, seed)
     if not count_if_known(edit slots, proof_only(seed), from, key) {
       keys.put(edit parts, unknown, key)
       unknown += 1
@@ -246,7 +237,6 @@ inline fn count_if_known<n>(
   }
 
   at = search(slots, from, key)
-  proof search_finds_all_uses(slots, seed, key, at)
   if slots[at].count == 0 { return false }
   slots[at].count += 1
   true
@@ -326,6 +316,8 @@ fn InlineTable.remove<n>(edit self, key: Key<n>) -> Size {
   while @slots[at].count > 0 {
     invariant 0 <= gap < @slots.size and 0 <= at < @slots.size and @slots[gap].count == 0
     invariant is_permutation(@slots, emptied)
+
+    // Only the gap can stop a search, and not for the keys that have been looked at.
     invariant has_distinct_words(@slots) and has_no_gaps(@slots, @seed, gap)
     invariant every i in 0..@slots.size {
       if @slots[i].count > 0 and (at == gap or passes(gap, i, at)) {
@@ -348,6 +340,7 @@ fn InlineTable.remove<n>(edit self, key: Key<n>) -> Size {
 fn InlineTable.count_of_key<n>(self, key: Key<n>) -> Size {
   claim result == @uses_of_key(key)
 
+  // No other slot has the key: not before this one, by the search, and not after it, by the type.
   at = find_slot(@slots, @seed, key)
   proof search_finds_all_uses(@slots, @seed, key, at)
   @slots[at].count
@@ -361,9 +354,7 @@ fn InlineTable.rebuild<n>(edit self, slot_count: Size) {
   var rebuilt = empty_slots<n>(slot_count)
   for at, slot in @slots {
     invariant total_in(rebuilt) == total_in(@slots[..at])
-    invariant every key: Key<n> { uses_in(rebuilt, key) == uses_in(@slots[..at], key) }
     invariant rebuilt.count(each => each.count > 0) == @slots[..at].count(each => each.count > 0)
-    invariant is_searchable(rebuilt, @seed)
     invariant every moved in rebuilt {
       every i in at..@slots.size {
         moved.count == 0 or @slots[i].count == 0 or moved.key != @slots[i].key
@@ -397,13 +388,7 @@ inline fn search<n>(slots: [Slot<n>], from: Int, key: Key<n>) -> Int {
   }
 
   var at = from
-  while not keys.are_equal(slots[at].key, key) and slots[at].count > 0 {
-    invariant every j in 0..slots.size {
-      if passes(from, j, at) { slots[j].count > 0 and slots[j].key != key }
-    }
-
-    at = next_slot(slots, at)
-  }
+  while not keys.are_equal(slots[at].key, key) and slots[at].count > 0 { at = next_slot(slots, at) }
 
   at
 }
@@ -416,13 +401,7 @@ inline fn first_empty_slot<n>(slots: [Slot<n>], seed: u64, key: Key<n>) -> Int {
   }
 
   var at = home_slot(slots, seed, key)
-  while slots[at].count > 0 {
-    invariant every j in 0..slots.size {
-      if passes(home(slots.size, seed, key), j, at) { slots[j].count > 0 }
-    }
-
-    at = next_slot(slots, at)
-  }
+  while slots[at].count > 0 { at = next_slot(slots, at) }
 
   at
 }

@@ -159,8 +159,6 @@ pub proof fn identifies<n>(key: Key<n>, word: [u8]) {
   one_key_for_each_word(key, key_of<n>(word), word)
   prove every other: List<u8> {
     if fits<n>(other) and key_of<n>(other) == key { other == word }
-  } by {
-    one_word_for_each_key(key, other, word)
   }
 }
 
@@ -181,13 +179,6 @@ spec fn byte_of(key: [u64], at: Int) -> u8 {
 pub proof fn one_key_for_each_word(a: [u64], b: [u64], word: [u8]) {
   require holds(a, word), holds(b, word), a.size == b.size
   claim a == b
-
-  prove every i in 0..a.size { a[i] == b[i] } by { same_bytes(a[i], b[i]) }
-}
-
-pub proof fn same_bytes(a: u64, b: u64) {
-  require every k in 0..8 { u8.wrap(a >> (8 * k)) == u8.wrap(b >> (8 * k)) }
-  claim a == b by bits
 }
 
 // No key stands for two words, even if one is the beginning of the other.

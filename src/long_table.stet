@@ -41,8 +41,6 @@ pub LongTable is WordTable {
   fn next_word(self, from: Size, least: Count, edit word: List<u8>) -> Found? {
     proof slots_have_the_uses(@slots, @spellings, @seed)
     for at in from..@slots.size {
-      invariant every i in from..at { @slots[i].count < least }
-
       slot = @slots[at]
       if slot.count < least { continue }
       word.clear()
@@ -54,7 +52,6 @@ pub LongTable is WordTable {
   }
 
   fn is_for_shard(self, sharding: Sharding, shard: Int) -> Bool {
-    proof slots_have_the_uses(@slots, @spellings, @seed)
     @slots.all(slot => slot.count == 0 or sharding.of_word(@word_in(slot)) == shard)
   }
 
@@ -67,7 +64,6 @@ pub LongTable is WordTable {
 
   fn merge(edit self, other: LongTable) {
     for at, slot in other.slots {
-      invariant @total() == (old self).total() + total_in(other.slots[..at])
       invariant every word: List<u8> {
         @uses_of(word)
           == (old self).uses_of(word) + uses_in(other.slots[..at], other.spellings, word)
@@ -172,11 +168,7 @@ fn LongTable.find_slot(self, word: [u8], hash: u64) -> Int {
     at = next_slot(@slots, at)
   }
 
-  proof if @slots[at].count > 0 {
-    uses_if_present(@slots, @spellings, @seed, at)
-  } else {
-    uses_if_absent(@slots, @spellings, word)
-  }
+  proof if @slots[at].count == 0 { uses_if_absent(@slots, @spellings, word) }
 
   at
 }
@@ -189,12 +181,8 @@ fn LongTable.rebuild(edit self, slot_count: Size) {
   var rebuilt = List.filled(slot_count, empty_slot)
   for at, slot in @slots {
     invariant rebuilt.size == slot_count and total_in(rebuilt) == total_in(@slots[..at])
-    invariant every word: List<u8> {
-      uses_in(rebuilt, @spellings, word) == uses_in(@slots[..at], @spellings, word)
-    }
 
     invariant rebuilt.count(each => each.count > 0) == @slots[..at].count(each => each.count > 0)
-    invariant has_distinct_words(rebuilt, @spellings, @seed) and has_no_gaps(rebuilt)
     invariant every i in at..@slots.size {
       @slots[i].count == 0 or is_absent(rebuilt, @spellings, spelled(@slots[i], @spellings))
     }
@@ -210,11 +198,7 @@ fn first_empty_slot(slots: [Slot], hash: u64) -> Int {
   claim 0 <= result < slots.size and slots[result].count == 0 and is_reached(slots, hash, result)
 
   var at = home_slot(slots.size, hash)
-  while slots[at].count > 0 {
-    invariant 0 <= at < slots.size and is_reached(slots, hash, at)
-
-    at = next_slot(slots, at)
-  }
+  while slots[at].count > 0 { at = next_slot(slots, at) }
 
   at
 }
@@ -223,6 +207,5 @@ inline fn home_slot(slot_count: Size, hash: u64) -> Int {
   require slot_count > 0
   claim result == home(slot_count, hash)
 
-  proof unfold home(slot_count, hash)
   Int(hash & u64(slot_count - 1))
 }

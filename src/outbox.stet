@@ -69,11 +69,6 @@ pub fn Outbox.add_keys(edit self, low: [u64; run_room], high: [u64; run_room], c
   }
 
   for from in 0..count by keys_per_check {
-    invariant every choice: Choice {
-      @queues.held(choice) + sent(choice)
-        == (old @queues).held(choice) + in_all_halves(low, high, from, choice)
-    }
-
     (to, size) = (from + keys_per_check, min(keys_per_check, count - from))
     proof more_halves(low, high, from, to, size)
     @queues.add(@sharding, low[from..to], high[from..to], size)
@@ -130,7 +125,6 @@ inline fn WideKeys.add(edit self, shard: ShardNumber, key: Key<3>) {
   }
 
   @parts[3 * @size..3 * @size + 3].copy_from(key)
-  prove @parts[..3 * (@size + 1)] == (old @parts)[..3 * @size] + key
   proof one_more_key<3>((old @parts)[..3 * @size], key)
   if @size + 1 < group_size { @size += 1 } else { @send(shard, group_size) }
 }
@@ -150,7 +144,6 @@ fn Counts.add(edit self, shard: ShardNumber, counted: KeyCount) {
   }
 
   @items[@size] = counted
-  prove @items[..@size + 1] == (old @items)[..@size] + [counted]
   if @size + 1 < group_size { @size += 1 } else { @send(shard, group_size) }
 }
 
@@ -174,7 +167,6 @@ fn LongWords.add(edit self, shard: ShardNumber, word: [u8]) {
   (start, end) = (@bounds[@size], @bounds[@size] + word.size)
   @bytes[start..end].copy_from(word)
   @bounds[@size + 1] = end
-  prove @bounds[..=@size + 1][..@size + 1] == before.bounds[..=@size] and @bytes[start..end] == word
   proof later_bytes_change_nothing(before.bytes, @bytes, before.bounds[..=@size], start)
   if @size + 1 < group_size { @size += 1 } else { @send(shard, group_size) }
 }

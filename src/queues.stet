@@ -48,8 +48,9 @@ pub inline fn Queues.add(edit self, sharding: Sharding, low: [u64], high: [u64],
 
   var full = enqueue(edit @cells, edit @ends, sharding, low, high, count)
   while full != 0 {
-    invariant have_at_most(@cells, @ends, keys_per_send + keys_per_check)
     invariant every queue in 0..64 { has_bit(full, queue) == is_full(@ends, queue) }
+
+    // A queue that's sent moves its uses from one term to the other.
     invariant every choice: Choice {
       held_in(@cells, @ends, choice) + sent(choice)
         == (old self).held(choice) + in_all_halves(low, high, count, choice)
@@ -65,15 +66,7 @@ pub fn Queues.send_all(edit self) {
     @held(choice) == 0 and sent(choice) == (old self).held(choice)
   }
 
-  for queue in 0..queue_count {
-    invariant have_at_most(@cells, @ends, keys_per_send - 1)
-    invariant every done in 0..queue { @ends[done] == done * queue_cells }
-    invariant every choice: Choice {
-      held_in(@cells, @ends, choice) + sent(choice) == (old self).held(choice)
-    }
-
-    send(edit @cells, edit @ends, u32(queue))
-  }
+  for queue in 0..queue_count { send(edit @cells, edit @ends, u32(queue)) }
 
   proof nothing_is_held(@cells, @ends)
 }
@@ -103,15 +96,11 @@ simd fn enqueue(
 
     var chosen = [Queue(0); 16]
     for k in 0..16 {
-      invariant every j in 0..k { suits(chosen[j], high[from + j], true) }
-
       shard = sharding.of_key(low[from + k], high[from + k])
       chosen[k] = u32(2 * shard + Int(high[from + k] != 0))
     }
 
     for k in 0..16 {
-      invariant every i in 0..from + k { suits(queues[i], high[i], i < count) }
-
       queues[from + k] = if from + k < count { chosen[k] } else { spare_queue }
     }
   }

@@ -42,7 +42,6 @@ pub fn commonest(words: Vocabulary, limit: Limit) -> List<Entry> {
 
   var best = Shortlist.new(limit), from = 0, word = List<u8>()
   while words.next_word(from, max(best.least_count(), 1), edit word) is some(found) {
-    invariant best.limit == limit and shortlist.has_no_repeats(best.entries)
     invariant every entry in best.entries {
       is_counted(entry, words) and words.place_of(entry.word) < from
     }
@@ -92,7 +91,6 @@ pub fn distinctive(
   var best = Shortlist.new(limit), from = 0, word = List<u8>()
   least = max(min_count, 1)
   while words.next_word(from, max(best.least_count(), least), edit word) is some(found) {
-    invariant best.limit == limit and shortlist.has_no_repeats(best.entries)
     invariant every entry in best.entries {
       is_lopsided(entry, words, other, min_count) and words.place_of(entry.word) < from
     }

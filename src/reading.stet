@@ -88,9 +88,6 @@ fn count_shares(
   var counter = Counter.new(sharding, seed)
   var warnings = Set<Warning>(), buffer = List.filled(chunk_bytes, u8(0))
   while Shares.next() is some(share) {
-    invariant sent(none) == counter.gone(none) and count_span never failed
-    invariant if warnings.is_empty() { count_span never returned false }
-
     for span in divided[share] {
       invariant sent(none) == counter.gone(none) and count_span never failed
       invariant if warnings.is_empty() { count_span never returned false }

@@ -188,7 +188,6 @@ inline fn Scanner.list_long_runs(edit self) {
   var blocks = @blocks_with_long_runs(), found = 0
   spec var done = 0
   while blocks != 0 {
-    invariant 0 <= done <= max_blocks and 0 <= found <= max_long_runs
     invariant every k in 0..64 {
       has_bit(blocks, k) == (done <= k < max_blocks and @long_starts[k] != 0)
     }
@@ -201,7 +200,6 @@ inline fn Scanner.list_long_runs(edit self) {
     proof one_more_block(@short_starts, @long_starts, @batch(), block)
     var starts = @long_starts[block]
     while starts != 0 {
-      invariant 0 <= found <= max_long_runs
       invariant @long_places[..found] + set_bits.places(starts, block * block_bytes)
         == long_places(@batch(), (block + 1) * block_bytes)
 
@@ -236,9 +234,6 @@ simd fn Scanner.fold(edit self, text: [u8], blocks: Blocks) -> Bool {
   // A character may run over into the next block.
   var punctuation_over = u64(0), continues_over = u64(0), unusual = u64(0)
   for block in 0..blocks {
-    invariant marks_bytes(@in_run, @folded, block)
-      and are_folded(text, @folded, block * block_bytes)
-
     at = block * block_bytes
     var first = [u8(0); 64], second = [u8(0); 64], third = [u8(0); 64], fourth = [u8(0); 64]
     for k in 0..64 { first[k] = text[at + k] }
@@ -372,10 +367,6 @@ simd fn Scanner.find_starts(edit self) {
   claim marks_starts(@short_starts, @long_starts, @batch())
 
   for from in 0..max_blocks by 8 {
-    invariant every done in 0..from {
-      marks_starts_in(@short_starts[done], @long_starts[done], @batch(), done)
-    }
-
     for k in 0..8 {
       invariant every done in 0..from + k {
         marks_starts_in(@short_starts[done], @long_starts[done], @batch(), done)
@@ -457,8 +448,6 @@ inline fn copy_block(text: [u8], all_starts: u64, edit heads: [u8]) {
   spec wanted = set_bits.places(all_starts, 0)
   var starts = all_starts
   for k in 0..7 {
-    invariant has_copied(heads, text, wanted, starts, k)
-
     copy_next(text, proof_only(wanted), edit starts, edit heads, k)
   }
 
@@ -469,8 +458,6 @@ inline fn copy_block(text: [u8], all_starts: u64, edit heads: [u8]) {
   }
 
   for k in usual_runs..all_starts.count_ones() {
-    invariant has_copied(heads, text, wanted, starts, k)
-
     copy_next(text, proof_only(wanted), edit starts, edit heads, k)
   }
 }

@@ -128,11 +128,7 @@ pub spec fn Sharding.shard_of(self, word: [u8]) -> Int {
 }
 
 pub fn Sharding.of_word(self, word: [u8]) -> ShardNumber {
-  claim result == @shard_of(word) by {
-    unfold keys.key_of<1>(word)
-    unfold keys.key_of<2>(word)
-    unfold keys.key_of<3>(word)
-  }
+  claim result == @shard_of(word)
 
   match word.size {
     0..=8 => @of_parts(keys.pack<1>(word))

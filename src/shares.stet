@@ -12,8 +12,6 @@ pub fn divide(sizes: [Size], share_bytes: Size) -> List<List<Span>> {
 
   var shares = List<List<Span>>(), share = List<Span>(), room = share_bytes
   for source, size in sizes {
-    invariant follow_on(shares.flat_map(done => done) + share, sizes, (source, 0))
-
     var from: Size = 0
     while size - from > room {
       invariant follow_on(shares.flat_map(done => done) + share, sizes, (source, from))

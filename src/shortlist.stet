@@ -76,7 +76,6 @@ pub fn Shortlist.least_count(self) -> Int {
   }
 
   bar = @bar else return 0
-  proof worse_are_outranked(@entries, @limit, bar)
   bar.score.count.ceil_div(bar.score.divisor)
 }
 

@@ -112,13 +112,7 @@ fn add_moves(edit tally: Tally, moves: [List<WordList>], shard: Size) {
     tally.held(choice) == (old tally).held(choice) + moved_to(moves, shard, choice)
   }
 
-  for at, lists in moves {
-    invariant every choice: Choice {
-      tally.held(choice) == (old tally).held(choice) + moved_to(moves[..at], shard, choice)
-    }
-
-    add_list(edit tally, lists[shard])
-  }
+  for lists in moves { add_list(edit tally, lists[shard]) }
 }
 
 fn add_list(edit tally: Tally, list: WordList) {

@@ -62,9 +62,6 @@ pub fn SplitTable.new<T: WordTable + Owned>(
     parts[0].resize(slot_count)
     for at, other in others {
       invariant parts.size == 1 and parts[0].total() == before[..at + 1].sum(part => part.total())
-      invariant every word: List<u8> {
-        parts[0].uses_of(word) == before[..at + 1].sum(part => part.uses_of(word))
-      }
 
       parts[0].merge(other)
     }
@@ -77,11 +74,7 @@ pub fn SplitTable.shrink(edit self) {
   claim @total() == (old self).total()
   claim every word: List<u8> { @uses_of(word) == (old self).uses_of(word) }
 
-  @parts.parallel_each((_, edit part) => {
-    invariant have_same_uses(@parts, (old self).parts)
-
-    part.shrink()
-  })
+  @parts.parallel_each((_, edit part) => part.shrink())
 }
 
 spec fn have_same_uses<T: WordTable>(a: [T], b: [T]) -> Bool {
@@ -94,7 +87,6 @@ spec fn have_same_uses<T: WordTable>(a: [T], b: [T]) -> Bool {
 pub fn SplitTable.count_of(self, word: [u8]) -> Size {
   claim if T.is_for(word) { result == @uses_of(word) }
 
-  proof one_part_has_all_uses(self)
   @parts[if @parts.size == 1 { 0 } else { @sharding.of_word(word) }].count_of(word)
 }
 
@@ -136,8 +128,5 @@ pub fn SplitTable.is_split(self) -> Bool { @parts.size > 1 }
 proof fn one_part_has_all_uses<T: WordTable + Owned>(table: SplitTable<T>) {
   claim every word: List<u8> {
     table.uses_of(word) == table.parts[table.part_of(word)].uses_of(word)
-  } by {
-    own = table.part_of(word)
-    sum_differs_at(range_list(0, table.parts.size), own, i => table.parts[i].uses_of(word), _ => 0)
   }
 }

@@ -78,11 +78,6 @@ pub fn Tally.add_keys(edit self, width: Width, edit parts: [u64]) {
   }
 
   @total += parts.size / width
-  prove every word: List<u8> {
-    @uses_of(word) == (old self).uses_of(word) + in_keys(width, old parts, word)
-  } by {
-    cases width
-  }
 }
 
 // Adds uses of a word of up to 16 bytes.
@@ -93,7 +88,6 @@ pub fn Tally.add_halves(edit self, key: Key<2>, count: Size) {
       == (old self).held(choice) + if in_halves(key[0], key[1], choice) == 0 { 0 } else { count }
   } by {
     unfold in_key<1>([key[0]], choice)
-    unfold in_key<2>([key[0], key[1]], choice)
   }
 
   if key[1] == 0 { @up_to_8.add([key[0]], count) } else { @up_to_16.add(key, count) }

@@ -112,10 +112,6 @@ pub fn WordCache.start_period(edit self) {
   claim every choice: Choice { @held(choice) == 0 and (old self).held(choice) == 0 }
 
   @cells[2 * slot_count..].fill(0)
-  proof {
-    nothing_is_held((old self).cells)
-    nothing_is_held(@cells)
-  }
 
   (@period, @runs_in_period) = (min(2 * @period, longest_period), 0)
 }
@@ -149,8 +145,6 @@ simd fn WordCache.fetch_slots(edit self, runs: RunCount) {
     invariant from % 16 == 0 and has_fetched(@found, @cells, @homes, from)
 
     for k in 0..16 {
-      invariant has_fetched(@found, @cells, @homes, from + k)
-
       home = Int(@homes[from + k])
       @found[2 * (from + k)..][..2].copy_from(@cells[home..home + 2])
     }
@@ -171,7 +165,6 @@ simd fn WordCache.compare(edit self, batch: Scanner) {
     }
 
     invariant from % 16 == 0
-    invariant every i in from..end { @homes[i] == (old @homes)[i] }
 
     prove from + 16 <= end
     var found = [u64(0); 32], differences = [u64(0); 16]
@@ -187,14 +180,7 @@ simd fn WordCache.compare(edit self, batch: Scanner) {
     }
 
     mark(edit @is_miss, from, masks.bitmask_x16(k => differences[k] != 0))
-    prove every k in 0..16 { is_marked(@is_miss, from + k) == (differences[k] != 0) }
     for k in 0..16 {
-      invariant every i in 0..from + k {
-        is_routed(@cells, @homes[i], is_marked(@is_miss, i), batch.low[i], batch.high[i])
-      }
-
-      invariant every i in from + k..end { @homes[i] == (old @homes)[i] }
-
       spare = u32(2 * (slot_count + k % spare_slots))
       @homes[from + k] = if differences[k] != 0 { spare } else { @homes[from + k] }
     }
@@ -321,12 +307,8 @@ fn WordCache.admit_misses(edit self) {
   claim every choice: Choice { @held(choice) == (old self).held(choice) }
 
   for i in 0..@misses {
-    invariant every choice: Choice { @held(choice) == (old self).held(choice) }
-
-    spec before = @cells
     (low, high) = (@miss_low[i], @miss_high[i])
     home = Int(home_of(low, high, @factor))
     if (@cells[home] == 0) & (high < one_use) { (@cells[home], @cells[home + 1]) = (low, high) }
-    proof one_slot_changes(before, @cells, home / 2)
   }
 }

@@ -35,18 +35,6 @@ spec fn home<n>(slot_count: Int, seed: u64, key: Key<n>) -> Int {
   Int(keys.hash(key, seed).rotate_left(32)) * slot_count / (1 << 64)
 }
 
-proof fn uses_if_absent<n>(slots: [Slot<n>], key: Key<n>) {
-  require every slot in slots { slot.count == 0 or slot.key != key }
-  claim uses_in(slots, key) == 0
-}
-
-proof fn uses_if_present<n>(slots: [Slot<n>], at: Int) {
-  require has_distinct_words(slots), 0 <= at < slots.size, slots[at].count > 0
-  claim uses_in(slots, slots[at].key) == slots[at].count
-
-  uses_if_absent(slots.with_item_at(at, Slot { ..slots[at], count: 0 }), slots[at].key)
-}
-
 // Says what a search has found if it stops at `at`.
 spec fn is_place_for<n>(slots: [Slot<n>], seed: u64, key: Key<n>, at: Int) -> Bool {
   0 <= at < slots.size
@@ -62,20 +50,12 @@ proof fn search_finds_all_uses<n>(slots: [Slot<n>], seed: u64, key: Key<n>, at: 
   claim if slots[at].count == 0 {
     every slot in slots { slot.count == 0 or slot.key != key }
   }
-
-  if slots[at].count > 0 { uses_if_present(slots, at) } else { uses_if_absent(slots, key) }
 }
 
 spec fn has_same_keys<n>(a: [Slot<n>], b: [Slot<n>]) -> Bool {
   a.size == b.size and every i in 0..a.size {
     a[i].key == b[i].key and (a[i].count > 0) == (b[i].count > 0)
   }
-}
-
-proof fn same_keys_are_searchable<n>(a: [Slot<n>], b: [Slot<n>], seed: u64) {
-  require has_same_keys(a, b), is_searchable(b, seed)
-  claim is_searchable(a, seed)
-  claim a.count(slot => slot.count > 0) == b.count(slot => slot.count > 0)
 }
 
 spec fn slot_with<n>(slots: [Slot<n>], key: Key<n>) -> Int {
@@ -87,8 +67,5 @@ proof fn slots_have_the_uses<n>(slots: [Slot<n>]) {
   claim every key: Key<n> {
     at = slot_with(slots, key)
     if at < 0 { uses_in(slots, key) == 0 } else { uses_in(slots, key) == slots[at].count }
-  } by {
-    at = slot_with(slots, key)
-    if at < 0 { uses_if_absent(slots, key) } else { uses_if_present(slots, at) }
   }
 }

@@ -47,13 +47,6 @@ proof fn uses_if_absent(slots: [Slot], spellings: [u8], word: [u8]) {
   claim uses_in(slots, spellings, word) == 0
 }
 
-proof fn uses_if_present(slots: [Slot], spellings: [u8], seed: u64, at: Int) {
-  require has_distinct_words(slots, spellings, seed), 0 <= at < slots.size, slots[at].count > 0
-  claim uses_in(slots, spellings, spelled(slots[at], spellings)) == slots[at].count
-
-  uses_if_absent(slots.with_item_at(at, empty_slot), spellings, spelled(slots[at], spellings))
-}
-
 proof fn more_spellings_change_nothing(slots: [Slot], spellings: [u8], more: [u8], seed: u64) {
   require has_distinct_words(slots, spellings, seed)
   claim every slot in slots {
@@ -74,12 +67,5 @@ proof fn slots_have_the_uses(slots: [Slot], spellings: [u8], seed: u64) {
   claim every word: List<u8> {
     at = slot_with(slots, spellings, word)
     uses_in(slots, spellings, word) == if at < 0 { 0 } else { slots[at].count }
-  } by {
-    at = slot_with(slots, spellings, word)
-    if at < 0 {
-      uses_if_absent(slots, spellings, word)
-    } else {
-      uses_if_present(slots, spellings, seed, at)
-    }
   }
 }

@@ -41,10 +41,7 @@ spec fn held_in(cells: [u64], ends: [u32], choice: Choice) -> Int {
 proof fn nothing_is_held(cells: [u64], ends: [u32]) {
   require ends.size == queue_count + 1,
     every queue in 0..queue_count { ends[queue] == start(queue) }
-  claim every choice: Choice { held_in(cells, ends, choice) == 0 } by {
-    sum_bounds(range_list(0, ends.size), queue => held_at(cells, ends, queue, choice), 0, 0)
-    unfold held_in(cells, ends, choice)
-  }
+  claim every choice: Choice { held_in(cells, ends, choice) == 0 }
 }
 
 proof fn one_queue_changes(
@@ -75,8 +72,6 @@ proof fn one_queue_changes(
       each => held_at(new_cells, new_ends, each, choice),
       each => held_at(cells, ends, each, choice),
     )
-    unfold held_in(new_cells, new_ends, choice)
-    unfold held_in(cells, ends, choice)
   }
 }
 

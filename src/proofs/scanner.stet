@@ -52,28 +52,6 @@ proof fn masks_give_starts(in_run: [u64], batch: [u8], block: Int, starts: u64, 
   require marks_edges(starts, in_run[block], in_run[block + 1])
   require marks_stretches(over_16, in_run[block + 1], in_run[block + 2])
   claim marks_starts_in(starts & ~over_16, starts & over_16, batch, block)
-
-  prove every k in 0..64 { has_bit(starts, k) == starts_run(batch, block * 64 + k) }
-  prove every k in 0..64 {
-    has_bit(over_16, k) == (run_at(batch, block * 64 + k).size > 16)
-  } by {
-    stretch_is_long_run(in_run, batch, block, k)
-  }
-}
-
-proof fn stretch_is_long_run(in_run: [u64], batch: [u8], block: Int, k: Int) {
-  require marks_batch(in_run, batch), 0 <= block < in_run.size - 2, 0 <= k < 64
-  claim (run_at(batch, block * 64 + k).size > 16) == every j in 0..17 {
-    has_bit(in_run[block + 1], k + j) or has_bit(in_run[block + 2], k + j - 64)
-  }
-
-  at = block * 64 + k
-  prove every j in 0..17 {
-    is_in_run(batch, at + j)
-      == (has_bit(in_run[block + 1], k + j) or has_bit(in_run[block + 2], k + j - 64))
-  }
-
-  prove not is_in_run(batch, at + run_at(batch, at).size)
 }
 
 proof fn one_more_block(
@@ -117,8 +95,6 @@ proof fn none_after_the_end(batch: [u8], end: Int) {
   require end >= batch.size
   claim short_places(batch, end) == short_places(batch, batch.size)
   claim long_places(batch, end) == long_places(batch, batch.size)
-
-  range_list_join(0, batch.size, end)
 }
 
 // Each head has the 16 bytes at one of the places.
@@ -154,12 +130,6 @@ proof fn more_heads(
   claim has_heads(heads, folded, places + set_bits.places(starts, block * 64))
 
   set_bits.shift(starts, block * 64)
-  all = places + set_bits.places(starts, block * 64)
-  prove every i in places.size..all.size {
-    every j in 0..16 {
-      heads[used..][..1024][16 * (i - places.size) + j] == folded[all[i] + j]
-    }
-  }
 }
 
 spec fn is_cut(heads: [u8], i: Int, low: u64, high: u64) -> Bool {

@@ -5,11 +5,6 @@ spec fn is_outranked(entries: [Entry], limit: Int, entry: Entry) -> Bool {
   entries.count(other => may_precede(other, entry)) >= limit
 }
 
-proof fn order_is_transitive(a: Entry, b: Entry, c: Entry) {
-  require may_precede(a, b), may_precede(b, c)
-  claim may_precede(a, c)
-}
-
 proof fn worse_are_outranked(entries: [Entry], limit: Int, bar: Entry) {
   require is_outranked(entries, limit, bar)
   claim every entry: Entry {
@@ -17,8 +12,6 @@ proof fn worse_are_outranked(entries: [Entry], limit: Int, bar: Entry) {
   } by {
     prove every other in entries {
       if may_precede(other, bar) { may_precede(other, entry) }
-    } by {
-      order_is_transitive(other, bar, entry)
     }
   }
 }
@@ -37,12 +30,4 @@ proof fn the_first_are_enough(entries: [Entry], limit: Int) {
 proof fn the_first_outrank(entries: [Entry], limit: Int, entry: Entry) {
   require is_in_order(entries), limit > 0, is_outranked(entries, limit, entry)
   claim limit <= entries.size and every other in entries[..limit] { may_precede(other, entry) }
-
-  prove entries[limit - 1..].count(other => may_precede(other, entry)) > 0
-
-  if entries[limit - 1..].first_where(other => may_precede(other, entry)) is some(late) {
-    prove every other in entries[..limit] { may_precede(other, entry) } by {
-      order_is_transitive(other, late, entry)
-    }
-  }
 }

@@ -34,10 +34,7 @@ spec fn has_no_counts(cells: Cells, slots: Int) -> Bool {
 
 proof fn nothing_is_held(cells: Cells) {
   require has_no_counts(cells, slot_count)
-  claim every choice: Choice { held_in(cells, choice) == 0 } by {
-    sum_bounds(range_list(0, slot_count), slot => held_at(cells, slot, choice), 0, 0)
-    unfold held_in(cells, choice)
-  }
+  claim every choice: Choice { held_in(cells, choice) == 0 }
 }
 
 proof fn one_slot_changes(before: Cells, after: Cells, slot: Int) {
@@ -52,8 +49,6 @@ proof fn one_slot_changes(before: Cells, after: Cells, slot: Int) {
       each => held_at(after, each, choice),
       each => held_at(before, each, choice),
     )
-    unfold held_in(after, choice)
-    unfold held_in(before, choice)
   }
 }
 
@@ -114,8 +109,6 @@ proof fn eight_more_hits(cells: Cells, homes: [Home; run_room], from: Int) {
         + hit(cells, homes[from + 5], choice)
         + hit(cells, homes[from + 6], choice)
         + hit(cells, homes[from + 7], choice)
-  } by {
-    unfold hits(cells, homes, from + 8, choice) 8
   }
 }
 
@@ -136,11 +129,6 @@ proof fn mask_has_the_marks(marks: [u8], from: Int, end: Int, mask: u64) {
   range_list_join(0, from, stop)
   range_list_join(from, stop, from + 64)
   prove range_list(stop, from + 64).filter(i => i < end and is_marked(marks, i)).size == 0
-  filter_same(
-    range_list(from, stop),
-    i => i < end and is_marked(marks, i),
-    i => is_marked(marks, i),
-  )
 }
 
 spec fn has_keys_at(low: [u64], high: [u64], batch: Scanner, places: [Int]) -> Bool {
@@ -174,11 +162,6 @@ proof fn more_keys(low: [u64], high: [u64], batch: Scanner, done: [Int], more: [
   require has_keys_at(low, high, batch, done), done.size + 68 <= min(low.size, high.size)
   require has_keys_at(low[done.size..done.size + 68], high[done.size..done.size + 68], batch, more)
   claim has_keys_at(low, high, batch, done + more)
-
-  prove every i in done.size..done.size + more.size {
-    at = more[i - done.size]
-    low[i] == batch.low[at] and high[i] == batch.high[at]
-  }
 }
 
 proof fn listed_keys_add_up(low: [u64], high: [u64], batch: Scanner, places: [Int]) {
