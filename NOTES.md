@@ -20,6 +20,7 @@ The spec leaves these open. Each has the answer that the program gives today.
 5. A list has the best words, best first, and ties are in alphabetical order.
 6. Counting one more use of a short word allocates nothing.
 7. If some text couldn't be read, I'm told.
+8. Memory grows with the number of different spellings, and not with the length of the text.
 
 ## Other rules
 - A curly apostrophe counts as a straight one, and an accent is the same however it was typed.

@@ -39,26 +39,53 @@ as in `a''b`, are one.
 
 On four cores of a shared virtual machine, a 2 GB file and 2 GB of articles, with a million different
 words each, take 2 to 3 seconds and about 110 MB. 15 million words that are all different take under
-2 seconds and 600 MB. A pipe is counted on one core, and cores wait for each other on a text that's
-mostly one long word.
+2 seconds and 600 MB. A pipe is counted on one core, and so is a file with no ASCII space, line break
+or punctuation. Cores wait for each other on a text that's mostly one long word.
 
 ## What's proved
-- The counts in each shard's tables add up to the number of words that were put in them, however the
-  tables grow or have words removed. Finding the words in the text, passing them through the caches
-  and queues, and putting the shards together are only tested.
-- Two different words never get the same key from `keys.pack`, even if one is the beginning of the
-  other, given that no word has a zero byte. Most keys are cut by the scanner's vector code instead,
-  and it's only tested that those are the same. So is that each word is then stored once, in the
-  right table and with the right count.
-- The count beside a distinctive word meets the minimum. The rule that picks these words only accepts
-  one that's a larger share of its own collection than of the other. Looking up the counts for that
-  rule is only tested.
-- Each list is in order of its exact scores, and ties are in alphabetical order. Removing accents
-  for that order is only tested, and so is that no better word was left out.
-- The loops that scan the text, count words in the cache, queue its misses and count the short words
-  that are already in a table never allocate. That the code between those loops only allocates when
-  a table or a buffer grows isn't proved.
+The scanner cuts the text into *runs*, most of which are words already. They go through each core's
+cache and queues to the shards. When the counting ends, a run such as `dogs'` is respelled as its
+words. Each of these stages is proved by itself, and the few lines that join them up are only tested.
 
-Reading files and printing the report are only tested. The tests compare the counts with a plain
-version's on generated text that's cut at any point, and test/large.py checks the built program's
-lists on 300 MB, with one core and with several.
+**Counting**
+- The scanner finds each run of a batch once, and its keys hold just those runs. Each ASCII letter,
+  digit and apostrophe is in a run, in lower case, and any other ASCII byte ends one.
+- A core sends the shards each run that it found, once and as itself, whatever its cache and queues
+  do on the way. A shard's counts and its total gain just what it's sent.
+- Two different words never share a key or a count, even if one is the beginning of the other. A
+  table has each word once, and finds it with its own count, however it grows, shrinks, is merged or
+  has words removed.
+- A run that's respelled gives its count to each of its words, and no other count changes.
+- A finished collection has the counts that its shards had, and they add up to its total.
+- The shares that the cores take cover each byte of each file once.
+
+**The lists**
+- Each list has only words that qualify for it, once each and with their true counts. It's in order
+  of their exact scores, and ties are in alphabetical order.
+- A word that qualifies is only left out if the list is full of words that come before it.
+- A distinctive word meets the minimum, and is a larger share of its own collection than of the
+  other. Its score comes from its counts in the two.
+
+**Allocation**
+- Nothing allocates from the scan of a word of up to 24 bytes until it's sent to a shard, nor in the
+  loop there that counts the keys that a table already has. A table only inserts a word that it
+  doesn't have. That the rest of a shard's code allocates nothing for a known word is only tested.
+  The buffer that holds the end of a chunk allocates when it grows.
+
+## What's checked as it runs
+The program stops with a panic, and prints no report, unless:
+- the shards' totals add up to the number of runs that the cores found;
+- each word is in the shard where it will be looked up;
+- each new key holds a word of its table's size, and no short word that's added has a zero byte.
+
+## What's only tested
+- What a word is: which characters beyond ASCII end one, which runs need respelling, and how case and
+  accents are dealt with, in a word and in alphabetical order.
+- That no word is split or lost where a text is cut into shares, chunks and batches. The tests compare
+  the counts with a plain version's on generated text that's cut at any point.
+- Reading files, noticing bytes that aren't UTF-8, and telling you. All that's proved is that a core
+  passes on a failure or a warning that it meets.
+- Printing the report, with its percentages, "times as often", and the tables' entries and bytes.
+- Memory. test/memory.py checks that it stays the same when a text without spaces is twice as long.
+
+test/large.py checks the built program's lists on 300 MB, with one core and with several.
