@@ -32,8 +32,7 @@ pub InlineTable<n> is WordTable {
   fn memory(self) -> Int { @slots.size * (8 * n + 8) }
 
   fn count_of(self, word: [u8]) -> Size {
-    key = keys.pack<n>(word)
-    @count_of_key(key)
+    if word.size > 8 * n { 0 } else { @count_of_key(keys.pack<n>(word)) }
   }
 
   fn next_word(self, from: Size, least: Count, edit word: List<u8>) -> Found? {

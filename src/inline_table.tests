@@ -69,3 +69,9 @@ test "the other keys can be found after any are removed" (seed: u64, is_kept: [B
     expect table.count_of("{number}") == if is_kept[number - 1] { number } else { 0 }
   }
 }
+
+test "a word that's too long for the table has a count of 0" {
+  var table = InlineTable.new<1>(0)
+  table.add_word("85477580", 1)
+  expect table.count_of("854775807") == 0
+}
