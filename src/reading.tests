@@ -1,4 +1,5 @@
-import system { FakeDisk }
+import system { FakeDisk, OpenFile }
+import tasks
 import ./helpers { words_in }
 
 with Fs, Disk, FileInfo, FileControl = FakeDisk.new()
@@ -61,4 +62,57 @@ test "a file that shrinks while it's read is a failure" {
   expect read_span(source, Span { source: 0, from: 0, to: none }, edit buffer, _ => {
     Fs.files["file"] = List.filled(chunk_bytes + 1, 'a')
   }) fails io.Error { reason: :busy, .. }
+}
+
+// What another program can do to a file. An editor usually saves by putting a new one in its place.
+type Change = replace(Text) | rewrite(Text)
+
+fn make(change: Change) {
+  match change {
+    :replace(text) => io.save("./book", text)
+    :rewrite(text) => {
+      file = io.open_to_write("./book")
+      file.write_at(0, text)
+      file.resize(text.size)
+    }
+  }
+}
+
+// Changes the book just before one of the reads.
+type Meddler { change: Change, reads_before: Int }
+
+Meddler is Disk {
+  fn read_at_yielding(self, file: OpenFile, at: Int, edit into: [u8]) -> Disk.read_at_yielding {
+    if Disk.read_at.calls.size == @reads_before {
+      make(@change) catch e { panic("the fake disk has no faults, but gave {e}") }
+    }
+
+    match Disk.read_at(file, at, edit into) {
+      :ok(size) => :ok(size)
+      :failed(reason) => :failed(reason)
+    }
+  }
+
+  forward open, open_like, open_to_change, open_above, save_target, draft, draft_in_turn, draft_like
+  forward create_to_replace, publish, copy_range, read_at, write_at, sync, sync_yielding, resize
+  forward reserve, truncate_and_reopen, size, stat_file, lock, is_locked, sync_parent, unlink
+  forward keep_open, free_space, close, real_path
+}
+
+fn count_while_changing(
+  text: Str,
+  change: Change,
+  reads_before: Int,
+  share_bytes: Size,
+) -> Counted {
+  Fs.write_file("book", text)
+  _ = tasks.sleep(1s)
+  var warnings = List<Warning>()
+  listed = sources.list("./book", "book", edit warnings)
+  with Disk = Meddler { change, reads_before } { count_in_shares(listed, share_bytes, 1) }
+}
+
+test "a file that's saved again while it's read gets a warning" {
+  counted = count_while_changing("whale ".repeat(9), :replace("farm ".repeat(12)), 1, 6)
+  expect counted.warnings.keys().map(warning => warning.name) == ["book"]
 }
