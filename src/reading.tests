@@ -116,3 +116,36 @@ test "a file that's saved again while it's read gets a warning" {
   counted = count_while_changing("whale ".repeat(9), :replace("farm ".repeat(12)), 1, 6)
   expect counted.warnings.keys().map(warning => warning.name) == ["book"]
 }
+
+type Word = a | sea | whale
+type Book = List<Word> where it.size <= 12
+type Few = Int where 1 <= it <= 16
+
+fn text_of(book: Book) -> Text { book.map(word => "{word}").join(" ") }
+
+fn counts_of(book: Book) -> Map<Text, Int> {
+  var counts = Map<Text, Int>()
+  for word in book { counts.increment("{word}") }
+  counts
+}
+
+test "the counts are those of a text that the file really had, or else I'm told" (
+  before: Book,
+  after: Book,
+  is_replaced: Bool,
+  read: Few,
+  share_bytes: Few,
+) {
+  change: Change = if is_replaced { :replace(text_of(after)) } else { :rewrite(text_of(after)) }
+  counted = count_while_changing(text_of(before), change, read - 1, share_bytes) catch e {
+    expect e.reason is :busy | :changed and text_of(after).size < text_of(before).size
+    return
+  }
+
+  counts = words_in(counted.vocabulary)
+  if counted.warnings.is_empty() {
+    expect counts == counts_of(before) or counts == counts_of(after)
+  } else {
+    expect Disk.read_at.calls.size >= read  // So the change was made.
+  }
+}
