@@ -19,7 +19,7 @@ The spec leaves these open. Each has the answer that the program gives today.
    collection really does use it more often.
 5. A list has the best words, best first, and ties are in alphabetical order.
 6. Counting one more use of a short word allocates nothing.
-7. If some text couldn't be read, I'm told.
+7. If some text couldn't be read, or changed while it was read, I'm told.
 8. Memory grows with the number of different spellings, and not with the length of the text.
 
 ## Other rules
@@ -27,6 +27,9 @@ The spec leaves these open. Each has the answer that the program gives today.
 - Invisible characters, such as a soft hyphen, are dropped. A zero-width space separates words.
 - A script that's written without spaces, such as Chinese, is only divided at punctuation.
 - A byte that isn't UTF-8 separates words, and its file gets a warning.
+- A file that changes between being listed and being read to its end gets a warning. That's judged by
+  its size, its time and whether it's still the same file. If it's removed first, or cut short in the
+  middle of a read, there's no report.
 - A word never runs from one file into the next.
 - In a folder, names that begin with a period are left out silently. Links, pipes and devices there
   are left out with a warning.

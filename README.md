@@ -20,8 +20,9 @@ each list (20), and `--min-count` is how often a collection has to use a word fo
 distinctive (5). "Times as often" allows for the collections' sizes, and counts a word that's
 missing from the other as half a use there. NOTES.md says what a word is.
 
-It exits with 1 if it printed the report but warns that some text was skipped or wasn't UTF-8, with
-2 if the command was wrong or a file couldn't be read, and with 3 if output was lost.
+It exits with 1 if it printed the report but warns that some text was skipped, wasn't UTF-8 or changed
+during the count, with 2 if the command was wrong or a file couldn't be read, and with 3 if output
+was lost.
 
 ## How it works
 | A word of | Is kept as | In a slot of |
@@ -83,8 +84,8 @@ The program stops with a panic, and prints no report, unless:
   accents are dealt with, in a word and in alphabetical order.
 - That no word is split or lost where a text is cut into shares, chunks and batches. The tests compare
   the counts with a plain version's on generated text that's cut at any point.
-- Reading files, noticing bytes that aren't UTF-8, and telling you. All that's proved is that a core
-  passes on a failure or a warning that it meets.
+- Reading files, noticing that one changed or isn't UTF-8, and telling you. All that's proved is that
+  a core passes on a failure or a warning that it meets.
 - Printing the report, with its percentages, "times as often", and the tables' entries and bytes.
 - Memory. test/memory.py checks that it stays the same when a text without spaces is twice as long.
 

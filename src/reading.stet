@@ -6,7 +6,7 @@ import ./counter { Counter }
 import ./scanner { is_separator }
 import ./shards { Sharding, Shards, sent }
 import ./shares { Span }
-import ./sources { Source, Warning }
+import ./sources { Problem, Source, Warning }
 import ./spelling
 import ./vocabulary { Vocabulary }
 
@@ -46,7 +46,9 @@ pub fn count_words(sources: [Source], seed: u64, edit warnings: List<Warning>) -
   if bytes >= huge_page_bytes { cores.use_huge_pages() }
   even_share = bytes.ceil_div(cores.count())
   counted = count_in_shares(sources, even_share.clamp(min_share_bytes, max_share_bytes), seed)
-  warnings.append(counted.warnings.keys().sorted_by(warning => warning.name[..]))
+  warnings.append(
+    counted.warnings.keys().sorted_by(warning => (warning.name[..], Int(warning.problem)))
+  )
   counted.vocabulary
 }
 
@@ -81,26 +83,24 @@ fn count_shares(
 ) -> Outcome {
   claim if result.failure is none { sent(none) == result.runs }
 
-  // No failure and no damaged text goes unreported.
+  // No failure and no problem with the text goes unreported.
   claim if result.failure is none { count_span never failed }
-  claim if result.warnings.is_empty() { count_span never returned false }
+  claim if result.warnings.is_empty() { count_span never returned [_, ..] }
 
   var counter = Counter.new(sharding, seed)
   var warnings = Set<Warning>(), buffer = List.filled(chunk_bytes, u8(0))
   while Shares.next() is some(share) {
     for span in divided[share] {
       invariant sent(none) == counter.gone(none) and count_span never failed
-      invariant if warnings.is_empty() { count_span never returned false }
+      invariant if warnings.is_empty() { count_span never returned [_, ..] }
 
       source = sources[span.source]
-      is_utf8 = count_span(source, span, edit buffer, edit counter) catch error {
+      problems = count_span(source, span, edit buffer, edit counter) catch error {
         Shares.stop()
         return Outcome { runs: counter.runs, warnings, failure: Failure { share, error } }
       }
 
-      if not is_utf8 {
-        warnings.add(Warning { name: source.name, problem: :not_utf8 })
-      }
+      for problem in problems { warnings.add(Warning { name: source.name, problem }) }
     }
   }
 
@@ -108,23 +108,54 @@ fn count_shares(
   Outcome { runs: counter.runs, warnings, failure: none }
 }
 
-// Returns false if any of the span isn't UTF-8.
-fn count_span(source: Source, span: Span, edit buffer: [u8], edit counter: Counter) -> Bool {
+fn count_span(
+  source: Source,
+  span: Span,
+  edit buffer: [u8],
+  edit counter: Counter,
+) -> List<Problem> {
   claim sent(none) == counter.gone(none) - (old counter).gone(none)
+  claim if succeeds and result.is_empty() { Counter.end_text returned true }
 
-  read_span(source, span, edit buffer, chunk => counter.add(chunk))
-  counter.end_text()
+  is_unchanged = read_span(source, span, edit buffer, chunk => counter.add(chunk))
+  var problems = List<Problem>()
+  if not is_unchanged { problems.push(:changed) }
+  if not counter.end_text() { problems.push(:not_utf8) }
+  problems
+}
+
+// Returns false if the file has changed since it was listed, as its spans may then be parts of
+// different texts.
+fn read_span(source: Source, span: Span, edit buffer: [u8], visit: fn([u8])) -> Bool {
+  path = source.path else return read_stdin(visit)
+  file = io.open(path)
+  if source.size == 0 {
+    read_to_end(file.reader(), visit)
+  } else {
+    read_between_cuts(file, span, edit buffer, visit)
+  }
+
+  source.stat is none or source.stat == file.stat()
+}
+
+// Returns false if standard input is a file, and that changed while it was read.
+fn read_stdin(visit: fn([u8])) -> Bool {
+  file = io.open_stdin() else {
+    read_to_end(io.stdin(), visit)
+    return true
+  }
+
+  before = file.stat()
+  read_to_end(file.reader(), visit)
+  file.stat() == before
+}
+
+fn read_to_end(take reader: io.Reader, visit: fn([u8])) {
+  while reader.next() is some(chunk) { visit(chunk) }
 }
 
 // A cut may fall inside a word, so the spans on both sides of it move it on to the next separator.
-fn read_span(source: Source, span: Span, edit buffer: [u8], visit: fn([u8])) {
-  if source.size == 0 {
-    var reader = io.reader_or_stdin(source.path)
-    while reader.next() is some(chunk) { visit(chunk) }
-    return
-  }
-
-  file = io.open(source.path else panic("standard input has no size"))
+fn read_between_cuts(file: io.File, span: Span, edit buffer: [u8], visit: fn([u8])) {
   start = if span.from == 0 { 0 } else { next_separator(file, span.from, span.to) }
 
   // If all of the span is inside one word, an earlier span reads it.

@@ -4,14 +4,19 @@ import ./helpers { words_in }
 
 with Fs, Disk, FileInfo, FileControl = FakeDisk.new()
 
+fn source_named(name: Str) -> Source {
+  var warnings = List<Warning>()
+  sources.list("./{name}", name, edit warnings)[0]
+}
+
 fn count_files(contents: [List<u8>], share_bytes: Size) -> Counted {
-  var sources = List<Source>()
+  var listed = List<Source>()
   for number, content in contents {
     Fs.files["file{number}"] = content
-    sources.push(Source { name: "file{number}", path: "./file{number}", size: content.size })
+    listed.push(source_named("file{number}"))
   }
 
-  count_in_shares(sources, share_bytes, 1)
+  count_in_shares(listed, share_bytes, 1)
 }
 
 test "the counts and the tables' sizes are the same wherever the shares are cut" {
@@ -57,7 +62,7 @@ test "a file of several chunks is read to its end" {
 
 test "a file that shrinks while it's read is a failure" {
   Fs.files["file"] = List.filled(2 * chunk_bytes, 'a')
-  source = Source { name: "file", path: "./file", size: 2 * chunk_bytes }
+  source = source_named("file")
   var buffer = List.filled(chunk_bytes, u8(0))
   expect read_span(source, Span { source: 0, from: 0, to: none }, edit buffer, _ => {
     Fs.files["file"] = List.filled(chunk_bytes + 1, 'a')
@@ -107,14 +112,28 @@ fn count_while_changing(
 ) -> Counted {
   Fs.write_file("book", text)
   _ = tasks.sleep(1s)
-  var warnings = List<Warning>()
-  listed = sources.list("./book", "book", edit warnings)
+  listed = [source_named("book")]
   with Disk = Meddler { change, reads_before } { count_in_shares(listed, share_bytes, 1) }
 }
 
 test "a file that's saved again while it's read gets a warning" {
   counted = count_while_changing("whale ".repeat(9), :replace("farm ".repeat(12)), 1, 6)
-  expect counted.warnings.keys().map(warning => warning.name) == ["book"]
+  expect counted.warnings.keys() == [Warning { name: "book", problem: :changed }]
+}
+
+test "a change is noticed in a file that's standard input" {
+  is_changed = each(false, true)
+  Fs.write_file("book", "whale")
+  _ = tasks.sleep(1s)
+  Stdin.open_file.answer_next(:ok(io.open("./book").into_handle()))
+  is_unchanged = read_stdin(chunk => {
+    expect chunk == "whale"
+    if is_changed {
+      make(:rewrite("farms")) catch e { panic("the fake disk gave {e}") }
+    }
+  })
+
+  expect is_unchanged == not is_changed
 }
 
 type Word = a | sea | whale

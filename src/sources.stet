@@ -1,12 +1,14 @@
 // Finds the files that make up a collection.
 import io
 
-// A file or a pipe to read, or standard input if there's no path. The size is 0 unless it's a file.
-pub data Source { name: Text, path: Path?, size: Size }
+// A file or a pipe to read, or standard input if there's no path. Only a file has a size above 0,
+// or a stat, which says how it was when it was listed.
+pub data Source { name: Text, path: Path?, size: Size, stat: io.Stat? }
 
 pub table Problem | message: LogLine {
   not_a_file      | "skipped, since it isn't a regular file"
   not_utf8        | "some bytes aren't UTF-8, and were read as spaces"
+  changed         | "changed during the count, so its counts may be wrong"
 }
 
 // Something that may have left words out of the report.
@@ -14,10 +16,13 @@ pub data Warning { name: Text, problem: Problem }
 
 // A folder stands for the files below it, apart from hidden ones. Anything else stands for itself.
 pub fn list(path: Path?, name: Str, edit warnings: List<Warning>) -> List<Source> {
-  named = path else return [Source { name, path, size: 0 }]
+  named = path else return [Source { name, path, size: 0, stat: none }]
   stat = io.stat(named) else fail io.error(named, :missing)
-  if stat.kind == :folder { return files_below(named, name, edit warnings) }
-  [Source { name, path, size: if stat.kind == :file { file_size(named, stat) } else { 0 } }]
+  match stat.kind {
+    :folder => files_below(named, name, edit warnings)
+    :file => [file_source(name, named, stat)]
+    else => [Source { name, path, size: 0, stat: none }]
+  }
 }
 
 fn files_below(folder: Path, folder_name: Str, edit warnings: List<Warning>) -> List<Source> {
@@ -26,7 +31,7 @@ fn files_below(folder: Path, folder_name: Str, edit warnings: List<Warning>) -> 
     if is_hidden(entry.name) or entry.stat.kind == :folder { continue }
     name = "{folder_name.trim_suffix("/")}/{entry.name}"
     if entry.stat.kind == :file {
-      sources.push(Source { name, path: entry.path, size: file_size(entry.path, entry.stat) })
+      sources.push(file_source(name, entry.path, entry.stat))
     } else {
       warnings.push(Warning { name, problem: :not_a_file })
     }
@@ -35,8 +40,9 @@ fn files_below(folder: Path, folder_name: Str, edit warnings: List<Warning>) -> 
   sources
 }
 
-fn file_size(path: Path, stat: io.Stat) -> Size {
-  Size.of(stat.size) else fail io.error(path, :too_large)
+fn file_source(take name: Text, path: Path, stat: io.Stat) -> Source {
+  size = Size.of(stat.size) else fail io.error(path, :too_large)
+  Source { name, path, size, stat }
 }
 
 fn is_hidden(path: Str) -> Bool { path.starts_with(".") or path.contains("/.") }
