@@ -121,3 +121,13 @@ test "a reader that goes away ends the tool with 141" with scenarios {
     expect process.wait_for_exit(1m) == 141
   })
 }
+
+test "a reader that goes away doesn't hide a warning" with scenarios {
+  with_tool(() => {
+    write_file("old", concat(["na", [0xef], "ve"]))
+    process = start_command("sea old")
+    process.close_output()
+    expect process.wait_for_exit(1m) == 141
+    expect process.stderr() == "tally: old: some bytes aren't UTF-8, and were read as spaces\n"
+  })
+}
