@@ -21,8 +21,8 @@ distinctive (5). "Times as often" allows for the collections' sizes, and counts 
 missing from the other as half a use there. NOTES.md says what a word is.
 
 It exits with 1 if it printed the report but warns that some text was skipped, wasn't UTF-8 or changed
-during the count, with 2 if the command was wrong or a file couldn't be read, and with 3 if output
-was lost.
+during the count, with 2 if the command was wrong or a file couldn't be read, with 3 if output was
+lost, and with 141 if its reader stopped early, as `head` does. It still warns in the last two cases.
 
 ## How it works
 | A word of | Is kept as | In a slot of |

@@ -25,12 +25,20 @@ fn main() -> u8 {
   var warnings = List<Warning>()
   (first, second) = read_both(options, edit warnings) catch e { return io.report(2, "tally: {e}") }
   text = report.comparison(first, second, options.top, options.min_count)
-  io.with_stdout(add => add(text)) catch e {
+
+  // A print would end the program if its reader had gone, as after `| head`, and lose the warnings.
+  io.write_stdout(text) catch e {
+    warn(warnings)
+    if e.reason is :closed { return 141 }
     return io.report(3, "tally: the output is incomplete: {e}")
   }
 
-  for warning in warnings { Log.line("tally: {warning.name}: {warning.problem.message}") }
+  warn(warnings)
   if warnings.is_empty() { 0 } else { 1 }
+}
+
+fn warn(warnings: [Warning]) {
+  for warning in warnings { Log.line("tally: {warning.name}: {warning.problem.message}") }
 }
 
 fn read_both(options: Options, edit warnings: List<Warning>) -> (Collection, Collection) {
