@@ -58,7 +58,8 @@ words. Each of these stages is proved by itself, and the few lines that join the
   has words removed.
 - A run that's respelled gives its count to each of its words, and no other count changes.
 - A finished collection has the counts that its shards had, and they add up to its total.
-- The shares that the cores take cover each byte of each file once.
+- The shares cover each byte of each file once. They're dealt in order, with none skipped or repeated.
+  Unless a read fails, a core takes shares until none is left, and reads each part of them once.
 
 **The lists**
 - Each list has only words that qualify for it, once each and with their true counts. It's in order

@@ -33,6 +33,14 @@ type Dealer { dealt: Size = 0, shares: Size }
 locked port Shares = Dealer { next, stop }
 
 fn Dealer.next(edit self) -> Size? {
+  // No number is skipped or repeated, and they don't run out early.
+  claim match result {
+    some(share) => share == old @dealt and @dealt == share + 1 and share < @shares
+    none => @dealt == old @dealt and @dealt >= @shares
+  }
+
+  claim @shares == old @shares
+
   if @dealt >= @shares { return none }
   @dealt += 1
   @dealt - 1
@@ -83,6 +91,13 @@ fn count_shares(
 ) -> Outcome {
   claim if result.failure is none { sent(none) == result.runs }
 
+  // Unless it fails, it takes shares until none is left, and reads each of their spans once.
+  claim if result.failure is none { Shares.next returned none and Shares.stop never called }
+  claim if result.failure is none {
+    count_span.calls.size == spans_dealt(divided).size
+      and every span in spans_dealt(divided) { count_span(span: span) called }
+  }
+
   // No failure and no problem with the text goes unreported.
   claim if result.failure is none { count_span never failed }
   claim if result.warnings.is_empty() { count_span never returned [_, ..] }
@@ -90,7 +105,12 @@ fn count_shares(
   var counter = Counter.new(sharding, seed)
   var warnings = Set<Warning>(), buffer = List.filled(chunk_bytes, u8(0))
   while Shares.next() is some(share) {
-    for span in divided[share] {
+    for at, span in divided[share] {
+      invariant count_span.calls.size + divided[share].size - at == spans_dealt(divided).size
+      invariant every dealt in spans_dealt(divided) {
+        count_span(span: dealt) called or divided[share][at..].has(dealt)
+      }
+
       invariant sent(none) == counter.gone(none) and count_span never failed
       invariant if warnings.is_empty() { count_span never returned [_, ..] }
 
@@ -106,6 +126,14 @@ fn count_shares(
 
   counter.finish()
   Outcome { runs: counter.runs, warnings, failure: none }
+}
+
+spec fn spans_dealt(divided: [List<Span>]) -> [Span] {
+  Shares.next.calls.flat_map(call => spans_in(divided, call.result else none))
+}
+
+spec fn spans_in(divided: [List<Span>], share: Size?) -> [Span] {
+  if share is some(number) and number < divided.size { divided[number] } else { [] }
 }
 
 fn count_span(
