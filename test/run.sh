@@ -30,6 +30,13 @@ expect_exit 0 "$PROGRAM" pipe - < land
 expect_text out '4          2  pipe'
 expect_text out '2          2  standard input'
 
+# Words that are longer than a share are kept apart, even if one is the beginning of the other.
+head -c 5000000 /dev/zero | tr '\0' a > word
+{ cat word; echo; cat word; echo a; cat word; echo A; } > huge
+expect_exit 0 "$PROGRAM" huge land
+head -3 out > totals
+expect_text totals '3          2  huge'
+
 # A link is followed if the command names it, but not inside a folder.
 mkdir books
 cp sea books/sea
