@@ -189,7 +189,6 @@ fn read_between_cuts(file: io.File, span: Span, edit buffer: [u8], visit: fn([u8
   // If all of the span is inside one word, an earlier span reads it.
   if start == span.to { return }
   end = if span.to is some(to) { next_separator(file, to, none) } else { max(file.size(), start) }
-  if end < start { fail file.error(:changed) }
   for at in start..end by chunk_bytes {
     wanted = min(chunk_bytes, end - at)
     size = file.read_at(at, edit buffer[..wanted])
