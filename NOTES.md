@@ -4,6 +4,17 @@
 The spec leaves these open. Each has the answer that the program gives today.
 - **What is a word?** A run of letters and digits in any script, with any apostrophes inside it. So
   "don't" and "1984" are words, and "well-known" is two. Case doesn't count.
+- **Which spellings are the same word?** Those with the same lower case, by Unicode's rule for no
+  particular language. So "STRASSE" isn't "straße", Turkish "İyi" isn't "iyi", "ﬁrst" with a ligature
+  isn't "first", and "donʼt" with U+02BC isn't "don't". Such a word can be called distinctive just for
+  how it was typeset. Folding would join some of these, but also "Maße" and "Masse".
+- **Should a file with zero bytes get a warning?** It doesn't, since they're UTF-8, and they separate
+  words. So English in UTF-16 with no byte-order mark is silently counted as single letters. A warning
+  would catch that, but also text whose parts are divided by zeros on purpose.
+- **Will any large text have only apostrophes between its words,** as in `a''b''c`? Its counts are
+  right, but each such chain is kept whole until the counting ends, which breaks rules 6 and 8. 47 MB
+  of it takes 600 MB, where spaces take 13 MB. To end a run there, the scanner and the code that cuts
+  chunks would both have to look past each apostrophe.
 - **What is lopsided?** How many times as often one collection uses a word as the other does, for
   their sizes. A word that the other never uses is scored as half a use there.
 - **Which count has to meet the minimum?** The word's count in the collection that it's called

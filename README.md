@@ -85,6 +85,8 @@ The program stops with a panic, and prints no report, unless:
   accents are dealt with, in a word and in alphabetical order.
 - That no word is split or lost where a text is cut into shares, chunks and batches. The tests compare
   the counts with a plain version's on generated text that's cut at any point.
+- That a run which fills a whole batch, and so goes around the scanner, is sent as it's written. Such
+  a run has at least 64 bytes.
 - Reading files, noticing that one changed or isn't UTF-8, and telling you. All that's proved is that
   a core passes on a failure or a warning that it meets.
 - Printing the report, with its percentages, "times as often", and the tables' entries and bytes.
