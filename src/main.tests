@@ -131,3 +131,64 @@ test "a reader that goes away doesn't hide a warning" with scenarios {
     expect process.stderr() == "tally: old: some bytes aren't UTF-8, and were read as spaces\n"
   })
 }
+
+// Runs the tool on two files, called a and b.
+fn compare(a: [u8], b: [u8], options: Str) -> CommandResult {
+  write_file("a", a)
+  write_file("b", b)
+  run_command("a b {options}")
+}
+
+test "a word that's set with a ligature isn't distinctive for it" with scenarios {
+  with_tool(() => {
+    typed = "The first official offer: fly, Office, baffle, last, most.\n"
+    ran = compare("The ﬁrst ofﬁcial oﬀer: ﬂy, Oﬃce, baﬄe, laﬅ, moﬆ.\n", typed, "-m 1")
+    expect ran.stdout.contains("Distinctive of a (minimum count 1)\n(none)\n")
+    expect ran.stdout.contains("Distinctive of b (minimum count 1)\n(none)\n")
+    expect ran == compare(typed, typed, "-m 1")
+  })
+}
+
+test "a ligature is printed and ordered as its letters, and the last takes an accent"
+    with scenarios {
+  with_tool(() => {
+    ran = compare(
+      "fig ﬁg FIG fog ﬁn fen ﬁ\u{301}sica física\n",
+      "fog fog fog fen fen fen fig zoo\n",
+      "-m 2",
+    )
+
+    expect ran.exit_code == 0 and ran.stdout.contains("""
+      Commonest in a
+      count   share  word
+          3  37.50%  fig
+          2  25.00%  física
+          1  12.50%  fen
+          1  12.50%  fin
+          1  12.50%  fog
+
+      """)
+    expect ran.stdout.contains("""
+      Distinctive of a (minimum count 2)
+      here  there  times as often  word
+         2      0            4.00  física
+         3      1            3.00  fig
+
+      """)
+  })
+}
+
+test "no other spellings are joined" with scenarios {
+  with_tool(() => {
+    ran = compare("Maße don\u{2bc}t œuvre ĳs\n", "Masse don't oeuvre ijs\n", "-m 1")
+    expect ran.exit_code == 0 and ran.stdout.contains("""
+      Distinctive of a (minimum count 1)
+      here  there  times as often  word
+         1      0            2.00  don\u{2bc}t
+         1      0            2.00  maße
+         1      0            2.00  ĳs
+         1      0            2.00  œuvre
+
+      """)
+  })
+}
