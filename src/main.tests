@@ -192,3 +192,32 @@ test "no other spellings are joined" with scenarios {
       """)
   })
 }
+
+// The pieces of a text, as they're typed and as a typesetter may set them.
+table Piece   | typed: Str | set: Str {
+  ff          | "ff"       | "\u{fb00}"
+  fi          | "fi"       | "\u{fb01}"
+  fl          | "fl"       | "\u{fb02}"
+  ffi         | "ffi"      | "\u{fb03}"
+  ffl         | "ffl"      | "\u{fb04}"
+  long_st     | "st"       | "\u{fb05}"
+  st          | "st"       | "\u{fb06}"
+  letter      | "F"        | "F"
+  letters     | "gggggggg" | "gggggggg"
+  sigma       | "Σ"        | "Σ"
+  acute       | "\u{301}"  | "\u{301}"
+  dot         | "\u{307}"  | "\u{307}"
+  soft_hyphen | "\u{ad}"   | "\u{ad}"
+  apostrophe  | "’"        | "’"
+  space       | " "        | " "
+  comma       | ", "       | ", "
+}
+
+test "setting a text with ligatures changes nothing in its report" (pieces: List<Piece>)
+    with scenarios {
+  (typed, set) =
+    (pieces.map(piece => piece.typed).join(""), pieces.map(piece => piece.set).join(""))
+  with_tool(() => {
+    expect compare("{set} {typed}", set, "-m 1") == compare("{typed} {typed}", typed, "-m 1")
+  })
+}
