@@ -4,10 +4,6 @@
 The spec leaves these open. Each has the answer that the program gives today.
 - **What is a word?** A run of letters and digits in any script, with any apostrophes inside it. So
   "don't" and "1984" are words, and "well-known" is two. Case doesn't count.
-- **Which spellings are the same word?** Those with the same lower case, by Unicode's rule for no
-  particular language. So "STRASSE" isn't "straße", Turkish "İyi" isn't "iyi", "ﬁrst" with a ligature
-  isn't "first", and "donʼt" with U+02BC isn't "don't". Such a word can be called distinctive just for
-  how it was typeset. Folding would join some of these, but also "Maße" and "Masse".
 - **Should a file with zero bytes get a warning?** It doesn't, since they're UTF-8, and they separate
   words. So English in UTF-16 with no byte-order mark is silently counted as single letters. A warning
   would catch that, but also text whose parts are divided by zeros on purpose.
@@ -32,8 +28,12 @@ The spec leaves these open. Each has the answer that the program gives today.
 6. Counting one more use of a short word allocates nothing.
 7. If some text couldn't be read, or changed while it was read, I'm told.
 8. Memory grows with the number of different spellings, and not with the length of the text.
+9. Setting a text with the ligatures U+FB00 to U+FB06 changes nothing in its report.
 
 ## Other rules
+- Two spellings are the same word if they have the same lower case, by Unicode's rule for no
+  particular language. So "STRASSE" isn't "straße", and Turkish "İyi" isn't "iyi".
+- An accent after a ligature belongs to its last letter.
 - A curly apostrophe counts as a straight one, and an accent is the same however it was typed.
 - Invisible characters, such as a soft hyphen, are dropped. A zero-width space separates words.
 - A script that's written without spaces, such as Chinese, is only divided at punctuation.
@@ -46,7 +46,7 @@ The spec leaves these open. Each has the answer that the program gives today.
   are left out with a warning.
 - A word isn't distinctive for being missing from a collection that's too small to expect half a use
   of it. So nothing is distinctive if either collection is empty.
-- A word's size is its bytes of UTF-8, in lower case.
+- A word's size is its bytes of UTF-8, in lower case and with its ligatures spelled out.
 - Bytes per entry is a finished table's slots, full or empty, plus its long words' bytes, over its
   number of different words. It leaves out the memory that's only used while counting. A table is
   measured when its counting ends, so it doesn't show that the first collection's are then shrunk.

@@ -20,6 +20,10 @@ each list (20), and `--min-count` is how often a collection has to use a word fo
 distinctive (5). "Times as often" allows for the collections' sizes, and counts a word that's
 missing from the other as half a use there. NOTES.md says what a word is.
 
+The ligatures ﬀ, ﬁ, ﬂ, ﬃ, ﬄ, ﬅ and ﬆ count as their letters, so "ﬁrst" is "first". Words that differ in
+ß, æ, œ, ĳ, İ or the letter ʼ (U+02BC) are counted apart: "Maße" isn't "Masse", "œuvre" isn't
+"oeuvre", and "donʼt" isn't "don't". Such a word can be called distinctive just for how it's spelled.
+
 It exits with 1 if it printed the report but warns that some text was skipped, wasn't UTF-8 or changed
 during the count, with 2 if the command was wrong or a file couldn't be read, with 3 if output was
 lost, and with 141 if its reader stopped early, as `head` does. It still warns in the last two cases.
@@ -81,8 +85,8 @@ The program stops with a panic, and prints no report, unless:
 - each new key holds a word of its table's size, and no short word that's added has a zero byte.
 
 ## What's only tested
-- What a word is: which characters beyond ASCII end one, which runs need respelling, and how case and
-  accents are dealt with, in a word and in alphabetical order.
+- What a word is: which characters beyond ASCII end one, which runs need respelling, and how case,
+  accents and ligatures are dealt with, in a word and in alphabetical order.
 - That no word is split or lost where a text is cut into shares, chunks and batches. The tests compare
   the counts with a plain version's on generated text that's cut at any point.
 - That a run which fills a whole batch, and so goes around the scanner, is sent as it's written. Such

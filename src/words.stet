@@ -57,8 +57,8 @@ const separator_bits: List<u64> = List.filled_by(1024, row => {
   masks.bitmask_x64(k => Char.of(u32(64 * row + k)) is some(c) and role_of(c) == :separator)
 })
 
-// Calls `visit` with each word of the text, in lower case and with its accents composed. A byte
-// that isn't UTF-8 separates words.
+// Calls `visit` with each word of the text, in lower case, with its accents composed and its
+// ligatures spelled out. A byte that isn't UTF-8 separates words.
 pub fn each_word(text: [u8], visit: fn(Str)) {
   // An apostrophe is held back until a letter shows that it's inside the word.
   var word = "", holds_apostrophe = false, at = 0
@@ -70,7 +70,7 @@ pub fn each_word(text: [u8], visit: fn(Str)) {
       :letter => {
         if holds_apostrophe { word.push('\'') }
         holds_apostrophe = false
-        word.push_char(c)
+        add_letter(edit word, c)
       }
       :mark if is_open => word.push_char(c)
       :apostrophe if is_open => holds_apostrophe = true
@@ -84,6 +84,18 @@ pub fn each_word(text: [u8], visit: fn(Str)) {
   }
 
   if not word.is_empty() { visit(standard_spelling(word)) }
+}
+
+fn add_letter(edit word: Text, letter: Char) {
+  match letter {
+    'ﬀ' => word.add("ff")
+    'ﬁ' => word.add("fi")
+    'ﬂ' => word.add("fl")
+    'ﬃ' => word.add("ffi")
+    'ﬄ' => word.add("ffl")
+    'ﬅ' | 'ﬆ' => word.add("st")
+    else => word.push_char(letter)
+  }
 }
 
 pub fn list(text: [u8]) -> List<Text> {

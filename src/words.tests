@@ -22,6 +22,12 @@ test "case and the way that an accent was typed don't count, but the accent does
   expect split("Москва ΟΔΟΣ οδος") == "москва οδος οδος"
 }
 
+test "only the seven Latin ligatures are spelled out" {
+  expect split("\u{fb00} \u{fb01} \u{fb02} \u{fb03} \u{fb04} \u{fb05} \u{fb06}")
+    == "ff fi fl ffi ffl st st"
+  expect split("ß æ œ ĳ ſ don\u{2bc}t \u{fb13} İ") == "ß æ œ ĳ ſ don\u{2bc}t \u{fb13} i\u{307}"
+}
+
 test "a mark stays with its letter, and is no word by itself" {
   expect split("हिन्दी भाषा") == "हिन्दी भाषा"
   expect split("\u{301} \u{301}a ❤\u{fe0f}") == "a"
