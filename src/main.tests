@@ -221,3 +221,48 @@ test "setting a text with ligatures changes nothing in its report" (pieces: List
     expect compare("{set} {typed}", set, "-m 1") == compare("{typed} {typed}", typed, "-m 1")
   })
 }
+
+const has_zeros = "has zero bytes, so it may be UTF-16 or not text"
+
+test "UTF-16 is counted as single letters, with a warning" with scenarios {
+  with_tool(() => {
+    ran = compare("T\0h\0e\0 \0w\0h\0a\0l\0e\0\n\0", "The whale\n", "-n 3 -m 2")
+    expect ran.exit_code == 1 and ran.stderr == "tally: a: {has_zeros}\n"
+    expect ran.stdout.contains("    8          6  a\n")
+    expect ran.stdout == compare("T h e w h a l e", "The whale\n", "-n 3 -m 2").stdout
+  })
+}
+
+test "a zero byte gets a warning at the end of a file in a folder" with scenarios {
+  files = [("books/one.txt", "the sea\n"), ("books/two.txt", "the whale\0"), ("land", land)].map(
+    ((name, text)) => (name, text.bytes)
+  )
+  scenarios.run(main, autostart: false, files: files, () => {
+    ran = run_command("books land")
+    expect ran.exit_code == 1 and ran.stderr == "tally: books/two.txt: {has_zeros}\n"
+    expect ran.stdout.contains("    4          3  books\n")
+  })
+}
+
+test "zero bytes get a warning in standard input" with scenarios {
+  with_tool(() => {
+    ran = run_command("land -", input: "\0whale\0whale sea\n")
+    expect ran.exit_code == 1 and ran.stderr == "tally: standard input: {has_zeros}\n"
+    expect ran.stdout.contains("    3          2  standard input\n")
+  })
+}
+
+test "the warning for zero bytes follows the one for bytes that aren't UTF-8" with scenarios {
+  with_tool(() => {
+    expect compare(concat(["\0a ", [0xff]]), "", "").stderr
+      == "tally: a: some bytes aren't UTF-8, and were read as spaces\ntally: a: {has_zeros}\n"
+  })
+}
+
+test "zero bytes get one warning in a file that's in both collections" with scenarios {
+  with_tool(() => {
+    write_file("wide", "a\0b\0")
+    ran = run_command("wide wide")
+    expect ran.exit_code == 1 and ran.stderr == "tally: wide: {has_zeros}\n"
+  })
+}
