@@ -168,3 +168,29 @@ test "the counts are those of a text that the file really had, or else I'm told"
     expect Disk.read_at.calls.size >= read  // So the change was made.
   }
 }
+
+fn told_of_zeros(counted: Counted) -> List<Text> {
+  told = counted.warnings.keys().filter(warning => "{warning.problem.message}".contains("zero"))
+  told.map(warning => warning.name).sorted()
+}
+
+// Zeros are rare enough here for many files to have just one, or none.
+const some_bytes: List<u8> = [0, 1, ' ', ' ', '\n', '\'', 'a', 'a', 'a', 'a', 0x80, 0xc3, 0xff]
+type Content = List<u8> where it.size <= 30
+type Contents = List<Content> where it.size <= 4
+
+test "I'm told of just the files that have a zero byte, however they're shared out" (
+  drawn: Contents,
+  share_bytes: Few,
+) {
+  contents = drawn.map(bytes => bytes.map(byte => some_bytes[Int(byte) % some_bytes.size]))
+  with_zeros = List.filled_by(contents.size, i => i).filter(i => contents[i].has(0))
+  expect told_of_zeros(count_files(contents, share_bytes)) == with_zeros.map(i => "file{i}")
+}
+
+test "a zero byte is noticed on either side of a share's or a chunk's end" {
+  (share_bytes, size) = (chunk_bytes + 100, 2 * chunk_bytes)
+  var content = List.filled(size, each(u8(' '), 'a'))
+  content[each(0, chunk_bytes - 1, chunk_bytes, share_bytes - 1, share_bytes, size - 1)] = 0
+  expect told_of_zeros(count_files([content], share_bytes)) == ["file0"]
+}
