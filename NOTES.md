@@ -4,9 +4,6 @@
 The spec leaves these open. Each has the answer that the program gives today.
 - **What is a word?** A run of letters and digits in any script, with any apostrophes inside it. So
   "don't" and "1984" are words, and "well-known" is two. Case doesn't count.
-- **Should a file with zero bytes get a warning?** It doesn't, since they're UTF-8, and they separate
-  words. So English in UTF-16 with no byte-order mark is silently counted as single letters. A warning
-  would catch that, but also text whose parts are divided by zeros on purpose.
 - **Will any large text have only apostrophes between its words,** as in `a''b''c`? Its counts are
   right, but each such chain is kept whole until the counting ends, which breaks rules 6 and 8. 47 MB
   of it takes 600 MB, where spaces take 13 MB. To end a run there, the scanner and the code that cuts
@@ -29,6 +26,7 @@ The spec leaves these open. Each has the answer that the program gives today.
 7. If some text couldn't be read, or changed while it was read, I'm told.
 8. Memory grows with the number of different spellings, and not with the length of the text.
 9. Setting a text with the ligatures U+FB00 to U+FB06 changes nothing in its report.
+10. I'm told of every file that has a zero byte, wherever in it the byte falls.
 
 ## Other rules
 - Two spellings are the same word if they have the same lower case, by Unicode's rule for no
@@ -38,6 +36,10 @@ The spec leaves these open. Each has the answer that the program gives today.
 - Invisible characters, such as a soft hyphen, are dropped. A zero-width space separates words.
 - A script that's written without spaces, such as Chinese, is only divided at punctuation.
 - A byte that isn't UTF-8 separates words, and its file gets a warning.
+- A zero byte separates words too, even if it's there on purpose. No encoding is guessed at. Its file
+  gets one warning, which follows any for bytes that aren't UTF-8. The other warnings are given for
+  each collection that a file is in, but this one isn't repeated for the same name. They also put quotes
+  around a name such as "my book", and this one doesn't.
 - A file that changes between being listed and being read to its end gets a warning. That's judged by
   its size, its time and whether it's still the same file. If it's removed first, or cut short in the
   middle of a read, there's no report.

@@ -24,9 +24,10 @@ The ligatures ﬀ, ﬁ, ﬂ, ﬃ, ﬄ, ﬅ and ﬆ count as their letters, so "�
 ß, æ, œ, ĳ, İ or the letter ʼ (U+02BC) are counted apart: "Maße" isn't "Masse", "œuvre" isn't
 "oeuvre", and "donʼt" isn't "don't". Such a word can be called distinctive just for how it's spelled.
 
-It exits with 1 if it printed the report but warns that some text was skipped, wasn't UTF-8 or changed
-during the count, with 2 if the command was wrong or a file couldn't be read, with 3 if output was
-lost, and with 141 if its reader stopped early, as `head` does. It still warns in the last two cases.
+It exits with 1 if it printed the report but warns that some text was skipped, wasn't UTF-8, had zero
+bytes (as UTF-16 does) or changed during the count, with 2 if the command was wrong or a file couldn't
+be read, with 3 if output was lost, and with 141 if its reader stopped early, as `head` does. It still
+warns in the last two cases.
 
 ## How it works
 | A word of | Is kept as | In a slot of |
@@ -91,8 +92,8 @@ The program stops with a panic, and prints no report, unless:
   the counts with a plain version's on generated text that's cut at any point.
 - That a run which fills a whole batch, and so goes around the scanner, is sent as it's written. Such
   a run has at least 64 bytes.
-- Reading files, noticing that one changed or isn't UTF-8, and telling you. All that's proved is that
-  a core passes on a failure or a warning that it meets.
+- Reading files, noticing that one changed, has a zero byte or isn't UTF-8, and telling you. All
+  that's proved is that a core passes on a failure or a warning that it meets.
 - Printing the report, with its percentages, "times as often", and the tables' entries and bytes.
 - Memory. test/memory.py checks that it stays the same when a text without spaces is twice as long.
 

@@ -1,6 +1,7 @@
 // tally [--top N] [--min-count N] FIRST SECOND
 import cli
 import io
+import system
 import tasks
 import ./reading
 import ./report { Collection }
@@ -38,7 +39,15 @@ fn main() -> u8 {
 }
 
 fn warn(warnings: [Warning]) {
-  for warning in warnings { Log.line("tally: {warning.name}: {warning.problem.message}") }
+  // A file that's in both collections is only warned of once for its zero bytes.
+  var with_zeros = Set<Text>()
+  for warning in warnings {
+    if warning.problem != :has_zeros {
+      Log.line("tally: {warning.name}: {warning.problem.message}")
+    } else if with_zeros.add(warning.name) {
+      Log.line("tally: {system.unquoted_line(warning.name)}: {warning.problem.message}")
+    }
+  }
 }
 
 fn read_both(options: Options, edit warnings: List<Warning>) -> (Collection, Collection) {

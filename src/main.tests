@@ -259,6 +259,13 @@ test "the warning for zero bytes follows the one for bytes that aren't UTF-8" wi
   })
 }
 
+test "the warning for zero bytes is one line, whatever the file's name" with scenarios {
+  files = [("books/my\nbook", "\0".bytes), ("land", land.bytes)]
+  scenarios.run(main, autostart: false, files: files, () => {
+    expect run_command("books land").stderr == "tally: books/my\\x0abook: {has_zeros}\n"
+  })
+}
+
 test "zero bytes get one warning in a file that's in both collections" with scenarios {
   with_tool(() => {
     write_file("wide", "a\0b\0")

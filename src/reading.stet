@@ -145,8 +145,14 @@ fn count_span(
   claim sent(none) == counter.gone(none) - (old counter).gone(none)
   claim if succeeds and result.is_empty() { Counter.end_text returned true }
 
-  is_unchanged = read_span(source, span, edit buffer, chunk => counter.add(chunk))
+  var has_zeros = false
+  is_unchanged = read_span(source, span, edit buffer, chunk => {
+    has_zeros = has_zeros or chunk.has(0)
+    counter.add(chunk)
+  })
+
   var problems = List<Problem>()
+  if has_zeros { problems.push(:has_zeros) }
   if not is_unchanged { problems.push(:changed) }
   if not counter.end_text() { problems.push(:not_utf8) }
   problems

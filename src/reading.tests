@@ -170,7 +170,7 @@ test "the counts are those of a text that the file really had, or else I'm told"
 }
 
 fn told_of_zeros(counted: Counted) -> List<Text> {
-  told = counted.warnings.keys().filter(warning => "{warning.problem.message}".contains("zero"))
+  told = counted.warnings.keys().filter(warning => warning.problem == :has_zeros)
   told.map(warning => warning.name).sorted()
 }
 

@@ -8,6 +8,7 @@ pub data Source { name: Text, path: Path?, size: Size, stat: io.Stat? }
 pub table Problem | message: LogLine {
   not_a_file      | "skipped, since it isn't a regular file"
   not_utf8        | "some bytes aren't UTF-8, and were read as spaces"
+  has_zeros       | "has zero bytes, so it may be UTF-16 or not text"
   changed         | "changed during the count, so its counts may be wrong"
 }
 
