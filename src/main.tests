@@ -273,3 +273,12 @@ test "zero bytes get one warning in a file that's in both collections" with scen
     expect ran.exit_code == 1 and ran.stderr == "tally: wide: {has_zeros}\n"
   })
 }
+
+test "a chain of words and apostrophes has the report that it would with spaces" with scenarios {
+  with_tool(() => {
+    spaced = "whale sea don't ship don't ".repeat(3)
+    ran = compare("''whale''sea’’don't'’ship'''don’t''".repeat(3), spaced, "-m 1")
+    expect ran.exit_code == 0 and ran.stdout.contains("   15          4  a\n")
+    expect ran == compare(spaced, spaced, "-m 1")
+  })
+}
