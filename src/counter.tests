@@ -1,3 +1,4 @@
+import bytes
 import random
 import tasks
 import ./helpers { counts_in, words_in }
@@ -125,6 +126,62 @@ test "words with no ASCII between them are counted as they come, and not kept to
   }
 
   expect shards.into_tallies(all).sum(tally => counts_in(tally).size) == 3
+}
+
+// These are apostrophes, gaps, marks and invisible characters. Only a gap divides words by itself.
+const fillers = "''’’ ?—，\u{301}\u{64e}\u{93f}\u{e31}\u{1d167}\u{ad}\u{200d}\u{fe0f}\u{e0041}"
+
+const few_words: List<Text> = ["whale", "don't", "é𐐨", "語", "की"]
+
+// Returns a text of `few_words`, and their counts. What divides them is made of a few kinds of
+// fillers, and is different each time. Now and then it's longer than a batch.
+fn divided_text(seed: u64) -> (Text, Map<Text, Int>) {
+  var rng = random.new(seed), text = "", counts = Map<Text, Int>()
+  kinds = List.filled_by(2 + rng.below(4), _ => "{rng.choice(fillers.char_list()) else ' '}")
+  for _ in 0..400 {
+    var divider = ""
+    for _ in 0..=rng.below(4) {
+      divider.add(kinds[rng.below(kinds.size)].repeat(if rng.below(400) == 0 { 3000 } else { 1 }))
+    }
+
+    if words.list("a{divider}b") != ["a", "b"] { continue }
+    word = few_words[rng.below(few_words.size)]
+    text.add(word + divider)
+    counts.increment(word)
+  }
+
+  (text, counts)
+}
+
+fn size_of(counter: Counter) -> Int { bytes.memory_size(counter) else panic("it's plain data") }
+
+type ChunkBytes = Int where 1 <= it <= 5000
+
+test "only the words are kept, whatever divides them" (seed: u64, chunk_bytes: ChunkBytes) {
+  (text, expected) = divided_text(seed)
+  sharding = Sharding.new(1)
+  var all = shards.new(2)
+  with Shards = edit all {
+    var counter = Counter.new(sharding, 3)
+    limit = size_of(counter) + chunk_bytes + 2 * block_bytes
+    for chunk in text.bytes.chunks(chunk_bytes) {
+      counter.add(chunk)
+      expect size_of(counter) <= limit
+    }
+
+    expect counter.end_text()
+    counter.finish()
+  }
+
+  // A word can only be quoted in a few ways, so an apostrophe may stay on each side of it.
+  tallies = shards.into_tallies(all)
+  for run in tallies.flat_map(tally => counts_in(tally).keys()) {
+    straight = run.replace("’", "'")
+    bare = straight.trim_prefix("'").trim_suffix("'")
+    expect bare.is_empty() or few_words.has(bare)
+  }
+
+  expect words_in(spelling.words_of(sharding, tallies)) == expected
 }
 
 test "it agrees with the plain version on text that has no ASCII gap" (seed: u64, chunk_bytes: u8) {
