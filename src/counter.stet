@@ -6,7 +6,7 @@ import ./scanner { Scanner, batch_bytes, block_bytes, is_separator, lookahead }
 import ./shards { KeyCount, Sharding, Shards, sent }
 import ./tally { Width }
 import ./word_cache { WordCache }
-import ./words
+import ./words { Splitter }
 
 pub type Counter {
   scanner: Box<Scanner>,
@@ -14,6 +14,8 @@ pub type Counter {
   outbox: Outbox,
   // The end of the text so far, which hasn't been counted yet.
   pending: List<u8> = [],
+  // It takes the text that has no gap for too long, and keeps just a word that isn't finished.
+  splitter: Splitter = Splitter.new(),
   is_utf8: Bool = true,
   // The runs that it has found, and how many. They're counted apart from the cache and the outbox.
   found: ProofOnly<List<List<u8>>> = proof_only([]),
@@ -47,8 +49,8 @@ pub fn Counter.new(sharding: Sharding, seed: u64) -> Counter {
 // Adds the next chunk of a text, which may be cut anywhere.
 pub fn Counter.add(edit self, chunk: [u8]) {
   var rest = chunk
-  if not @pending.is_empty() {
-    cut = safe_cut(chunk) else return @pending.extend(chunk)
+  if not @pending.is_empty() or @splitter.is_in_word() {
+    cut = safe_cut(chunk) else return @add_without_gap(chunk)
     @pending.extend(chunk[..cut])
     @count_pending()
     rest = chunk[cut..]
@@ -56,6 +58,16 @@ pub fn Counter.add(edit self, chunk: [u8]) {
 
   counted = @count_most_of(rest)
   @pending.extend(rest[counted..])
+}
+
+// Such a chunk may still have many words, as in a''b''c, so it can't be kept until a gap comes.
+fn Counter.add_without_gap(edit self, chunk: [u8]) {
+  var text = @pending.take()
+  text.extend(chunk)
+  whole = text.trim_partial_char().size
+  @split(text[..whole])
+  text.remove_range(0, whole)
+  @pending = text
 }
 
 // Returns where a gap starts in a chunk, whatever comes before the chunk and after it.
@@ -98,10 +110,15 @@ fn Counter.count_pending(edit self) {
   // The spaces end the last run, and are all that's left uncounted.
   var text = @pending.take()
   text.grow_by(block_bytes + lookahead, ' ')
-  _counted = @count_most_of(text)
+  if @splitter.is_in_word() {
+    @split(text)
+  } else {
+    _counted = @count_most_of(text)
 
-  // So none is dropped.
-  prove text[text.size - lookahead - 1] == ' ' and _counted >= old @pending.size
+    // So none is dropped.
+    prove text[text.size - lookahead - 1] == ' ' and _counted >= old @pending.size
+  }
+
   text.clear()
   @pending = text
 }
@@ -117,7 +134,8 @@ fn Counter.count_most_of(edit self, text: [u8]) -> Size {
   while text.size - at >= block_bytes + lookahead and first_gap(text, at) is some(end) {
     invariant has_sent(self, old self)
 
-    @count_huge_run(text[at..end].lower_ascii())
+    @split(text[at..end])
+    @split(" ")
     at = end + @pass_gap(text[end..])
     at += @count_batches(text[at..])
   }
@@ -125,8 +143,16 @@ fn Counter.count_most_of(edit self, text: [u8]) -> Size {
   at
 }
 
-fn Counter.count_huge_run(edit self, run: [u8]) {
-  require run.size >= block_bytes
+// This is the slow way to count, a character at a time. Each word that it finds is a run.
+fn Counter.split(edit self, text: [u8]) {
+  if text.utf8() is none { @is_utf8 = false }
+  var splitter = replace(edit @splitter, Splitter.new())
+  splitter.add(text.lower_ascii(), word => @count_run(word))
+  @splitter = splitter
+}
+
+fn Counter.count_run(edit self, run: [u8]) {
+  require run.size > 24 or not run.has(0)
   claim @found == old @found + [run]
 
   (@found, @runs) = (proof_only(@found + [run]), @runs + 1)

@@ -7,6 +7,7 @@ import unicode
 type Role = letter | mark | apostrophe | invisible | separator
 
 const zero_width_space: Char = '\u{200b}'
+const ascii_letters = ascii_set_where(c => c is 'a'..='z' | 'A'..='Z' | '0'..='9')
 
 fn role_of(c: Char) -> Role {
   if c is '\'' | '’' { return :apostrophe }
@@ -60,30 +61,53 @@ const separator_bits: List<u64> = List.filled_by(1024, row => {
 // Calls `visit` with each word of the text, in lower case, with its accents composed and its
 // ligatures spelled out. A byte that isn't UTF-8 separates words.
 pub fn each_word(text: [u8], visit: fn(Str)) {
+  var splitter = Splitter.new()
+  splitter.add(text, word => visit(standard_spelling(word)))
+  splitter.end_word(word => visit(standard_spelling(word)))
+}
+
+// Finds the words of a text that comes in parts, and keeps nothing but the word that it's in. It
+// leaves their case and accents as they are.
+pub type Splitter {
+  word: Text = "",
   // An apostrophe is held back until a letter shows that it's inside the word.
-  var word = "", holds_apostrophe = false, at = 0
-  while at < text.size {
-    (c, size) = text.decode_char(at) else (' ', 1)
+  holds_apostrophe: Bool = false,
+}
+
+pub fn Splitter.new() -> Splitter { Splitter {} }
+
+pub fn Splitter.is_in_word(self) -> Bool { not @word.is_empty() }
+
+// Calls `visit` with each word that this part ends. A part can't end inside a character.
+pub fn Splitter.add(edit self, part: [u8], visit: fn(Str)) {
+  var at = 0
+  while at < part.size {
+    (c, size) = part.decode_char(at) else (' ', 1)
     at += size
-    is_open = not word.is_empty() and not holds_apostrophe
+    is_open = @is_in_word() and not @holds_apostrophe
     match role_of(c) {
       :letter => {
-        if holds_apostrophe { word.push('\'') }
-        holds_apostrophe = false
-        add_letter(edit word, c)
+        if @holds_apostrophe { @word.push('\'') }
+        @holds_apostrophe = false
+        add_letter(edit @word, c)
+
+        // Any ASCII letters and digits that follow are added at once, which is much quicker.
+        end = part.skip(at, ascii_letters)
+        if end > at and part[at..end].utf8() is some(letters) { @word.add(letters) }
+        at = end
       }
-      :mark if is_open => word.push_char(c)
-      :apostrophe if is_open => holds_apostrophe = true
+      :mark if is_open => @word.push_char(c)
+      :apostrophe if is_open => @holds_apostrophe = true
       :invisible => {}
-      :mark | :apostrophe | :separator => {
-        if not word.is_empty() { visit(standard_spelling(word)) }
-        word.clear()
-        holds_apostrophe = false
-      }
+      :mark | :apostrophe | :separator => @end_word(visit)
     }
   }
+}
 
-  if not word.is_empty() { visit(standard_spelling(word)) }
+fn Splitter.end_word(edit self, visit: fn(Str)) {
+  if @is_in_word() { visit(@word) }
+  @word.clear()
+  @holds_apostrophe = false
 }
 
 fn add_letter(edit word: Text, letter: Char) {
