@@ -4,10 +4,6 @@
 The spec leaves these open. Each has the answer that the program gives today.
 - **What is a word?** A run of letters and digits in any script, with any apostrophes inside it. So
   "don't" and "1984" are words, and "well-known" is two. Case doesn't count.
-- **Will any large text have only apostrophes between its words,** as in `a''b''c`? Its counts are
-  right, but each such chain is kept whole until the counting ends, which breaks rules 6 and 8. 47 MB
-  of it takes 600 MB, where spaces take 13 MB. To end a run there, the scanner and the code that cuts
-  chunks would both have to look past each apostrophe.
 - **What is lopsided?** How many times as often one collection uses a word as the other does, for
   their sizes. A word that the other never uses is scored as half a use there.
 - **Which count has to meet the minimum?** The word's count in the collection that it's called
@@ -24,7 +20,8 @@ The spec leaves these open. Each has the answer that the program gives today.
 5. A list has the best words, best first, and ties are in alphabetical order.
 6. Counting one more use of a short word allocates nothing.
 7. If some text couldn't be read, or changed while it was read, I'm told.
-8. Memory grows with the number of different spellings, and not with the length of the text.
+8. Memory grows with the number of different spellings, and not with the length of the text,
+   whatever divides its words.
 9. Setting a text with the ligatures U+FB00 to U+FB06 changes nothing in its report.
 10. I'm told of every file that has a zero byte, wherever in it the byte falls.
 

@@ -40,13 +40,12 @@ warns in the last two cases.
 Each core scans its share of the text 64 bytes at a time, and counts the commonest words in a small
 cache of its own. It queues the rest for the four tables, which all cores share, in 16 shards with a
 lock each. Memory grows with the number of different spellings, and not with the text. Until the
-counting ends, `École` and `école'` are two spellings, and words with only apostrophes between them,
-as in `a''b`, are one.
+counting ends, `École` and `école'` are two spellings.
 
 On four cores of a shared virtual machine, a 2 GB file and 2 GB of articles, with a million different
 words each, take 2 to 3 seconds and about 110 MB. 15 million words that are all different take under
 2 seconds and 600 MB. A pipe is counted on one core, and so is a file with no ASCII space, line break
-or punctuation. Cores wait for each other on a text that's mostly one long word.
+or punctuation, apart from apostrophes. Cores wait for each other on a text that's mostly one long word.
 
 ## What's proved
 The scanner cuts the text into *runs*, most of which are words already. They go through each core's
@@ -54,8 +53,9 @@ cache and queues to the shards. When the counting ends, a run such as `dogs'` is
 words. Each of these stages is proved by itself, and the few lines that join them up are only tested.
 
 **Counting**
-- The scanner finds each run of a batch once, and its keys hold just those runs. Each ASCII letter,
-  digit and apostrophe is in a run, in lower case, and any other ASCII byte ends one.
+- The scanner finds each run of a batch once, and its keys hold just those runs. Each ASCII letter
+  and digit is in a run, in lower case. So is each `'`, unless it's next to another or to a byte that
+  isn't ASCII. Any other ASCII byte ends a run.
 - A core sends the shards each run that it found, once and as itself, whatever its cache and queues
   do on the way. A shard's counts and its total gain just what it's sent.
 - Two different words never share a key or a count, even if one is the beginning of the other. A
@@ -77,7 +77,8 @@ words. Each of these stages is proved by itself, and the few lines that join the
 - Nothing allocates from the scan of a word of up to 24 bytes until it's sent to a shard, nor in the
   loop there that counts the keys that a table already has. A table only inserts a word that it
   doesn't have. That the rest of a shard's code allocates nothing for a known word is only tested.
-  The buffer that holds the end of a chunk allocates when it grows.
+  The buffer that holds the end of a chunk allocates when it grows, and text that goes around the
+  scanner is copied, a stretch at a time.
 
 ## What's checked as it runs
 The program stops with a panic, and prints no report, unless:
@@ -86,15 +87,17 @@ The program stops with a panic, and prints no report, unless:
 - each new key holds a word of its table's size, and no short word that's added has a zero byte.
 
 ## What's only tested
-- What a word is: which characters beyond ASCII end one, which runs need respelling, and how case,
+- What a word is: which apostrophes and characters beyond ASCII end one, which runs need respelling, and how case,
   accents and ligatures are dealt with, in a word and in alphabetical order.
 - That no word is split or lost where a text is cut into shares, chunks and batches. The tests compare
   the counts with a plain version's on generated text that's cut at any point.
-- That a run which fills a whole batch, and so goes around the scanner, is sent as it's written. Such
-  a run has at least 64 bytes.
+- That the right words are found in text that goes around the scanner. That's a stretch which fills a
+  whole batch or chunk with no space or punctuation, such as a huge word or a long chain like `a''b''c`.
 - Reading files, noticing that one changed, has a zero byte or isn't UTF-8, and telling you. All
   that's proved is that a core passes on a failure or a warning that it meets.
 - Printing the report, with its percentages, "times as often", and the tables' entries and bytes.
-- Memory. test/memory.py checks that it stays the same when a text without spaces is twice as long.
+- Memory. test/memory.py checks that it stays the same when a text without spaces is twice as long,
+  and that 48 MB of `whale''sea''` takes what it would with spaces. A test of generated text checks
+  that only the words are kept, whatever divides them.
 
 test/large.py checks the built program's lists on 300 MB, with one core and with several.

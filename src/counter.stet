@@ -183,7 +183,7 @@ fn Counter.pass_gap(edit self, text: [u8]) -> Size {
 fn Counter.count_batch(edit self, text: [u8], end: Size) {
   claim @found == old @found + scanner.runs_in(@scanner.batch())
   claim @scanner.batch().size == end
-    and every at in 0..end { scanner.is_folded(text[at], @scanner.batch()[at]) }
+    and every at in 0..end { scanner.is_scanned(text, at, @scanner.batch()[at]) }
 
   if not @scanner.scan(text, end) { @is_utf8 = false }
   @found = proof_only(@found + scanner.runs_in(@scanner.batch()))

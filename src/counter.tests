@@ -163,7 +163,9 @@ test "only the words are kept, whatever divides them" (seed: u64, chunk_bytes: C
   var all = shards.new(2)
   with Shards = edit all {
     var counter = Counter.new(sharding, 3)
-    limit = size_of(counter) + chunk_bytes + 2 * block_bytes
+
+    // A buffer's size is rounded up, to as much as twice its contents.
+    limit = size_of(counter) + 2 * (chunk_bytes + block_bytes)
     for chunk in text.bytes.chunks(chunk_bytes) {
       counter.add(chunk)
       expect size_of(counter) <= limit

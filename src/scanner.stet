@@ -1,14 +1,16 @@
 // Cuts a stretch of text into runs, with vector code.
 //
 // A run ends at each gap, which is a character that's never in a word or a byte that isn't UTF-8.
-// Its ASCII letters are put in lower case. Most runs are one word already.
+// It also ends at marks, apostrophes and invisible characters that are in no word, as in a''b,
+// unless they're just one apostrophe. Its ASCII letters are put in lower case. So a run has at most
+// one word, and most are one already.
 part proofs/scanner
 
 import masks
 import ./choice { Choice, halves_stand_for_word, in_all_halves, in_halves, in_runs, in_word }
 import ./keys { up_to_zero, zeros_in }
 import ./set_bits
-import ./words
+import ./words { may_be_filler }
 
 pub const block_bytes = 64
 const max_blocks = 32
@@ -42,6 +44,8 @@ pub type Scanner {
   in_run: [u64; max_blocks + 8] = [0; max_blocks + 8],
   // Where the characters start that the vector code can't tell from gaps.
   unfamiliar: [u64; max_blocks] = [0; max_blocks],
+  // Where the apostrophes start that may have another filler after them.
+  doubtful: [u64; max_blocks] = [0; max_blocks],
   short_starts: [u64; max_blocks] = [0; max_blocks],
   long_starts: [u64; max_blocks] = [0; max_blocks],
   // The 16 bytes at the start of each short run.
@@ -125,12 +129,12 @@ pub fn Scanner.scan(edit self, text: [u8], end: Size) -> Bool {
       == in_runs(runs_in(@batch()), choice)
   }
 
-  claim every at in 0..end { is_folded(text[at], @batch()[at]) }
+  claim every at in 0..end { is_scanned(text, at, @batch()[at]) }
   claim never allocates
 
   blocks = end / block_bytes + 1
   is_utf8 = @fold(text, blocks) or text[..end].utf8() is not none
-  @clear_gaps(text, blocks, is_utf8)
+  @clear_gaps(text[..blocks * block_bytes + lookahead], blocks, is_utf8)
   @end_batch(end)
   @find_starts()
   @list_long_runs()
@@ -147,6 +151,18 @@ pub fn Scanner.scan(edit self, text: [u8], end: Size) -> Bool {
 pub spec fn is_folded(byte: u8, folded: u8) -> Bool {
   if byte >= 128 { return folded == byte or folded == 0 }
   folded == if byte.is_letter() or byte.is_digit() or byte == '\'' { byte.lower_ascii() } else { 0 }
+}
+
+// A scan may also take out an apostrophe, but only one that's next to another, or to a byte that
+// isn't ASCII. Which of those it takes out is only tested.
+pub spec fn is_scanned(text: [u8], at: Int, folded: u8) -> Bool {
+  if not (0 <= at < text.size) { return false }
+  is_in_company = is_unplain_at(text, at - 1) or is_unplain_at(text, at + 1)
+  is_folded(text[at], folded) or (text[at] == '\'' and is_in_company and folded == 0)
+}
+
+spec fn is_unplain_at(text: [u8], at: Int) -> Bool {
+  0 <= at < text.size and (text[at] == '\'' or text[at] >= 128)
 }
 
 // Returns one of the runs of over 16 bytes.
@@ -250,12 +266,16 @@ simd fn Scanner.fold(edit self, text: [u8], blocks: Blocks) -> Bool {
     continues_over = (leads >> 63) | (leads_three >> 62)
 
     // These are U+2010 to U+2027. One of them is ’, which may be an apostrophe unless a space, a
-    // comma or the like is next. Multiplying by 7 spreads each bit over its character's three
-    // bytes.
+    // comma or the like is next.
     general =
       leads_three & masks.bitmask_x64(k => (second[k] == 0x80) & is_within(third[k], 0x90, 0xa7))
-    marks = general & masks.bitmask_x64(k => (third[k] != 0x99) | (fourth[k] < '0'))
+    curly = general & masks.bitmask_x64(k => third[k] == 0x99)
+    doubtful = (curly & masks.bitmask_x64(k => may_be_filler(fourth[k])))
+      | masks.bitmask_x64(k => (first[k] == '\'') & may_be_filler(second[k]))
+    @doubtful[block] = doubtful
 
+    // Multiplying by 7 spreads each bit over its character's three bytes.
+    marks = general & ~doubtful & (~curly | masks.bitmask_x64(k => fourth[k] < '0'))
     punctuation = (marks *% 7) | punctuation_over
     punctuation_over = marks.mul_high(7)
 
@@ -298,43 +318,67 @@ inline fn fold_block(text: [u8; 64], kept: u64, edit folded: [u8]) -> u64 {
   in_run
 }
 
-// Takes out the gaps that `fold` left in. Otherwise words with only those between them would make
-// ever more different runs, and the tables would grow with the text.
+// Takes out the gaps that `fold` left in, and the fillers that are in no word. Otherwise words with
+// only those between them would make ever more different runs, and the tables would grow with the
+// text. An apostrophe by itself can stay, as in dogs', since a word has at most one on each side.
 simd fn Scanner.clear_gaps(edit self, text: [u8], blocks: Blocks, is_utf8: Bool) {
-  require text.size >= blocks * block_bytes + lookahead
+  require text.size == blocks * block_bytes + lookahead
   proved require marks_bytes(@in_run, @folded, blocks),
     are_folded(text, @folded, blocks * block_bytes)
-  claim marks_bytes(@in_run, @folded, blocks) and are_folded(text, @folded, blocks * block_bytes)
+  claim marks_bytes(@in_run, @folded, blocks) and are_scanned(text, @folded, blocks * block_bytes)
 
+  var done = 0
   for block in 0..blocks {
     start = block * block_bytes
     var places = @in_run[block + 1]
     if is_utf8 {
-      places = possible_gaps(text[start..][..block_bytes + lookahead], @unfamiliar[block])
+      starts = starts_in(@in_run[block], @in_run[block + 1])
+      places = @doubtful[block]
+        | worth_decoding(text[start..][..block_bytes + lookahead], @unfamiliar[block], starts)
     }
 
     while places != 0 {
       at = start + masks.first_set_bit(places)
       places = masks.clear_first_set_bit(places)
-      if text[at] < 128 { continue }
-      for i in at..at + words.gap_size(text, at) { @clear(i) }
+      if at >= done and may_be_filler(text[at]) { done = @clear_from(text, blocks, at) }
     }
   }
 }
 
-// Returns those of a block's unfamiliar characters that are worth decoding.
-inline fn possible_gaps(text: [u8], unfamiliar: u64) -> u64 {
+// Deals with any gap that starts at `at`, and with the fillers that are next. Returns their end.
+inline fn Scanner.clear_from(edit self, text: [u8], blocks: Blocks, at: Size) -> Size {
+  require text.size == blocks * block_bytes + lookahead, at < text.size
+  proved require marks_bytes(@in_run, @folded, blocks),
+    are_scanned(text, @folded, blocks * block_bytes)
+  claim marks_bytes(@in_run, @folded, blocks) and are_scanned(text, @folded, blocks * block_bytes)
+
+  from = if text[at] < 128 { at } else { at + words.gap_size(text, at) }
+  for i in at..from { @clear(i) }
+
+  follows_word = from > 0 and @folded[from - 1] != 0
+  fillers = words.leading_fillers(text[from..], follows_word)
+  end = from + fillers.size
+  is_one_apostrophe = fillers.size == 1 or text[from..end] == "’"
+  if not fillers.are_in_word and not is_one_apostrophe {
+    for i in from..end { @clear(i) }
+  }
+
+  end
+}
+
+// Returns those of a block's unfamiliar characters that may be in no word.
+inline fn worth_decoding(text: [u8], unfamiliar: u64, starts: u64) -> u64 {
   require text.size == block_bytes + lookahead
 
   if unfamiliar == 0 { return 0 }
-  var possible = u64(0)
-  var places =
-    unfamiliar & ~masks.bitmask_x64(k => { is_common_letter(text[k], text[k + 1], text[k + 2]) })
-
+  letters = masks.bitmask_x64(k => is_common_letter(text[k], text[k + 1], text[k + 2]))
+  marks = masks.bitmask_x64(k => is_common_mark(text[k], text[k + 1], text[k + 2]))
+  var possible = u64(0), places = unfamiliar & ~letters & (starts | ~marks)
   while places != 0 {
     at = masks.first_set_bit(places)
     places = masks.clear_first_set_bit(places)
-    possible |= u64(words.may_be_gap(text[at], text[at + 1], text[at + 2])) << at
+    is_first = (starts >> at) & 1 != 0
+    possible |= u64(words.may_be_outside_word(text[at], text[at + 1], text[at + 2], is_first)) << at
   }
 
   possible
@@ -344,10 +388,17 @@ inline fn possible_gaps(text: [u8], unfamiliar: u64) -> u64 {
 inline fn is_common_letter(first: u8, second: u8, third: u8) -> Bool {
   greek = ((first == 0xce) & (second > 0xa2)) | ((first == 0xcf) & (second < 0xb6))
   hebrew = (first == 0xd7) & is_within(second, 0x90, 0xaa)
-  arabic = ((first == 0xd8) & (second >= 0xa0)) | ((first == 0xd9) & (second < 0xaa))
-  devanagari = (first == 0xe0) & ((second == 0xa4) | ((second == 0xa5) & (third < 0xa4)))
+  arabic = ((first == 0xd8) & (second >= 0xa0)) | ((first == 0xd9) & (second < 0x8b))
+  devanagari = (first == 0xe0) & (second == 0xa4) & is_within(third, 0x84, 0xb9)
   chinese_or_korean = is_within(first, 0xe5, 0xe9) | is_within(first, 0xeb, 0xec)
   greek | hebrew | arabic | devanagari | chinese_or_korean
+}
+
+// This is true of those scripts' marks, and of some letters and digits that are numbered with them.
+inline fn is_common_mark(first: u8, second: u8, third: u8) -> Bool {
+  arabic = (first == 0xd9) & (second < 0xaa)
+  devanagari = (first == 0xe0) & ((second == 0xa4) | ((second == 0xa5) & (third < 0xa4)))
+  arabic | devanagari
 }
 
 inline fn Scanner.clear(edit self, at: Size) {

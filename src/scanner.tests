@@ -1,22 +1,52 @@
 import random
 import ./words
 
+type Kind = letter | mark | apostrophe | invisible | gap
+
+fn kind_of(c: Char) -> Kind {
+  if c is '\'' | '’' { return :apostrophe }
+  if not words.list("{c}").is_empty() { return :letter }
+  if words_between(c) == 2 { return :gap }
+  if words.list("a{c}b") == ["ab"] { :invisible } else { :mark }
+}
+
+fn is_in_word(kinds: [Kind], at: Int) -> Bool {
+  follows_letter = kinds[..at].last_where(kind => kind is not :mark | :invisible) == :letter
+  next = kinds[at + 1..].find_where(kind => kind != :invisible).map(k => at + 1 + k)
+  match kinds[at] {
+    :letter => true
+    :mark => follows_letter
+    :apostrophe => follows_letter and next is some(k) and kinds[k] == :letter
+    :invisible => {
+      before = kinds[..at].find_last_where(kind => kind != :invisible)
+      before is some(j) and next is some(k) and is_in_word(kinds, j) and is_in_word(kinds, k)
+    }
+    :gap => false
+  }
+}
+
 // The plain version reads a character at a time.
 fn plain_runs(text: [u8]) -> List<List<u8>> {
-  var spaced = List<u8>(), at = 0
+  var chars = List<Char>(), next_bytes = List<u8>(), at = 0
   while at < text.size {
     (c, size) = text.decode_char(at) else (' ', 1)
-    is_gap = match c {
-      '\'' => false
-      '’' => (text.get(at + size) else ' ') < '0'
-      else => words_between(c) == 2
-    }
-
-    if is_gap { spaced.push(' ') } else { spaced.extend(text[at..at + size]) }
     at += size
+    chars.push(c)
+    next_bytes.push(text.get(at) else ' ')
   }
 
-  spaced.lower_ascii().words().map(run => run.list())
+  // An apostrophe that's in no word stays if it's by itself, unless it's curly and a space or the
+  // like is next.
+  kinds = chars.map(kind_of)
+  is_stray = List.filled_by(kinds.size, i => kinds[i] != :gap and not is_in_word(kinds, i))
+  var spaced = ""
+  for i, c in chars {
+    is_alone = is_stray.get(i - 1) != true and is_stray.get(i + 1) != true
+    stays = is_alone and (c == '\'' or (c == '’' and next_bytes[i] >= '0'))
+    spaced.push_char(if stays or is_in_word(kinds, i) { c } else { ' ' })
+  }
+
+  spaced.bytes.lower_ascii().words().map(run => run.list())
 }
 
 fn words_between(c: Char) -> Int {
@@ -42,9 +72,8 @@ fn expect_plain_runs(text: [u8]) {
   expect scanner.high[scanner.short_runs..][..16].all(half => half == 0)
 }
 
-const pieces: List<Text> = [
-  " ", ",", "a", "Z", "9", "'", "’", "“", "—", "é", "語", "，", "×", "🙂", "abcdefgh",
-]
+const pieces: List<Text> = [" ", ",", "a", "Z", "9", "'", "’", "“", "—", "é", "語", "，", "×", "🙂"]
+  + ["abcdefgh", "\u{301}", "\u{93f}", "\u{ad}"]
 
 test "it finds the plain version's runs" (seed: u64) {
   var rng = random.new(seed), text = ""
@@ -81,6 +110,22 @@ test "each character of up to three bytes ends a run just if it ends a word" {
     expect scanner.scan(text + " ".repeat(block_bytes + lookahead), text.size)
     expect scanner.short_runs == chars.sum(words_between)
   }
+}
+
+test "each character of up to three bytes can start a run just if it can start a word" {
+  set_time_limit(120s)
+  var scanner = Box.of(Scanner {})
+  for from in 0..0x10000 by 256 {
+    chars = List.filled_by(256, k => Char.of(u32(from + k)) else ' ')
+    text = chars.map(c => "{c}{c} ").join("")
+    expect scanner.scan(text + " ".repeat(block_bytes + lookahead), text.size)
+    expect scanner.short_runs == words.list(text).size
+  }
+}
+
+test "fillers that are in no word are taken out wherever they cross the end of a block" {
+  fillers = each("''", "’'", "'’", "'\u{301}", "\u{ad}'\u{ad}’", "，\u{93f}", "\u{200d} \u{64e}")
+  expect_plain_runs("{"a".repeat(block_bytes - each(0..=9))}{fillers}b")
 }
 
 // These are the bytes at the edges of each range that UTF-8 treats differently.

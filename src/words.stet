@@ -1,5 +1,4 @@
 // What a word is, how it's spelled once case is set aside, and how words are ordered.
-import masks
 import unicode
 
 // A letter stands for a digit too. A mark is an accent or a vowel sign, which belongs to the letter
@@ -9,7 +8,12 @@ type Role = letter | mark | apostrophe | invisible | separator
 const zero_width_space: Char = '\u{200b}'
 const ascii_letters = ascii_set_where(c => c is 'a'..='z' | 'A'..='Z' | '0'..='9')
 
-fn role_of(c: Char) -> Role {
+inline fn role_of(c: Char) -> Role { roles.get(Int(c)) else find_role(c) }
+
+// This has the role of each character of up to three bytes.
+const roles: List<Role> = List.filled_by(0x10000, code => find_role(Char.of(u32(code)) else ' '))
+
+fn find_role(c: Char) -> Role {
   if c is '\'' | '’' { return :apostrophe }
   if c == zero_width_space { return :separator }
   if unicode.is_default_ignorable(c) { return :invisible }
@@ -41,22 +45,45 @@ pub fn gap_size(text: [u8], at: Size) -> Size {
   1
 }
 
-// Returns false if no separator begins with these three bytes, which begin a character that isn't
-// ASCII. It's much quicker than `gap_size`.
-pub inline fn may_be_gap(first: u8, second: u8, third: u8) -> Bool {
+// A filler is a mark, an apostrophe or an invisible character. Whether it's in a word depends on
+// what's around it.
+pub data Fillers { size: Size, are_in_word: Bool }
+
+// Returns the fillers that the text begins with, up to any mark that's in a word. `follows_word`
+// says that a word's letter or mark comes just before them.
+pub fn leading_fillers(text: [u8], follows_word: Bool) -> Fillers {
+  claim result.size <= text.size and every i in 0..result.size { may_be_filler(text[i]) }
+
+  var at = 0, is_open = follows_word, holds_apostrophe = false
+  while text.decode_char(at) is some((c, size)) {
+    role = role_of(c)
+    if role == :letter or (role == :mark and is_open) {
+      return Fillers { size: at, are_in_word: is_open or holds_apostrophe }
+    }
+
+    if role == :separator or not may_be_filler(text[at]) { break }
+    if role != :invisible { (holds_apostrophe, is_open) = (is_open, false) }
+    at += size
+  }
+
+  Fillers { size: at, are_in_word: false }
+}
+
+// A character that begins with any other byte isn't one.
+pub inline fn may_be_filler(byte: u8) -> Bool { (byte >= 128) | (byte == '\'') }
+
+// Returns false if the character that begins with these three bytes, and isn't ASCII, is a letter,
+// or a mark that follows something. It's much quicker than decoding it.
+pub inline fn may_be_outside_word(first: u8, second: u8, third: u8, is_first: Bool) -> Bool {
   (row, column) = if first < 0xe0 {
     (Int(first & 31), second)
   } else {
     (64 * Int(first & 15) + Int(second & 63), third)
   }
 
-  (first >= 0xf0) | ((separator_bits[row] >> (column & 63)) & 1 != 0)
+  role = roles[64 * row + Int(column & 63)]
+  (first >= 0xf0) | ((role != :letter) & ((role != :mark) | is_first))
 }
-
-// This has a bit for each character of up to three bytes.
-const separator_bits: List<u64> = List.filled_by(1024, row => {
-  masks.bitmask_x64(k => Char.of(u32(64 * row + k)) is some(c) and role_of(c) == :separator)
-})
 
 // Calls `visit` with each word of the text, in lower case, with its accents composed and its
 // ligatures spelled out. A byte that isn't UTF-8 separates words.

@@ -7,6 +7,10 @@ spec fn are_folded(text: [u8], folded: [u8], size: Int) -> Bool {
     and every at in 0..size { is_folded(text[at], folded[at]) }
 }
 
+spec fn are_scanned(text: [u8], folded: [u8], size: Int) -> Bool {
+  size <= folded.size and every at in 0..size { is_scanned(text, at, folded[at]) }
+}
+
 spec fn marks_bytes(in_run: [u64], folded: [u8], blocks: Int) -> Bool {
   blocks < in_run.size and blocks * 64 <= folded.size and every block in 0..blocks {
     every k in 0..64 {
