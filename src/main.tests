@@ -282,3 +282,11 @@ test "a chain of words and apostrophes has the report that it would with spaces"
     expect ran == compare(spaced, spaced, "-m 1")
   })
 }
+
+test "a folder can be both collections" with scenarios {
+  files = [("books/one.txt", "the sea\n".bytes), ("books/two.txt", "the whale\n".bytes)]
+  scenarios.run(main, autostart: false, files: files, () => {
+    ran = run_command("books books")
+    expect ran.exit_code == 0 and ran.stdout.count("    4          3  books\n") == 2
+  })
+}

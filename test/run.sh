@@ -30,6 +30,13 @@ expect_exit 0 "$PROGRAM" pipe - < land
 expect_text out '4          2  pipe'
 expect_text out '2          2  standard input'
 
+# So it can't be both collections. This one has no writer, and a program that opens it waits.
+for operands in '/dev/stdin /dev/stdin' '- /dev/stdin' 'pipe pipe'; do
+  echo a b c | expect_exit 2 timeout 20 "$PROGRAM" $operands
+  expect_text err 'tally: both collections are the same pipe'
+  [ ! -s out ]
+done
+
 # Words that are longer than a share are kept apart, even if one is the beginning of the other.
 head -c 5000000 /dev/zero | tr '\0' a > word
 { cat word; echo; cat word; echo a; cat word; echo A; } > huge
