@@ -40,6 +40,8 @@ The spec leaves these open. Each has the answer that the program gives today.
 - A file that changes between being listed and being read to its end gets a warning. That's judged by
   its size, its time and whether it's still the same file. If it's removed first, or cut short in the
   middle of a read, there's no report.
+- One pipe as both collections is refused, by whatever names, before either is read. A file, a folder
+  or a device can be given twice.
 - A word never runs from one file into the next.
 - In a folder, names that begin with a period are left out silently. Links, pipes and devices there
   are left out with a warning.

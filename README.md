@@ -15,10 +15,11 @@ Part of what that prints:
        2      0            3.56  whale
        4      3            1.19  the
 
-A collection is a UTF-8 file, a folder of them, or `-` for standard input. `--top` is the length of
-each list (20), and `--min-count` is how often a collection has to use a word for it to be called
-distinctive (5). "Times as often" allows for the collections' sizes, and counts a word that's
-missing from the other as half a use there. NOTES.md says what a word is.
+A collection is a UTF-8 file, a folder of them, a pipe, or `-` for standard input. The two can't be
+the same pipe, since it can only be read once. `--top` is the length of each list (20), and
+`--min-count` is how often a collection has to use a word for it to be called distinctive (5). "Times
+as often" allows for the collections' sizes, and counts a word that's missing from the other as half a
+use there. NOTES.md says what a word is.
 
 The ligatures ﬀ, ﬁ, ﬂ, ﬃ, ﬄ, ﬅ and ﬆ count as their letters, so "ﬁrst" is "first". Words that differ in
 ß, æ, œ, ĳ, İ or the letter ʼ (U+02BC) are counted apart: "Maße" isn't "Masse", "œuvre" isn't
@@ -95,6 +96,7 @@ The program stops with a panic, and prints no report, unless:
   whole batch or chunk with no space or punctuation, such as a huge word or a long chain like `a''b''c`.
 - Reading files, noticing that one changed, has a zero byte or isn't UTF-8, and telling you. All
   that's proved is that a core passes on a failure or a warning that it meets.
+- Refusing one pipe as both collections. test/pipes.py tries each pair of several names for it.
 - Printing the report, with its percentages, "times as often", and the tables' entries and bytes.
 - Memory. test/memory.py checks that it stays the same when a text without spaces is twice as long,
   and that 48 MB of `whale''sea''` takes what it would with spaces. A test of generated text checks

@@ -23,6 +23,10 @@ Options is cli.Cli {
 
 fn main() -> u8 {
   options = cli.read<Options>("tally") catch e { return cli.report(e) }
+  if sources.are_one_pipe(options.first.path(), options.second.path()) {
+    return io.report(2, "tally: both collections are the same pipe")
+  }
+
   var warnings = List<Warning>()
   (first, second) = read_both(options, edit warnings) catch e { return io.report(2, "tally: {e}") }
   text = report.comparison(first, second, options.top, options.min_count)

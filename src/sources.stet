@@ -26,6 +26,17 @@ pub fn list(path: Path?, name: Str, edit warnings: List<Warning>) -> List<Source
   }
 }
 
+// A pipe's text can only be read once. This doesn't open either, since that may wait for a writer.
+pub fn are_one_pipe(first: Path?, second: Path?) -> Bool {
+  pipe_at(first) is some(a) and pipe_at(second) is some(b) and a.is_same_file(b)
+}
+
+// If a path can't be looked at, listing it will say why.
+fn pipe_at(path: Path?) -> io.Stat? {
+  stat = try (io.stat(path else "/dev/stdin") catch _ { return none })
+  if stat.kind == :pipe { stat } else { none }
+}
+
 fn files_below(folder: Path, folder_name: Str, edit warnings: List<Warning>) -> List<Source> {
   var sources = List<Source>()
   for entry in io.walk(folder, below => not is_hidden(below)) {
