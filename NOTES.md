@@ -1,15 +1,7 @@
 # Notes
 
 ## Open questions
-The spec leaves these open. Each has the answer that the program gives today.
-- **What is a word?** A run of letters and digits in any script, with any apostrophes inside it. So
-  "don't" and "1984" are words, and "well-known" is two. Case doesn't count.
-- **What is lopsided?** How many times as often one collection uses a word as the other does, for
-  their sizes. A word that the other never uses is scored as half a use there.
-- **Which count has to meet the minimum?** The word's count in the collection that it's called
-  distinctive of, and not the two counts together.
-- **Whose alphabet?** No one language's. Words are compared without their accents first, and by
-  Unicode's numbering, so "école" comes before "zebra", but "øre" comes after it.
+There are none.
 
 ## Rules that must always hold
 1. Each collection's counts add up to the number of words that were read from it.
@@ -26,6 +18,8 @@ The spec leaves these open. Each has the answer that the program gives today.
 10. I'm told of every file that has a zero byte, wherever in it the byte falls.
 
 ## Other rules
+- A word is a run of letters and digits in any script, with any apostrophes inside it. So "don't" and
+  "1984" are words, and "well-known" is two. So is `a''b`.
 - Two spellings are the same word if they have the same lower case, by Unicode's rule for no
   particular language. So "STRASSE" isn't "straße", and Turkish "İyi" isn't "iyi".
 - An accent after a ligature belongs to its last letter.
@@ -45,8 +39,14 @@ The spec leaves these open. Each has the answer that the program gives today.
 - A word never runs from one file into the next.
 - In a folder, names that begin with a period are left out silently. Links, pipes and devices there
   are left out with a warning.
+- How lopsided a word is, is how many times as often one collection uses it as the other does, for
+  their sizes. A word that the other never uses is scored as half a use there.
+- The count that has to meet the minimum is the word's count in the collection that it's called
+  distinctive of, and not the two counts together.
 - A word isn't distinctive for being missing from a collection that's too small to expect half a use
   of it. So nothing is distinctive if either collection is empty.
+- Alphabetical order is no one language's. Words are compared without their accents first, and by
+  Unicode's numbering, so "école" comes before "zebra", but "øre" comes after it.
 - A word's size is its bytes of UTF-8, in lower case and with its ligatures spelled out.
 - Bytes per entry is a finished table's slots, full or empty, plus its long words' bytes, over its
   number of different words. It leaves out the memory that's only used while counting. A table is
