@@ -77,9 +77,9 @@ words. Each of these stages is proved by itself, and the few lines that join the
 **Allocation**
 - Nothing allocates from the scan of a word of up to 24 bytes until it's sent to a shard, nor in the
   loop there that counts the keys that a table already has. A table only inserts a word that it
-  doesn't have. That the rest of a shard's code allocates nothing for a known word is only tested.
-  The buffer that holds the end of a chunk allocates when it grows, and text that goes around the
-  scanner is copied, a stretch at a time.
+  doesn't have. It's only tested that the rest of a shard's code allocates nothing for a known word,
+  and that finding words without the scanner doesn't. The buffers that hold the end of a chunk and an
+  unfinished word allocate when they grow.
 
 ## What's checked as it runs
 The program stops with a panic, and prints no report, unless:

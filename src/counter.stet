@@ -147,7 +147,7 @@ fn Counter.count_most_of(edit self, text: [u8]) -> Size {
 fn Counter.split(edit self, text: [u8]) {
   if text.utf8() is none { @is_utf8 = false }
   var splitter = replace(edit @splitter, Splitter.new())
-  splitter.add(text.lower_ascii(), word => @count_run(word))
+  splitter.add(text, word => @count_run(word))
   @splitter = splitter
 }
 

@@ -94,7 +94,7 @@ pub fn each_word(text: [u8], visit: fn(Str)) {
 }
 
 // Finds the words of a text that comes in parts, and keeps nothing but the word that it's in. It
-// leaves their case and accents as they are.
+// spells out their ligatures, but only puts their ASCII letters in lower case.
 pub type Splitter {
   word: Text = "",
   // An apostrophe is held back until a letter shows that it's inside the word.
@@ -132,6 +132,7 @@ pub fn Splitter.add(edit self, part: [u8], visit: fn(Str)) {
 }
 
 fn Splitter.end_word(edit self, visit: fn(Str)) {
+  @word.lower_from(0)
   if @is_in_word() { visit(@word) }
   @word.clear()
   @holds_apostrophe = false
@@ -156,7 +157,7 @@ pub fn list(text: [u8]) -> List<Text> {
 }
 
 fn standard_spelling(word: Str) -> Text {
-  if word.is_ascii() { word.lower_ascii() } else { unicode.nfc(unicode.lower(word)) }
+  if word.is_ascii() { word } else { unicode.nfc(unicode.lower(word)) }
 }
 
 // Alphabetical order goes by this first, and then by the word itself.

@@ -1,3 +1,5 @@
+import sim
+
 fn split(text: [u8]) -> Text {
   var found = List<Text>()
   each_word(text, word => found.push(word))
@@ -41,6 +43,13 @@ test "a byte that isn't UTF-8 separates words" {
 
 test "a word that was found is found again as it is" (text: Text) {
   expect split(split(text)) == split(text)
+}
+
+test "a splitter allocates nothing for a word that's no longer than one it has had" {
+  var splitter = Splitter.new(), found = 0
+  splitter.add("Whale's''", _ => {})
+  allocated = sim.bytes_allocated(() => splitter.add("Sea''whale’s’’ﬁn''", _ => { found += 1 }))
+  expect allocated == 0 and found == 3
 }
 
 test without_accents {
