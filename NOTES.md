@@ -24,13 +24,13 @@ There are none.
   particular language. So "STRASSE" isn't "straße", and Turkish "İyi" isn't "iyi".
 - An accent after a ligature belongs to its last letter.
 - A curly apostrophe counts as a straight one, and an accent is the same however it was typed.
-- Invisible characters, such as a soft hyphen, are dropped. A zero-width space separates words.
+- Invisible characters, such as a soft hyphen, are dropped, though for rule 8 one that's inside a word
+  is part of its spelling. A zero-width space separates words.
 - A script that's written without spaces, such as Chinese, is only divided at punctuation.
 - A byte that isn't UTF-8 separates words, and its file gets a warning.
 - A zero byte separates words too, even if it's there on purpose. No encoding is guessed at. Its file
-  gets one warning, which follows any for bytes that aren't UTF-8. The other warnings are given for
-  each collection that a file is in, but this one isn't repeated for the same name. They also put quotes
-  around a name such as "my book", and this one doesn't.
+  gets one warning, which follows any for bytes that aren't UTF-8. Unlike the other warnings, this one
+  isn't repeated for a file that's in both collections, and has no quotes around a name like "my book".
 - A file that changes between being listed and being read to its end gets a warning. That's judged by
   its size, its time and whether it's still the same file. If it's removed first, or cut short in the
   middle of a read, there's no report.
@@ -39,8 +39,8 @@ There are none.
 - A word never runs from one file into the next.
 - In a folder, names that begin with a period are left out silently. Links, pipes and devices there
   are left out with a warning.
-- How lopsided a word is, is how many times as often one collection uses it as the other does, for
-  their sizes. A word that the other never uses is scored as half a use there.
+- A word's score for being lopsided is how many times as often one collection uses it as the other
+  does, for their sizes. A word that the other never uses is scored as half a use there.
 - The count that has to meet the minimum is the word's count in the collection that it's called
   distinctive of, and not the two counts together.
 - A word isn't distinctive for being missing from a collection that's too small to expect half a use

@@ -51,7 +51,7 @@ or punctuation, apart from apostrophes. Cores wait for each other on a text that
 ## What's proved
 The scanner cuts the text into *runs*, most of which are words already. They go through each core's
 cache and queues to the shards. When the counting ends, a run such as `dogs'` is respelled as its
-words. Each of these stages is proved by itself, and the few lines that join them up are only tested.
+word. Each of these stages is proved by itself, and the few lines that join them up are only tested.
 
 **Counting**
 - The scanner finds each run of a batch once, and its keys hold just those runs. Each ASCII letter
@@ -88,8 +88,8 @@ The program stops with a panic, and prints no report, unless:
 - each new key holds a word of its table's size, and no short word that's added has a zero byte.
 
 ## What's only tested
-- What a word is: which apostrophes and characters beyond ASCII end one, which runs need respelling, and how case,
-  accents and ligatures are dealt with, in a word and in alphabetical order.
+- What a word is: which apostrophes and characters beyond ASCII end one, which runs need respelling,
+  and how case, accents and ligatures are dealt with, in a word and in alphabetical order.
 - That no word is split or lost where a text is cut into shares, chunks and batches. The tests compare
   the counts with a plain version's on generated text that's cut at any point.
 - That the right words are found in text that goes around the scanner. That's a stretch which fills a

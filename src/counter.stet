@@ -14,7 +14,8 @@ pub type Counter {
   outbox: Outbox,
   // The end of the text so far, which hasn't been counted yet.
   pending: List<u8> = [],
-  // It takes the text that has no gap for too long, and keeps just a word that isn't finished.
+  // Text that goes too long without a gap is given to this. Any word that it's in comes before
+  // `pending`.
   splitter: Splitter = Splitter.new(),
   is_utf8: Bool = true,
   // The runs that it has found, and how many. They're counted apart from the cache and the outbox.
@@ -135,7 +136,7 @@ fn Counter.count_most_of(edit self, text: [u8]) -> Size {
     invariant has_sent(self, old self)
 
     @split(text[at..end])
-    @split(" ")
+    @split(" ")  // This ends the last word.
     at = end + @pass_gap(text[end..])
     at += @count_batches(text[at..])
   }

@@ -61,6 +61,7 @@ pub fn leading_fillers(text: [u8], follows_word: Bool) -> Fillers {
       return Fillers { size: at, are_in_word: is_open or holds_apostrophe }
     }
 
+    // The role is enough to tell, but the prover needs the byte too.
     if role == :separator or not may_be_filler(text[at]) { break }
     if role != :invisible { (holds_apostrophe, is_open) = (is_open, false) }
     at += size
