@@ -7,15 +7,21 @@ There are none.
 1. Each collection's counts add up to the number of words that were read from it.
 2. Two different words are never counted as one, even if one is the beginning of the other.
 3. A word is never split, lost or counted twice because of where it falls in a file.
-4. A word is called distinctive of a collection only if it meets the minimum count there, and that
-   collection really does use it more often.
+4. A word is called distinctive of a collection only if it meets both the minimum count and the
+   minimum of documents there, and that collection really does use it more often.
 5. A list has the best words, best first, and ties are in alphabetical order.
 6. Counting one more use of a short word allocates nothing.
 7. If some text couldn't be read, or changed while it was read, I'm told.
 8. Memory grows with the number of different spellings, and not with the length of the text,
-   whatever divides its words.
+   whatever divides its words. Nor does it grow with the number of documents in a file, or with
+   their length.
 9. Setting a text with the ligatures U+FB00 to U+FB06 changes nothing in its report.
 10. I'm told of every file that has a zero byte, wherever in it the byte falls.
+11. A word's number of documents is exactly how many use it. A document counts once for a word,
+    however often and in whatever spellings it uses it, however large it is, and on any number of
+    cores.
+12. Without `--divider` or `--min-documents`, no documents are counted, so they take no time or
+    memory, and the report doesn't mention them.
 
 ## Other rules
 - A word is a run of letters and digits in any script, with any apostrophes inside it. So "don't" and
@@ -29,14 +35,23 @@ There are none.
 - A script that's written without spaces, such as Chinese, is only divided at punctuation.
 - A byte that isn't UTF-8 separates words, and its file gets a warning.
 - A zero byte separates words too, even if it's there on purpose. No encoding is guessed at. Its file
-  gets one warning, which follows any for bytes that aren't UTF-8. Unlike the other warnings, this one
-  isn't repeated for a file that's in both collections, and has no quotes around a name like "my book".
+  gets one warning, which follows any for bytes that aren't UTF-8.
+- No warning has quotes around a name like "my book", or is repeated for a file that's in both
+  collections. That goes by the name, so `book` and `./book` each get their own.
 - A file that changes between being listed and being read to its end gets a warning. That's judged by
   its size, its time and whether it's still the same file. If it's removed first, or cut short in the
   middle of a read, there's no report.
 - One pipe as both collections is refused, by whatever names, before either is read. A file, a folder
   or a device can be given twice.
 - A word never runs from one file into the next.
+- A file, a pipe or standard input is a document, unless it has no words. A divider cuts it into
+  several, and a stretch with no words isn't one either.
+- A divider matches a whole line, byte for byte. A line ends with LF, CR LF or its file, so a CR with
+  no LF after it is part of the line. Only one byte-order mark, at the very start, isn't part of one.
+- A divider's own words aren't counted. If it isn't UTF-8, a file that has it still gets that warning.
+- A divider may be empty or begin with a dash, but one that has a CR or an LF is a wrong command.
+- Words that are in too few documents are left out before a distinctive list is cut to its length.
+  That minimum changes no score and no commonest list, and gives no warning if nothing can meet it.
 - In a folder, names that begin with a period are left out silently. Links, pipes and devices there
   are left out with a warning.
 - A word's score for being lopsided is how many times as often one collection uses it as the other
