@@ -43,14 +43,9 @@ fn main() -> u8 {
 }
 
 fn warn(warnings: [Warning]) {
-  // A file that's in both collections is only warned of once for its zero bytes.
-  var with_zeros = Set<Text>()
-  for warning in warnings {
-    if warning.problem != :has_zeros {
-      Log.line("tally: {warning.name}: {warning.problem.message}")
-    } else if with_zeros.add(warning.name) {
-      Log.line("tally: {system.unquoted_line(warning.name)}: {warning.problem.message}")
-    }
+  // A file that's in both collections has its warnings twice.
+  for warning in Set.of(warnings) {
+    Log.line("tally: {system.unquoted_line(warning.name)}: {warning.problem.message}")
   }
 }
 

@@ -274,6 +274,25 @@ test "zero bytes get one warning in a file that's in both collections" with scen
   })
 }
 
+test "each warning is given once, without quotes, for a file that's in both collections"
+    with scenarios {
+  files = [("books/my book", concat(["a\0", [0xff]])), ("books/other", concat(["b", [0xff]]))]
+  scenarios.run(
+    main,
+    autostart: false,
+    files: files.map(((name, text)) => (name, text[..])),
+    () => {
+      ran = run_command("books books")
+      expect ran.exit_code == 1 and ran.stderr == """
+        tally: books/my book: some bytes aren't UTF-8, and were read as spaces
+        tally: books/my book: {has_zeros}
+        tally: books/other: some bytes aren't UTF-8, and were read as spaces
+
+        """
+    },
+  )
+}
+
 test "a chain of words and apostrophes has the report that it would with spaces" with scenarios {
   with_tool(() => {
     spaced = "whale sea don't ship don't ".repeat(3)

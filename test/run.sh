@@ -53,6 +53,10 @@ expect_exit 1 "$PROGRAM" shelf land
 expect_text out '4          2  shelf'
 expect_text err 'shelf/land: skipped'
 
+ln -s ../land 'books/my link'
+expect_exit 1 "$PROGRAM" books books
+printf "tally: books/%s: skipped, since it isn't a regular file\n" land 'my link' | cmp - err
+
 expect_exit 2 "$PROGRAM" sea missing
 expect_text err 'no such file or folder'
 
