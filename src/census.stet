@@ -3,10 +3,22 @@
 //
 // A document's spellings of a word only count once, so a run can't wait until then to be respelled,
 // as it does in a tally. It's respelled when a core first meets it, and the answer is kept.
+import ./keys
+import ./scanner { Scanner }
 import ./tally { Tally }
 import ./users { CutNumber, Document, Users }
 import ./word_table { WordTable }
 import ./words
+
+// A core's counter passes on each run that it finds, and its reader says where documents start.
+pub port Documents {
+  start(cut: CutNumber?)
+
+  add_batch(batch: Scanner)
+    proved require batch.has_every_run()
+
+  add_run(run: [u8])
+}
 
 pub type Census {
   // In place of a count, this has each word's place in `users`. So a word that it lacks has 0.
@@ -32,25 +44,49 @@ pub fn Census.total(self) -> Int { @all.count() }
 
 pub fn Census.count_of(self, word: [u8]) -> Int { @users[@places.count_of(word)].count() }
 
-// Starts a new document, or a part of one that's cut.
-pub fn Census.start(edit self, cut: CutNumber?) {
-  @started += 1
-  @document = if cut is some(number) { Document.cut(number) } else { Document.whole(@started) }
-}
-
-pub fn Census.add_run(edit self, run: [u8]) {
-  document = @document else return
-  var place = @places.count_of(run)
-  if place == 0 { place = @respelled.count_of(run) }
-  if place > 0 { return @add_use(place, document) }
-
-  found = words.list(run)
-  for word in found {
-    place = @place_for(word)
-    @add_use(place, document)
+pub Census is Documents {
+  // Starts a new document, or a part of one that's cut.
+  fn start(edit self, cut: CutNumber?) {
+    @started += 1
+    @document = if cut is some(number) { Document.cut(number) } else { Document.whole(@started) }
   }
 
-  if found is [word] and word.bytes != run { @respelled.add(run, place) }
+  fn add_batch(edit self, batch: Scanner) {
+    document = @document else return
+
+    // A large table isn't in the cache, so each step fetches what the next will need.
+    var found = [Size(0); scanner.max_runs]
+    for i in 0..batch.short_runs { @places.prefetch([batch.low[i], batch.high[i]]) }
+    for i in 0..batch.short_runs {
+      found[i] = @places.count_of_halves([batch.low[i], batch.high[i]])
+      @users.prefetch(found[i])
+    }
+
+    for i in 0..batch.short_runs {
+      if found[i] > 0 {
+        @add_use(found[i], document)
+      } else {
+        keys.with_word([batch.low[i], batch.high[i]], run => @add_run(run))
+      }
+    }
+
+    for i in 0..batch.long_runs { @add_run(batch.long_run(i)) }
+  }
+
+  fn add_run(edit self, run: [u8]) {
+    document = @document else return
+    var place = @places.count_of(run)
+    if place == 0 { place = @respelled.count_of(run) }
+    if place > 0 { return @add_use(place, document) }
+
+    found = words.list(run)
+    for word in found {
+      place = @place_for(word)
+      @add_use(place, document)
+    }
+
+    if found is [word] and word.bytes != run { @respelled.add(run, place) }
+  }
 }
 
 inline fn Census.add_use(edit self, place: Size, document: Document) {

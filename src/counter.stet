@@ -1,10 +1,12 @@
 // Counts the runs of a text that arrives in chunks. Each core has a counter of its own, which
 // counts the commonest runs itself and sends the others to the shards.
+import ./census { Documents }
 import ./choice { Choice, in_runs }
 import ./outbox { Outbox }
 import ./scanner { Scanner, batch_bytes, block_bytes, is_separator, lookahead }
 import ./shards { KeyCount, Sharding, Shards, sent }
 import ./tally { Width }
+import ./users { CutNumber }
 import ./word_cache { WordCache }
 import ./words { Splitter }
 
@@ -158,6 +160,7 @@ fn Counter.count_run(edit self, run: [u8]) {
 
   (@found, @runs) = (proof_only(@found + [run]), @runs + 1)
   @outbox.add_word(run)
+  Documents.add_run(run)
 }
 
 // This is like `count_most_of`, but it also stops at a run that fills a whole batch.
@@ -189,6 +192,7 @@ fn Counter.count_batch(edit self, text: [u8], end: Size) {
   if not @scanner.scan(text, end) { @is_utf8 = false }
   @found = proof_only(@found + scanner.runs_in(@scanner.batch()))
   @runs += @scanner.short_runs + @scanner.long_runs
+  Documents.add_batch(@scanner)
   for i in 0..@scanner.long_runs {
     invariant every choice: Choice {
       @outbox.held(choice) + sent(choice)
@@ -225,11 +229,11 @@ pub fn Counter.finish(edit self) {
 }
 
 // Nothing allocates on a run's way to the shards, if it has under 64 bytes. A shard does allocate
-// for a new word, so this is claimed with some that ignore what they're sent.
+// for a new word, and so does a census, so this is claimed with some that ignore what they're sent.
 pub fn count_without_shards(edit counter: Counter, text: [u8]) {
   claim never allocates
 
-  with Shards = Ignoring {} {
+  with Shards, Documents = Ignoring {} {
     _ = counter.count_batches(text)
     counter.empty_cache()
     counter.outbox.send_all()
@@ -242,4 +246,10 @@ Ignoring is Shards {
   fn add_keys(self, _shard: Int, _width: Width, edit _parts: [u64], _given: ProofOnly<List<u64>>) {}
   fn add_counts(self, _shard: Int, _counts: [KeyCount]) {}
   fn add_long_words(self, _shard: Int, _bytes: [u8], _bounds: [Size]) {}
+}
+
+Ignoring is Documents {
+  fn start(self, _cut: CutNumber?) {}
+  fn add_batch(self, _batch: Scanner) {}
+  fn add_run(self, _run: [u8]) {}
 }

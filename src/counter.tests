@@ -1,11 +1,14 @@
 import bytes
 import random
 import tasks
+import ./census { Census }
 import ./helpers { counts_in, words_in }
 import ./shards { Shards }
 import ./spelling
 import ./vocabulary { Vocabulary }
 import ./words
+
+with Documents = Ignoring {}
 
 // The plain version reads the whole text a character at a time, and counts in a Map.
 fn plain_counts(text: [u8]) -> Map<Text, Int> {
@@ -14,13 +17,14 @@ fn plain_counts(text: [u8]) -> Map<Text, Int> {
   counts
 }
 
-// Returns the words of all the texts, and whether each was UTF-8.
+// Returns the words of all the texts, and whether each was UTF-8. It also checks a census of them.
 fn count_texts(texts: [[u8]], chunk_bytes: Int) -> (Vocabulary, List<Bool>) {
   sharding = Sharding.new(1)
-  var all = shards.new(2), are_utf8 = List<Bool>()
-  with Shards = edit all {
+  var all = shards.new(2), are_utf8 = List<Bool>(), documents = Census.new(4)
+  with Shards = edit all, Documents = edit documents {
     var counter = Counter.new(sharding, 3)
     for text in texts {
+      Documents.start(none)
       for chunk in text.chunks(chunk_bytes) { counter.add(chunk) }
       are_utf8.push(counter.end_text())
     }
@@ -28,7 +32,16 @@ fn count_texts(texts: [[u8]], chunk_bytes: Int) -> (Vocabulary, List<Bool>) {
     counter.finish()
   }
 
+  expect_plain_census(documents, texts)
   (spelling.words_of(sharding, shards.into_tallies(all)), are_utf8)
+}
+
+fn expect_plain_census(documents: Census, texts: [[u8]]) {
+  used = texts.map(plain_counts)
+  expect documents.total() == used.count(counts => not counts.is_empty())
+  for word in used.flat_map(counts => counts.keys()) {
+    expect documents.count_of(word) == used.count(counts => counts.has(word))
+  }
 }
 
 fn expect_plain_counts(text: [u8], chunk_bytes: Int) {
@@ -69,6 +82,18 @@ test "it agrees with the plain version, wherever the text is cut" (seed: u64, ch
   var rng = random.new(seed), text = ""
   for _ in 0..rng.below(1500) { text.add(pieces[rng.below(pieces.size)]) }
   expect_plain_counts(text, Int(chunk_bytes) + 1)
+}
+
+test "the census has each word of several texts, wherever they're cut" (
+  seed: u64,
+  chunk_bytes: u8,
+) {
+  var rng = random.new(seed)
+  texts = List.filled_by(5, _ => {
+    List.filled_by(rng.below(200), _ => pieces[rng.below(pieces.size)]).join("")
+  })
+
+  _ = count_texts(texts.map(text => text.bytes), Int(chunk_bytes) + 1)
 }
 
 test "it agrees with the plain version on any bytes" (text: List<u8>, chunk_bytes: u8) {

@@ -336,7 +336,7 @@ fn InlineTable.remove<n>(edit self, key: Key<n>) -> Size {
   removed.count
 }
 
-fn InlineTable.count_of_key<n>(self, key: Key<n>) -> Size {
+pub fn InlineTable.count_of_key<n>(self, key: Key<n>) -> Size {
   claim result == @uses_of_key(key)
 
   // No other slot has the key: not before this one, by the search, and not after it, by the type.

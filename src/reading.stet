@@ -2,6 +2,7 @@
 // takes the next when it's free, so a slow core doesn't hold up the others.
 import cores
 import io
+import ./census { Census, Documents }
 import ./counter { Counter }
 import ./scanner { is_separator }
 import ./shards { Sharding, Shards, sent }
@@ -66,7 +67,9 @@ fn count_in_shares(sources: [Source], share_bytes: Size, seed: u64) -> Counted {
   cache_seeds = List.filled_by(min(divided.size, cores.count()), core => seed ^ u64(core))
   var all = shards.new(seed)
   outcomes = with Shards = edit all, Shares = Dealer { shares: divided.size } {
-    cores.map(cache_seeds, own => count_shares(sources, divided, sharding, own))
+    cores.map(cache_seeds, own => {
+      with Documents = Census.new(own) { count_shares(sources, divided, sharding, own) }
+    })
   }
 
   // Every share before one that failed was read, so this is the failure that one core would find.

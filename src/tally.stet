@@ -129,6 +129,11 @@ pub fn Tally.count_of(self, word: [u8]) -> Size {
   }
 }
 
+// This is for a word of up to 16 bytes.
+pub inline fn Tally.count_of_halves(self, key: Key<2>) -> Size {
+  if key[1] == 0 { @up_to_8.count_of_key([key[0]]) } else { @up_to_16.count_of_key(key) }
+}
+
 pub fn Tally.into_tables(take self) -> (InlineTable<1>, InlineTable<2>, InlineTable<3>, LongTable) {
   claim @total == result.0.total() + result.1.total() + result.2.total() + result.3.total()
   claim every word: List<u8> {
