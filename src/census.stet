@@ -103,8 +103,15 @@ fn Census.place_for(edit self, word: [u8]) -> Size {
   @users.size - 1
 }
 
-// Adds the documents that another core found.
-pub fn Census.merge(edit self, take other: Census) {
+// Returns the census of all that the cores read.
+pub fn merged(take each_core: List<Census>) -> Census {
+  var all = each_core.pop() else panic("there's at least one core")
+  all.respelled = Tally.new(0)  // Only the counting needed these.
+  for other in take each_core { all.merge(other) }
+  all
+}
+
+fn Census.merge(edit self, take other: Census) {
   @all.merge(other.all)
   (up_to_8, up_to_16, up_to_24, longer) = (take other.places).into_tables()
   @merge_table(up_to_8, other.users)

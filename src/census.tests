@@ -33,11 +33,10 @@ test "a word has just the documents that use it, whichever cores read them" (par
     }
   }
 
-  var merged = counted.remove(0)
-  for other in take counted { merged.merge(other) }
-  expect merged.total() == Set.of(model.map(((document, _)) => document)).size
+  all = merged(counted)
+  expect all.total() == Set.of(model.map(((document, _)) => document)).size
   for spelling in Spelling.all {
-    expect merged.count_of(spelling.word) == model.count(((_, word)) => word == spelling.word)
+    expect all.count_of(spelling.word) == model.count(((_, word)) => word == spelling.word)
   }
 }
 

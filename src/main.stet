@@ -85,6 +85,6 @@ fn read(take listing: Listing, seed: u64, edit warnings: List<Warning>) -> Colle
   warnings.extend(listing.warnings)
   Collection {
     name: listing.name,
-    words: reading.count_words(listing.sources, seed, edit warnings),
+    words: reading.count_words(listing.sources, :collection, seed, edit warnings),
   }
 }

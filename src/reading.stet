@@ -4,6 +4,7 @@ import cores
 import io
 import ./census { Census, Documents }
 import ./counter { Counter }
+import ./plan { Plan, Unit }
 import ./scanner { is_separator }
 import ./shards { Sharding, Shards, sent }
 import ./shares { Span }
@@ -50,26 +51,50 @@ fn Dealer.next(edit self) -> Size? {
 fn Dealer.stop(edit self) { @dealt = @shares }
 
 // The seed decides where words go in the tables, and nothing else.
-pub fn count_words(sources: [Source], seed: u64, edit warnings: List<Warning>) -> Vocabulary {
+pub fn count_words(
+  sources: [Source],
+  unit: Unit,
+  seed: u64,
+  edit warnings: List<Warning>,
+) -> Vocabulary {
   bytes = sources.sum(source => Int(source.size))
   if bytes >= huge_page_bytes { cores.use_huge_pages() }
   even_share = bytes.ceil_div(cores.count())
-  counted = count_in_shares(sources, even_share.clamp(min_share_bytes, max_share_bytes), seed)
+  share_bytes = even_share.clamp(min_share_bytes, max_share_bytes)
+  counted = count_in_shares(sources, share_bytes, seed, unit)
   warnings.append(
     counted.warnings.keys().sorted_by(warning => (warning.name[..], Int(warning.problem)))
   )
   counted.vocabulary
 }
 
-fn count_in_shares(sources: [Source], share_bytes: Size, seed: u64) -> Counted {
-  divided = shares.divide(sources.map(source => source.size), share_bytes)
+fn count_in_shares(
+  sources: [Source],
+  share_bytes: Size,
+  seed: u64,
+  unit: Unit = :collection,
+) -> Counted {
+  sizes = sources.map(source => source.size)
+  plan = Plan.new(unit, sizes)
+  divided = shares.divide(sizes, share_bytes, source => plan.can_cut(source))
   sharding = Sharding.new(seed)
-  cache_seeds = List.filled_by(min(divided.size, cores.count()), core => seed ^ u64(core))
+  core_seeds = List.filled_by(min(divided.size, cores.count()), core => seed ^ u64(core))
   var all = shards.new(seed)
-  outcomes = with Shards = edit all, Shares = Dealer { shares: divided.size } {
-    cores.map(cache_seeds, own => {
-      with Documents = Census.new(own) { count_shares(sources, divided, sharding, own) }
+  each_core = with Shards = edit all, Shares = Dealer { shares: divided.size } {
+    cores.map(core_seeds, own => {
+      var documents = Census.new(own)
+      outcome = with Documents = edit documents {
+        count_shares(sources, plan, divided, sharding, own)
+      }
+
+      (outcome, documents)
     })
+  }
+
+  var outcomes = List<Outcome>(), censuses = List<Census>()
+  for (outcome, documents) in take each_core {
+    outcomes.push(outcome)
+    censuses.push(documents)
   }
 
   // Every share before one that failed was read, so this is the failure that one core would find.
@@ -83,11 +108,15 @@ fn count_in_shares(sources: [Source], share_bytes: Size, seed: u64) -> Counted {
   }
 
   warnings = Set.of(outcomes.flat_map(outcome => outcome.warnings.keys()))
-  Counted { vocabulary: spelling.words_of(sharding, tallies), warnings }
+  documents = if plan.counts_documents() { census.merged(censuses) } else { none }
+  var vocabulary = spelling.words_of(sharding, tallies)
+  vocabulary.census = documents
+  Counted { vocabulary, warnings }
 }
 
 fn count_shares(
   sources: [Source],
+  plan: Plan,
   divided: [List<Span>],
   sharding: Sharding,
   seed: u64,
@@ -118,6 +147,7 @@ fn count_shares(
       invariant if warnings.is_empty() { count_span never returned [_, ..] }
 
       source = sources[span.source]
+      if plan.counts_documents() { Documents.start(plan.cut_number(span.source)) }
       problems = count_span(source, span, edit buffer, edit counter) catch error {
         Shares.stop()
         return Outcome { runs: counter.runs, warnings, failure: Failure { share, error } }

@@ -1,6 +1,7 @@
 import system { FakeDisk, OpenFile }
 import tasks
 import ./helpers { words_in }
+import ./words
 
 with Fs, Disk, FileInfo, FileControl = FakeDisk.new()
 
@@ -9,14 +10,14 @@ fn source_named(name: Str) -> Source {
   sources.list("./{name}", name, edit warnings)[0]
 }
 
-fn count_files(contents: [List<u8>], share_bytes: Size) -> Counted {
+fn count_files(contents: [List<u8>], share_bytes: Size, unit: Unit = :collection) -> Counted {
   var listed = List<Source>()
   for number, content in contents {
     Fs.files["file{number}"] = content
     listed.push(source_named("file{number}"))
   }
 
-  count_in_shares(listed, share_bytes, 1)
+  count_in_shares(listed, share_bytes, 1, unit)
 }
 
 test "the counts and the tables' sizes are the same wherever the shares are cut" {
@@ -193,4 +194,60 @@ test "a zero byte is noticed on either side of a share's or a chunk's end" {
   var content = List.filled(size, each(u8(' '), 'a'))
   content[each(0, chunk_bytes - 1, chunk_bytes, share_bytes - 1, share_bytes, size - 1)] = 0
   expect told_of_zeros(count_files([content], share_bytes)) == ["file0"]
+}
+
+// Checks all of a vocabulary's counts against the documents that it should have come from.
+fn expect_documents(vocabulary: Vocabulary, documents: [List<u8>]) {
+  var uses = Map<Text, Int>(), users = Map<Text, Int>()
+  for document in documents {
+    for word in words.list(document) { uses.increment(word) }
+    for word in Set.of(words.list(document)) { users.increment(word) }
+  }
+
+  expect words_in(vocabulary) == uses
+  expect vocabulary.documents() == documents.count(document => words.list(document).size > 0)
+  for word, count in users { expect vocabulary.documents_with(word) == count }
+  expect vocabulary.documents_with("absent") == 0
+}
+
+table Piece | text: Str {
+  sea       | "sea "
+  quoted    | "'Sea' "
+  lower     | "école "
+  upper     | "ÉCOLE’ "
+  chain     | "ﬁrst''first''"
+  long      | "pneumonoultramicroscopicsilicovolcanoconiosis "
+  no_word   | "' … "
+}
+
+type Pieces = List<Piece> where it.size <= 6
+type Files = List<Pieces> where it.size <= 5
+
+test "a file counts once for each word that it uses, however it's shared out" (
+  files: Files,
+  has_huge_file: Bool,
+  share_bytes: Few,
+) {
+  // Beside a huge file, the others are too small to be cut.
+  var contents = files.map(pieces => concat(pieces.map(piece => piece.text.bytes)))
+  if has_huge_file {
+    contents.insert(files.size / 2, copy "sea{" ".repeat(5000)}Sea".bytes)
+  }
+
+  size = if has_huge_file { 20 * share_bytes } else { share_bytes }
+  counted = count_files(contents, size, :file).vocabulary
+  expect_documents(counted, contents)
+  expect counted.usage == count_files(contents, size).vocabulary.usage
+}
+
+test "cores that take turns with the parts of a file count it once" {
+  contents = List.filled_by(each(3, 63, 64), i => copy "École sea w{i % 7} école' Sea".bytes)
+  var listed = List<Source>()
+  for number, content in contents {
+    Fs.files["file{number}"] = content
+    listed.push(source_named("file{number}"))
+  }
+
+  counted = simulate(only: [], () => count_in_shares(listed, 12, 1, :file))
+  expect_documents(counted.vocabulary, contents)
 }

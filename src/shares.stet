@@ -5,15 +5,16 @@
 pub data Span { source: Size, from: Size, to: Size? }
 
 // Lays the sources end to end, and cuts them into shares of `share_bytes`. There's always at least
-// one share. A pipe has a size of 0, so it's never cut.
-pub fn divide(sizes: [Size], share_bytes: Size) -> List<List<Span>> {
+// one share. A pipe has a size of 0, so it's never cut. A source that can't be cut makes its share
+// larger instead.
+pub fn divide(sizes: [Size], share_bytes: Size, can_cut: fn(Size) -> Bool) -> List<List<Span>> {
   require share_bytes > 0
   claim follow_on(result.flat_map(share => share), sizes, (sizes.size, 0))
 
   var shares = List<List<Span>>(), share = List<Span>(), room = share_bytes
   for source, size in sizes {
     var from: Size = 0
-    while size - from > room {
+    while size - from > room and (room == 0 or can_cut(source)) {
       invariant follow_on(shares.flat_map(done => done) + share, sizes, (source, from))
 
       if room > 0 { share.push(Span { source, from, to: from + room }) }
@@ -22,7 +23,7 @@ pub fn divide(sizes: [Size], share_bytes: Size) -> List<List<Span>> {
     }
 
     share.push(Span { source, from, to: none })
-    room -= size - from
+    room = max(room - (size - from), 0)
   }
 
   shares.push(share)

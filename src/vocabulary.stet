@@ -1,4 +1,5 @@
 // A collection's words and their counts, once the counting is over.
+import ./census { Census }
 import ./choice { Choice }
 import ./inline_table { InlineTable }
 import ./long_table { LongTable }
@@ -15,6 +16,8 @@ pub type Vocabulary {
   pub readonly total: Size,
   // This describes the tables as they were when the counting ended.
   pub readonly usage: List<TableUsage>,
+  // Without this, all of the collection is one document.
+  pub census: Census? = none,
 }
   // The counts add up to the total that's printed.
   claim @total == @up_to_8.total() + @up_to_16.total() + @up_to_24.total() + @longer.total()
@@ -102,6 +105,15 @@ pub fn Vocabulary.count_of(self, word: [u8]) -> Size {
     17..=24 => @up_to_24.count_of(word)
     else => @longer.count_of(word)
   }
+}
+
+// How many documents have any words.
+pub fn Vocabulary.documents(self) -> Int {
+  if @census is some(census) { census.total() } else { Int(@total > 0) }
+}
+
+pub fn Vocabulary.documents_with(self, word: [u8]) -> Int {
+  if @census is some(census) { census.count_of(word) } else { Int(@count_of(word) > 0) }
 }
 
 // Finds the first word from place `from` on whose count is at least `least`, and puts it in `word`.

@@ -1,0 +1,30 @@
+// Decides where a collection's documents are, and which of its files can be cut up among the cores.
+import ./users { CutNumber, max_cut }
+
+// What a document is. If it's the whole collection, there's nothing to count.
+pub type Unit = collection | file
+
+// `large` lists the sources that are cut, when each is a document.
+pub type Plan { pub readonly unit: Unit, large: List<Size> }
+
+// A file is large if it's more than a 64th of the text. So fewer than 64 are, and a core that reads
+// any other by itself doesn't keep the rest waiting for long.
+pub fn Plan.new(unit: Unit, sizes: [Size]) -> Plan {
+  if unit != :file { return Plan { unit, large: [] } }
+  if sizes.size == 1 { return Plan { unit: :collection, large: [] } }
+  least = sizes.sum(size => Int(size)) / max_cut
+  var large = List<Size>()
+  for source, size in sizes {
+    if size > least { large.push(source) }
+  }
+
+  Plan { unit, large }
+}
+
+pub fn Plan.counts_documents(self) -> Bool { @unit != :collection }
+
+pub fn Plan.cut_number(self, source: Size) -> CutNumber? { CutNumber(try @large.find(source)) }
+
+pub fn Plan.can_cut(self, source: Size) -> Bool {
+  not @counts_documents() or @cut_number(source) is not none
+}
