@@ -1,8 +1,9 @@
-// tally [--top N] [--min-count N] FIRST SECOND
+// tally [--top N] [--min-count N] [--min-documents N] FIRST SECOND
 import cli
 import io
 import system
 import tasks
+import ./plan { Unit }
 import ./reading
 import ./report { Collection }
 import ./sources { Source, Warning }
@@ -13,12 +14,21 @@ type Positive = Int where it >= 1, "has to be at least 1"
 data Options {
   first: cli.FileOrDash,
   second: cli.FileOrDash,
-  top: Positive = 20,       // how many words each list shows
-  min_count: Positive = 5,  // how often a collection has to use a word for it to be distinctive
+  top: Positive = 20,        // how many words each list shows
+  min_count: Positive = 5,   // how often a collection has to use a word for it to be distinctive
+  min_documents: Positive?,  // count documents, and how many have to use a distinctive word
 } where first.file() is not none or second.file() is not none, "only one collection can be -"
 
 Options is cli.Cli {
-  first as "FIRST", second as "SECOND", top as "-n --top N", min_count as "-m --min-count N"
+  first as "FIRST",
+  second as "SECOND",
+  top as "-n --top N",
+  min_count as "-m --min-count N",
+  min_documents as "-d --min-documents N"
+}
+
+fn Options.unit(self) -> Unit {
+  if @min_documents is none { :collection } else { :file }
 }
 
 fn main() -> u8 {
@@ -29,7 +39,7 @@ fn main() -> u8 {
 
   var warnings = List<Warning>()
   (first, second) = read_both(options, edit warnings) catch e { return io.report(2, "tally: {e}") }
-  text = report.comparison(first, second, options.top, options.min_count)
+  text = report.comparison(first, second, options.top, options.min_count, options.min_documents)
 
   // A print would end the program if its reader had gone, as after `| head`, and lose the warnings.
   io.write_stdout(text) catch e {
@@ -58,7 +68,7 @@ fn read_both(options: Options, edit warnings: List<Warning>) -> (Collection, Col
   // A failure there has to wait its turn, in case the first fails too.
   (first, second) = tasks.all(
     () => {
-      var collection = read(list(options.first), seed, edit warnings)
+      var collection = read(list(options.first), options.unit(), seed, edit warnings)
       collection.words.shrink()  // This makes room for the second collection's tables.
       collection
     },
@@ -66,7 +76,7 @@ fn read_both(options: Options, edit warnings: List<Warning>) -> (Collection, Col
   )
 
   match take second {
-    :listed(listing) => (first, read(listing, seed, edit warnings))
+    :listed(listing) => (first, read(listing, options.unit(), seed, edit warnings))
     :failed(e) => fail e
   }
 }
@@ -81,10 +91,10 @@ fn list(operand: cli.FileOrDash) -> Listing {
   Listing { name, sources: found, warnings }
 }
 
-fn read(take listing: Listing, seed: u64, edit warnings: List<Warning>) -> Collection {
+fn read(take listing: Listing, unit: Unit, seed: u64, edit warnings: List<Warning>) -> Collection {
   warnings.extend(listing.warnings)
   Collection {
     name: listing.name,
-    words: reading.count_words(listing.sources, :collection, seed, edit warnings),
+    words: reading.count_words(listing.sources, unit, seed, edit warnings),
   }
 }

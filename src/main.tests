@@ -309,3 +309,209 @@ test "a folder can be both collections" with scenarios {
     expect ran.exit_code == 0 and ran.stdout.count("    4          3  books\n") == 2
   })
 }
+
+fn expect_report(files: [(Str, Str)], arguments: Str, report: Str, input: Str = "") {
+  scenarios.run(
+    main,
+    autostart: false,
+    files: files.map(((name, text)) => (name, text.bytes)),
+    () => {
+      expect run_command(arguments, input: input) == CommandResult { stdout: report }
+    },
+  )
+}
+
+test "one article's subject isn't distinctive of its collection" with scenarios {
+  files = [
+    ("sea/1.txt", "Ahab, Ahab, Ahab, Ahab and the ship.\n"),
+    ("sea/2.txt", "The ship and the whale.\n"),
+    ("sea/more/3.txt", "A whale, a ship, a gull.\n"),
+    ("sea/empty.txt", "...\n"),
+    ("sea/.draft", "Ahab\n"),
+    ("land/1.txt", "The farm and the plough, the plough.\n"),
+    ("land/2.txt", "The farm and a ship.\n"),
+  ]
+
+  report = """
+    Words read
+    words  different  documents  collection
+       18          7          3  sea
+       12          6          2  land
+
+    Commonest in sea
+    count   share  documents  word
+        4  22.22%          1  ahab
+        3  16.67%          1  a
+
+    Commonest in land
+    count   share  documents  word
+        4  33.33%          2  the
+        2  16.67%          2  and
+
+    Distinctive of sea (minimum count 2, minimum documents 2)
+    here  there  times as often  documents here  documents there  word
+       2      0            2.67               2                0  whale
+       3      1            2.00               3                1  ship
+
+    Distinctive of land (minimum count 2, minimum documents 2)
+    here  there  times as often  documents here  documents there  word
+       2      0            6.00               2                0  farm
+       4      3            2.00               2                2  the
+
+    Tables for sea
+    entries  bytes  bytes per entry  word size
+          7    256             36.6  1-8
+          0    384                -  9-16
+          0    512                -  17-24
+          0    512                -  25+
+          7  1,664            237.7  all
+
+    Tables for land
+    entries  bytes  bytes per entry  word size
+          6    256             42.7  1-8
+          0    384                -  9-16
+          0    512                -  17-24
+          0    512                -  25+
+          6  1,664            277.3  all
+
+    """
+
+  expect_report(files, "sea land -n 2 -m 2 -d 2", report)
+}
+
+test "a document counts once for all of its spellings of a word" with scenarios {
+  files = [
+    ("a/1", "École école' e\u{301}cole ﬁrst First don’t don't\n"),
+    ("a/2", "'ÉCOLE' first''first\n"),
+    ("b", "first and last\n"),
+  ]
+
+  report = """
+    Words read
+    words  different  documents  collection
+       10          3          2  a
+        3          3          1  b
+
+    Commonest in a
+    count   share  documents  word
+        4  40.00%          2  école
+        4  40.00%          2  first
+        2  20.00%          1  don't
+
+    Commonest in b
+    count   share  documents  word
+        1  33.33%          1  and
+        1  33.33%          1  first
+        1  33.33%          1  last
+
+    Distinctive of a (minimum count 1, minimum documents 1)
+    here  there  times as often  documents here  documents there  word
+       4      0            2.40               2                0  école
+       2      0            1.20               1                0  don't
+       4      1            1.20               2                1  first
+
+    Distinctive of b (minimum count 1, minimum documents 1)
+    here  there  times as often  documents here  documents there  word
+       1      0            6.67               1                0  and
+       1      0            6.67               1                0  last
+
+    Tables for a
+    entries  bytes  bytes per entry  word size
+          3    256             85.3  1-8
+          0    384                -  9-16
+          0    512                -  17-24
+          0    512                -  25+
+          3  1,664            554.7  all
+
+    Tables for b
+    entries  bytes  bytes per entry  word size
+          3    256             85.3  1-8
+          0    384                -  9-16
+          0    512                -  17-24
+          0    512                -  25+
+          3  1,664            554.7  all
+
+    """
+
+  expect_report(files, "a b --top 3 --min-count 1 --min-documents 1", report)
+}
+
+test "documents are counted for words of every size" with scenarios {
+  files = [
+    (
+      "a/1",
+      """
+        pneumonoultramicroscopicsilicovolcanoconiosis counterrevolutionaries lighthouse sea
+        pneumonoultramicroscopicsilicovolcanoconiosis counterrevolutionaries lighthouse sea
+
+        """,
+    ),
+    (
+      "a/2",
+      """
+        Pneumonoultramicroscopicsilicovolcanoconiosis Counterrevolutionaries lighthouses
+
+        """,
+    ),
+    ("b", "sea sea sea sea farm farm farm farm farm farm farm\n"),
+  ]
+
+  report = """
+    Words read
+    words  different  documents  collection
+       11          5          2  a
+       11          2          1  b
+
+    Commonest in a
+    count   share  documents  word
+        3  27.27%          2  counterrevolutionaries
+        3  27.27%          2  pneumonoultramicroscopicsilicovolcanoconiosis
+        2  18.18%          1  lighthouse
+
+    Commonest in b
+    count   share  documents  word
+        7  63.64%          1  farm
+        4  36.36%          1  sea
+
+    Distinctive of a (minimum count 1, minimum documents 2)
+    here  there  times as often  documents here  documents there  word
+       3      0            6.00               2                0  counterrevolutionaries
+       3      0            6.00               2                0  pneumonoultramicroscopicsilicovolcanoconiosis
+
+    Distinctive of b (minimum count 1, minimum documents 2)
+    (none)
+
+    Tables for a
+    entries  bytes  bytes per entry  word size
+          1    256            256.0  1-8
+          2    384            192.0  9-16
+          1    512            512.0  17-24
+          1    557            557.0  25+
+          5  1,709            341.8  all
+
+    Tables for b
+    entries  bytes  bytes per entry  word size
+          2    256            128.0  1-8
+          0    384                -  9-16
+          0    512                -  17-24
+          0    512                -  25+
+          2  1,664            832.0  all
+
+    """
+
+  expect_report(files, "a b -n 3 -m 1 -d 2", report)
+}
+
+test "the minimum of documents is at least 1" with scenarios {
+  with_tool(() => {
+    ran = run_command("sea sea -d 0")
+    expect ran.exit_code == 2 and ran.stdout == "" and ran.stderr.contains("at least 1")
+  })
+}
+
+test "a collection with no words has no documents" with scenarios {
+  with_tool(() => {
+    ran = compare("' ... '", sea, "-d 1")
+    expect ran.exit_code == 0 and ran.stdout.contains("    0          0          0  a\n")
+  })
+}

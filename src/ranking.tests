@@ -1,3 +1,4 @@
+import ./census { Census, Documents }
 import ./helpers { vocabulary_of }
 
 fn listed(entries: [Entry]) -> Text { entries.map(entry => entry.word).join(" ") }
@@ -51,4 +52,24 @@ test "a short list is the start of the full one" (counts: List<(Few, Few)>, limi
   expect commonest(first, limit) == commonest(first, all).first_items(limit)
   expect distinctive(first, second, 1, limit)
     == distinctive(first, second, 1, all).first_items(limit)
+}
+
+test "a word that's in too few documents gives its place to the next best" {
+  var here = vocabulary_of([("ahab", 9), ("whale", 5), ("ship", 3), ("gull", 2)])
+  there = vocabulary_of([("farm", 99)])
+  expect listed(distinctive(here, there, 3, 2, min_documents: 1)) == "ahab whale"
+  expect listed(distinctive(here, there, 3, 2, min_documents: 2)) == ""
+
+  var documents = Census.new(1)
+  with Documents = edit documents {
+    for document in ["ahab whale ship gull", "whale ship gull", "ship gull"] {
+      Documents.start(none)
+      for word in document.words() { Documents.add_run(word) }
+    }
+  }
+
+  here.census = documents
+  expect listed(distinctive(here, there, 3, 2, min_documents: 2)) == "whale ship"
+  expect listed(distinctive(here, there, 3, 2, min_documents: 3)) == "ship"
+  expect listed(distinctive(here, there, 3, 2, min_documents: 4)) == ""
 }

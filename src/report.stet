@@ -11,46 +11,83 @@ pub data Collection { name: Text, words: Vocabulary }
 
 type Row = List<Text>
 
-pub fn comparison(first: Collection, second: Collection, top: Limit, min_count: Int) -> Text {
+// Documents are only shown if there's a minimum of them.
+pub fn comparison(
+  first: Collection,
+  second: Collection,
+  top: Limit,
+  min_count: Int,
+  min_documents: Int?,
+) -> Text {
+  shows_documents = min_documents is not none
   lists = parallel.filled_by(4, number => match number {
-    0 => commonest(first, top)
-    1 => commonest(second, top)
-    2 => distinctive(first, second, top, min_count)
-    else => distinctive(second, first, top, min_count)
+    0 => commonest(first, top, shows_documents)
+    1 => commonest(second, top, shows_documents)
+    2 => distinctive(first, second, top, min_count, min_documents)
+    else => distinctive(second, first, top, min_count, min_documents)
   })
 
-  ([totals(first, second)] + lists + [memory(first), memory(second)]).join("\n")
+  ([totals(first, second, shows_documents)] + lists + [memory(first), memory(second)]).join("\n")
 }
 
-fn totals(first: Collection, second: Collection) -> Text {
-  section("Words read", ["words", "different", "collection"], [total_row(first), total_row(second)])
+fn totals(first: Collection, second: Collection, shows_documents: Bool) -> Text {
+  var headings: Row = ["words", "different"]
+  if shows_documents { headings.push("documents") }
+  rows = [total_row(first, shows_documents), total_row(second, shows_documents)]
+  section("Words read", headings + ["collection"], rows)
 }
 
-fn total_row(collection: Collection) -> Row {
+fn total_row(collection: Collection, shows_documents: Bool) -> Row {
   different = collection.words.usage.sum(usage => Int(usage.entries))
-  [collection.words.total.with_commas(), different.with_commas(), collection.name]
+  var row: Row = [collection.words.total.with_commas(), different.with_commas()]
+  if shows_documents { row.push(collection.words.documents().with_commas()) }
+  row + [collection.name]
 }
 
-fn commonest(collection: Collection, top: Limit) -> Text {
+fn commonest(collection: Collection, top: Limit, shows_documents: Bool) -> Text {
   rows: List<Row> = ranking.commonest(collection.words, top).map(entry => {
     percent = 100.0 * F64(entry.score.count) / F64(collection.words.total)
-    [entry.score.count.with_commas(), "{percent.to_fixed(2)}%", entry.word]
+    var row: Row = [entry.score.count.with_commas(), "{percent.to_fixed(2)}%"]
+    if shows_documents { row.push(documents_cell(collection, entry.word)) }
+    row + [entry.word]
   })
 
-  section("Commonest in {collection.name}", ["count", "share", "word"], rows)
+  var headings: Row = ["count", "share"]
+  if shows_documents { headings.push("documents") }
+  section("Commonest in {collection.name}", headings + ["word"], rows)
 }
 
-fn distinctive(collection: Collection, other: Collection, top: Limit, min_count: Int) -> Text {
-  rows: List<Row> = ranking.distinctive(collection.words, other.words, min_count, top)
-    .map(entry => {
-      here = Uses { count: entry.score.count, total: collection.words.total }
-      there = Uses { count: other.words.count_of(entry.word), total: other.words.total }
-      times = ranking.times_as_often(here, there)
-      [here.count.with_commas(), there.count.with_commas(), times.to_fixed(2), entry.word]
-    })
+fn distinctive(
+  collection: Collection,
+  other: Collection,
+  top: Limit,
+  min_count: Int,
+  min_documents: Int?,
+) -> Text {
+  best = ranking.distinctive(collection.words, other.words, min_count, top, min_documents)
+  rows: List<Row> = best.map(entry => {
+    here = Uses { count: entry.score.count, total: collection.words.total }
+    there = Uses { count: other.words.count_of(entry.word), total: other.words.total }
+    times = ranking.times_as_often(here, there)
+    var row: Row = [here.count.with_commas(), there.count.with_commas(), times.to_fixed(2)]
+    if min_documents is not none {
+      row += [documents_cell(collection, entry.word), documents_cell(other, entry.word)]
+    }
 
-  title = "Distinctive of {collection.name} (minimum count {min_count})"
-  section(title, ["here", "there", "times as often", "word"], rows)
+    row + [entry.word]
+  })
+
+  var minimums = "minimum count {min_count}", headings: Row = ["here", "there", "times as often"]
+  if min_documents is some(least) {
+    minimums.add(", minimum documents {least}")
+    headings += ["documents here", "documents there"]
+  }
+
+  section("Distinctive of {collection.name} ({minimums})", headings + ["word"], rows)
+}
+
+fn documents_cell(collection: Collection, word: Str) -> Text {
+  collection.words.documents_with(word).with_commas()
 }
 
 fn memory(collection: Collection) -> Text {
