@@ -51,3 +51,21 @@ pub fn vocabulary_of(counts: [(Str, Size)], seed: u64 = 1) -> Vocabulary {
   for (word, count) in counts { tallies[sharding.of_word(word)].add(word, count) }
   Vocabulary.new(sharding, tallies)
 }
+
+// Divides a whole text at each line that's the divider, and keeps even the empty stretches.
+pub fn plain_documents(text: [u8], divider: [u8]) -> List<List<u8>> {
+  var documents: List<List<u8>> = [[]]
+  lines = text.split('\n').list()
+  for number, line in lines {
+    has_lf = number < lines.size - 1
+    start = if number == 0 and line.starts_with([0xef, 0xbb, 0xbf]) { 3 } else { 0 }
+    end = if has_lf and line.ends_with("\r") { line.size - 1 } else { line.size }
+    if line[start..end] == divider {
+      documents.push([])
+    } else {
+      documents[documents.size - 1].extend(concat([line, if has_lf { "\n" } else { "" }]))
+    }
+  }
+
+  documents
+}
