@@ -109,6 +109,16 @@ pub fn Counter.end_text(edit self) -> Bool {
   replace(edit @is_utf8, true)
 }
 
+// Adds the next part of a text that's being divided, and starts a new document if a divider
+// follows.
+pub fn Counter.add_part(edit self, part: [u8], ends_document: Bool) {
+  @add(part)
+  if ends_document {
+    @count_pending()
+    Documents.start(none)
+  }
+}
+
 fn Counter.count_pending(edit self) {
   // The spaces end the last run, and are all that's left uncounted.
   var text = @pending.take()

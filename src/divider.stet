@@ -9,6 +9,7 @@ pub type Divider {
   held: List<u8> = [],
   is_too_long: Bool = false,
   is_first_line: Bool = true,
+  was_found: Bool = false,
 }
 
 pub fn Divider.new(line: [u8]) -> Divider { Divider { line } }
@@ -24,7 +25,7 @@ pub fn Divider.add(edit self, chunk: [u8], visit: fn([u8], Bool)) {
     end = start + size + 1
     if without_ending(chunk[start..end]) == @line {
       visit(chunk[from..start], true)
-      from = end
+      (from, @was_found) = (end, true)
     }
 
     start = end
@@ -39,6 +40,7 @@ pub fn Divider.end_line(edit self, visit: fn([u8], Bool)) {
   line = if @is_first_line { @held.strip_prefix(byte_order_mark) else @held } else { @held }
   if not @is_too_long and without_ending(line) == @line {
     visit([], true)
+    @was_found = true
   } else {
     visit(@held, false)
   }
@@ -46,6 +48,9 @@ pub fn Divider.end_line(edit self, visit: fn([u8], Bool)) {
   @held.clear()
   (@is_too_long, @is_first_line) = (false, false)
 }
+
+// Returns false if it has taken out any bytes that aren't UTF-8.
+pub fn Divider.took_only_utf8(self) -> Bool { not @was_found or @line.utf8() is not none }
 
 fn Divider.hold(edit self, part: [u8], visit: fn([u8], Bool)) {
   longest = byte_order_mark.size + @line.size + "\r\n".size

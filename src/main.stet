@@ -1,4 +1,4 @@
-// tally [--top N] [--min-count N] [--min-documents N] FIRST SECOND
+// tally [--top N] [--min-count N] [--min-documents N] [--divider LINE] FIRST SECOND
 import cli
 import io
 import system
@@ -14,20 +14,27 @@ type Positive = Int where it >= 1, "has to be at least 1"
 data Options {
   first: cli.FileOrDash,
   second: cli.FileOrDash,
-  top: Positive = 20,        // how many words each list shows
-  min_count: Positive = 5,   // how often a collection has to use a word for it to be distinctive
+  top: Positive = 20,  // how many words each list shows
+  min_count: Positive = 5,  // how often a collection has to use a word for it to be distinctive
   min_documents: Positive?,  // count documents, and how many have to use a distinctive word
-} where first.file() is not none or second.file() is not none, "only one collection can be -"
+  divider: cli.AnyText?,  // count documents, and start a new one at each line that's exactly LINE
+}
+  where first.file() is not none or second.file() is not none, "only one collection can be -",
+    divider is not some(line) or is_one_line(line.text()), "--divider can't have a line break"
+
+fn is_one_line(text: Str) -> Bool { not text.has('\r') and not text.has('\n') }
 
 Options is cli.Cli {
   first as "FIRST",
   second as "SECOND",
   top as "-n --top N",
   min_count as "-m --min-count N",
-  min_documents as "-d --min-documents N"
+  min_documents as "-d --min-documents N",
+  divider as "--divider LINE"
 }
 
 fn Options.unit(self) -> Unit {
+  if @divider is some(line) { return :stretch(system.raw_name_bytes(line.text())) }
   if @min_documents is none { :collection } else { :file }
 }
 
@@ -39,7 +46,8 @@ fn main() -> u8 {
 
   var warnings = List<Warning>()
   (first, second) = read_both(options, edit warnings) catch e { return io.report(2, "tally: {e}") }
-  text = report.comparison(first, second, options.top, options.min_count, options.min_documents)
+  min_documents = if options.unit() == :collection { none } else { options.min_documents else 1 }
+  text = report.comparison(first, second, options.top, options.min_count, min_documents)
 
   // A print would end the program if its reader had gone, as after `| head`, and lose the warnings.
   io.write_stdout(text) catch e {

@@ -515,3 +515,194 @@ test "a collection with no words has no documents" with scenarios {
     expect ran.exit_code == 0 and ran.stdout.contains("    0          0          0  a\n")
   })
 }
+
+test "a divider matches a whole line, and its own words aren't counted" with scenarios {
+  files = [
+    (
+      "archive",
+      "\u{feff}NEXT STORY\r\nwhale whale\r\nNEXT STORY\r\nNEXT STORY\r\n* * *\r\nNEXT STORY\r\nwhale\r\nnext story\r\nNEXT STORY \r\nwhale\r\nNEXT STORY",
+    ),
+    ("plain", "the next farm\n"),
+  ]
+
+  report = """
+    Words read
+    words  different  documents  collection
+        8          3          2  archive
+        3          3          1  plain
+
+    Commonest in archive
+    count   share  documents  word
+        4  50.00%          2  whale
+        2  25.00%          1  next
+        2  25.00%          1  story
+
+    Commonest in plain
+    count   share  documents  word
+        1  33.33%          1  farm
+        1  33.33%          1  next
+        1  33.33%          1  the
+
+    Distinctive of archive (minimum count 1, minimum documents 1)
+    here  there  times as often  documents here  documents there  word
+       4      0            3.00               2                0  whale
+       2      0            1.50               1                0  story
+
+    Distinctive of plain (minimum count 1, minimum documents 1)
+    here  there  times as often  documents here  documents there  word
+       1      0            5.33               1                0  farm
+       1      0            5.33               1                0  the
+       1      2            1.33               1                1  next
+
+    Tables for archive
+    entries  bytes  bytes per entry  word size
+          3    256             85.3  1-8
+          0    384                -  9-16
+          0    512                -  17-24
+          0    512                -  25+
+          3  1,664            554.7  all
+
+    Tables for plain
+    entries  bytes  bytes per entry  word size
+          3    256             85.3  1-8
+          0    384                -  9-16
+          0    512                -  17-24
+          0    512                -  25+
+          3  1,664            554.7  all
+
+    """
+
+  expect_report(files, "archive plain --divider 'NEXT STORY' -n 3 -m 1", report)
+}
+
+test "a divider divides each file of a folder, and standard input" with scenarios {
+  files = [("books/1", "sea gull\n---\nsea\n----\nsea gull"), ("books/2", "sea\n---\n")]
+
+  report = """
+    Words read
+    words  different  documents  collection
+        6          2          3  books
+        5          2          2  standard input
+
+    Commonest in books
+    count   share  documents  word
+        4  66.67%          3  sea
+        2  33.33%          2  gull
+
+    Commonest in standard input
+    count   share  documents  word
+        4  80.00%          2  farm
+        1  20.00%          1  sea
+
+    Distinctive of books (minimum count 1, minimum documents 3)
+    here  there  times as often  documents here  documents there  word
+       4      1            3.33               3                1  sea
+
+    Distinctive of standard input (minimum count 1, minimum documents 3)
+    (none)
+
+    Tables for books
+    entries  bytes  bytes per entry  word size
+          2    256            128.0  1-8
+          0    384                -  9-16
+          0    512                -  17-24
+          0    512                -  25+
+          2  1,664            832.0  all
+
+    Tables for standard input
+    entries  bytes  bytes per entry  word size
+          2    256            128.0  1-8
+          0    384                -  9-16
+          0    512                -  17-24
+          0    512                -  25+
+          2  1,664            832.0  all
+
+    """
+
+  expect_report(
+    files,
+    "books - --divider=--- -d 3 -n 3 -m 1",
+    report,
+    input: "farm farm farm\n---\nfarm sea\n",
+  )
+}
+
+test "an empty divider makes each paragraph a document" with scenarios {
+  files = [
+    ("a", "whale whale\nsea\n\n\n\nwhale sea\n \nsea gull\n\ngull\n"),
+    ("b", "farm farm farm\r\n\r\nsea\r\n"),
+  ]
+
+  report = """
+    Words read
+    words  different  documents  collection
+        8          3          3  a
+        4          2          2  b
+
+    Commonest in a
+    count   share  documents  word
+        3  37.50%          2  sea
+        3  37.50%          2  whale
+        2  25.00%          2  gull
+
+    Commonest in b
+    count   share  documents  word
+        3  75.00%          1  farm
+        1  25.00%          1  sea
+
+    Distinctive of a (minimum count 3, minimum documents 2)
+    here  there  times as often  documents here  documents there  word
+       3      0            3.00               2                0  whale
+       3      1            1.50               2                1  sea
+
+    Distinctive of b (minimum count 3, minimum documents 2)
+    (none)
+
+    Tables for a
+    entries  bytes  bytes per entry  word size
+          3    256             85.3  1-8
+          0    384                -  9-16
+          0    512                -  17-24
+          0    512                -  25+
+          3  1,664            554.7  all
+
+    Tables for b
+    entries  bytes  bytes per entry  word size
+          2    256            128.0  1-8
+          0    384                -  9-16
+          0    512                -  17-24
+          0    512                -  25+
+          2  1,664            832.0  all
+
+    """
+
+  expect_report(files, "a b --divider '' -d 2 -n 3 -m 3", report)
+}
+
+test "a divider can't have a line break" with scenarios {
+  line = each("one\ntwo", "one\r", "\n")
+  with_tool(() => {
+    ran = run_command("sea sea --divider '{line}'")
+    expect ran.exit_code == 2 and ran.stdout == "" and ran.stderr.contains("line break")
+  })
+}
+
+test "a divider may look like an option" with scenarios {
+  line = each("---", "--", "-", "-d")
+  with_tool(() => {
+    ran = compare("sea\n{line}\nsea\n", "farm", "--divider {line}")
+    expect ran.exit_code == 0 and ran.stdout.contains("    2          1          2  a\n")
+  })
+}
+
+test "numbers of documents have commas" with scenarios {
+  with_tool(() => {
+    ran = compare("sea\n\n".repeat(1200), "farm farm", "--divider= -d 1000")
+    expect ran.stdout.contains("1,200          1      1,200  a\n") and ran.stdout.contains("""
+      Distinctive of a (minimum count 5, minimum documents 1000)
+       here  there  times as often  documents here  documents there  word
+      1,200      0            4.00           1,200                0  sea
+
+      """)
+  })
+}

@@ -1,11 +1,13 @@
 // Decides where a collection's documents are, and which of its files can be cut up among the cores.
+import ./divider { Divider }
 import ./users { CutNumber, max_cut }
 
-// What a document is. If it's the whole collection, there's nothing to count.
-pub type Unit = collection | file
+// What a document is. If it's the whole collection, there's nothing to count. A stretch ends
+// at the given line, or at the end of its file.
+pub type Unit = collection | file | stretch(List<u8>)
 
-// `large` lists the sources that are cut, when each is a document.
-pub type Plan { pub readonly unit: Unit, large: List<Size> }
+// `large` lists the documents that are cut. A file that has a divider is always read whole.
+pub type Plan { unit: Unit, large: List<Size> }
 
 // A file is large if it's more than a 64th of the text. So fewer than 64 are, and a core that reads
 // any other by itself doesn't keep the rest waiting for long.
@@ -22,6 +24,10 @@ pub fn Plan.new(unit: Unit, sizes: [Size]) -> Plan {
 }
 
 pub fn Plan.counts_documents(self) -> Bool { @unit != :collection }
+
+pub fn Plan.divider(self) -> Divider? {
+  if @unit is :stretch(line) { Divider.new(line) } else { none }
+}
 
 pub fn Plan.cut_number(self, source: Size) -> CutNumber? { CutNumber(try @large.find(source)) }
 

@@ -14,3 +14,8 @@ test "one file needs no census" {
   plan = Plan.new(:file, [each(0, 100)])
   expect not plan.counts_documents() and plan.can_cut(0)
 }
+
+test "a file that's being divided is never cut" {
+  plan = Plan.new(:stretch([]), List.filled(each(1, 2), Size(100)))
+  expect plan.counts_documents() and not plan.can_cut(0)
+}

@@ -147,8 +147,7 @@ fn count_shares(
       invariant if warnings.is_empty() { count_span never returned [_, ..] }
 
       source = sources[span.source]
-      if plan.counts_documents() { Documents.start(plan.cut_number(span.source)) }
-      problems = count_span(source, span, edit buffer, edit counter) catch error {
+      problems = count_span(source, span, plan, edit buffer, edit counter) catch error {
         Shares.stop()
         return Outcome { runs: counter.runs, warnings, failure: Failure { share, error } }
       }
@@ -172,22 +171,30 @@ spec fn spans_in(divided: [List<Span>], share: Size?) -> [Span] {
 fn count_span(
   source: Source,
   span: Span,
+  plan: Plan,
   edit buffer: [u8],
   edit counter: Counter,
 ) -> List<Problem> {
   claim sent(none) == counter.gone(none) - (old counter).gone(none)
   claim if succeeds and result.is_empty() { Counter.end_text returned true }
 
-  var has_zeros = false
+  if plan.counts_documents() { Documents.start(plan.cut_number(span.source)) }
+  var has_zeros = false, divider = plan.divider()
   is_unchanged = read_span(source, span, edit buffer, chunk => {
     has_zeros = has_zeros or chunk.has(0)
-    counter.add(chunk)
+    if edit divider is some(lines) {
+      lines.add(chunk, (part, ends) => counter.add_part(part, ends))
+    } else {
+      counter.add(chunk)
+    }
   })
+
+  if edit divider is some(lines) { lines.end_line((part, ends) => counter.add_part(part, ends)) }
 
   var problems = List<Problem>()
   if has_zeros { problems.push(:has_zeros) }
   if not is_unchanged { problems.push(:changed) }
-  if not counter.end_text() { problems.push(:not_utf8) }
+  if not counter.end_text() or divider?.took_only_utf8() == false { problems.push(:not_utf8) }
   problems
 }
 

@@ -1,6 +1,6 @@
 import system { FakeDisk, OpenFile }
 import tasks
-import ./helpers { words_in }
+import ./helpers { plain_documents, words_in }
 import ./words
 
 with Fs, Disk, FileInfo, FileControl = FakeDisk.new()
@@ -217,6 +217,9 @@ table Piece | text: Str {
   upper     | "ÉCOLE’ "
   chain     | "ﬁrst''first''"
   long      | "pneumonoultramicroscopicsilicovolcanoconiosis "
+  divider   | "\nNEXT\n"
+  crlf      | "\r\nNEXT\r\n"
+  next      | "NEXT"
   no_word   | "' … "
 }
 
@@ -250,4 +253,28 @@ test "cores that take turns with the parts of a file count it once" {
 
   counted = simulate(only: [], () => count_in_shares(listed, 12, 1, :file))
   expect_documents(counted.vocabulary, contents)
+}
+
+test "each stretch between dividers counts once for each word that it uses" (
+  files: Files,
+  share_bytes: Few,
+) {
+  contents = files.map(pieces => concat(pieces.map(piece => piece.text.bytes)))
+  line = each("NEXT", "").bytes
+  counted = count_files(contents, share_bytes, :stretch(line)).vocabulary
+  expect_documents(counted, contents.flat_map(content => plain_documents(content, line)))
+}
+
+test "a divider is found where it crosses the end of a chunk, and ends even a huge word" {
+  content = concat([each("a", " ").repeat(chunk_bytes - each(0..=8)), "\r\nNEXT\r\nsea"])
+  counted = count_files([content], 1000, :stretch("NEXT".bytes)).vocabulary
+  expect_documents(counted, plain_documents(content, "NEXT"))
+}
+
+test "a divided file is warned of, whether the damage is in a document or in its divider" {
+  line: List<u8> = ['a', 0xff]
+  contents = [concat([[0xfe], "\n", line, "\nsea"]), concat(["sea\n", line]), concat(["sea"])]
+  expect count_files(contents, 100, :stretch(line)).warnings
+    == Set.of(["file0", "file1"].map(name => Warning { name, problem: :not_utf8 }))
+  expect count_files([concat([[0xfe], "\n\nsea"])], 100, :stretch([])).warnings.size == 1
 }
