@@ -31,6 +31,8 @@ pub type Census {
   // Runs are ignored until a document starts.
   document: Document? = none,
   started: Size = 0,
+  // This is scratch space, with a place for each run of a batch.
+  found: List<Size> = [],
 }
 
 // Give each census its own seed, or one's words would pile up in another's tables as they're
@@ -55,16 +57,16 @@ pub Census is Documents {
     document = @document else return
 
     // A large table isn't in the cache, so each step fetches what the next will need.
-    var found = [Size(0); scanner.max_runs]
+    @found.grow_to(batch.short_runs, 0)
     for i in 0..batch.short_runs { @places.prefetch([batch.low[i], batch.high[i]]) }
     for i in 0..batch.short_runs {
-      found[i] = @places.count_of_halves([batch.low[i], batch.high[i]])
-      @users.prefetch(found[i])
+      @found[i] = @places.count_of_halves([batch.low[i], batch.high[i]])
+      @users.prefetch(@found[i])
     }
 
     for i in 0..batch.short_runs {
-      if found[i] > 0 {
-        @add_use(found[i], document)
+      if @found[i] > 0 {
+        @add_use(@found[i], document)
       } else {
         keys.with_word([batch.low[i], batch.high[i]], run => @add_run(run))
       }

@@ -112,11 +112,12 @@ pub fn Counter.end_text(edit self) -> Bool {
 // Adds the next part of a text that's being divided, and starts a new document if a divider
 // follows.
 pub fn Counter.add_part(edit self, part: [u8], ends_document: Bool) {
-  @add(part)
-  if ends_document {
-    @count_pending()
-    Documents.start(none)
-  }
+  if not ends_document { return @add(part) }
+
+  // Each scan has a fixed cost, so a short document gets just one, and an empty one gets none.
+  if part.size < batch_bytes { @pending.extend(part) } else { @add(part) }
+  if not @pending.is_empty() or @splitter.is_in_word() { @count_pending() }
+  Documents.start(none)
 }
 
 fn Counter.count_pending(edit self) {
