@@ -109,15 +109,25 @@ pub fn Counter.end_text(edit self) -> Bool {
   replace(edit @is_utf8, true)
 }
 
-// Adds the next part of a text that's being divided, and starts a new document if a divider
-// follows.
-pub fn Counter.add_part(edit self, part: [u8], ends_document: Bool) {
-  if not ends_document { return @add(part) }
+// Adds the next chunk of a text that's being divided. A new document starts at each of `ends`.
+pub fn Counter.add_divided(edit self, chunk: [u8], ends: [Size]) {
+  var start = 0
+  for end in ends {
+    invariant has_sent(self, old self)
 
-  // Each scan has a fixed cost, so a short document gets just one, and an empty one gets none.
-  if part.size < batch_bytes { @pending.extend(part) } else { @add(part) }
-  if not @pending.is_empty() or @splitter.is_in_word() { @count_pending() }
-  Documents.start(none)
+    // Each scan has a fixed cost, so a short document gets just one, and an empty one gets none.
+    if end - start < batch_bytes {
+      @pending.extend(chunk[start..end])
+    } else {
+      @add(chunk[start..end])
+    }
+
+    if not @pending.is_empty() or @splitter.is_in_word() { @count_pending() }
+    Documents.start(none)
+    start = end
+  }
+
+  @add(chunk[start..])
 }
 
 fn Counter.count_pending(edit self) {

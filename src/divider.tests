@@ -3,17 +3,25 @@ import ./helpers { plain_documents }
 fn divide(text: [u8], line: [u8], chunk_bytes: Int) -> List<List<u8>> {
   var divider = Divider.new(line), documents: List<List<u8>> = [[]]
   for chunk in text.chunks(chunk_bytes) {
-    divider.add(chunk, (part, ends) => add_part(edit documents, part, ends))
-    expect divider.held.size <= line.size + 5
+    divider.add(chunk)
+    add_passed(edit documents, divider)
+    expect divider.text.size - divider.passed().size <= line.size + 4
   }
 
-  divider.end_line((part, ends) => add_part(edit documents, part, ends))
+  divider.finish()
+  add_passed(edit documents, divider)
   documents
 }
 
-fn add_part(edit documents: List<List<u8>>, part: [u8], ends: Bool) {
-  documents[documents.size - 1].extend(part)
-  if ends { documents.push([]) }
+fn add_passed(edit documents: List<List<u8>>, divider: Divider) {
+  var start = 0
+  for end in divider.ends {
+    documents[documents.size - 1].extend(divider.passed()[start..end])
+    documents.push([])
+    start = end
+  }
+
+  documents[documents.size - 1].extend(divider.passed()[start..])
 }
 
 // This has a | for each divider.

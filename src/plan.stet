@@ -8,6 +8,7 @@ pub type Unit = collection | file | stretch(List<u8>)
 
 // `large` lists the documents that are cut. A file that has a divider is always read whole.
 pub type Plan { unit: Unit, large: List<Size> }
+  claim @large.size < max_cut
 
 // A file is large if it's more than a 64th of the text. So fewer than 64 are, and a core that reads
 // any other by itself doesn't keep the rest waiting for long.
@@ -17,6 +18,8 @@ pub fn Plan.new(unit: Unit, sizes: [Size]) -> Plan {
   least = sizes.sum(size => Int(size)) / max_cut
   var large = List<Size>()
   for source, size in sizes {
+    invariant large.size * (least + 1) <= sizes[..source].sum()
+
     if size > least { large.push(source) }
   }
 
@@ -29,7 +32,12 @@ pub fn Plan.divider(self) -> Divider? {
   if @unit is :stretch(line) { Divider.new(line) } else { none }
 }
 
-pub fn Plan.cut_number(self, source: Size) -> CutNumber? { CutNumber(try @large.find(source)) }
+pub fn Plan.cut_number(self, source: Size) -> CutNumber? {
+  // So no two documents have the same number.
+  claim if result is some(number) { @large[number] == source }
+
+  CutNumber(try @large.find(source))
+}
 
 pub fn Plan.can_cut(self, source: Size) -> Bool {
   not @counts_documents() or @cut_number(source) is not none

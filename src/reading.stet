@@ -182,14 +182,15 @@ fn count_span(
   var has_zeros = false, divider = plan.divider()
   is_unchanged = read_span(source, span, edit buffer, chunk => {
     has_zeros = has_zeros or chunk.has(0)
-    if edit divider is some(lines) {
-      lines.add(chunk, (part, ends) => counter.add_part(part, ends))
-    } else {
-      counter.add(chunk)
-    }
+    edit lines = divider else return counter.add(chunk)
+    lines.add(chunk)
+    counter.add_divided(lines.passed(), lines.ends)
   })
 
-  if edit divider is some(lines) { lines.end_line((part, ends) => counter.add_part(part, ends)) }
+  if edit divider is some(lines) {
+    lines.finish()
+    counter.add_divided(lines.passed(), lines.ends)
+  }
 
   var problems = List<Problem>()
   if has_zeros { problems.push(:has_zeros) }

@@ -10,6 +10,9 @@ pub data Span { source: Size, from: Size, to: Size? }
 pub fn divide(sizes: [Size], share_bytes: Size, can_cut: fn(Size) -> Bool) -> List<List<Span>> {
   require share_bytes > 0
   claim follow_on(result.flat_map(share => share), sizes, (sizes.size, 0))
+  claim every share in result {
+    every span in share { can_cut(span.source) or (span.from == 0 and span.to is none) }
+  }
 
   var shares = List<List<Span>>(), share = List<Span>(), room = share_bytes
   for source, size in sizes {
