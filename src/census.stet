@@ -3,9 +3,12 @@
 //
 // A document's spellings of a word only count once, so a run can't wait until then to be respelled,
 // as it does in a tally. It's respelled when a core first meets it, and the answer is kept.
-import ./keys
+part proofs/census
+
+import ./choice { Choice, in_word }
+import ./keys { Key }
 import ./scanner { Scanner }
-import ./tally { Tally }
+import ./tally { Tally, can_be_counted }
 import ./users { CutNumber, Document, Users }
 import ./word_table { WordTable }
 import ./words
@@ -32,72 +35,211 @@ pub type Census {
   document: Document? = none,
   started: Size = 0,
   // This is scratch space, with a place for each run of a batch.
-  found: List<Size> = [],
+  found: List<Size> = List.filled(scanner.max_runs, 0),
+}
+  claim @users.size > 0 and @users[0] == Users.new()
+  claim are_numbered(@places, @users.size) and are_respelled(@respelled, @places)
+  claim @all.last <= @started and every each in @users { each.last <= @started }
+  claim if @document is some(:whole(number)) { number == @started }
+
+spec fn words_in(run: [u8]) -> [Text] {
+  opaque
+
+  if run.size <= 1 << 48 { words.list(run) } else { [] }
+}
+
+// The run has just this one word.
+spec fn spells(run: [u8], word: [u8]) -> Bool {
+  words_in(run).size == 1 and words_in(run)[0].bytes == word
+}
+
+spec fn uses_in(run: [u8], choice: Choice) -> Int {
+  claim result >= 0
+
+  words_in(run).sum(word => in_word(word, choice))
+}
+
+// The documents that use the chosen word, or any.
+spec fn Census.users_of(self, choice: Choice) -> Users {
+  word = choice else return @all
+  @users.get(@places.uses_of(word)) else Users.new()
+}
+
+// If there were any uses of the chosen words, their users have gained the current document.
+// Otherwise they're as they were.
+spec fn Census.has_seen(self, before: Census, choice: Choice, uses: Int) -> Bool {
+  opaque
+
+  if before.document is some(document) and uses > 0 {
+    @users_of(choice).has_gained(before.users_of(choice), document)
+  } else {
+    @users_of(choice) == before.users_of(choice)
+  }
 }
 
 // Give each census its own seed, or one's words would pile up in another's tables as they're
 // merged.
 pub fn Census.new(seed: u64) -> Census {
+  claim every choice: Choice { result.users_of(choice) == Users.new() }
+
   Census { places: Tally.new(seed), respelled: Tally.new(seed) }
 }
 
 // How many documents have any words.
-pub fn Census.total(self) -> Int { @all.count() }
+pub fn Census.total(self) -> Int {
+  claim result == @users_of(none).size()
 
-pub fn Census.count_of(self, word: [u8]) -> Int { @users[@places.count_of(word)].count() }
+  @all.count()
+}
+
+pub fn Census.count_of(self, word: [u8]) -> Int {
+  claim if can_be_counted(word) { result == @users_of(word).size() }
+
+  @users[@places.count_of(word)].count()
+}
 
 pub Census is Documents {
   // Starts a new document, or a part of one that's cut.
   fn start(edit self, cut: CutNumber?) {
+    claim every choice: Choice { @users_of(choice) == (old self).users_of(choice) }
+
+    // A new document hasn't been counted for any word yet.
+    claim @document is some(document) and match cut {
+      some(number) => document == :cut(number)
+      none => every choice: Choice { not @users_of(choice).has(document) }
+    }
+
     @started += 1
     @document = if cut is some(number) { Document.cut(number) } else { Document.whole(@started) }
   }
 
   fn add_batch(edit self, batch: Scanner) {
+    spec short = batch.short_list()
+    spec long = batch.long_list()
+    claim @document == old @document
+    claim every choice: Choice {
+      @has_seen(old self, choice, uses_among(scanner.runs_in(batch.batch()), choice))
+    } by {
+      scanner.lists_have_every_run(batch, run => uses_in(run, choice))
+    }
+
     document = @document else return
 
     // A large table isn't in the cache, so each step fetches what the next will need.
-    @found.grow_to(batch.short_runs, 0)
     for i in 0..batch.short_runs { @places.prefetch([batch.low[i], batch.high[i]]) }
     for i in 0..batch.short_runs {
-      @found[i] = @places.count_of_halves([batch.low[i], batch.high[i]])
+      invariant every j in 0..i { @found[j] == @places.uses_of(short[j]) }
+
+      @found[i] = @places.count_of_halves([batch.low[i], batch.high[i]], proof_only(short[i]))
       @users.prefetch(@found[i])
     }
 
     for i in 0..batch.short_runs {
-      if @found[i] > 0 {
-        @add_use(@found[i], document)
-      } else {
-        keys.with_word([batch.low[i], batch.high[i]], run => @add_run(run))
+      invariant @document == document
+      invariant every j in 0..short.size {
+        @found[j] == 0 or @found[j] == @places.uses_of(short[j])
       }
+
+      invariant every choice: Choice { @has_seen(old self, choice, uses_among(short[..i], choice)) }
+
+      spec before = self
+      if @found[i] > 0 {
+        @add_use(@found[i], proof_only(short[i]), document)
+      } else if batch.high[i] == 0 {
+        @add_key<1>([batch.low[i]], proof_only(short[i]))
+      } else {
+        @add_key<2>([batch.low[i], batch.high[i]], proof_only(short[i]))
+      }
+
+      proof seen_in_turn(old self, before, self, short[..i], short[i])
     }
 
-    for i in 0..batch.long_runs { @add_run(batch.long_run(i)) }
+    for i in 0..batch.long_runs {
+      invariant @document == document
+      invariant every choice: Choice {
+        @has_seen(old self, choice, uses_among(short + long[..i], choice))
+      }
+
+      spec before = self
+      @add_run(batch.long_run(i))
+      proof seen_in_turn(old self, before, self, short + long[..i], long[i])
+    }
   }
 
   fn add_run(edit self, run: [u8]) {
+    claim @follows(old self)
+    claim every choice: Choice { @has_seen(old self, choice, uses_in(run, choice)) }
+
     document = @document else return
+    if not can_be_counted(run) { panic("a run has no zero byte, and isn't empty") }
     var place = @places.count_of(run)
     if place == 0 { place = @respelled.count_of(run) }
-    if place > 0 { return @add_use(place, document) }
-
-    found = words.list(run)
-    for word in found {
-      place = @place_for(word)
-      @add_use(place, document)
-    }
-
-    if found is [word] and word.bytes != run { @respelled.add(run, place) }
+    if place > 0 { @add_use(place, proof_only(run), document) } else { @add_new_run(run, document) }
   }
 }
 
-inline fn Census.add_use(edit self, place: Size, document: Document) {
+spec fn uses_among(runs: [List<u8>], choice: Choice) -> Int {
+  claim result >= 0
+
+  runs.sum(run => uses_in(run, choice))
+}
+
+fn Census.add_key<n>(edit self, key: Key<n>, run: ProofOnly<List<u8>>) {
+  require keys.is_whole(key)
+  proved require keys.holds(key, run), not run.has(0)
+  claim @follows(old self)
+  claim every choice: Choice { @has_seen(old self, choice, uses_in(run, choice)) }
+
+  var bytes = [u8(0); 8 * n]
+  size = keys.unpack(key, edit bytes)
+  proof keys.one_word_for_each_key(key, bytes[..size], run)
+  @add_run(bytes[..size])
+}
+
+// The run has one word, which is at `place`.
+inline fn Census.add_use(edit self, place: Size, run: ProofOnly<List<u8>>, document: Document) {
+  proved require @document == document,
+    words_in(run).size == 1,
+    place == @places.uses_of(words_in(run)[0]) > 0
+  claim identical(self, Census { ..old self, users: @users, all: @all })
+  claim every choice: Choice { @has_seen(old self, choice, uses_in(run, choice)) }
+
   @users[place].add(document)
   @all.add(document)
 }
 
+fn Census.add_new_run(edit self, run: [u8], document: Document) {
+  proved require @document == document, @respelled.uses_of(run) == 0
+  claim @follows(old self)
+  claim every choice: Choice { @has_seen(old self, choice, uses_in(run, choice)) }
+
+  found = words.list(run)
+  prove found == words_in(run)
+  is_word = found is [only] and only.bytes == run
+  for at, word in found {
+    invariant @follows(old self) and identical(@respelled, old @respelled)
+    invariant at == 0 or @places.uses_of(found[at - 1]) > 0
+    invariant every choice: Choice {
+      @has_seen(old self, choice, found[..at].sum(done => in_word(done, choice)))
+    }
+
+    // A run that has a place is taken to be that word, without respelling it.
+    if not is_word and words.list(word) != [word] { panic("a word is spelled as itself") }
+    place = @place_for(word)
+    @add_use(place, proof_only(word.bytes), document)
+  }
+
+  if found is [word] and not is_word { @respelled.add(run, @place_for(word)) }
+}
+
 // Gives the word a place, if it has none yet.
 fn Census.place_for(edit self, word: [u8]) -> Size {
+  require can_be_counted(word)
+  proved require spells(word, word)
+  claim result == @places.uses_of(word) > 0
+  claim @follows(old self) and identical(@respelled, old @respelled)
+  claim every choice: Choice { @users_of(choice) == (old self).users_of(choice) }
+
   known = @places.count_of(word)
   if known > 0 { return known }
   @places.add(word, @users.size)
@@ -107,13 +249,38 @@ fn Census.place_for(edit self, word: [u8]) -> Size {
 
 // Returns the census of all that the cores read.
 pub fn merged(take each_core: List<Census>) -> Census {
-  var all = each_core.pop() else panic("there's at least one core")
+  // A word has the whole documents of all the cores, and each cut one that any of them found it in.
+  claim every choice: Choice { is_union(result.users_of(choice), each_core, choice) }
+
+  var rest = take each_core
+  var all = rest.pop() else panic("there's at least one core")
+  spec first = all
+  spec others = rest
   all.respelled = Tally.new(0)  // Only the counting needed these.
-  for other in take each_core { all.merge(other) }
+  for at, other in take rest {
+    invariant every choice: Choice {
+      is_union(all.users_of(choice), others[..at] + [first], choice)
+    }
+
+    all.merge(other)
+  }
+
   all
 }
 
+spec fn is_union(all: Users, each_core: [Census], choice: Choice) -> Bool {
+  all.whole == each_core.sum(census => census.users_of(choice).whole)
+    and every number in 0..users.max_cut {
+      has_bit(all.cut, number)
+        == (each_core.count(census => has_bit(census.users_of(choice).cut, number)) > 0)
+    }
+}
+
 fn Census.merge(edit self, take other: Census) {
+  claim every choice: Choice {
+    @users_of(choice).is_merged((old self).users_of(choice), other.users_of(choice))
+  }
+
   @all.merge(other.all)
   (up_to_8, up_to_16, up_to_24, longer) = (take other.places).into_tables()
   @merge_table(up_to_8, other.users)
@@ -123,8 +290,23 @@ fn Census.merge(edit self, take other: Census) {
 }
 
 fn Census.merge_table<T: WordTable>(edit self, places: T, found_users: [Users]) {
+  proved require every word: List<u8> { places.uses_of(word) == 0 or spells(word, word) }
+  claim @all == old @all
+  claim every word: List<u8> {
+    @has_merged(old self, word, places.uses_of(word), found_users)
+  }
+
   var from = 0, word = List<u8>()
   while places.next_word(from, 1, edit word) is some(found) {
+    invariant @all == old @all and every each: List<u8> {
+      @has_merged(
+        old self,
+        each,
+        if places.slot_of(each) < from { places.uses_of(each) } else { 0 },
+        found_users,
+      )
+    }
+
     place = @place_for(word)
     @users[place].merge(found_users[found.count])
     from = found.place + 1

@@ -101,6 +101,15 @@ pub spec fn Scanner.has_every_run(self) -> Bool {
     and @folded[@size] == 0
 }
 
+// The runs that have keys, and the others.
+pub spec fn Scanner.short_list(self) -> [List<u8>] {
+  short_places(@batch(), @size).map(at => run_at(@batch(), at))
+}
+
+pub spec fn Scanner.long_list(self) -> [List<u8>] {
+  long_places(@batch(), @size).map(at => run_at(@batch(), at))
+}
+
 // No run's key begins with 0, and those that follow them do.
 pub spec fn Scanner.has_keys(self) -> Bool {
   every i in 0..@short_runs + 16 { (@low[i] != 0) == (i < @short_runs) }

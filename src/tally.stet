@@ -130,7 +130,11 @@ pub fn Tally.count_of(self, word: [u8]) -> Size {
 }
 
 // This is for a word of up to 16 bytes.
-pub inline fn Tally.count_of_halves(self, key: Key<2>) -> Size {
+pub inline fn Tally.count_of_halves(self, key: Key<2>, word: ProofOnly<List<u8>>) -> Size {
+  proved require keys.holds(key, word), word.size > 0, not word.has(0)
+  claim result == @uses_of(word)
+
+  proof if word.size > 8 { keys.identifies(key, word) } else { keys.identifies([key[0]], word) }
   if key[1] == 0 { @up_to_8.count_of_key([key[0]]) } else { @up_to_16.count_of_key(key) }
 }
 

@@ -275,3 +275,26 @@ proof fn runs_are_short_or_long(batch: [u8], end: Int) {
     range_list_join(0, end - 1, end)
   }
 }
+
+pub proof fn lists_have_every_run(scanner: Scanner, weight: fn([u8]) -> Int) {
+  claim scanner.short_list().sum(run => weight(run)) + scanner.long_list().sum(run => weight(run))
+    == runs_in(scanner.batch()).sum(run => weight(run))
+
+  weights_add_up(scanner.batch(), scanner.size, weight)
+}
+
+proof fn weights_add_up(batch: [u8], end: Int, weight: fn([u8]) -> Int) {
+  require end >= 0
+  decreases end
+  claim short_places(batch, end).map(at => run_at(batch, at)).sum(run => weight(run))
+      + long_places(batch, end).map(at => run_at(batch, at)).sum(run => weight(run))
+    == range_list(0, end)
+      .filter(at => starts_run(batch, at))
+      .map(at => run_at(batch, at))
+      .sum(run => weight(run))
+
+  if end > 0 {
+    weights_add_up(batch, end - 1, weight)
+    range_list_join(0, end - 1, end)
+  }
+}

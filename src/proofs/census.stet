@@ -1,0 +1,42 @@
+// Why a census gives each word its own users, and adds a document to them just once.
+part of census
+
+// Only words have places, and no two have the same one.
+spec fn are_numbered(places: Tally, size: Int) -> Bool {
+  (every word: List<u8> {
+    places.uses_of(word) == 0 or (0 < places.uses_of(word) < size and spells(word, word))
+  })
+    and every a: List<u8>, b: List<u8> {
+      if places.uses_of(a) == places.uses_of(b) > 0 { a == b }
+    }
+}
+
+spec fn are_respelled(respelled: Tally, places: Tally) -> Bool {
+  every run: List<u8> {
+    respelled.uses_of(run) == 0
+      or (words_in(run).size == 1 and respelled.uses_of(run) == places.uses_of(words_in(run)[0]))
+  }
+}
+
+// It's in the same document, and no word has moved.
+spec fn Census.follows(self, before: Census) -> Bool {
+  @document == before.document and @found == before.found and every word: List<u8> {
+    before.places.uses_of(word) == 0 or @places.uses_of(word) == before.places.uses_of(word)
+  }
+}
+
+// The word's users have been merged with those at `place` in `others`, unless that's 0.
+spec fn Census.has_merged(self, before: Census, word: [u8], place: Int, others: [Users]) -> Bool {
+  if place == 0 { return @users_of(word) == before.users_of(word) }
+  others.get(place) is some(other) and @users_of(word).is_merged(before.users_of(word), other)
+}
+
+// A second use in the same document adds nothing.
+proof fn seen_in_turn(first: Census, second: Census, third: Census, done: [List<u8>], run: [u8]) {
+  require second.document == first.document
+  require every choice: Choice { second.has_seen(first, choice, uses_among(done, choice)) }
+  require every choice: Choice { third.has_seen(second, choice, uses_in(run, choice)) }
+  claim every choice: Choice {
+    third.has_seen(first, choice, uses_among(done + [run], choice))
+  }
+}
