@@ -21,6 +21,9 @@ pub fn Divider.new(line: [u8]) -> Divider { Divider { line } }
 pub fn Divider.passed(self) -> [u8] { @text[..@line_start else @text.size] }
 
 pub fn Divider.add(edit self, chunk: [u8]) {
+  // However long a line is, no more than a divider, a byte-order mark and a CR is held back.
+  claim @text.size - @passed().size <= @line.size + 4
+
   @drop_passed()
   var rest = chunk
   while rest.find('\n') is some(at) {
