@@ -53,10 +53,12 @@ spec fn spells(run: [u8], word: [u8]) -> Bool {
   words_in(run).size == 1 and words_in(run)[0].bytes == word
 }
 
-spec fn uses_in(run: [u8], choice: Choice) -> Int {
+spec fn uses_in(run: [u8], choice: Choice) -> Int { in_words(words_in(run), choice) }
+
+spec fn in_words(found: [Text], choice: Choice) -> Int {
   claim result >= 0
 
-  words_in(run).sum(word => in_word(word, choice))
+  found.sum(word => in_word(word, choice))
 }
 
 // The documents that use the chosen word, or any.
@@ -151,7 +153,8 @@ pub Census is Documents {
         @add_key<2>([batch.low[i], batch.high[i]], proof_only(short[i]))
       }
 
-      proof seen_in_turn(old self, before, self, short[..i], short[i])
+      spec done = short[..i]
+      proof seen_in_turn(old self, before, self, choice => uses_among(done, choice), short[i])
     }
 
     for i in 0..batch.long_runs {
@@ -162,7 +165,8 @@ pub Census is Documents {
 
       spec before = self
       @add_run(batch.long_run(i))
-      proof seen_in_turn(old self, before, self, short + long[..i], long[i])
+      spec done = short + long[..i]
+      proof seen_in_turn(old self, before, self, choice => uses_among(done, choice), long[i])
     }
   }
 
@@ -219,14 +223,17 @@ fn Census.add_new_run(edit self, run: [u8], document: Document) {
   for at, word in found {
     invariant @follows(old self) and identical(@respelled, old @respelled)
     invariant at == 0 or @places.uses_of(found[at - 1]) > 0
-    invariant every choice: Choice {
-      @has_seen(old self, choice, found[..at].sum(done => in_word(done, choice)))
-    }
+    invariant every choice: Choice { @has_seen(old self, choice, in_words(found[..at], choice)) }
 
     // A run that has a place is taken to be that word, without respelling it.
     if not is_word and words.list(word) != [word] { panic("a word is spelled as itself") }
     place = @place_for(word)
+    spec before = self
+    spec done = found[..at]
     @add_use(place, proof_only(word.bytes), document)
+    prove every choice: Choice { uses_in(word, choice) == in_word(word, choice) }
+    prove every choice: Choice { before.has_seen(old self, choice, in_words(done, choice)) }
+    proof seen_in_turn(old self, before, self, choice => in_words(done, choice), word)
   }
 
   if found is [word] and not is_word { @respelled.add(run, @place_for(word)) }

@@ -32,11 +32,20 @@ spec fn Census.has_merged(self, before: Census, word: [u8], place: Int, others: 
 }
 
 // A second use in the same document adds nothing.
-proof fn seen_in_turn(first: Census, second: Census, third: Census, done: [List<u8>], run: [u8]) {
+proof fn seen_in_turn(
+  first: Census,
+  second: Census,
+  third: Census,
+  earlier: fn(Choice) -> Int,
+  run: [u8],
+) {
   require second.document == first.document
-  require every choice: Choice { second.has_seen(first, choice, uses_among(done, choice)) }
+  require every choice: Choice {
+    earlier(choice) >= 0 and second.has_seen(first, choice, earlier(choice))
+  }
+
   require every choice: Choice { third.has_seen(second, choice, uses_in(run, choice)) }
   claim every choice: Choice {
-    third.has_seen(first, choice, uses_among(done + [run], choice))
+    third.has_seen(first, choice, earlier(choice) + uses_in(run, choice))
   }
 }
