@@ -223,6 +223,8 @@ fn Census.add_new_run(edit self, run: [u8], document: Document) {
   for at, word in found {
     invariant @follows(old self) and identical(@respelled, old @respelled)
     invariant at == 0 or @places.uses_of(found[at - 1]) > 0
+
+    // Just the words so far have gained the document.
     invariant every choice: Choice { @has_seen(old self, choice, in_words(found[..at], choice)) }
 
     // A run that has a place is taken to be that word, without respelling it.
@@ -232,7 +234,6 @@ fn Census.add_new_run(edit self, run: [u8], document: Document) {
     spec done = found[..at]
     @add_use(place, proof_only(word.bytes), document)
     prove every choice: Choice { uses_in(word, choice) == in_word(word, choice) }
-    prove every choice: Choice { before.has_seen(old self, choice, in_words(done, choice)) }
     proof seen_in_turn(old self, before, self, choice => in_words(done, choice), word)
   }
 
