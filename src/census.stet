@@ -189,11 +189,11 @@ spec fn uses_among(runs: [List<u8>], choice: Choice) -> Int {
 }
 
 fn Census.add_key<n>(edit self, key: Key<n>, run: ProofOnly<List<u8>>) {
-  require keys.is_whole(key)
   proved require keys.holds(key, run), not run.has(0)
   claim @follows(old self)
   claim every choice: Choice { @has_seen(old self, choice, uses_in(run, choice)) }
 
+  if not keys.is_whole(key) { panic("a key holds a word of its table's size") }
   var bytes = [u8(0); 8 * n]
   size = keys.unpack(key, edit bytes)
   proof keys.one_word_for_each_key(key, bytes[..size], run)
@@ -242,12 +242,12 @@ fn Census.add_new_run(edit self, run: [u8], document: Document) {
 
 // Gives the word a place, if it has none yet.
 fn Census.place_for(edit self, word: [u8]) -> Size {
-  require can_be_counted(word)
   proved require spells(word, word)
   claim result == @places.uses_of(word) > 0
   claim @follows(old self) and identical(@respelled, old @respelled)
   claim every choice: Choice { @users_of(choice) == (old self).users_of(choice) }
 
+  if not can_be_counted(word) { panic("a word has no zero byte, and isn't empty") }
   known = @places.count_of(word)
   if known > 0 { return known }
   @places.add(word, @users.size)
