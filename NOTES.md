@@ -1,7 +1,11 @@
 # Notes
 
 ## Open questions
-There are none.
+- A warning is given once for a file that's in both collections, and that goes by its name, as it did
+  for zero bytes. So `book` and `./book` each get their own. Should it go by the file instead?
+- When documents are counted, each core stores a spelling the first time that it meets it. I read rule
+  6 as allowing that, since it never allocates for each use or document. But it makes that memory grow
+  with the number of cores, as README.md says. Is that acceptable on a machine with many?
 
 ## Rules that must always hold
 1. Each collection's counts add up to the number of words that were read from it.
@@ -37,7 +41,7 @@ There are none.
 - A zero byte separates words too, even if it's there on purpose. No encoding is guessed at. Its file
   gets one warning, which follows any for bytes that aren't UTF-8.
 - No warning has quotes around a name like "my book", or is repeated for a file that's in both
-  collections. That goes by the name, so `book` and `./book` each get their own.
+  collections under the same name.
 - A file that changes between being listed and being read to its end gets a warning. That's judged by
   its size, its time and whether it's still the same file. If it's removed first, or cut short in the
   middle of a read, there's no report.

@@ -30,6 +30,49 @@ bytes (as UTF-16 does) or changed during the count, with 2 if the command was wr
 be read, with 3 if output was lost, and with 141 if its reader stopped early, as `head` does. It still
 warns in the last two cases.
 
+## Documents
+One long article can fill a distinctive list. With `-d N` or `--min-documents N`, the report shows how
+many documents use each word, and a word is only distinctive of a collection if at least N of its
+documents do. Each file or pipe is a document, unless it has no words. Here "ahab" is left out:
+
+    mkdir tmp/books
+    echo 'Ahab, Ahab, Ahab and the whale.' > tmp/books/1
+    echo 'The whale and the sea.' > tmp/books/2
+    tmp/tally tmp/books tmp/land --min-count 2 --min-documents 2
+
+    Distinctive of tmp/books (minimum count 2, minimum documents 2)
+    here  there  times as often  documents here  documents there  word
+       2      0            2.91               2                0  whale
+
+`--divider LINE` is for an archive that's one big file. In both collections, each line that's exactly
+LINE ends a document, and its own words aren't counted. With `--divider ''`, each paragraph is a
+document. It turns on document counts too, and N is 1 unless you give it.
+
+    printf 'The whale, the whale.\n---\nA whale.\n---\nThe sea.\n' > tmp/archive
+    tmp/tally tmp/archive tmp/land --divider --- --top 2
+
+    Commonest in tmp/archive
+    count   share  documents  word
+        3  37.50%          2  the
+        3  37.50%          2  whale
+
+**Document counts take memory besides what the "Tables for" sections show.** Each core has its own
+copy of the different spellings that it has met, in two to four slots each, and 24 more bytes for each
+word. That's about 85 MB a core for a million words, however many documents there are and however long.
+When a collection has been counted, its cores' copies are merged into one. A file that's being divided
+is counted on one core, so it has one copy. A collection that's one undivided file or pipe needs none.
+Setting `STET_CORES` to fewer cores saves memory, and takes longer.
+
+For one collection of 2 GB with a million different words, on four cores of a shared virtual machine:
+
+| The text | Option | Seconds | MB |
+|-|-|-|-|
+| One file, or 40,000 | neither | 1.5 (4.5 on one core) | 90 |
+| One file | `-d 2` | 1.5 | 90 |
+| 40,000 files | `-d 2` | 4.5 | 430 |
+| One file of 5 million paragraphs | `--divider ''` | 12 | 160 |
+| One file of 36 million paragraphs | `--divider ''` | 24 | 160 |
+
 ## How it works
 | A word of | Is kept as | In a slot of |
 |-|-|-|
@@ -47,6 +90,10 @@ On four cores of a shared virtual machine, a 2 GB file and 2 GB of articles, wit
 words each, take 2 to 3 seconds and about 110 MB. 15 million words that are all different take under
 2 seconds and 600 MB. A pipe is counted on one core, and so is a file with no ASCII space, line break
 or punctuation, apart from apostrophes. Cores wait for each other on a text that's mostly one long word.
+
+To count documents, each core also looks up its words in a *census*, which has each word's number of
+documents and the last of them. So one core has to read all of a document. The exception is an
+undivided file that's over a 64th of its collection. The cores share it, and each word has a bit for it.
 
 ## What's proved
 The scanner cuts the text into *runs*, most of which are words already. They go through each core's
@@ -67,25 +114,36 @@ word. Each of these stages is proved by itself, and the few lines that join them
 - The shares cover each byte of each file once. They're dealt in order, with none skipped or repeated.
   Unless a read fails, a core takes shares until none is left, and reads each part of them once.
 
+**Documents**
+- When a census is given runs, each of their words gains the current document, unless it has that one
+  already, and no other word changes. That holds for any spelling, and for the total of documents.
+- A new document starts out counted for no word. A file that the cores share keeps its bit.
+- When the cores' censuses are merged, a word has the sum of the documents that they read whole, and
+  each shared file once if any of them found it there.
+- A file that was chosen to be read whole is in one share. At most 63 files get a bit, each its own.
+- However long a line is, the divider holds back at most 4 bytes more than LINE from chunk to chunk.
+
 **The lists**
 - Each list has only words that qualify for it, once each and with their true counts. It's in order
   of their exact scores, and ties are in alphabetical order.
 - A word that qualifies is only left out if the list is full of words that come before it.
-- A distinctive word meets the minimum, and is a larger share of its own collection than of the
-  other. Its score comes from its counts in the two.
+- A distinctive word meets the minimum count, and is a larger share of its own collection than of the
+  other. Its score comes from its counts in the two. Its number of documents, as the report shows it,
+  meets any minimum for that.
 
 **Allocation**
 - Nothing allocates from the scan of a word of up to 24 bytes until it's sent to a shard, nor in the
   loop there that counts the keys that a table already has. A table only inserts a word that it
   doesn't have. It's only tested that the rest of a shard's code allocates nothing for a known word,
-  and that finding words without the scanner doesn't. The buffers that hold the end of a chunk and an
-  unfinished word allocate when they grow.
+  that finding words without the scanner doesn't, and that a census doesn't for a spelling that its
+  core has met. The buffers that hold a chunk or its end, and an unfinished word, allocate when they grow.
 
 ## What's checked as it runs
 The program stops with a panic, and prints no report, unless:
 - the shards' totals add up to the number of runs that the cores found;
 - each word is in the shard where it will be looked up;
-- each new key holds a word of its table's size, and no short word that's added has a zero byte.
+- each new key holds a word of its table's size, and no short word that's added has a zero byte;
+- each word that a census respells would stay the same if it were respelled again.
 
 ## What's only tested
 - What a word is: which apostrophes and characters beyond ASCII end one, which runs need respelling,
@@ -94,12 +152,17 @@ The program stops with a panic, and prints no report, unless:
   the counts with a plain version's on generated text that's cut at any point.
 - That the right words are found in text that goes around the scanner. That's a stretch which fills a
   whole batch or chunk with no space or punctuation, such as a huge word or a long chain like `a''b''c`.
+- Which lines are dividers, which files are read whole, and that each core's census is given all of
+  its runs and told where each document starts. So is counting a lone file as one document. The tests
+  compare each word's documents with a plain version's, on generated files that are cut at any point.
 - Reading files, noticing that one changed, has a zero byte or isn't UTF-8, and telling you. All
   that's proved is that a core passes on a failure or a warning that it meets.
 - Refusing one pipe as both collections. test/pipes.py tries each pair of several names for it.
 - Printing the report, with its percentages, "times as often", and the tables' entries and bytes.
 - Memory. test/memory.py checks that it stays the same when a text without spaces is twice as long,
   and that 48 MB of `whale''sea''` takes what it would with spaces. A test of generated text checks
-  that only the words are kept, whatever divides them.
+  that only the words are kept, whatever divides them. test/document_memory.py checks that it stays the
+  same with four times as many documents, or with documents four times as long.
 
 test/large.py checks the built program's lists on 300 MB, with one core and with several.
+test/documents.py checks every word's documents in the same text as a folder, an archive and a pipe.
