@@ -1,11 +1,7 @@
 # Notes
 
 ## Open questions
-- A warning is given once for a file that's in both collections, and that goes by its name, as it did
-  for zero bytes. So `book` and `./book` each get their own. Should it go by the file instead?
-- When documents are counted, each core stores a spelling the first time that it meets it. I read rule
-  6 as allowing that, since it never allocates for each use or document. But it makes that memory grow
-  with the number of cores, as README.md says. Is that acceptable on a machine with many?
+None.
 
 ## Rules that must always hold
 1. Each collection's counts add up to the number of words that were read from it.
@@ -14,7 +10,8 @@
 4. A word is called distinctive of a collection only if it meets both the minimum count and the
    minimum of documents there, and that collection really does use it more often.
 5. A list has the best words, best first, and ties are in alphabetical order.
-6. Counting one more use of a short word allocates nothing.
+6. Counting one more use of a short word allocates nothing. When documents are counted, each core may
+   store a spelling the first time that it meets it, so that memory grows with the number of cores.
 7. If some text couldn't be read, or changed while it was read, I'm told.
 8. Memory grows with the number of different spellings, and not with the length of the text,
    whatever divides its words. Nor does it grow with the number of documents in a file, or with
@@ -26,6 +23,9 @@
     cores.
 12. Without `--divider` or `--min-documents`, no documents are counted, so they take no time or
     memory, and the report doesn't mention them.
+13. With `--join-hyphens`, a word that's broken at a line's end counts as the same word as when it's
+    written whole.
+14. Without `--join-hyphens`, nothing is joined, and joining takes no time or memory.
 
 ## Other rules
 - A word is a run of letters and digits in any script, with any apostrophes inside it. So "don't" and
@@ -41,13 +41,18 @@
 - A zero byte separates words too, even if it's there on purpose. No encoding is guessed at. Its file
   gets one warning, which follows any for bytes that aren't UTF-8.
 - No warning has quotes around a name like "my book", or is repeated for a file that's in both
-  collections under the same name.
+  collections under the same name. That goes by the name, so `book` and `./book` each get their own.
 - A file that changes between being listed and being read to its end gets a warning. That's judged by
   its size, its time and whether it's still the same file. If it's removed first, or cut short in the
   middle of a read, there's no report.
 - One pipe as both collections is refused, by whatever names, before either is read. A file, a folder
   or a device can be given twice.
 - A word never runs from one file into the next.
+- A break, which `--join-hyphens` drops, is exactly this between two letters: one hyphen ("-", U+2010
+  or U+00AD), any spaces or tabs, one LF or CR LF, and any spaces or tabs. There can be any number.
+- The letter before a break may have any number of accents or vowel signs. A digit of any script, a
+  numeral such as Ⅻ, an apostrophe or an invisible character on either side keeps the halves apart.
+- Dividers are found before anything is joined, and no word is joined to a divider or across one.
 - A file, a pipe or standard input is a document, unless it has no words. A divider cuts it into
   several, and a stretch with no words isn't one either.
 - A divider matches a whole line, byte for byte. A line ends with LF, CR LF or its file, so a CR with
