@@ -86,6 +86,42 @@ pub inline fn may_be_outside_word(first: u8, second: u8, third: u8, is_first: Bo
   (first >= 0xf0) | ((role != :letter) & ((role != :mark) | is_first))
 }
 
+// Unlike a role, this tells a letter from a digit.
+fn is_letter(c: Char) -> Bool { role_of(c) == :letter and unicode.is_letter(c) }
+
+pub fn starts_with_letter(text: [u8]) -> Bool {
+  text.decode_char(0) is some((c, _)) and is_letter(c)
+}
+
+// A text ends with a letter even if that has marks. If invisible characters follow, it doesn't,
+// though one more mark would still belong to the letter.
+pub type Ending = letter | letter_and_invisible | other
+
+// Returns how a text ends once `part` is added to it.
+pub fn Ending.after(self, part: [u8]) -> Ending {
+  if part.is_empty() { return self }
+  (last, _) = last_char(part) else return :other
+  var end = part.size
+  while last_char(part[..end]) is some((c, size)) and role_of(c) is :mark | :invisible {
+    end -= size
+  }
+
+  has_letter = if end == 0 {
+    self != :other
+  } else {
+    last_char(part[..end]) is some((c, _)) and is_letter(c)
+  }
+
+  if not has_letter { return :other }
+  if role_of(last) == :invisible { :letter_and_invisible } else { :letter }
+}
+
+fn last_char(text: [u8]) -> (Char, Size)? {
+  start = try text.find_last_where(byte => byte is not 0x80..=0xbf)
+  (c, size) = try text.decode_char(start)
+  if start + size == text.size { (c, size) } else { none }
+}
+
 // Calls `visit` with each word of the text, in lower case, with its accents composed and its
 // ligatures spelled out. A byte that isn't UTF-8 separates words.
 pub fn each_word(text: [u8], visit: fn(Str)) {

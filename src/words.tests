@@ -57,3 +57,33 @@ test without_accents {
   "don't" => "don't"
   "हिन्दी" => "हिन्दी"
 }
+
+test "a digit, a numeral, a mark or an invisible character isn't a letter" {
+  expect starts_with_letter(each("a1", "É", "ж", "語", "𐐀", "ﬁ", "\u{2bc}"))
+  expect not starts_with_letter(each("", "1a", "٣", "Ⅻ", "'a", " a", "\u{301}a", "\u{3164}"))
+}
+
+// It's the same wherever the text is cut in two.
+fn ending_of(text: Str) -> Ending {
+  (chars, cut) = (text.char_list().map(c => "{c}"), each(0..=text.char_count()))
+  Ending.other.after(chars[..cut].join("")).after(chars[cut..].join(""))
+}
+
+test ending_of {
+  "1a"                => :letter
+  "𐐀"                 => :letter
+  "e\u{323}\u{302}"   => :letter
+  "की"                => :letter
+  "র\u{200d}\u{9cd}"  => :letter
+  "e\u{301}\u{ad}"    => :letter_and_invisible
+  ""                  => :other
+  "a1"                => :other
+  "a1\u{301}"         => :other
+  "a'\u{301}"         => :other
+  "a \u{200d}\u{301}" => :other
+}
+
+test "a byte that isn't UTF-8 comes between a letter and what follows" {
+  damaged = concat(["é", [each(u8(0x80), 0xc3, 0xff)], each("", "\u{301}")])
+  expect Ending.letter.after(damaged) == :other
+}
