@@ -1,3 +1,4 @@
+import unicode
 import ./shards { Sharding, shard_count }
 import ./tally { Tally }
 import ./vocabulary { Vocabulary }
@@ -68,4 +69,39 @@ pub fn plain_documents(text: [u8], divider: [u8]) -> List<List<u8>> {
   }
 
   documents
+}
+
+// Drops the breaks from a whole text, a character at a time. A byte that isn't UTF-8 becomes
+// U+FFFD.
+pub fn plain_joined(text: [u8]) -> Text {
+  chars = text.utf8_lossy().char_list()
+  var joined = "", at = 0, has_letter = false, follows_letter = false
+  while at < chars.size {
+    if follows_letter and break_end(chars, at) is some(end) { at = end }
+    c = chars[at]
+    is_visible = not unicode.is_default_ignorable(c)
+    is_mark = unicode.category(c) is :nonspacing_mark | :spacing_mark | :enclosing_mark
+    if is_visible and not is_mark { has_letter = unicode.is_letter(c) }
+    follows_letter = has_letter and is_visible
+    joined.push_char(c)
+    at += 1
+  }
+
+  joined
+}
+
+// If a break starts at `start` and a letter follows it, returns where that letter is.
+fn break_end(chars: [Char], start: Int) -> Int? {
+  if chars[start] is not '-' | '\u{2010}' | '\u{ad}' { return none }
+  var at = start + 1
+  while (try chars.get(at)) is ' ' | '\t' { at += 1 }
+  if chars[at] == '\r' { at += 1 }
+  if (try chars.get(at)) != '\n' { return none }
+  at += 1
+  while (try chars.get(at)) is ' ' | '\t' { at += 1 }
+  if unicode.is_letter(chars[at]) and not unicode.is_default_ignorable(chars[at]) {
+    at
+  } else {
+    none
+  }
 }
