@@ -1,5 +1,6 @@
 // Joins words that are hyphenated at a line's end, by dropping the break between their halves. The
 // text arrives in chunks, and only what may be the start of a break is held back.
+import ./scanner { is_separator }
 import ./words { Ending }
 
 const blanks = ascii_set(" \t")
@@ -95,4 +96,21 @@ fn without_hyphen(text: [u8]) -> [u8]? {
 // Returns the hyphen of a break that the text may end in the middle of.
 fn unfinished_break(text: [u8]) -> Hyphen? {
   last_hyphen(text.trim_end_chars(blanks).strip_suffix("\n") else text)
+}
+
+// Returns the first place in a chunk where the text can be cut, and its parts joined and counted
+// apart. `before` is the byte before the chunk, if that's known.
+pub fn first_cut(before: u8?, chunk: [u8]) -> Size? {
+  for at, byte in chunk {
+    previous = if at == 0 { before else continue } else { chunk[at - 1] }
+    if can_cut(previous, byte) { return at }
+  }
+
+  none
+}
+
+fn can_cut(before: u8, after: u8) -> Bool {
+  // U+2010 ends with 0x90, and U+00AD with 0xad.
+  may_be_in_break = after == '-' or before is '-' | 0x90 | 0xad | ' ' | '\t' | '\r' | '\n'
+  is_separator(after) and not may_be_in_break
 }

@@ -1,5 +1,7 @@
-// Decides where a collection's documents are, and which of its files can be cut up among the cores.
+// Decides where a collection's documents are, whether its broken words are joined, and which of its
+// files can be cut up among the cores.
 import ./divider { Divider }
+import ./joiner { Joiner }
 import ./users { CutNumber, max_cut }
 
 // What a document is. If it's the whole collection, there's nothing to count. A stretch ends
@@ -7,14 +9,14 @@ import ./users { CutNumber, max_cut }
 pub type Unit = collection | file | stretch(List<u8>)
 
 // `large` lists the documents that are cut. A file that has a divider is always read whole.
-pub type Plan { unit: Unit, large: List<Size> }
+pub type Plan { unit: Unit, large: List<Size>, pub readonly joins_hyphens: Bool }
   claim @large.size < max_cut
 
 // A file is large if it's more than a 64th of the text. So fewer than 64 are, and a core that reads
 // any other by itself doesn't keep the rest waiting for long.
-pub fn Plan.new(unit: Unit, sizes: [Size]) -> Plan {
-  if unit != :file { return Plan { unit, large: [] } }
-  if sizes.size == 1 { return Plan { unit: :collection, large: [] } }
+pub fn Plan.new(unit: Unit, sizes: [Size], joins_hyphens: Bool = false) -> Plan {
+  if unit != :file { return Plan { unit, large: [], joins_hyphens } }
+  if sizes.size == 1 { return Plan { unit: :collection, large: [], joins_hyphens } }
   least = sizes.sum(size => Int(size)) / max_cut
   var large = List<Size>()
   for source, size in sizes {
@@ -23,13 +25,17 @@ pub fn Plan.new(unit: Unit, sizes: [Size]) -> Plan {
     if size > least { large.push(source) }
   }
 
-  Plan { unit, large }
+  Plan { unit, large, joins_hyphens }
 }
 
 pub fn Plan.counts_documents(self) -> Bool { @unit != :collection }
 
 pub fn Plan.divider(self) -> Divider? {
   if @unit is :stretch(line) { Divider.new(line) } else { none }
+}
+
+pub fn Plan.joiner(self) -> Joiner? {
+  if @joins_hyphens { Joiner.new() } else { none }
 }
 
 pub fn Plan.cut_number(self, source: Size) -> CutNumber? {

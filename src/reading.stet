@@ -4,6 +4,7 @@ import cores
 import io
 import ./census { Census, Documents }
 import ./counter { Counter }
+import ./joiner { Joiner }
 import ./plan { Plan, Unit }
 import ./scanner { is_separator }
 import ./shards { Sharding, Shards, sent }
@@ -73,9 +74,10 @@ fn count_in_shares(
   share_bytes: Size,
   seed: u64,
   unit: Unit = :collection,
+  joins_hyphens: Bool = false,
 ) -> Counted {
   sizes = sources.map(source => source.size)
-  plan = Plan.new(unit, sizes)
+  plan = Plan.new(unit, sizes, joins_hyphens)
   divided = shares.divide(sizes, share_bytes, source => plan.can_cut(source))
   sharding = Sharding.new(seed)
   core_seeds = List.filled_by(min(divided.size, cores.count()), core => seed ^ u64(core))
@@ -179,17 +181,22 @@ fn count_span(
   claim if succeeds and result.is_empty() { Counter.end_text returned true }
 
   if plan.counts_documents() { Documents.start(plan.cut_number(span.source)) }
-  var has_zeros = false, divider = plan.divider()
-  is_unchanged = read_span(source, span, edit buffer, chunk => {
+  var has_zeros = false, divider = plan.divider(), joining = plan.joiner()
+  is_unchanged = read_span(source, span, plan.joins_hyphens, edit buffer, chunk => {
     has_zeros = has_zeros or chunk.has(0)
-    edit lines = divider else return counter.add(chunk)
+    edit lines = divider else return count_chunk(chunk, [], edit joining, edit counter)
     lines.add(chunk)
-    counter.add_divided(lines.passed(), lines.ends)
+    count_chunk(lines.passed(), lines.ends, edit joining, edit counter)
   })
 
   if edit divider is some(lines) {
     lines.finish()
-    counter.add_divided(lines.passed(), lines.ends)
+    count_chunk(lines.passed(), lines.ends, edit joining, edit counter)
+  }
+
+  if edit joining is some(halves) {
+    halves.finish()
+    counter.add(halves.passed)
   }
 
   var problems = List<Problem>()
@@ -199,15 +206,28 @@ fn count_span(
   problems
 }
 
+// A new document starts at each of `ends`.
+fn count_chunk(chunk: [u8], ends: [Size], edit joining: Joiner?, edit counter: Counter) {
+  edit halves = joining else return counter.add_divided(chunk, ends)
+  halves.add(chunk, ends)
+  counter.add_divided(halves.passed, halves.ends)
+}
+
 // Returns false if the file has changed since it was listed, as its spans may then be parts of
 // different texts.
-fn read_span(source: Source, span: Span, edit buffer: [u8], visit: fn([u8])) -> Bool {
+fn read_span(
+  source: Source,
+  span: Span,
+  joins_hyphens: Bool,
+  edit buffer: [u8],
+  visit: fn([u8]),
+) -> Bool {
   path = source.path else return read_stdin(visit)
   file = io.open(path)
   if source.size == 0 {
     read_to_end(file.reader(), visit)
   } else {
-    read_between_cuts(file, span, edit buffer, visit)
+    read_between_cuts(file, span, joins_hyphens, edit buffer, visit)
   }
 
   source.stat is none or source.stat == file.stat()
@@ -230,12 +250,23 @@ fn read_to_end(take reader: io.Reader, visit: fn([u8])) {
 }
 
 // A cut may fall inside a word, so the spans on both sides of it move it on to the next separator.
-fn read_between_cuts(file: io.File, span: Span, edit buffer: [u8], visit: fn([u8])) {
-  start = if span.from == 0 { 0 } else { next_separator(file, span.from, span.to) }
+fn read_between_cuts(
+  file: io.File,
+  span: Span,
+  joins_hyphens: Bool,
+  edit buffer: [u8],
+  visit: fn([u8]),
+) {
+  start = if span.from == 0 { 0 } else { next_cut(file, span.from, span.to, joins_hyphens) }
 
   // If all of the span is inside one word, an earlier span reads it.
   if start == span.to { return }
-  end = if span.to is some(to) { next_separator(file, to, none) } else { max(file.size(), start) }
+  end = if span.to is some(to) {
+    next_cut(file, to, none, joins_hyphens)
+  } else {
+    max(file.size(), start)
+  }
+
   for at in start..end by chunk_bytes {
     wanted = min(chunk_bytes, end - at)
     size = file.read_at(at, edit buffer[..wanted])
@@ -249,13 +280,22 @@ fn read_between_cuts(file: io.File, span: Span, edit buffer: [u8], visit: fn([u8
   }
 }
 
-// Returns the position of the first separator in from..to, or else of the end of that stretch.
-fn next_separator(file: io.File, from: Size, to: Size?) -> Size {
-  var reader = if to is some(end) { file.reader(from, end - from) } else { file.reader(from) }
-  var at = from
+// Returns the position of the first separator in from..to, or else of the end of that stretch. If
+// words are being joined, it passes over any that may be in a break, which the byte before shows.
+fn next_cut(file: io.File, from: Size, to: Size?, joins_hyphens: Bool) -> Size {
+  var at = if joins_hyphens { from - 1 } else { from }
+  var reader = if to is some(end) { file.reader(at, end - at) } else { file.reader(at) }
+  var before: u8? = none
   while reader.next() is some(chunk) {
-    if chunk.find_where(is_separator) is some(offset) { return at + offset }
+    cut = if joins_hyphens {
+      joiner.first_cut(before, chunk)
+    } else {
+      chunk.find_where(is_separator)
+    }
+
+    if cut is some(offset) { return at + offset }
     at += chunk.size
+    before = chunk.last()
   }
 
   at

@@ -1,6 +1,6 @@
 import system { FakeDisk, OpenFile }
 import tasks
-import ./helpers { plain_documents, words_in }
+import ./helpers { plain_documents, plain_joined, words_in }
 import ./words
 
 with Fs, Disk, FileInfo, FileControl = FakeDisk.new()
@@ -10,14 +10,19 @@ fn source_named(name: Str) -> Source {
   sources.list("./{name}", name, edit warnings)[0]
 }
 
-fn count_files(contents: [List<u8>], share_bytes: Size, unit: Unit = :collection) -> Counted {
+fn count_files(
+  contents: [List<u8>],
+  share_bytes: Size,
+  unit: Unit = :collection,
+  joins_hyphens: Bool = false,
+) -> Counted {
   var listed = List<Source>()
   for number, content in contents {
     Fs.files["file{number}"] = content
     listed.push(source_named("file{number}"))
   }
 
-  count_in_shares(listed, share_bytes, 1, unit)
+  count_in_shares(listed, share_bytes, 1, unit, joins_hyphens)
 }
 
 test "the counts and the tables' sizes are the same wherever the shares are cut" {
@@ -65,7 +70,7 @@ test "a file that shrinks while it's read is a failure" {
   Fs.files["file"] = List.filled(2 * chunk_bytes, 'a')
   source = source_named("file")
   var buffer = List.filled(chunk_bytes, u8(0))
-  expect read_span(source, Span { source: 0, from: 0, to: none }, edit buffer, _ => {
+  expect read_span(source, Span { source: 0, from: 0, to: none }, false, edit buffer, _ => {
     Fs.files["file"] = List.filled(chunk_bytes + 1, 'a')
   }) fails io.Error { reason: :busy, .. }
 }
@@ -277,4 +282,73 @@ test "a divided file is warned of, whether the damage is in a document or in its
   expect count_files(contents, 100, :stretch(line)).warnings
     == Set.of(["file0", "file1"].map(name => Warning { name, problem: :not_utf8 }))
   expect count_files([concat([[0xfe], "\n\nsea"])], 100, :stretch([])).warnings.size == 1
+}
+
+fn joined(documents: [List<u8>]) -> List<List<u8>> {
+  documents.map(document => copy plain_joined(document).bytes)
+}
+
+test "a broken word is joined wherever the shares are cut, but not to the next file" {
+  broken = "exam-\nple exam\u{2010} \t\r\n\t ple, ex\u{ad}\nam-\n ple exam-\n"
+  counted = count_files([copy broken.bytes, copy "ple".bytes], each(1..=60), joins_hyphens: true)
+  expect words_in(counted.vocabulary) == Map.of_pairs([("example", 3), ("exam", 1), ("ple", 1)])
+  expect counted.warnings.is_empty()
+}
+
+test "a break is dropped where it crosses the end of a chunk or a share, however long it is" {
+  (start, blanks) = (" ".repeat(chunk_bytes - each(0..=12)), " ".repeat(each(1, 2 * chunk_bytes)))
+  content = copy "{start}é\u{2010}{blanks}\r\n{blanks}é sea".bytes
+  counted = count_files([content], each(chunk_bytes, 1 << 20), joins_hyphens: true)
+  expect words_in(counted.vocabulary) == Map.of_pairs([("éé", 1), ("sea", 1)])
+}
+
+test "no word is joined to a divider or across one, and joining makes and hides none" {
+  content = concat(["a-\nEND-\nb-\nc\nE-\nND-\n\nd-\nEND-\nEND-\ne-"])
+  counted = count_files([content], 100, :stretch("END-".bytes), true).vocabulary
+  expect_documents(counted, ["a", "bc end d", "e"].map(text => copy text.bytes))
+}
+
+test "joining hides no damage, and a damaged break isn't dropped" {
+  contents = [concat(["a-\n", [0xc3]]), concat(["b", [0xad], "\nc"]), concat(["d-\0\ne"])]
+  counted = count_files(contents, each(1, 100), joins_hyphens: true)
+  expect counted.vocabulary.total == 5 and counted.warnings == count_files(contents, 100).warnings
+  expect counted.warnings.size == 3
+}
+
+const typeset: List<Text> = [
+  "sea",
+  "sea",
+  "É",
+  "\u{301}",
+  "7",
+  "'",
+  " ",
+  "-",
+  "\n",
+  "-\n",
+  "-\n",
+  "\u{ad}\r\n",
+  "\u{2010}\t\n ",
+  "\nsea-\n",
+]
+
+type Typeset = List<Content> where it.size <= 3
+
+test "joining agrees with the plain version on each document, however it's shared out" (
+  drawn: Typeset,
+  share_bytes: Few,
+) {
+  contents = drawn.map(picks => concat(picks.map(pick => typeset[Int(pick) % typeset.size].bytes)))
+  expect_documents(count_files(contents, share_bytes, :file, true).vocabulary, joined(contents))
+
+  line = each("sea-", "").bytes
+  divided = count_files(contents, share_bytes, :stretch(line), true).vocabulary
+  expect_documents(divided, joined(contents.flat_map(content => plain_documents(content, line))))
+}
+
+test "cores that take turns with the parts of a file join each of its words once" {
+  Fs.write_file("book", "exam-\n  ple sea ".repeat(5))
+  listed = [source_named("book")]
+  counted = simulate(only: [], () => count_in_shares(listed, 7, 1, joins_hyphens: true))
+  expect words_in(counted.vocabulary) == Map.of_pairs([("example", 5), ("sea", 5)])
 }
