@@ -1,4 +1,4 @@
-// tally [--top N] [--min-count N] [--min-documents N] [--divider LINE] FIRST SECOND
+// tally [--top N] [--min-count N] [--min-documents N] [--divider LINE] [-j] FIRST SECOND
 import cli
 import io
 import system
@@ -18,6 +18,7 @@ data Options {
   min_count: Positive = 5,  // how often a collection has to use a word for it to be distinctive
   min_documents: Positive?,  // count documents, and how many have to use a distinctive word
   divider: cli.AnyText?,  // count documents, and start a new one at each line that's exactly LINE
+  join_hyphens: Bool,  // join the halves of a word that's hyphenated at a line's end
 }
   where first.file() is not none or second.file() is not none, "only one collection can be -",
     divider is not some(line) or is_one_line(line.text()), "--divider can't have a line break"
@@ -30,7 +31,8 @@ Options is cli.Cli {
   top as "-n --top N",
   min_count as "-m --min-count N",
   min_documents as "-d --min-documents N",
-  divider as "--divider LINE"
+  divider as "--divider LINE",
+  join_hyphens as "-j --join-hyphens"
 }
 
 fn Options.unit(self) -> Unit {
@@ -76,7 +78,7 @@ fn read_both(options: Options, edit warnings: List<Warning>) -> (Collection, Col
   // A failure there has to wait its turn, in case the first fails too.
   (first, second) = tasks.all(
     () => {
-      var collection = read(list(options.first), options.unit(), seed, edit warnings)
+      var collection = read(list(options.first), options, seed, edit warnings)
       collection.words.shrink()  // This makes room for the second collection's tables.
       collection
     },
@@ -84,7 +86,7 @@ fn read_both(options: Options, edit warnings: List<Warning>) -> (Collection, Col
   )
 
   match take second {
-    :listed(listing) => (first, read(listing, options.unit(), seed, edit warnings))
+    :listed(listing) => (first, read(listing, options, seed, edit warnings))
     :failed(e) => fail e
   }
 }
@@ -99,10 +101,14 @@ fn list(operand: cli.FileOrDash) -> Listing {
   Listing { name, sources: found, warnings }
 }
 
-fn read(take listing: Listing, unit: Unit, seed: u64, edit warnings: List<Warning>) -> Collection {
+fn read(
+  take listing: Listing,
+  options: Options,
+  seed: u64,
+  edit warnings: List<Warning>,
+) -> Collection {
   warnings.extend(listing.warnings)
-  Collection {
-    name: listing.name,
-    words: reading.count_words(listing.sources, unit, seed, edit warnings),
-  }
+  unit = options.unit()
+  words = reading.count_words(listing.sources, unit, options.join_hyphens, seed, edit warnings)
+  Collection { name: listing.name, words }
 }

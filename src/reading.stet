@@ -55,6 +55,7 @@ fn Dealer.stop(edit self) { @dealt = @shares }
 pub fn count_words(
   sources: [Source],
   unit: Unit,
+  joins_hyphens: Bool,
   seed: u64,
   edit warnings: List<Warning>,
 ) -> Vocabulary {
@@ -62,7 +63,7 @@ pub fn count_words(
   if bytes >= huge_page_bytes { cores.use_huge_pages() }
   even_share = bytes.ceil_div(cores.count())
   share_bytes = even_share.clamp(min_share_bytes, max_share_bytes)
-  counted = count_in_shares(sources, share_bytes, seed, unit)
+  counted = count_in_shares(sources, share_bytes, seed, unit, joins_hyphens)
   warnings.append(
     counted.warnings.keys().sorted_by(warning => (warning.name[..], Int(warning.problem)))
   )
