@@ -209,6 +209,8 @@ fn count_span(
 
 // A new document starts at each of `ends`.
 fn count_chunk(chunk: [u8], ends: [Size], edit joining: Joiner?, edit counter: Counter) {
+  claim sent(none) == counter.gone(none) - (old counter).gone(none)
+
   edit halves = joining else return counter.add_divided(chunk, ends)
   halves.add(chunk, ends)
   counter.add_divided(halves.passed, halves.ends)
