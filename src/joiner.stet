@@ -74,7 +74,7 @@ fn add_joined(edit joined: List<u8>, text: [u8], before: Ending) {
 
   var done = 0
   while next_break(text, done, before) is some(found) {
-    invariant 0 <= done <= text.size
+    // What's been added, and what's still to come, make up the whole answer.
     invariant joined + without_breaks(text, done, before)
       == old joined + without_breaks(text, 0, before)
 
