@@ -30,6 +30,30 @@ bytes (as UTF-16 does) or changed during the count, with 2 if the command was wr
 be read, with 3 if output was lost, and with 141 if its reader stopped early, as `head` does. It still
 warns in the last two cases.
 
+## Hyphenated text
+Typeset and scanned text breaks words at the margin, and each half counts as a word. With `-j` or
+`--join-hyphens`, the halves are one word, in both collections:
+
+    printf 'An exam-\nple, a well-\nknown example.\n' > tmp/page
+    tmp/tally tmp/page tmp/land --join-hyphens
+
+    Commonest in tmp/page
+    count   share  word
+        2  40.00%  example
+        1  20.00%  a
+        1  20.00%  an
+        1  20.00%  wellknown
+
+**Nothing can tell a compound from a broken word,** so "well-" and "known" on the next line become
+"wellknown". Inside a line, "well-known" is still two words.
+
+It drops each *break* that's between two letters. That's one hyphen ("-", U+2010 or the soft hyphen
+U+00AD) and one line ending (LF or CR LF), with any spaces or tabs on either side of the line ending.
+The letters may be of any script, and have accents. It doesn't join at two hyphens, a dash, an empty
+line, a divider, a digit or punctuation, so "1914-" and "1918" stay two words.
+
+On 2 GB of hyphenated text, it takes about a fifth more time, and no more memory.
+
 ## Documents
 One long article can fill a distinctive list. With `-d N` or `--min-documents N`, the report shows how
 many documents use each word, and a word is only distinctive of a collection if at least N of its
@@ -91,6 +115,10 @@ words each, take 2 to 3 seconds and about 110 MB. 15 million words that are all 
 2 seconds and 600 MB. A pipe is counted on one core, and so is a file with no ASCII space, line break
 or punctuation, apart from apostrophes. Cores wait for each other on a text that's mostly one long word.
 
+With `--join-hyphens`, each core drops the breaks from its text before it's scanned. A share then can't
+start at a hyphen, or just after a hyphen, a space or a line ending, so a file that has no other place
+to cut is counted on one core.
+
 To count documents, each core also looks up its words in a *census*, which has each word's number of
 documents and the last of them. So one core has to read all of a document. The exception is an
 undivided file that's over a 64th of its collection. The cores share it, and each word has a bit for it.
@@ -122,6 +150,12 @@ word. Each of these stages is proved by itself, and the few lines that join them
   each shared file once if any of them found it there.
 - A file that was chosen to be read whole is in one share. At most 63 files get a bit, each its own.
 - However long a line is, the divider holds back at most 4 bytes more than LINE from chunk to chunk.
+
+**Joining**
+- From each stretch of text that it's given, the code that joins drops every break that's between two
+  letters, and nothing else. Which characters are letters is only tested.
+- A place that's picked to cut a file is never inside a break, or at either end of one.
+- However long a break is, at most 7 bytes are held back from chunk to chunk.
 
 **The lists**
 - Each list has only words that qualify for it, once each and with their true counts. It's in order
@@ -155,6 +189,9 @@ The program stops with a panic, and prints no report, unless:
 - Which lines are dividers, which files are read whole, and that each core's census is given all of
   its runs and told where each document starts. So is counting a lone file as one document. The tests
   compare each word's documents with a plain version's, on generated files that are cut at any point.
+- That a broken word counts as the whole word, from file to report. That takes in a break that crosses
+  the end of a chunk, starting and ending each share at the place that was picked, and joining nothing
+  across a divider. The tests compare it with a plain version, and with the same text unbroken.
 - Reading files, noticing that one changed, has a zero byte or isn't UTF-8, and telling you. All
   that's proved is that a core passes on a failure or a warning that it meets.
 - Refusing one pipe as both collections. test/pipes.py tries each pair of several names for it.
@@ -166,3 +203,5 @@ The program stops with a panic, and prints no report, unless:
 
 test/large.py checks the built program's lists on 300 MB, with one core and with several.
 test/documents.py checks every word's documents in the same text as a folder, an archive and a pipe.
+test/hyphens.py checks that hyphenated text, once joined, has the report of the same text whole, and that
+memory stays the same when a break has four times as many spaces.
