@@ -190,6 +190,9 @@ fn count_span(
     count_chunk(lines.passed(), lines.ends, edit joining, edit counter)
   })
 
+  // Reading lost no run.
+  prove sent(none) == counter.gone(none) - (old counter).gone(none)
+
   if edit divider is some(lines) {
     lines.finish()
     count_chunk(lines.passed(), lines.ends, edit joining, edit counter)
@@ -199,6 +202,9 @@ fn count_span(
     halves.finish()
     counter.add(halves.passed)
   }
+
+  // Nor did passing on what was held back.
+  prove sent(none) == counter.gone(none) - (old counter).gone(none)
 
   var problems = List<Problem>()
   if has_zeros { problems.push(:has_zeros) }
