@@ -126,7 +126,9 @@ undivided file that's over a 64th of its collection. The cores share it, and eac
 ## What's proved
 The scanner cuts the text into *runs*, most of which are words already. They go through each core's
 cache and queues to the shards. When the counting ends, a run such as `dogs'` is respelled as its
-word. Each of these stages is proved by itself, and the few lines that join them up are only tested.
+word. Each of these stages is proved by itself. **No proof goes all the way from a file to the report,**
+so it's only tested that the words which were counted are the words in your text. Nothing is proved
+about how long a count takes.
 
 **Counting**
 - The scanner finds each run of a batch once, and its keys hold just those runs. Each ASCII letter
@@ -139,8 +141,8 @@ word. Each of these stages is proved by itself, and the few lines that join them
   has words removed.
 - A run that's respelled gives its count to each of its words, and no other count changes.
 - A finished collection has the counts that its shards had, and they add up to its total.
-- The shares cover each byte of each file once. They're dealt in order, with none skipped or repeated.
-  Unless a read fails, a core takes shares until none is left, and reads each part of them once.
+- The cores' shares of the text cover each byte of each file once. Unless a read fails, every share is
+  dealt to one core, which starts on each part of it once. That it reads all of that part is only tested.
 
 **Documents**
 - When a census is given runs, each of their words gains the current document, unless it has that one
@@ -152,25 +154,26 @@ word. Each of these stages is proved by itself, and the few lines that join them
 - However long a line is, the divider holds back at most 4 bytes more than LINE from chunk to chunk.
 
 **Joining**
-- From each stretch of text that it's given, the code that joins drops every break that's between two
-  letters, and nothing else. Which characters are letters is only tested.
+- Every break between two letters is dropped, and nothing else is. The proof covers finding and dropping
+  the hyphen, the blanks and the line ending, within one chunk of text. The check for a letter on each
+  side is only tested, and so is carrying text over from one chunk to the next.
 - A place that's picked to cut a file is never inside a break, or at either end of one.
 - However long a break is, at most 7 bytes are held back from chunk to chunk.
 
 **The lists**
-- Each list has only words that qualify for it, once each and with their true counts. It's in order
-  of their exact scores, and ties are in alphabetical order.
+- Any word of a collection qualifies for its commonest list. A word qualifies as distinctive if it meets
+  the minimum count, and is a larger share of its own collection than of the other, where a missing word
+  counts as half a use. Its number of documents, as the report shows it, has to meet any minimum too.
+- Each list has only words that qualify, once each and with the counts that the tables have for them.
+  It's in order of count, or of "times as often" before rounding, and ties are in alphabetical order.
 - A word that qualifies is only left out if the list is full of words that come before it.
-- A distinctive word meets the minimum count, and is a larger share of its own collection than of the
-  other. Its score comes from its counts in the two. Its number of documents, as the report shows it,
-  meets any minimum for that.
 
 **Allocation**
-- Nothing allocates from the scan of a word of up to 24 bytes until it's sent to a shard, nor in the
-  loop there that counts the keys that a table already has. A table only inserts a word that it
-  doesn't have. It's only tested that the rest of a shard's code allocates nothing for a known word,
-  that finding words without the scanner doesn't, and that a census doesn't for a spelling that its
-  core has met. The buffers that hold a chunk or its end, and an unfinished word, allocate when they grow.
+- Counting one more use of a word of up to 24 bytes allocates nothing. That's proved for scanning it,
+  for sending it to a shard, and for the loop there that counts known words. It's only tested for the
+  rest of a shard's code, for text that goes around the scanner, and for a census that has met the
+  spelling before. The buffers that hold text do allocate when they grow.
+- A table only inserts a word that it doesn't have.
 
 ## What's checked as it runs
 The program stops with a panic, and prints no report, unless:
@@ -193,7 +196,7 @@ The program stops with a panic, and prints no report, unless:
   the end of a chunk, starting and ending each share at the place that was picked, and joining nothing
   across a divider. The tests compare it with a plain version, and with the same text unbroken.
 - Reading files, noticing that one changed, has a zero byte or isn't UTF-8, and telling you. All
-  that's proved is that a core passes on a failure or a warning that it meets.
+  that's proved is that a core passes on a failed read, and at least one warning if it meets any.
 - Refusing one pipe as both collections. test/pipes.py tries each pair of several names for it.
 - Printing the report, with its percentages, "times as often", and the tables' entries and bytes.
 - Memory. test/memory.py checks that it stays the same when a text without spaces is twice as long,
