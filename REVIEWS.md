@@ -54,3 +54,50 @@ These look deliberate, but could mislead a user. None gives a warning.
   random bytes, apostrophes and soft hyphens.
 
 I didn't try a file that's unreadable for lack of permission.
+
+## 2027-01-07, of af3670c
+The program is the same as above, so those two bugs still stand. I looked elsewhere, and found one more.
+
+### 3. Text that's renamed while its folder is being listed is left out, with no warning
+
+    mkdir -p c/a c/b c/c
+    for d in a b c; do yes $d | head -50000 | split -l 1 -a 4 - c/$d/; done
+    (sleep 0.03; mv c/a c/new) & tally c land
+
+**It should** count all 150,000 words, since every file is inside `c` the whole time. Or else it should
+warn and exit with 1, or give no report and exit with 2, as it does if the rename comes a little later.
+Rule 7 in NOTES.md says that I'm told if some text couldn't be read.
+
+**It printed** a report of 100,000 words, without "a", gave no warning, and exited with 0, five times
+out of five. It does the same when `c` is the second collection. The subfolder has to be one that the
+listing hasn't reached, and that order depends on the disk. So if it exits with 2, rename `b` or `c`.
+
+Single files go missing too. When 200 of a folder's 100,000 files were given a new suffix just after the
+start, 68 to 104 of them were left out, with exit 0, six times out of six. Here the listing takes a
+fraction of a second, so a user would need bad luck, a slow disk, or a sync tool at work in the folder.
+
+### For the owner to decide
+These follow NOTES.md, but could mislead a user. None gives a warning.
+- A divider that matches no line leaves the archive as one document. That happens if its lines end with
+  just a CR. And if it was made by `cat` from files that each begin with a byte-order mark and the
+  divider, only the first divider is found.
+- "don‘t", "don´t" and the same with a backtick are each "don" and "t". Catalan "col·lecció" and Hebrew
+  "צה״ל" are two words each, and so are "H₂O" and "1,000". Full-width "ＡＢ" isn't "ab", and "µm" with
+  the micro sign isn't "μm" with the Greek letter.
+- Alphabetical order sets aside only the accents U+0300 to U+036F. So Russian "йа" comes before "иб",
+  while Hebrew and Arabic vowel marks are ordered as if they were letters.
+
+### What I tried, and found right
+- 82 MB of real translations, in 3,668 files and many scripts, against a new independent model. So too
+  1,389 generated folders, with files of several MB that cross shares, on 1 to 16 cores, and some not in
+  the disk's cache. I compared each word's count, documents and place in the commonest list, and the
+  number of warnings about UTF-8, with and without `-j`, `-d` and `--divider`.
+- Errors injected by strace as it lists, opens, reads and writes, including "permission denied". Each
+  gave the right report or an exit of 2 or 3, apart from "no such file" during the listing, which is bug 3.
+- Pipes whose writer or reader stalls for 135 seconds, a socket, a terminal, a pipe that doesn't block,
+  closed streams, signals, and a pause of 35 seconds in the middle of a count.
+- 4.5 billion uses of one word, a sparse file of 5 GB, 300,000 files with a limit of 64 open, folders
+  1,500 deep, lists of 2 million words, and 19 odd dividers, such as `--`, `--help` and a form feed.
+- For time, 36 patterns of 2 million words each, without document counts, and 12 repeated separators and
+  breaks, with them and without. None was slow.
+- For panics only, every code point beyond ASCII, and all pairs within most alphabets' blocks.
