@@ -1,4 +1,5 @@
 import sim
+import ./helpers { in_linear_time }
 
 table Spelling | run: Str                                   | word: Str {
   sea          | "sea"                                      | "sea"
@@ -38,6 +39,30 @@ test "a word has just the documents that use it, whichever cores read them" (par
   for spelling in Spelling.all {
     expect all.count_of(spelling.word) == model.count(((_, word)) => word == spelling.word)
   }
+}
+
+// One document, whose words are the numbers from `first` on.
+fn census_of(seed: u64, first: Int, words: Int, word_bytes: Int) -> Census {
+  var census = Census.new(seed)
+  census.start(none)
+  for number in first..first + words { census.add_run(number.zero_pad(word_bytes)) }
+  census
+}
+
+const many = 16_000
+
+// With the same seed, one table's slots are in just the order of the other's, which is the worst.
+test "merging takes time in proportion to the words, whatever the censuses' sizes and seeds" {
+  (ours, theirs, their_first) =
+    each((1, many, 0), (many, 1, 0), (many, many, 0), (many, many, many))
+  (our_bytes, their_bytes) = each((8, 8), (16, 16), (24, 24), (25, 25), (8, 16), (24, 25), (25, 8))
+  censuses = [
+    census_of(4, 0, ours, our_bytes),
+    census_of(each(u64(4), 5), their_first, theirs, their_bytes),
+  ]
+
+  all = in_linear_time(ours + theirs, () => merged(censuses))
+  expect all.total() == 2 and all.users.sum(users => users.count()) == ours + theirs
 }
 
 test "one more use allocates nothing, in the same document or in a new one" {

@@ -1,3 +1,4 @@
+import tasks
 import unicode
 import ./shards { Sharding, shard_count }
 import ./tally { Tally }
@@ -51,6 +52,12 @@ pub fn vocabulary_of(counts: [(Str, Size)], seed: u64 = 1) -> Vocabulary {
   var tallies = List.filled_by(shard_count, _ => Tally.new(seed))
   for (word, count) in counts { tallies[sharding.of_word(word)].add(word, count) }
   Vocabulary.new(sharding, tallies)
+}
+
+// Stops the test unless the work is in proportion to the number of words. A test measures time in
+// steps, so this doesn't depend on the machine.
+pub fn in_linear_time<R: Owned + Copy>(words: Int, work: concurrent fn() -> R) -> R {
+  tasks.isolated(limits: tasks.Limits { cpu: :total(3us * words) }, work)
 }
 
 // Divides a whole text at each line that's the divider, and keeps even the empty stretches.

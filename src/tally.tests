@@ -1,4 +1,4 @@
-import ./helpers { counts_in, sizes_in }
+import ./helpers { counts_in, in_linear_time, sizes_in }
 import ./shards { Sharding, shard_count }
 
 type Length = Int where 1 <= it <= 34
@@ -62,6 +62,20 @@ test "the words that are left can be found, in tables that have shrunk" {
   for number in 3..=600 by 3 { expected.add(number.zero_pad(length), number) }
   _ = tally.retain(_ => true, word => word.to_int() is some(number) and number % 3 == 0)
   expect_same(tally, expected)
+}
+
+test "removing words takes time in proportion to the words, wherever they differ" {
+  (many, length, differ_first) = (16_000, each(8, 16, 24, 25, 32), each(false, true))
+  var tally = Tally.new(each(u64(4), 5))
+  for number in 0..many {
+    word = number.zero_pad(length).bytes
+    tally.add(if differ_first { word.reversed() } else { word }, 1)
+  }
+
+  expect many == in_linear_time(many, () => {
+    var rest = copy tally
+    rest.retain(_ => true, word => not word.has('7')).size() + rest.total
+  })
 }
 
 test "words that differ only in length stay apart, each in the table for its length" {
