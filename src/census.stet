@@ -79,8 +79,7 @@ spec fn Census.has_seen(self, before: Census, choice: Choice, uses: Int) -> Bool
   }
 }
 
-// Give each census its own seed, or one's words would pile up in another's tables as they're
-// merged.
+// Censuses with the same seed merge fastest, since that reads their tables in order.
 pub fn Census.new(seed: u64) -> Census {
   claim every choice: Choice { result.users_of(choice) == Users.new() }
 
@@ -270,7 +269,11 @@ pub fn merged(take each_core: List<Census>) -> Census {
       is_union(all.users_of(choice), others[..at] + [first], choice)
     }
 
-    all.merge(other)
+    // It's quicker to add the smaller to the larger.
+    var smaller = take other
+    smaller.respelled = Tally.new(0)
+    if smaller.users.size > all.users.size { swap(edit all, edit smaller) }
+    all.merge(smaller)
   }
 
   all
@@ -290,6 +293,7 @@ fn Census.merge(edit self, take other: Census) {
   }
 
   @all.merge(other.all)
+  @places.make_room_for(other.places)
   (up_to_8, up_to_16, up_to_24, longer) = (take other.places).into_tables()
   @merge_table(up_to_8, other.users)
   @merge_table(up_to_16, other.users)

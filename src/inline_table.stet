@@ -65,6 +65,11 @@ pub InlineTable<n> is WordTable {
   // This leaves one slot in eight empty.
   fn shrink(edit self) { @rebuild(@size + @size / 7 + 1) }
 
+  fn make_room_for(edit self, other: InlineTable<n>) {
+    missing = other.slots.count(slot => slot.count > 0 and @count_of_key(slot.key) == 0)
+    @resize(slots_for(@size + missing))
+  }
+
   fn merge(edit self, other: InlineTable<n>) {
     for at, slot in other.slots {
       invariant every key: Key<n> {

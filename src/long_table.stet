@@ -5,7 +5,7 @@ part proofs/long_table
 import ./keys
 import ./shards { Sharding }
 import ./word_list { WordList }
-import ./word_table { Count, Found, WordTable, initial_slots, next_slot, passes }
+import ./word_table { Count, Found, WordTable, initial_slots, next_slot, passes, slots_for }
 
 const slot_bytes = 32
 
@@ -61,6 +61,11 @@ pub LongTable is WordTable {
 
   // The number of slots has to stay a power of two.
   fn shrink(edit self) {}
+
+  fn make_room_for(edit self, other: LongTable) {
+    missing = other.slots.count(slot => slot.count > 0 and @count_of(other.word_in(slot)) == 0)
+    @resize(slots_for(@size + missing))
+  }
 
   fn merge(edit self, other: LongTable) {
     for at, slot in other.slots {

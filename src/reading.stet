@@ -85,7 +85,7 @@ fn count_in_shares(
   var all = shards.new(seed)
   each_core = with Shards = edit all, Shares = Dealer { shares: divided.size } {
     cores.map(core_seeds, own => {
-      var documents = Census.new(own)
+      var documents = Census.new(seed)
       outcome = with Documents = edit documents {
         count_shares(sources, plan, divided, sharding, own)
       }

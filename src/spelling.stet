@@ -104,6 +104,9 @@ fn words_by_shard(runs: WordList, sharding: Sharding) -> List<WordList> {
     }
   }
 
+  // The runs were in the order of their hashes, which may be much like their words'. In that order,
+  // the words would pile up at one end of a table as it grows.
+  for edit list in lists { list.shuffle() }
   lists
 }
 

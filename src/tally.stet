@@ -94,6 +94,16 @@ pub fn Tally.add_halves(edit self, key: Key<2>, count: Size) {
   @total += count
 }
 
+// This is like `WordTable.make_room_for`.
+pub fn Tally.make_room_for(edit self, other: Tally) {
+  claim every word: List<u8> { @uses_of(word) == (old self).uses_of(word) }
+
+  @up_to_8.make_room_for(other.up_to_8)
+  @up_to_16.make_room_for(other.up_to_16)
+  @up_to_24.make_room_for(other.up_to_24)
+  @longer.make_room_for(other.longer)
+}
+
 // Starts fetching the slot for a word of up to 16 bytes, which will be added soon.
 pub fn Tally.prefetch(self, key: Key<2>) {
   if key[1] == 0 { @up_to_8.prefetch([key[0]]) } else { @up_to_16.prefetch(key) }

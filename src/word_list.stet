@@ -1,5 +1,6 @@
 // Words with counts, end to end, so that adding one seldom allocates.
 import ./choice { Choice, in_word }
+import ./keys
 
 pub data Counted { word: List<u8>, count: Size }
 
@@ -42,6 +43,24 @@ pub fn WordList.push(edit self, word: [u8], count: Size) {
   @bytes.extend(word)
   @items.push(Item { start, end: @bytes.size, count })
   @contents = proof_only(@contents + [Counted { word, count }])
+}
+
+pub fn WordList.shuffle(edit self) {
+  claim every choice: Choice { @held(choice) == (old self).held(choice) }
+
+  for at in 1..@items.size {
+    other = Int(keys.hash([u64(at), 0], 0).mul_high(u64(at + 1)))
+    @items.swap(at, other)
+    @contents = proof_only(swapped(@contents, at, other))
+  }
+}
+
+spec fn swapped(list: [Counted], i: Int, j: Int) -> List<Counted> {
+  require 0 <= i < list.size, 0 <= j < list.size
+
+  var items = copy list
+  items.swap(i, j)
+  items
 }
 
 pub fn WordList.get(self, index: Size) -> ([u8], Size) {

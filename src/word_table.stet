@@ -64,6 +64,12 @@ pub trait WordTable {
     claim @total() == (old self).total()
     claim every word: List<u8> { @uses_of(word) == (old self).uses_of(word) }
 
+  // Grows to the size that it would have with the other's words too. Call this before adding them.
+  // They come in the order of their hashes, and so would pile up at one end of a smaller table.
+  make_room_for(edit self, other: Self)
+    claim @total() == (old self).total()
+    claim every word: List<u8> { @uses_of(word) == (old self).uses_of(word) }
+
   merge(edit self, other: Self)
     claim @total() == (old self).total() + other.total()
     claim every word: List<u8> {
