@@ -10,7 +10,7 @@ import ./keys { Key }
 import ./scanner { Scanner }
 import ./tally { Tally, can_be_counted }
 import ./users { CutNumber, Document, Users }
-import ./word_table { WordTable }
+import ./word_table { Count, WordTable }
 import ./words
 
 // A core's counter passes on each run that it finds, and its reader says where documents start.
@@ -308,19 +308,48 @@ fn Census.merge_table<T: WordTable>(edit self, places: T, found_users: [Users]) 
     @has_merged(old self, word, places.uses_of(word), found_users)
   }
 
-  var from = 0, word = List<u8>()
+  var from = 0, word = List<u8>(), pairs = List<Pair>()
+  spec var merged_to = 0
   while places.next_word(from, 1, edit word) is some(found) {
-    invariant @all == old @all and every each: List<u8> {
-      @has_merged(
-        old self,
-        each,
-        if places.slot_of(each) < from { places.uses_of(each) } else { 0 },
-        found_users,
-      )
+    invariant @all == old @all and merged_to <= from and are_paired(pairs, @places)
+    invariant every each: List<u8> {
+      their_place(pairs, each) == place_between(places, each, merged_to, from)
     }
 
-    place = @place_for(word)
-    @users[place].merge(found_users[found.count])
+    invariant every each: List<u8> {
+      @has_merged(old self, each, place_between(places, each, 0, merged_to), found_users)
+    }
+
+    pairs.push(Pair { word: proof_only(word), ours: @place_for(word), theirs: found.count })
     from = found.place + 1
+    if pairs.size == merge_batch {
+      @merge_users(pairs, found_users)
+      pairs.clear()
+      spec merged_to = from
+    }
+  }
+
+  @merge_users(pairs, found_users)
+}
+
+// A word's places in two censuses.
+data Pair { word: ProofOnly<List<u8>>, ours: Size, theirs: Count }
+
+const merge_batch = 256
+
+// The users are seldom in the cache, and a loop that does nothing else can fetch several at once.
+fn Census.merge_users(edit self, pairs: [Pair], found_users: [Users]) {
+  proved require are_paired(pairs, @places)
+  claim identical(self, Census { ..old self, users: @users })
+  claim every word: List<u8> {
+    @has_merged(old self, word, their_place(pairs, word), found_users)
+  }
+
+  for at, pair in pairs {
+    invariant every word: List<u8> {
+      @has_merged(old self, word, their_place(pairs[..at], word), found_users)
+    }
+
+    @users[pair.ours].merge(found_users[pair.theirs])
   }
 }

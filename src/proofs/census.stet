@@ -31,6 +31,22 @@ spec fn Census.has_merged(self, before: Census, word: [u8], place: Int, others: 
   others.get(place) is some(other) and @users_of(word).is_merged(before.users_of(word), other)
 }
 
+// The word's place, if a table of places has it in a slot in from..to.
+spec fn place_between<T: WordTable>(places: T, word: [u8], from: Int, to: Int) -> Int {
+  if from <= places.slot_of(word) < to { places.uses_of(word) } else { 0 }
+}
+
+// Each pair has its word's place, and is the only one for that word.
+spec fn are_paired(pairs: [Pair], places: Tally) -> Bool {
+  every at, pair in pairs {
+    pair.ours == places.uses_of(pair.word) > 0 and their_place(pairs[..at], pair.word) == 0
+  }
+}
+
+spec fn their_place(pairs: [Pair], word: [u8]) -> Int {
+  pairs.sum(pair => if pair.word == word { Int(pair.theirs) } else { 0 })
+}
+
 // A second use in the same document adds nothing.
 proof fn seen_in_turn(
   first: Census,
