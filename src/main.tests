@@ -1,5 +1,6 @@
 // These tests run the real main on a simulated machine.
-import server/scenarios { CommandResult, run_command, start_command, write_file }
+import sim
+import server/scenarios { CommandResult, main_host, run_command, start_command, write_file }
 
 const sea = "The whale! The whale, the sea and the ship’s incomprehensibilities.\n"
 const land = "The farm and the field, and the farm.\n"
@@ -1050,5 +1051,63 @@ test "breaking a text's words changes nothing in its report, with --join-hyphens
   broken = pieces.map(piece => "{piece.set}Σ-\n  ﬁ").join("")
   with_tool(() => {
     expect compare(broken, "{broken} a", "-m 1 -j") == compare(whole, "{whole} a", "-m 1")
+  })
+}
+
+// Runs the tool, and has another program meddle just before one of its file operations. Returns
+// none if the tool ended first.
+fn run_meddled(
+  arguments: Str,
+  operation: Int,
+  meddle: concurrent fn() fails io.Error,
+) -> CommandResult? {
+  (ran, meddled) = sim.pause_at_file_operation(
+    operation,
+    1m,
+    () => run_command(arguments),
+    _ => {
+      _ = tasks.sleep(1s)
+      main_host().run_function(() => {
+        meddle() catch e { panic("the fake disk has no faults, but gave {e}") }
+      })
+    },
+  )
+
+  if meddled is none { none } else { ran }
+}
+
+fn tells_of_change(ran: CommandResult) -> Bool {
+  match ran.exit_code {
+    1 => ran.stderr.ends_with(": changed during the count, so its counts may be wrong\n")
+    2 => ran.stdout == "" and ran.stderr != ""
+    else => false
+  }
+}
+
+// No command in these tests has this many file operations.
+const max_operations = 70
+
+fn with_folder(scene: fn()) {
+  files = [
+    ("c/a/1", "one"),
+    ("c/a/2", "two"),
+    ("c/b/deep/3", "three"),
+    ("c/4", "four"),
+    ("land", land),
+  ]
+  scenarios.run(
+    main,
+    autostart: false,
+    files: files.map(((name, text)) => (name, text.bytes)),
+    scene,
+  )
+}
+
+test "a subfolder that's renamed during the count is counted, or I'm told" with scenarios {
+  with_folder(() => {
+    untouched = run_command("c land")
+    operation = each(1..=max_operations)
+    ran = run_meddled("c land", operation, () => io.rename("c/a", "c/new")) else return
+    expect operation < max_operations and (ran == untouched or tells_of_change(ran))
   })
 }
