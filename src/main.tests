@@ -1,4 +1,5 @@
 // These tests run the real main on a simulated machine.
+import file_details
 import sim
 import server/scenarios { CommandResult, main_host, run_command, start_command, write_file }
 
@@ -1108,6 +1109,38 @@ test "a subfolder that's renamed during the count is counted, or I'm told" with 
     untouched = run_command("c land")
     operation = each(1..=max_operations)
     ran = run_meddled("c land", operation, () => io.rename("c/a", "c/new")) else return
+    expect operation < max_operations and (ran == untouched or tells_of_change(ran))
+  })
+}
+
+const entries: List<Text> = ["4", "a", "a/1", "a/2", "b", "b/deep", "b/deep/3"]
+const free_names: List<Text> = ["new", "a/new", "b/new", "b/deep/new"]
+
+// If both names are taken, they're swapped. So all of the text stays in the folder.
+fn move(from: Str, to: Str, restores_times: Bool) {
+  folder = io.Folder.open_to_edit("c")
+  time = file_details.metadata_of(folder).modified
+  if folder.exists(to) { _ = folder.swap(from, to) } else { folder.rename(from, to) }
+
+  // A sync tool does this.
+  if restores_times {
+    file_details.set_metadata(folder, modified: time)
+    for entry in folder.walk("", _ => true) {
+      if entry.stat.kind == :folder {
+        file_details.set_metadata(folder, entry.name, modified: time)
+      }
+    }
+  }
+}
+
+test "text that stays in its folder is counted once under whatever name, or I'm told"
+    with scenarios {
+  (from, to) = (each(entries), each(entries + free_names))
+  if to.starts_with(from) or from.starts_with(to) or (entries.has(to) and to < from) { return }
+  (restores_times, operation) = (each(false, true), each(1..=max_operations))
+  with_folder(() => {
+    untouched = run_command("c land")
+    ran = run_meddled("c land", operation, () => move(from, to, restores_times)) else return
     expect operation < max_operations and (ran == untouched or tells_of_change(ran))
   })
 }
