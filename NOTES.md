@@ -26,6 +26,10 @@ None.
 13. With `--join-hyphens`, a word that's broken at a line's end counts as the same word as when it's
     written whole.
 14. Without `--join-hyphens`, nothing is joined, and joining takes no time or memory.
+15. Counting documents is never much slower on several cores than on one, and twice as many different
+    words take about twice as long.
+16. Text that's in a collection for the whole count, under whatever name, is counted exactly once, or
+    I'm told.
 
 ## Other rules
 - A word is a run of letters and digits in any script, with any apostrophes inside it. So "don't" and
@@ -45,6 +49,9 @@ None.
 - A file that changes between being listed and being read to its end gets a warning. That's judged by
   its size, its time and whether it's still the same file. If it's removed first, or cut short in the
   middle of a read, there's no report.
+- A folder gets a warning if any name in it, even a hidden one, is added, removed or renamed while its
+  collection is being listed. A file that's added later is left out silently, and one that's renamed
+  later, before it's read, leaves no report.
 - One pipe as both collections is refused, by whatever names, before either is read. A file, a folder
   or a device can be given twice.
 - A word never runs from one file into the next.

@@ -1144,3 +1144,25 @@ test "text that stays in its folder is counted once under whatever name, or I'm 
     expect operation < max_operations and (ran == untouched or tells_of_change(ran))
   })
 }
+
+test "a folder that changes as it's listed is named in a warning, unless it's hidden"
+    with scenarios {
+  (folder, operation) = (each("c", "c/b/deep", "c/.git"), 5)
+  with_folder(() => {
+    write_file("c/.git/index", "hidden")
+    untouched = run_command("c land")
+    expect untouched.exit_code == 0
+    ran = run_meddled(
+      "c land",
+      operation,
+      () => io.Folder.open_to_edit(".").save("{folder}/.swap", ""),
+    ) else panic("it ended")
+    warning = "tally: {folder}: changed during the count, so its counts may be wrong\n"
+    expect ran
+      == if folder == "c/.git" {
+        untouched
+      } else {
+        CommandResult { ..untouched, exit_code: 1, stderr: warning }
+      }
+  })
+}

@@ -1,5 +1,7 @@
 // Finds the files that make up a collection.
+import cores
 import io
+import ./changes
 
 // A file or a pipe to read, or standard input if there's no path. Only a file has a size above 0,
 // or a stat, which says how it was when it was listed.
@@ -20,7 +22,7 @@ pub fn list(path: Path?, name: Str, edit warnings: List<Warning>) -> List<Source
   named = path else return [Source { name, path, size: 0, stat: none }]
   stat = io.stat(named) else fail io.error(named, :missing)
   match stat.kind {
-    :folder => files_below(named, name, edit warnings)
+    :folder => files_below(named, stat, name, edit warnings)
     :file => [file_source(name, named, stat)]
     else => [Source { name, path, size: 0, stat: none }]
   }
@@ -37,15 +39,33 @@ fn pipe_at(path: Path?) -> io.Stat? {
   if stat.kind == :pipe { stat } else { none }
 }
 
-fn files_below(folder: Path, folder_name: Str, edit warnings: List<Warning>) -> List<Source> {
+// Folders are listed one at a time, so text that moves meanwhile could be missed or found twice.
+// But if none has changed by the end, these are just the files that they have at that moment.
+fn files_below(
+  folder: Path,
+  stat: io.Stat,
+  folder_name: Str,
+  edit warnings: List<Warning>,
+) -> List<Source> {
+  start = Clock.now()
+  entries = io.walk(folder, below => not is_hidden(below))
+  if changes.in_folder(folder, stat, start) {
+    warnings.push(Warning { name: folder_name, problem: :changed })
+  }
+
+  have_changed = cores.map(entries, entry => {
+    was_entered = entry.stat.kind == :folder and not is_hidden(entry.name)
+    was_entered and changes.in_folder(entry.path, entry.stat, start)
+  })
+
   var sources = List<Source>()
-  for entry in io.walk(folder, below => not is_hidden(below)) {
-    if is_hidden(entry.name) or entry.stat.kind == :folder { continue }
+  for at, entry in entries {
+    if is_hidden(entry.name) { continue }
     name = "{folder_name.trim_suffix("/")}/{entry.name}"
-    if entry.stat.kind == :file {
-      sources.push(file_source(name, entry.path, entry.stat))
-    } else {
-      warnings.push(Warning { name, problem: :not_a_file })
+    match entry.stat.kind {
+      :file => sources.push(file_source(name, entry.path, entry.stat))
+      :folder => if have_changed[at] { warnings.push(Warning { name, problem: :changed }) }
+      else => warnings.push(Warning { name, problem: :not_a_file })
     }
   }
 
