@@ -1,0 +1,78 @@
+#!/usr/bin/env python3
+# Changes a file while the built program, $PROGRAM, is reading it, and checks that it says so.
+import os
+import signal
+import subprocess
+import sys
+import time
+
+if not os.path.exists("/proc/self/io"):
+    with open(os.environ["SKIP_FILE"], "w") as file:
+        file.write("it can't see how much a program has read")
+
+    sys.exit()
+
+LINES = 1_000_000
+TEXT = b"A title\n" + b"whale sea\n" * LINES
+with open("land", "w") as file:
+    file.write("the farm\n")
+
+
+def start(command):
+    with open("big", "wb") as file:
+        file.write(TEXT)
+
+    shell = ["sh", "-c", command.replace("tally", 'exec "$PROGRAM"')]
+    return subprocess.Popen(shell, stdout=subprocess.PIPE, stderr=subprocess.PIPE, text=True)
+
+
+def bytes_read(program):
+    with open(f"/proc/{program.pid}/io") as file:
+        return int(file.readline().split()[1])
+
+
+# Returns the program, stopped partway through the file. If it gets too far, it's run again.
+def stop_while_reading(command):
+    for _ in range(100):
+        program = start(command)
+        while True:
+            os.kill(program.pid, signal.SIGSTOP)
+            state = os.waitid(os.P_PID, program.pid, os.WSTOPPED | os.WEXITED | os.WNOWAIT)
+            if state.si_code != os.CLD_STOPPED or bytes_read(program) > len(TEXT) // 2:
+                break
+
+            if bytes_read(program) > 200_000:
+                return program
+
+            os.kill(program.pid, signal.SIGCONT)
+            time.sleep(0.0002)
+
+        program.kill()
+        program.communicate()
+
+    raise AssertionError(f"{command}: it couldn't be stopped in time")
+
+
+def check_told(command, change):
+    program = stop_while_reading(command)
+    try:
+        subprocess.run(["sh", "-ec", change], check=True)
+    finally:
+        program.send_signal(signal.SIGCONT)
+
+    report, errors = program.communicate()
+    warned = program.returncode == 1 and report and "changed during the count" in errors
+    refused = program.returncode == 2 and errors and not report
+    assert warned or refused, (command, change, program.returncode, errors)
+
+
+def check_untouched(command, words):
+    program = start(command)
+    report, errors = program.communicate()
+    assert (program.returncode, errors) == (0, ""), (command, program.returncode, errors)
+    assert report.splitlines()[2].split()[0] == f"{words:,}", (command, report)
+
+
+after_title = "{ read -r title; tally - land; } < big"
+check_untouched(after_title, 2 * LINES)
+check_told(after_title, ": > big")
