@@ -19,7 +19,8 @@ with open("land", "w") as file:
 
 
 def start(command):
-    with open("big", "wb") as file:
+    subprocess.run(["sh", "-ec", "rm -rf f link; mkdir f; : > f/empty; ln -s f/big link"], check=True)
+    with open("f/big", "wb") as file:
         file.write(TEXT)
 
     shell = ["sh", "-c", command.replace("tally", 'exec "$PROGRAM"')]
@@ -73,6 +74,22 @@ def check_untouched(command, words):
     assert report.splitlines()[2].split()[0] == f"{words:,}", (command, report)
 
 
-after_title = "{ read -r title; tally - land; } < big"
-check_untouched(after_title, 2 * LINES)
-check_told(after_title, ": > big")
+# Each of these has {} where the options go. A line that was read before it started isn't counted.
+WAYS = {
+    "tally f/big land {}": 2 * LINES + 2,
+    "tally f land {}": 2 * LINES + 2,
+    "tally link land {}": 2 * LINES + 2,
+    "tally /dev/fd/3 land {} 3< f/big": 2 * LINES + 2,
+    "tally - land {} < f/big": 2 * LINES + 2,
+    "tally - land {} <> f/big": 2 * LINES + 2,
+    "exec < f/big; read -r title; tally - land {}": 2 * LINES,
+}
+
+OPTIONS = ["", "-d 2", "--divider ---", "-j"]
+CHANGES = [": > f/big", "echo farms 1<> f/big", "echo farm >> f/big"]
+
+for way, words in WAYS.items():
+    for options in OPTIONS:
+        check_untouched(way.format(options), words)
+        for change in CHANGES:
+            check_told(way.format(options), change)
