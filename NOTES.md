@@ -49,6 +49,8 @@ None.
 - A file that changes between being listed and being read to its end gets a warning. That's judged by
   its size, its time and whether it's still the same file. If it's removed first, or cut short in the
   middle of a read, there's no report.
+- Standard input is judged in the same way if it's a file, even one that's partly read or open for
+  writing too. Only what's left of it is counted.
 - A folder gets a warning if any name in it, even a hidden one, is added, removed or renamed while its
   collection is being listed. A file that's added later is left out silently, and one that's renamed
   later, before it's read, leaves no report.

@@ -231,7 +231,7 @@ fn read_span(
   edit buffer: [u8],
   visit: fn([u8]),
 ) -> Bool {
-  path = source.path else return read_stdin(visit)
+  path = source.path else return read_stdin(visit) and source.stat == sources.stdin_file()
   file = io.open(path)
   if source.size == 0 {
     read_to_end(file.reader(), visit)
@@ -242,7 +242,7 @@ fn read_span(
   source.stat is none or source.stat == file.stat()
 }
 
-// Returns false if standard input is a file, and that changed while it was read.
+// Returns false if standard input can be opened as a file, and that changed while it was read.
 fn read_stdin(visit: fn([u8])) -> Bool {
   file = io.open_stdin() else {
     read_to_end(io.stdin(), visit)

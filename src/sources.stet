@@ -3,8 +3,8 @@ import cores
 import io
 import ./changes
 
-// A file or a pipe to read, or standard input if there's no path. Only a file has a size above 0,
-// or a stat, which says how it was when it was listed.
+// A file or a pipe to read, or standard input if there's no path. Only a file with a path has a
+// size above 0. Only a file has a stat, which says how it was when it was listed.
 pub data Source { name: Text, path: Path?, size: Size, stat: io.Stat? }
 
 pub table Problem | message: LogLine {
@@ -19,13 +19,19 @@ pub data Warning { name: Text, problem: Problem }
 
 // A folder stands for the files below it, apart from hidden ones. Anything else stands for itself.
 pub fn list(path: Path?, name: Str, edit warnings: List<Warning>) -> List<Source> {
-  named = path else return [Source { name, path, size: 0, stat: none }]
+  named = path else return [Source { name, path, size: 0, stat: stdin_file() }]
   stat = io.stat(named) else fail io.error(named, :missing)
   match stat.kind {
     :folder => files_below(named, stat, name, edit warnings)
     :file => [file_source(name, named, stat)]
     else => [Source { name, path, size: 0, stat: none }]
   }
+}
+
+// Describes the file that standard input is, if it's one, even if it has to be read as a stream.
+pub fn stdin_file() -> io.Stat? {
+  stat = try (io.stat("/dev/stdin") catch _ { return none })
+  if stat.kind == :file { stat } else { none }
 }
 
 // A pipe's text can only be read once. This doesn't open either, since that may wait for a writer.

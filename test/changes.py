@@ -57,7 +57,7 @@ def stop_while_reading(command):
 def check_told(command, change):
     program = stop_while_reading(command)
     try:
-        subprocess.run(["sh", "-ec", change], check=True)
+        subprocess.run(["sh", "-ec", f"TALLY={program.pid}; {change}"], check=True)
     finally:
         program.send_signal(signal.SIGCONT)
 
@@ -93,3 +93,9 @@ for way, words in WAYS.items():
         check_untouched(way.format(options), words)
         for change in CHANGES:
             check_told(way.format(options), change)
+
+# Standard input may change while it waits its turn, or have no name left.
+check_told("cp land f/input; tally f/big - <> f/input", ": > f/input")
+nameless = "exec 3<> f/big < f/big; rm f/big; read -r title; tally - land"
+check_untouched(nameless, 2 * LINES)
+check_told(nameless, "echo farm >> /proc/$TALLY/fd/3")
