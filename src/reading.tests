@@ -115,15 +115,21 @@ fn count_while_changing(
   change: Change,
   reads_before: Int,
   share_bytes: Size,
+  unit: Unit = :collection,
 ) -> Counted {
   Fs.write_file("book", text)
   _ = tasks.sleep(1s)
   listed = [source_named("book")]
-  with Disk = Meddler { change, reads_before } { count_in_shares(listed, share_bytes, 1) }
+  with Disk = Meddler { change, reads_before } { count_in_shares(listed, share_bytes, 1, unit) }
 }
 
 test "a file that's saved again while it's read gets a warning" {
   counted = count_while_changing("whale ".repeat(9), :replace("farm ".repeat(12)), 1, 6)
+  expect counted.warnings.keys() == [Warning { name: "book", problem: :changed }]
+}
+
+test "a file that's saved again while it's divided gets a warning" {
+  counted = count_while_changing("whale ".repeat(9), :replace("new"), 0, 6, :stretch("---".bytes))
   expect counted.warnings.keys() == [Warning { name: "book", problem: :changed }]
 }
 
