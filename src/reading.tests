@@ -181,6 +181,24 @@ test "the counts are those of a text that the file really had, or else I'm told"
   }
 }
 
+test "I'm told of a file just if it changes before its last read, however it's counted" (
+  before: Book,
+  after: Book,
+  is_replaced: Bool,
+  read: Few,
+  share_bytes: Few,
+) {
+  change: Change = if is_replaced { :replace(text_of(after)) } else { :rewrite(text_of(after)) }
+  unit = each(Unit.collection, :file, :stretch("sea".bytes))
+  counted = count_while_changing(text_of(before), change, read - 1, share_bytes, unit) catch e {
+    expect e.reason is :busy | :changed and text_of(after).size < text_of(before).size
+    return
+  }
+
+  was_changed = Disk.read_at.calls.size >= read
+  expect counted.warnings.has(Warning { name: "book", problem: :changed }) == was_changed
+}
+
 fn told_of_zeros(counted: Counted) -> List<Text> {
   told = counted.warnings.keys().filter(warning => warning.problem == :has_zeros)
   told.map(warning => warning.name).sorted()

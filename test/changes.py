@@ -19,7 +19,7 @@ with open("land", "w") as file:
 
 
 def start(command):
-    subprocess.run(["sh", "-ec", "rm -rf f link; mkdir f; : > f/empty; ln -s f/big link"], check=True)
+    subprocess.run(["sh", "-ec", "rm -rf f link; mkdir f; : > f/a; ln -s f/big link"], check=True)
     with open("f/big", "wb") as file:
         file.write(TEXT)
 
@@ -86,13 +86,26 @@ WAYS = {
 }
 
 OPTIONS = ["", "-d 2", "--divider ---", "-j"]
-CHANGES = [": > f/big", "echo farms 1<> f/big", "echo farm >> f/big"]
+CHANGES = [
+    ": > f/big",
+    "echo farms 1<> f/big",
+    "echo farm >> f/big",
+    "touch -r f/big time; echo farms 1<> f/big; touch -r time f/big",
+    "echo new > saved; mv saved f/big",
+    "mv f/big backup; echo new > f/big",
+    "rm f/big",
+]
 
 for way, words in WAYS.items():
     for options in OPTIONS:
         check_untouched(way.format(options), words)
         for change in CHANGES:
             check_told(way.format(options), change)
+
+# These leave the file as it was, but its name now leads to another.
+for options in OPTIONS:
+    check_told(f"tally link land {options}", "ln -sf land link")
+    check_told(f"tally f land {options}", "rm -rf old; mv f old; mkdir f; echo new > f/big")
 
 # Standard input may change while it waits its turn, or have no name left.
 check_told("cp land f/input; tally f/big - <> f/input", ": > f/input")
