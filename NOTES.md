@@ -30,6 +30,7 @@ None.
     words take about twice as long.
 16. Text that's in a collection for the whole count, under whatever name, is counted exactly once, or
     I'm told.
+17. If a file changes while it's read, I'm told, however it was given and whatever the options.
 
 ## Other rules
 - A word is a run of letters and digits in any script, with any apostrophes inside it. So "don't" and
@@ -49,6 +50,8 @@ None.
 - A file that changes between being listed and being read to its end gets a warning. That's judged by
   its size, its time and whether it's still the same file. If it's removed first, or cut short in the
   middle of a read, there's no report.
+- While a file is being read, renaming or removing it counts as a change too. So does anything else
+  that the disk records, such as putting its time back, linking to it or changing its permissions.
 - Standard input is judged in the same way if it's a file, even one that's partly read or open for
   writing too. Only what's left of it is counted.
 - A folder gets a warning if any name in it, even a hidden one, is added, removed or renamed while its

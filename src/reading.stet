@@ -2,6 +2,7 @@
 // takes the next when it's free, so a slow core doesn't hold up the others.
 import cores
 import io
+import ./changes
 import ./census { Census, Documents }
 import ./counter { Counter }
 import ./joiner { Joiner }
@@ -231,27 +232,36 @@ fn read_span(
   edit buffer: [u8],
   visit: fn([u8]),
 ) -> Bool {
-  path = source.path else return read_stdin(visit) and source.stat == sources.stdin_file()
+  path = source.path else return read_stdin(source.stat, visit)
   file = io.open(path)
+  opened = changes.version_of(file)
   if source.size == 0 {
     read_to_end(file.reader(), visit)
   } else {
-    read_between_cuts(file, span, joins_hyphens, edit buffer, visit)
+    read_between_cuts(file, opened.stat.size, span, joins_hyphens, edit buffer, visit)
   }
 
-  source.stat is none or source.stat == file.stat()
+  listed = source.stat else return true
+  if opened.stat != listed or changes.version_of(file) != opened { return false }
+
+  // A link or a folder on its path may have been replaced. A file of one chunk was read at once, so
+  // it's spared this lookup, which would slow a folder of many.
+  source.size <= chunk_bytes or io.stat(path) == listed
 }
 
-// Returns false if standard input can be opened as a file, and that changed while it was read.
-fn read_stdin(visit: fn([u8])) -> Bool {
-  file = io.open_stdin() else {
+// Returns false if standard input is a file, and that has changed since it was listed.
+fn read_stdin(listed: io.Stat?, visit: fn([u8])) -> Bool {
+  before = changes.version_of_stdin()
+  if io.open_stdin() is some(file) {
+    // This works even where there's no /dev/stdin.
+    opened = changes.version_of(file)
+    read_to_end(file.reader(), visit)
+    if changes.version_of(file) != opened { return false }
+  } else {
     read_to_end(io.stdin(), visit)
-    return true
   }
 
-  before = file.stat()
-  read_to_end(file.reader(), visit)
-  file.stat() == before
+  before?.stat == listed and changes.version_of_stdin() == before
 }
 
 fn read_to_end(take reader: io.Reader, visit: fn([u8])) {
@@ -261,6 +271,7 @@ fn read_to_end(take reader: io.Reader, visit: fn([u8])) {
 // A cut may fall inside a word, so the spans on both sides of it move it on to the next separator.
 fn read_between_cuts(
   file: io.File,
+  file_size: Int,
   span: Span,
   joins_hyphens: Bool,
   edit buffer: [u8],
@@ -273,7 +284,7 @@ fn read_between_cuts(
   end = if span.to is some(to) {
     next_cut(file, to, none, joins_hyphens)
   } else {
-    max(file.size(), start)
+    max(file_size, start)
   }
 
   for at in start..end by chunk_bytes {

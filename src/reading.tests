@@ -138,7 +138,7 @@ test "a change is noticed in a file that's standard input" {
   Fs.write_file("book", "whale")
   _ = tasks.sleep(1s)
   Stdin.open_file.answer_next(:ok(io.open("./book").into_handle()))
-  is_unchanged = read_stdin(chunk => {
+  is_unchanged = read_stdin(none, chunk => {
     expect chunk == "whale"
     if is_changed {
       make(:rewrite("farms")) catch e { panic("the fake disk gave {e}") }

@@ -19,19 +19,13 @@ pub data Warning { name: Text, problem: Problem }
 
 // A folder stands for the files below it, apart from hidden ones. Anything else stands for itself.
 pub fn list(path: Path?, name: Str, edit warnings: List<Warning>) -> List<Source> {
-  named = path else return [Source { name, path, size: 0, stat: stdin_file() }]
+  named = path else return [Source { name, path, size: 0, stat: changes.version_of_stdin()?.stat }]
   stat = io.stat(named) else fail io.error(named, :missing)
   match stat.kind {
     :folder => files_below(named, stat, name, edit warnings)
     :file => [file_source(name, named, stat)]
     else => [Source { name, path, size: 0, stat: none }]
   }
-}
-
-// Describes the file that standard input is, if it's one, even if it has to be read as a stream.
-pub fn stdin_file() -> io.Stat? {
-  stat = try (io.stat("/dev/stdin") catch _ { return none })
-  if stat.kind == :file { stat } else { none }
 }
 
 // A pipe's text can only be read once. This doesn't open either, since that may wait for a writer.
