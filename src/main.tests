@@ -1055,6 +1055,319 @@ test "breaking a text's words changes nothing in its report, with --join-hyphens
   })
 }
 
+test "an archive of a thousand words is counted beside a short note" with scenarios {
+  numbers = List.filled_by(1000, i => "{i + 1}\n").join("")
+  files = [("f/archive", numbers[..]), ("f/note", "A note.\n"), ("land", "the farm\n")]
+  report = """
+    Words read
+    words  different  documents  collection
+    1,002      1,002          2  f
+        2          2          1  land
+
+    Commonest in f
+    count  share  documents  word
+        1  0.10%          1  1
+        1  0.10%          1  10
+        1  0.10%          1  100
+
+    Commonest in land
+    count   share  documents  word
+        1  50.00%          1  farm
+        1  50.00%          1  the
+
+    Distinctive of f (minimum count 5, minimum documents 1)
+    (none)
+
+    Distinctive of land (minimum count 5, minimum documents 1)
+    (none)
+
+    Tables for f
+    entries   bytes  bytes per entry  word size
+      1,002  32,768             32.7  1-8
+          0     384                -  9-16
+          0     512                -  17-24
+          0     512                -  25+
+      1,002  34,176             34.1  all
+
+    Tables for land
+    entries  bytes  bytes per entry  word size
+          2    256            128.0  1-8
+          0    384                -  9-16
+          0    512                -  17-24
+          0    512                -  25+
+          2  1,664            832.0  all
+
+    """
+
+  expect_report(files, "f land --divider --- -n 3", report)
+}
+
+test "a divided archive's documents are added to those of the files beside it" with scenarios {
+  farms = "the farm\n".repeat(8)
+  files = [
+    ("f/archive", "The whale, the whale.\n---\nA whale.\n---\nThe sea, the sea.\n"),
+    ("f/note", "WHALE and sea.\n"),
+    ("f/old/empty", "---\n"),
+    ("land", farms[..]),
+  ]
+  report = """
+    Words read
+    words  different  documents  collection
+       13          5          4  f
+       16          2          1  land
+
+    Commonest in f
+    count   share  documents  word
+        4  30.77%          2  the
+        4  30.77%          3  whale
+        3  23.08%          2  sea
+        1   7.69%          1  a
+        1   7.69%          1  and
+
+    Commonest in land
+    count   share  documents  word
+        8  50.00%          1  farm
+        8  50.00%          1  the
+
+    Distinctive of f (minimum count 2, minimum documents 3)
+    here  there  times as often  documents here  documents there  word
+       4      0            9.85               3                0  whale
+
+    Distinctive of land (minimum count 2, minimum documents 3)
+    (none)
+
+    Tables for f
+    entries  bytes  bytes per entry  word size
+          5    256             51.2  1-8
+          0    384                -  9-16
+          0    512                -  17-24
+          0    512                -  25+
+          5  1,664            332.8  all
+
+    Tables for land
+    entries  bytes  bytes per entry  word size
+          2    256            128.0  1-8
+          0    384                -  9-16
+          0    512                -  17-24
+          0    512                -  25+
+          2  1,664            832.0  all
+
+    """
+
+  expect_report(files, "f land --divider --- -m 2 -d 3", report)
+}
+
+test "a word's documents are added up across files, whatever its case" with scenarios {
+  farms = "the farm\n".repeat(8)
+  files = [("g/1", "Я1 Я2 я2\n"), ("g/2", "я2 Я3\n"), ("g/3", "Я3 Я4 Я2\n"), ("land", farms[..])]
+  report = """
+    Words read
+    words  different  documents  collection
+        8          4          3  g
+       16          2          1  land
+
+    Commonest in g
+    count   share  documents  word
+        4  50.00%          3  я2
+        2  25.00%          2  я3
+        1  12.50%          1  я1
+        1  12.50%          1  я4
+
+    Commonest in land
+    count   share  documents  word
+        8  50.00%          1  farm
+        8  50.00%          1  the
+
+    Distinctive of g (minimum count 1, minimum documents 2)
+    here  there  times as often  documents here  documents there  word
+       4      0           16.00               3                0  я2
+       2      0            8.00               2                0  я3
+
+    Distinctive of land (minimum count 1, minimum documents 2)
+    (none)
+
+    Tables for g
+    entries  bytes  bytes per entry  word size
+          4    256             64.0  1-8
+          0    384                -  9-16
+          0    512                -  17-24
+          0    512                -  25+
+          4  1,664            416.0  all
+
+    Tables for land
+    entries  bytes  bytes per entry  word size
+          2    256            128.0  1-8
+          0    384                -  9-16
+          0    512                -  17-24
+          0    512                -  25+
+          2  1,664            832.0  all
+
+    """
+
+  expect_report(files, "g land -d 2 -m 1", report)
+}
+
+test "a folder that nothing touches gets no warning, whatever is hidden in it" with scenarios {
+  files = [
+    ("c/a/aaaa", "a\n"),
+    ("c/a/aaab", "a\n"),
+    ("c/b/aaaa", "b\n"),
+    ("c/new/deep/aaaa", "a\n"),
+    ("c/.swap", "hidden\n"),
+    ("c/.old/aaaa", "hidden\n"),
+    ("land", "the farm\n"),
+  ]
+  report = """
+    Words read
+    words  different  collection
+        4          2  c
+        2          2  land
+
+    Commonest in c
+    count   share  word
+        3  75.00%  a
+        1  25.00%  b
+
+    Commonest in land
+    count   share  word
+        1  50.00%  farm
+        1  50.00%  the
+
+    Distinctive of c (minimum count 1)
+    here  there  times as often  word
+       3      0            3.00  a
+
+    Distinctive of land (minimum count 1)
+    here  there  times as often  word
+       1      0            4.00  farm
+       1      0            4.00  the
+
+    Tables for c
+    entries  bytes  bytes per entry  word size
+          2    256            128.0  1-8
+          0    384                -  9-16
+          0    512                -  17-24
+          0    512                -  25+
+          2  1,664            832.0  all
+
+    Tables for land
+    entries  bytes  bytes per entry  word size
+          2    256            128.0  1-8
+          0    384                -  9-16
+          0    512                -  17-24
+          0    512                -  25+
+          2  1,664            832.0  all
+
+    """
+
+  expect_report(files, "c land -m 1", report)
+}
+
+test "standard input that nothing touches is divided with no warning" with scenarios {
+  files = [("land", "the farm\n")]
+  report = """
+    Words read
+    words  different  documents  collection
+        5          2          2  standard input
+        2          2          1  land
+
+    Commonest in standard input
+    count   share  documents  word
+        3  60.00%          2  whale
+        2  40.00%          2  sea
+
+    Commonest in land
+    count   share  documents  word
+        1  50.00%          1  farm
+        1  50.00%          1  the
+
+    Distinctive of standard input (minimum count 1, minimum documents 1)
+    here  there  times as often  documents here  documents there  word
+       3      0            2.40               2                0  whale
+       2      0            1.60               2                0  sea
+
+    Distinctive of land (minimum count 1, minimum documents 1)
+    here  there  times as often  documents here  documents there  word
+       1      0            5.00               1                0  farm
+       1      0            5.00               1                0  the
+
+    Tables for standard input
+    entries  bytes  bytes per entry  word size
+          2    256            128.0  1-8
+          0    384                -  9-16
+          0    512                -  17-24
+          0    512                -  25+
+          2  1,664            832.0  all
+
+    Tables for land
+    entries  bytes  bytes per entry  word size
+          2    256            128.0  1-8
+          0    384                -  9-16
+          0    512                -  17-24
+          0    512                -  25+
+          2  1,664            832.0  all
+
+    """
+
+  expect_report(
+    files,
+    "- land -m 1 --divider ---",
+    report,
+    input: "whale sea\n---\nwhale sea\nwhale\n",
+  )
+}
+
+test "a form feed isn't part of a break, and a line with a stray space isn't a divider"
+    with scenarios {
+  files = [("page", "An exam-\n\u{c}ple.\n--- \nAn exam-\nple.\n"), ("land", "the farm\n")]
+  report = """
+    Words read
+    words  different  documents  collection
+        5          4          1  page
+        2          2          1  land
+
+    Commonest in page
+    count   share  documents  word
+        2  40.00%          1  an
+        1  20.00%          1  exam
+        1  20.00%          1  example
+        1  20.00%          1  ple
+
+    Commonest in land
+    count   share  documents  word
+        1  50.00%          1  farm
+        1  50.00%          1  the
+
+    Distinctive of page (minimum count 1, minimum documents 1)
+    here  there  times as often  documents here  documents there  word
+       2      0            1.60               1                0  an
+
+    Distinctive of land (minimum count 1, minimum documents 1)
+    here  there  times as often  documents here  documents there  word
+       1      0            5.00               1                0  farm
+       1      0            5.00               1                0  the
+
+    Tables for page
+    entries  bytes  bytes per entry  word size
+          4    256             64.0  1-8
+          0    384                -  9-16
+          0    512                -  17-24
+          0    512                -  25+
+          4  1,664            416.0  all
+
+    Tables for land
+    entries  bytes  bytes per entry  word size
+          2    256            128.0  1-8
+          0    384                -  9-16
+          0    512                -  17-24
+          0    512                -  25+
+          2  1,664            832.0  all
+
+    """
+
+  expect_report(files, "page land -j -m 1 --divider ---", report)
+}
+
 // Runs the tool, and has another program meddle just before one of its file operations. Returns
 // none if the tool ended first.
 fn run_meddled(
