@@ -30,6 +30,12 @@ bytes (as UTF-16 does) or changed during the count, with 2 if the command was wr
 be read, with 3 if output was lost, and with 141 if its reader stopped early, as `head` does. It still
 warns in the last two cases.
 
+Text that's renamed or moved inside its folder during the count is still counted once, or else you get
+a warning or no report. So you do if a file is written or replaced while it's read, even on standard
+input. A file that's added during the count may be left out. Changes are seen by the times that the
+disk keeps, so one can be missed within a tick of the last, which is 2 seconds on FAT. Standard input
+that's partly read, or open for writing too, is only watched where the system has /dev/stdin.
+
 ## Hyphenated text
 Typeset and scanned text breaks words at the margin, and each half counts as a word. With `-j` or
 `--join-hyphens`, the halves are one word, in both collections:
@@ -50,7 +56,8 @@ Typeset and scanned text breaks words at the margin, and each half counts as a w
 It drops each *break* that's between two letters. That's one hyphen ("-", U+2010 or the soft hyphen
 U+00AD) and one line ending (LF or CR LF), with any spaces or tabs on either side of the line ending.
 The letters may be of any script, and have accents. It doesn't join at two hyphens, a dash, an empty
-line, a divider, a digit or punctuation, so "1914-" and "1918" stay two words.
+line, a divider, a digit or punctuation, so "1914-" and "1918" stay two words. Nor does it join
+across a form feed, so a word that's broken at the end of a page of text from a PDF stays in halves.
 
 On 2 GB of hyphenated text, it takes about a fifth more time, and no more memory.
 
@@ -70,7 +77,9 @@ documents do. Each file or pipe is a document, unless it has no words. Here "aha
 
 `--divider LINE` is for an archive that's one big file. In both collections, each line that's exactly
 LINE ends a document, and its own words aren't counted. With `--divider ''`, each paragraph is a
-document. It turns on document counts too, and N is 1 unless you give it.
+document. A line with a stray space isn't a divider, so `--- ` doesn't match `---`, and a line that has
+just a space doesn't end a paragraph. A divider turns on document counts too, and N is 1 unless you
+give it.
 
     printf 'The whale, the whale.\n---\nA whale.\n---\nThe sea.\n' > tmp/archive
     tmp/tally tmp/archive tmp/land --divider --- --top 2
@@ -197,6 +206,11 @@ The program stops with a panic, and prints no report, unless:
   across a divider. The tests compare it with a plain version, and with the same text unbroken.
 - Reading files, noticing that one changed, has a zero byte or isn't UTF-8, and telling you. All
   that's proved is that a core passes on a failed read, and at least one warning if it meets any.
+  test/changes.py changes a file in the middle of a count, for each way to give it and each option.
+- That text which moves inside its folder is counted once, or you're told. A test tries each move in a
+  small folder, before each of the program's file operations.
+- Time. Tests allow a fixed number of steps for each word as censuses are merged and runs are
+  respelled, and test/speed.py compares counting documents on one core and on several.
 - Refusing one pipe as both collections. test/pipes.py tries each pair of several names for it.
 - Printing the report, with its percentages, "times as often", and the tables' entries and bytes.
 - Memory. test/memory.py checks that it stays the same when a text without spaces is twice as long,

@@ -19,6 +19,7 @@ with open("land", "w") as file:
 
 
 def start(command):
+    # With a second file in the folder, each is a document that has to be counted.
     subprocess.run(["sh", "-ec", "rm -rf f link; mkdir f; : > f/a; ln -s f/big link"], check=True)
     with open("f/big", "wb") as file:
         file.write(TEXT)
