@@ -2,8 +2,8 @@
 // takes the next when it's free, so a slow core doesn't hold up the others.
 import cores
 import io
-import ./changes
 import ./census { Census, Documents }
+import ./changes
 import ./counter { Counter }
 import ./joiner { Joiner }
 import ./plan { Plan, Unit }
