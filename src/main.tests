@@ -1399,7 +1399,7 @@ fn tells_of_change(ran: CommandResult) -> Bool {
 }
 
 // No command in these tests has this many file operations.
-const max_operations = 70
+const max_operations = 40
 
 fn with_folder(scene: fn()) {
   files = [
