@@ -6,8 +6,12 @@ import server/scenarios { CommandResult, main_host, run_command, start_command, 
 const sea = "The whale! The whale, the sea and the ship’s incomprehensibilities.\n"
 const land = "The farm and the field, and the farm.\n"
 
-fn with_tool(scene: fn()) {
-  scenarios.run(main, autostart: false, files: [("sea", sea), ("land", land)], scene)
+const samples = [("sea", sea), ("land", land)]
+
+// Runs a scene on a machine that has the tool and these files. Each is a path and its text.
+fn with_files(files: [(Str, Str)], scene: fn()) {
+  contents = files.map(((path, text)) => (path, text.bytes))
+  scenarios.run(main, autostart: false, files: contents, scene)
 }
 
 const sample_report = """
@@ -57,13 +61,13 @@ const sample_report = """
   """
 
 test "a whole report" with scenarios {
-  with_tool(() => {
+  with_files(samples, () => {
     expect run_command("sea land -n 3 -m 2") == CommandResult { stdout: sample_report }
   })
 }
 
 test "either collection can be standard input" with scenarios {
-  with_tool(() => {
+  with_files(samples, () => {
     expect run_command("- land", input: sea).stdout.contains("10          6  standard input\n")
     expect run_command("sea -", input: land).stdout.contains("8          4  standard input\n")
   })
@@ -76,15 +80,15 @@ test "a folder is all the files below it, apart from hidden ones" with scenarios
     ("books/.hidden", "four"),
     ("books/more/.git/c", "five"),
     ("land", land),
-  ].map(((name, text)) => (name, text.bytes))
-  scenarios.run(main, autostart: false, files: files, () => {
+  ]
+  with_files(files, () => {
     ran = run_command("books land")
     expect ran.exit_code == 0 and ran.stdout.contains("3          3  books\n")
   })
 }
 
 test "text that isn't UTF-8 is counted, with a warning" with scenarios {
-  with_tool(() => {
+  with_files(samples, () => {
     write_file("old", concat(["na", [0xef], "ve ", [0xff], " text"]))
     ran = run_command("sea old")
     expect ran.exit_code == 1 and ran.stdout.contains("3          3  old\n")
@@ -93,7 +97,7 @@ test "text that isn't UTF-8 is counted, with a warning" with scenarios {
 }
 
 test "a collection may be empty" with scenarios {
-  with_tool(() => {
+  with_files(samples, () => {
     write_file("empty", "")
     ran = run_command("empty sea -m 1")
     expect ran.exit_code == 0
@@ -103,7 +107,7 @@ test "a collection may be empty" with scenarios {
 }
 
 test "a mistake in the command gives no report" with scenarios {
-  with_tool(() => {
+  with_files(samples, () => {
     expect run_command("sea x")
       == CommandResult { exit_code: 2, stderr: "tally: \"x\": no such file or folder\n" }
     expect run_command("x y").stderr == "tally: \"x\": no such file or folder\n"
@@ -117,7 +121,7 @@ test "a mistake in the command gives no report" with scenarios {
 }
 
 test "a reader that goes away ends the tool with 141" with scenarios {
-  with_tool(() => {
+  with_files(samples, () => {
     process = start_command("sea land")
     process.close_output()
     expect process.wait_for_exit(1m) == 141
@@ -125,7 +129,7 @@ test "a reader that goes away ends the tool with 141" with scenarios {
 }
 
 test "a reader that goes away doesn't hide a warning" with scenarios {
-  with_tool(() => {
+  with_files(samples, () => {
     write_file("old", concat(["na", [0xef], "ve"]))
     process = start_command("sea old")
     process.close_output()
@@ -142,7 +146,7 @@ fn compare(a: [u8], b: [u8], options: Str) -> CommandResult {
 }
 
 test "a word that's set with a ligature isn't distinctive for it" with scenarios {
-  with_tool(() => {
+  with_files([], () => {
     typed = "The first official offer: fly, Office, baffle, last, most.\n"
     ran = compare("The ﬁrst ofﬁcial oﬀer: ﬂy, Oﬃce, baﬄe, laﬅ, moﬆ.\n", typed, "-m 1")
     expect ran.stdout.contains("Distinctive of a (minimum count 1)\n(none)\n")
@@ -153,7 +157,7 @@ test "a word that's set with a ligature isn't distinctive for it" with scenarios
 
 test "a ligature is printed and ordered as its letters, and the last takes an accent"
     with scenarios {
-  with_tool(() => {
+  with_files([], () => {
     ran = compare(
       "fig ﬁg FIG fog ﬁn fen ﬁ\u{301}sica física\n",
       "fog fog fog fen fen fen fig zoo\n",
@@ -181,7 +185,7 @@ test "a ligature is printed and ordered as its letters, and the last takes an ac
 }
 
 test "no other spellings are joined" with scenarios {
-  with_tool(() => {
+  with_files([], () => {
     ran = compare("Maße don\u{2bc}t œuvre ĳs\n", "Masse don't oeuvre ijs\n", "-m 1")
     expect ran.exit_code == 0 and ran.stdout.contains("""
       Distinctive of a (minimum count 1)
@@ -219,7 +223,7 @@ test "setting a text with ligatures changes nothing in its report" (pieces: List
     with scenarios {
   (typed, set) =
     (pieces.map(piece => piece.typed).join(""), pieces.map(piece => piece.set).join(""))
-  with_tool(() => {
+  with_files([], () => {
     expect compare("{set} {typed}", set, "-m 1") == compare("{typed} {typed}", typed, "-m 1")
   })
 }
@@ -227,7 +231,7 @@ test "setting a text with ligatures changes nothing in its report" (pieces: List
 const has_zeros = "has zero bytes, so it may be UTF-16 or not text"
 
 test "UTF-16 is counted as single letters, with a warning" with scenarios {
-  with_tool(() => {
+  with_files([], () => {
     ran = compare("T\0h\0e\0 \0w\0h\0a\0l\0e\0\n\0", "The whale\n", "-n 3 -m 2")
     expect ran.exit_code == 1 and ran.stderr == "tally: a: {has_zeros}\n"
     expect ran.stdout.contains("    8          6  a\n")
@@ -236,10 +240,8 @@ test "UTF-16 is counted as single letters, with a warning" with scenarios {
 }
 
 test "a zero byte gets a warning at the end of a file in a folder" with scenarios {
-  files = [("books/one.txt", "the sea\n"), ("books/two.txt", "the whale\0"), ("land", land)].map(
-    ((name, text)) => (name, text.bytes)
-  )
-  scenarios.run(main, autostart: false, files: files, () => {
+  files = [("books/one.txt", "the sea\n"), ("books/two.txt", "the whale\0"), ("land", land)]
+  with_files(files, () => {
     ran = run_command("books land")
     expect ran.exit_code == 1 and ran.stderr == "tally: books/two.txt: {has_zeros}\n"
     expect ran.stdout.contains("    4          3  books\n")
@@ -247,7 +249,7 @@ test "a zero byte gets a warning at the end of a file in a folder" with scenario
 }
 
 test "zero bytes get a warning in standard input" with scenarios {
-  with_tool(() => {
+  with_files(samples, () => {
     ran = run_command("land -", input: "\0whale\0whale sea\n")
     expect ran.exit_code == 1 and ran.stderr == "tally: standard input: {has_zeros}\n"
     expect ran.stdout.contains("    3          2  standard input\n")
@@ -255,21 +257,21 @@ test "zero bytes get a warning in standard input" with scenarios {
 }
 
 test "the warning for zero bytes follows the one for bytes that aren't UTF-8" with scenarios {
-  with_tool(() => {
+  with_files([], () => {
     expect compare(concat(["\0a ", [0xff]]), "", "").stderr
       == "tally: a: some bytes aren't UTF-8, and were read as spaces\ntally: a: {has_zeros}\n"
   })
 }
 
 test "the warning for zero bytes is one line, whatever the file's name" with scenarios {
-  files = [("books/my\nbook", "\0".bytes), ("land", land.bytes)]
-  scenarios.run(main, autostart: false, files: files, () => {
+  files = [("books/my\nbook", "\0"), ("land", land)]
+  with_files(files, () => {
     expect run_command("books land").stderr == "tally: books/my\\x0abook: {has_zeros}\n"
   })
 }
 
 test "zero bytes get one warning in a file that's in both collections" with scenarios {
-  with_tool(() => {
+  with_files([], () => {
     write_file("wide", "a\0b\0")
     ran = run_command("wide wide")
     expect ran.exit_code == 1 and ran.stderr == "tally: wide: {has_zeros}\n"
@@ -278,25 +280,21 @@ test "zero bytes get one warning in a file that's in both collections" with scen
 
 test "each warning is given once, without quotes, for a file that's in both collections"
     with scenarios {
-  files = [("books/my book", concat(["a\0", [0xff]])), ("books/other", concat(["b", [0xff]]))]
-  scenarios.run(
-    main,
-    autostart: false,
-    files: files.map(((name, text)) => (name, text[..])),
-    () => {
-      ran = run_command("books books")
-      expect ran.exit_code == 1 and ran.stderr == """
-        tally: books/my book: some bytes aren't UTF-8, and were read as spaces
-        tally: books/my book: {has_zeros}
-        tally: books/other: some bytes aren't UTF-8, and were read as spaces
+  with_files([], () => {
+    write_file("books/my book", concat(["a\0", [0xff]]))
+    write_file("books/other", concat(["b", [0xff]]))
+    ran = run_command("books books")
+    expect ran.exit_code == 1 and ran.stderr == """
+      tally: books/my book: some bytes aren't UTF-8, and were read as spaces
+      tally: books/my book: {has_zeros}
+      tally: books/other: some bytes aren't UTF-8, and were read as spaces
 
-        """
-    },
-  )
+      """
+  })
 }
 
 test "a chain of words and apostrophes has the report that it would with spaces" with scenarios {
-  with_tool(() => {
+  with_files([], () => {
     spaced = "whale sea don't ship don't ".repeat(3)
     ran = compare("''whale''sea’’don't'’ship'''don’t''".repeat(3), spaced, "-m 1")
     expect ran.exit_code == 0 and ran.stdout.contains("   15          4  a\n")
@@ -305,22 +303,15 @@ test "a chain of words and apostrophes has the report that it would with spaces"
 }
 
 test "a folder can be both collections" with scenarios {
-  files = [("books/one.txt", "the sea\n".bytes), ("books/two.txt", "the whale\n".bytes)]
-  scenarios.run(main, autostart: false, files: files, () => {
+  files = [("books/one.txt", "the sea\n"), ("books/two.txt", "the whale\n")]
+  with_files(files, () => {
     ran = run_command("books books")
     expect ran.exit_code == 0 and ran.stdout.count("    4          3  books\n") == 2
   })
 }
 
-fn expect_report(files: [(Str, Str)], arguments: Str, report: Str, input: Str = "") {
-  scenarios.run(
-    main,
-    autostart: false,
-    files: files.map(((name, text)) => (name, text.bytes)),
-    () => {
-      expect run_command(arguments, input: input) == CommandResult { stdout: report }
-    },
-  )
+fn expect_report(arguments: Str, report: Str, input: Str = "") {
+  expect run_command(arguments, input: input) == CommandResult { stdout: report }
 }
 
 test "one article's subject isn't distinctive of its collection" with scenarios {
@@ -378,7 +369,7 @@ test "one article's subject isn't distinctive of its collection" with scenarios 
 
     """
 
-  expect_report(files, "sea land -n 2 -m 2 -d 2", report)
+  with_files(files, () => expect_report("sea land -n 2 -m 2 -d 2", report))
 }
 
 test "a document counts once for all of its spellings of a word" with scenarios {
@@ -435,7 +426,7 @@ test "a document counts once for all of its spellings of a word" with scenarios 
 
     """
 
-  expect_report(files, "a b --top 3 --min-count 1 --min-documents 1", report)
+  with_files(files, () => expect_report("a b --top 3 --min-count 1 --min-documents 1", report))
 }
 
 test "documents are counted for words of every size" with scenarios {
@@ -501,18 +492,18 @@ test "documents are counted for words of every size" with scenarios {
 
     """
 
-  expect_report(files, "a b -n 3 -m 1 -d 2", report)
+  with_files(files, () => expect_report("a b -n 3 -m 1 -d 2", report))
 }
 
 test "the minimum of documents is at least 1" with scenarios {
-  with_tool(() => {
+  with_files(samples, () => {
     ran = run_command("sea sea -d 0")
     expect ran.exit_code == 2 and ran.stdout == "" and ran.stderr.contains("at least 1")
   })
 }
 
 test "a collection with no words has no documents" with scenarios {
-  with_tool(() => {
+  with_files([], () => {
     ran = compare("' ... '", sea, "-d 1")
     expect ran.exit_code == 0 and ran.stdout.contains("    0          0          0  a\n")
   })
@@ -574,7 +565,7 @@ test "a divider matches a whole line, and its own words aren't counted" with sce
 
     """
 
-  expect_report(files, "archive plain --divider 'NEXT STORY' -n 3 -m 1", report)
+  with_files(files, () => expect_report("archive plain --divider 'NEXT STORY' -n 3 -m 1", report))
 }
 
 test "a divider divides each file of a folder, and standard input" with scenarios {
@@ -621,12 +612,8 @@ test "a divider divides each file of a folder, and standard input" with scenario
 
     """
 
-  expect_report(
-    files,
-    "books - --divider=--- -d 3 -n 3 -m 1",
-    report,
-    input: "farm farm farm\n---\nfarm sea\n",
-  )
+  input = "farm farm farm\n---\nfarm sea\n"
+  with_files(files, () => expect_report("books - --divider=--- -d 3 -n 3 -m 1", report, input))
 }
 
 test "an empty divider makes each paragraph a document" with scenarios {
@@ -678,12 +665,12 @@ test "an empty divider makes each paragraph a document" with scenarios {
 
     """
 
-  expect_report(files, "a b --divider '' -d 2 -n 3 -m 3", report)
+  with_files(files, () => expect_report("a b --divider '' -d 2 -n 3 -m 3", report))
 }
 
 test "a divider can't have a line break" with scenarios {
   line = each("one\ntwo", "one\r", "\n")
-  with_tool(() => {
+  with_files(samples, () => {
     ran = run_command("sea sea --divider '{line}'")
     expect ran.exit_code == 2 and ran.stdout == "" and ran.stderr.contains("line break")
   })
@@ -691,14 +678,14 @@ test "a divider can't have a line break" with scenarios {
 
 test "a divider may look like an option" with scenarios {
   line = each("---", "--", "-", "-d")
-  with_tool(() => {
+  with_files([], () => {
     ran = compare("sea\n{line}\nsea\n", "farm", "--divider {line}")
     expect ran.exit_code == 0 and ran.stdout.contains("    2          1          2  a\n")
   })
 }
 
 test "numbers of documents have commas" with scenarios {
-  with_tool(() => {
+  with_files([], () => {
     ran = compare("sea\n\n".repeat(1200), "farm farm", "--divider= -d 1000")
     expect ran.stdout.contains("1,200          1      1,200  a\n") and ran.stdout.contains("""
       Distinctive of a (minimum count 5, minimum documents 1000)
@@ -762,7 +749,7 @@ test "a broken word is one use of the whole word, with --join-hyphens" with scen
 
     """
 
-  expect_report(files, "a b -m 1 --join-hyphens", report)
+  with_files(files, () => expect_report("a b -m 1 --join-hyphens", report))
 }
 
 test "a broken word is two words without --join-hyphens" with scenarios {
@@ -821,7 +808,7 @@ test "a broken word is two words without --join-hyphens" with scenarios {
 
     """
 
-  expect_report(files, "a b -m 1", report)
+  with_files(files, () => expect_report("a b -m 1", report))
 }
 
 test "each kind of hyphen is joined, with any blanks and any number of times" with scenarios {
@@ -876,7 +863,7 @@ test "each kind of hyphen is joined, with any blanks and any number of times" wi
 
     """
 
-  expect_report(files, "a b -m 1 -j", report)
+  with_files(files, () => expect_report("a b -m 1 -j", report))
 }
 
 test "nothing but a break between two letters is joined" with scenarios {
@@ -939,7 +926,7 @@ test "nothing but a break between two letters is joined" with scenarios {
 
     """
 
-  expect_report(files, "a b -m 1 -j", report)
+  with_files(files, () => expect_report("a b -m 1 -j", report))
 }
 
 test "the halves of a broken word may be in any script, and in standard input" with scenarios {
@@ -988,7 +975,7 @@ test "the halves of a broken word may be in any script, and in standard input" w
     """
 
   input = "thé-\nâtre the\u{301}-\na\u{302}tre Мос-\nква of-\nﬁce edi-\ntor’s\n"
-  expect_report(files, "- b -m 1 -j", report, input)
+  with_files(files, () => expect_report("- b -m 1 -j", report, input))
 }
 
 test "a broken word counts for its document" with scenarios {
@@ -1042,7 +1029,7 @@ test "a broken word counts for its document" with scenarios {
 
     """
 
-  expect_report(files, "a b -m 2 -d 2 -j", report)
+  with_files(files, () => expect_report("a b -m 2 -d 2 -j", report))
 }
 
 test "breaking a text's words changes nothing in its report, with --join-hyphens" (
@@ -1050,7 +1037,7 @@ test "breaking a text's words changes nothing in its report, with --join-hyphens
 ) with scenarios {
   whole = pieces.map(piece => "{piece.set}Σﬁ").join("")
   broken = pieces.map(piece => "{piece.set}Σ-\n  ﬁ").join("")
-  with_tool(() => {
+  with_files([], () => {
     expect compare(broken, "{broken} a", "-m 1 -j") == compare(whole, "{whole} a", "-m 1")
   })
 }
@@ -1099,7 +1086,7 @@ test "an archive of a thousand words is counted beside a short note" with scenar
 
     """
 
-  expect_report(files, "f land --divider --- -n 3", report)
+  with_files(files, () => expect_report("f land --divider --- -n 3", report))
 }
 
 test "a divided archive's documents are added to those of the files beside it" with scenarios {
@@ -1154,7 +1141,7 @@ test "a divided archive's documents are added to those of the files beside it" w
 
     """
 
-  expect_report(files, "f land --divider --- -m 2 -d 3", report)
+  with_files(files, () => expect_report("f land --divider --- -m 2 -d 3", report))
 }
 
 test "a word's documents are added up across files, whatever its case" with scenarios {
@@ -1204,7 +1191,7 @@ test "a word's documents are added up across files, whatever its case" with scen
 
     """
 
-  expect_report(files, "g land -d 2 -m 1", report)
+  with_files(files, () => expect_report("g land -d 2 -m 1", report))
 }
 
 test "a folder that nothing touches gets no warning, whatever is hidden in it" with scenarios {
@@ -1260,7 +1247,7 @@ test "a folder that nothing touches gets no warning, whatever is hidden in it" w
 
     """
 
-  expect_report(files, "c land -m 1", report)
+  with_files(files, () => expect_report("c land -m 1", report))
 }
 
 test "standard input that nothing touches is divided with no warning" with scenarios {
@@ -1309,12 +1296,8 @@ test "standard input that nothing touches is divided with no warning" with scena
 
     """
 
-  expect_report(
-    files,
-    "- land -m 1 --divider ---",
-    report,
-    input: "whale sea\n---\nwhale sea\nwhale\n",
-  )
+  input = "whale sea\n---\nwhale sea\nwhale\n"
+  with_files(files, () => expect_report("- land -m 1 --divider ---", report, input))
 }
 
 test "a form feed isn't part of a break, and a line with a stray space isn't a divider"
@@ -1365,7 +1348,7 @@ test "a form feed isn't part of a break, and a line with a stray space isn't a d
 
     """
 
-  expect_report(files, "page land -j -m 1 --divider ---", report)
+  with_files(files, () => expect_report("page land -j -m 1 --divider ---", report))
 }
 
 // Runs the tool, and has another program meddle just before one of its file operations. Returns
@@ -1401,24 +1384,16 @@ fn tells_of_change(ran: CommandResult) -> Bool {
 // No command in these tests has this many file operations.
 const max_operations = 40
 
-fn with_folder(scene: fn()) {
-  files = [
-    ("c/a/1", "one"),
-    ("c/a/2", "two"),
-    ("c/b/deep/3", "three"),
-    ("c/4", "four"),
-    ("land", land),
-  ]
-  scenarios.run(
-    main,
-    autostart: false,
-    files: files.map(((name, text)) => (name, text.bytes)),
-    scene,
-  )
-}
+const folder_files = [
+  ("c/a/1", "one"),
+  ("c/a/2", "two"),
+  ("c/b/deep/3", "three"),
+  ("c/4", "four"),
+  ("land", land),
+]
 
 test "a subfolder that's renamed during the count is counted, or I'm told" with scenarios {
-  with_folder(() => {
+  with_files(folder_files, () => {
     untouched = run_command("c land")
     operation = each(1..=max_operations)
     ran = run_meddled("c land", operation, () => io.rename("c/a", "c/new")) else return
@@ -1451,7 +1426,7 @@ test "text that stays in its folder is counted once under whatever name, or I'm 
   (from, to) = (each(entries), each(entries + free_names))
   if to.starts_with(from) or from.starts_with(to) or (entries.has(to) and to < from) { return }
   (restores_times, operation) = (each(false, true), each(1..=max_operations))
-  with_folder(() => {
+  with_files(folder_files, () => {
     untouched = run_command("c land")
     ran = run_meddled("c land", operation, () => move(from, to, restores_times)) else return
     expect operation < max_operations and (ran == untouched or tells_of_change(ran))
@@ -1461,7 +1436,7 @@ test "text that stays in its folder is counted once under whatever name, or I'm 
 test "a folder that changes as it's listed is named in a warning, unless it's hidden"
     with scenarios {
   (folder, operation) = (each("c", "c/b/deep", "c/.git"), 5)
-  with_folder(() => {
+  with_files(folder_files, () => {
     write_file("c/.git/index", "hidden")
     untouched = run_command("c land")
     expect untouched.exit_code == 0
