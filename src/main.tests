@@ -1,6 +1,7 @@
 // These tests run the real main on a simulated machine.
 import file_details
 import sim
+import unicode
 import server/scenarios { CommandResult, main_host, run_command, start_command, write_file }
 
 const sea = "The whale! The whale, the sea and the ship’s incomprehensibilities.\n"
@@ -310,8 +311,47 @@ test "a folder can be both collections" with scenarios {
   })
 }
 
-fn expect_report(arguments: Str, report: Str, input: Str = "") {
-  expect run_command(arguments, input: input) == CommandResult { stdout: report }
+// Expects a whole report, and no warning. `lists` is all of it but the two "Tables for" sections,
+// which are worked out from that. So a commonest list has to show each word of over 8 bytes.
+fn expect_report(arguments: Str, lists: Str, input: Str = "") {
+  sections = lists.split_text("\n\n").list()
+  tables = [0, 1].map(at => plain_tables(sections[0].lines()[2 + at], sections[1 + at]))
+  expect run_command(arguments, input: input)
+    == CommandResult { stdout: "{lists}\n{tables.join("\n")}" }
+}
+
+table WordSize | label: Str | slot_bytes: Int {
+  up_to_8      | "1-8"      | 16
+  up_to_16     | "9-16"     | 24
+  up_to_24     | "17-24"    | 32
+  longer       | "25+"      | 32
+}
+
+// Returns a collection's "Tables for" section, given its row of "Words read" and its commonest
+// list.
+fn plain_tables(totals: Str, commonest: Str) -> Text {
+  different = totals.words().list()[1].replace(",", "").to_int() else panic("it's a number")
+  lines = commonest.lines()
+  shown = lines.filter(line => line.contains("%")).filter_map(line => line.words().last())
+  var rows: List<List<Text>> = [["entries", "bytes", "bytes per entry", "word size"]], all_bytes = 0
+  for size in WordSize.all {
+    words = shown.filter(word => min((word.size - 1) / 8, 3) == Int(size))
+    entries = words.size + if size == :up_to_8 { different - shown.size } else { 0 }
+    var slots = 16
+    while slots < 2 * entries { slots *= 2 }
+    bytes = slots * size.slot_bytes + if size == :longer { words.join("").size } else { 0 }
+    rows.push(plain_row(entries, bytes, size.label))
+    all_bytes += bytes
+  }
+
+  rows.push(plain_row(different, all_bytes, "all"))
+  name = lines[0].trim_prefix("Commonest in ")
+  "Tables for {name}\n{unicode.format_table(rows, [:right, :right, :right])}"
+}
+
+fn plain_row(entries: Int, bytes: Int, label: Str) -> List<Text> {
+  per_entry = if entries == 0 { "-" } else { (F64(bytes) / F64(entries)).to_fixed(1) }
+  [entries.with_commas(), bytes.with_commas(), per_entry, label]
 }
 
 test "one article's subject isn't distinctive of its collection" with scenarios {
@@ -325,7 +365,7 @@ test "one article's subject isn't distinctive of its collection" with scenarios 
     ("land/2.txt", "The farm and a ship.\n"),
   ]
 
-  report = """
+  lists = """
     Words read
     words  different  documents  collection
        18          7          3  sea
@@ -351,25 +391,9 @@ test "one article's subject isn't distinctive of its collection" with scenarios 
        2      0            6.00               2                0  farm
        4      3            2.00               2                2  the
 
-    Tables for sea
-    entries  bytes  bytes per entry  word size
-          7    256             36.6  1-8
-          0    384                -  9-16
-          0    512                -  17-24
-          0    512                -  25+
-          7  1,664            237.7  all
-
-    Tables for land
-    entries  bytes  bytes per entry  word size
-          6    256             42.7  1-8
-          0    384                -  9-16
-          0    512                -  17-24
-          0    512                -  25+
-          6  1,664            277.3  all
-
     """
 
-  with_files(files, () => expect_report("sea land -n 2 -m 2 -d 2", report))
+  with_files(files, () => expect_report("sea land -n 2 -m 2 -d 2", lists))
 }
 
 test "a document counts once for all of its spellings of a word" with scenarios {
@@ -379,7 +403,7 @@ test "a document counts once for all of its spellings of a word" with scenarios 
     ("b", "first and last\n"),
   ]
 
-  report = """
+  lists = """
     Words read
     words  different  documents  collection
        10          3          2  a
@@ -408,25 +432,9 @@ test "a document counts once for all of its spellings of a word" with scenarios 
        1      0            6.67               1                0  and
        1      0            6.67               1                0  last
 
-    Tables for a
-    entries  bytes  bytes per entry  word size
-          3    256             85.3  1-8
-          0    384                -  9-16
-          0    512                -  17-24
-          0    512                -  25+
-          3  1,664            554.7  all
-
-    Tables for b
-    entries  bytes  bytes per entry  word size
-          3    256             85.3  1-8
-          0    384                -  9-16
-          0    512                -  17-24
-          0    512                -  25+
-          3  1,664            554.7  all
-
     """
 
-  with_files(files, () => expect_report("a b --top 3 --min-count 1 --min-documents 1", report))
+  with_files(files, () => expect_report("a b --top 3 --min-count 1 --min-documents 1", lists))
 }
 
 test "documents are counted for words of every size" with scenarios {
@@ -492,7 +500,9 @@ test "documents are counted for words of every size" with scenarios {
 
     """
 
-  with_files(files, () => expect_report("a b -n 3 -m 1 -d 2", report))
+  with_files(files, () => {
+    expect run_command("a b -n 3 -m 1 -d 2") == CommandResult { stdout: report }
+  })
 }
 
 test "the minimum of documents is at least 1" with scenarios {
@@ -518,7 +528,7 @@ test "a divider matches a whole line, and its own words aren't counted" with sce
     ("plain", "the next farm\n"),
   ]
 
-  report = """
+  lists = """
     Words read
     words  different  documents  collection
         8          3          2  archive
@@ -547,31 +557,14 @@ test "a divider matches a whole line, and its own words aren't counted" with sce
        1      0            5.33               1                0  the
        1      2            1.33               1                1  next
 
-    Tables for archive
-    entries  bytes  bytes per entry  word size
-          3    256             85.3  1-8
-          0    384                -  9-16
-          0    512                -  17-24
-          0    512                -  25+
-          3  1,664            554.7  all
-
-    Tables for plain
-    entries  bytes  bytes per entry  word size
-          3    256             85.3  1-8
-          0    384                -  9-16
-          0    512                -  17-24
-          0    512                -  25+
-          3  1,664            554.7  all
-
     """
 
-  with_files(files, () => expect_report("archive plain --divider 'NEXT STORY' -n 3 -m 1", report))
+  with_files(files, () => expect_report("archive plain --divider 'NEXT STORY' -n 3 -m 1", lists))
 }
 
 test "a divider divides each file of a folder, and standard input" with scenarios {
   files = [("books/1", "sea gull\n---\nsea\n----\nsea gull"), ("books/2", "sea\n---\n")]
-
-  report = """
+  lists = """
     Words read
     words  different  documents  collection
         6          2          3  books
@@ -594,26 +587,10 @@ test "a divider divides each file of a folder, and standard input" with scenario
     Distinctive of standard input (minimum count 1, minimum documents 3)
     (none)
 
-    Tables for books
-    entries  bytes  bytes per entry  word size
-          2    256            128.0  1-8
-          0    384                -  9-16
-          0    512                -  17-24
-          0    512                -  25+
-          2  1,664            832.0  all
-
-    Tables for standard input
-    entries  bytes  bytes per entry  word size
-          2    256            128.0  1-8
-          0    384                -  9-16
-          0    512                -  17-24
-          0    512                -  25+
-          2  1,664            832.0  all
-
     """
 
   input = "farm farm farm\n---\nfarm sea\n"
-  with_files(files, () => expect_report("books - --divider=--- -d 3 -n 3 -m 1", report, input))
+  with_files(files, () => expect_report("books - --divider=--- -d 3 -n 3 -m 1", lists, input))
 }
 
 test "an empty divider makes each paragraph a document" with scenarios {
@@ -622,7 +599,7 @@ test "an empty divider makes each paragraph a document" with scenarios {
     ("b", "farm farm farm\r\n\r\nsea\r\n"),
   ]
 
-  report = """
+  lists = """
     Words read
     words  different  documents  collection
         8          3          3  a
@@ -647,25 +624,9 @@ test "an empty divider makes each paragraph a document" with scenarios {
     Distinctive of b (minimum count 3, minimum documents 2)
     (none)
 
-    Tables for a
-    entries  bytes  bytes per entry  word size
-          3    256             85.3  1-8
-          0    384                -  9-16
-          0    512                -  17-24
-          0    512                -  25+
-          3  1,664            554.7  all
-
-    Tables for b
-    entries  bytes  bytes per entry  word size
-          2    256            128.0  1-8
-          0    384                -  9-16
-          0    512                -  17-24
-          0    512                -  25+
-          2  1,664            832.0  all
-
     """
 
-  with_files(files, () => expect_report("a b --divider '' -d 2 -n 3 -m 3", report))
+  with_files(files, () => expect_report("a b --divider '' -d 2 -n 3 -m 3", lists))
 }
 
 test "a divider can't have a line break" with scenarios {
@@ -702,7 +663,7 @@ test "a broken word is one use of the whole word, with --join-hyphens" with scen
     ("b", "An example and an exam.\n"),
   ]
 
-  report = """
+  lists = """
     Words read
     words  different  collection
         7          3  a
@@ -731,25 +692,9 @@ test "a broken word is one use of the whole word, with --join-hyphens" with scen
        1      0            2.80  exam
        1      1            1.40  and
 
-    Tables for a
-    entries  bytes  bytes per entry  word size
-          3    256             85.3  1-8
-          0    384                -  9-16
-          0    512                -  17-24
-          0    512                -  25+
-          3  1,664            554.7  all
-
-    Tables for b
-    entries  bytes  bytes per entry  word size
-          4    256             64.0  1-8
-          0    384                -  9-16
-          0    512                -  17-24
-          0    512                -  25+
-          4  1,664            416.0  all
-
     """
 
-  with_files(files, () => expect_report("a b -m 1 --join-hyphens", report))
+  with_files(files, () => expect_report("a b -m 1 --join-hyphens", lists))
 }
 
 test "a broken word is two words without --join-hyphens" with scenarios {
@@ -758,7 +703,7 @@ test "a broken word is two words without --join-hyphens" with scenarios {
     ("b", "An example and an exam.\n"),
   ]
 
-  report = """
+  lists = """
     Words read
     words  different  collection
         9          5  a
@@ -790,25 +735,9 @@ test "a broken word is two words without --join-hyphens" with scenarios {
        1      1            1.80  example
        2      3            1.20  an
 
-    Tables for a
-    entries  bytes  bytes per entry  word size
-          5    256             51.2  1-8
-          0    384                -  9-16
-          0    512                -  17-24
-          0    512                -  25+
-          5  1,664            332.8  all
-
-    Tables for b
-    entries  bytes  bytes per entry  word size
-          4    256             64.0  1-8
-          0    384                -  9-16
-          0    512                -  17-24
-          0    512                -  25+
-          4  1,664            416.0  all
-
     """
 
-  with_files(files, () => expect_report("a b -m 1", report))
+  with_files(files, () => expect_report("a b -m 1", lists))
 }
 
 test "each kind of hyphen is joined, with any blanks and any number of times" with scenarios {
@@ -817,7 +746,7 @@ test "each kind of hyphen is joined, with any blanks and any number of times" wi
     ("b", "The in-\nter-\nnation-\nal well-\nknown feature.\n"),
   ]
 
-  report = """
+  lists = """
     Words read
     words  different  collection
         6          2  a
@@ -845,25 +774,9 @@ test "each kind of hyphen is joined, with any blanks and any number of times" wi
        1      0            3.00  international
        1      0            3.00  wellknown
 
-    Tables for a
-    entries  bytes  bytes per entry  word size
-          2    256            128.0  1-8
-          0    384                -  9-16
-          0    512                -  17-24
-          0    512                -  25+
-          2  1,664            832.0  all
-
-    Tables for b
-    entries  bytes  bytes per entry  word size
-          2    256            128.0  1-8
-          2    384            192.0  9-16
-          0    512                -  17-24
-          0    512                -  25+
-          4  1,664            416.0  all
-
     """
 
-  with_files(files, () => expect_report("a b -m 1 -j", report))
+  with_files(files, () => expect_report("a b -m 1 -j", lists))
 }
 
 test "nothing but a break between two letters is joined" with scenarios {
@@ -872,7 +785,7 @@ test "nothing but a break between two letters is joined" with scenarios {
     ("b", "1914-\n1918 mid-\n1918 1914-\nera sea-\n\"ship\" sea.-\nship\n"),
   ]
 
-  report = """
+  lists = """
     Words read
     words  different  collection
        14          4  a
@@ -908,31 +821,14 @@ test "nothing but a break between two letters is joined" with scenarios {
        1      0            2.80  era
        1      0            2.80  mid
 
-    Tables for a
-    entries  bytes  bytes per entry  word size
-          4    256             64.0  1-8
-          0    384                -  9-16
-          0    512                -  17-24
-          0    512                -  25+
-          4  1,664            416.0  all
-
-    Tables for b
-    entries  bytes  bytes per entry  word size
-          6    256             42.7  1-8
-          0    384                -  9-16
-          0    512                -  17-24
-          0    512                -  25+
-          6  1,664            277.3  all
-
     """
 
-  with_files(files, () => expect_report("a b -m 1 -j", report))
+  with_files(files, () => expect_report("a b -m 1 -j", lists))
 }
 
 test "the halves of a broken word may be in any script, and in standard input" with scenarios {
   files = [("b", "théâtre\n")]
-
-  report = """
+  lists = """
     Words read
     words  different  collection
         5          4  standard input
@@ -956,26 +852,10 @@ test "the halves of a broken word may be in any script, and in standard input" w
     here  there  times as often  word
        1      2            2.50  théâtre
 
-    Tables for standard input
-    entries  bytes  bytes per entry  word size
-          2    256            128.0  1-8
-          2    384            192.0  9-16
-          0    512                -  17-24
-          0    512                -  25+
-          4  1,664            416.0  all
-
-    Tables for b
-    entries  bytes  bytes per entry  word size
-          0    256                -  1-8
-          1    384            384.0  9-16
-          0    512                -  17-24
-          0    512                -  25+
-          1  1,664           1664.0  all
-
     """
 
   input = "thé-\nâtre the\u{301}-\na\u{302}tre Мос-\nква of-\nﬁce edi-\ntor’s\n"
-  with_files(files, () => expect_report("- b -m 1 -j", report, input))
+  with_files(files, () => expect_report("- b -m 1 -j", lists, input))
 }
 
 test "a broken word counts for its document" with scenarios {
@@ -985,7 +865,7 @@ test "a broken word counts for its document" with scenarios {
     ("b", "The farm and the field.\n"),
   ]
 
-  report = """
+  lists = """
     Words read
     words  different  documents  collection
         6          3          2  a
@@ -1011,25 +891,9 @@ test "a broken word counts for its document" with scenarios {
     Distinctive of b (minimum count 2, minimum documents 2)
     (none)
 
-    Tables for a
-    entries  bytes  bytes per entry  word size
-          3    256             85.3  1-8
-          0    384                -  9-16
-          0    512                -  17-24
-          0    512                -  25+
-          3  1,664            554.7  all
-
-    Tables for b
-    entries  bytes  bytes per entry  word size
-          4    256             64.0  1-8
-          0    384                -  9-16
-          0    512                -  17-24
-          0    512                -  25+
-          4  1,664            416.0  all
-
     """
 
-  with_files(files, () => expect_report("a b -m 2 -d 2 -j", report))
+  with_files(files, () => expect_report("a b -m 2 -d 2 -j", lists))
 }
 
 test "breaking a text's words changes nothing in its report, with --join-hyphens" (
@@ -1045,7 +909,7 @@ test "breaking a text's words changes nothing in its report, with --join-hyphens
 test "an archive of a thousand words is counted beside a short note" with scenarios {
   numbers = List.filled_by(1000, i => "{i + 1}\n").join("")
   files = [("f/archive", numbers[..]), ("f/note", "A note.\n"), ("land", "the farm\n")]
-  report = """
+  lists = """
     Words read
     words  different  documents  collection
     1,002      1,002          2  f
@@ -1068,25 +932,9 @@ test "an archive of a thousand words is counted beside a short note" with scenar
     Distinctive of land (minimum count 5, minimum documents 1)
     (none)
 
-    Tables for f
-    entries   bytes  bytes per entry  word size
-      1,002  32,768             32.7  1-8
-          0     384                -  9-16
-          0     512                -  17-24
-          0     512                -  25+
-      1,002  34,176             34.1  all
-
-    Tables for land
-    entries  bytes  bytes per entry  word size
-          2    256            128.0  1-8
-          0    384                -  9-16
-          0    512                -  17-24
-          0    512                -  25+
-          2  1,664            832.0  all
-
     """
 
-  with_files(files, () => expect_report("f land --divider --- -n 3", report))
+  with_files(files, () => expect_report("f land --divider --- -n 3", lists))
 }
 
 test "a divided archive's documents are added to those of the files beside it" with scenarios {
@@ -1097,7 +945,8 @@ test "a divided archive's documents are added to those of the files beside it" w
     ("f/old/empty", "---\n"),
     ("land", farms[..]),
   ]
-  report = """
+
+  lists = """
     Words read
     words  different  documents  collection
        13          5          4  f
@@ -1123,31 +972,15 @@ test "a divided archive's documents are added to those of the files beside it" w
     Distinctive of land (minimum count 2, minimum documents 3)
     (none)
 
-    Tables for f
-    entries  bytes  bytes per entry  word size
-          5    256             51.2  1-8
-          0    384                -  9-16
-          0    512                -  17-24
-          0    512                -  25+
-          5  1,664            332.8  all
-
-    Tables for land
-    entries  bytes  bytes per entry  word size
-          2    256            128.0  1-8
-          0    384                -  9-16
-          0    512                -  17-24
-          0    512                -  25+
-          2  1,664            832.0  all
-
     """
 
-  with_files(files, () => expect_report("f land --divider --- -m 2 -d 3", report))
+  with_files(files, () => expect_report("f land --divider --- -m 2 -d 3", lists))
 }
 
 test "a word's documents are added up across files, whatever its case" with scenarios {
   farms = "the farm\n".repeat(8)
   files = [("g/1", "Я1 Я2 я2\n"), ("g/2", "я2 Я3\n"), ("g/3", "Я3 Я4 Я2\n"), ("land", farms[..])]
-  report = """
+  lists = """
     Words read
     words  different  documents  collection
         8          4          3  g
@@ -1173,25 +1006,9 @@ test "a word's documents are added up across files, whatever its case" with scen
     Distinctive of land (minimum count 1, minimum documents 2)
     (none)
 
-    Tables for g
-    entries  bytes  bytes per entry  word size
-          4    256             64.0  1-8
-          0    384                -  9-16
-          0    512                -  17-24
-          0    512                -  25+
-          4  1,664            416.0  all
-
-    Tables for land
-    entries  bytes  bytes per entry  word size
-          2    256            128.0  1-8
-          0    384                -  9-16
-          0    512                -  17-24
-          0    512                -  25+
-          2  1,664            832.0  all
-
     """
 
-  with_files(files, () => expect_report("g land -d 2 -m 1", report))
+  with_files(files, () => expect_report("g land -d 2 -m 1", lists))
 }
 
 test "a folder that nothing touches gets no warning, whatever is hidden in it" with scenarios {
@@ -1204,7 +1021,8 @@ test "a folder that nothing touches gets no warning, whatever is hidden in it" w
     ("c/.old/aaaa", "hidden\n"),
     ("land", "the farm\n"),
   ]
-  report = """
+
+  lists = """
     Words read
     words  different  collection
         4          2  c
@@ -1229,30 +1047,14 @@ test "a folder that nothing touches gets no warning, whatever is hidden in it" w
        1      0            4.00  farm
        1      0            4.00  the
 
-    Tables for c
-    entries  bytes  bytes per entry  word size
-          2    256            128.0  1-8
-          0    384                -  9-16
-          0    512                -  17-24
-          0    512                -  25+
-          2  1,664            832.0  all
-
-    Tables for land
-    entries  bytes  bytes per entry  word size
-          2    256            128.0  1-8
-          0    384                -  9-16
-          0    512                -  17-24
-          0    512                -  25+
-          2  1,664            832.0  all
-
     """
 
-  with_files(files, () => expect_report("c land -m 1", report))
+  with_files(files, () => expect_report("c land -m 1", lists))
 }
 
 test "standard input that nothing touches is divided with no warning" with scenarios {
   files = [("land", "the farm\n")]
-  report = """
+  lists = """
     Words read
     words  different  documents  collection
         5          2          2  standard input
@@ -1278,32 +1080,16 @@ test "standard input that nothing touches is divided with no warning" with scena
        1      0            5.00               1                0  farm
        1      0            5.00               1                0  the
 
-    Tables for standard input
-    entries  bytes  bytes per entry  word size
-          2    256            128.0  1-8
-          0    384                -  9-16
-          0    512                -  17-24
-          0    512                -  25+
-          2  1,664            832.0  all
-
-    Tables for land
-    entries  bytes  bytes per entry  word size
-          2    256            128.0  1-8
-          0    384                -  9-16
-          0    512                -  17-24
-          0    512                -  25+
-          2  1,664            832.0  all
-
     """
 
   input = "whale sea\n---\nwhale sea\nwhale\n"
-  with_files(files, () => expect_report("- land -m 1 --divider ---", report, input))
+  with_files(files, () => expect_report("- land -m 1 --divider ---", lists, input))
 }
 
 test "a form feed isn't part of a break, and a line with a stray space isn't a divider"
     with scenarios {
   files = [("page", "An exam-\n\u{c}ple.\n--- \nAn exam-\nple.\n"), ("land", "the farm\n")]
-  report = """
+  lists = """
     Words read
     words  different  documents  collection
         5          4          1  page
@@ -1330,25 +1116,9 @@ test "a form feed isn't part of a break, and a line with a stray space isn't a d
        1      0            5.00               1                0  farm
        1      0            5.00               1                0  the
 
-    Tables for page
-    entries  bytes  bytes per entry  word size
-          4    256             64.0  1-8
-          0    384                -  9-16
-          0    512                -  17-24
-          0    512                -  25+
-          4  1,664            416.0  all
-
-    Tables for land
-    entries  bytes  bytes per entry  word size
-          2    256            128.0  1-8
-          0    384                -  9-16
-          0    512                -  17-24
-          0    512                -  25+
-          2  1,664            832.0  all
-
     """
 
-  with_files(files, () => expect_report("page land -j -m 1 --divider ---", report))
+  with_files(files, () => expect_report("page land -j -m 1 --divider ---", lists))
 }
 
 // Runs the tool, and has another program meddle just before one of its file operations. Returns
@@ -1401,7 +1171,7 @@ test "a subfolder that's renamed during the count is counted, or I'm told" with 
   })
 }
 
-const entries: List<Text> = ["4", "a", "a/1", "a/2", "b", "b/deep", "b/deep/3"]
+const taken_names: List<Text> = ["4", "a", "a/1", "a/2", "b", "b/deep", "b/deep/3"]
 const free_names: List<Text> = ["new", "a/new", "b/new", "b/deep/new"]
 
 // If both names are taken, they're swapped. So all of the text stays in the folder.
@@ -1423,8 +1193,8 @@ fn move(from: Str, to: Str, restores_times: Bool) {
 
 test "text that stays in its folder is counted once under whatever name, or I'm told"
     with scenarios {
-  (from, to) = (each(entries), each(entries + free_names))
-  if to.starts_with(from) or from.starts_with(to) or (entries.has(to) and to < from) { return }
+  (from, to) = (each(taken_names), each(taken_names + free_names))
+  if to.starts_with(from) or from.starts_with(to) or (taken_names.has(to) and to < from) { return }
   (restores_times, operation) = (each(false, true), each(1..=max_operations))
   with_files(folder_files, () => {
     untouched = run_command("c land")
