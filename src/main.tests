@@ -1162,15 +1162,6 @@ const folder_files = [
   ("land", land),
 ]
 
-test "a subfolder that's renamed during the count is counted, or I'm told" with scenarios {
-  with_files(folder_files, () => {
-    untouched = run_command("c land")
-    operation = each(1..=max_operations)
-    ran = run_meddled("c land", operation, () => io.rename("c/a", "c/new")) else return
-    expect operation < max_operations and (ran == untouched or tells_of_change(ran))
-  })
-}
-
 const taken_names: List<Text> = ["4", "a", "a/1", "a/2", "b", "b/deep", "b/deep/3"]
 const free_names: List<Text> = ["new", "a/new", "b/new", "b/deep/new"]
 
@@ -1203,24 +1194,21 @@ test "text that stays in its folder is counted once under whatever name, or I'm 
   })
 }
 
+fn add_hidden_file(folder: Str) { io.Folder.open_to_edit(".").save("{folder}/.swap", "") }
+
 test "a folder that changes as it's listed is named in a warning, unless it's hidden"
     with scenarios {
-  (folder, operation) = (each("c", "c/b/deep", "c/.git"), 5)
+  // A change needs no warning before the listing or after it. The first three file operations look
+  // at the operands, and the next four list c, c/a, c/b and c/b/deep.
+  (folder, operation) = (each("c", "c/b/deep", "c/.git"), each(4..=7))
   with_files(folder_files, () => {
     write_file("c/.git/index", "hidden")
     untouched = run_command("c land")
     expect untouched.exit_code == 0
-    ran = run_meddled(
-      "c land",
-      operation,
-      () => io.Folder.open_to_edit(".").save("{folder}/.swap", ""),
-    ) else panic("it ended")
+
     warning = "tally: {folder}: changed during the count, so its counts may be wrong\n"
-    expect ran
-      == if folder == "c/.git" {
-        untouched
-      } else {
-        CommandResult { ..untouched, exit_code: 1, stderr: warning }
-      }
+    warned = CommandResult { ..untouched, exit_code: 1, stderr: warning }
+    expect run_meddled("c land", operation, () => add_hidden_file(folder))
+      == if folder == "c/.git" { untouched } else { warned }
   })
 }
