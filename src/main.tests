@@ -23,6 +23,14 @@ test "a mistake in the command gives no report" with scenarios {
   })
 }
 
+test "a collection that's missing, or a second -, is named as the mistake" with scenarios {
+  (arguments, complaint) = each(("land missing", "missing"), ("- -", "only one"))
+  with_files([("land", "the farm\n")], () => {
+    ran = run_command(arguments, input: "the farm\n")
+    expect ran.exit_code == 2 and ran.stdout == "" and ran.stderr.contains(complaint)
+  })
+}
+
 test "the minimum of documents is at least 1" with scenarios {
   with_files(samples, () => {
     ran = run_command("sea sea -d 0")

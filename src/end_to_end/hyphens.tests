@@ -286,3 +286,53 @@ test "a broken word counts for its document" with scenarios {
 
   with_files(files, () => expect_report("a b -m 2 -d 2 -j", lists))
 }
+
+test "nothing is joined from one file to the next, or across a divider" with scenarios {
+  files = [
+    ("book/1", "An exam-\n"),
+    ("book/2", "ple of a ship"),
+    ("book/3", "wreck\n"),
+    ("archive", "An exam-\nEND\nple, an exam-\nple.\n"),
+  ]
+
+  lists = """
+    Words read
+    words  different  documents  collection
+        7          7          3  book
+        5          4          2  archive
+
+    Commonest in book
+    count   share  documents  word
+        1  14.29%          1  a
+        1  14.29%          1  an
+        1  14.29%          1  exam
+        1  14.29%          1  of
+        1  14.29%          1  ple
+        1  14.29%          1  ship
+        1  14.29%          1  wreck
+
+    Commonest in archive
+    count   share  documents  word
+        2  40.00%          2  an
+        1  20.00%          1  exam
+        1  20.00%          1  example
+        1  20.00%          1  ple
+
+    Distinctive of book (minimum count 1, minimum documents 1)
+    here  there  times as often  documents here  documents there  word
+       1      0            1.43               1                0  a
+       1      0            1.43               1                0  of
+       1      0            1.43               1                0  ship
+       1      0            1.43               1                0  wreck
+
+    Distinctive of archive (minimum count 1, minimum documents 1)
+    here  there  times as often  documents here  documents there  word
+       2      1            2.80               2                1  an
+       1      0            2.80               1                0  example
+       1      1            1.40               1                1  exam
+       1      1            1.40               1                1  ple
+
+    """
+
+  with_files(files, () => expect_report("book archive -j --divider END -m 1", lists))
+}

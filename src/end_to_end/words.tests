@@ -1,7 +1,7 @@
 // Which spellings count as the same word.
 import server/scenarios
 import ../main { with_files }
-import ./helpers { Piece, compare }
+import ./helpers { Piece, compare, expect_report }
 
 test "a word that's set with a ligature isn't distinctive for it" with scenarios {
   with_files([], () => {
@@ -73,4 +73,56 @@ test "a chain of words and apostrophes has the report that it would with spaces"
     expect ran.exit_code == 0 and ran.stdout.contains("   15          4  a\n")
     expect ran == compare(spaced, spaced, "-m 1")
   })
+}
+
+test "order sets accents aside, a soft hyphen is dropped, and a zero-width space ends a word"
+    with scenarios {
+  files = [
+    ("a", "øre zebra École ecoles ecole 1984\n"),
+    ("b", "hy\u{ad}phen hyphen sea\u{200b}gull 你好世界，再见\n"),
+  ]
+
+  lists = """
+    Words read
+    words  different  collection
+        6          6  a
+        6          5  b
+
+    Commonest in a
+    count   share  word
+        1  16.67%  1984
+        1  16.67%  ecole
+        1  16.67%  école
+        1  16.67%  ecoles
+        1  16.67%  zebra
+        1  16.67%  øre
+
+    Commonest in b
+    count   share  word
+        2  33.33%  hyphen
+        1  16.67%  gull
+        1  16.67%  sea
+        1  16.67%  你好世界
+        1  16.67%  再见
+
+    Distinctive of a (minimum count 1)
+    here  there  times as often  word
+       1      0            2.00  1984
+       1      0            2.00  ecole
+       1      0            2.00  école
+       1      0            2.00  ecoles
+       1      0            2.00  zebra
+       1      0            2.00  øre
+
+    Distinctive of b (minimum count 1)
+    here  there  times as often  word
+       2      0            4.00  hyphen
+       1      0            2.00  gull
+       1      0            2.00  sea
+       1      0            2.00  你好世界
+       1      0            2.00  再见
+
+    """
+
+  with_files(files, () => expect_report("a b -m 1", lists))
 }
