@@ -6,26 +6,24 @@ import subprocess
 import sys
 import time
 
-if not os.path.exists("/proc/self/io"):
-    with open(os.environ["SKIP_FILE"], "w") as file:
-        file.write("it can't see how much a program has read")
+from tool import finish, rows, start_in_shell, write
 
+if not os.path.exists("/proc/self/io"):
+    write(os.environ["SKIP_FILE"], "it can't see how much a program has read")
     sys.exit()
 
 LINES = 1_000_000
 TEXT = b"A title\n" + b"whale sea\n" * LINES
-with open("land", "w") as file:
-    file.write("the farm\n")
+write("land", "the farm\n")
 
 
-def start(command):
+def start_afresh(command):
     # With a second file in the folder, each is a document that has to be counted.
     subprocess.run(["sh", "-ec", "rm -rf f link; mkdir f; : > f/a; ln -s f/big link"], check=True)
-    with open("f/big", "wb") as file:
-        file.write(TEXT)
+    write("f/big", TEXT)
 
-    shell = ["sh", "-c", command.replace("tally", 'exec "$PROGRAM"')]
-    return subprocess.Popen(shell, stdout=subprocess.PIPE, stderr=subprocess.PIPE, text=True)
+    # The program takes over the shell's process, so that signals reach it.
+    return start_in_shell(command.replace("tally", "exec tally"))
 
 
 def bytes_read(program):
@@ -36,7 +34,7 @@ def bytes_read(program):
 # Returns the program, stopped partway through the file. If it gets too far, it's run again.
 def stop_while_reading(command):
     for _ in range(100):
-        program = start(command)
+        program = start_afresh(command)
         while True:
             os.kill(program.pid, signal.SIGSTOP)
             state = os.waitid(os.P_PID, program.pid, os.WSTOPPED | os.WEXITED | os.WNOWAIT)
@@ -62,17 +60,16 @@ def check_told(command, change):
     finally:
         program.send_signal(signal.SIGCONT)
 
-    report, errors = program.communicate()
-    warned = program.returncode == 1 and report and "changed during the count" in errors
-    refused = program.returncode == 2 and errors and not report
-    assert warned or refused, (command, change, program.returncode, errors)
+    result = finish(program)
+    warned = result.code == 1 and result.report and "changed during the count" in result.errors
+    refused = result.code == 2 and result.errors and not result.report
+    assert warned or refused, (command, change, result.code, result.errors)
 
 
 def check_untouched(command, words):
-    program = start(command)
-    report, errors = program.communicate()
-    assert (program.returncode, errors) == (0, ""), (command, program.returncode, errors)
-    assert report.splitlines()[2].split()[0] == f"{words:,}", (command, report)
+    result = finish(start_afresh(command))
+    assert (result.code, result.errors) == (0, ""), (command, result.code, result.errors)
+    assert rows(result.report, "Words read")[0][0] == words, (command, result.report)
 
 
 # Each of these has {} where the options go. A line that was read before it started isn't counted.

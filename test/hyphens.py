@@ -1,10 +1,10 @@
 #!/usr/bin/env python3
 # Checks that the built program, $PROGRAM, with --join-hyphens, gives hyphenated text the report that
 # it gives the same text whole, and that its memory doesn't grow with a break's blanks.
-import os
 import random
-import subprocess
 import unicodedata
+
+from tool import run, run_piped, write
 
 rng = random.Random(1)
 alphabets = ["abcdefghijklmnopqrstuvwxyzAB"] * 4 + ["aeéèíÉﬁ", "абвгдеАЭ", "語学生𐐀"]
@@ -18,32 +18,17 @@ def some_break():
     return "".join(map(rng.choice, ["-\u2010\u00ad", blanks, ["\n", "\r\n"], blanks]))
 
 
-# Returns the report, and the most memory that the program took, in KB.
-def run(folder, *arguments, cores=4, stdin=None):
-    command = [os.environ["PROGRAM"], "-n", "99999", *arguments]
-    env = {**os.environ, "STET_CORES": str(cores)}
-    program = subprocess.Popen(command, cwd=folder, stdin=stdin, stdout=subprocess.PIPE, env=env)
-    report = program.stdout.read()
-    _, status, usage = os.wait4(program.pid, 0)
-    assert status == 0, command
-    return report, usage.ru_maxrss
-
-
-def write(name, *repeated):
-    os.makedirs(os.path.dirname(name), exist_ok=True)
-    with open(name, "wb") as file:
-        for text, times in repeated:
-            file.writelines([text.encode()] * times)
-
+# This makes each list long enough for every word.
+ALL = ["-n", "99999"]
 
 # The texts have about 40 MB and 160 MB of blanks, so both get huge pages.
 peaks = []
 for thousands in [20_000, 80_000]:
-    blanks = (" \t" * 500, thousands)
-    write("blanks/text", ("exam-", 1), blanks, ("\n", 1), blanks, ("ple", 1))
-    report, peak = run("blanks", "text", "/dev/null", "-j")
-    assert b"1  100.00%  example\n" in report, report
-    peaks.append(peak)
+    blanks = [b" \t" * 500] * thousands
+    write("blanks", ["exam-", *blanks, "\n", *blanks, "ple"])
+    result = run("blanks", "/dev/null", "-j", *ALL, cores=4)
+    assert "1  100.00%  example\n" in result.report, result.report
+    peaks.append(result.peak_kb)
 
 assert peaks[1] < peaks[0] + 10_000, f"memory grew from {peaks[0]} KB to {peaks[1]} KB"
 
@@ -55,16 +40,18 @@ for _ in range(100_000):
     whole.append(first + "".join(rest) + gap)
     broken.append(first + "".join(some_break() * (rng.random() < 0.1) + c for c in rest) + gap)
 
+# Both have the same names inside them, so their reports should be identical.
 for folder, words in [("whole", whole), ("broken", broken)]:
-    write(f"{folder}/file", ("".join(words), 50))
+    write(f"{folder}/file", ["".join(words).encode()] * 50)
     for number in range(100):
-        write(f"{folder}/folder/{number}", ("".join(words[500 * number:][:500]), 1 if number else 500))
+        write(f"{folder}/folder/{number}", ["".join(words[500 * number:][:500])] * (1 if number else 500))
 
 for options in [[], ["-d", "2"], ["--divider="]]:
-    expected = run("whole", "file", "folder", *options)[0]
+    arguments = ["file", "folder", *ALL, *options]
+    expected = run(*arguments, folder="whole", cores=4).report
     for cores in [4] if options else [1, 4, 7]:
-        assert run("broken", "file", "folder", "-j", *options, cores=cores)[0] == expected, (options, cores)
+        assert run(*arguments, "-j", folder="broken", cores=cores).report == expected, (options, cores)
 
-with subprocess.Popen(["cat", "broken/file"], stdout=subprocess.PIPE) as cat, open("whole/file") as file:
-    piped = run("broken", "folder", "-", "-j", stdin=cat.stdout)[0]
-    assert piped == run("whole", "folder", "-", stdin=file)[0]
+piped = run_piped("broken/file", "folder", "-", "-j", *ALL, folder="broken", cores=4)
+with open("whole/file") as file:
+    assert piped.report == run("folder", "-", *ALL, folder="whole", cores=4, stdin=file).report

@@ -1,12 +1,12 @@
 #!/usr/bin/env python3
 # Runs the built program, $PROGRAM, on 300 MB of text, and compares its report with one that's worked
 # out here, from the words that the text was made of.
-import os
 import random
-import subprocess
 import unicodedata
 from collections import Counter
 from fractions import Fraction
+
+from tool import rows, run, write
 
 TOP, MIN_COUNT = 300, 40
 rng = random.Random(1)
@@ -55,42 +55,31 @@ def entries(counts):
     return [[tables[i], name] for i, name in enumerate(["1-8", "9-16", "17-24", "25+"])] + [[len(counts), "all"]]
 
 
-def run(*operands, cores):
-    command = [os.environ["PROGRAM"], "-n", str(TOP), "-m", str(MIN_COUNT), *operands]
-    return subprocess.check_output(command, env={**os.environ, "STET_CORES": str(cores)}).decode()
-
-
-# Returns each row's first few numbers, and its last cell.
-def rows(section, numbers):
-    cells = [line.split() for line in section.splitlines()[2:]]
-    return [[int(cell.replace(",", "")) for cell in row[:numbers]] + [row[-1]] for row in cells]
+# Returns each row's first few counts, and its last cell.
+def outline(report, title, counts):
+    return [row[:counts] + row[-1:] for row in rows(report, title)]
 
 
 vocabulary = make_vocabulary()
 text, once = make_text(vocabulary, 400_000)
 first = Counter({word: 30 * count for word, count in once.items()})
-with open("file", "wb") as file:
-    file.write(text * 30)
+write("file", [text] * 30)
 
 text, once = make_text(vocabulary, 100_000)
 second = Counter({word: 40 * count for word, count in once.items()})
-os.mkdir("folder")
 for number in range(40):
-    with open(f"folder/{number}", "wb") as file:
-        file.write(text)
+    write(f"folder/{number}", text)
 
-report = run("file", "folder", cores=4)
-sections = report.split("\n\n")
-assert rows(sections[0], 2) == [
+arguments = ["-n", str(TOP), "-m", str(MIN_COUNT), "file", "folder"]
+report = run(*arguments, cores=4).report
+assert outline(report, "Words read", 2) == [
     [sum(first.values()), len(first), "file"],
     [sum(second.values()), len(second), "folder"],
 ]
-assert rows(sections[1], 1) == commonest(first)
-assert rows(sections[2], 1) == commonest(second)
-assert rows(sections[3], 2) == distinctive(first, second)
-assert rows(sections[4], 2) == distinctive(second, first)
-assert rows(sections[5], 1) == entries(first)
-assert rows(sections[6], 1) == entries(second)
+for name, here, there in [("file", first, second), ("folder", second, first)]:
+    assert outline(report, f"Commonest in {name}", 1) == commonest(here), name
+    assert outline(report, f"Distinctive of {name}", 2) == distinctive(here, there), name
+    assert outline(report, f"Tables for {name}", 1) == entries(here), name
 
 for cores in [1, 7]:
-    assert run("file", "folder", cores=cores) == report, f"the report differs on {cores} cores"
+    assert run(*arguments, cores=cores).report == report, f"the report differs on {cores} cores"

@@ -5,9 +5,9 @@ import itertools
 import os
 import subprocess
 
-with open("file", "w") as file:
-    file.write("a b c\n")
+from tool import rows, run_in_shell, write
 
+write("file", "a b c\n")
 os.mkfifo("named")
 os.mkfifo("other")
 os.symlink("named", "soft")
@@ -23,21 +23,18 @@ def check_pairs(shell, things):
         # Each named pipe has one writer, which waits for a reader.
         pipes = ["named", "other"]
         writers = [subprocess.Popen(["sh", "-c", f"echo a b c > {pipe}"]) for pipe in pipes]
-        command = shell.format(f'timeout 20 "$PROGRAM" {first} {second}')
-        ran = subprocess.run(["sh", "-c", command], capture_output=True, text=True)
+        command = shell.format(f"timeout 20 tally {first} {second}")
+        result = run_in_shell(command)
         for writer in writers:
             writer.kill()
             writer.wait()
 
-        totals = [line.split()[0] for line in ran.stdout.splitlines()[2:4]]
         if things[first] == things[second] != "file":
-            expected = (2, [], "tally: both collections are the same pipe\n")
+            refusal = (2, "", "tally: both collections are the same pipe\n")
+            assert (result.code, result.report, result.errors) == refusal, (command, result)
         else:
-            expected = (0, ["3", "3"], "")
-
-        got = (ran.returncode, totals, ran.stderr)
-        assert got == expected, (command, got)
-        assert totals or not ran.stdout, command
+            assert (result.code, result.errors) == (0, ""), (command, result)
+            assert [row[0] for row in rows(result.report, "Words read")] == [3, 3], (command, result)
 
 
 named = {"named": "named", "soft": "named", "hard": "named", "other": "other", "file": "file"}

@@ -1,17 +1,15 @@
 #!/usr/bin/env python3
 # Checks that the built program, $PROGRAM, gives every warning, whatever becomes of its report.
 import os
-import subprocess
+
+from tool import run_in_shell, write
 
 # With all of these words, a report is too long for a pipe to hold.
 words = " ".join(f"w{number}" for number in range(50_000)).encode()
 expected = ""
 for folder in ["first", "second"]:
-    os.mkdir(folder)
+    write(f"{folder}/old", b"na\xefve " + words)
     os.symlink("old", f"{folder}/link")
-    with open(f"{folder}/old", "wb") as file:
-        file.write(b"na\xefve " + words)
-
     expected += f"tally: {folder}/link: skipped, since it isn't a regular file\n"
     expected += f"tally: {folder}/old: some bytes aren't UTF-8, and were read as spaces\n"
 
@@ -24,6 +22,5 @@ for output, code, complaint in [
     ("> /dev/full", 3, lost + "the disk is full\n"),
     (">&-", 3, lost + "the system reported an error\n"),
 ]:
-    command = f'set -o pipefail; "$PROGRAM" first second -n 50000 {output}'
-    ran = subprocess.run(["bash", "-c", command], capture_output=True, text=True)
-    assert (ran.returncode, ran.stderr) == (code, expected + complaint), (output, ran.returncode, ran.stderr)
+    result = run_in_shell(f"set -o pipefail; tally first second -n 50000 {output}", "bash")
+    assert (result.code, result.errors) == (code, expected + complaint), (output, result.code, result.errors)
