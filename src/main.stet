@@ -3,9 +3,9 @@ import cli
 import io
 import system
 import tasks
-import ./plan { Unit }
+import ./plan { DocumentRule, Unit }
 import ./reading
-import ./report { Collection }
+import ./report { Collection, Settings }
 import ./sources { Source, Warning }
 
 type Positive = Int where it >= 1, "has to be at least 1"
@@ -35,9 +35,19 @@ Options is cli.Cli {
   join_hyphens as "-j --join-hyphens"
 }
 
-fn Options.unit(self) -> Unit {
-  if @divider is some(line) { return :stretch(system.raw_name_bytes(line.text())) }
-  if @min_documents is none { :collection } else { :file }
+// Either option turns on document counts.
+fn Options.document_rule(self) -> DocumentRule? {
+  if @divider is none and @min_documents is none { return none }
+  unit: Unit = match @divider {
+    some(line) => :stretch(system.raw_name_bytes(line.text()))
+    none => :file
+  }
+
+  DocumentRule { unit, minimum: @min_documents else 1 }
+}
+
+fn Options.settings(self) -> Settings {
+  Settings { top: @top, min_count: @min_count, documents: @document_rule() }
 }
 
 fn main() -> u8 {
@@ -48,8 +58,7 @@ fn main() -> u8 {
 
   var warnings = List<Warning>()
   (first, second) = read_both(options, edit warnings) catch e { return io.report(2, "tally: {e}") }
-  min_documents = if options.unit() == :collection { none } else { options.min_documents else 1 }
-  text = report.comparison(first, second, options.top, options.min_count, min_documents)
+  text = report.comparison(first, second, options.settings())
 
   // A print would end the program if its reader had gone, as after `| head`, and lose the warnings.
   io.write_stdout(text) catch e {
@@ -108,7 +117,7 @@ fn read(
   edit warnings: List<Warning>,
 ) -> Collection {
   warnings.extend(listing.warnings)
-  unit = options.unit()
+  unit = options.document_rule()?.unit
   words = reading.count_words(listing.sources, unit, options.join_hyphens, seed, edit warnings)
   Collection { name: listing.name, words }
 }

@@ -4,19 +4,25 @@ import ./divider { Divider }
 import ./joiner { Joiner }
 import ./users { CutNumber, max_cut }
 
-// What a document is. If it's the whole collection, there's nothing to count. A stretch ends
-// at the given line, or at the end of its file.
-pub type Unit = collection | file | stretch(List<u8>)
+// What a document is. A stretch ends at the given line, or at the end of its file.
+pub type Unit = file | stretch(List<u8>)
 
-// `large` lists the documents that are cut. A file that has a divider is always read whole.
-pub type Plan { unit: Unit, large: List<Size>, pub readonly joins_hyphens: Bool }
+// Documents are counted and shown just if there's one of these. A distinctive word has to be in at
+// least `minimum` of them.
+pub data DocumentRule { unit: Unit, minimum: Int }
+
+// There's no `unit` unless a census is needed. `large` lists the documents that are cut. A file
+// that has a divider is always read whole.
+pub type Plan { unit: Unit?, large: List<Size>, pub readonly joins_hyphens: Bool }
   claim @large.size < max_cut
 
 // A file is large if it's more than a 64th of the text. So fewer than 64 are, and a core that reads
 // any other by itself doesn't keep the rest waiting for long.
-pub fn Plan.new(unit: Unit, sizes: [Size], joins_hyphens: Bool = false) -> Plan {
+pub fn Plan.new(unit: Unit?, sizes: [Size], joins_hyphens: Bool = false) -> Plan {
   if unit != :file { return Plan { unit, large: [], joins_hyphens } }
-  if sizes.size == 1 { return Plan { unit: :collection, large: [], joins_hyphens } }
+
+  // A lone file is the only document, so a word's count shows whether that uses it.
+  if sizes.size == 1 { return Plan { unit: none, large: [], joins_hyphens } }
   least = sizes.sum(size => Int(size)) / max_cut
   var large = List<Size>()
   for source, size in sizes {
@@ -28,10 +34,10 @@ pub fn Plan.new(unit: Unit, sizes: [Size], joins_hyphens: Bool = false) -> Plan 
   Plan { unit, large, joins_hyphens }
 }
 
-pub fn Plan.counts_documents(self) -> Bool { @unit != :collection }
+pub fn Plan.needs_census(self) -> Bool { @unit is not none }
 
 pub fn Plan.divider(self) -> Divider? {
-  if @unit is :stretch(line) { Divider.new(line) } else { none }
+  if @unit is some(:stretch(line)) { Divider.new(line) } else { none }
 }
 
 pub fn Plan.joiner(self) -> Joiner? {
@@ -46,5 +52,5 @@ pub fn Plan.cut_number(self, source: Size) -> CutNumber? {
 }
 
 pub fn Plan.can_cut(self, source: Size) -> Bool {
-  not @counts_documents() or @cut_number(source) is not none
+  not @needs_census() or @cut_number(source) is not none
 }

@@ -12,10 +12,10 @@ test "there's a number for each large file" {
 
 test "one file needs no census" {
   plan = Plan.new(:file, [each(0, 100)])
-  expect not plan.counts_documents() and plan.can_cut(0)
+  expect not plan.needs_census() and plan.can_cut(0)
 }
 
 test "a file that's being divided is never cut" {
   plan = Plan.new(:stretch([]), List.filled(each(1, 2), Size(100)))
-  expect plan.counts_documents() and not plan.can_cut(0)
+  expect plan.needs_census() and not plan.can_cut(0)
 }

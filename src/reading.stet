@@ -55,7 +55,7 @@ fn Dealer.stop(edit self) { @dealt = @shares }
 // The seed decides where words go in the tables, and nothing else.
 pub fn count_words(
   sources: [Source],
-  unit: Unit,
+  unit: Unit?,
   joins_hyphens: Bool,
   seed: u64,
   edit warnings: List<Warning>,
@@ -75,7 +75,7 @@ fn count_in_shares(
   sources: [Source],
   share_bytes: Size,
   seed: u64,
-  unit: Unit = :collection,
+  unit: Unit? = none,
   joins_hyphens: Bool = false,
 ) -> Counted {
   sizes = sources.map(source => source.size)
@@ -112,7 +112,7 @@ fn count_in_shares(
   }
 
   warnings = Set.of(outcomes.flat_map(outcome => outcome.warnings.keys()))
-  documents = if plan.counts_documents() { census.merged(censuses) } else { none }
+  documents = if plan.needs_census() { census.merged(censuses) } else { none }
   var vocabulary = spelling.words_of(sharding, tallies)
   vocabulary.census = documents
   Counted { vocabulary, warnings }
@@ -182,7 +182,7 @@ fn count_span(
   claim sent(none) == counter.gone(none) - (old counter).gone(none)
   claim if succeeds and result.is_empty() { Counter.end_text returned true }
 
-  if plan.counts_documents() { Documents.start(plan.cut_number(span.source)) }
+  if plan.needs_census() { Documents.start(plan.cut_number(span.source)) }
   var has_zeros = false, divider = plan.divider(), joining = plan.joiner()
   is_unchanged = read_span(source, span, plan.joins_hyphens, edit buffer, chunk => {
     has_zeros = has_zeros or chunk.has(0)

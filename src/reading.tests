@@ -13,7 +13,7 @@ fn source_named(name: Str) -> Source {
 fn count_files(
   contents: [List<u8>],
   share_bytes: Size,
-  unit: Unit = :collection,
+  unit: Unit? = none,
   joins_hyphens: Bool = false,
 ) -> Counted {
   var listed = List<Source>()
@@ -115,7 +115,7 @@ fn count_while_changing(
   change: Change,
   reads_before: Int,
   share_bytes: Size,
-  unit: Unit = :collection,
+  unit: Unit? = none,
 ) -> Counted {
   Fs.write_file("book", text)
   _ = tasks.sleep(1s)
@@ -189,7 +189,7 @@ test "I'm told of a file just if it changes before its last read, however it's c
   share_bytes: Few,
 ) {
   change: Change = if is_replaced { :replace(text_of(after)) } else { :rewrite(text_of(after)) }
-  unit = each(Unit.collection, :file, :stretch("sea".bytes))
+  unit: Unit? = each(none, :file, :stretch("sea".bytes))
   counted = count_while_changing(text_of(before), change, read - 1, share_bytes, unit) catch e {
     expect e.reason is :busy | :changed and text_of(after).size < text_of(before).size
     return

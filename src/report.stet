@@ -3,124 +3,139 @@
 import parallel
 import printf
 import unicode
+import ./plan { DocumentRule }
 import ./ranking { Uses }
-import ./shortlist { Limit }
+import ./shortlist { Entry, Limit }
 import ./vocabulary { TableUsage, Vocabulary }
 
 pub data Collection { name: Text, words: Vocabulary }
 
-type Row = List<Text>
+pub data Settings { top: Limit, min_count: Int, documents: DocumentRule? }
 
-// Documents are only shown if there's a minimum of them.
-pub fn comparison(
-  first: Collection,
-  second: Collection,
-  top: Limit,
-  min_count: Int,
-  min_documents: Int?,
-) -> Text {
-  shows_documents = min_documents is not none
+data Column { heading: Text, cells: List<Text> }
+
+pub fn comparison(first: Collection, second: Collection, settings: Settings) -> Text {
   lists = parallel.filled_by(4, number => match number {
-    0 => commonest(first, top, shows_documents)
-    1 => commonest(second, top, shows_documents)
-    2 => distinctive(first, second, top, min_count, min_documents)
-    else => distinctive(second, first, top, min_count, min_documents)
+    0 => commonest(first, settings)
+    1 => commonest(second, settings)
+    2 => distinctive(first, second, settings)
+    else => distinctive(second, first, settings)
   })
 
-  ([totals(first, second, shows_documents)] + lists + [memory(first), memory(second)]).join("\n")
+  ([totals(first, second, settings)] + lists + [memory(first), memory(second)]).join("\n")
 }
 
-fn totals(first: Collection, second: Collection, shows_documents: Bool) -> Text {
-  var headings: Row = ["words", "different"]
-  if shows_documents { headings.push("documents") }
-  rows = [total_row(first, shows_documents), total_row(second, shows_documents)]
-  section("Words read", headings + ["collection"], rows)
-}
+fn totals(first: Collection, second: Collection, settings: Settings) -> Text {
+  var columns: List<Column> = [
+    counts("words", [first.words.total, second.words.total]),
+    counts("different", [all_tables(first).entries, all_tables(second).entries]),
+  ]
 
-fn total_row(collection: Collection, shows_documents: Bool) -> Row {
-  different = collection.words.usage.sum(usage => Int(usage.entries))
-  var row: Row = [collection.words.total.with_commas(), different.with_commas()]
-  if shows_documents { row.push(collection.words.documents().with_commas()) }
-  row + [collection.name]
-}
-
-fn commonest(collection: Collection, top: Limit, shows_documents: Bool) -> Text {
-  rows: List<Row> = ranking.commonest(collection.words, top).map(entry => {
-    percent = 100.0 * F64(entry.score.count) / F64(collection.words.total)
-    var row: Row = [entry.score.count.with_commas(), "{percent.to_fixed(2)}%"]
-    if shows_documents { row.push(documents_cell(collection, entry.word)) }
-    row + [entry.word]
-  })
-
-  var headings: Row = ["count", "share"]
-  if shows_documents { headings.push("documents") }
-  section("Commonest in {collection.name}", headings + ["word"], rows)
-}
-
-fn distinctive(
-  collection: Collection,
-  other: Collection,
-  top: Limit,
-  min_count: Int,
-  min_documents: Int?,
-) -> Text {
-  best = ranking.distinctive(collection.words, other.words, min_count, top, min_documents)
-  rows: List<Row> = best.map(entry => {
-    here = Uses { count: entry.score.count, total: collection.words.total }
-    there = Uses { count: other.words.count_of(entry.word), total: other.words.total }
-    times = ranking.times_as_often(here, there)
-    var row: Row = [here.count.with_commas(), there.count.with_commas(), times.to_fixed(2)]
-    if min_documents is not none {
-      row += [documents_cell(collection, entry.word), documents_cell(other, entry.word)]
-    }
-
-    row + [entry.word]
-  })
-
-  var minimums = "minimum count {min_count}", headings: Row = ["here", "there", "times as often"]
-  if min_documents is some(least) {
-    minimums.add(", minimum documents {least}")
-    headings += ["documents here", "documents there"]
+  if settings.documents is not none {
+    columns.push(counts("documents", [first.words.documents(), second.words.documents()]))
   }
 
-  section("Distinctive of {collection.name} ({minimums})", headings + ["word"], rows)
+  columns.push(Column { heading: "collection", cells: [first.name, second.name] })
+  section("Words read", columns)
 }
 
-fn documents_cell(collection: Collection, word: Str) -> Text {
-  collection.words.documents_with(word).with_commas()
+fn commonest(collection: Collection, settings: Settings) -> Text {
+  best = ranking.commonest(collection.words, settings.top)
+  shares = best.map(entry => {
+    percent = 100.0 * F64(entry.score.count) / F64(collection.words.total)
+    "{percent.to_fixed(2)}%"
+  })
+
+  var columns: List<Column> = [
+    counts("count", best.map(entry => Int(entry.score.count))),
+    Column { heading: "share", cells: shares },
+  ]
+
+  if settings.documents is not none { columns.push(documents("documents", best, collection)) }
+  columns.push(Column { heading: "word", cells: best.map(entry => entry.word) })
+  section("Commonest in {collection.name}", columns)
+}
+
+fn distinctive(collection: Collection, other: Collection, settings: Settings) -> Text {
+  (words, min_count) = (collection.words, settings.min_count)
+  best =
+    ranking.distinctive(words, other.words, min_count, settings.top, settings.documents?.minimum)
+  here = best.map(entry => Int(entry.score.count))
+  there = best.map(entry => Int(other.words.count_of(entry.word)))
+  times = List.filled_by(best.size, at => {
+    ranking.times_as_often(
+      Uses { count: here[at], total: words.total },
+      Uses { count: there[at], total: other.words.total },
+    ).to_fixed(2)
+  })
+
+  var minimums = "minimum count {min_count}"
+  var columns: List<Column> = [
+    counts("here", here),
+    counts("there", there),
+    Column { heading: "times as often", cells: times },
+  ]
+
+  if settings.documents is some(rule) {
+    minimums.add(", minimum documents {rule.minimum}")
+    columns.push(documents("documents here", best, collection))
+    columns.push(documents("documents there", best, other))
+  }
+
+  columns.push(Column { heading: "word", cells: best.map(entry => entry.word) })
+  section("Distinctive of {collection.name} ({minimums})", columns)
 }
 
 fn memory(collection: Collection) -> Text {
+  tables = collection.words.usage + [all_tables(collection)]
+  section("Tables for {collection.name}", [
+    counts("entries", tables.map(usage => Int(usage.entries))),
+    counts("bytes", tables.map(usage => usage.bytes)),
+    Column { heading: "bytes per entry", cells: tables.map(bytes_per_entry) },
+    Column { heading: "word size", cells: tables.map(usage => usage.word_bytes) },
+  ])
+}
+
+fn all_tables(collection: Collection) -> TableUsage {
   tables = collection.words.usage
-  all = TableUsage {
+  TableUsage {
     word_bytes: "all",
     entries: tables.sum(usage => Int(usage.entries)),
     bytes: tables.sum(usage => usage.bytes),
   }
-
-  rows: List<Row> = (tables + [all]).map(usage => {
-    per_entry = if usage.entries == 0 {
-      "-"
-    } else {
-      (F64(usage.bytes) / F64(usage.entries)).to_fixed(1)
-    }
-
-    [usage.entries.with_commas(), usage.bytes.with_commas(), per_entry, usage.word_bytes]
-  })
-
-  section(
-    "Tables for {collection.name}",
-    ["entries", "bytes", "bytes per entry", "word size"],
-    rows,
-  )
 }
 
-fn section(title: Str, headings: Row, rows: List<Row>) -> Text {
-  body = if rows.is_empty() {
+fn bytes_per_entry(usage: TableUsage) -> Text {
+  if usage.entries == 0 { "-" } else { (F64(usage.bytes) / F64(usage.entries)).to_fixed(1) }
+}
+
+fn counts(heading: Str, numbers: [Int]) -> Column {
+  Column { heading, cells: numbers.map(number => number.with_commas()) }
+}
+
+// How many of the collection's documents use each of the words.
+fn documents(heading: Str, entries: [Entry], collection: Collection) -> Column {
+  counts(heading, entries.map(entry => collection.words.documents_with(entry.word)))
+}
+
+fn section(title: Str, take columns: List<Column>) -> Text {
+  alignments = List.filled(columns.size - 1, unicode.Align.right)
+  body = if columns[0].cells.is_empty() {
     "(none)\n"
   } else {
-    unicode.format_table([headings] + rows, List.filled(headings.size - 1, unicode.Align.right))
+    unicode.format_table(into_rows(columns), alignments)
   }
 
   "{printf.replace_control_chars(title)}\n{body}"
+}
+
+// The first row has the headings.
+fn into_rows(take columns: List<Column>) -> List<List<Text>> {
+  var rows = List.filled(1 + columns[0].cells.size, List<Text>())
+  for column in take columns {
+    rows[0].push(column.heading)
+    for at, cell in take column.cells { rows[1 + at].push(cell) }
+  }
+
+  rows
 }
