@@ -3,7 +3,7 @@
 import cores
 import io
 import ./census { Census, Documents }
-import ./changes
+import ./changes { Verdict }
 import ./counter { Counter }
 import ./joiner { Joiner }
 import ./plan { Plan, Unit }
@@ -19,7 +19,7 @@ const min_share_bytes = 1 << 20
 const max_share_bytes = 4 << 20
 
 // A chunk stays in its core's cache between being read and being counted.
-const chunk_bytes = 64 << 10
+pub const chunk_bytes = 64 << 10
 
 // With this much text, the tables are likely to be large enough to gain from huge pages.
 const huge_page_bytes = 32 << 20
@@ -60,7 +60,7 @@ pub fn count_words(
   seed: u64,
   edit warnings: List<Warning>,
 ) -> Vocabulary {
-  bytes = sources.sum(source => Int(source.size))
+  bytes = sources.sum(source => Int(source.size()))
   if bytes >= huge_page_bytes { cores.use_huge_pages() }
   even_share = bytes.ceil_div(cores.count())
   share_bytes = even_share.clamp(min_share_bytes, max_share_bytes)
@@ -78,7 +78,7 @@ fn count_in_shares(
   unit: Unit? = none,
   joins_hyphens: Bool = false,
 ) -> Counted {
-  sizes = sources.map(source => source.size)
+  sizes = sources.map(source => source.size())
   plan = Plan.new(unit, sizes, joins_hyphens)
   divided = shares.divide(sizes, share_bytes, source => plan.can_cut(source))
   sharding = Sharding.new(seed)
@@ -184,7 +184,7 @@ fn count_span(
 
   if plan.needs_census() { Documents.start(plan.cut_number(span.source)) }
   var has_zeros = false, divider = plan.divider(), joining = plan.joiner()
-  is_unchanged = read_span(source, span, plan.joins_hyphens, edit buffer, chunk => {
+  verdict = read_span(source, span, plan.joins_hyphens, edit buffer, chunk => {
     has_zeros = has_zeros or chunk.has(0)
     edit lines = divider else return count_chunk(chunk, [], edit joining, edit counter)
     lines.add(chunk)
@@ -209,7 +209,7 @@ fn count_span(
 
   var problems = List<Problem>()
   if has_zeros { problems.push(:has_zeros) }
-  if not is_unchanged { problems.push(:changed) }
+  if verdict == :changed { problems.push(:changed) }
   if not counter.end_text() or divider?.took_only_utf8() == false { problems.push(:not_utf8) }
   problems
 }
@@ -223,45 +223,29 @@ fn count_chunk(chunk: [u8], ends: [Size], edit joining: Joiner?, edit counter: C
   counter.add_divided(halves.passed, halves.ends)
 }
 
-// Returns false if the file has changed since it was listed, as its spans may then be parts of
-// different texts.
+// Passes a span's text to `visit` in chunks, and says whether its source has changed meanwhile.
 fn read_span(
   source: Source,
   span: Span,
   joins_hyphens: Bool,
   edit buffer: [u8],
   visit: fn([u8]),
-) -> Bool {
-  path = source.path else return read_stdin(source.stat, visit)
-  file = io.open(path)
-  opened = changes.version_of(file)
-  if source.size == 0 {
-    read_to_end(file.reader(), visit)
-  } else {
-    read_between_cuts(file, opened.stat.size, span, joins_hyphens, edit buffer, visit)
+) -> Verdict {
+  match source.kind {
+    // A file that's listed as empty may still have text, as those in /proc do.
+    :file(path, 0, listed) => {
+      changes.watch_file(path, listed, (file, _) => read_to_end(file.reader(), visit))
+    }
+    :file(path, _, listed) => changes.watch_file(path, listed, (file, size) => {
+      read_between_cuts(file, size, span, joins_hyphens, edit buffer, visit)
+    })
+    :stdin(listed) => changes.watch_stdin(listed, reader => read_to_end(reader, visit))
+    :stream(path) => {
+      file = io.open(path)
+      read_to_end(file.reader(), visit)
+      :unchanged
+    }
   }
-
-  listed = source.stat else return true
-  if opened.stat != listed or changes.version_of(file) != opened { return false }
-
-  // A link or a folder on its path may have been replaced. A file of one chunk was read at once, so
-  // it's spared this lookup, which would slow a folder of many.
-  source.size <= chunk_bytes or io.stat(path) == listed
-}
-
-// Returns false if standard input is a file, and that has changed since it was listed.
-fn read_stdin(listed: io.Stat?, visit: fn([u8])) -> Bool {
-  before = changes.version_of_stdin()
-  if io.open_stdin() is some(file) {
-    // This works even where there's no /dev/stdin.
-    opened = changes.version_of(file)
-    read_to_end(file.reader(), visit)
-    if changes.version_of(file) != opened { return false }
-  } else {
-    read_to_end(io.stdin(), visit)
-  }
-
-  before?.stat == listed and changes.version_of_stdin() == before
 }
 
 fn read_to_end(take reader: io.Reader, visit: fn([u8])) {

@@ -138,14 +138,16 @@ test "a change is noticed in a file that's standard input" {
   Fs.write_file("book", "whale")
   _ = tasks.sleep(1s)
   Stdin.open_file.answer_next(:ok(io.open("./book").into_handle()))
-  is_unchanged = read_stdin(none, chunk => {
+  source = Source { name: "standard input", kind: :stdin(none) }
+  var buffer = List<u8>()
+  verdict = read_span(source, Span { source: 0, from: 0, to: none }, false, edit buffer, chunk => {
     expect chunk == "whale"
     if is_changed {
       make(:rewrite("farms")) catch e { panic("the fake disk gave {e}") }
     }
   })
 
-  expect is_unchanged == not is_changed
+  expect (verdict == :changed) == is_changed
 }
 
 type Word = a | sea | whale

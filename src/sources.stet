@@ -3,9 +3,19 @@ import cores
 import io
 import ./changes
 
-// A file or a pipe to read, or standard input if there's no path. Only a file with a path has a
-// size above 0. Only a file has a stat, which says how it was when it was listed.
-pub data Source { name: Text, path: Path?, size: Size, stat: io.Stat? }
+// One text to read. The name is for its warnings.
+pub data Source { name: Text, kind: Kind }
+
+// `listed` is how a file was when it was listed. Standard input only has one if it's a file.
+pub type Kind =
+  | file(path: Path, size: Size, listed: io.Stat)
+  | stream(path: Path)  // a pipe or a device
+  | stdin(listed: io.Stat?)
+
+// The bytes that can be shared out among the cores. Only a file that has a path can be cut.
+pub fn Source.size(self) -> Size {
+  if @kind is :file(_, size, _) { size } else { 0 }
+}
 
 pub table Problem | message: LogLine {
   not_a_file      | "skipped, since it isn't a regular file"
@@ -19,12 +29,12 @@ pub data Warning { name: Text, problem: Problem }
 
 // A folder stands for the files below it, apart from hidden ones. Anything else stands for itself.
 pub fn list(path: Path?, name: Str, edit warnings: List<Warning>) -> List<Source> {
-  named = path else return [Source { name, path, size: 0, stat: changes.version_of_stdin()?.stat }]
+  named = path else return [Source { name, kind: :stdin(changes.stat_of_stdin()) }]
   stat = io.stat(named) else fail io.error(named, :missing)
   match stat.kind {
     :folder => files_below(named, stat, name, edit warnings)
     :file => [file_source(name, named, stat)]
-    else => [Source { name, path, size: 0, stat: none }]
+    else => [Source { name, kind: :stream(named) }]
   }
 }
 
@@ -48,20 +58,18 @@ fn files_below(
   edit warnings: List<Warning>,
 ) -> List<Source> {
   start = Clock.now()
-  entries = io.walk(folder, below => not is_hidden(below))
-  if changes.in_folder(folder, stat, start) {
-    warnings.push(Warning { name: folder_name, problem: :changed })
-  }
+  var entries = io.walk(folder, below => not is_hidden(below))
+  entries.retain(entry => not is_hidden(entry.name))
 
+  // The folder itself is checked like those below it.
+  entries.insert(0, io.WalkEntry { name: "", path: folder, stat })
   have_changed = cores.map(entries, entry => {
-    was_entered = entry.stat.kind == :folder and not is_hidden(entry.name)
-    was_entered and changes.in_folder(entry.path, entry.stat, start)
+    entry.stat.kind == :folder and changes.check_folder(entry.path, entry.stat, start) == :changed
   })
 
   var sources = List<Source>()
   for at, entry in entries {
-    if is_hidden(entry.name) { continue }
-    name = "{folder_name.trim_suffix("/")}/{entry.name}"
+    name = if at == 0 { folder_name } else { "{folder_name.trim_suffix("/")}/{entry.name}" }
     match entry.stat.kind {
       :file => sources.push(file_source(name, entry.path, entry.stat))
       :folder => if have_changed[at] { warnings.push(Warning { name, problem: :changed }) }
@@ -74,7 +82,7 @@ fn files_below(
 
 fn file_source(take name: Text, path: Path, stat: io.Stat) -> Source {
   size = Size.of(stat.size) else fail io.error(path, :too_large)
-  Source { name, path, size, stat }
+  Source { name, kind: :file(path, size, stat) }
 }
 
 fn is_hidden(path: Str) -> Bool { path.starts_with(".") or path.contains("/.") }
