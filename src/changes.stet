@@ -18,7 +18,7 @@ import file_details
 import io
 import system { FileTime }
 import unix { Metadata }
-import ./reading { chunk_bytes }
+import ./spans { chunk_bytes }
 
 pub type Verdict = unchanged | changed
 

@@ -3,7 +3,7 @@ import cli
 import io
 import system
 import tasks
-import ./plan { DocumentRule, Unit }
+import ./plan { DocumentRule, Plan, Unit }
 import ./reading
 import ./report { Collection, Settings }
 import ./sources { Source, Warning }
@@ -117,7 +117,8 @@ fn read(
   edit warnings: List<Warning>,
 ) -> Collection {
   warnings.extend(listing.warnings)
-  unit = options.document_rule()?.unit
-  words = reading.count_words(listing.sources, unit, options.join_hyphens, seed, edit warnings)
+  sizes = listing.sources.map(source => source.size())
+  plan = Plan.new(options.document_rule()?.unit, sizes, options.join_hyphens)
+  words = reading.count_words(listing.sources, plan, seed, edit warnings)
   Collection { name: listing.name, words }
 }

@@ -3,23 +3,19 @@
 import cores
 import io
 import ./census { Census, Documents }
-import ./changes { Verdict }
 import ./counter { Counter }
 import ./joiner { Joiner }
-import ./plan { Plan, Unit }
-import ./scanner { is_separator }
+import ./plan { Plan }
 import ./shards { Sharding, Shards, sent }
 import ./shares { Span }
 import ./sources { Problem, Source, Warning }
+import ./spans { chunk_bytes, read_span }
 import ./spelling
 import ./vocabulary { Vocabulary }
 
 // Less text than this isn't worth another core.
 const min_share_bytes = 1 << 20
 const max_share_bytes = 4 << 20
-
-// A chunk stays in its core's cache between being read and being counted.
-pub const chunk_bytes = 64 << 10
 
 // With this much text, the tables are likely to be large enough to gain from huge pages.
 const huge_page_bytes = 32 << 20
@@ -52,11 +48,11 @@ fn Dealer.next(edit self) -> Size? {
 
 fn Dealer.stop(edit self) { @dealt = @shares }
 
-// The seed decides where words go in the tables, and nothing else.
+// The plan has to be the one for these sources. The seed decides where words go in the tables, and
+// nothing else.
 pub fn count_words(
   sources: [Source],
-  unit: Unit?,
-  joins_hyphens: Bool,
+  plan: Plan,
   seed: u64,
   edit warnings: List<Warning>,
 ) -> Vocabulary {
@@ -64,22 +60,15 @@ pub fn count_words(
   if bytes >= huge_page_bytes { cores.use_huge_pages() }
   even_share = bytes.ceil_div(cores.count())
   share_bytes = even_share.clamp(min_share_bytes, max_share_bytes)
-  counted = count_in_shares(sources, share_bytes, seed, unit, joins_hyphens)
+  counted = count_in_shares(sources, plan, share_bytes, seed)
   warnings.append(
     counted.warnings.keys().sorted_by(warning => (warning.name[..], Int(warning.problem)))
   )
   counted.vocabulary
 }
 
-fn count_in_shares(
-  sources: [Source],
-  share_bytes: Size,
-  seed: u64,
-  unit: Unit? = none,
-  joins_hyphens: Bool = false,
-) -> Counted {
+fn count_in_shares(sources: [Source], plan: Plan, share_bytes: Size, seed: u64) -> Counted {
   sizes = sources.map(source => source.size())
-  plan = Plan.new(unit, sizes, joins_hyphens)
   divided = shares.divide(sizes, share_bytes, source => plan.can_cut(source))
   sharding = Sharding.new(seed)
   core_seeds = List.filled_by(min(divided.size, cores.count()), core => seed ^ u64(core))
@@ -184,7 +173,7 @@ fn count_span(
 
   if plan.needs_census() { Documents.start(plan.cut_number(span.source)) }
   var has_zeros = false, divider = plan.divider(), joining = plan.joiner()
-  verdict = read_span(source, span, plan.joins_hyphens, edit buffer, chunk => {
+  verdict = read_span(source, span, plan, edit buffer, chunk => {
     has_zeros = has_zeros or chunk.has(0)
     edit lines = divider else return count_chunk(chunk, [], edit joining, edit counter)
     lines.add(chunk)
@@ -221,86 +210,4 @@ fn count_chunk(chunk: [u8], ends: [Size], edit joining: Joiner?, edit counter: C
   edit halves = joining else return counter.add_divided(chunk, ends)
   halves.add(chunk, ends)
   counter.add_divided(halves.passed, halves.ends)
-}
-
-// Passes a span's text to `visit` in chunks, and says whether its source has changed meanwhile.
-fn read_span(
-  source: Source,
-  span: Span,
-  joins_hyphens: Bool,
-  edit buffer: [u8],
-  visit: fn([u8]),
-) -> Verdict {
-  match source.kind {
-    // A file that's listed as empty may still have text, as those in /proc do.
-    :file(path, 0, listed) => {
-      changes.watch_file(path, listed, (file, _) => read_to_end(file.reader(), visit))
-    }
-    :file(path, _, listed) => changes.watch_file(path, listed, (file, size) => {
-      read_between_cuts(file, size, span, joins_hyphens, edit buffer, visit)
-    })
-    :stdin(listed) => changes.watch_stdin(listed, reader => read_to_end(reader, visit))
-    :stream(path) => {
-      file = io.open(path)
-      read_to_end(file.reader(), visit)
-      :unchanged
-    }
-  }
-}
-
-fn read_to_end(take reader: io.Reader, visit: fn([u8])) {
-  while reader.next() is some(chunk) { visit(chunk) }
-}
-
-// A cut may fall inside a word, so the spans on both sides of it move it on to the next separator.
-fn read_between_cuts(
-  file: io.File,
-  file_size: Int,
-  span: Span,
-  joins_hyphens: Bool,
-  edit buffer: [u8],
-  visit: fn([u8]),
-) {
-  start = if span.from == 0 { 0 } else { next_cut(file, span.from, span.to, joins_hyphens) }
-
-  // If all of the span is inside one word, an earlier span reads it.
-  if start == span.to { return }
-  end = if span.to is some(to) {
-    next_cut(file, to, none, joins_hyphens)
-  } else {
-    max(file_size, start)
-  }
-
-  for at in start..end by chunk_bytes {
-    wanted = min(chunk_bytes, end - at)
-    size = file.read_at(at, edit buffer[..wanted])
-    visit(buffer[..size])
-
-    // Either the file has shrunk, or it's one like those in /sys, whose size is only a guess.
-    if size < wanted {
-      if file.size() < end { fail file.error(:busy) }
-      return
-    }
-  }
-}
-
-// Returns the position of the first separator in from..to, or else of the end of that stretch. If
-// words are being joined, it passes over any that may be in a break, which the byte before shows.
-fn next_cut(file: io.File, from: Size, to: Size?, joins_hyphens: Bool) -> Size {
-  var at = if joins_hyphens { from - 1 } else { from }
-  var reader = if to is some(end) { file.reader(at, end - at) } else { file.reader(at) }
-  var before: u8? = none
-  while reader.next() is some(chunk) {
-    cut = if joins_hyphens {
-      joiner.first_cut(before, chunk)
-    } else {
-      chunk.find_where(is_separator)
-    }
-
-    if cut is some(offset) { return at + offset }
-    at += chunk.size
-    before = chunk.last()
-  }
-
-  at
 }

@@ -1,6 +1,8 @@
 import system { FakeDisk, OpenFile }
 import tasks
+import ./changes { Verdict }
 import ./helpers { plain_documents, plain_joined, words_in }
+import ./plan { Unit }
 import ./words
 
 with Fs, Disk, FileInfo, FileControl = FakeDisk.new()
@@ -10,19 +12,41 @@ fn source_named(name: Str) -> Source {
   sources.list("./{name}", name, edit warnings)[0]
 }
 
-fn count_files(
-  contents: [List<u8>],
-  share_bytes: Size,
-  unit: Unit? = none,
-  joins_hyphens: Bool = false,
-) -> Counted {
+// Writes each text to a file of its own.
+fn list_files(contents: [List<u8>]) -> List<Source> {
   var listed = List<Source>()
   for number, content in contents {
     Fs.files["file{number}"] = content
     listed.push(source_named("file{number}"))
   }
 
-  count_in_shares(listed, share_bytes, 1, unit, joins_hyphens)
+  listed
+}
+
+fn count_listed(
+  listed: [Source],
+  share_bytes: Size,
+  unit: Unit? = none,
+  joins_hyphens: Bool = false,
+) -> Counted {
+  plan = Plan.new(unit, listed.map(source => source.size()), joins_hyphens)
+  count_in_shares(listed, plan, share_bytes, 1)
+}
+
+fn count_files(
+  contents: [List<u8>],
+  share_bytes: Size,
+  unit: Unit? = none,
+  joins_hyphens: Bool = false,
+) -> Counted {
+  count_listed(list_files(contents), share_bytes, unit, joins_hyphens)
+}
+
+// Reads a source as one span.
+fn read_whole(source: Source, visit: fn([u8])) -> Verdict {
+  var buffer = List.filled(chunk_bytes, u8(0))
+  plan = Plan.new(none, [source.size()])
+  read_span(source, Span { source: 0, from: 0, to: none }, plan, edit buffer, visit)
 }
 
 test "the counts and the tables' sizes are the same wherever the shares are cut" {
@@ -68,9 +92,7 @@ test "a file of several chunks is read to its end" {
 
 test "a file that shrinks while it's read is a failure" {
   Fs.files["file"] = List.filled(2 * chunk_bytes, 'a')
-  source = source_named("file")
-  var buffer = List.filled(chunk_bytes, u8(0))
-  expect read_span(source, Span { source: 0, from: 0, to: none }, false, edit buffer, _ => {
+  expect read_whole(source_named("file"), _ => {
     Fs.files["file"] = List.filled(chunk_bytes + 1, 'a')
   }) fails io.Error { reason: :busy, .. }
 }
@@ -120,7 +142,7 @@ fn count_while_changing(
   Fs.write_file("book", text)
   _ = tasks.sleep(1s)
   listed = [source_named("book")]
-  with Disk = Meddler { change, reads_before } { count_in_shares(listed, share_bytes, 1, unit) }
+  with Disk = Meddler { change, reads_before } { count_listed(listed, share_bytes, unit) }
 }
 
 test "a file that's saved again while it's read gets a warning" {
@@ -138,9 +160,7 @@ test "a change is noticed in a file that's standard input" {
   Fs.write_file("book", "whale")
   _ = tasks.sleep(1s)
   Stdin.open_file.answer_next(:ok(io.open("./book").into_handle()))
-  source = Source { name: "standard input", kind: :stdin(none) }
-  var buffer = List<u8>()
-  verdict = read_span(source, Span { source: 0, from: 0, to: none }, false, edit buffer, chunk => {
+  verdict = read_whole(Source { name: "standard input", kind: :stdin(none) }, chunk => {
     expect chunk == "whale"
     if is_changed {
       make(:rewrite("farms")) catch e { panic("the fake disk gave {e}") }
@@ -276,13 +296,8 @@ test "a file counts once for each word that it uses, however it's shared out" (
 
 test "cores that take turns with the parts of a file count it once" {
   contents = List.filled_by(each(3, 63, 64), i => copy "École sea w{i % 7} école' Sea".bytes)
-  var listed = List<Source>()
-  for number, content in contents {
-    Fs.files["file{number}"] = content
-    listed.push(source_named("file{number}"))
-  }
-
-  counted = simulate(only: [], () => count_in_shares(listed, 12, 1, :file))
+  listed = list_files(contents)
+  counted = simulate(only: [], () => count_listed(listed, 12, :file))
   expect_documents(counted.vocabulary, contents)
 }
 
@@ -375,6 +390,6 @@ test "joining agrees with the plain version on each document, however it's share
 test "cores that take turns with the parts of a file join each of its words once" {
   Fs.write_file("book", "exam-\n  ple sea ".repeat(5))
   listed = [source_named("book")]
-  counted = simulate(only: [], () => count_in_shares(listed, 7, 1, joins_hyphens: true))
+  counted = simulate(only: [], () => count_listed(listed, 7, joins_hyphens: true))
   expect words_in(counted.vocabulary) == Map.of_pairs([("example", 5), ("sea", 5)])
 }
