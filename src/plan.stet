@@ -2,6 +2,7 @@
 // files can be cut up among the cores.
 import ./divider { Divider }
 import ./joiner { Joiner }
+import ./pipeline { Pipeline }
 import ./users { CutNumber, max_cut }
 
 // What a document is. A stretch ends at the given line, or at the end of its file.
@@ -36,12 +37,13 @@ pub fn Plan.new(unit: Unit?, sizes: [Size], joins_hyphens: Bool = false) -> Plan
 
 pub fn Plan.needs_census(self) -> Bool { @unit is not none }
 
-pub fn Plan.divider(self) -> Divider? {
-  if @unit is some(:stretch(line)) { Divider.new(line) } else { none }
-}
-
-pub fn Plan.joiner(self) -> Joiner? {
-  if @joins_hyphens { Joiner.new() } else { none }
+pub fn Plan.pipeline(self) -> Pipeline {
+  match (@unit, @joins_hyphens) {
+    (some(:stretch(line)), true) => :both(Divider.new(line), Joiner.new())
+    (some(:stretch(line)), false) => :divided(Divider.new(line))
+    (_, true) => :joined(Joiner.new())
+    (_, false) => :direct
+  }
 }
 
 pub fn Plan.cut_number(self, source: Size) -> CutNumber? {

@@ -4,7 +4,6 @@ import cores
 import io
 import ./census { Census, Documents }
 import ./counter { Counter }
-import ./joiner { Joiner }
 import ./plan { Plan }
 import ./shards { Sharding, Shards, sent }
 import ./shares { Span }
@@ -172,42 +171,17 @@ fn count_span(
   claim if succeeds and result.is_empty() { Counter.end_text returned true }
 
   if plan.needs_census() { Documents.start(plan.cut_number(span.source)) }
-  var has_zeros = false, divider = plan.divider(), joining = plan.joiner()
+  var has_zeros = false, pipeline = plan.pipeline()
   verdict = read_span(source, span, plan, edit buffer, chunk => {
     has_zeros = has_zeros or chunk.has(0)
-    edit lines = divider else return count_chunk(chunk, [], edit joining, edit counter)
-    lines.add(chunk)
-    count_chunk(lines.passed(), lines.ends, edit joining, edit counter)
+    pipeline.add(chunk, edit counter)
   })
 
-  // Reading lost no run.
-  prove sent(none) == counter.gone(none) - (old counter).gone(none)
-
-  if edit divider is some(lines) {
-    lines.finish()
-    count_chunk(lines.passed(), lines.ends, edit joining, edit counter)
-  }
-
-  if edit joining is some(halves) {
-    halves.finish()
-    counter.add(halves.passed)
-  }
-
-  // Nor did passing on what was held back.
-  prove sent(none) == counter.gone(none) - (old counter).gone(none)
+  pipeline.finish(edit counter)
 
   var problems = List<Problem>()
   if has_zeros { problems.push(:has_zeros) }
   if verdict == :changed { problems.push(:changed) }
-  if not counter.end_text() or divider?.took_only_utf8() == false { problems.push(:not_utf8) }
+  if not counter.end_text() or not pipeline.took_only_utf8() { problems.push(:not_utf8) }
   problems
-}
-
-// A new document starts at each of `ends`.
-fn count_chunk(chunk: [u8], ends: [Size], edit joining: Joiner?, edit counter: Counter) {
-  claim sent(none) == counter.gone(none) - (old counter).gone(none)
-
-  edit halves = joining else return counter.add_divided(chunk, ends)
-  halves.add(chunk, ends)
-  counter.add_divided(halves.passed, halves.ends)
 }
