@@ -1,51 +1,32 @@
-// Reads a collection and counts its words. The text is cut into many small shares, and each core
-// takes the next when it's free, so a slow core doesn't hold up the others.
+// Reads a collection and counts its words. Each core takes shares of the text until none is left,
+// and for each span of a share:
+//
+//   spans.stet reads it in chunks, while changes.stet watches its source,
+//   pipeline.stet takes any dividers and breaks out of each chunk, and
+//   counter.stet counts what's left, into the shards and the core's census.
+//
+// Those are then made into the collection's vocabulary.
 import cores
 import io
 import ./census { Census, Documents }
 import ./counter { Counter }
 import ./plan { Plan }
 import ./shards { Sharding, Shards, sent }
-import ./shares { Span }
+import ./shares { Dealer, Shares, Span }
 import ./sources { Problem, Source, Warning }
 import ./spans { chunk_bytes, read_span }
 import ./spelling
 import ./vocabulary { Vocabulary }
 
-// Less text than this isn't worth another core.
-const min_share_bytes = 1 << 20
-const max_share_bytes = 4 << 20
-
 // With this much text, the tables are likely to be large enough to gain from huge pages.
 const huge_page_bytes = 32 << 20
 
 // Several cores may have read parts of one damaged file, so the warnings are a set.
-data Counted { vocabulary: Vocabulary, warnings: Set<Warning> }
+data WordsRead { vocabulary: Vocabulary, warnings: Set<Warning> }
 
 // How one core's work ended.
 data Outcome { runs: Size, warnings: Set<Warning>, failure: Failure? }
 data Failure { share: Size, error: io.Error }
-
-// Hands out the shares' numbers, in order.
-type Dealer { dealt: Size = 0, shares: Size }
-
-locked port Shares = Dealer { next, stop }
-
-fn Dealer.next(edit self) -> Size? {
-  // No number is skipped or repeated, and they don't run out early.
-  claim match result {
-    some(share) => share == old @dealt and @dealt == share + 1 and share < @shares
-    none => @dealt == old @dealt and @dealt >= @shares
-  }
-
-  claim @shares == old @shares
-
-  if @dealt >= @shares { return none }
-  @dealt += 1
-  @dealt - 1
-}
-
-fn Dealer.stop(edit self) { @dealt = @shares }
 
 // The plan has to be the one for these sources. The seed decides where words go in the tables, and
 // nothing else.
@@ -57,22 +38,20 @@ pub fn count_words(
 ) -> Vocabulary {
   bytes = sources.sum(source => Int(source.size()))
   if bytes >= huge_page_bytes { cores.use_huge_pages() }
-  even_share = bytes.ceil_div(cores.count())
-  share_bytes = even_share.clamp(min_share_bytes, max_share_bytes)
-  counted = count_in_shares(sources, plan, share_bytes, seed)
+  counted = count_in_shares(sources, plan, shares.bytes_in_each(bytes, cores.count()), seed)
   warnings.append(
     counted.warnings.keys().sorted_by(warning => (warning.name[..], Int(warning.problem)))
   )
   counted.vocabulary
 }
 
-fn count_in_shares(sources: [Source], plan: Plan, share_bytes: Size, seed: u64) -> Counted {
+fn count_in_shares(sources: [Source], plan: Plan, share_bytes: Size, seed: u64) -> WordsRead {
   sizes = sources.map(source => source.size())
   divided = shares.divide(sizes, share_bytes, source => plan.can_cut(source))
   sharding = Sharding.new(seed)
   core_seeds = List.filled_by(min(divided.size, cores.count()), core => seed ^ u64(core))
   var all = shards.new(seed)
-  each_core = with Shards = edit all, Shares = Dealer { shares: divided.size } {
+  each_core = with Shards = edit all, Shares = Dealer.new(divided.size) {
     cores.map(core_seeds, own => {
       var documents = Census.new(seed)
       outcome = with Documents = edit documents {
@@ -103,7 +82,7 @@ fn count_in_shares(sources: [Source], plan: Plan, share_bytes: Size, seed: u64) 
   documents = if plan.needs_census() { census.merged(censuses) } else { none }
   var vocabulary = spelling.words_of(sharding, tallies)
   vocabulary.census = documents
-  Counted { vocabulary, warnings }
+  WordsRead { vocabulary, warnings }
 }
 
 fn count_shares(

@@ -28,7 +28,7 @@ fn count_listed(
   share_bytes: Size,
   unit: Unit? = none,
   joins_hyphens: Bool = false,
-) -> Counted {
+) -> WordsRead {
   plan = Plan.new(unit, listed.map(source => source.size()), joins_hyphens)
   count_in_shares(listed, plan, share_bytes, 1)
 }
@@ -38,7 +38,7 @@ fn count_files(
   share_bytes: Size,
   unit: Unit? = none,
   joins_hyphens: Bool = false,
-) -> Counted {
+) -> WordsRead {
   count_listed(list_files(contents), share_bytes, unit, joins_hyphens)
 }
 
@@ -138,7 +138,7 @@ fn count_while_changing(
   reads_before: Int,
   share_bytes: Size,
   unit: Unit? = none,
-) -> Counted {
+) -> WordsRead {
   Fs.write_file("book", text)
   _ = tasks.sleep(1s)
   listed = [source_named("book")]
@@ -221,7 +221,7 @@ test "I'm told of a file just if it changes before its last read, however it's c
   expect counted.warnings.has(Warning { name: "book", problem: :changed }) == was_changed
 }
 
-fn told_of_zeros(counted: Counted) -> List<Text> {
+fn told_of_zeros(counted: WordsRead) -> List<Text> {
   told = counted.warnings.keys().filter(warning => warning.problem == :has_zeros)
   told.map(warning => warning.name).sorted()
 }

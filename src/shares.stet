@@ -1,8 +1,17 @@
-// Divides a collection's bytes among the cores.
+// Divides a collection's bytes among the cores. The text is cut into many small shares, and each
+// core takes the next when it's free, so a slow core doesn't hold up the others.
+
+// Less text than this isn't worth another core.
+const min_share_bytes = 1 << 20
+const max_share_bytes = 4 << 20
 
 // The bytes from..to of a source. If `to` is none, the span runs to the source's end, wherever that
 // turns out to be.
 pub data Span { source: Size, from: Size, to: Size? }
+
+pub fn bytes_in_each(all_bytes: Int, cores: Int) -> Size {
+  all_bytes.ceil_div(cores).clamp(min_share_bytes, max_share_bytes)
+}
 
 // Lays the sources end to end, and cuts them into shares of `share_bytes`. There's always at least
 // one share. A pipe has a size of 0, so it's never cut. A source that can't be cut makes its share
@@ -45,3 +54,26 @@ spec fn follow_on(spans: [Span], sizes: [Size], end: (Int, Int)) -> Bool {
 
   reaches_end and follow_on(spans[..spans.size - 1], sizes, (last.source, last.from))
 }
+
+// Hands out the shares' numbers, in order.
+pub type Dealer { dealt: Size = 0, shares: Size }
+
+pub locked port Shares = Dealer { next, stop }
+
+pub fn Dealer.new(shares: Size) -> Dealer { Dealer { shares } }
+
+fn Dealer.next(edit self) -> Size? {
+  // No number is skipped or repeated, and they don't run out early.
+  claim match result {
+    some(share) => share == old @dealt and @dealt == share + 1 and share < @shares
+    none => @dealt == old @dealt and @dealt >= @shares
+  }
+
+  claim @shares == old @shares
+
+  if @dealt >= @shares { return none }
+  @dealt += 1
+  @dealt - 1
+}
+
+fn Dealer.stop(edit self) { @dealt = @shares }
