@@ -321,7 +321,7 @@ fn Census.merge_table<T: WordTable>(edit self, places: T, found_users: [Users]) 
     }
 
     pairs.push(Pair { word: proof_only(word), ours: @place_for(word), theirs: found.count })
-    from = found.place + 1
+    from = found.slot + 1
     if pairs.size == merge_batch {
       @merge_users(pairs, found_users)
       pairs.clear()

@@ -20,7 +20,7 @@ pub fn add_words<T: WordTable>(edit counts: Map<Text, Int>, table: T) {
   var from = 0, word = List<u8>()
   while table.next_word(from, 1, edit word) is some(found) {
     add_once(edit counts, word, found.count)
-    from = found.place + 1
+    from = found.slot + 1
   }
 }
 
@@ -29,7 +29,7 @@ pub fn words_in(vocabulary: Vocabulary) -> Map<Text, Int> {
   var counts = Map<Text, Int>(), from = 0, word = List<u8>()
   while vocabulary.next_word(from, 1, edit word) is some(found) {
     add_once(edit counts, word, found.count)
-    from = found.place + 1
+    from = found.slot + 1
   }
 
   counts

@@ -46,7 +46,7 @@ pub InlineTable<n> is WordTable {
       word.extend(bytes[..size])
       prove keys.is_whole(slot.key)
       proof keys.identifies(slot.key, word)
-      return Found { count: slot.count, place: at }
+      return Found { count: slot.count, slot: at }
     }
 
     none

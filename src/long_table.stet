@@ -45,7 +45,7 @@ pub LongTable is WordTable {
       if slot.count < least { continue }
       word.clear()
       word.extend(@word_in(slot))
-      return Found { count: slot.count, place: at }
+      return Found { count: slot.count, slot: at }
     }
 
     none

@@ -49,15 +49,15 @@ pub fn commonest(words: Vocabulary, limit: Limit) -> List<Entry> {
   var best = Shortlist.new(limit), from = 0, word = List<u8>()
   while words.next_word(from, max(best.least_count(), 1), edit word) is some(found) {
     invariant every entry in best.entries {
-      is_counted(entry, words) and words.place_of(entry.word) < from
+      is_counted(entry, words) and words.slot_of(entry.word) < from
     }
 
     invariant every entry: Entry {
-      if is_counted(entry, words) and words.place_of(entry.word) < from { best.accounts_for(entry) }
+      if is_counted(entry, words) and words.slot_of(entry.word) < from { best.accounts_for(entry) }
     }
 
     best.offer(word, Score { count: found.count, divisor: 1 })
-    from = found.place + 1
+    from = found.slot + 1
   }
 
   best.finish()
@@ -118,12 +118,12 @@ pub fn distinctive(
   while words.next_word(from, max(best.least_count(), least), edit word) is some(found) {
     invariant every entry in best.entries {
       is_lopsided(entry, words, other, min_count, min_documents)
-        and words.place_of(entry.word) < from
+        and words.slot_of(entry.word) < from
     }
 
     invariant every entry: Entry {
       if is_lopsided(entry, words, other, min_count, min_documents)
-          and words.place_of(entry.word) < from {
+          and words.slot_of(entry.word) < from {
         best.accounts_for(entry)
       }
     }
@@ -135,7 +135,7 @@ pub fn distinctive(
       best.offer(word, Score { count: found.count, divisor: there.halves() })
     }
 
-    from = found.place + 1
+    from = found.slot + 1
   }
 
   best.finish()

@@ -21,13 +21,13 @@ pub spec fn SplitTable.uses_of(self, word: [u8]) -> Int {
 }
 
 // This numbers the slots of all the parts in a row.
-pub spec fn SplitTable.place_of(self, word: [u8]) -> Int {
-  claim 0 <= result < max_places
+pub spec fn SplitTable.slot_of(self, word: [u8]) -> Int {
+  claim 0 <= result < max_split_slots
 
   @part_of(word) * max_slots + @parts[@part_of(word)].slot_of(word)
 }
 
-pub const max_places = shard_count * max_slots
+pub const max_split_slots = shard_count * max_slots
 
 spec fn SplitTable.part_of(self, word: [u8]) -> Int {
   if @parts.size == 1 { 0 } else { @sharding.shard_of(word) }
@@ -97,25 +97,25 @@ pub fn SplitTable.next_word(self, from: Int, least: Count, edit word: List<u8>) 
     T.is_for(word)
       and found.count == @uses_of(word)
       and found.count >= least
-      and found.place == @place_of(word)
-      and from <= found.place < max_places
+      and found.slot == @slot_of(word)
+      and from <= found.slot < max_split_slots
   }
 
   claim every other: List<u8> {
-    if @uses_of(other) >= least and @place_of(other) >= from {
-      result is some(found) and (other == word or found.place < @place_of(other))
+    if @uses_of(other) >= least and @slot_of(other) >= from {
+      result is some(found) and (other == word or found.slot < @slot_of(other))
     }
   }
 
   proof one_part_has_all_uses(self)
   for number in from / max_slots..@parts.size {
     invariant every other: List<u8> {
-      if @uses_of(other) >= least and @place_of(other) >= from { @part_of(other) >= number }
+      if @uses_of(other) >= least and @slot_of(other) >= from { @part_of(other) >= number }
     }
 
     start = number * max_slots
     found = @parts[number].next_word(max(from - start, 0), least, edit word) else continue
-    return Found { ..found, place: start + found.place }
+    return Found { ..found, slot: start + found.slot }
   }
 
   none

@@ -4,7 +4,7 @@ import ./choice { Choice }
 import ./inline_table { InlineTable }
 import ./long_table { LongTable }
 import ./shards { Sharding, shard_count }
-import ./split_table { SplitTable, max_places }
+import ./split_table { SplitTable, max_split_slots }
 import ./tally { Tally, can_be_counted }
 import ./word_table { Count, Found, WordTable }
 
@@ -35,11 +35,11 @@ pub spec fn Vocabulary.held(self, choice: Choice) -> Int {
 }
 
 // This numbers the slots of all four tables in a row.
-pub spec fn Vocabulary.place_of(self, word: [u8]) -> Int {
-  if word.size <= 8 { return @up_to_8.place_of(word) }
-  if word.size <= 16 { return max_places + @up_to_16.place_of(word) }
-  if word.size <= 24 { return 2 * max_places + @up_to_24.place_of(word) }
-  3 * max_places + @longer.place_of(word)
+pub spec fn Vocabulary.slot_of(self, word: [u8]) -> Int {
+  if word.size <= 8 { return @up_to_8.slot_of(word) }
+  if word.size <= 16 { return max_split_slots + @up_to_16.slot_of(word) }
+  if word.size <= 24 { return 2 * max_split_slots + @up_to_24.slot_of(word) }
+  3 * max_split_slots + @longer.slot_of(word)
 }
 
 pub fn Vocabulary.new(sharding: Sharding, take tallies: List<Tally>) -> Vocabulary {
@@ -116,7 +116,7 @@ pub fn Vocabulary.documents_with(self, word: [u8]) -> Int {
   if @census is some(census) { census.count_of(word) } else { Int(@count_of(word) > 0) }
 }
 
-// Finds the first word from place `from` on whose count is at least `least`, and puts it in `word`.
+// Finds the first word from slot `from` on whose count is at least `least`, and puts it in `word`.
 // Most words are rare, so a caller can save much of the work by raising `least` as it goes.
 pub fn Vocabulary.next_word(self, from: Int, least: Count, edit word: List<u8>) -> Found? {
   require from >= 0
@@ -124,23 +124,23 @@ pub fn Vocabulary.next_word(self, from: Int, least: Count, edit word: List<u8>) 
     can_be_counted(word)
       and found.count == @uses_of(word)
       and found.count >= least
-      and found.place == @place_of(word)
-      and found.place >= from
+      and found.slot == @slot_of(word)
+      and found.slot >= from
   }
 
   claim every other: List<u8> {
-    if @uses_of(other) >= least and @place_of(other) >= from {
-      result is some(found) and (other == word or found.place < @place_of(other))
+    if @uses_of(other) >= least and @slot_of(other) >= from {
+      result is some(found) and (other == word or found.slot < @slot_of(other))
     }
   }
 
   next_in(@up_to_8, 0, from, least, edit word)
-    else next_in(@up_to_16, max_places, from, least, edit word)
-    else next_in(@up_to_24, 2 * max_places, from, least, edit word)
-    else next_in(@longer, 3 * max_places, from, least, edit word)
+    else next_in(@up_to_16, max_split_slots, from, least, edit word)
+    else next_in(@up_to_24, 2 * max_split_slots, from, least, edit word)
+    else next_in(@longer, 3 * max_split_slots, from, least, edit word)
 }
 
-// The table's places begin at `start`.
+// The table's slots are numbered from `start`.
 inline fn next_in<T: WordTable + Owned>(
   table: SplitTable<T>,
   start: Int,
@@ -149,7 +149,7 @@ inline fn next_in<T: WordTable + Owned>(
   edit word: List<u8>,
 ) -> Found? {
   found = try table.next_word(max(from - start, 0), least, edit word)
-  Found { ..found, place: start + found.place }
+  Found { ..found, slot: start + found.slot }
 }
 
 fn usage_of<T: WordTable + Owned>(word_bytes: Str, table: SplitTable<T>) -> TableUsage {

@@ -7,8 +7,8 @@ pub const max_slots = 1 << 56
 // A word that's in a table has been used at least once.
 pub type Count = Int where it >= 1
 
-// A word's count, and where it's kept.
-pub data Found { count: Count, place: Int }
+// A word's count, and the number of the slot that it's in.
+pub data Found { count: Count, slot: Int }
 
 pub trait WordTable {
   // The word is of the size that this kind of table takes.
@@ -39,12 +39,12 @@ pub trait WordTable {
       Self.is_for(word)
         and found.count == @uses_of(word)
         and found.count >= least
-        and found.place == @slot_of(word)
-        and from <= found.place < max_slots
+        and found.slot == @slot_of(word)
+        and from <= found.slot < max_slots
     }
     claim every other: List<u8> {
       if @uses_of(other) >= least and @slot_of(other) >= from {
-        result is some(found) and (other == word or found.place < @slot_of(other))
+        result is some(found) and (other == word or found.slot < @slot_of(other))
       }
     }
 
