@@ -7,10 +7,11 @@ part proofs/census
 
 import ./choice { Choice, in_word }
 import ./keys { Key }
+import ./places { Place, PlaceTable, Places }
 import ./scanner { Scanner }
-import ./tally { Tally, can_be_counted }
+import ./tally { can_be_counted }
 import ./users { CutNumber, Document, Users }
-import ./word_table { Count, WordTable }
+import ./word_table { WordTable }
 import ./words
 
 // A core's counter passes on each run that it finds, and its reader says where documents start.
@@ -24,18 +25,18 @@ pub port Documents {
 }
 
 pub type Census {
-  // In place of a count, this has each word's place in `users`. So a word that it lacks has 0.
-  places: Tally,
-  // This does the same for runs such as dogs' and École, which have their words' places.
-  respelled: Tally,
+  // Each word's place in `users`. One that has none gets the first, which stays empty.
+  places: Places,
+  // Runs such as dogs' and École have their words' places.
+  respelled: Places,
   users: List<Users> = [Users.new()],
   // The documents that use any word at all.
   all: Users = Users.new(),
   // Runs are ignored until a document starts.
   document: Document? = none,
   started: Size = 0,
-  // This is scratch space, with a place for each run of a batch.
-  found: List<Size> = List.filled(scanner.max_runs, 0),
+  // This is scratch space, for the place of each of a batch's runs.
+  batch_places: List<Place> = List.filled(scanner.max_runs, 0),
 }
   claim @users.size > 0 and @users[0] == Users.new()
   claim are_numbered(@places, @users.size) and are_respelled(@respelled, @places)
@@ -64,7 +65,7 @@ spec fn in_words(found: [Text], choice: Choice) -> Int {
 // The documents that use the chosen word, or any.
 spec fn Census.users_of(self, choice: Choice) -> Users {
   word = choice else return @all
-  @users.get(@places.uses_of(word)) else Users.new()
+  @users.get(@places.of(word)) else Users.new()
 }
 
 // If there were any uses of the chosen words, their users have gained the current document.
@@ -83,7 +84,7 @@ spec fn Census.has_seen(self, before: Census, choice: Choice, uses: Int) -> Bool
 pub fn Census.new(seed: u64) -> Census {
   claim every choice: Choice { result.users_of(choice) == Users.new() }
 
-  Census { places: Tally.new(seed), respelled: Tally.new(seed) }
+  Census { places: Places.new(seed), respelled: Places.new(seed) }
 }
 
 // How many documents have any words.
@@ -96,7 +97,7 @@ pub fn Census.total(self) -> Int {
 pub fn Census.count_of(self, word: [u8]) -> Int {
   claim if can_be_counted(word) { result == @users_of(word).size() }
 
-  @users[@places.count_of(word)].count()
+  @users[@places.find(word)].count()
 }
 
 pub Census is Documents {
@@ -129,23 +130,23 @@ pub Census is Documents {
     // A large table isn't in the cache, so each step fetches what the next will need.
     for i in 0..batch.short_runs { @places.prefetch([batch.low[i], batch.high[i]]) }
     for i in 0..batch.short_runs {
-      invariant every j in 0..i { @found[j] == @places.uses_of(short[j]) }
+      invariant every j in 0..i { @batch_places[j] == @places.of(short[j]) }
 
-      @found[i] = @places.count_of_halves([batch.low[i], batch.high[i]], proof_only(short[i]))
-      @users.prefetch(@found[i])
+      @batch_places[i] = @places.find_halves([batch.low[i], batch.high[i]], proof_only(short[i]))
+      @users.prefetch(@batch_places[i])
     }
 
     for i in 0..batch.short_runs {
       invariant @document == document
       invariant every j in 0..short.size {
-        @found[j] == 0 or @found[j] == @places.uses_of(short[j])
+        @batch_places[j] == 0 or @batch_places[j] == @places.of(short[j])
       }
 
       invariant every choice: Choice { @has_seen(old self, choice, uses_among(short[..i], choice)) }
 
       spec before = self
-      if @found[i] > 0 {
-        @add_use(@found[i], proof_only(short[i]), document)
+      if @batch_places[i] > 0 {
+        @add_use(@batch_places[i], proof_only(short[i]), document)
       } else if batch.high[i] == 0 {
         @add_key<1>([batch.low[i]], proof_only(short[i]))
       } else {
@@ -175,8 +176,8 @@ pub Census is Documents {
 
     document = @document else return
     if not can_be_counted(run) { panic("a run has no zero byte, and isn't empty") }
-    var place = @places.count_of(run)
-    if place == 0 { place = @respelled.count_of(run) }
+    var place = @places.find(run)
+    if place == 0 { place = @respelled.find(run) }
     if place > 0 { @add_use(place, proof_only(run), document) } else { @add_new_run(run, document) }
   }
 }
@@ -200,10 +201,10 @@ fn Census.add_key<n>(edit self, key: Key<n>, run: ProofOnly<List<u8>>) {
 }
 
 // The run has one word, which is at `place`.
-inline fn Census.add_use(edit self, place: Size, run: ProofOnly<List<u8>>, document: Document) {
+inline fn Census.add_use(edit self, place: Place, run: ProofOnly<List<u8>>, document: Document) {
   proved require @document == document,
     words_in(run).size == 1,
-    place == @places.uses_of(words_in(run)[0]) > 0
+    place == @places.of(words_in(run)[0]) > 0
   claim identical(self, Census { ..old self, users: @users, all: @all })
   claim every choice: Choice { @has_seen(old self, choice, uses_in(run, choice)) }
 
@@ -212,7 +213,7 @@ inline fn Census.add_use(edit self, place: Size, run: ProofOnly<List<u8>>, docum
 }
 
 fn Census.add_new_run(edit self, run: [u8], document: Document) {
-  proved require @document == document, @respelled.uses_of(run) == 0
+  proved require @document == document, @respelled.of(run) == 0
   claim @follows(old self)
   claim every choice: Choice { @has_seen(old self, choice, uses_in(run, choice)) }
 
@@ -221,7 +222,7 @@ fn Census.add_new_run(edit self, run: [u8], document: Document) {
   is_word = found is [only] and only.bytes == run
   for at, word in found {
     invariant @follows(old self) and identical(@respelled, old @respelled)
-    invariant at == 0 or @places.uses_of(found[at - 1]) > 0
+    invariant at == 0 or @places.of(found[at - 1]) > 0
 
     // Just the words so far have gained the document.
     invariant every choice: Choice { @has_seen(old self, choice, in_words(found[..at], choice)) }
@@ -236,20 +237,20 @@ fn Census.add_new_run(edit self, run: [u8], document: Document) {
     proof seen_in_turn(old self, before, self, choice => in_words(done, choice), word)
   }
 
-  if found is [word] and not is_word { @respelled.add(run, @place_for(word)) }
+  if found is [word] and not is_word { @respelled.insert(run, @place_for(word)) }
 }
 
 // Gives the word a place, if it has none yet.
-fn Census.place_for(edit self, word: [u8]) -> Size {
+fn Census.place_for(edit self, word: [u8]) -> Place {
   proved require spells(word, word)
-  claim result == @places.uses_of(word) > 0
+  claim result == @places.of(word) > 0
   claim @follows(old self) and identical(@respelled, old @respelled)
   claim every choice: Choice { @users_of(choice) == (old self).users_of(choice) }
 
   if not can_be_counted(word) { panic("a word has no zero byte, and isn't empty") }
-  known = @places.count_of(word)
+  known = @places.find(word)
   if known > 0 { return known }
-  @places.add(word, @users.size)
+  @places.insert(word, @users.size)
   @users.push(Users.new())
   @users.size - 1
 }
@@ -259,21 +260,18 @@ pub fn merged(take each_core: List<Census>) -> Census {
   // A word has the whole documents of all the cores, and each cut one that any of them found it in.
   claim every choice: Choice { is_union(result.users_of(choice), each_core, choice) }
 
-  var rest = take each_core
-  var all = rest.pop() else panic("there's at least one core")
-  spec first = all
-  spec others = rest
-  all.respelled = Tally.new(0)  // Only the counting needed these.
-  for at, other in take rest {
+  var all = Census.new(0)
+  for at, census in take each_core {
     invariant every choice: Choice {
-      is_union(all.users_of(choice), others[..at] + [first], choice)
+      is_union(all.users_of(choice), (old each_core)[..at], choice)
     }
 
+    var other = take census
+    other.respelled = Places.new(0)  // Only the counting needed these.
+
     // It's quicker to add the smaller to the larger.
-    var smaller = take other
-    smaller.respelled = Tally.new(0)
-    if smaller.users.size > all.users.size { swap(edit all, edit smaller) }
-    all.merge(smaller)
+    if other.users.size > all.users.size { swap(edit all, edit other) }
+    all.merge(other)
   }
 
   all
@@ -301,55 +299,53 @@ fn Census.merge(edit self, take other: Census) {
   @merge_table(longer, other.users)
 }
 
-fn Census.merge_table<T: WordTable>(edit self, places: T, found_users: [Users]) {
-  proved require every word: List<u8> { places.uses_of(word) == 0 or spells(word, word) }
+fn Census.merge_table<T: WordTable + Owned>(edit self, table: PlaceTable<T>, their_users: [Users]) {
+  proved require every word: List<u8> { table.of(word) == 0 or spells(word, word) }
   claim @all == old @all
-  claim every word: List<u8> {
-    @has_merged(old self, word, places.uses_of(word), found_users)
-  }
+  claim every word: List<u8> { @has_merged(old self, word, table.of(word), their_users) }
 
   var from = 0, word = List<u8>(), pairs = List<Pair>()
   spec var merged_to = 0
-  while places.next_word(from, 1, edit word) is some(found) {
+  while table.next_word(from, edit word) is some(found) {
     invariant @all == old @all and merged_to <= from and are_paired(pairs, @places)
     invariant every each: List<u8> {
-      their_place(pairs, each) == place_between(places, each, merged_to, from)
+      their_place(pairs, each) == place_between(table, each, merged_to, from)
     }
 
     invariant every each: List<u8> {
-      @has_merged(old self, each, place_between(places, each, 0, merged_to), found_users)
+      @has_merged(old self, each, place_between(table, each, 0, merged_to), their_users)
     }
 
-    pairs.push(Pair { word: proof_only(word), ours: @place_for(word), theirs: found.count })
+    pairs.push(Pair { word: proof_only(word), ours: @place_for(word), theirs: found.place })
     from = found.slot + 1
     if pairs.size == merge_batch {
-      @merge_users(pairs, found_users)
+      @merge_users(pairs, their_users)
       pairs.clear()
       spec merged_to = from
     }
   }
 
-  @merge_users(pairs, found_users)
+  @merge_users(pairs, their_users)
 }
 
 // A word's places in two censuses.
-data Pair { word: ProofOnly<List<u8>>, ours: Size, theirs: Count }
+data Pair { word: ProofOnly<List<u8>>, ours: Place, theirs: Place }
 
 const merge_batch = 256
 
 // The users are seldom in the cache, and a loop that does nothing else can fetch several at once.
-fn Census.merge_users(edit self, pairs: [Pair], found_users: [Users]) {
+fn Census.merge_users(edit self, pairs: [Pair], their_users: [Users]) {
   proved require are_paired(pairs, @places)
   claim identical(self, Census { ..old self, users: @users })
   claim every word: List<u8> {
-    @has_merged(old self, word, their_place(pairs, word), found_users)
+    @has_merged(old self, word, their_place(pairs, word), their_users)
   }
 
   for at, pair in pairs {
     invariant every word: List<u8> {
-      @has_merged(old self, word, their_place(pairs[..at], word), found_users)
+      @has_merged(old self, word, their_place(pairs[..at], word), their_users)
     }
 
-    @users[pair.ours].merge(found_users[pair.theirs])
+    @users[pair.ours].merge(their_users[pair.theirs])
   }
 }

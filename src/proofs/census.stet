@@ -2,26 +2,26 @@
 part of census
 
 // Only words have places, and no two have the same one.
-spec fn are_numbered(places: Tally, size: Int) -> Bool {
+spec fn are_numbered(places: Places, size: Int) -> Bool {
   (every word: List<u8> {
-    places.uses_of(word) == 0 or (0 < places.uses_of(word) < size and spells(word, word))
+    places.of(word) == 0 or (0 < places.of(word) < size and spells(word, word))
   })
     and every a: List<u8>, b: List<u8> {
-      if places.uses_of(a) == places.uses_of(b) > 0 { a == b }
+      if places.of(a) == places.of(b) > 0 { a == b }
     }
 }
 
-spec fn are_respelled(respelled: Tally, places: Tally) -> Bool {
+spec fn are_respelled(respelled: Places, places: Places) -> Bool {
   every run: List<u8> {
-    respelled.uses_of(run) == 0
-      or (words_in(run).size == 1 and respelled.uses_of(run) == places.uses_of(words_in(run)[0]))
+    respelled.of(run) == 0
+      or (words_in(run).size == 1 and respelled.of(run) == places.of(words_in(run)[0]))
   }
 }
 
 // It's in the same document, and no word has moved.
 spec fn Census.follows(self, before: Census) -> Bool {
-  @document == before.document and @found == before.found and every word: List<u8> {
-    before.places.uses_of(word) == 0 or @places.uses_of(word) == before.places.uses_of(word)
+  @document == before.document and @batch_places == before.batch_places and every word: List<u8> {
+    before.places.of(word) == 0 or @places.of(word) == before.places.of(word)
   }
 }
 
@@ -31,15 +31,22 @@ spec fn Census.has_merged(self, before: Census, word: [u8], place: Int, others: 
   others.get(place) is some(other) and @users_of(word).is_merged(before.users_of(word), other)
 }
 
-// The word's place, if a table of places has it in a slot in from..to.
-spec fn place_between<T: WordTable>(places: T, word: [u8], from: Int, to: Int) -> Int {
-  if from <= places.slot_of(word) < to { places.uses_of(word) } else { 0 }
+// The word's place, if the table has it in a slot in from..to.
+spec fn place_between<T: WordTable + Owned>(
+  table: PlaceTable<T>,
+  word: [u8],
+  from: Int,
+  to: Int,
+) -> Int {
+  if from <= table.slot_of(word) < to { table.of(word) } else { 0 }
 }
 
-// Each pair has its word's place, and is the only one for that word.
-spec fn are_paired(pairs: [Pair], places: Tally) -> Bool {
+// Each pair has its word's places, and is the only one for that word.
+spec fn are_paired(pairs: [Pair], places: Places) -> Bool {
   every at, pair in pairs {
-    pair.ours == places.uses_of(pair.word) > 0 and their_place(pairs[..at], pair.word) == 0
+    pair.ours == places.of(pair.word) > 0
+      and pair.theirs > 0
+      and their_place(pairs[..at], pair.word) == 0
   }
 }
 
