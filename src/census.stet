@@ -291,6 +291,8 @@ fn Census.merge(edit self, take other: Census) {
   }
 
   @all.merge(other.all)
+
+  // Without room, the other's words would pile up (see word_table.stet).
   @places.make_room_for(other.places)
   (up_to_8, up_to_16, up_to_24, longer) = (take other.places).into_tables()
   @merge_table(up_to_8, other.users)

@@ -126,7 +126,7 @@ pub inline fn LongTable.retain(edit self, keep: fn([u8]) -> Bool, edit taken: Wo
     @uses_of(word) + taken.held(word) == (old self).uses_of(word) + (old taken).held(word)
   }
 
-  // With the same seed, the words would pile up in the new table as it grows.
+  // With the same seed, the words would pile up in the new table (see word_table.stet).
   var kept = LongTable.new(@seed +% 1), removed: Size = 0
   for at, slot in @slots {
     invariant kept.total() + removed == total_in(@slots[..at])

@@ -104,8 +104,7 @@ fn words_by_shard(runs: WordList, sharding: Sharding) -> List<WordList> {
     }
   }
 
-  // The runs were in the order of their hashes, which may be much like their words'. In that order,
-  // the words would pile up at one end of a table as it grows.
+  // In the order of the runs' slots, the words would pile up (see word_table.stet).
   for edit list in lists { list.shuffle() }
   lists
 }

@@ -1,4 +1,19 @@
 // What the tables for short and long words have in common.
+//
+// Beware of piling up. Words come out of a table in the order of their hashes. If they're added in
+// that order to a smaller table that hashes them alike, they crowd into one part of it until it
+// grows, and the time goes up with the square of their number. So code that moves many words from
+// table to table needs one of these remedies:
+//
+// - If all of another table's words are coming, grow first. `make_room_for` does that when censuses
+//   are merged, and `SplitTable.new` resizes before it merges.
+// - If they're filling a new table whose size isn't known yet, give it another seed, as
+//   `LongTable.retain` does. That makes their order mean nothing there.
+// - If the table is in use already, and only adding them will show how many are new, shuffle them
+//   first. spelling.stet does that with `WordList.shuffle`, since a run's hash may be much like its
+//   word's.
+//
+// Each has a test that uses `in_linear_time`.
 import ./shards { Sharding }
 
 pub const initial_slots = 16
@@ -64,8 +79,8 @@ pub trait WordTable {
     claim @total() == (old self).total()
     claim every word: List<u8> { @uses_of(word) == (old self).uses_of(word) }
 
-  // Grows to the size that it would have with the other's words too. Call this before adding them.
-  // They come in the order of their hashes, and so would pile up at one end of a smaller table.
+  // Grows to the size that it would have with the other's words too. Call this before adding them,
+  // or they'll pile up.
   make_room_for(edit self, other: Self)
     claim @total() == (old self).total()
     claim every word: List<u8> { @uses_of(word) == (old self).uses_of(word) }
