@@ -14,7 +14,8 @@ import ./users { CutNumber, Document, Users }
 import ./word_table { WordTable }
 import ./words
 
-// A core's counter passes on each run that it finds, and its reader says where documents start.
+// A core's counter passes on each run that it finds. A document starts with each span that the core
+// reads, and at each divider.
 pub port Documents {
   start(cut: CutNumber?)
 
@@ -25,7 +26,7 @@ pub port Documents {
 }
 
 pub type Census {
-  // Each word's place in `users`. One that has none gets the first, which stays empty.
+  // Each word's place in `users`. A word with none is given `users[0]`, which stays empty.
   places: Places,
   // Runs such as dogs' and École have their words' places.
   respelled: Places,

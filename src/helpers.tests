@@ -24,7 +24,7 @@ pub fn add_words<T: WordTable>(edit counts: Map<Text, Int>, table: T) {
   }
 }
 
-// This does the same for a vocabulary.
+// This is like `counts_in`, for a vocabulary.
 pub fn words_in(vocabulary: Vocabulary) -> Map<Text, Int> {
   var counts = Map<Text, Int>(), from = 0, word = List<u8>()
   while vocabulary.next_word(from, 1, edit word) is some(found) {

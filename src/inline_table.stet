@@ -12,7 +12,8 @@ const prefetch_distance = 32
 // A slot is empty if its count is 0.
 data Slot<n> { key: Key<n>, count: Size }
 
-// As words come and go, the number of slots is kept at `slots_for(size)`.
+// As words come and go, the number of slots is kept at `slots_for(size)`. A table has another
+// number while it waits for the words that it made room for, and once its counting has ended.
 pub type InlineTable<n> { slots: List<Slot<n>>, seed: u64, pub readonly size: Size }
   where slots.size > 0
   claim is_searchable(@slots, @seed)

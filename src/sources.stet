@@ -24,7 +24,7 @@ pub table Problem | message: LogLine {
   changed         | "changed during the count, so its counts may be wrong"
 }
 
-// Something that may have left words out of the report.
+// Something that may have made the report wrong.
 pub data Warning { name: Text, problem: Problem }
 
 // A folder stands for the files below it, apart from hidden ones. Anything else stands for itself.

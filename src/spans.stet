@@ -40,7 +40,8 @@ fn read_to_end(take reader: io.Reader, visit: fn([u8])) {
   while reader.next() is some(chunk) { visit(chunk) }
 }
 
-// A cut may fall inside a word, so the spans on both sides of it move it on to the next separator.
+// A span may end inside a word or a break, so it and the next span both move that end on to the
+// first place where the file can be cut.
 fn read_between_cuts(
   file: io.File,
   file_size: Int,
