@@ -222,7 +222,6 @@ fn Census.add_new_run(edit self, run: [u8], document: Document) {
   prove found == words_in(run)
   is_word = found is [only] and only.bytes == run
   for at, word in found {
-    invariant @follows(old self) and identical(@respelled, old @respelled)
     invariant at == 0 or @places.of(found[at - 1]) > 0
 
     // Just the words so far have gained the document.
@@ -262,11 +261,7 @@ pub fn merged(take each_core: List<Census>) -> Census {
   claim every choice: Choice { is_union(result.users_of(choice), each_core, choice) }
 
   var all = Census.new(0)
-  for at, census in take each_core {
-    invariant every choice: Choice {
-      is_union(all.users_of(choice), (old each_core)[..at], choice)
-    }
-
+  for census in take each_core {
     var other = take census
     other.respelled = Places.new(0)  // Only the counting needed these.
 

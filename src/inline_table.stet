@@ -358,7 +358,6 @@ fn InlineTable.rebuild<n>(edit self, slot_count: Size) {
 
   var rebuilt = empty_slots<n>(slot_count)
   for at, slot in @slots {
-    invariant total_in(rebuilt) == total_in(@slots[..at])
     invariant rebuilt.count(each => each.count > 0) == @slots[..at].count(each => each.count > 0)
     invariant every moved in rebuilt {
       every i in at..@slots.size {

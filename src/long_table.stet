@@ -173,8 +173,6 @@ fn LongTable.find_slot(self, word: [u8], hash: u64) -> Int {
     at = next_slot(@slots, at)
   }
 
-  proof if @slots[at].count == 0 { uses_if_absent(@slots, @spellings, word) }
-
   at
 }
 

@@ -52,7 +52,6 @@ pub fn SplitTable.new<T: WordTable + Owned>(
   if share >= slots_for(0) and parts.all(part => 4 * part.entries() <= 3 * share) {
     parts.parallel_each((at, edit part) => {
       invariant parts.size == shard_count and have_same_uses(parts, before)
-      invariant every shard in 0..at { is_shard(parts[shard], sharding, shard) }
 
       part.resize(share)
       if not part.is_for_shard(sharding, at) { panic("each word is counted in its own shard") }

@@ -86,8 +86,6 @@ pub fn Tally.add_halves(edit self, key: Key<2>, count: Size) {
   claim every choice: Choice {
     @held(choice)
       == (old self).held(choice) + if in_halves(key[0], key[1], choice) == 0 { 0 } else { count }
-  } by {
-    unfold in_key<1>([key[0]], choice)
   }
 
   if key[1] == 0 { @up_to_8.add([key[0]], count) } else { @up_to_16.add(key, count) }

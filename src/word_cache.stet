@@ -166,15 +166,9 @@ simd fn WordCache.compare(edit self, batch: Scanner) {
 
     invariant from % 16 == 0
 
-    prove from + 16 <= end
     var found = [u64(0); 32], differences = [u64(0); 16]
     for k in 0..32 { found[k] = @found[2 * from + k] }
     for k in 0..16 {
-      invariant every j in 0..k {
-        (differences[j] == 0)
-          == has_key(@cells, @homes[from + j], batch.low[from + j], batch.high[from + j])
-      }
-
       differences[k] =
         difference(found[2 * k], found[2 * k + 1], batch.low[from + k], batch.high[from + k])
     }

@@ -42,11 +42,6 @@ spec fn home(slot_count: Int, hash: u64) -> Int {
   if 0 < slot_count <= 1 << 56 { Int(hash & u64(slot_count - 1)) } else { 0 }
 }
 
-proof fn uses_if_absent(slots: [Slot], spellings: [u8], word: [u8]) {
-  require is_absent(slots, spellings, word)
-  claim uses_in(slots, spellings, word) == 0
-}
-
 proof fn more_spellings_change_nothing(slots: [Slot], spellings: [u8], more: [u8], seed: u64) {
   require has_distinct_words(slots, spellings, seed)
   claim every slot in slots {

@@ -62,10 +62,6 @@ proof fn one_queue_changes(
     held_in(new_cells, new_ends, choice) - held_at(new_cells, new_ends, queue, choice)
       == held_in(cells, ends, choice) - held_at(cells, ends, queue, choice)
   } by {
-    prove every other in 0..queue_count {
-      other == queue or contents(new_cells, new_ends, other) == contents(cells, ends, other)
-    }
-
     sum_differs_at(
       range_list(0, ends.size),
       queue,
