@@ -33,8 +33,7 @@ None.
 SPEC.md and README.md give the main ones. These are the rest.
 
 ### Words
-- A word is a run of letters and digits in any script, with any apostrophes inside it. So "don't" and
-  "1984" are words, and "well-known" is two. So is `a''b`.
+- "don't" and "1984" are words, but `a''b` is two, since a word has one apostrophe at a time.
 - A word never runs from one file into the next.
 - Two spellings are the same word if they have the same lower case, by Unicode's rule for no
   particular language. So "STRASSE" isn't "straße", and Turkish "İyi" isn't "iyi".
